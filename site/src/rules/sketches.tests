@@ -1,4 +1,5 @@
 // Ways for tests to make terrains.
+import ./flood { Flood }
 import ./grid { Cell, Grid }
 import ./terrain { Height, Terrain }
 
@@ -39,3 +40,5 @@ pub fn Sketch.terrain(self) -> Terrain {
     joins_corners: @joins_corners,
   )
 }
+
+pub fn flooded(terrain: Terrain) -> Flood { Flood.of(terrain) else panic("it has no outlet") }

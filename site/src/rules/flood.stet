@@ -1,0 +1,120 @@
+// A finished search, and the rules that it keeps.
+import ./drain { Drain, follows_its_arrow, is_at_rest, names_real_cells }
+import ./grid { Cell }
+import ./search { Stage }
+import ./terrain { Terrain }
+
+// `order` lists the cells as they were taken, and `turns` gives each one's place in that list.
+pub type Flood {
+  pub readonly terrain: Terrain,
+  pub readonly drains: List<Drain>,
+  pub readonly order: List<Cell>,
+  pub readonly turns: List<Int>,
+}
+  claim @drains.size == @terrain.size()
+    and @order.size == @drains.size
+    and @turns.size == @drains.size
+  // Every cell is taken once, from the lowest level to the highest.
+  claim every turn, cell in @order { 0 <= cell < @turns.size and @turns[cell] == turn }
+  claim every cell, turn in @turns { 0 <= turn < @order.size and @order[turn] == cell }
+  claim every j in 0..@order.size {
+    every i in 0..j { @drains[@order[i]].level <= @drains[@order[j]].level }
+  }
+  // No filled level is below the ground.
+  claim every cell, drain in @drains { drain.level >= @terrain.ground[cell] }
+  claim every cell, drain in @drains {
+    follows_its_arrow(@terrain, @drains, cell) and names_real_cells(@terrain, drain)
+  }
+  // An arrow points at a cell that was taken earlier, which is why arrows can't loop.
+  claim every cell, drain in @drains {
+    if drain.next is some(next) { @turns[next] < @turns[cell] }
+  }
+  claim every a in 0..@drains.size {
+    every b in 0..@drains.size {
+      if @terrain.grid.touches(a, b) { is_at_rest(@terrain, @drains, a, b) }
+    }
+  }
+
+// Without an outlet there's nowhere to start, and no level at which water could leave.
+pub fn Flood.of(terrain: Terrain) -> Flood? {
+  claim (result is not none) == terrain.is_outlet.has(true)
+  claim if result is some(flood) { identical(flood.terrain, terrain) }
+  claim terminates
+  claim never panics
+
+  if not terrain.is_outlet.has(true) { return none }
+  found = search.run(terrain)
+  Flood { terrain, drains: found.drains, order: found.order, turns: found.turns }
+}
+
+pub fn Flood.size(self) -> Size { @drains.size }
+
+// The depth of the water on a cell, in centimeters.
+pub fn Flood.depth(self, cell: Cell) -> Int {
+  require 0 <= cell < @size()
+  claim result >= 0
+
+  @drains[cell].level - @terrain.ground[cell]
+}
+
+// Steps count from 1, so that step 0 is the moment before any cell is taken.
+pub fn Flood.step_of(self, cell: Cell) -> Int { @turns[cell] + 1 }
+
+// Where a cell stood once the search had made that many steps.
+pub fn Flood.stage_at(self, cell: Cell, step: Int) -> Stage {
+  if @step_of(cell) <= step { return :taken }
+  next = @drains[cell].next else return :frontier
+  if @step_of(next) <= step { :frontier } else { :unseen }
+}
+
+// A chain of touching cells that ends at an outlet, whether or not it follows the arrows.
+pub spec fn is_way_out(terrain: Terrain, way: [Cell]) -> Bool {
+  way.size > 0
+    and (every cell in way { 0 <= cell < terrain.size() })
+    and (every i in 1..way.size { terrain.grid.touches(way[i - 1], way[i]) })
+    and terrain.is_outlet[way[way.size - 1]]
+}
+
+// Follows the arrows from a cell.
+pub fn Flood.route(self, start: Cell) -> List<Cell> {
+  require 0 <= start < @size()
+
+  // The arrows lead to the cell's outlet, and never pass a cell twice.
+  claim is_way_out(@terrain, result)
+    and result[0] == start
+    and result.last() == @drains[start].outlet
+  claim every i in 1..result.size { @drains[result[i - 1]].next == result[i] }
+  claim every j in 0..result.size {
+    every i in 0..j { result[i] != result[j] }
+  }
+
+  // Water at the filled level can leave this way, and passes the gap as it does.
+  claim every cell in result { @terrain.ground[cell] <= @drains[start].level }
+  claim result.has(@drains[start].gap)
+  claim terminates
+  claim never panics
+
+  var route: List<Cell> = [start], cell = start
+  while @drains[cell].next is some(next) {
+    invariant 0 <= cell < @size() and route.last() == cell
+    invariant every passed in route { 0 <= passed < @size() and @turns[passed] >= @turns[cell] }
+    invariant @drains[cell].level <= @drains[start].level
+    invariant @drains[cell].outlet == @drains[start].outlet
+    invariant route.has(@drains[start].gap) or @drains[cell].gap == @drains[start].gap
+    decreases @turns[cell]
+
+    route.push(next)
+    cell = next
+  }
+
+  route
+}
+
+// Water can't leave from any lower level, since every way out has ground that's at least as high.
+pub proof fn no_way_out_is_lower(flood: Flood, way: [Cell]) {
+  require is_way_out(flood.terrain, way)
+  decreases way.size
+  claim any cell in way { flood.terrain.ground[cell] >= flood.drains[way[0]].level }
+
+  if way.size > 1 { no_way_out_is_lower(flood, way[1..]) }
+}
