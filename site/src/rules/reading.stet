@@ -1,0 +1,136 @@
+// Reads a grid of heights that was copied from a spreadsheet, a CSV file or an Esri ASCII raster.
+import unicode
+
+import ./grid { Grid, Side, column_name, max_side }
+import ./terrain { CellWidth, Height, Terrain }
+
+pub table Unit | label: Str    | scale: F64 {
+  meters       | "Meters"      | 100.0
+  centimeters  | "Centimeters" | 1.0
+}
+
+// Only a raster says how wide its cells are.
+pub data Reading { terrain: Terrain, cell_width: CellWidth? }
+
+pub type Problem =
+  | empty
+  | too_large(columns: Int, rows: Int)
+  | ragged(row: Int, found: Int, expected: Int)
+  | unlike_header(columns: Int, rows: Int)
+  | missing(cell: Text)
+  | not_a_number(cell: Text, word: Text)
+  | out_of_range(cell: Text, word: Text)
+
+pub fn Problem.message(self) -> Text {
+  match self {
+    :empty => "There are no heights here yet."
+    :too_large(columns, rows) =>
+      "This grid is {columns} × {rows} cells. The most is {max_side} × {max_side}."
+    :ragged(row, found, expected) =>
+      "Row {row} has {found.with_noun("height", "heights")}, but row 1 has {expected}."
+    :unlike_header(columns, rows) =>
+      "This grid is {columns} × {rows} cells, which isn't what its header says."
+    :missing(cell) => "Cell {cell} has no height. Every cell needs one."
+    :not_a_number(cell, word) => "Cell {cell} has “{word}”, which isn't a number."
+    :out_of_range(cell, word) => "Cell {cell} has {word}, which isn't between −500 and 9000 m."
+  }
+}
+
+pub fn read(text: Str, unit: Unit) -> Reading {
+  (header, lines) = split_header(text)
+  words = split_cells(lines)
+  grid = shape_of(words)
+  if (header.get("ncols") else F64(grid.columns)) != F64(grid.columns)
+      or (header.get("nrows") else F64(grid.rows)) != F64(grid.rows) {
+    fail Problem.unlike_header(grid.columns, grid.rows)
+  }
+
+  var ground = List<Height>()
+  for row in words {
+    for word in row {
+      ground.push(read_height(word, unit, header.get("nodata_value"), grid.name_of(ground.size)))
+    }
+  }
+
+  Reading {
+    terrain: Terrain(grid, ground),
+    cell_width: if header.get("cellsize") is some(width) { CellWidth.of(width) } else { none },
+  }
+}
+
+const header_names: List<Text> = [
+  "ncols", "nrows", "xllcorner", "yllcorner", "xllcenter", "yllcenter", "cellsize", "nodata_value",
+]
+
+// Returns a raster's settings, and the lines that have heights. A line that has only tabs is a
+// spreadsheet's row of empty cells, and dropping it would join the rows on either side.
+fn split_header(text: Str) -> (Map<Text, F64>, List<Text>) {
+  var header = Map<Text, F64>(), lines = List<Text>()
+  for line in text.replace("\u{feff}", "").replace("\r", "\n").lines() {
+    if line.lower_ascii().words().list() is [name, word]
+        and header_names.has(name)
+        and read_number(word) is some(number) {
+      header[name] = number
+    } else if not line.is_blank() or (line.has('\t') and not lines.is_empty()) {
+      lines.push(line)
+    }
+  }
+
+  while lines.last() is some(last) and last.is_blank() { _ = lines.pop() }
+  (header, lines)
+}
+
+// A Dutch spreadsheet writes 1,5 for one and a half. So a comma only separates cells when nothing
+// else does, or when it has a space beside it. None stands for any run of spaces.
+fn separator_of(lines: [Text]) -> u8? {
+  if lines.any(line => line.has(';')) { return ';' }
+  if lines.any(line => line.trim().has('\t')) { return '\t' }
+  has_spaced_commas = lines.any(line => line.contains(", ") or line.contains(" ,"))
+  if has_spaced_commas or not lines.any(line => line.trim().has(' ')) { ',' } else { none }
+}
+
+fn split_cells(lines: [Text]) -> List<List<Text>> {
+  separator =
+    separator_of(lines) else return lines.map(line => line.words().list().map(word => Text(word)))
+  var rows = lines.map(line => line.split(separator).list().map(word => Text(unicode.trim(word))))
+
+  // Some programs end every line with a separator.
+  if rows.all(row => row.size > 1 and row.last() == "") {
+    for edit row in rows { _ = row.pop() }
+  }
+
+  rows
+}
+
+fn shape_of(words: [List<Text>]) -> Grid {
+  first = words.first() else fail Problem.empty
+  for index, row in words {
+    if row.size != first.size { fail Problem.ragged(index + 1, row.size, first.size) }
+  }
+
+  (some(columns), some(rows)) =
+    (Side.of(first.size), Side.of(words.size)) else fail Problem.too_large(first.size, words.size)
+  Grid { columns, rows }
+}
+
+fn read_number(word: Str) -> F64? { word.replace("−", "-").replace(",", ".").to_float() }
+
+// Rasters mark a hole with this number, and it often outlives the header that says so.
+const usual_no_data = -9999.0
+
+fn read_height(word: Str, unit: Unit, no_data: F64?, cell: Str) -> Height {
+  if word.is_empty() { fail Problem.missing(cell) }
+  number = read_number(word) else fail Problem.not_a_number(cell, word.first_bytes(20))
+  if number == no_data or number == usual_no_data { fail Problem.missing(cell) }
+  to_height(number, unit) else fail Problem.out_of_range(cell, word.first_bytes(20))
+}
+
+// Rounds to the nearest centimeter. The first rounding removes the error of binary fractions, which
+// would otherwise put 1.005 m just under the half.
+fn to_height(number: F64, unit: Unit) -> Height? {
+  centimeters = (number * unit.scale * 1e6).round() / 1e6
+  Height.of(try centimeters.round().to_int())
+}
+
+// Reads one height in meters, as it's typed into a field.
+pub fn read_meters(text: Str) -> Height? { to_height(try read_number(unicode.trim(text)), :meters) }

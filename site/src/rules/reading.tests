@@ -1,0 +1,59 @@
+import ./sketches { Sketch }
+
+test "each usual way of writing a grid gives the same heights" {
+  text = each(
+    "-1.5 0.25\n2 -0.07",
+    "  -1,5   0,25 \r\n\r\n  2 −0,07\r\n",
+    "-1,5\t0,25\n2\t-0,07\n\t\n",
+    "\u{feff}-1,5;0,25;\n+2;-0,07;",
+    "-1.5,0.25\r2,-0.07",
+    "-1.5, 2.5e-1\n2, -0.0699",
+  )
+
+  terrain = read(text, :meters).terrain
+  expect terrain.grid == Grid { columns: 2, rows: 2 } and terrain.ground == [-150, 25, 200, -7]
+}
+
+test "heights are rounded to centimeters" {
+  expect read("1.005 -1.005 1.004", :meters).terrain.ground == [101, -101, 100]
+  expect read("-150 2.5", :centimeters).terrain.ground == [-150, 3]
+}
+
+const header =
+  "NCOLS 3\nnrows 2\nxllcorner 120000\nyllcorner 480000\ncellsize 0.5\nNODATA_value -99\n"
+
+test "a raster's header gives the cell width, and has to match" {
+  reading = read("{header}1 2 3\n4 5 6", :meters)
+  expect reading.cell_width == 0.5 and reading.terrain.grid == Grid { columns: 3, rows: 2 }
+  expect read("{header}1 2 3", :meters) fails Problem.unlike_header(3, 1)
+  expect read("{header}1 2 3\n4 5 -99.0", :meters) fails Problem.missing("C2")
+}
+
+test "a problem names its place" {
+  expect read(" \n", :meters) fails Problem.empty
+  expect read("1 2\n3", :meters) fails Problem.ragged(2, 1, 2)
+  expect read("1\t\t2", :meters) fails Problem.missing("B1")
+  expect read("1\t2\n\t\n3\t4", :meters) fails Problem.missing("A2")
+  expect read("1 -9999", :centimeters) fails Problem.missing("B1")
+  expect read("1 2\n3 dijk", :meters) fails Problem.not_a_number("B2", "dijk")
+  expect read("1 3.4e38", :meters) fails Problem.out_of_range("B1", "3.4e38")
+  expect read_meters(each("nan", "inf", "", "-500.01")) is none
+}
+
+test "the largest grid is read, and a larger one isn't" {
+  row = "1 ".repeat(64) + "\n"
+  expect read(row.repeat(64), :meters).terrain.size() == 4096
+  expect read(row.repeat(65), :meters) fails Problem.too_large(64, 65)
+}
+
+test "a grid that's written out reads back" (sketch: Sketch) {
+  terrain = sketch.terrain()
+  separator = each(" ", "\t", ";", ",", ", ")
+  lines = terrain.ground.chunks(terrain.grid.columns)
+    .map(row => row.map(height => "{height}").join(separator))
+  expect read(lines.join("\n"), :centimeters).terrain.ground == terrain.ground
+}
+
+test "any text is either read or explained" (text: Text) {
+  _ = read(text, :meters) catch problem { expect not problem.message().is_empty() }
+}
