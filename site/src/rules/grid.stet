@@ -29,6 +29,10 @@ pub fn Grid.cell_at(self, column: Int, row: Int) -> Cell? {
   if 0 <= column < @columns and 0 <= row < @rows { row * @columns + column } else { none }
 }
 
+pub fn Grid.is_on_edge(self, cell: Cell) -> Bool {
+  not (0 < @column_of(cell) < @columns - 1 and 0 < @row_of(cell) < @rows - 1)
+}
+
 // Whether water can pass straight from one cell to the other.
 pub spec fn Grid.touches(self, a: Cell, b: Cell) -> Bool {
   opaque

@@ -1,0 +1,29 @@
+import ./sketches { terrain_of }
+
+fn basin() -> Plan {
+  Plan("Basin", terrain_of(3, [9, 9, 9, 9, 0, 5, 9, 9, 9], []), 10.0)
+}
+
+fn outlets(plan: Plan) -> List<Cell> {
+  plan.survey.cells().filter(cell => plan.terrain().is_outlet[cell])
+}
+
+test "earthworks can be taken back or kept" {
+  var plan = basin()
+  plan.set_height(1, 2)
+  expect plan.changed_cells() == [1] and plan.terrain().ground[1] == 2
+  plan.restore_ground()
+  expect plan == basin()
+  plan.set_height(1, 2)
+  plan.keep_ground()
+  expect plan.changed_cells().is_empty() and plan.survey.ground[1] == 2
+}
+
+test "outlets can be put on the edge" {
+  var plan = basin()
+  plan.open_lowest_edge_cell()
+  expect outlets(plan) == [5]
+  plan.open_whole_edge()
+  plan.toggle_outlet(0)
+  expect outlets(plan) == [1, 2, 3, 5, 6, 7, 8]
+}
