@@ -1,0 +1,34 @@
+// All that's known about one terrain.
+import ./catchments { Catchment }
+import ./flood { Flood }
+import ./grid { Cell }
+import ./ponds { Pond }
+import ./terrain { Terrain }
+
+// The ponds go from the largest to the smallest, and `pond_at` gives each cell's place among them.
+pub data Outcome {
+  flood: Flood,
+  ponds: List<Pond>,
+  pond_at: List<Int?>,
+  catchments: List<Catchment>,
+}
+
+pub fn Outcome.of(terrain: Terrain) -> Outcome? {
+  filled = try Flood.of(terrain)
+  found = ponds.find(filled).sorted_by(pond => -pond.volume)
+  Outcome {
+    flood: filled,
+    ponds: found,
+    pond_at: ponds.by_cell(found, filled.size()),
+    catchments: catchments.find(filled),
+  }
+}
+
+pub fn Outcome.volume(self) -> Int { @ponds.sum(pond => pond.volume) }
+pub fn Outcome.wet_area(self) -> Int { @ponds.sum(pond => Int(pond.cells.size)) }
+
+// The place of the pond that covers this cell, or else of the one whose gap it is.
+pub fn Outcome.pond_of(self, cell: Cell) -> Int? {
+  gap = @flood.drains[cell].gap
+  Int(try @ponds.find_where(pond => pond.gap == gap))
+}

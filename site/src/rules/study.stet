@@ -1,0 +1,71 @@
+// A plan's two floods, side by side.
+import ./families { Family }
+import ./grid { column_name }
+import ./outcome { Outcome }
+import ./plan { Plan }
+
+pub type Fate = new | drained | split | merged | reshaped | smaller | larger
+
+// What became of a family of ponds. `before` and `after` are volumes.
+pub data PondChange { name: Text, fate: Fate, before: Int, after: Int }
+
+// `names` has a name for each pond of `after`, and `changes` leaves out the ponds that are as they
+// were.
+pub data Study { before: Outcome, after: Outcome, names: List<Text>, changes: List<PondChange> }
+
+// The survey's ponds are numbered from the largest, and keep their numbers through any earthworks.
+// The pieces of pond 2 are 2a and 2b, merged ponds take the lowest number, and new ones go on from
+// the survey's last.
+pub fn Study.of(plan: Plan) -> Study? {
+  before = try Outcome.of(plan.survey)
+  after = try Outcome.of(plan.terrain())
+  var names = List.filled(after.ponds.size, Text()), changes = List<PondChange>()
+  var last_number: Int = before.ponds.size
+  for family in families.find(before.ponds, after.ponds, overlaps(before, after)) {
+    if family.before.is_empty() { last_number += 1 }
+    numbers: List<Int> = if family.before.is_empty() {
+      [last_number]
+    } else {
+      family.before.map(index => index + 1)
+    }
+
+    for piece, index in family.after {
+      letter = if family.after.size > 1 { column_name(piece).lower_ascii() } else { "" }
+      names[index] = "{numbers[0]}{letter}"
+    }
+
+    if has_changed(family, before, after) {
+      name = numbers.map(number => "{number}").join(" + ")
+      changes.push(PondChange {
+        name,
+        fate: fate_of(family),
+        before: family.volume_before,
+        after: family.volume_after,
+      })
+    }
+  }
+
+  Study { before, after, names, changes }
+}
+
+fn overlaps(before: Outcome, after: Outcome) -> List<(Int, Int)> {
+  before.flood.order.filter_map(cell => some((try before.pond_at[cell], try after.pond_at[cell])))
+}
+
+fn has_changed(family: Family, before: Outcome, after: Outcome) -> Bool {
+  ([earlier], [later]) = (family.before, family.after) else return true
+  family.volume_before != family.volume_after
+    or before.ponds[earlier].level != after.ponds[later].level
+}
+
+fn fate_of(family: Family) -> Fate {
+  match (family.before.size, family.after.size) {
+    (0, _) => :new
+    (_, 0) => :drained
+    (1, 1) if family.volume_after < family.volume_before => :smaller
+    (1, 1) if family.volume_after > family.volume_before => :larger
+    (1, pieces) if pieces > 1 => :split
+    (pieces, 1) if pieces > 1 => :merged
+    else => :reshaped
+  }
+}
