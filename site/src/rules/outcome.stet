@@ -32,3 +32,5 @@ pub fn Outcome.pond_of(self, cell: Cell) -> Int? {
   gap = @flood.drains[cell].gap
   Int(try @ponds.find_where(pond => pond.gap == gap))
 }
+
+pub fn Outcome.deepest(self) -> Int { @flood.order.map(cell => @flood.depth(cell)).max() else 0 }

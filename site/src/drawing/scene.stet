@@ -1,0 +1,92 @@
+// What the map shows at one step of the search.
+import ../rules/grid { Cell }
+import ../rules/outcome { Outcome }
+import ../rules/terrain { Height, Terrain }
+import ./shapes
+import ./tints
+
+// `water` has the wet cells of each band of depth, and `reached` the cells of each outlet's hue.
+pub data Scene {
+  unseen: List<Cell> = [],
+  frontier: List<Cell> = [],
+  water: List<List<Cell>> = List.filled(tints.water_bands, []),
+  reached: List<List<Cell>> = List.filled(tints.outlet_hues, []),
+}
+
+// A cell gets its water and its arrow as it joins the frontier.
+pub fn Scene.at(outcome: Outcome, step: Int, deepest: Int) -> Scene {
+  flood = outcome.flood
+  var scene = Scene {}
+  for cell, drain in flood.drains {
+    stage = flood.stage_at(cell, step)
+    if stage == :unseen {
+      scene.unseen.push(cell)
+      continue
+    }
+
+    if stage == :frontier { scene.frontier.push(cell) }
+    if flood.depth(cell) > 0 {
+      scene.water[tints.water_band(flood.depth(cell), deepest)].push(cell)
+    }
+
+    scene.reached[hue_of(outcome, drain.outlet)].push(cell)
+  }
+
+  scene
+}
+
+pub fn hue_of(outcome: Outcome, outlet: Cell) -> Int {
+  outcome.catchments.partition_point(catchment => catchment.outlet < outlet) % tints.outlet_hues
+}
+
+// The cells of each band of height.
+pub fn ground_layers(terrain: Terrain, limits: [Height]) -> List<List<Cell>> {
+  var layers = List.filled(tints.ground_bands, List<Cell>())
+  for cell, height in terrain.ground { layers[tints.ground_band(limits, height)].push(cell) }
+  layers
+}
+
+// Short arrows sit on the line between two cells, which leaves their middles free for numbers.
+pub fn arrows(outcome: Outcome, cells: [Cell], are_short: Bool) -> Text {
+  (tail, tip) = if are_short { (8, 12) } else { (-4, 6) }
+  var path = ""
+  for cell in cells {
+    next = outcome.flood.drains[cell].next else continue
+    path.add(shapes.arrow(outcome.flood.terrain.grid, cell, next, tail, tip))
+  }
+
+  path
+}
+
+// The lines where the search from one outlet has met the search from another.
+pub fn divides(outcome: Outcome, step: Int) -> Text {
+  flood = outcome.flood
+  shapes.borders(flood.terrain.grid, (a, b) => {
+    (some(one), some(other)) = (a, b) else return false
+    flood.drains[one].outlet != flood.drains[other].outlet
+      and flood.stage_at(one, step) != :unseen
+      and flood.stage_at(other, step) != :unseen
+  })
+}
+
+// A strip of shade where higher ground lies to the north or the west, which shows up the dikes.
+pub fn shade(terrain: Terrain) -> Text {
+  grid = terrain.grid
+  relief = (terrain.ground.max() else 0) - (terrain.ground.min() else 0)
+  var path = ""
+  for cell in terrain.cells() {
+    (x, y) = shapes.corner(grid, cell)
+    (column, row) = (grid.column_of(cell), grid.row_of(cell))
+    north = shade_width(terrain, cell, grid.cell_at(column, row - 1), relief)
+    west = shade_width(terrain, cell, grid.cell_at(column - 1, row), relief)
+    if north > 0 { path.add("M{x} {y}h{shapes.side}v{north}h-{shapes.side}z") }
+    if west > 0 { path.add("M{x} {y}h{west}v{shapes.side}h-{west}z") }
+  }
+
+  path
+}
+
+fn shade_width(terrain: Terrain, cell: Cell, beside: Cell?, relief: Int) -> Int {
+  rise = terrain.ground[beside else return 0] - terrain.ground[cell]
+  if rise > 0 { min(rise * 20 / relief, 4) } else { 0 }
+}

@@ -1,0 +1,41 @@
+// The layers of the map's drawing, from the ground up.
+import ../drawing/scene { Scene }
+import ../drawing/shapes { outline, squares }
+import ../drawing/tints
+import ../rules/outcome { Outcome }
+import ../state/polder
+
+// The bands come from the survey, so that digging one cell doesn't recolor the others.
+pub view Ground() {
+  live layers = scene.ground_layers(polder.terrain, tints.ground_limits(polder.plan.survey.ground))
+
+  <g class="tiles">
+    for band, cells in @layers key band {
+      <path class="ground-{band}" d={squares(polder.grid, cells)}/>
+    }
+  </g>
+  <path class="shade" d={scene.shade(polder.terrain)}/>
+  <path
+    class="grid-lines"
+    d={shapes.borders(polder.grid, (a, b) => a is not none and b is not none)}
+  />
+}
+
+pub view Search(outcome: Outcome, step: Int) {
+  live now = Scene.at(outcome, step, polder.deepest)
+
+  grid = outcome.flood.terrain.grid
+
+  <g class="tiles">
+    <path class="unseen" d={squares(grid, @now.unseen)}/>
+    for band, cells in @now.water key band {
+      <path class="water-{band}" d={squares(grid, cells)}/>
+    }
+  </g>
+  <path class="shore" d={outline(grid, @now.water.flat_map(cells => cells))}/>
+  <path class="frontier" d={squares(grid, @now.frontier, inset: 2)}/>
+  <path class="divides" d={scene.divides(outcome, step)}/>
+  for hue, cells in @now.reached key hue {
+    <path class="arrows outlet-{hue}" d={scene.arrows(outcome, cells, false)}/>
+  }
+}

@@ -1,0 +1,47 @@
+// How heights, areas and volumes are written.
+import ../rules/terrain { CellWidth }
+
+// Writes a whole number of small units with a decimal point, so that 125 at two places is 1.25.
+fn decimal(units: Int, places: Int) -> Text {
+  scale = 10.pow(places)
+  sign = if units < 0 { "−" } else { "" }
+  whole = "{sign}{(units.abs() / scale).with_commas()}"
+  if places == 0 { whole } else { "{whole}.{(units.abs() % scale).zero_pad(places)}" }
+}
+
+// Rounds to at most `places`, and leaves off any zeros at the end.
+fn rounded(value: F64, places: Int) -> Text {
+  units = (value * F64(10.pow(places))).round().to_int() else panic("the figure is too large")
+  if places > 0 and units % 10 == 0 { rounded(value, places - 1) } else { decimal(units, places) }
+}
+
+// Keeps three digits of a small amount, so that a puddle is never written as 0.
+fn amount(value: F64) -> Text {
+  rounded(value, [100.0, 10.0, 1.0, 0.1].count(limit => value.abs() < limit))
+}
+
+pub fn bare_meters(centimeters: Int) -> Text { decimal(centimeters, 2) }
+pub fn meters(centimeters: Int) -> Text { "{bare_meters(centimeters)} m" }
+
+// Turns counts of cells into real sizes. All of a grid's areas are in the same unit.
+pub data Scale { cell_width: CellWidth, grid_size: Int }
+
+fn Scale.square_meters(self, cells: Int) -> F64 { F64(cells) * @cell_width * @cell_width }
+
+pub fn Scale.area(self, cells: Int) -> Text {
+  if @square_meters(@grid_size) < 100_000.0 { return "{rounded(@square_meters(cells), 2)} m²" }
+  "{rounded(@square_meters(cells) / 10_000.0, 4)} ha"
+}
+
+// `depths` is a sum of cells' depths, in centimeters.
+pub fn Scale.volume(self, depths: Int) -> Text { "{amount(@square_meters(depths) / 100.0)} m³" }
+
+expect [-5, 0, 125, -100].map(meters) == ["−0.05 m", "0.00 m", "1.25 m", "−1.00 m"]
+
+test "sizes follow the width of a cell" {
+  wide = Scale { cell_width: 25.0, grid_size: 400 }
+  expect wide.area(3) == "0.1875 ha" and wide.area(400) == "25 ha"
+  expect wide.volume(1000) == "6,250 m³" and wide.volume(-1) == "−6.25 m³"
+  fine = Scale { cell_width: 0.1, grid_size: 400 }
+  expect fine.area(3) == "0.03 m²" and fine.volume(1) == "0.0001 m³" and fine.volume(0) == "0 m³"
+}

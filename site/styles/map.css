@@ -1,0 +1,102 @@
+/* The map is like a printed sheet, so its colors are the same in light and dark. */
+:root {
+  --ink: #17282f;
+  --frontier: #ffb020;
+  --gap: #d9480f;
+  --shore: #1c6a9e;
+}
+
+.ground-0 { --tint: #76a57a }
+.ground-1 { --tint: #86b081 }
+.ground-2 { --tint: #96ba88 }
+.ground-3 { --tint: #a7c490 }
+.ground-4 { --tint: #b8ce99 }
+.ground-5 { --tint: #c9d7a3 }
+.ground-6 { --tint: #d9deae }
+.ground-7 { --tint: #e7e2b6 }
+.ground-8 { --tint: #e8d8a6 }
+.ground-9 { --tint: #dfc695 }
+.ground-10 { --tint: #d6b888 }
+.ground-11 { --tint: #cdab7d }
+
+.water-0 { --tint: #c0e5f5 }
+.water-1 { --tint: #9fd3ef }
+.water-2 { --tint: #7fc0e8 }
+.water-3 { --tint: #63addf }
+.water-4 { --tint: #4b9ad4 }
+
+.outlet-0 { --hue: #1d3f8f }
+.outlet-1 { --hue: #8f1f55 }
+.outlet-2 { --hue: #0b5d4e }
+.outlet-3 { --hue: #7a3d0a }
+.outlet-4 { --hue: #5b2ca0 }
+.outlet-5 { --hue: #37474f }
+
+.map-frame { container-type: inline-size; overflow: auto }
+
+/* A cell is as large as it can be with the whole grid in view. */
+.map {
+  --ruler: 1.25rem;
+  --cell: clamp(
+    var(--smallest-cell, 4px),
+    min((100cqw - 2 * var(--ruler)) / var(--columns), max(100dvh - 27rem, 20rem) / var(--rows)),
+    6rem
+  );
+  display: grid;
+  grid-template: var(--ruler) calc(var(--rows) * var(--cell)) / var(--ruler) calc(var(--columns) * var(--cell));
+  width: max-content;
+  margin-inline: auto;
+  padding: 0 var(--ruler) 0.5rem 0;
+  user-select: none;
+}
+
+.ruler { display: flex; color: var(--muted-foreground); font-size: 0.625rem }
+.ruler.across { grid-area: 1 / 2 }
+.ruler.down { grid-area: 2 / 1; flex-direction: column; align-items: center }
+.ruler span { container-type: inline-size; width: var(--cell); display: flex; flex: 1; align-items: center; justify-content: center }
+.ruler i { font-style: normal; white-space: nowrap }
+
+@container (width < 17px) {
+  .ruler span:not(:nth-child(5n)) i { display: none }
+}
+
+.map-sheet { grid-area: 2 / 2; position: relative }
+.map-sheet > svg { display: block; width: 100%; height: 100%; border-radius: 3px }
+.map-sheet > svg path { fill: none; stroke-linecap: round; stroke-linejoin: round }
+
+.map-sheet > svg {
+  .tiles path { fill: var(--tint); shape-rendering: crispEdges }
+  .tiles .unseen { fill: #f3efe6; opacity: 0.66 }
+  .shade { fill: rgb(50 45 20 / 0.13) }
+  .grid-lines { stroke: rgb(23 40 47 / 0.08); vector-effect: non-scaling-stroke }
+  .shore { stroke: var(--shore); stroke-width: 1.25; vector-effect: non-scaling-stroke }
+  .frontier { fill: rgb(255 176 32 / 0.45); stroke: #e08600; stroke-width: 1.5; vector-effect: non-scaling-stroke }
+  .divides { stroke: var(--ink); stroke-width: 2.5; vector-effect: non-scaling-stroke }
+  .arrows { stroke: var(--hue); stroke-width: 0.9; opacity: 0.75 }
+}
+
+.pin {
+  position: absolute;
+  left: calc((var(--column) + 0.5) * var(--cell));
+  top: calc((var(--row) + 0.5) * var(--cell));
+  translate: -50% -50%;
+  pointer-events: none;
+  --size: clamp(0.85rem, var(--cell) * 0.85, 1.5rem);
+}
+
+.outlet-pin, .gap-pin {
+  display: inline-grid;
+  place-items: center;
+  min-width: var(--size, 1.25rem);
+  height: var(--size, 1.25rem);
+  color: white;
+  font-size: calc(var(--size, 1.25rem) * 0.6);
+  font-weight: 700;
+  line-height: 1;
+  white-space: nowrap;
+  box-shadow: 0 0 0 1.5px white;
+}
+
+.outlet-pin { border-radius: 4px; background: var(--hue) }
+.outlet-pin svg { width: 1.3em; height: 1.3em }
+.gap-pin { padding-inline: 0.3em; border-radius: 1rem; background: var(--gap) }
