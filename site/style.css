@@ -1,4 +1,8 @@
 @import "stet/look";
+@import "./styles/frame.css";
 @import "./styles/map.css";
+@import "./styles/player.css";
 
 @palette { color: #14668f; gray: warm }
+
+:root { --font-heading: "Iowan Old Style", "Palatino Linotype", Charter, Georgia, "Liberation Serif", serif }

@@ -71,6 +71,7 @@
   .grid-lines { stroke: rgb(23 40 47 / 0.08); vector-effect: non-scaling-stroke }
   .shore { stroke: var(--shore); stroke-width: 1.25; vector-effect: non-scaling-stroke }
   .frontier { fill: rgb(255 176 32 / 0.45); stroke: #e08600; stroke-width: 1.5; vector-effect: non-scaling-stroke }
+  .latest { fill: white; stroke: var(--gap); stroke-width: 2.5; vector-effect: non-scaling-stroke }
   .divides { stroke: var(--ink); stroke-width: 2.5; vector-effect: non-scaling-stroke }
   .arrows { stroke: var(--hue); stroke-width: 0.9; opacity: 0.75 }
 }

@@ -34,6 +34,10 @@ pub view Search(outcome: Outcome, step: Int) {
   </g>
   <path class="shore" d={outline(grid, @now.water.flat_map(cells => cells))}/>
   <path class="frontier" d={squares(grid, @now.frontier, inset: 2)}/>
+  if 0 < step < grid.size() {
+    <path class="latest" d={squares(grid, [outcome.flood.order[step - 1]])}/>
+  }
+
   <path class="divides" d={scene.divides(outcome, step)}/>
   for hue, cells in @now.reached key hue {
     <path class="arrows outlet-{hue}" d={scene.arrows(outcome, cells, false)}/>

@@ -5,6 +5,7 @@ import ../drawing/shapes { side }
 import ../rules/grid { Cell, column_name }
 import ../rules/study { Study }
 import ../state/polder
+import ../state/replay
 import ./layers
 
 pub view PolderMap() {
@@ -17,7 +18,7 @@ pub view PolderMap() {
         <svg viewBox="0 0 {grid.columns * side} {grid.rows * side}" aria-hidden="true">
           <layers.Ground/>
           if polder.study is some(study) {
-            <layers.Search outcome={study.after} step={grid.size()}/>
+            <layers.Search outcome={study.after} step={replay.step}/>
           }
         </svg>
         if polder.study is some(study) { <Pins study={study}/> }
@@ -44,6 +45,7 @@ view Pins(study: Study) {
   }
 
   for index, pond in study.after.ponds key pond.gap {
+    if study.after.flood.step_of(pond.gap) > replay.step { continue }
     <Pin cell={pond.gap} class="gap-pin">{study.names[index]}</Pin>
   }
 }

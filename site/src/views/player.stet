@@ -1,0 +1,53 @@
+// The controls that step through the search.
+import icons { Icon }
+
+import ../rules/study { Study }
+import ../state/replay { Pace }
+import ../words/narration { narrate }
+import ./buttons { IconButton }
+
+pub view Player(study: Study) {
+  <div class="player">
+    <Transport/>
+    // A screen reader hears a step that's made by hand, but not the many that fly by in a replay.
+    <p class="narration" aria-live={if replay.is_playing { "off" } else { "polite" }}>
+      {narrate(study, replay.step)}
+    </p>
+  </div>
+}
+
+view Transport() {
+  live is_at_start = replay.step == 0
+  live is_at_end = replay.step == replay.last_step
+
+  <div class="transport">
+    <button class="primary play" on.click={replay.toggle()}>
+      if replay.is_playing {
+        <Icon name={icons.pause}/>"Pause"
+      } else {
+        <Icon name={icons.play}/>
+        if @is_at_end { "Replay" } else { "Play" }
+      }
+    </button>
+    <IconButton label="To the start" disabled={@is_at_start} on.click={replay.go_to(0)}>
+      <Icon name={icons.chevron_first}/>
+    </IconButton>
+    <IconButton label="Step back" disabled={@is_at_start} on.click={replay.go_to(replay.step - 1)}>
+      <Icon name={icons.chevron_left}/>
+    </IconButton>
+    <IconButton label="Step forward" disabled={@is_at_end} on.click={replay.go_to(replay.step + 1)}>
+      <Icon name={icons.chevron_right}/>
+    </IconButton>
+    <IconButton label="To the end" disabled={@is_at_end} on.click={replay.go_to(replay.last_step)}>
+      <Icon name={icons.chevron_last}/>
+    </IconButton>
+    <span class="step-count">"Step {replay.step} of {replay.last_step}"</span>
+    <div class="segmented" role="group" aria-label="Speed">
+      for pace in Pace.all {
+        <button aria-pressed={replay.pace == pace} on.click={replay.set_pace(pace)}>
+          {pace.label}
+        </button>
+      }
+    </div>
+  </div>
+}

@@ -1,0 +1,28 @@
+// Says what the search did at each step.
+import ../rules/grid { Cell }
+import ../rules/study { Study }
+import ./units { meters }
+
+pub fn narrate(study: Study, step: Int) -> Text {
+  flood = study.after.flood
+  if step == 0 {
+    outlets = study.after.catchments.size.with_noun("outlet", "outlets")
+    return "The frontier starts with {outlets}. Each step takes its lowest cell, and adds that cell's neighbors."
+  }
+
+  ending = if step == flood.size() { " Every cell now has a way to an outlet." } else { "" }
+  describe_taking(study, flood.order[step - 1]) + ending
+}
+
+fn describe_taking(study: Study, cell: Cell) -> Text {
+  flood = study.after.flood
+  drain = flood.drains[cell]
+  name = "{if drain.next is none { "outlet " } else { "" }}{flood.terrain.grid.name_of(cell)}"
+  taking = "Took {name}, the lowest on the frontier at {meters(drain.level)}."
+  pond = study.names[study.after.pond_of(cell) else return taking]
+  if drain.gap == cell {
+    return "{taking} Lower ground lies behind it, so this is the gap that sets pond {pond}."
+  }
+
+  "{taking} It was raised {flood.depth(cell)} cm, to the level of pond {pond}."
+}

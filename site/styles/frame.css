@@ -1,0 +1,25 @@
+.page { max-width: 110rem; margin-inline: auto; padding: 1rem 1.5rem 2rem }
+
+.masthead { display: flex; flex-wrap: wrap; align-items: center; gap: 0.75rem; margin-bottom: 1rem }
+.masthead hgroup { flex: 1 1 16rem }
+.masthead h1 { font-size: 1.75rem; line-height: 1.1 }
+.masthead p { margin: 0; color: var(--muted-foreground) }
+
+main { display: grid; grid-template-columns: minmax(0, 1fr) 27rem; gap: 1.25rem; align-items: start }
+
+.board, .panel {
+  min-width: 0;
+  padding: 0.875rem 1rem;
+  border: 1px solid var(--border);
+  border-radius: 0.75rem;
+  background: var(--card);
+}
+
+@media (width < 68rem) {
+  main { grid-template-columns: minmax(0, 1fr); gap: 0.75rem }
+}
+
+@media (width < 40rem) {
+  .page { padding: 0.75rem 0.5rem }
+  .board, .panel { padding: 0.625rem }
+}
