@@ -25,3 +25,10 @@ test "a replay can be slowed, paused and interrupted by a step" {
   wait(2s)
   expect tab.is_visible("Step 1 of 540") and tab.is_visible("Play")
 }
+
+test "dragging the timeline stops the replay at that step" {
+  tab = open_tab("/")
+  tab.type("Step", "300")
+  wait(1s)
+  expect tab.is_visible("Step 300 of 540") and tab.is_visible("Play")
+}

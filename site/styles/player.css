@@ -10,3 +10,37 @@
 @media (width < 40rem) {
   .narration { min-height: 3lh }
 }
+
+figure { margin: 0 }
+figcaption { margin-top: 0.25rem; color: var(--muted-foreground); font-size: 0.75rem }
+
+.side-view { display: flex; gap: 0.5rem; height: 5.5rem }
+
+.axis {
+  display: flex;
+  flex-direction: column;
+  justify-content: space-between;
+  color: var(--muted-foreground);
+  font-size: 0.6875rem;
+  text-align: right;
+  white-space: nowrap;
+}
+
+.plot { position: relative; flex: 1; border-radius: 4px; background: rgb(88 168 222 / 0.1) }
+.plot svg { position: absolute; width: 100%; height: 100%; border-radius: inherit }
+.plot .water { fill: #58a8de }
+.plot .land { fill: #bdb485 }
+.plot .gap-pin { --size: 1rem; position: absolute; translate: -50% -115% }
+.plot:has(:focus-visible) { outline: 2px solid var(--ring); outline-offset: 2px }
+
+.still-to-come {
+  position: absolute;
+  inset: 0 0 0 auto;
+  border-left: 2px solid var(--gap);
+  background: color-mix(in srgb, var(--card) 65%, transparent);
+}
+
+/* A thumb with no width keeps the slider's steps in line with the drawing's. */
+.plot input { position: absolute; width: 100%; height: 100%; margin: 0; padding: 0; appearance: none; opacity: 0; cursor: ew-resize }
+.plot input::-webkit-slider-thumb { appearance: none; width: 1px; height: 5.5rem; border: 0 }
+.plot input::-moz-range-thumb { width: 1px; height: 5.5rem; border: 0 }

@@ -1,6 +1,7 @@
 // The controls that step through the search.
 import icons { Icon }
 
+import ./side_view { SideView }
 import ../rules/study { Study }
 import ../state/replay { Pace }
 import ../words/narration { narrate }
@@ -13,6 +14,7 @@ pub view Player(study: Study) {
     <p class="narration" aria-live={if replay.is_playing { "off" } else { "polite" }}>
       {narrate(study, replay.step)}
     </p>
+    <Timeline study={study}/>
   </div>
 }
 
@@ -50,4 +52,27 @@ view Transport() {
       }
     </div>
   </div>
+}
+
+// The cells in the order that they're taken. A slider that can't be seen lies over the drawing.
+view Timeline(study: Study) {
+  <figure class="timeline">
+    <SideView study={study} cells={study.after.flood.order}>
+      <div
+        class="still-to-come"
+        style.left="{F64(replay.step) * 100.0 / F64(study.after.flood.size())}%"
+      ></div>
+      <input
+        type="range"
+        aria-label="Step"
+        min="0"
+        max={replay.last_step}
+        value={replay.step}
+        on.input={replay.go_to(value)}
+      />
+    </SideView>
+    <figcaption>
+      "Every cell, in the order that it's taken. The level never falls, and each dip is a pond. Drag to any step."
+    </figcaption>
+  </figure>
 }

@@ -1,0 +1,51 @@
+import ../drawing/section { Section }
+import ../rules/grid { Cell }
+import ../rules/study { Study }
+import ../words/units { meters }
+
+// Beyond this many, the smaller ponds' numbers would only hide the drawing.
+const most_pins = 16
+
+// Draws the ground and the water along some cells. Its children lie over the drawing.
+pub view SideView(study: Study, cells: List<Cell>, children: view()) {
+  live drawing = Section.through(study.after.flood, cells)
+  live gaps = gaps_among(study, cells)
+
+  <div class="side-view">
+    <div class="axis">
+      <span>{meters(@drawing.highest)}</span><span>{meters(@drawing.lowest)}</span>
+    </div>
+    <div class="plot">
+      <svg
+        viewBox="0 {-@drawing.top()} {cells.size} {@drawing.height()}"
+        preserveAspectRatio="none"
+        aria-hidden="true"
+      >
+        <path class="water" d={@drawing.water}/>
+        <path class="land" d={@drawing.ground}/>
+      </svg>
+      for (pond, place) in @gaps key pond {
+        <span
+          class="gap-pin"
+          aria-hidden="true"
+          style.left="{(F64(place) + 0.5) * 100.0 / F64(cells.size)}%"
+          style.top="{@drawing.percent_down(study.after.ponds[pond].level)}%"
+        >
+          {study.names[pond]}
+        </span>
+      }
+      children()
+    </div>
+  </div>
+}
+
+// The ponds whose gaps are among the cells, each with its gap's place there.
+fn gaps_among(study: Study, cells: [Cell]) -> List<(Int, Int)> {
+  var found = List<(Int, Int)>()
+  for index, pond in study.after.ponds {
+    if cells.find(pond.gap) is some(place) { found.push((index, place)) }
+    if found.size == most_pins { break }
+  }
+
+  found
+}
