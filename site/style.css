@@ -1,6 +1,7 @@
 @import "stet/look";
 @import "./styles/frame.css";
 @import "./styles/map.css";
+@import "./styles/panels.css";
 @import "./styles/player.css";
 
 @palette { color: #14668f; gray: warm }

@@ -1,5 +1,7 @@
 import test_tabs { css, open_tab, wait }
 
+import ./views/visits { figures, open_two_hollows, text_of }
+
 with test_tabs
 
 test "the page opens by playing the search through an example" {
@@ -31,4 +33,47 @@ test "dragging the timeline stops the replay at that step" {
   tab.type("Step", "300")
   wait(1s)
   expect tab.is_visible("Step 300 of 540") and tab.is_visible("Play")
+}
+
+test "the tables have each pond and outlet" {
+  tab = open_two_hollows()
+  expect figures(tab, ".ponds")
+    == "1 | C4 | −0.80 m | 500 m² | 220 m³ | 2 | F2 | −0.50 m | 300 m² | 150 m³"
+  expect text_of(tab, ".ponds header p") == "370 m³ on 800 m²"
+  expect figures(tab, ".outlets") == "A3 | −2.00 m | 4,000 m²"
+  expect text_of(tab, ".outlets header p") == "4,000 m² drained, of 4,000 m²"
+}
+
+test "each kind of step is put into words" {
+  tab = open_two_hollows()
+  for (step, sentence) in [
+    (
+      "0",
+      "The frontier starts with 1 outlet. Each step takes its lowest cell, and adds that cell's neighbors.",
+    ),
+    ("1", "Took outlet A3, the lowest on the frontier at −2.00 m."),
+    ("3", "Took B4, the lowest on the frontier at −1.40 m."),
+    (
+      "5",
+      "Took C4, the lowest on the frontier at −0.80 m. Lower ground lies behind it, so this is the gap that sets pond 1.",
+    ),
+    (
+      "14",
+      "Took G3, the lowest on the frontier at −0.50 m. It was raised 90 cm, to the level of pond 2.",
+    ),
+  ] {
+    tab.type("Step", step)
+    expect text_of(tab, ".narration") == sentence
+  }
+}
+
+test "opening a smaller polder ends the replay of the larger one" {
+  tab = open_tab("/")
+  tab.type("Step", "500")
+  tab.click("Play")
+  tab.click("Examples")
+  tab.click("Two hollows")
+  tab.click("Fast")
+  wait(3s)
+  expect tab.is_visible("Step 40 of 40") and tab.is_visible("Replay")
 }

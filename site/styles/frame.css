@@ -5,6 +5,8 @@
 .masthead h1 { font-size: 1.75rem; line-height: 1.1 }
 .masthead p { margin: 0; color: var(--muted-foreground) }
 
+.choice { display: grid; padding-block: 0.25rem; text-align: start }
+
 main { display: grid; grid-template-columns: minmax(0, 1fr) 27rem; gap: 1.25rem; align-items: start }
 
 .board, .panel {

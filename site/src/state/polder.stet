@@ -1,4 +1,5 @@
 // The plan that's open, and all that follows from it.
+import ../rules/plan { Plan }
 import ../examples/examples { Example }
 import ../rules/study { Study }
 import ../words/units { Scale }
@@ -18,3 +19,5 @@ pub live deepest = if @study is some(study) {
 } else {
   0
 }
+
+pub fn replace_plan(next: Plan) { @plan = next }

@@ -1,0 +1,109 @@
+// The ponds and the outlets, as the finished search has them.
+import fields
+import icons { Icon }
+import extra/data_table { column }
+
+import ../drawing/scene { hue_of }
+import ../rules/grid { Cell }
+import ../rules/study { Study }
+import ../state/polder
+import ../state/replay
+import ../words/units { meters }
+
+// `place` is the pond's place in the study, which has its name.
+pub data PondRow { place: Int, gap: Cell, level: Int, area: Int, volume: Int }
+pub PondRow is fields.Fields
+
+pub data OutletRow { outlet: Cell, height: Int, area: Int }
+pub OutletRow is fields.Fields
+
+fn pond_row(study: Study, place: Int) -> PondRow {
+  pond = study.after.ponds[place]
+  PondRow { place, gap: pond.gap, level: pond.level, area: pond.cells.size, volume: pond.volume }
+}
+
+pub view Ponds(study: Study) {
+  live rows = List.filled_by(study.after.ponds.size, place => pond_row(study, place))
+  live columns = [
+    column("place", "Pond", sortable: false),
+    column("gap", "Gap", sortable: false),
+    column("level", "Spills at"),
+    column("area", "Area"),
+    column("volume", "Volume"),
+  ]
+  live table = data_table.table(@rows, row => "{row.gap}", @columns, is_paged: false)
+
+  <section class="panel ponds">
+    <header>
+      <h2>"Ponds"</h2>
+      <p>
+        "{polder.scale.volume(study.after.volume())} on {polder.scale.area(study.after.wet_area())}"
+      </p>
+    </header>
+    <data_table.Table
+      table={@table}
+      label="Ponds"
+      cards={false}
+      class="figures"
+      empty="No water stands anywhere. Every cell drains freely."
+    >
+      view cell(row, field) {
+        match field {
+          "place" => <span
+            class="gap-pin"
+            class.unreached={study.after.flood.step_of(row.gap) > replay.step}
+          >
+            {study.names[row.place]}
+          </span>
+          "gap" => "{polder.grid.name_of(row.gap)}"
+          "level" => "{meters(row.level)}"
+          "area" => "{polder.scale.area(row.area)}"
+          else => "{polder.scale.volume(row.volume)}"
+        }
+      }
+    </data_table.Table>
+  </section>
+}
+
+pub view Outlets(study: Study) {
+  live rows = study.after.catchments.map(catchment => OutletRow {
+    outlet: catchment.outlet,
+    height: study.after.flood.terrain.ground[catchment.outlet],
+    area: catchment.area,
+  })
+
+  live columns = [
+    column("outlet", "Outlet", sortable: false),
+    column("height", "Height"),
+    column("area", "Drains"),
+  ]
+  live table = data_table.table(@rows, row => "{row.outlet}", @columns, is_paged: false)
+
+  <section class="panel outlets">
+    <header>
+      <h2>"Outlets"</h2>
+      <p>
+        "{polder.scale.area(@rows.sum(row => row.area))} drained, of {polder.scale.area(polder.grid.size())}"
+      </p>
+    </header>
+    <div class="shares" aria-hidden="true">
+      for row in @rows key row.outlet {
+        <span class="outlet-{hue_of(study.after, row.outlet)}" style.flex-grow="{row.area}"></span>
+      }
+    </div>
+    <data_table.Table table={@table} label="Outlets" cards={false} class="figures">
+      view cell(row, field) {
+        match field {
+          "outlet" => <span class="named">
+            <span class="outlet-pin outlet-{hue_of(study.after, row.outlet)}">
+              <Icon name={icons.fan}/>
+            </span>
+            {polder.grid.name_of(row.outlet)}
+          </span>
+          "height" => "{meters(row.height)}"
+          else => "{polder.scale.area(row.area)}"
+        }
+      }
+    </data_table.Table>
+  </section>
+}

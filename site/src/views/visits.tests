@@ -1,0 +1,26 @@
+// Helpers for the page tests. Most of them use the example "Two hollows", whose cells are 10 m
+// wide, so that a centimeter of water on one cell is 1 m³. Inside its dike of 0.50 m it has:
+//
+//         A      B      C      D      E      F      G
+//     2         -1.20  -0.40  -1.30  -1.10  -0.50  -1.00
+//     3  -2.00  -1.60  -0.30  -1.50  -1.20   0.10  -1.40
+//     4         -1.40  -0.80  -1.10  -0.70   0.20  -0.60
+//
+// From the outlet A3, the search takes B3, B4, B2 and the gap C4, which is step 5. Then come pond 1
+// (D4, D3, E3, D2, E2), E4, the gap F2 at step 12, and pond 2 (G2, G3, G4).
+import test_tabs { BrowserTab, css, open_tab }
+
+pub fn open_two_hollows() -> BrowserTab {
+  tab = open_tab("/")
+  tab.click("Examples")
+  tab.click("Two hollows")
+  tab.click("To the end")
+  tab
+}
+
+// All the cells of the table in a part of the page.
+pub fn figures(tab: BrowserTab, part: Str) -> Text {
+  tab.texts(css("{part} td")).filter(text => not text.is_empty()).join(" | ")
+}
+
+pub fn text_of(tab: BrowserTab, selector: Str) -> Text { tab.texts(css(selector)).join(" | ") }
