@@ -1,5 +1,7 @@
 import widgets/tooltips
 
+import ./state/bench
+import ./views/inspector { Inspector, Introduction }
 import ./views/masthead { Masthead }
 import ./views/tables { Outlets, Ponds }
 import ./state/polder
@@ -16,6 +18,11 @@ view Page() {
       </section>
       <div class="panels">
         if polder.study is some(study) {
+          if bench.selected is some(cell) {
+            <Inspector study={study} cell={cell}/>
+          } else {
+            <Introduction/>
+          }
           <Ponds study={study}/>
           <Outlets study={study}/>
         }

@@ -73,6 +73,10 @@
   .frontier { fill: rgb(255 176 32 / 0.45); stroke: #e08600; stroke-width: 1.5; vector-effect: non-scaling-stroke }
   .latest { fill: white; stroke: var(--gap); stroke-width: 2.5; vector-effect: non-scaling-stroke }
   .divides { stroke: var(--ink); stroke-width: 2.5; vector-effect: non-scaling-stroke }
+  .chosen-shore { stroke: #0b4f7c; stroke-width: 2.5; stroke-dasharray: 2 5; vector-effect: non-scaling-stroke }
+  .way-out-edge { stroke: #0b4f7c; stroke-width: 6; vector-effect: non-scaling-stroke }
+  .way-out { stroke: white; stroke-width: 2; stroke-dasharray: 3 7; vector-effect: non-scaling-stroke }
+  .cursor { stroke: var(--ink); stroke-width: 3; vector-effect: non-scaling-stroke }
   .arrows { stroke: var(--hue); stroke-width: 0.9; opacity: 0.75 }
 }
 
@@ -101,3 +105,5 @@
 .outlet-pin { border-radius: 4px; background: var(--hue) }
 .outlet-pin svg { width: 1.3em; height: 1.3em }
 .gap-pin { padding-inline: 0.3em; border-radius: 1rem; background: var(--gap) }
+
+.surface { position: absolute; inset: 0; cursor: pointer; touch-action: manipulation; -webkit-tap-highlight-color: transparent }

@@ -2,9 +2,9 @@
 
 .panel > header { display: flex; flex-wrap: wrap; align-items: baseline; justify-content: space-between; gap: 0 0.75rem; margin-bottom: 0.5rem }
 .panel > header p { margin: 0; color: var(--muted-foreground) }
-.panel h2 { font-size: 1.2rem }
+.panel h2 { margin: 0; font-family: var(--font-heading); font-size: 1.25rem }
 
-.panel .figures { max-height: 17rem; border: 0; font-variant-numeric: tabular-nums }
+.panel .figures { --background: var(--card); max-height: 17rem; border: 0; font-variant-numeric: tabular-nums }
 .figures :is(th, td) { height: 2rem; padding: 0 0.375rem }
 .figures :is(th, td):first-child { text-align: start }
 
@@ -13,3 +13,13 @@
 
 .shares { display: flex; height: 0.5rem; margin-bottom: 0.25rem; border-radius: 1rem; overflow: hidden }
 .shares span { background: var(--hue) }
+
+.inspector, .introduction { display: grid; gap: 0.625rem }
+:is(.inspector, .introduction) p { margin: 0 }
+.inspector > header { align-items: center; margin: -0.375rem -0.5rem -0.375rem 0 }
+
+.route { margin-top: 0.375rem }
+
+.facts { display: flex; flex-wrap: wrap; justify-content: space-between; gap: 0.25rem 1rem; margin: 0 }
+.facts dt { color: var(--muted-foreground); font-size: 0.75rem }
+.facts dd { margin: 0; font-size: 1.25rem; font-weight: 600; line-height: 1.2 }

@@ -30,7 +30,7 @@ figcaption { margin-top: 0.25rem; color: var(--muted-foreground); font-size: 0.7
 .plot svg { position: absolute; width: 100%; height: 100%; border-radius: inherit }
 .plot .water { fill: #58a8de }
 .plot .land { fill: #bdb485 }
-.plot .gap-pin { --size: 1rem; position: absolute; translate: -50% -115% }
+.plot .gap-pin { --size: 1rem; position: absolute; z-index: 1; translate: -50% -115%; pointer-events: none }
 .plot:has(:focus-visible) { outline: 2px solid var(--ring); outline-offset: 2px }
 
 .still-to-come {

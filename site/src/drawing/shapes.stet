@@ -52,6 +52,10 @@ pub fn outline(grid: Grid, cells: [Cell]) -> Text {
   )
 }
 
+pub fn line_through(grid: Grid, cells: [Cell]) -> Text {
+  "M" + cells.map(cell => center(grid, cell)).map(((x, y)) => "{x} {y}").join("L")
+}
+
 // An arrow on the line between two neighbors' centers. Its tail and its tip are that many units
 // along the line, out of `side`.
 pub fn arrow(grid: Grid, from: Cell, to: Cell, tail: Int, tip: Int) -> Text {

@@ -34,3 +34,10 @@ pub fn Outcome.pond_of(self, cell: Cell) -> Int? {
 }
 
 pub fn Outcome.deepest(self) -> Int { @flood.order.map(cell => @flood.depth(cell)).max() else 0 }
+
+// Where to start following the water that passes a cell. For a gap that's the deepest cell of its
+// pond, and for any other cell it's the cell itself.
+pub fn Outcome.source_for(self, cell: Cell) -> Cell {
+  pond = @ponds.first_where(candidate => candidate.gap == cell) else return cell
+  pond.cells.max_by(wet => @flood.depth(wet)) else panic("a pond has cells")
+}

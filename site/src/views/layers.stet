@@ -1,4 +1,5 @@
 // The layers of the map's drawing, from the ground up.
+import ../rules/grid { Cell }
 import ../drawing/scene { Scene }
 import ../drawing/shapes { outline, squares }
 import ../drawing/tints
@@ -24,7 +25,7 @@ pub view Ground() {
 pub view Search(outcome: Outcome, step: Int) {
   live now = Scene.at(outcome, step, polder.deepest)
 
-  grid = outcome.flood.terrain.grid
+  grid = polder.grid
 
   <g class="tiles">
     <path class="unseen" d={squares(grid, @now.unseen)}/>
@@ -42,4 +43,16 @@ pub view Search(outcome: Outcome, step: Int) {
   for hue, cells in @now.reached key hue {
     <path class="arrows outlet-{hue}" d={scene.arrows(outcome, cells, false)}/>
   }
+}
+
+// The selected cell's way out, and the shore of its pond, even if that has yet to fill.
+pub view Selection(outcome: Outcome, cell: Cell) {
+  if outcome.pond_of(cell) is some(place) {
+    <path class="chosen-shore" d={outline(polder.grid, outcome.ponds[place].cells)}/>
+  }
+
+  way_out = shapes.line_through(polder.grid, outcome.flood.route(outcome.source_for(cell)))
+
+  <path class="way-out-edge" d={way_out}/>
+  <path class="way-out" d={way_out}/>
 }

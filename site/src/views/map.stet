@@ -1,5 +1,7 @@
 import icons { Icon }
 
+import ../state/bench
+import ./surface { Surface }
 import ../drawing/scene { hue_of }
 import ../drawing/shapes { side }
 import ../rules/grid { Cell, column_name }
@@ -19,9 +21,16 @@ pub view PolderMap() {
           <layers.Ground/>
           if polder.study is some(study) {
             <layers.Search outcome={study.after} step={replay.step}/>
+            if bench.selected is some(cell) {
+              <layers.Selection outcome={study.after} cell={cell}/>
+            }
+          }
+          if bench.selected is some(cell) {
+            <path class="cursor" d={shapes.squares(grid, [cell])}/>
           }
         </svg>
         if polder.study is some(study) { <Pins study={study}/> }
+        <Surface/>
       </div>
     </div>
   </div>

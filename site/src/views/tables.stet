@@ -3,6 +3,8 @@ import fields
 import icons { Icon }
 import extra/data_table { column }
 
+import ./figures { Figures }
+import ../state/bench
 import ../drawing/scene { hue_of }
 import ../rules/grid { Cell }
 import ../rules/study { Study }
@@ -31,7 +33,7 @@ pub view Ponds(study: Study) {
     column("area", "Area"),
     column("volume", "Volume"),
   ]
-  live table = data_table.table(@rows, row => "{row.gap}", @columns, is_paged: false)
+  live table = data_table.table(@rows, row => "{row.gap}", @columns)
 
   <section class="panel ponds">
     <header>
@@ -40,28 +42,21 @@ pub view Ponds(study: Study) {
         "{polder.scale.volume(study.after.volume())} on {polder.scale.area(study.after.wet_area())}"
       </p>
     </header>
-    <data_table.Table
-      table={@table}
+    <Figures
+      rows={@table}
       label="Ponds"
-      cards={false}
-      class="figures"
       empty="No water stands anywhere. Every cell drains freely."
     >
       view cell(row, field) {
         match field {
-          "place" => <span
-            class="gap-pin"
-            class.unreached={study.after.flood.step_of(row.gap) > replay.step}
-          >
-            {study.names[row.place]}
-          </span>
+          "place" => <PondButton study={study} place={row.place}/>
           "gap" => "{polder.grid.name_of(row.gap)}"
           "level" => "{meters(row.level)}"
           "area" => "{polder.scale.area(row.area)}"
           else => "{polder.scale.volume(row.volume)}"
         }
       }
-    </data_table.Table>
+    </Figures>
   </section>
 }
 
@@ -77,7 +72,7 @@ pub view Outlets(study: Study) {
     column("height", "Height"),
     column("area", "Drains"),
   ]
-  live table = data_table.table(@rows, row => "{row.outlet}", @columns, is_paged: false)
+  live table = data_table.table(@rows, row => "{row.outlet}", @columns)
 
   <section class="panel outlets">
     <header>
@@ -91,19 +86,33 @@ pub view Outlets(study: Study) {
         <span class="outlet-{hue_of(study.after, row.outlet)}" style.flex-grow="{row.area}"></span>
       }
     </div>
-    <data_table.Table table={@table} label="Outlets" cards={false} class="figures">
+    <Figures rows={@table} label="Outlets">
       view cell(row, field) {
         match field {
-          "outlet" => <span class="named">
-            <span class="outlet-pin outlet-{hue_of(study.after, row.outlet)}">
-              <Icon name={icons.fan}/>
-            </span>
-            {polder.grid.name_of(row.outlet)}
-          </span>
+          "outlet" => <OutletButton study={study} outlet={row.outlet}/>
           "height" => "{meters(row.height)}"
           else => "{polder.scale.area(row.area)}"
         }
       }
-    </data_table.Table>
+    </Figures>
   </section>
+}
+
+view PondButton(study: Study, place: Int) {
+  (gap, name) = (study.after.ponds[place].gap, study.names[place])
+
+  <button class="plain row-link" aria-label="Pond {name}" on.click={bench.rewind_to_gap(gap)}>
+    <span class="gap-pin" class.unreached={study.after.flood.step_of(gap) > replay.step}>
+      {name}
+    </span>
+  </button>
+}
+
+view OutletButton(study: Study, outlet: Cell) {
+  name = polder.grid.name_of(outlet)
+
+  <button class="plain row-link named" aria-label="Outlet {name}" on.click={bench.select(outlet)}>
+    <span class="outlet-pin outlet-{hue_of(study.after, outlet)}"><Icon name={icons.fan}/></span>
+    {name}
+  </button>
 }

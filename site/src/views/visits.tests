@@ -24,3 +24,20 @@ pub fn figures(tab: BrowserTab, part: Str) -> Text {
 }
 
 pub fn text_of(tab: BrowserTab, selector: Str) -> Text { tab.texts(css(selector)).join(" | ") }
+
+pub fn drawn(tab: BrowserTab, selector: Str) -> Text {
+  tab.attribute(css(selector), "d") else panic("it isn't a path")
+}
+
+// Points at a cell such as "C4".
+pub fn point_at_cell(tab: BrowserTab, name: Str) {
+  (column, row) = (Int(name[0] - 'A'), (name[1..].to_int() else panic("it has no row")) - 1)
+  width = tab.bounding_box("Polder map").width / F64(tab.count(css(".ruler.across span")))
+  tab.point_at("Polder map", (F64(column) + 0.5) * width, (F64(row) + 0.5) * width)
+}
+
+pub fn click_cell(tab: BrowserTab, name: Str) {
+  point_at_cell(tab, name)
+  tab.pointer_down()
+  tab.pointer_up()
+}

@@ -26,3 +26,15 @@ fn describe_taking(study: Study, cell: Cell) -> Text {
 
   "{taking} It was raised {flood.depth(cell)} cm, to the level of pond {pond}."
 }
+
+// A heading for a cell, which says what part it plays.
+pub fn title_of(study: Study, cell: Cell) -> Text {
+  drain = study.after.flood.drains[cell]
+  name = study.after.flood.terrain.grid.name_of(cell)
+  match study.after.pond_of(cell) {
+    some(pond) if drain.gap == cell => "Pond {study.names[pond]} spills at {name}"
+    some(pond) => "{name} lies under pond {study.names[pond]}"
+    none if drain.next is none => "{name} is an outlet"
+    none => "{name} stays dry"
+  }
+}

@@ -1,0 +1,85 @@
+// The panel about the selected cell, and about its pond if it has one.
+import icons { Icon }
+
+import ../rules/grid { Cell }
+import ../rules/ponds { Pond }
+import ../rules/study { Study }
+import ../state/bench
+import ../state/polder
+import ../words/narration { title_of }
+import ../words/units { meters }
+import ./buttons { IconButton }
+import ./side_view { SideView }
+
+pub view Inspector(study: Study, cell: Cell) {
+  live pond = study.after.pond_of(cell).map(place => study.after.ponds[place])
+
+  <section class="panel inspector">
+    <header>
+      <h2 aria-live="polite">{title_of(study, cell)}</h2>
+      <IconButton label="Deselect" on.click={bench.select(none)}><Icon name={icons.x}/></IconButton>
+    </header>
+    if @pond is some(pond) {
+      <PondFacts study={study} pond={pond} cell={cell}/>
+    } else {
+      <Route study={study} start={cell}/>
+    }
+  </section>
+}
+
+view PondFacts(study: Study, pond: Pond, cell: Cell) {
+  flood = study.after.flood
+  is_gap = cell == pond.gap
+  wet_cell = study.after.source_for(cell)
+
+  <dl class="facts">
+    <div><dt>"Spill level"</dt><dd>{meters(pond.level)}</dd></div>
+    <div><dt>"Volume"</dt><dd>{polder.scale.volume(pond.volume)}</dd></div>
+    <div>
+      <dt>
+        if is_gap { "Deepest" } else { "Depth here" }
+      </dt>
+      <dd>"{flood.depth(wet_cell)} cm"</dd>
+    </div>
+  </dl>
+  <Route study={study} start={wet_cell}/>
+  <div class="row">
+    <button class="small" on.click={bench.rewind_to_gap(pond.gap)}>
+      <Icon name={icons.rewind}/>"Rewind to the gap"
+    </button>
+    <button class="small" on.click={bench.watch_fill(pond)}>
+      <Icon name={icons.droplets}/>"Watch it fill"
+    </button>
+  </div>
+}
+
+view Route(study: Study, start: Cell) {
+  outlet = study.after.flood.drains[start].outlet
+
+  if outlet == start {
+    <p class="muted">"Water that reaches this cell leaves the polder."</p>
+    return
+  }
+
+  <figure class="route">
+    <SideView study={study} cells={study.after.flood.route(start)}/>
+    <figcaption>
+      "Along the arrows, from {polder.grid.name_of(start)} to outlet {polder.grid.name_of(outlet)}."
+    </figcaption>
+  </figure>
+}
+
+pub view Introduction() {
+  <section class="panel introduction">
+    <h2>"Which cell holds the water back?"</h2>
+    <p>
+      "The search always takes the lowest cell on its frontier. Lower ground behind that cell is a hollow, and fills until it spills there."
+    </p>
+    <p>
+      <strong>"Click a pond"</strong>
+      " to rewind to its gap. Then "
+      <strong>"lower the gap"</strong>
+      ", and see how much water that lets go."
+    </p>
+  </section>
+}

@@ -1,0 +1,21 @@
+// The clear sheet over the map that hears the pointer.
+import ../rules/grid { Cell }
+import ../state/bench
+import ../state/polder
+
+pub view Surface() {
+  <div
+    id="map"
+    class="surface"
+    role="application"
+    aria-label="Polder map"
+    tabindex="0"
+    on.click={if cell_under(event) is some(cell) { bench.inspect(cell) }}
+  ></div>
+}
+
+fn cell_under(event: PointerEvent) -> Cell? {
+  column = try (event.x / event.width * F64(polder.grid.columns)).floor().to_int()
+  row = try (event.y / event.height * F64(polder.grid.rows)).floor().to_int()
+  polder.grid.cell_at(column, row)
+}
