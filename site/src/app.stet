@@ -1,7 +1,9 @@
 import widgets/tooltips
 
+import ./views/prompts { Introduction, OutletPrompt }
+import ./views/toolbar { Toolbar }
 import ./state/bench
-import ./views/inspector { Inspector, Introduction }
+import ./views/inspector { Inspector }
 import ./views/masthead { Masthead }
 import ./views/tables { Outlets, Ponds }
 import ./state/polder
@@ -13,6 +15,7 @@ view Page() {
     <Masthead/>
     <main>
       <section class="board" aria-label="Map">
+        <Toolbar/>
         <PolderMap/>
         if polder.study is some(study) { <Player study={study}/> }
       </section>
@@ -25,6 +28,8 @@ view Page() {
           }
           <Ponds study={study}/>
           <Outlets study={study}/>
+        } else {
+          <OutletPrompt/>
         }
       </div>
     </main>

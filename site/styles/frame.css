@@ -17,6 +17,9 @@ main { display: grid; grid-template-columns: minmax(0, 1fr) 27rem; gap: 1.25rem;
   background: var(--card);
 }
 
+.toolbar { display: flex; flex-wrap: wrap; align-items: center; gap: 0.375rem; margin-bottom: 0.375rem }
+.toolbar select { width: auto }
+
 @media (width < 68rem) {
   main { grid-template-columns: minmax(0, 1fr); gap: 0.75rem }
 }

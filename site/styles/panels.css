@@ -23,3 +23,8 @@
 .facts { display: flex; flex-wrap: wrap; justify-content: space-between; gap: 0.25rem 1rem; margin: 0 }
 .facts dt { color: var(--muted-foreground); font-size: 0.75rem }
 .facts dd { margin: 0; font-size: 1.25rem; font-weight: 600; line-height: 1.2 }
+
+.ground-editor { display: flex; flex-flow: row wrap; align-items: center; gap: 0.375rem }
+.ground-editor input { width: 5rem }
+.ground-editor .dig { margin-left: auto; background: #c2410c; color: white }
+.ground-editor .dig:hover { background: #9a3412 }

@@ -9,9 +9,15 @@ pub type Fate = new | drained | split | merged | reshaped | smaller | larger
 // What became of a family of ponds. `before` and `after` are volumes.
 pub data PondChange { name: Text, fate: Fate, before: Int, after: Int }
 
-// `names` has a name for each pond of `after`, and `changes` leaves out the ponds that are as they
-// were.
-pub data Study { before: Outcome, after: Outcome, names: List<Text>, changes: List<PondChange> }
+// `names` has a name for each pond of `after`, and `listing` has their places in the order of those
+// names. `changes` leaves out the ponds that are as they were.
+pub data Study {
+  before: Outcome,
+  after: Outcome,
+  names: List<Text>,
+  listing: List<Int>,
+  changes: List<PondChange>,
+}
 
 // The survey's ponds are numbered from the largest, and keep their numbers through any earthworks.
 // The pieces of pond 2 are 2a and 2b, merged ponds take the lowest number, and new ones go on from
@@ -19,9 +25,10 @@ pub data Study { before: Outcome, after: Outcome, names: List<Text>, changes: Li
 pub fn Study.of(plan: Plan) -> Study? {
   before = try Outcome.of(plan.survey)
   after = try Outcome.of(plan.terrain())
+  related = families.find(before.ponds, after.ponds, overlaps(before, after))
   var names = List.filled(after.ponds.size, Text()), changes = List<PondChange>()
   var last_number: Int = before.ponds.size
-  for family in families.find(before.ponds, after.ponds, overlaps(before, after)) {
+  for family in related {
     if family.before.is_empty() { last_number += 1 }
     numbers: List<Int> = if family.before.is_empty() {
       [last_number]
@@ -45,7 +52,7 @@ pub fn Study.of(plan: Plan) -> Study? {
     }
   }
 
-  Study { before, after, names, changes }
+  Study { before, after, names, listing: related.flat_map(family => family.after), changes }
 }
 
 fn overlaps(before: Outcome, after: Outcome) -> List<(Int, Int)> {

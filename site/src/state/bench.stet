@@ -1,25 +1,84 @@
 // What a person can do with the polder. Each function keeps the plan, the replay and the selection
 // in step.
+import ../rules/terrain { Height }
 import ../rules/grid { Cell }
 import ../rules/plan { Plan }
 import ../rules/ponds { Pond }
 import ./polder
 import ./replay
 
+pub table Tool | label: Str | hint: Literal {
+  inspect      | "Inspect"  | "Click a pond to rewind to its gap"
+  lower        | "Lower"    | "Click a cell to dig it out"
+  raise        | "Raise"    | "Click a cell to build it up"
+  outlet       | "Outlet"   | "Click a cell to add or remove an outlet"
+}
+
 pub var selected: Cell? = none
+pub var tool = Tool.inspect
+
+// How many centimeters one click lowers or raises a cell by.
+pub var spadeful = 25
+
+pub fn pick_up(chosen: Tool) { @tool = chosen }
+pub fn set_spadeful(centimeters: Int) { @spadeful = centimeters }
+
+// A polder that has no outlet needs one before anything else.
+task offer_outlet_tool {
+  run while polder.study is none
+
+  @tool = :outlet
+}
+
+pub fn use_tool(cell: Cell) {
+  @selected = cell
+  match @tool {
+    :inspect => inspect(cell)
+    :lower => move_earth(cell, -@spadeful)
+    :raise => move_earth(cell, @spadeful)
+    :outlet => change(it => it.toggle_outlet(cell))
+  }
+}
+
+pub fn move_earth(cell: Cell, centimeters: Int) {
+  set_height(cell, Height.of(polder.plan.ground[cell] + centimeters) else return)
+}
+
+pub fn set_height(cell: Cell, height: Height) { change(it => it.set_height(cell, height)) }
+
+pub fn add_outlets(add: fn(edit Plan)) {
+  change(add)
+  @tool = :inspect
+}
 
 pub fn open(chosen: Plan) {
+  polder.change(it => it = copy chosen)
   @selected = none
-  polder.replace_plan(chosen)
+  @tool = if polder.study is none { :outlet } else { :inspect }
   replay.restart()
+}
+
+pub fn change(make_change: fn(edit Plan)) { replay_after(() => polder.change(make_change)) }
+pub fn undo() { replay_after(() => polder.step_back()) }
+pub fn redo() { replay_after(() => polder.step_forward()) }
+
+// Replays the search if the terrain has changed. In a grid of another shape, the selected number
+// would mean another cell or none at all.
+fn replay_after(update: fn()) {
+  before = copy polder.terrain
+  update()
+  if (polder.grid.columns, polder.grid.rows) != (before.grid.columns, before.grid.rows) {
+    @selected = none
+  }
+
+  if polder.terrain != before { replay.restart() }
 }
 
 pub fn select(cell: Cell?) { @selected = cell }
 
 // Water that's on the map leads back to its gap. A hollow that the replay hasn't come to yet is
 // just ground, so a click there doesn't skip ahead.
-pub fn inspect(cell: Cell) {
-  @selected = cell
+fn inspect(cell: Cell) {
   flood = (polder.study else return).after.flood
   if flood.depth(cell) > 0 and flood.stage_at(cell, replay.step) != :unseen {
     rewind_to_gap(flood.drains[cell].gap)

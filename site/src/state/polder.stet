@@ -1,10 +1,16 @@
 // The plan that's open, and all that follows from it.
+import extra/undo { History }
 import ../rules/plan { Plan }
+
 import ../examples/examples { Example }
 import ../rules/study { Study }
 import ../words/units { Scale }
 
 pub var plan = Example.reigerpolder.plan()
+var history = History<Plan>.new(max_steps: 200)
+
+pub live can_undo = @history.can_undo()
+pub live can_redo = @history.can_redo()
 
 pub live terrain = @plan.terrain()
 pub live grid = @plan.survey.grid
@@ -20,4 +26,11 @@ pub live deepest = if @study is some(study) {
   0
 }
 
-pub fn replace_plan(next: Plan) { @plan = next }
+pub fn change(make_change: fn(edit Plan)) {
+  var next = @plan
+  make_change(edit next)
+  if next != @plan { @history.record(replace(edit @plan, next)) }
+}
+
+pub fn step_back() { @history.undo(edit @plan) }
+pub fn step_forward() { @history.redo(edit @plan) }

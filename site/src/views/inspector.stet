@@ -1,6 +1,7 @@
 // The panel about the selected cell, and about its pond if it has one.
 import icons { Icon }
 
+import ./ground_editor { GroundEditor }
 import ../rules/grid { Cell }
 import ../rules/ponds { Pond }
 import ../rules/study { Study }
@@ -19,6 +20,7 @@ pub view Inspector(study: Study, cell: Cell) {
       <h2 aria-live="polite">{title_of(study, cell)}</h2>
       <IconButton label="Deselect" on.click={bench.select(none)}><Icon name={icons.x}/></IconButton>
     </header>
+    <GroundEditor cell={cell}/>
     if @pond is some(pond) {
       <PondFacts study={study} pond={pond} cell={cell}/>
     } else {
@@ -67,19 +69,4 @@ view Route(study: Study, start: Cell) {
       "Along the arrows, from {polder.grid.name_of(start)} to outlet {polder.grid.name_of(outlet)}."
     </figcaption>
   </figure>
-}
-
-pub view Introduction() {
-  <section class="panel introduction">
-    <h2>"Which cell holds the water back?"</h2>
-    <p>
-      "The search always takes the lowest cell on its frontier. Lower ground behind that cell is a hollow, and fills until it spills there."
-    </p>
-    <p>
-      <strong>"Click a pond"</strong>
-      " to rewind to its gap. Then "
-      <strong>"lower the gap"</strong>
-      ", and see how much water that lets go."
-    </p>
-  </section>
 }

@@ -56,3 +56,13 @@ pub view Selection(outcome: Outcome, cell: Cell) {
   <path class="way-out-edge" d={way_out}/>
   <path class="way-out" d={way_out}/>
 }
+
+pub view Earthworks() {
+  plan = polder.plan
+  changed = plan.changed_cells()
+  lowered = changed.filter(cell => plan.ground[cell] < plan.survey.ground[cell])
+  raised = changed.filter(cell => plan.ground[cell] > plan.survey.ground[cell])
+
+  <path class="lowered" d={squares(polder.grid, lowered, inset: 1)}/>
+  <path class="raised" d={squares(polder.grid, raised, inset: 1)}/>
+}

@@ -25,6 +25,7 @@ pub view PolderMap() {
               <layers.Selection outcome={study.after} cell={cell}/>
             }
           }
+          <layers.Earthworks/>
           if bench.selected is some(cell) {
             <path class="cursor" d={shapes.squares(grid, [cell])}/>
           }

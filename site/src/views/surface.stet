@@ -7,10 +7,11 @@ pub view Surface() {
   <div
     id="map"
     class="surface"
+    class.is-editing={bench.tool != :inspect}
     role="application"
     aria-label="Polder map"
     tabindex="0"
-    on.click={if cell_under(event) is some(cell) { bench.inspect(cell) }}
+    on.click={if cell_under(event) is some(cell) { bench.use_tool(cell) }}
   ></div>
 }
 

@@ -25,7 +25,7 @@ fn pond_row(study: Study, place: Int) -> PondRow {
 }
 
 pub view Ponds(study: Study) {
-  live rows = List.filled_by(study.after.ponds.size, place => pond_row(study, place))
+  live rows = study.listing.map(place => pond_row(study, place))
   live columns = [
     column("place", "Pond", sortable: false),
     column("gap", "Gap", sortable: false),
