@@ -1,5 +1,6 @@
 import widgets/tooltips
 
+import ./views/comparison { Comparison }
 import ./views/prompts { Introduction, OutletPrompt }
 import ./views/toolbar { Toolbar }
 import ./state/bench
@@ -23,9 +24,11 @@ view Page() {
         if polder.study is some(study) {
           if bench.selected is some(cell) {
             <Inspector study={study} cell={cell}/>
-          } else {
+          } else if not polder.has_earthworks {
             <Introduction/>
           }
+
+          if polder.has_earthworks { <Comparison study={study}/> }
           <Ponds study={study}/>
           <Outlets study={study}/>
         } else {

@@ -65,3 +65,48 @@ test "with no outlet the page asks for one, and offers the edge" {
   expect tab.count(css(".map .outlet-pin")) == 22
   expect text_of(tab, ".outlets header p") == "4,000 m² drained, of 4,000 m²"
 }
+
+test "the comparison has the volumes from before and after" {
+  tab = open_two_hollows()
+  tab.click("Lower")
+  click_cell(tab, "F2")
+  tab.click("Raise")
+  tab.type("Lower or raise by", "by 5 cm")
+  click_cell(tab, "C4")
+  expect text_of(tab, ".comparison header p") == "2 cells, 25 m³ dug, 5 m³ added"
+  expect text_of(tab, ".verdict > *") == "35 m³ less water | 370 m³ → 335 m³"
+  expect figures(tab, ".pond-changes")
+    == "1 larger | 220 m³ | 245 m³ | +25 m³ | 2 smaller | 150 m³ | 90 m³ | −60 m³"
+  expect tab.is_visible("Each outlet drains as much land as before.")
+
+  // Only G4 has come out of the water.
+  expect drawn(tab, ".dried") == "M120 70l10 -10m10 0l-20 20m10 0l10 -10"
+}
+
+test "digging out a second outlet drains a pond, and takes land from the first" {
+  tab = open_two_hollows()
+  tab.click("Outlet")
+  click_cell(tab, "H3")
+  expect figures(tab, ".outlets") == "A3 | −2.00 m | 3,900 m² | H3 | 0.50 m | 100 m²"
+  tab.type("Ground (m)", "-1.5")
+  tab.press("enter")
+
+  // H3 now gets columns F to H, apart from F5. E4 reaches that at -0.70 m, before G4 can at -0.60.
+  expect figures(tab, ".outlet-changes")
+    == "A3 | 3,900 m² | 2,600 m² | −1,300 m² | H3 | 100 m² | 1,400 m² | +1,300 m²"
+  expect figures(tab, ".pond-changes") == "2 drained | 150 m³ | 0 m³ | −150 m³"
+  tab.click("To the end")
+  expect drawn(tab, ".divides") == "M100 0v20M100 20v20M100 40v20M100 60v20M100 80h20M120 80v20"
+}
+
+test "earthworks can become the baseline, or be taken back" {
+  tab = open_two_hollows()
+  tab.click("Pond 1")
+  tab.click("Lower 25 cm")
+  tab.click("Keep as the baseline")
+  expect not tab.is_visible("What changed")
+  tab.click("Lower 25 cm")
+  expect text_of(tab, ".verdict span") == "245 m³ → 170 m³" and tab.is_visible("What changed")
+  tab.click("Restore the ground")
+  expect text_of(tab, ".ponds header p") == "245 m³ on 800 m²"
+}

@@ -76,6 +76,7 @@
   .chosen-shore { stroke: #0b4f7c; stroke-width: 2.5; stroke-dasharray: 2 5; vector-effect: non-scaling-stroke }
   .way-out-edge { stroke: #0b4f7c; stroke-width: 6; vector-effect: non-scaling-stroke }
   .way-out { stroke: white; stroke-width: 2; stroke-dasharray: 3 7; vector-effect: non-scaling-stroke }
+  .dried { stroke: var(--shore); opacity: 0.55; vector-effect: non-scaling-stroke }
   .lowered { fill: rgb(124 58 237 / 0.3); stroke: #6d28d9; stroke-width: 2; vector-effect: non-scaling-stroke }
   .raised { fill: rgb(92 51 16 / 0.4); stroke: #5c3310; stroke-width: 2; vector-effect: non-scaling-stroke }
   .cursor { stroke: var(--ink); stroke-width: 3; vector-effect: non-scaling-stroke }

@@ -14,8 +14,8 @@
 .shares { display: flex; height: 0.5rem; margin-bottom: 0.25rem; border-radius: 1rem; overflow: hidden }
 .shares span { background: var(--hue) }
 
-.inspector, .introduction { display: grid; gap: 0.625rem }
-:is(.inspector, .introduction) p { margin: 0 }
+.inspector, .introduction, .comparison { display: grid; grid-template-columns: minmax(0, 1fr); gap: 0.625rem }
+.panel p { margin: 0 }
 .inspector > header { align-items: center; margin: -0.375rem -0.5rem -0.375rem 0 }
 
 .route { margin-top: 0.375rem }
@@ -28,3 +28,8 @@
 .ground-editor input { width: 5rem }
 .ground-editor .dig { margin-left: auto; background: #c2410c; color: white }
 .ground-editor .dig:hover { background: #9a3412 }
+
+.comparison { border-color: #8b5cf6 }
+.comparison > header { margin: 0 }
+.verdict { display: flex; flex-wrap: wrap; align-items: baseline; justify-content: space-between; column-gap: 0.75rem }
+.verdict strong { font-size: 1.25rem }

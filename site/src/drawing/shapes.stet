@@ -24,6 +24,18 @@ pub fn squares(grid: Grid, cells: [Cell], inset: Int = 0) -> Text {
   path
 }
 
+// Diagonal strokes, which join up from one cell to the next.
+pub fn hatching(grid: Grid, cells: [Cell]) -> Text {
+  half = side / 2
+  var path = ""
+  for cell in cells {
+    (x, y) = corner(grid, cell)
+    path.add("M{x} {y + half}l{half} -{half}m{half} 0l-{side} {side}m{half} 0l{half} -{half}")
+  }
+
+  path
+}
+
 // The sides of cells that `divides` picks. It's given the two cells there, and none past an edge.
 pub fn borders(grid: Grid, divides: fn(Cell?, Cell?) -> Bool) -> Text {
   var path = ""

@@ -17,6 +17,12 @@ pub fn Plan.changed_cells(self) -> List<Cell> {
   @survey.cells().filter(cell => @ground[cell] != @survey.ground[cell])
 }
 
+// The centimeters that have been dug out of all the cells, and those that have been added.
+pub fn Plan.earth_moved(self) -> (Int, Int) {
+  rises = @changed_cells().map(cell => Int(@ground[cell]) - @survey.ground[cell])
+  (rises.sum(rise => max(-rise, 0)), rises.sum(rise => max(rise, 0)))
+}
+
 pub fn Plan.set_height(edit self, cell: Cell, height: Height) {
   require 0 <= cell < @ground.size
 

@@ -1,6 +1,6 @@
 // A plan's two floods, side by side.
 import ./families { Family }
-import ./grid { column_name }
+import ./grid { Cell, column_name }
 import ./outcome { Outcome }
 import ./plan { Plan }
 
@@ -8,6 +8,9 @@ pub type Fate = new | drained | split | merged | reshaped | smaller | larger
 
 // What became of a family of ponds. `before` and `after` are volumes.
 pub data PondChange { name: Text, fate: Fate, before: Int, after: Int }
+
+// How many cells an outlet drained, and how many it drains now.
+pub data AreaChange { outlet: Cell, before: Int, after: Int }
 
 // `names` has a name for each pond of `after`, and `listing` has their places in the order of those
 // names. `changes` leaves out the ponds that are as they were.
@@ -53,6 +56,23 @@ pub fn Study.of(plan: Plan) -> Study? {
   }
 
   Study { before, after, names, listing: related.flat_map(family => family.after), changes }
+}
+
+// The two floods have the same outlets, so their catchments are in the same order.
+pub fn Study.area_changes(self) -> List<AreaChange> {
+  var changes = List<AreaChange>()
+  for index, now in @after.catchments {
+    before = @before.catchments[index].area
+    if before != now.area {
+      changes.push(AreaChange { outlet: now.outlet, before, after: now.area })
+    }
+  }
+
+  changes
+}
+
+pub fn Study.dried_cells(self) -> List<Cell> {
+  @after.flood.order.filter(cell => @before.flood.depth(cell) > 0 and @after.flood.depth(cell) == 0)
 }
 
 fn overlaps(before: Outcome, after: Outcome) -> List<(Int, Int)> {

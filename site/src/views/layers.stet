@@ -63,6 +63,9 @@ pub view Earthworks() {
   lowered = changed.filter(cell => plan.ground[cell] < plan.survey.ground[cell])
   raised = changed.filter(cell => plan.ground[cell] > plan.survey.ground[cell])
 
+  if polder.study is some(study) {
+    <path class="dried" d={shapes.hatching(polder.grid, study.dried_cells())}/>
+  }
   <path class="lowered" d={squares(polder.grid, lowered, inset: 1)}/>
   <path class="raised" d={squares(polder.grid, raised, inset: 1)}/>
 }
