@@ -18,7 +18,7 @@ pub var selected: Cell? = none
 pub var tool = Tool.inspect
 
 // How many centimeters one click lowers or raises a cell by.
-pub var spadeful = 25
+pub var spadeful = 10
 
 pub fn pick_up(chosen: Tool) { @tool = chosen }
 pub fn set_spadeful(centimeters: Int) { @spadeful = centimeters }

@@ -14,6 +14,7 @@ pub fn open_two_hollows() -> BrowserTab {
   tab = open_tab("/")
   tab.click("Examples")
   tab.click("Two hollows")
+  tab.type("Lower or raise by", "by 25 cm")
   tab.click("To the end")
   tab
 }
