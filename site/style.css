@@ -1,4 +1,5 @@
 @import "stet/look";
+@import "./styles/dialogs.css";
 @import "./styles/frame.css";
 @import "./styles/map.css";
 @import "./styles/panels.css";

@@ -1,5 +1,6 @@
 import widgets/tooltips
 
+import ./views/paste { PasteDialog }
 import ./views/comparison { Comparison }
 import ./views/prompts { Introduction, OutletPrompt }
 import ./views/toolbar { Toolbar }
@@ -12,7 +13,15 @@ import ./views/map { PolderMap }
 import ./views/player { Player }
 
 view Page() {
-  <div class="page">
+  <div
+    class="page"
+    on.paste={
+      if not event.in_text_field and not event.text.is_blank() {
+        paste.show_with(event.text)
+        event.prevent_default()
+      }
+    }
+  >
     <Masthead/>
     <main>
       <section class="board" aria-label="Map">
@@ -36,6 +45,7 @@ view Page() {
         }
       </div>
     </main>
+    if paste.is_open { <PasteDialog/> }
     <tooltips.Tooltips/>
   </div>
 }

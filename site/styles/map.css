@@ -61,11 +61,15 @@
 }
 
 .map-sheet { grid-area: 2 / 2; position: relative }
+.tiles path { fill: var(--tint); shape-rendering: crispEdges }
+
 .map-sheet > svg { display: block; width: 100%; height: 100%; border-radius: 3px }
-.map-sheet > svg path { fill: none; stroke-linecap: round; stroke-linejoin: round }
 
 .map-sheet > svg {
-  .tiles path { fill: var(--tint); shape-rendering: crispEdges }
+  fill: none;
+  stroke-linecap: round;
+  stroke-linejoin: round;
+
   .tiles .unseen { fill: #f3efe6; opacity: 0.66 }
   .shade { fill: rgb(50 45 20 / 0.13) }
   .grid-lines { stroke: rgb(23 40 47 / 0.08); vector-effect: non-scaling-stroke }

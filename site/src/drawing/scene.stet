@@ -72,7 +72,7 @@ pub fn divides(outcome: Outcome, step: Int) -> Text {
 // A strip of shade where higher ground lies to the north or the west, which shows up the dikes.
 pub fn shade(terrain: Terrain) -> Text {
   grid = terrain.grid
-  relief = (terrain.ground.max() else 0) - (terrain.ground.min() else 0)
+  relief = terrain.highest() - terrain.lowest()
   var path = ""
   for cell in terrain.cells() {
     (x, y) = shapes.corner(grid, cell)

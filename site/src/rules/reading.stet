@@ -134,3 +134,7 @@ fn to_height(number: F64, unit: Unit) -> Height? {
 
 // Reads one height in meters, as it's typed into a field.
 pub fn read_meters(text: Str) -> Height? { to_height(try read_number(unicode.trim(text)), :meters) }
+
+pub fn read_cell_width(text: Str) -> CellWidth? {
+  CellWidth.of(try read_number(unicode.trim(text)))
+}

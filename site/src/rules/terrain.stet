@@ -5,7 +5,7 @@ import ./grid { Cell, Grid }
 pub type Height = Int where -50_000 <= it <= 900_000
 
 // The side of one square cell, in meters.
-pub type CellWidth = F64 where 0.1 <= it <= 10_000.0, "Give a width from 0.1 to 10000 m."
+pub type CellWidth = F64 where 0.1 <= it <= 10_000.0
 
 // An outlet takes away any water that reaches its cell, as a pumping station or a sluice does.
 pub data Terrain { grid: Grid, ground: List<Height>, is_outlet: List<Bool> }
@@ -21,3 +21,6 @@ pub fn Terrain.new(grid: Grid, ground: [Height]) -> Terrain {
 pub fn Terrain.size(self) -> Size { @ground.size }
 
 pub fn Terrain.cells(self) -> List<Cell> { List.filled_by(@size(), cell => cell) }
+
+pub fn Terrain.lowest(self) -> Height { @ground.min() else panic("a grid has cells") }
+pub fn Terrain.highest(self) -> Height { @ground.max() else panic("a grid has cells") }

@@ -1,4 +1,5 @@
 // The layers of the map's drawing, from the ground up.
+import ../rules/terrain { Height, Terrain }
 import ../rules/grid { Cell }
 import ../drawing/scene { Scene }
 import ../drawing/shapes { outline, squares }
@@ -6,15 +7,17 @@ import ../drawing/tints
 import ../rules/outcome { Outcome }
 import ../state/polder
 
-// The bands come from the survey, so that digging one cell doesn't recolor the others.
-pub view Ground() {
-  live layers = scene.ground_layers(polder.terrain, tints.ground_limits(polder.plan.survey.ground))
-
+pub view Tiles(land: Terrain, limits: List<Height>) {
   <g class="tiles">
-    for band, cells in @layers key band {
-      <path class="ground-{band}" d={squares(polder.grid, cells)}/>
+    for band, cells in scene.ground_layers(land, limits) key band {
+      <path class="ground-{band}" d={squares(land.grid, cells)}/>
     }
   </g>
+}
+
+// The bands come from the survey, so that digging one cell doesn't recolor the others.
+pub view Ground() {
+  <Tiles land={polder.terrain} limits={tints.ground_limits(polder.plan.survey.ground)}/>
   <path class="shade" d={scene.shade(polder.terrain)}/>
   <path
     class="grid-lines"

@@ -1,6 +1,7 @@
 import icons { Icon }
 import widgets/menus
 
+import ./paste
 import ../examples/examples { Example }
 import ../state/bench
 
@@ -13,6 +14,7 @@ pub view Masthead() {
     </hgroup>
     <div class="row">
       <ExampleMenu/>
+      <button on.click={paste.show()}><Icon name={icons.clipboard_paste}/>"Paste heights"</button>
     </div>
   </header>
 }

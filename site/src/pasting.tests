@@ -1,0 +1,76 @@
+import test_tabs { css }
+
+import ./views/visits { click_cell, figures, open_two_hollows, text_of }
+
+with test_tabs
+
+const field = "Heights, a line for each row"
+
+test "a grid is pasted, and its outlet is marked with a click" {
+  tab = open_two_hollows()
+  tab.click("Paste heights")
+  tab.type(field, "0;0,5;0,1\n1;1;1")
+  tab.type("Cell width (m)", "2,5")
+  expect text_of(tab, ".reading") == "3 × 2 cells, from 0.00 m to 1.00 m."
+  tab.click("Use these heights")
+  expect tab.is_visible("Where does the water leave?")
+  click_cell(tab, "A1")
+  expect figures(tab, ".ponds") == "1 | B1 | 0.50 m | 6.25 m² | 2.5 m³"
+}
+
+test "a mistake is explained, and closing the dialog loses nothing" {
+  tab = open_two_hollows()
+  tab.click("Paste heights")
+  expect tab.is_disabled("Use these heights")
+  tab.type(field, "1 2 3\n4 5")
+  expect text_of(tab, ".reading") == "Row 2 has 2 heights, but row 1 has 3."
+  tab.press("escape")
+  expect text_of(tab, ".ponds header p") == "370 m³ on 800 m²"
+  tab.click("Paste heights")
+  expect tab.value(field) == "1 2 3\n4 5"
+  tab.type(field, "1 2 3")
+  tab.type("Cell width (m)", "0")
+  expect tab.is_visible("Give a cell width from 0.1 to 10000 m.")
+    and tab.is_disabled("Use these heights")
+}
+
+test "pasting on the page opens the dialog" {
+  tab = open_two_hollows()
+  tab.paste("Polder map", "10\t20\n30\t40")
+  tab.type("Heights are in", "Centimeters")
+  expect text_of(tab, ".reading") == "2 × 2 cells, from 0.10 m to 0.40 m."
+}
+
+test "a raster file brings its own cell width" {
+  tab = open_two_hollows()
+  tab.click("Paste heights")
+  tab.add_file("sheet.csv", "text/csv", [0xff, 0xc0])
+  tab.type("Or open a file", "sheet.csv")
+  expect tab.is_visible("That file isn't plain text. Save it as CSV, and try again.")
+  tab.add_file("ahn.asc", "text/plain", "ncols 3\nnrows 1\ncellsize 5\n0 2 1".bytes)
+  tab.type("Or open a file", "ahn.asc")
+  tab.click("Use these heights")
+  tab.click("Use the lowest edge cell")
+  expect text_of(tab, ".ponds header p") == "25 m³ on 25 m²"
+}
+
+test "a single cell is a whole polder" {
+  tab = open_two_hollows()
+  tab.paste("Polder map", "0")
+  tab.click("Use these heights")
+  click_cell(tab, "A1")
+  expect figures(tab, ".outlets") == "A1 | 0.00 m | 625 m²"
+  expect tab.is_visible("No water stands anywhere. Every cell drains freely.")
+}
+
+test "the largest grid works with as many ponds as it can hold" {
+  set_time_limit(120s)
+  tab = open_two_hollows()
+  tab.paste("Polder map", ("0 1 ".repeat(32) + "\n" + "1 ".repeat(64) + "\n").repeat(32))
+  tab.type("Cell width (m)", "1")
+  tab.click("Use these heights")
+  tab.click("Use the lowest edge cell")
+  tab.click("To the end")
+  expect text_of(tab, ".ponds header p") == "1,023 m³ on 1,023 m²"
+  expect text_of(tab, ".outlets header p") == "4,096 m² drained, of 4,096 m²"
+}

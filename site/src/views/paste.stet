@@ -1,0 +1,152 @@
+// The dialog that takes a new grid of heights.
+import widgets/dialog
+
+import ../drawing/shapes { side }
+import ../drawing/tints
+import ../rules/plan { Plan }
+import ../rules/reading { Problem, Reading, Unit }
+import ../rules/terrain { CellWidth, Terrain }
+import ../state/bench
+import ../words/units { meters }
+import ./layers
+
+// These outlast the dialog, so that closing it by accident loses nothing.
+pub var is_open = false
+var heights = ""
+var name = ""
+var unit = Unit.meters
+var typed_width = "25"
+var has_unreadable_file = false
+
+type Attempt = read(Reading) | refused(Problem)
+
+live attempt = Attempt.read(reading.read(@heights, @unit)) catch problem {
+  Attempt.refused(problem)
+}
+
+live header_width: CellWidth? = if @attempt is :read(found) { found.cell_width } else { none }
+
+live width = if @header_width is none {
+  reading.read_cell_width(@typed_width)
+} else {
+  @header_width
+}
+
+pub fn show() { @is_open = true }
+
+pub fn show_with(text: Str) {
+  @heights = text
+  @has_unreadable_file = false
+  show()
+}
+
+action load(file: File) {
+  restart if running
+
+  if await Files.read_text(file) is some(text) {
+    (@heights, @has_unreadable_file) = (text, false)
+  } else {
+    @has_unreadable_file = true
+  }
+}
+
+fn submit() {
+  (:read(found), some(cell_width)) = (@attempt, @width) else return
+  bench.open(
+    Plan(if @name.is_blank() { "Your polder" } else { @name.trim() }, found.terrain, cell_width)
+  )
+  (@is_open, @heights, @name) = (false, "", "")
+}
+
+pub view PasteDialog() {
+  <dialog.Dialog class="paste" aria-label="Paste ground heights" on.close={@is_open = false}>
+    <form on.submit={submit()}>
+      <h2>"Paste ground heights"</h2>
+      <label>
+        "Heights, a line for each row"
+        <textarea
+          autofocus
+          wrap="off"
+          spellcheck="false"
+          placeholder="-1,20  -0,40  -1,30\n-1,60  -0,30  -1,50"
+          value={edit @heights}
+          on.input={@has_unreadable_file = false}
+        ></textarea>
+      </label>
+      <Verdict/>
+      <FileField/>
+      <Details/>
+      <footer>
+        <button type="button" on.click={@is_open = false}>"Cancel"</button>
+        <button class="primary" disabled={@attempt is :refused(_) or @width is none}>
+          "Use these heights"
+        </button>
+      </footer>
+    </form>
+  </dialog.Dialog>
+}
+
+view Verdict() {
+  <div class="reading" role="status">
+    match @attempt {
+      :refused(:empty) => <p class="muted">
+        "Copy them from a spreadsheet, a CSV file or an Esri ASCII raster, with north at the top. Decimal commas are fine."
+      </p>
+      :refused(problem) => <p class="danger">{problem.message()}</p>
+      :read(found) => <Preview land={found.terrain}/>
+    }
+  </div>
+}
+
+view Preview(land: Terrain) {
+  (columns, rows) = (land.grid.columns, land.grid.rows)
+
+  <svg viewBox="0 0 {columns * side} {rows * side}" aria-hidden="true">
+    <layers.Tiles land={land} limits={tints.ground_limits(land.ground)}/>
+  </svg>
+  <p>"{columns} × {rows} cells, from {meters(land.lowest())} to {meters(land.highest())}."</p>
+}
+
+view FileField() {
+  // A new key replaces the field, so that the same file can be chosen again.
+  var files_chosen = 0
+
+  <label>
+    "Or open a file"
+    <input
+      type="file"
+      accept=".txt,.csv,.tsv,.asc"
+      key={@files_chosen}
+      on.change={
+        for file in event.files { load(file) }
+        @files_chosen += 1
+      }
+    />
+  </label>
+  if @has_unreadable_file {
+    <p class="danger" role="alert">"That file isn't plain text. Save it as CSV, and try again."</p>
+  }
+}
+
+view Details() {
+  <div class="details">
+    <label>"Name" <input placeholder="Your polder" maxlength="60" value={edit @name}/></label>
+    <label>
+      "Heights are in"
+      <select value={edit @unit}>
+        for choice in Unit.all { <option value={choice.name}>{choice.label}</option> }
+      </select>
+    </label>
+    <label>
+      "Cell width (m)"
+      if @header_width is some(given) {
+        <input disabled value="{given}"/>
+      } else {
+        <input inputmode="decimal" aria-invalid={@width is none} value={edit @typed_width}/>
+      }
+    </label>
+  </div>
+  if @width is none {
+    <p class="danger" role="alert">"Give a cell width from 0.1 to 10000 m."</p>
+  }
+}
