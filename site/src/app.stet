@@ -1,5 +1,6 @@
 import widgets/tooltips
 
+import ./views/captions { Legend, MapTitle }
 import ./views/paste { PasteDialog }
 import ./views/comparison { Comparison }
 import ./views/prompts { Introduction, OutletPrompt }
@@ -26,7 +27,9 @@ view Page() {
     <main>
       <section class="board" aria-label="Map">
         <Toolbar/>
+        <MapTitle/>
         <PolderMap/>
+        <Legend/>
         if polder.study is some(study) { <Player study={study}/> }
       </section>
       <div class="panels">

@@ -19,6 +19,13 @@ main { display: grid; grid-template-columns: minmax(0, 1fr) 27rem; gap: 1.25rem;
 
 .toolbar { display: flex; flex-wrap: wrap; align-items: center; gap: 0.375rem; margin-bottom: 0.375rem }
 .toolbar select { width: auto }
+.switches { display: flex; gap: 0.75rem; margin-left: auto; white-space: nowrap }
+button.ghost:disabled { background: none }
+
+/* The map stays in view beside a long column of panels, if the window is tall enough for it. */
+@media (width >= 68rem) and (height >= 48rem) {
+  .board { position: sticky; top: 0.75rem }
+}
 
 @media (width < 68rem) {
   main { grid-template-columns: minmax(0, 1fr); gap: 0.75rem }

@@ -1,7 +1,6 @@
 /* The map is like a printed sheet, so its colors are the same in light and dark. */
 :root {
   --ink: #17282f;
-  --frontier: #ffb020;
   --gap: #d9480f;
   --shore: #1c6a9e;
 }
@@ -39,7 +38,7 @@
   --ruler: 1.25rem;
   --cell: clamp(
     var(--smallest-cell, 4px),
-    min((100cqw - 2 * var(--ruler)) / var(--columns), max(100dvh - 27rem, 20rem) / var(--rows)),
+    min((100cqw - 2 * var(--ruler)) / var(--columns), max(100dvh - 26.5rem, 20rem) / var(--rows)),
     6rem
   );
   display: grid;
@@ -74,7 +73,8 @@
   .shade { fill: rgb(50 45 20 / 0.13) }
   .grid-lines { stroke: rgb(23 40 47 / 0.08); vector-effect: non-scaling-stroke }
   .shore { stroke: var(--shore); stroke-width: 1.25; vector-effect: non-scaling-stroke }
-  .frontier { fill: rgb(255 176 32 / 0.45); stroke: #e08600; stroke-width: 1.5; vector-effect: non-scaling-stroke }
+  .frontier-wash { --tint: rgb(255 176 32 / 0.4) }
+  .frontier { stroke: #e08600; stroke-width: 1.5; vector-effect: non-scaling-stroke }
   .latest { fill: white; stroke: var(--gap); stroke-width: 2.5; vector-effect: non-scaling-stroke }
   .divides { stroke: var(--ink); stroke-width: 2.5; vector-effect: non-scaling-stroke }
   .chosen-shore { stroke: #0b4f7c; stroke-width: 2.5; stroke-dasharray: 2 5; vector-effect: non-scaling-stroke }
@@ -115,3 +115,45 @@
 
 .surface { position: absolute; inset: 0; cursor: pointer; touch-action: manipulation; -webkit-tap-highlight-color: transparent }
 .surface.is-editing { cursor: crosshair }
+
+.hovered { width: var(--cell); height: var(--cell); box-shadow: inset 0 0 0 2px white, 0 0 0 1px var(--ink) }
+
+/* The numbers need room, so a large map scrolls. The pins move up, out of their way. */
+.with-heights { --smallest-cell: 40px; max-height: calc(max(100dvh - 26.5rem, 20rem) + 2rem) }
+.with-heights .pin:not(.hovered) { margin-top: calc(var(--cell) * -0.42); --size: min(var(--cell) * 0.45, 1.5rem) }
+.heights { fill: var(--ink); font-size: 5px; text-anchor: middle }
+.with-heights .map-sheet .arrows { stroke-width: 0.6 }
+.with-heights :is(.way-out, .way-out-edge) { opacity: 0.3 }
+
+.map-title { display: flex; align-items: baseline; gap: 0.5rem; padding-top: 0.375rem; border-top: 1px solid var(--border); white-space: nowrap }
+.map-title h2 { margin: 0; font-family: var(--font-heading); font-size: 1.125rem }
+.map-title > * { overflow: hidden; text-overflow: ellipsis }
+.extent { color: var(--muted-foreground) }
+.readout { flex: 1; text-align: right; font-variant-numeric: tabular-nums }
+
+.legend {
+  --size: 0.875rem;
+  display: flex;
+  flex-wrap: wrap;
+  justify-content: center;
+  gap: 0.25rem 0.75rem;
+  margin: 0;
+  padding: 0;
+  color: var(--muted-foreground);
+  font-size: 0.75rem;
+}
+
+.legend li { display: flex; align-items: center; gap: 0.3rem; margin: 0 }
+.ramp { display: flex; border-radius: 2px; overflow: hidden }
+.ramp i { width: 4px; height: 0.75rem; background: var(--tint) }
+
+.swatch {
+  width: 0.75rem;
+  height: 0.75rem;
+
+  &.frontier { border: 1.5px solid #e08600; background: #f7cd7c }
+  &.divide { height: 2.5px; background: var(--ink); box-shadow: 0 0 0 1px white }
+  &.dug { border: 1.5px solid #6d28d9; background: #cdb8f5 }
+  &.built { border: 1.5px solid #5c3310; background: #a98a63 }
+  &.now-dry { background: repeating-linear-gradient(-45deg, var(--shore) 0 1px, #d9deae 1px 4px) }
+}

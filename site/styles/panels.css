@@ -4,8 +4,10 @@
 .panel > header p { margin: 0; color: var(--muted-foreground) }
 .panel h2 { margin: 0; font-family: var(--font-heading); font-size: 1.25rem }
 
-.panel .figures { --background: var(--card); max-height: 17rem; border: 0; font-variant-numeric: tabular-nums }
+.panel .figures {  max-height: 17rem; border: 0; font-variant-numeric: tabular-nums }
 .figures :is(th, td) { height: 2rem; padding: 0 0.375rem }
+.figures th { background: var(--card) }
+.figures tr:not(:hover) { --row-background: var(--card) }
 .figures :is(th, td):first-child { text-align: start }
 
 .named { display: inline-flex; align-items: center; gap: 0.5rem; vertical-align: middle }

@@ -7,6 +7,10 @@
 /* It keeps its height as the sentences change, so that nothing below it jumps. */
 .narration { min-height: 2lh; margin: 0; font-variant-numeric: tabular-nums }
 
+@media (width >= 86rem) {
+  .narration { min-height: 1lh }
+}
+
 @media (width < 40rem) {
   .narration { min-height: 3lh }
 }

@@ -42,6 +42,10 @@ pub fn Plan.toggle_outlet(edit self, cell: Cell) {
   @survey.is_outlet[cell] = not @survey.is_outlet[cell]
 }
 
+pub fn Plan.toggle_corners(edit self) {
+  @survey.grid.joins_corners = not @survey.grid.joins_corners
+}
+
 pub fn Plan.open_lowest_edge_cell(edit self) {
   lowest = @edge().min_by(cell => @ground[cell]) else panic("every grid has an edge")
   @survey.is_outlet[lowest] = true

@@ -1,4 +1,6 @@
 // The layers of the map's drawing, from the ground up.
+import ../state/display
+import ../words/units { bare_meters }
 import ../rules/terrain { Height, Terrain }
 import ../rules/grid { Cell }
 import ../drawing/scene { Scene }
@@ -29,22 +31,24 @@ pub view Search(outcome: Outcome, step: Int) {
   live now = Scene.at(outcome, step, polder.deepest)
 
   grid = polder.grid
+  frontier = squares(grid, @now.frontier, inset: 2)
 
   <g class="tiles">
     <path class="unseen" d={squares(grid, @now.unseen)}/>
+    <path class="frontier-wash" d={frontier}/>
     for band, cells in @now.water key band {
       <path class="water-{band}" d={squares(grid, cells)}/>
     }
   </g>
   <path class="shore" d={outline(grid, @now.water.flat_map(cells => cells))}/>
-  <path class="frontier" d={squares(grid, @now.frontier, inset: 2)}/>
+  <path class="frontier" d={frontier}/>
   if 0 < step < grid.size() {
     <path class="latest" d={squares(grid, [outcome.flood.order[step - 1]])}/>
   }
 
   <path class="divides" d={scene.divides(outcome, step)}/>
   for hue, cells in @now.reached key hue {
-    <path class="arrows outlet-{hue}" d={scene.arrows(outcome, cells, false)}/>
+    <path class="arrows outlet-{hue}" d={scene.arrows(outcome, cells, display.shows_heights)}/>
   }
 }
 
@@ -71,4 +75,13 @@ pub view Earthworks() {
   }
   <path class="lowered" d={squares(polder.grid, lowered, inset: 1)}/>
   <path class="raised" d={squares(polder.grid, raised, inset: 1)}/>
+}
+
+pub view Heights() {
+  <g class="heights">
+    for cell, height in polder.plan.ground key cell {
+      (x, y) = shapes.center(polder.grid, cell)
+      <text x={x} y={y + 2}>{bare_meters(height)}</text>
+    }
+  </g>
 }

@@ -1,4 +1,6 @@
 // The clear sheet over the map that hears the pointer.
+import ./pins { Pin }
+import ../state/display
 import ../rules/grid { Cell }
 import ../state/bench
 import ../state/polder
@@ -12,7 +14,11 @@ pub view Surface() {
     aria-label="Polder map"
     tabindex="0"
     on.click={if cell_under(event) is some(cell) { bench.use_tool(cell) }}
-  ></div>
+    on.pointermove={display.point_at(cell_under(event))}
+    on.pointerleave={display.point_at(none)}
+  >
+    if display.hovered is some(cell) { <Pin cell={cell} class="hovered"/> }
+  </div>
 }
 
 fn cell_under(event: PointerEvent) -> Cell? {

@@ -1,6 +1,7 @@
 // Chooses what a click on the map does.
 import icons { Icon }
 
+import ../state/display
 import ../state/bench { Tool }
 import ../state/polder
 import ./buttons { IconButton }
@@ -33,6 +34,7 @@ pub view Toolbar() {
     <IconButton label="Redo" disabled={not polder.can_redo} on.click={bench.redo()}>
       <Icon name={icons.redo_2}/>
     </IconButton>
+    <Switches/>
   </div>
 }
 
@@ -43,4 +45,27 @@ view ToolIcon(tool: Tool) {
     :raise => <Icon name={icons.mountain}/>
     :outlet => <Icon name={icons.fan}/>
   }
+}
+
+view Switches() {
+  <div class="switches">
+    <label>
+      <input
+        type="checkbox"
+        role="switch"
+        checked={display.shows_heights}
+        on.change={display.toggle_heights()}
+      />
+      "Heights"
+    </label>
+    <label data-tip="Water can pass between cells that share only a corner">
+      <input
+        type="checkbox"
+        role="switch"
+        checked={polder.grid.joins_corners}
+        on.change={bench.change(it => it.toggle_corners())}
+      />
+      "Diagonal flow"
+    </label>
+  </div>
 }

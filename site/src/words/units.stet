@@ -28,6 +28,8 @@ pub data Scale { cell_width: CellWidth, grid_size: Int }
 
 fn Scale.square_meters(self, cells: Int) -> F64 { F64(cells) * @cell_width * @cell_width }
 
+pub fn Scale.width(self) -> Text { "{rounded(@cell_width, 3)} m" }
+
 pub fn Scale.area(self, cells: Int) -> Text {
   if @square_meters(@grid_size) < 100_000.0 { return "{rounded(@square_meters(cells), 2)} m²" }
   "{rounded(@square_meters(cells) / 10_000.0, 4)} ha"

@@ -1,0 +1,89 @@
+// These read the map's drawing back.
+import test_tabs { BrowserTab, css }
+
+import ./views/visits { drawn, figures, open_two_hollows, point_at_cell, text_of }
+
+with test_tabs
+
+fn number(text: Str?) -> Int { (text else "").to_int() else panic("it isn't a number") }
+
+// Names the cells in which a path's shapes begin.
+fn cells_of(tab: BrowserTab, selector: Str) -> Text {
+  drawn(tab, selector)
+    .split('M')
+    .list()[1..]
+    .map(shape => {
+      (x, y) = shape.cut('h').0.cut(' ')
+      "{Char(u8(65 + number(x) / 20))}{number(y) / 20 + 1}"
+    })
+    .join(" ")
+}
+
+// Draws the arrows again as text, with a line for each row.
+fn arrows(tab: BrowserTab) -> List<Text> {
+  glyphs = ["↖", "↑", "↗", "←", "·", "→", "↙", "↓", "↘"]
+  var cells = List.filled(40, Text("·"))
+  for shape in drawn(tab, ".arrows.outlet-0").split('M') {
+    (tail, some(tip)) = shape.cut('l').0.cut('L') else continue
+    (x, y) = (number(tail.cut(' ').0), number(tail.cut(' ').1))
+    across = (number(tip.cut(' ').0) - x).clamp(-1, 1)
+    down = (number(tip.cut(' ').1) - y).clamp(-1, 1)
+    cells[y / 20 * 8 + x / 20] = glyphs[down * 3 + across + 4]
+  }
+
+  cells.chunks(8).map(row => row.join(""))
+}
+
+test "the map shows the search as far as it has got" {
+  tab = open_two_hollows()
+  tab.type("Step", "2")
+  expect cells_of(tab, ".map .latest") == "B3"
+  expect cells_of(tab, ".map .frontier") == "A2 B2 C2 C3 A4 B4 C4"
+  expect cells_of(tab, ".map .unseen").words().list().size == 31
+  expect arrows(tab) == ["········", "↓↙↙·····", "·←←·····", "↑↖↖·····", "········"]
+  expect drawn(tab, ".shore") == "" and text_of(tab, ".map .gap-pin") == ""
+  tab.type("Step", "5")
+  expect text_of(tab, ".map .gap-pin") == "1"
+}
+
+test "the finished map has every arrow, and deeper water is darker" {
+  tab = open_two_hollows()
+  expect arrows(tab) == ["↘↓↙↓↙↙↙↙", "↓↙↙↓↙↙←←", "·←←↙↙←↖↖", "↑↖↖←←↖↑↖", "↗↑↖↖↖↖↑↖"]
+  expect [0, 1, 2, 3, 4].map(band => cells_of(tab, ".map .water-{band}"))
+    == ["G4", "E2 D4", "D2 G2 E3", "D3", "G3"]
+}
+
+test "the timeline has the ground and the level in the order of the search" {
+  tab = open_two_hollows()
+  expect drawn(tab, ".timeline .land").contains("V200h1V160h1V140h1V120h1V80h1V110h1V150h1")
+  expect drawn(tab, ".timeline .water").contains("V200h1V160h1V140h1V120h1V80h1V80h1V80h1")
+}
+
+test "heights can be read off the map, and under the pointer" {
+  tab = open_two_hollows()
+  expect text_of(tab, ".extent") == "8 × 5 cells of 10 m"
+  expect tab.texts(css(".legend li"))[..2] == ["−2.00 m to 0.50 m", "0 to 90 cm deep"]
+  expect tab.texts(css(".heights text"))[15..18] == ["0.50", "−2.00", "−1.60"]
+  point_at_cell(tab, "G3")
+  expect text_of(tab, ".readout") == "G3: ground −1.40 m, fills 90 cm deep, drains to A3"
+  tab.click("Heights")
+  expect tab.count(css(".heights text")) == 0
+}
+
+test "with corners closed, water can't slip between two diagonal cells" {
+  tab = open_two_hollows()
+  tab.paste("Polder map", "0 5\n5 1")
+  tab.click("Use these heights")
+  tab.click("Use the lowest edge cell")
+  expect text_of(tab, ".ponds header p") == "0 m³ on 0 m²"
+  tab.click("Diagonal flow")
+  expect figures(tab, ".ponds") == "1 | B1 | 5.00 m | 625 m² | 2,500 m³"
+}
+
+test "the page fits a phone" {
+  tab = open_two_hollows()
+  tab.resize(360, 760)
+  tab.click("Pond 1")
+  tab.click("Lower 25 cm")
+  expect not tab.overflows_horizontally(css("html"))
+}

@@ -1,0 +1,22 @@
+// How the map is being looked at. None of this changes a result.
+import ../rules/grid { Cell }
+import ./polder
+
+// A grid this small has room for its numbers without scrolling.
+const roomy_side = 10
+
+var wants_heights: Bool? = none
+var pointed_at: Cell? = none
+
+pub live shows_heights =
+  @wants_heights else (max(polder.grid.columns, polder.grid.rows) <= roomy_side)
+
+// Undo can put a smaller grid under a pointer that hasn't moved.
+pub live hovered: Cell? = if @pointed_at is some(cell) and polder.grid.has(cell) {
+  cell
+} else {
+  none
+}
+
+pub fn toggle_heights() { @wants_heights = not @shows_heights }
+pub fn point_at(cell: Cell?) { @pointed_at = cell }
