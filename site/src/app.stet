@@ -1,5 +1,6 @@
 import widgets/tooltips
 
+import ./views/keys { Help }
 import ./views/captions { Legend, MapTitle }
 import ./views/paste { PasteDialog }
 import ./views/comparison { Comparison }
@@ -16,6 +17,7 @@ import ./views/player { Player }
 view Page() {
   <div
     class="page"
+    on.keydown={keys.press(event)}
     on.paste={
       if not event.in_text_field and not event.text.is_blank() {
         paste.show_with(event.text)
@@ -49,6 +51,7 @@ view Page() {
       </div>
     </main>
     if paste.is_open { <PasteDialog/> }
+    if keys.is_help_open { <Help/> }
     <tooltips.Tooltips/>
   </div>
 }

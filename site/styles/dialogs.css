@@ -7,3 +7,5 @@ dialog.paste { width: min(40rem, 100vw - 1rem); max-width: none }
 .reading { display: flex; align-items: center; gap: 0.75rem; min-height: 3.5rem }
 .reading svg { flex: none; height: 3.5rem; max-width: 8rem; border-radius: 3px }
 .reading p { margin: 0 }
+
+dialog.help { width: min(34rem, 100vw - 1rem); max-width: none }

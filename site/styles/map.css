@@ -116,11 +116,12 @@
 .surface { position: absolute; inset: 0; cursor: pointer; touch-action: manipulation; -webkit-tap-highlight-color: transparent }
 .surface.is-editing { cursor: crosshair }
 
-.hovered { width: var(--cell); height: var(--cell); box-shadow: inset 0 0 0 2px white, 0 0 0 1px var(--ink) }
+.hovered, #cursor { width: var(--cell); height: var(--cell) }
+.hovered { box-shadow: inset 0 0 0 2px white, 0 0 0 1px var(--ink) }
 
 /* The numbers need room, so a large map scrolls. The pins move up, out of their way. */
 .with-heights { --smallest-cell: 40px; max-height: calc(max(100dvh - 26.5rem, 20rem) + 2rem) }
-.with-heights .pin:not(.hovered) { margin-top: calc(var(--cell) * -0.42); --size: min(var(--cell) * 0.45, 1.5rem) }
+.with-heights :is(.gap-pin, .outlet-pin) { margin-top: calc(var(--cell) * -0.42); --size: min(var(--cell) * 0.45, 1.5rem) }
 .heights { fill: var(--ink); font-size: 5px; text-anchor: middle }
 .with-heights .map-sheet .arrows { stroke-width: 0.6 }
 .with-heights :is(.way-out, .way-out-edge) { opacity: 0.3 }

@@ -1,6 +1,8 @@
 import icons { Icon }
 import widgets/menus
 
+import ./keys
+import ./buttons { IconButton }
 import ./paste
 import ../examples/examples { Example }
 import ../state/bench
@@ -15,6 +17,7 @@ pub view Masthead() {
     <div class="row">
       <ExampleMenu/>
       <button on.click={paste.show()}><Icon name={icons.clipboard_paste}/>"Paste heights"</button>
+      <IconButton label="Help" on.click={keys.show_help()}><Icon name={icons.info}/></IconButton>
     </div>
   </header>
 }

@@ -1,4 +1,4 @@
-// The clear sheet over the map that hears the pointer.
+// The clear sheet over the map that hears the pointer and the keys.
 import ./pins { Pin }
 import ../state/display
 import ../rules/grid { Cell }
@@ -16,8 +16,10 @@ pub view Surface() {
     on.click={if cell_under(event) is some(cell) { bench.use_tool(cell) }}
     on.pointermove={display.point_at(cell_under(event))}
     on.pointerleave={display.point_at(none)}
+    on.keydown={press(event)}
   >
     if display.hovered is some(cell) { <Pin cell={cell} class="hovered"/> }
+    if bench.selected is some(cell) { <Pin cell={cell} id="cursor"/> }
   </div>
 }
 
@@ -25,4 +27,33 @@ fn cell_under(event: PointerEvent) -> Cell? {
   column = try (event.x / event.width * F64(polder.grid.columns)).floor().to_int()
   row = try (event.y / event.height * F64(polder.grid.rows)).floor().to_int()
   polder.grid.cell_at(column, row)
+}
+
+fn press(event: KeyEvent) {
+  if event.alt or event.ctrl or event.meta { return }
+  match event.key {
+    "ArrowLeft" => move_cursor(-1, 0)
+    "ArrowRight" => move_cursor(1, 0)
+    "ArrowUp" => move_cursor(0, -1)
+    "ArrowDown" => move_cursor(0, 1)
+    "Enter" | " " => if bench.selected is some(cell) { bench.use_tool(cell) }
+    "Escape" => bench.select(none)
+    else => return
+  }
+
+  event.prevent_default()
+}
+
+// The first press selects the first cell. A map that scrolls follows the cursor.
+action move_cursor(across: Int, down: Int) {
+  restart if running
+
+  grid = polder.grid
+  bench.select(match bench.selected {
+    some(cell) => grid.cell_at(grid.column_of(cell) + across, grid.row_of(cell) + down) else cell
+    none => 0
+  })
+
+  await next_draw()
+  Window.scroll_into_view("cursor")
 }
