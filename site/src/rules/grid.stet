@@ -1,4 +1,5 @@
 // The shape of a landscape: which cells it has, what they're called, and which of them touch.
+import json { Json }
 
 pub const max_side = 64
 
@@ -9,6 +10,7 @@ pub type Cell = Int
 
 // With `joins_corners`, water can also pass between two cells that only share a corner.
 pub data Grid { columns: Side, rows: Side, joins_corners: Bool = true }
+pub Grid is Json
 
 pub fn Grid.size(self) -> Int {
   claim 1 <= result <= max_side * max_side

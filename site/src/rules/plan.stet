@@ -1,4 +1,6 @@
 // The document that someone works on: a surveyed polder, and the earthworks that they're trying.
+import json { Json }
+
 import ./grid { Cell }
 import ./terrain { CellWidth, Height, Terrain }
 
@@ -6,6 +8,8 @@ import ./terrain { CellWidth, Height, Terrain }
 // so any difference between their floods is due to the earthworks.
 pub data Plan { name: Text, cell_width: CellWidth, survey: Terrain, ground: List<Height> }
   where ground.size == survey.ground.size
+
+pub Plan is Json
 
 pub fn Plan.new(name: Str, survey: Terrain, cell_width: CellWidth) -> Plan {
   Plan { name, cell_width, survey, ground: survey.ground }

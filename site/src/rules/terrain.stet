@@ -1,3 +1,5 @@
+import json { Json }
+
 import ./grid { Cell, Grid }
 
 // Heights are whole centimeters, so that ties and totals are exact. The range covers all the land
@@ -10,6 +12,8 @@ pub type CellWidth = F64 where 0.1 <= it <= 10_000.0
 // An outlet takes away any water that reaches its cell, as a pumping station or a sluice does.
 pub data Terrain { grid: Grid, ground: List<Height>, is_outlet: List<Bool> }
   where ground.size == grid.size() and is_outlet.size == grid.size()
+
+pub Terrain is Json
 
 // Makes a terrain that has no outlets yet.
 pub fn Terrain.new(grid: Grid, ground: [Height]) -> Terrain {

@@ -1,4 +1,5 @@
 // The plan that's open, and all that follows from it.
+import storage
 import extra/undo { History }
 import ../rules/plan { Plan }
 
@@ -6,7 +7,10 @@ import ../examples/examples { Example }
 import ../rules/study { Study }
 import ../words/units { Scale }
 
-pub var plan = Example.reigerpolder.plan()
+// A tab reads this only as it opens, so two tabs can try different earthworks side by side.
+live saved = storage.slot("plan", Example.reigerpolder.plan())
+
+pub var plan = @saved.value
 var history = History<Plan>.new(max_steps: 200)
 
 pub live can_undo = @history.can_undo()
@@ -30,8 +34,15 @@ pub live deepest = if @study is some(study) {
 pub fn change(make_change: fn(edit Plan)) {
   var next = @plan
   make_change(edit next)
-  if next != @plan { @history.record(replace(edit @plan, next)) }
+  if next == @plan { return }
+  @history.record(replace(edit @plan, next))
+  @saved.set(@plan)
 }
 
-pub fn step_back() { @history.undo(edit @plan) }
-pub fn step_forward() { @history.redo(edit @plan) }
+pub fn step_back() {
+  if @history.undo(edit @plan) { @saved.set(@plan) }
+}
+
+pub fn step_forward() {
+  if @history.redo(edit @plan) { @saved.set(@plan) }
+}

@@ -1,0 +1,32 @@
+import test_tabs { open_tab }
+
+import ./views/visits { open_two_hollows, text_of }
+
+with test_tabs
+
+test "the polder and its earthworks are there after a reload" {
+  tab = open_two_hollows()
+  tab.click("Pond 1")
+  tab.click("Lower 25 cm")
+  tab.click("Lower 25 cm")
+  tab.click("Undo")
+  tab.reload()
+  expect text_of(tab, ".verdict span") == "370 m³ → 245 m³"
+}
+
+test "a second tab's work doesn't disturb the first" {
+  tab = open_two_hollows()
+  other = open_tab("/")
+  other.click("Pond 1")
+  other.click("Lower 10 cm")
+  expect text_of(other, ".ponds header p") == "320 m³ on 800 m²"
+  expect text_of(tab, ".ponds header p") == "370 m³ on 800 m²"
+}
+
+test "a saved polder whose sizes disagree gives way to the example" {
+  tab = open_two_hollows()
+  saved = tab.stored(:local, "plan") else panic("nothing was saved")
+  tab.store(:local, "plan", saved.replace(`"rows":5`, `"rows":6`))
+  tab.reload()
+  expect text_of(tab, ".map-title h2") == "Reigerpolder"
+}
