@@ -1,6 +1,9 @@
+import browser
 import icons { Icon }
 import widgets/menus
 
+import ../state/polder
+import ../words/sheets { Sheet }
 import ./keys
 import ./buttons { IconButton }
 import ./paste
@@ -17,6 +20,7 @@ pub view Masthead() {
     <div class="row">
       <ExampleMenu/>
       <button on.click={paste.show()}><Icon name={icons.clipboard_paste}/>"Paste heights"</button>
+      <DownloadMenu/>
       <IconButton label="Help" on.click={keys.show_help()}><Icon name={icons.info}/></IconButton>
     </div>
   </header>
@@ -31,4 +35,18 @@ view ExampleMenu() {
       </menus.MenuItem>
     }
   </menus.Menu>
+}
+
+view DownloadMenu() {
+  <menus.Menu disabled={polder.study is none}>
+    view label() { <Icon name={icons.download}/> "CSV" }
+    for sheet in Sheet.all {
+      <menus.MenuItem on.click={download(sheet)}>{sheet.label}</menus.MenuItem>
+    }
+  </menus.Menu>
+}
+
+fn download(sheet: Sheet) {
+  study = polder.study else return
+  Files.download(File([sheet.write(study, polder.scale)], "{polder.plan.name} {sheet.name}.csv"))
 }

@@ -26,7 +26,10 @@ pub fn meters(centimeters: Int) -> Text { "{bare_meters(centimeters)} m" }
 // Turns counts of cells into real sizes. All of a grid's areas are in the same unit.
 pub data Scale { cell_width: CellWidth, grid_size: Int }
 
-fn Scale.square_meters(self, cells: Int) -> F64 { F64(cells) * @cell_width * @cell_width }
+pub fn Scale.square_meters(self, cells: Int) -> F64 { F64(cells) * @cell_width * @cell_width }
+
+// `depths` is a sum of cells' depths, in centimeters.
+pub fn Scale.cubic_meters(self, depths: Int) -> F64 { @square_meters(depths) / 100.0 }
 
 pub fn Scale.width(self) -> Text { "{rounded(@cell_width, 3)} m" }
 
@@ -35,8 +38,7 @@ pub fn Scale.area(self, cells: Int) -> Text {
   "{rounded(@square_meters(cells) / 10_000.0, 4)} ha"
 }
 
-// `depths` is a sum of cells' depths, in centimeters.
-pub fn Scale.volume(self, depths: Int) -> Text { "{amount(@square_meters(depths) / 100.0)} m³" }
+pub fn Scale.volume(self, depths: Int) -> Text { "{amount(@cubic_meters(depths))} m³" }
 
 expect [-5, 0, 125, -100].map(meters) == ["−0.05 m", "0.00 m", "1.25 m", "−1.00 m"]
 
