@@ -1,4 +1,4 @@
-import test_tabs { css, open_tab, wait }
+import test_tabs { css, open_blank_tab, open_tab, wait }
 
 import ./views/visits { figures, open_two_hollows, text_of }
 
@@ -76,4 +76,16 @@ test "opening a smaller polder ends the replay of the larger one" {
   tab.click("Fast")
   wait(3s)
   expect tab.is_visible("Step 40 of 40") and tab.is_visible("Replay")
+}
+
+test "nothing plays by itself for someone who has asked for less motion" {
+  tab = open_blank_tab()
+  tab.set_reduced_motion(true)
+  tab.visit("/")
+  expect tab.is_visible("Step 540 of 540")
+}
+
+test "the page survives being used at random" {
+  set_time_limit(120s)
+  open_two_hollows().run_random_steps(80)
 }

@@ -50,3 +50,11 @@ test "a click on dry land, or on a hollow that hasn't filled yet, only selects" 
   tab.click("Deselect")
   expect tab.count(css(".inspector")) == 0
 }
+
+test "a second click on a pond leaves its gap selected, though the water has been wound away" {
+  tab = open_two_hollows()
+  click_cell(tab, "G4")
+  wait(1s)
+  click_cell(tab, "G4")
+  expect tab.is_visible("Pond 2 spills at F2")
+}

@@ -31,9 +31,9 @@ task offer_outlet_tool {
 }
 
 pub fn use_tool(cell: Cell) {
-  @selected = cell
+  was_selected = replace(edit @selected, cell)
   match @tool {
-    :inspect => inspect(cell)
+    :inspect => inspect(cell, was_selected)
     :lower => move_earth(cell, -@spadeful)
     :raise => move_earth(cell, @spadeful)
     :outlet => change(it => it.toggle_outlet(cell))
@@ -76,13 +76,13 @@ fn replay_after(update: fn()) {
 
 pub fn select(cell: Cell?) { @selected = cell }
 
-// Water that's on the map leads back to its gap. A hollow that the replay hasn't come to yet is
-// just ground, so a click there doesn't skip ahead.
-fn inspect(cell: Cell) {
+// A pond leads back to its gap if it's on the map, as water or as the selected gap's outline. Any
+// other hollow is still just ground, so a click there doesn't skip ahead.
+fn inspect(cell: Cell, was_selected: Cell?) {
   flood = (polder.study else return).after.flood
-  if flood.depth(cell) > 0 and flood.stage_at(cell, replay.step) != :unseen {
-    rewind_to_gap(flood.drains[cell].gap)
-  }
+  gap = flood.drains[cell].gap
+  is_shown = flood.stage_at(cell, replay.step) != :unseen or was_selected == gap
+  if flood.depth(cell) > 0 and is_shown { rewind_to_gap(gap) }
 }
 
 pub fn rewind_to_gap(gap: Cell) {
