@@ -87,3 +87,16 @@ test "the page fits a phone" {
   tab.click("Lower 25 cm")
   expect not tab.overflows_horizontally(css("html"))
 }
+
+test "each pin stands on its own cell" {
+  tab = open_two_hollows()
+  sheet = tab.bounding_box("Polder map")
+  for (pin, column, row) in [
+    (css(".map .outlet-pin"), 0.0, 2.0),
+    (css(".map .gap-pin", text: "2"), 5.0, 1.0),
+  ] {
+    box = tab.bounding_box(pin)
+    expect ((box.x + box.width / 2.0 - sheet.x) * 8.0 / sheet.width).floor() == column
+    expect ((box.y + box.height / 2.0 - sheet.y) * 5.0 / sheet.height).floor() == row
+  }
+}

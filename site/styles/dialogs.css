@@ -9,3 +9,5 @@ dialog.paste { width: min(40rem, 100vw - 1rem); max-width: none }
 .reading p { margin: 0 }
 
 dialog.help { width: min(34rem, 100vw - 1rem); max-width: none }
+.help dl.shortcuts { display: block; columns: 13rem; column-gap: 2rem }
+.help dl.shortcuts > * { break-inside: avoid }

@@ -7,7 +7,7 @@
 
 .choice { display: grid; padding-block: 0.25rem; text-align: start }
 
-main { display: grid; grid-template-columns: minmax(0, 1fr) 27rem; gap: 1.25rem; align-items: start }
+main { display: grid; grid-template-columns: minmax(0, 1fr) clamp(26rem, 30vw, 30rem); gap: 1.25rem; align-items: start }
 
 .board, .panel {
   min-width: 0;
@@ -19,6 +19,7 @@ main { display: grid; grid-template-columns: minmax(0, 1fr) 27rem; gap: 1.25rem;
 
 .toolbar { display: flex; flex-wrap: wrap; align-items: center; gap: 0.375rem; margin-bottom: 0.375rem }
 .toolbar select { width: auto }
+.toolbar .segmented button { padding-inline: 0.5rem }
 .switches { display: flex; gap: 0.75rem; margin-left: auto; white-space: nowrap }
 button.ghost:disabled { background: none }
 

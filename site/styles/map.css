@@ -31,14 +31,14 @@
 .outlet-4 { --hue: #5b2ca0 }
 .outlet-5 { --hue: #37474f }
 
-.map-frame { container-type: inline-size; overflow: auto }
+.map-frame { --map-height: max(100dvh - 26.5rem, 21rem); container-type: inline-size; overflow: auto }
 
-/* A cell is as large as it can be with the whole grid in view. */
+/* A cell is as large as it can be with the whole grid in view, unless that's too small to click. */
 .map {
   --ruler: 1.25rem;
   --cell: clamp(
     var(--smallest-cell, 4px),
-    min((100cqw - 2 * var(--ruler)) / var(--columns), max(100dvh - 26.5rem, 20rem) / var(--rows)),
+    min((100cqw - 2 * var(--ruler)) / var(--columns), max(var(--map-height) / var(--rows), 9px)),
     6rem
   );
   display: grid;
@@ -113,6 +113,8 @@
 .outlet-pin svg { width: 1.3em; height: 1.3em }
 .gap-pin { padding-inline: 0.3em; border-radius: 1rem; background: var(--gap) }
 
+.map .gap-pin.is-minor { --size: max(var(--cell) * 0.3, 4px); font-size: 0; box-shadow: none }
+
 .surface { position: absolute; inset: 0; cursor: pointer; touch-action: manipulation; -webkit-tap-highlight-color: transparent }
 .surface.is-editing { cursor: crosshair }
 
@@ -120,7 +122,7 @@
 .hovered { box-shadow: inset 0 0 0 2px white, 0 0 0 1px var(--ink) }
 
 /* The numbers need room, so a large map scrolls. The pins move up, out of their way. */
-.with-heights { --smallest-cell: 40px; max-height: calc(max(100dvh - 26.5rem, 20rem) + 2rem) }
+.with-heights { --smallest-cell: 40px; max-height: calc(var(--map-height) + 2rem); margin-bottom: 0.25rem }
 .with-heights :is(.gap-pin, .outlet-pin) { margin-top: calc(var(--cell) * -0.42); --size: min(var(--cell) * 0.45, 1.5rem) }
 .heights { fill: var(--ink); font-size: 5px; text-anchor: middle }
 .with-heights .map-sheet .arrows { stroke-width: 0.6 }

@@ -6,6 +6,7 @@
 
 .panel .figures {  max-height: 17rem; border: 0; font-variant-numeric: tabular-nums }
 .figures :is(th, td) { height: 2rem; padding: 0 0.375rem }
+.figures + * { margin-top: 0.5rem }
 .figures th { background: var(--card) }
 .figures tr:not(:hover) { --row-background: var(--card) }
 .figures :is(th, td):first-child { text-align: start }

@@ -1,6 +1,8 @@
 import fields
 import extra/data_table { table }
 
+const usual_page_size = 25
+
 // A compact table for a side panel. It has buttons for paging only when it needs them.
 pub view Figures<T: fields.Fields + Owned + Copy>(
   rows: table<T>,
@@ -16,5 +18,5 @@ pub view Figures<T: fields.Fields + Owned + Copy>(
     class="figures"
     cell={cell}
   />
-  if rows.page_count > 1 { <data_table.Footer table={rows} label={label}/> }
+  if rows.records.size > usual_page_size { <data_table.Footer table={rows} label={label}/> }
 }

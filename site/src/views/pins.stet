@@ -6,6 +6,9 @@ import ../rules/study { Study }
 import ../state/polder
 import ../state/replay
 
+// Rough ground has hundreds of puddles, whose numbers would hide the map. Their gaps get dots.
+const most_numbered = 24
+
 // These are HTML, so that they stay the same size at any size of grid.
 pub view Pins(study: Study) {
   for catchment in study.after.catchments {
@@ -16,7 +19,9 @@ pub view Pins(study: Study) {
 
   for index, pond in study.after.ponds key pond.gap {
     if study.after.flood.step_of(pond.gap) > replay.step { continue }
-    <Pin cell={pond.gap} class="gap-pin">{study.names[index]}</Pin>
+    <Pin cell={pond.gap} class="gap-pin" class.is-minor={index >= most_numbered}>
+      {study.names[index]}
+    </Pin>
   }
 }
 

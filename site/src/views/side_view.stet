@@ -4,7 +4,7 @@ import ../rules/study { Study }
 import ../words/units { meters }
 
 // Beyond this many, the smaller ponds' numbers would only hide the drawing.
-const most_pins = 16
+const most_pins = 10
 
 // Draws the ground and the water along some cells. Its children lie over the drawing.
 pub view SideView(study: Study, cells: List<Cell>, children: view()) {
