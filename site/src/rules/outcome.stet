@@ -6,14 +6,18 @@ import ./ponds { Pond }
 import ./terrain { Terrain }
 
 // The ponds go from the largest to the smallest, and `pond_at` gives each cell's place among them.
-pub data Outcome {
-  flood: Flood,
-  ponds: List<Pond>,
-  pond_at: List<Int?>,
-  catchments: List<Catchment>,
+pub type Outcome {
+  pub readonly flood: Flood,
+  pub readonly ponds: List<Pond>,
+  pub readonly pond_at: List<Int?>,
+  pub readonly catchments: List<Catchment>,
 }
+  claim @catchments.sum(catchment => catchment.area) == @flood.terrain.grid.size()
 
 pub fn Outcome.of(terrain: Terrain) -> Outcome? {
+  claim (result is not none) == terrain.is_outlet.has(true)
+  claim if result is some(made) { identical(made.flood.terrain, terrain) }
+
   filled = try Flood.of(terrain)
   found = ponds.find(filled).sorted_by(pond => -pond.volume)
   Outcome {

@@ -26,6 +26,15 @@ pub data Study {
 // The pieces of pond 2 are 2a and 2b, merged ponds take the lowest number, and new ones go on from
 // the survey's last.
 pub fn Study.of(plan: Plan) -> Study? {
+  // The two floods are those of the survey and of the earthworks, with the same outlets.
+  claim (result is not none) == plan.survey.is_outlet.has(true)
+  claim if result is some(made) {
+    made.before.flood.terrain == plan.survey
+      and made.after.flood.terrain.ground == plan.ground
+      and made.after.flood.terrain.grid == plan.survey.grid
+      and made.after.flood.terrain.is_outlet == plan.survey.is_outlet
+  }
+
   before = try Outcome.of(plan.survey)
   after = try Outcome.of(plan.terrain())
   related = families.find(before.ponds, after.ponds, overlaps(before, after))
