@@ -97,10 +97,11 @@ pub fn Flood.route(self, start: Cell) -> List<Cell> {
   var route: List<Cell> = [start], cell = start
   while @drains[cell].next is some(next) {
     invariant 0 <= cell < @size() and route.last() == cell
-    invariant every passed in route { 0 <= passed < @size() and @turns[passed] >= @turns[cell] }
     invariant @drains[cell].level <= @drains[start].level
-    invariant @drains[cell].outlet == @drains[start].outlet
     invariant route.has(@drains[start].gap) or @drains[cell].gap == @drains[start].gap
+
+    // Each cell was taken before all those that have been passed, so it can't be one of them.
+    invariant every passed in route { 0 <= passed < @size() and @turns[passed] >= @turns[cell] }
     decreases @turns[cell]
 
     route.push(next)

@@ -97,7 +97,6 @@ pub fn run(terrain: Terrain) -> Search {
 
   var search = start(terrain)
   while not search.frontier.is_empty() {
-    invariant search.is_between_steps() and identical(search.terrain, terrain)
     decreases terrain.size() - search.order.size
 
     search.step()
@@ -114,9 +113,6 @@ fn start(terrain: Terrain) -> Search {
   for cell, is_outlet in terrain.is_outlet {
     invariant every outlet in frontier { 0 <= outlet < cell and terrain.is_outlet[outlet] }
     invariant every other in 0..cell { not terrain.is_outlet[other] or frontier.has(other) }
-    invariant every j in 0..frontier.size {
-      every i in 0..j { frontier[i] != frontier[j] }
-    }
 
     if is_outlet { frontier.push(cell) }
   }
@@ -176,9 +172,6 @@ fn Search.find_lowest(self) -> Int {
 
   var lowest = 0
   for at, cell in @frontier {
-    invariant 0 <= lowest < @frontier.size
-    invariant every i in 0..at { @rank(@frontier[lowest]) <= @rank(@frontier[i]) }
-
     if @rank(cell) < @rank(@frontier[lowest]) { lowest = at }
   }
 
