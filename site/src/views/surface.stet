@@ -7,17 +7,20 @@ import ../state/polder
 
 pub view Surface() {
   <div
-    id="map"
     class="surface"
-    class.is-editing={bench.tool != :inspect}
     role="application"
     aria-label="Polder map"
     tabindex="0"
-    on.click={if cell_under(event) is some(cell) { bench.use_tool(cell) }}
-    on.pointermove={display.point_at(cell_under(event))}
-    on.pointerleave={display.point_at(none)}
     on.keydown={press(event)}
   >
+    <div
+      class="surface"
+      class.is-editing={bench.tool != :inspect}
+      role="presentation"
+      on.click={if cell_under(event) is some(cell) { bench.use_tool(cell) }}
+      on.pointermove={display.point_at(cell_under(event))}
+      on.pointerleave={display.point_at(none)}
+    ></div>
     if display.hovered is some(cell) { <Pin cell={cell} class="hovered"/> }
     if bench.selected is some(cell) { <Pin cell={cell} id="cursor"/> }
   </div>
