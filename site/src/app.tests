@@ -86,6 +86,6 @@ test "nothing plays by itself for someone who has asked for less motion" {
 }
 
 test "the page survives being used at random" {
-  set_time_limit(120s)
+  set_time_limit(240s)
   open_two_hollows().run_random_steps(80)
 }

@@ -110,3 +110,10 @@ test "earthworks can become the baseline, or be taken back" {
   tab.click("Restore the ground")
   expect text_of(tab, ".ponds header p") == "245 m³ on 800 m²"
 }
+
+test "digging a pond's bed only makes room for more water" {
+  tab = open_two_hollows()
+  tab.click("Lower")
+  click_cell(tab, "D3")
+  expect text_of(tab, ".verdict > *") == "25 m³ more water | 370 m³ → 395 m³"
+}

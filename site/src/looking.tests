@@ -1,7 +1,7 @@
 // These read the map's drawing back.
 import test_tabs { BrowserTab, css }
 
-import ./views/visits { drawn, figures, open_two_hollows, point_at_cell, text_of }
+import ./views/visits { click_cell, drawn, figures, open_two_hollows, point_at_cell, text_of }
 
 with test_tabs
 
@@ -99,4 +99,29 @@ test "each pin stands on its own cell" {
     expect ((box.x + box.width / 2.0 - sheet.x) * 8.0 / sheet.width).floor() == column
     expect ((box.y + box.height / 2.0 - sheet.y) * 5.0 / sheet.height).floor() == row
   }
+}
+
+test "a second outlet has its own arrows, its share of the bar and its cells in the download" {
+  tab = open_two_hollows()
+  tab.click("Outlet")
+  click_cell(tab, "H3")
+  tab.type("Ground (m)", "-1.5")
+  tab.press("enter")
+  tab.click("To the end")
+  expect arrows(tab) == ["↘↓↙↓↙···", "↓↙↙↓↙···", "·←←↙↙···", "↑↖↖←←···", "↗↑↖↖↖↖··"]
+  share = tab.bounding_box(css(".shares .outlet-1")).width / tab.bounding_box(css(".shares")).width
+  expect (share * 40.0).round() == 14.0
+  tab.click("CSV")
+  tab.click("Each cell's outlet")
+  expect tab.downloads()[0].text().lines()[4] == "A3,A3,A3,A3,A3,A3,H3,H3"
+}
+
+test "the chosen pond is outlined, and marked at its step on the timeline" {
+  tab = open_two_hollows()
+  tab.click("Pond 2")
+  expect drawn(tab, ".chosen-shore")
+    == "M120 20h20M120 20v20M140 20v20M120 40v20M140 40v20M120 60v20M140 60v20M120 80h20"
+  plot = tab.bounding_box(css(".timeline .plot"))
+  pin = tab.bounding_box(css(".timeline .gap-pin", text: "2"))
+  expect ((pin.x + pin.width / 2.0 - plot.x) * 40.0 / plot.width).ceil() == 12.0
 }
