@@ -1,18 +1,18 @@
 import widgets/tooltips
 
-import ./views/keys { Help }
-import ./views/captions { Legend, MapTitle }
-import ./views/paste { PasteDialog }
-import ./views/comparison { Comparison }
-import ./views/prompts { Introduction, OutletPrompt }
-import ./views/toolbar { Toolbar }
 import ./state/bench
-import ./views/inspector { Inspector }
-import ./views/masthead { Masthead }
-import ./views/tables { Outlets, Ponds }
 import ./state/polder
+import ./views/captions { Legend, MapTitle }
+import ./views/comparison { Comparison }
+import ./views/inspector { Inspector }
+import ./views/keys { Help }
 import ./views/map { PolderMap }
+import ./views/masthead { Masthead }
+import ./views/paste { PasteDialog }
 import ./views/player { Player }
+import ./views/prompts { Introduction, OutletPrompt }
+import ./views/tables { Outlets, Ponds }
+import ./views/toolbar { Toolbar }
 
 view Page() {
   <div
@@ -34,24 +34,28 @@ view Page() {
         <Legend/>
         if polder.study is some(study) { <Player study={study}/> }
       </section>
-      <div class="panels">
-        if polder.study is some(study) {
-          if bench.selected is some(cell) {
-            <Inspector study={study} cell={cell}/>
-          } else if not polder.has_earthworks {
-            <Introduction/>
-          }
-
-          if polder.has_earthworks { <Comparison study={study}/> }
-          <Ponds study={study}/>
-          <Outlets study={study}/>
-        } else {
-          <OutletPrompt/>
-        }
-      </div>
+      <Panels/>
     </main>
     if paste.is_open { <PasteDialog/> }
     if keys.is_help_open { <Help/> }
     <tooltips.Tooltips/>
+  </div>
+}
+
+view Panels() {
+  <div class="panels">
+    if polder.study is some(study) {
+      if bench.selected is some(cell) {
+        <Inspector study={study} cell={cell}/>
+      } else if not polder.has_earthworks {
+        <Introduction/>
+      }
+
+      if polder.has_earthworks { <Comparison study={study}/> }
+      <Ponds study={study}/>
+      <Outlets study={study}/>
+    } else {
+      <OutletPrompt/>
+    }
   </div>
 }

@@ -1,4 +1,4 @@
-import test_tabs { css, role, wait }
+import test_tabs { css }
 
 import ./views/visits { click_cell, drawn, figures, open_two_hollows, text_of }
 

@@ -1,9 +1,9 @@
 // What a person can do with the polder. Each function keeps the plan, the replay and the selection
 // in step.
-import ../rules/terrain { Height }
 import ../rules/grid { Cell }
 import ../rules/plan { Plan }
 import ../rules/ponds { Pond }
+import ../rules/terrain { Height }
 import ./polder
 import ./replay
 

@@ -1,7 +1,6 @@
 // The panel about the selected cell, and about its pond if it has one.
 import icons { Icon }
 
-import ./ground_editor { GroundEditor }
 import ../rules/grid { Cell }
 import ../rules/ponds { Pond }
 import ../rules/study { Study }
@@ -10,6 +9,7 @@ import ../state/polder
 import ../words/narration { title_of }
 import ../words/units { meters }
 import ./buttons { IconButton }
+import ./ground_editor { GroundEditor }
 import ./side_view { SideView }
 
 pub view Inspector(study: Study, cell: Cell) {

@@ -1,13 +1,13 @@
 // The layers of the map's drawing, from the ground up.
-import ../state/display
-import ../words/units { bare_meters }
-import ../rules/terrain { Height, Terrain }
-import ../rules/grid { Cell }
 import ../drawing/scene { Scene }
 import ../drawing/shapes { outline, squares }
 import ../drawing/tints
+import ../rules/grid { Cell }
 import ../rules/outcome { Outcome }
+import ../rules/terrain { Height, Terrain }
+import ../state/display
 import ../state/polder
+import ../words/units { bare_meters }
 
 pub view Tiles(land: Terrain, limits: List<Height>) {
   <g class="tiles">

@@ -1,12 +1,12 @@
-import ./pins { Pins }
-import ../state/display
-import ../state/bench
-import ./surface { Surface }
 import ../drawing/shapes { side }
 import ../rules/grid { column_name }
+import ../state/bench
+import ../state/display
 import ../state/polder
 import ../state/replay
 import ./layers
+import ./pins { Pins }
+import ./surface { Surface }
 
 pub view PolderMap() {
   grid = polder.grid

@@ -2,13 +2,13 @@ import browser
 import icons { Icon }
 import widgets/menus
 
-import ../state/polder
-import ../words/sheets { Sheet }
-import ./keys
-import ./buttons { IconButton }
-import ./paste
 import ../examples/examples { Example }
 import ../state/bench
+import ../state/polder
+import ../words/sheets { Sheet }
+import ./buttons { IconButton }
+import ./keys
+import ./paste
 
 pub view Masthead() {
   <header class="masthead">

@@ -1,11 +1,11 @@
 // The controls that step through the search.
 import icons { Icon }
 
-import ./side_view { SideView }
 import ../rules/study { Study }
 import ../state/replay { Pace }
 import ../words/narration { narrate }
 import ./buttons { IconButton }
+import ./side_view { SideView }
 
 pub view Player(study: Study) {
   <div class="player">

@@ -1,9 +1,9 @@
 // The clear sheet over the map that hears the pointer and the keys.
-import ./pins { Pin }
-import ../state/display
 import ../rules/grid { Cell }
 import ../state/bench
+import ../state/display
 import ../state/polder
+import ./pins { Pin }
 
 pub view Surface() {
   <div

@@ -3,14 +3,14 @@ import fields
 import icons { Icon }
 import extra/data_table { column }
 
-import ./figures { Figures }
-import ../state/bench
 import ../drawing/scene { hue_of }
 import ../rules/grid { Cell }
 import ../rules/study { Study }
+import ../state/bench
 import ../state/polder
 import ../state/replay
 import ../words/units { meters }
+import ./figures { Figures }
 
 // `place` is the pond's place in the study, which has its name.
 pub data PondRow { place: Int, gap: Cell, level: Int, area: Int, volume: Int }

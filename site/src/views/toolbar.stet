@@ -1,8 +1,8 @@
 // Chooses what a click on the map does.
 import icons { Icon }
 
-import ../state/display
 import ../state/bench { Tool }
+import ../state/display
 import ../state/polder
 import ./buttons { IconButton }
 
