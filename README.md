@@ -39,7 +39,7 @@ The rest is only tested:
 - Reading pasted text, saving, and the downloads.
 - Turning cells and centimeters into hectares and cubic meters. Those figures are rounded, so a
   column may differ from its total in the last digit.
-- Which earlier pond is matched with which later one, their names, and the rows of the comparison.
+- Sorting and naming the ponds, matching earlier ones with later ones, and the comparison's rows.
 - That lowering a cell never raises a level.
 - The frontier that's shown at each step, the rewind, and all that the page draws and says. Page
   tests compare that with an example worked out by hand.
@@ -67,8 +67,7 @@ As a check on the claims themselves, generated terrains are also flooded by a se
 In site/src, rules/ has the method and its claims, drawing/ and words/ turn results into paths and
 text, state/ has the polder and the replay, and views/ has the markup.
 
-The page uses Stet's look, data tables, dialogs, menus, tooltips, shortcuts, icons and undo history.
-It leaves out three parts that might fit. extra/zoomable takes double clicks and the arrow keys,
-which the map needs for digging and for its cursor, so **Heights** enlarges a big map instead.
-extra/panes would add little, since the map sizes itself to the window. uploads is for files that
-are sent somewhere, and here one is only read.
+The page uses Stet's look, data tables, dialogs, menus, tooltips, shortcuts, icons, file button and
+undo history. It leaves out two parts that might fit. extra/zoomable takes double clicks and the
+arrow keys, which the map needs for digging and for its cursor, so **Heights** enlarges a big map
+instead. extra/panes would add little, since the map sizes itself to the window.

@@ -1,4 +1,5 @@
 // The dialog that takes a new grid of heights.
+import uploads
 import widgets/dialog
 
 import ../drawing/shapes { side }
@@ -108,21 +109,14 @@ view Preview(land: Terrain) {
 }
 
 view FileField() {
-  // A new key replaces the field, so that the same file can be chosen again.
-  var files_chosen = 0
-
-  <label>
-    "Or open a file"
-    <input
-      type="file"
+  <div class="row">
+    <uploads.FileButton
       accept=".txt,.csv,.tsv,.asc"
-      key={@files_chosen}
-      on.change={
-        for file in event.files { load(file) }
-        @files_chosen += 1
-      }
-    />
-  </label>
+      on.files={if value.first() is some(file) { load(file) }}
+    >
+      "Or open a file"
+    </uploads.FileButton>
+  </div>
   if @has_unreadable_file {
     <p class="danger" role="alert">"That file isn't plain text. Save it as CSV, and try again."</p>
   }
