@@ -15,6 +15,12 @@ pub data Scene {
 
 // A cell gets its water and its arrow as it joins the frontier.
 pub fn Scene.at(outcome: Outcome, step: Int, deepest: Int) -> Scene {
+  // The map is given just the cells that are on the search's frontier.
+  claim every cell in result.frontier { 0 <= cell < outcome.flood.size() }
+  claim every cell in 0..outcome.flood.size() {
+    result.frontier.has(cell) == outcome.flood.is_on_frontier(cell, step)
+  }
+
   flood = outcome.flood
   var scene = Scene {}
   for cell, drain in flood.drains {

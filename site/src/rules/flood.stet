@@ -29,6 +29,12 @@ pub type Flood {
   claim every cell, drain in @drains {
     if drain.next is some(next) { @turns[next] < @turns[cell] }
   }
+  // No other neighbor was taken before that one, so the arrow tells when a cell was reached.
+  claim every a in 0..@drains.size {
+    every b in 0..@drains.size {
+      if @terrain.grid.touches(a, b) and @drains[a].next is some(next) { @turns[next] <= @turns[b] }
+    }
+  }
   claim every a in 0..@drains.size {
     every b in 0..@drains.size {
       if @terrain.grid.touches(a, b) { is_at_rest(@terrain, @drains, a, b) }
@@ -58,13 +64,46 @@ pub fn Flood.depth(self, cell: Cell) -> Int {
 }
 
 // Steps count from 1, so that step 0 is the moment before any cell is taken.
-pub fn Flood.step_of(self, cell: Cell) -> Int { @turns[cell] + 1 }
+pub fn Flood.step_of(self, cell: Cell) -> Int {
+  require 0 <= cell < @size()
+  claim 1 <= result <= @size() and @order[result - 1] == cell
+
+  @turns[cell] + 1
+}
 
 // Where a cell stood once the search had made that many steps.
 pub fn Flood.stage_at(self, cell: Cell, step: Int) -> Stage {
+  require 0 <= cell < @size()
+  claim (result == :taken) == @is_taken_by(cell, step)
+  claim (result == :frontier) == @is_on_frontier(cell, step)
+
   if @step_of(cell) <= step { return :taken }
   next = @drains[cell].next else return :frontier
   if @step_of(next) <= step { :frontier } else { :unseen }
+}
+
+pub spec fn Flood.is_taken_by(self, cell: Cell, step: Int) -> Bool {
+  any turn, taken in @order { turn < step and taken == cell }
+}
+
+// The frontier is the outlets and the neighbors of taken cells, until they're taken themselves.
+pub spec fn Flood.is_on_frontier(self, cell: Cell, step: Int) -> Bool {
+  require 0 <= cell < @size()
+
+  not @is_taken_by(cell, step)
+    and (@terrain.is_outlet[cell]
+      or (any turn, taken in @order { turn < step and @terrain.grid.touches(cell, taken) }))
+}
+
+// The cell that's taken next is on the frontier, and none there has a lower level.
+pub proof fn each_step_takes_the_lowest(flood: Flood, step: Int) {
+  require 0 <= step < flood.size()
+  claim flood.stage_at(flood.order[step], step) == :frontier
+  claim every cell, drain in flood.drains {
+    if flood.stage_at(cell, step) == :frontier {
+      flood.drains[flood.order[step]].level <= drain.level
+    }
+  }
 }
 
 // A chain of touching cells that ends at an outlet, whether or not it follows the arrows.

@@ -52,6 +52,14 @@ pub type Search {
       @stages[next] == :taken and (stage == :frontier or @turns[next] < @turns[cell])
     }
   }
+  // No other neighbor was taken before that one.
+  claim every a in 0..@stages.size {
+    every b in 0..@stages.size {
+      if @terrain.grid.touches(a, b) and @stages[a] != :unseen and @stages[b] == :taken {
+        if @drains[a].next is some(next) { @turns[next] <= @turns[b] }
+      }
+    }
+  }
   // The level only rises, and a hollow is finished before the search moves on.
   claim every j in 0..@order.size {
     every i in 0..j { @drains[@order[i]].level <= @drains[@order[j]].level }
