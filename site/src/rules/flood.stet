@@ -158,3 +158,33 @@ pub proof fn no_way_out_is_lower(flood: Flood, way: [Cell]) {
 
   if way.size > 1 { no_way_out_is_lower(flood, way[1..]) }
 }
+
+// The floods are of one polder, and differ only in their ground.
+pub spec fn have_same_outlets(one: Flood, other: Flood) -> Bool {
+  one.terrain.grid == other.terrain.grid and one.terrain.is_outlet == other.terrain.is_outlet
+}
+
+// If no ground has risen by more than `rise`, no level has either.
+pub proof fn levels_rise_no_more_than_ground(before: Flood, after: Flood, rise: Int) {
+  require have_same_outlets(before, after)
+  require every cell, height in after.terrain.ground {
+    height <= before.terrain.ground[cell] + rise
+  }
+
+  claim every cell, drain in after.drains { drain.level <= before.drains[cell].level + rise } by {
+    old_way_out_bounds_level(before, after, rise, cell)
+  }
+}
+
+// Water can still leave along the earlier flood's arrows.
+proof fn old_way_out_bounds_level(before: Flood, after: Flood, rise: Int, start: Cell) {
+  require have_same_outlets(before, after) and 0 <= start < before.size()
+  require every cell, height in after.terrain.ground {
+    height <= before.terrain.ground[cell] + rise
+  }
+
+  decreases before.turns[start]
+  claim after.drains[start].level <= before.drains[start].level + rise
+
+  if before.drains[start].next is some(next) { old_way_out_bounds_level(before, after, rise, next) }
+}

@@ -1,5 +1,6 @@
 // A plan's two floods, side by side.
 import ./families { Family }
+import ./flood { have_same_outlets, levels_rise_no_more_than_ground }
 import ./grid { Cell, column_name }
 import ./outcome { Outcome }
 import ./plan { Plan }
@@ -14,13 +15,14 @@ pub data AreaChange { outlet: Cell, before: Int, after: Int }
 
 // `names` has a name for each pond of `after`, and `listing` has their places in the order of those
 // names. `changes` leaves out the ponds that are as they were.
-pub data Study {
-  before: Outcome,
-  after: Outcome,
-  names: List<Text>,
-  listing: List<Int>,
-  changes: List<PondChange>,
+pub type Study {
+  pub readonly before: Outcome,
+  pub readonly after: Outcome,
+  pub readonly names: List<Text>,
+  pub readonly listing: List<Int>,
+  pub readonly changes: List<PondChange>,
 }
+  claim have_same_outlets(@before.flood, @after.flood)
 
 // The survey's ponds are numbered from the largest, and keep their numbers through any earthworks.
 // The pieces of pond 2 are 2a and 2b, merged ponds take the lowest number, and new ones go on from
@@ -65,6 +67,20 @@ pub fn Study.of(plan: Plan) -> Study? {
   }
 
   Study { before, after, names, listing: related.flat_map(family => family.after), changes }
+}
+
+// Lowering cells never raises a level, and lets none fall by more than the deepest cut.
+pub proof fn lowering_never_raises_a_level(study: Study, deepest_cut: Int) {
+  require every cell, height in study.after.flood.terrain.ground {
+    0 <= study.before.flood.terrain.ground[cell] - height <= deepest_cut
+  }
+
+  claim every cell, drain in study.after.flood.drains {
+    0 <= study.before.flood.drains[cell].level - drain.level <= deepest_cut
+  }
+
+  levels_rise_no_more_than_ground(study.before.flood, study.after.flood, 0)
+  levels_rise_no_more_than_ground(study.after.flood, study.before.flood, deepest_cut)
 }
 
 // The two floods have the same outlets, so their catchments are in the same order.
