@@ -5,17 +5,20 @@ import ./grid { Cell }
 // `area` is a number of cells, which includes the outlet's own.
 pub data Catchment { key outlet: Cell, area: Int }
 
+// Each outlet is listed once, with the cells whose arrows end there.
+pub spec fn are_catchments_of(flood: Flood, catchments: [Catchment]) -> Bool {
+  catchments.map(catchment => catchment.outlet)
+      == range_list(0, flood.size()).filter(cell => flood.terrain.is_outlet.get(cell) == true)
+    and (every catchment in catchments {
+      catchment.area == flood.drains.count(drain => drain.outlet == catchment.outlet)
+    })
+}
+
 pub fn find(flood: Flood) -> List<Catchment> {
   // The areas add up to exactly the whole grid.
   claim result.sum(catchment => catchment.area)
     == flood.terrain.grid.columns * flood.terrain.grid.rows
-
-  // Each outlet is listed once, with the cells whose arrows end there.
-  claim result.map(catchment => catchment.outlet)
-    == range_list(0, flood.size()).filter(cell => flood.terrain.is_outlet.get(cell) == true)
-  claim every catchment in result {
-    catchment.area == flood.drains.count(drain => drain.outlet == catchment.outlet)
-  }
+  claim are_catchments_of(flood, result)
 
   areas = area_by_cell(flood)
   var found = List<Catchment>()

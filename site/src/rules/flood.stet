@@ -25,6 +25,8 @@ pub type Flood {
   claim every cell, drain in @drains {
     follows_its_arrow(@terrain, @drains, cell) and names_real_cells(@terrain, drain)
   }
+  // A gap is its own gap, so it's never under water.
+  claim every drain in @drains { @drains[drain.gap].gap == drain.gap }
   // An arrow points at a cell that was taken earlier, which is why arrows can't loop.
   claim every cell, drain in @drains {
     if drain.next is some(next) { @turns[next] < @turns[cell] }

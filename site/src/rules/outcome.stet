@@ -1,8 +1,8 @@
 // All that's known about one terrain.
-import ./catchments { Catchment }
+import ./catchments { Catchment, are_catchments_of }
 import ./flood { Flood }
 import ./grid { Cell }
-import ./ponds { Pond }
+import ./ponds { Pond, all_water, are_ponds_of, places_each_cell, wet_cell_count }
 import ./terrain { Terrain }
 
 // The ponds go from the largest to the smallest, and `pond_at` gives each cell's place among them.
@@ -12,6 +12,12 @@ pub type Outcome {
   pub readonly pond_at: List<Int?>,
   pub readonly catchments: List<Catchment>,
 }
+  claim are_ponds_of(@flood, @ponds)
+  claim every i in 1..@ponds.size { @ponds[i - 1].volume >= @ponds[i].volume }
+  claim @ponds.sum(pond => pond.volume) == all_water(@flood)
+  claim @ponds.sum(pond => Int(pond.cells.size)) == wet_cell_count(@flood)
+  claim places_each_cell(@flood, @ponds, @pond_at)
+  claim are_catchments_of(@flood, @catchments)
   claim @catchments.sum(catchment => catchment.area) == @flood.terrain.grid.size()
 
 pub fn Outcome.of(terrain: Terrain) -> Outcome? {
@@ -28,12 +34,32 @@ pub fn Outcome.of(terrain: Terrain) -> Outcome? {
   }
 }
 
-pub fn Outcome.volume(self) -> Int { @ponds.sum(pond => pond.volume) }
-pub fn Outcome.wet_area(self) -> Int { @ponds.sum(pond => Int(pond.cells.size)) }
+pub fn Outcome.volume(self) -> Int {
+  claim result == all_water(@flood)
+
+  @ponds.sum(pond => pond.volume)
+}
+
+pub fn Outcome.wet_area(self) -> Int {
+  claim result == wet_cell_count(@flood)
+
+  @ponds.sum(pond => Int(pond.cells.size))
+}
 
 // The place of the pond that covers this cell, or else of the one whose gap it is.
 pub fn Outcome.pond_of(self, cell: Cell) -> Int? {
+  require 0 <= cell < @flood.size()
+  claim if result is some(place) { 0 <= place < @ponds.size }
+  claim every place, pond in @ponds {
+    (result == place) == (pond.cells.has(cell) or pond.gap == cell)
+  }
+
   gap = @flood.drains[cell].gap
+  prove every pond in @ponds { @flood.drains[pond.cells[0]].gap == pond.gap }
+  prove every pond in @ponds {
+    (pond.gap == gap) == (pond.cells.has(cell) or pond.gap == cell)
+  }
+
   Int(try @ponds.find_where(pond => pond.gap == gap))
 }
 

@@ -46,6 +46,11 @@ pub type Search {
       }
     }
   }
+  claim every cell, stage in @stages {
+    stage == :unseen
+      or (@stages[@drains[cell].gap] != :unseen
+        and @drains[@drains[cell].gap].gap == @drains[cell].gap)
+  }
   // An arrow points at a cell that was taken earlier.
   claim every cell, stage in @stages {
     if stage != :unseen and @drains[cell].next is some(next) {
