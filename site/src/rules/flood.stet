@@ -20,6 +20,10 @@ pub type Flood {
   claim every j in 0..@order.size {
     every i in 0..j { @drains[@order[i]].level <= @drains[@order[j]].level }
   }
+  // A hollow is finished before the search moves on.
+  claim every turn, cell in @order {
+    @drains[cell].gap == cell or (turn > 0 and @drains[@order[turn - 1]].gap == @drains[cell].gap)
+  }
   // No filled level is below the ground.
   claim every cell, drain in @drains { drain.level >= @terrain.ground[cell] }
   claim every cell, drain in @drains {
@@ -189,4 +193,20 @@ proof fn old_way_out_bounds_level(before: Flood, after: Flood, rise: Int, start:
   claim after.drains[start].level <= before.drains[start].level + rise
 
   if before.drains[start].next is some(next) { old_way_out_bounds_level(before, after, rise, next) }
+}
+
+// A cell's gap is taken no later than it is, and the steps between them all fill that gap's pond.
+pub proof fn is_taken_in_one_run(flood: Flood, cell: Cell) {
+  require 0 <= cell < flood.size()
+  decreases flood.turns[cell]
+
+  spec gap = flood.drains[cell].gap
+  claim flood.turns[gap] <= flood.turns[cell]
+  claim every turn in flood.turns[gap]..=flood.turns[cell] {
+    flood.drains[flood.order[turn]].gap == gap
+  }
+
+  if gap != cell {
+    is_taken_in_one_run(flood, flood.order[flood.turns[cell] - 1])
+  }
 }

@@ -1,5 +1,5 @@
 // The hollows that a flood fills. A pond is all the water that one gap holds back.
-import ./flood { Flood }
+import ./flood { Flood, is_taken_in_one_run }
 import ./grid { Cell }
 import ./terrain { Height }
 
@@ -39,7 +39,7 @@ fn wet_cells_by_gap(flood: Flood) -> Map<Cell, List<Cell>> {
   for turn, cell in flood.order {
     invariant every gap, cells in behind {
       not cells.is_empty()
-        and has_no_repeats(cells)
+        and are_in_turn(flood, cells)
         and (every wet in cells {
           water_on(flood, wet) > 0 and flood.drains[wet].gap == gap and flood.turns[wet] < turn
         })
@@ -70,10 +70,12 @@ fn volume_on(flood: Flood, cells: [Cell]) -> Int {
   volume
 }
 
-spec fn has_no_repeats(cells: [Cell]) -> Bool {
-  every j in 0..cells.size {
-    every i in 0..j { cells[i] != cells[j] }
-  }
+// The cells are in the order that they were taken, so none is there twice.
+spec fn are_in_turn(flood: Flood, cells: [Cell]) -> Bool {
+  (every cell in cells { 0 <= cell < flood.size() })
+    and (every j in 0..cells.size {
+      every i in 0..j { flood.turns[cells[i]] < flood.turns[cells[j]] }
+    })
 }
 
 pub spec fn water_on(flood: Flood, cell: Cell) -> Int {
@@ -114,7 +116,7 @@ spec fn are_behind(flood: Flood, gap: Cell, cells: [Cell]) -> Bool {
     and (every cell, drain in flood.drains {
       if water_on(flood, cell) > 0 and drain.gap == gap { cells.has(cell) }
     })
-    and has_no_repeats(cells)
+    and are_in_turn(flood, cells)
 }
 
 // A dry cell has no pond, and a wet one has the pond that's behind its gap.
@@ -145,4 +147,31 @@ pub fn by_cell(ponds: [Pond], size: Int) -> List<Int?> {
   }
 
   covering
+}
+
+// A rewind to the gap's step comes just before the pond fills, and each step after it takes one of
+// the pond's cells until it's full.
+pub proof fn fills_straight_after_its_gap(flood: Flood, pond: Pond) {
+  require is_behind_its_gap(flood, pond)
+  claim every place, cell in pond.cells {
+    flood.step_of(cell) == flood.step_of(pond.gap) + 1 + place
+  } by {
+    follows_the_gap(flood, pond, place)
+  }
+}
+
+proof fn follows_the_gap(flood: Flood, pond: Pond, place: Int) {
+  require is_behind_its_gap(flood, pond) and 0 <= place < pond.cells.size
+  decreases place
+  claim flood.turns[pond.cells[place]] == flood.turns[pond.gap] + 1 + place
+
+  cell = pond.cells[place]
+  is_taken_in_one_run(flood, cell)
+  if place > 0 { follows_the_gap(flood, pond, place - 1) }
+  turn = flood.turns[pond.gap] + 1 + place
+  prove cell != pond.gap
+  prove turn <= flood.turns[cell]
+  prove flood.drains[flood.order[turn]].gap == pond.gap and flood.order[turn] != pond.gap
+  prove water_on(flood, flood.order[turn]) > 0
+  prove pond.cells.has(flood.order[turn])
 }

@@ -69,6 +69,9 @@ pub type Search {
   claim every j in 0..@order.size {
     every i in 0..j { @drains[@order[i]].level <= @drains[@order[j]].level }
   }
+  claim every turn, cell in @order {
+    @drains[cell].gap == cell or (turn > 0 and @drains[@order[turn - 1]].gap == @drains[cell].gap)
+  }
   claim every cell, stage in @stages {
     stage != :frontier or waits_behind(@terrain, @drains, cell, @order.last())
   }
