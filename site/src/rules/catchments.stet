@@ -5,13 +5,16 @@ import ./grid { Cell }
 // `area` is a number of cells, which includes the outlet's own.
 pub data Catchment { key outlet: Cell, area: Int }
 
-// Each outlet is listed once, with the cells whose arrows end there.
+// How many cells have arrows that end at this outlet.
+pub spec fn area_of(flood: Flood, outlet: Cell) -> Int {
+  flood.drains.count(drain => drain.outlet == outlet)
+}
+
+// Each outlet is listed once, with its area.
 pub spec fn are_catchments_of(flood: Flood, catchments: [Catchment]) -> Bool {
   catchments.map(catchment => catchment.outlet)
       == range_list(0, flood.size()).filter(cell => flood.terrain.is_outlet.get(cell) == true)
-    and (every catchment in catchments {
-      catchment.area == flood.drains.count(drain => drain.outlet == catchment.outlet)
-    })
+    and (every catchment in catchments { catchment.area == area_of(flood, catchment.outlet) })
 }
 
 pub fn find(flood: Flood) -> List<Catchment> {

@@ -1,4 +1,5 @@
 // A plan's two floods, side by side.
+import ./catchments { area_of }
 import ./families { Family }
 import ./flood { have_same_outlets, levels_rise_no_more_than_ground }
 import ./grid { Cell, column_name }
@@ -83,10 +84,44 @@ pub proof fn lowering_never_raises_a_level(study: Study, deepest_cut: Int) {
   levels_rise_no_more_than_ground(study.after.flood, study.before.flood, deepest_cut)
 }
 
-// The two floods have the same outlets, so their catchments are in the same order.
 pub fn Study.area_changes(self) -> List<AreaChange> {
+  // A row has one outlet's own area in each flood, and the two differ.
+  claim every change in result {
+    @after.flood.terrain.is_outlet.get(change.outlet) == true
+      and change.before == area_of(@before.flood, change.outlet)
+      and change.after == area_of(@after.flood, change.outlet)
+      and change.before != change.after
+  }
+
+  // Each outlet whose area has changed has just one row.
+  claim every cell, is_outlet in @after.flood.terrain.is_outlet {
+    if is_outlet and area_of(@before.flood, cell) != area_of(@after.flood, cell) {
+      any change in result { change.outlet == cell }
+    }
+  }
+
+  claim every i in 1..result.size { result[i - 1].outlet < result[i].outlet }
+
+  // Whatever land one outlet loses, others gain.
+  claim result.sum(change => change.after - change.before) == 0
+
+  proof catchments_line_up(self)
   var changes = List<AreaChange>()
   for index, now in @after.catchments {
+    invariant changes.sum(change => change.after - change.before)
+      == @after.catchments[..index].sum(done => done.area)
+        - @before.catchments[..index].sum(done => done.area)
+    invariant every change in changes {
+      every later in index..@after.catchments.size {
+        change.outlet < @after.catchments[later].outlet
+      }
+    }
+
+    invariant every done in 0..index {
+      @before.catchments[done].area == @after.catchments[done].area
+        or (any change in changes { change.outlet == @after.catchments[done].outlet })
+    }
+
     before = @before.catchments[index].area
     if before != now.area {
       changes.push(AreaChange { outlet: now.outlet, before, after: now.area })
@@ -94,6 +129,29 @@ pub fn Study.area_changes(self) -> List<AreaChange> {
   }
 
   changes
+}
+
+// The two floods have the same outlets, so their catchments are in the same order.
+proof fn catchments_line_up(study: Study) {
+  spec before = study.before.catchments
+  spec after = study.after.catchments
+  spec is_outlet = study.after.flood.terrain.is_outlet
+  claim before.size == after.size
+  claim every index, now in after {
+    before[index].outlet == now.outlet and is_outlet.get(now.outlet) == true
+  }
+
+  claim every j in 0..after.size {
+    every i in 0..j { after[i].outlet < after[j].outlet }
+  }
+
+  claim every cell in 0..is_outlet.size {
+    not is_outlet[cell] or (any now in after { now.outlet == cell })
+  }
+
+  outlets = after.map(catchment => catchment.outlet)
+  prove before.map(catchment => catchment.outlet) == outlets
+  prove every cell in 0..is_outlet.size { not is_outlet[cell] or outlets.has(cell) }
 }
 
 pub fn Study.dried_cells(self) -> List<Cell> {
