@@ -11,11 +11,28 @@ pub data Family {
   volume_after: Int = 0,
 }
 
+pub spec fn volume_at(ponds: [Pond], places: [Int]) -> Int {
+  places.sum(place => if 0 <= place < ponds.size { ponds[place].volume } else { 0 })
+}
+
+// A family's members are real ponds, and its volumes are theirs.
+pub spec fn Family.is_drawn_from(self, before: [Pond], after: [Pond]) -> Bool {
+  (every place in @before { 0 <= place < before.size })
+    and (every place in @after { 0 <= place < after.size })
+    and @volume_before == volume_at(before, @before)
+    and @volume_after == volume_at(after, @after)
+}
+
 // Each of `overlaps` has the places of an earlier and a later pond that share a cell.
 pub fn find(before: [Pond], after: [Pond], overlaps: [(Int, Int)]) -> List<Family> {
   // The comparison neither loses water nor invents it.
   claim result.sum(family => family.volume_before) == before.sum(pond => pond.volume)
   claim result.sum(family => family.volume_after) == after.sum(pond => pond.volume)
+  claim every family in result { family.is_drawn_from(before, after) }
+
+  // Each pond is in just one family.
+  claim every place in 0..before.size { result.sum(family => family.before.count_of(place)) == 1 }
+  claim every place in 0..after.size { result.sum(family => family.after.count_of(place)) == 1 }
 
   labels = label_families(before.size, after.size, overlaps)
   var families = Map<Int, Family>()
@@ -23,6 +40,14 @@ pub fn find(before: [Pond], after: [Pond], overlaps: [(Int, Int)]) -> List<Famil
     invariant families.values().sum(family => family.volume_before)
       == before[..index].sum(done => done.volume)
     invariant families.values().sum(family => family.volume_after) == 0
+    invariant every _, family in families {
+      family.is_drawn_from(before, after) and family.after.is_empty()
+    }
+
+    invariant every place in 0..before.size {
+      families.values().sum(family => family.before.count_of(place))
+        == if place < index { 1 } else { 0 }
+    }
 
     edit family = families.get_or_insert(labels[index], Family {})
     family.before.push(index)
@@ -34,6 +59,15 @@ pub fn find(before: [Pond], after: [Pond], overlaps: [(Int, Int)]) -> List<Famil
       == before.sum(done => done.volume)
     invariant families.values().sum(family => family.volume_after)
       == after[..index].sum(done => done.volume)
+    invariant every _, family in families { family.is_drawn_from(before, after) }
+    invariant every place in 0..before.size {
+      families.values().sum(family => family.before.count_of(place)) == 1
+    }
+
+    invariant every place in 0..after.size {
+      families.values().sum(family => family.after.count_of(place))
+        == if place < index { 1 } else { 0 }
+    }
 
     edit family = families.get_or_insert(labels[before.size + index], Family {})
     family.after.push(index)

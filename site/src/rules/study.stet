@@ -5,6 +5,7 @@ import ./flood { have_same_outlets, levels_rise_no_more_than_ground }
 import ./grid { Cell, column_name }
 import ./outcome { Outcome }
 import ./plan { Plan }
+import ./ponds { all_water, water_on }
 
 pub type Fate = new | drained | split | merged | reshaped | smaller | larger
 
@@ -24,6 +25,25 @@ pub type Study {
   pub readonly changes: List<PondChange>,
 }
   claim have_same_outlets(@before.flood, @after.flood)
+  // Every pond has a name, and is listed once.
+  claim @names.size == @after.ponds.size
+  claim every place in @listing { 0 <= place < @after.ponds.size }
+  claim every place in 0..@after.ponds.size { @listing.count_of(place) == 1 }
+  // The changes account for all the water that's come or gone.
+  claim @changes.sum(change => change.after - change.before)
+    == all_water(@after.flood) - all_water(@before.flood)
+  claim every change in @changes { change.has_fitting_fate() }
+
+// The word beside a row never contradicts its figures.
+spec fn PondChange.has_fitting_fate(self) -> Bool {
+  match @fate {
+    :new => @before == 0
+    :drained => @after == 0
+    :smaller => @after < @before
+    :larger => @after > @before
+    :split | :merged | :reshaped => true
+  }
+}
 
 // The survey's ponds are numbered from the largest, and keep their numbers through any earthworks.
 // The pieces of pond 2 are 2a and 2b, merged ponds take the lowest number, and new ones go on from
@@ -41,33 +61,99 @@ pub fn Study.of(plan: Plan) -> Study? {
   before = try Outcome.of(plan.survey)
   after = try Outcome.of(plan.terrain())
   related = families.find(before.ponds, after.ponds, overlaps(before, after))
-  var names = List.filled(after.ponds.size, Text()), changes = List<PondChange>()
-  var last_number: Int = before.ponds.size
+  numbers = number_families(related, before.ponds.size)
+  Study {
+    before,
+    after,
+    names: name_ponds(related, numbers, after.ponds.size),
+    listing: list_ponds(related),
+    changes: pond_changes(related, numbers, before, after),
+  }
+}
+
+// For each family, gives the numbers of its earlier ponds, or else a number that's new.
+fn number_families(related: [Family], earlier_count: Int) -> List<List<Int>> {
+  var numbers = List<List<Int>>(), last_number = earlier_count
   for family in related {
-    if family.before.is_empty() { last_number += 1 }
-    numbers: List<Int> = if family.before.is_empty() {
-      [last_number]
+    if family.before.is_empty() {
+      last_number += 1
+      numbers.push([last_number])
     } else {
-      family.before.map(index => index + 1)
-    }
-
-    for piece, index in family.after {
-      letter = if family.after.size > 1 { column_name(piece).lower_ascii() } else { "" }
-      names[index] = "{numbers[0]}{letter}"
-    }
-
-    if has_changed(family, before, after) {
-      name = numbers.map(number => "{number}").join(" + ")
-      changes.push(PondChange {
-        name,
-        fate: fate_of(family),
-        before: family.volume_before,
-        after: family.volume_after,
-      })
+      numbers.push(family.before.map(index => index + 1))
     }
   }
 
-  Study { before, after, names, listing: related.flat_map(family => family.after), changes }
+  numbers
+}
+
+fn name_ponds(related: [Family], numbers: [List<Int>], pond_count: Int) -> List<Text> {
+  claim result.size == pond_count
+
+  var names = List.filled(pond_count, Text())
+  for at, family in related {
+    for piece, index in family.after {
+      letter = if family.after.size > 1 { column_name(piece).lower_ascii() } else { "" }
+      names[index] = "{numbers[at][0]}{letter}"
+    }
+  }
+
+  names
+}
+
+fn list_ponds(related: [Family]) -> List<Int> {
+  claim every place in result {
+    any family in related { family.after.has(place) }
+  }
+
+  claim every place: Int {
+    result.count_of(place) == related.sum(family => family.after.count_of(place))
+  }
+
+  related.flat_map(family => family.after)
+}
+
+fn pond_changes(
+  related: [Family],
+  numbers: [List<Int>],
+  before: Outcome,
+  after: Outcome,
+) -> List<PondChange> {
+  proved require every family in related { family.is_drawn_from(before.ponds, after.ponds) }
+
+  // A row has the two volumes of one family, and no family whose volume has changed is left out.
+  claim every change in result {
+    any family in related { change.has_volumes_of(family) }
+  }
+
+  claim every family in related {
+    family.volume_before == family.volume_after
+      or (any change in result { change.has_volumes_of(family) })
+  }
+
+  claim result.sum(change => change.after - change.before)
+    == related.sum(family => family.volume_after) - related.sum(family => family.volume_before)
+  claim every change in result { change.has_fitting_fate() }
+
+  var changes = List<PondChange>()
+  for at, family in related {
+    invariant changes.sum(change => change.after - change.before)
+      == related[..at].sum(done => done.volume_after)
+        - related[..at].sum(done => done.volume_before)
+
+    if not has_changed(family, before, after) { continue }
+    changes.push(PondChange {
+      name: numbers[at].map(number => "{number}").join(" + "),
+      fate: fate_of(family),
+      before: family.volume_before,
+      after: family.volume_after,
+    })
+  }
+
+  changes
+}
+
+spec fn PondChange.has_volumes_of(self, family: Family) -> Bool {
+  @before == family.volume_before and @after == family.volume_after
 }
 
 // Lowering cells never raises a level, and lets none fall by more than the deepest cut.
@@ -155,6 +241,10 @@ proof fn catchments_line_up(study: Study) {
 }
 
 pub fn Study.dried_cells(self) -> List<Cell> {
+  claim every cell: Cell {
+    result.has(cell) == (water_on(@before.flood, cell) > 0 and water_on(@after.flood, cell) == 0)
+  }
+
   @after.flood.order.filter(cell => @before.flood.depth(cell) > 0 and @after.flood.depth(cell) == 0)
 }
 
