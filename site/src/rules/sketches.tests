@@ -1,6 +1,10 @@
 // Ways for tests to make terrains.
+import random
+
 import ./flood { Flood }
 import ./grid { Cell, Grid }
+import ./plan { Plan }
+import ./study { Study }
 import ./terrain { Height, Terrain }
 
 pub fn terrain_of(
@@ -42,3 +46,23 @@ pub fn Sketch.terrain(self) -> Terrain {
 }
 
 pub fn flooded(terrain: Terrain) -> Flood { Flood.of(terrain) else panic("it has no outlet") }
+
+// A polder of pits and ridges, with earthworks on about a fifth of its cells. It's never square,
+// and its cells are 20 m wide, so that a figure that's been swapped or left unconverted shows.
+pub fn rough_plan(seed: Int) -> Plan {
+  var dice = random.new(seed)
+  (columns, rows) = [(7, 5), (5, 6), (8, 4)][dice.below(3)]
+  size = columns * rows
+  heights: [Height; 6] = [-130, -95, -40, 0, 25, 60]
+  ground = List.filled_by(size, _ => heights[dice.below(6)])
+  outlets = List.filled_by([1, 2, 3, 8][dice.below(4)], _ => Int(dice.below(size)))
+  var plan =
+    Plan("Rough", terrain_of(columns, ground, outlets, joins_corners: dice.below(3) == 0), 20.0)
+  for _ in 0..size / 4 {
+    plan.ground[dice.below(size)] = heights[dice.below(6)] + 15 * (dice.below(3) - 1)
+  }
+
+  plan
+}
+
+pub fn studied(plan: Plan) -> Study { Study.of(plan) else panic("it has no outlet") }

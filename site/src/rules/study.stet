@@ -256,6 +256,7 @@ fn has_changed(family: Family, before: Outcome, after: Outcome) -> Bool {
   ([earlier], [later]) = (family.before, family.after) else return true
   family.volume_before != family.volume_after
     or before.ponds[earlier].level != after.ponds[later].level
+    or before.ponds[earlier].cells.sorted() != after.ponds[later].cells.sorted()
 }
 
 fn fate_of(family: Family) -> Fate {

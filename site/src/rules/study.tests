@@ -1,4 +1,5 @@
-import ./sketches { Sketch, strip }
+import ./ponds { Pond }
+import ./sketches { Sketch, rough_plan, strip, studied }
 import ./terrain { Height }
 
 // Compares two strips that have their outlet in the first cell.
@@ -33,6 +34,10 @@ test "a pond at a new level has changed, even with the same volume" {
   expect changes(compare([0, 30, 10], [0, 20, 0])) == ["1 reshaped: 20 to 20"]
 }
 
+test "a pond that covers other cells has changed, even with the same level and volume" {
+  expect changes(compare([0, 30, 20, 20], [0, 30, 10, 30])) == ["1 reshaped: 20 to 20"]
+}
+
 test "lowering a cell never raises a level, and the changes add up" (
   sketch: Sketch,
   at: u8,
@@ -49,4 +54,81 @@ test "lowering a cell never raises a level, and the changes add up" (
   expect study.changes.sum(change => change.after - change.before)
     == study.after.volume() - study.before.volume()
   expect Set.of(study.names).size == study.after.ponds.size and not study.names.has("")
+}
+
+// The places of all the earlier and later ponds that shared cells link to an earlier one.
+fn linked_to(study: Study, place: Int) -> (List<Int>, List<Int>) {
+  (before, after) = (study.before.ponds, study.after.ponds)
+  var earlier: List<Int> = [place], later = List<Int>()
+  for _ in before {
+    for i, one in before {
+      for j, other in after {
+        if (earlier.has(i) or later.has(j)) and one.cells.any(cell => other.cells.has(cell)) {
+          if not earlier.has(i) { earlier.push(i) }
+          if not later.has(j) { later.push(j) }
+        }
+      }
+    }
+  }
+
+  (earlier.sorted(), later.sorted())
+}
+
+// This is none for a pond that's as it was.
+fn plain_fate(earlier: [Pond], later: [Pond]) -> Text? {
+  match (earlier, later) {
+    (_, []) => "drained"
+    ([one], [other]) if other.volume < one.volume => "smaller"
+    ([one], [other]) if other.volume > one.volume => "larger"
+    ([one], [other]) if (one.level, one.cells.sorted()) == (other.level, other.cells.sorted()) =>
+      none
+    ([_], [_, _, ..]) => "split"
+    ([_, _, ..], [_]) => "merged"
+    else => "reshaped"
+  }
+}
+
+// Works out the later ponds' places and names, and the comparison's rows, as README.md has them.
+fn plain_comparison(study: Study) -> (List<(Int, Text)>, List<Text>) {
+  var named = List<(Int, Text)>(), rows = List<Text>()
+  for place, _ in study.before.ponds {
+    (earlier, later) = linked_to(study, place)
+    if earlier[0] != place { continue }
+    for piece, index in later {
+      named.push(
+        (index, if later.size == 1 { "{place + 1}" } else { "{place + 1}{Char(u8(97 + piece))}" })
+      )
+    }
+
+    (was, now) = (earlier.map(i => study.before.ponds[i]), later.map(j => study.after.ponds[j]))
+    fate = plain_fate(was, now) else continue
+    name = earlier.map(i => "{i + 1}").join(" + ")
+    rows.push("{name} {fate}: {was.sum(pond => pond.volume)} to {now.sum(pond => pond.volume)}")
+  }
+
+  var number: Int = study.before.ponds.size
+  for index, pond in study.after.ponds {
+    if named.any(entry => entry.0 == index) { continue }
+    number += 1
+    named.push((index, "{number}"))
+    rows.push("{number} new: 0 to {pond.volume}")
+  }
+
+  (named, rows)
+}
+
+test "ponds are matched and named as a plain search for shared cells has them" (seed: u32) {
+  study = studied(rough_plan(seed))
+  (named, rows) = plain_comparison(study)
+  expect study.listing.map(place => (place, study.names[place])) == named
+  expect changes(study) == rows
+}
+
+test "rough plans have ponds of every fate" {
+  var seen = Set<Fate>()
+  for seed in 0..100 {
+    for change in studied(rough_plan(seed)).changes { seen.add(change.fate) }
+  }
+
+  expect Fate.all.filter(fate => not seen.has(fate)) == []
 }
