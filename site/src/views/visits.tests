@@ -8,7 +8,10 @@
 //
 // From the outlet A3, the search takes B3, B4, B2 and the gap C4, which is step 5. Then come pond 1
 // (D4, D3, E3, D2, E2), E4, the gap F2 at step 12, and pond 2 (G2, G3, G4).
-import test_tabs { BrowserTab, css, open_tab }
+import json
+import test_tabs { BrowserTab, css, open_blank_tab, open_tab }
+
+import ../rules/plan { Plan }
 
 pub fn open_two_hollows() -> BrowserTab {
   tab = open_tab("/")
@@ -18,6 +21,23 @@ pub fn open_two_hollows() -> BrowserTab {
   tab.click("To the end")
   tab
 }
+
+// Opens the page on a plan that it finds saved, at the end of its search.
+pub fn open_plan(plan: Plan) -> BrowserTab {
+  tab = open_blank_tab()
+  tab.store(:local, "plan", json.encode(plan))
+  tab.visit("/")
+  tab.click("To the end")
+  tab
+}
+
+// How the page should write the figures of a small polder whose cells are 20 m wide.
+pub fn in_meters(centimeters: Int) -> Text {
+  "{(F64(centimeters) / 100.0).to_fixed(2).replace("-", "−")} m"
+}
+
+pub fn in_square_meters(cells: Int) -> Text { "{(cells * 400).with_commas().replace("-", "−")} m²" }
+pub fn in_cubic_meters(depths: Int) -> Text { "{(depths * 4).with_commas().replace("-", "−")} m³" }
 
 // All the cells of the table in a part of the page.
 pub fn figures(tab: BrowserTab, part: Str) -> Text {

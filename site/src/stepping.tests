@@ -1,0 +1,121 @@
+// At every step through some rough polders, these compare the page with the flood that's proved.
+import test_tabs { css }
+
+import ./rules/flood { Flood }
+import ./rules/grid { Cell }
+import ./rules/sketches { rough_plan, studied }
+import ./rules/study { Study }
+import ./views/paths { arrows_in, sides_round, sides_where, squared_cells, traced_sides }
+import ./views/visits { drawn, in_meters, open_plan, text_of }
+
+with test_tabs
+
+fn reached_by(flood: Flood, step: Int) -> List<Cell> {
+  taken = flood.order[..step]
+  flood.terrain.cells().filter(cell => {
+    flood.terrain.is_outlet[cell]
+      or flood.terrain.grid.neighbors(cell).any(other => taken.has(other))
+  })
+}
+
+test "the map has each step's frontier and water" {
+  plan = rough_plan(each(1, 4, 9))
+  (tab, study, grid) = (open_plan(plan), studied(plan), plan.survey.grid)
+  flood = study.after.flood
+  depths = flood.order.map(cell => max(flood.depth(cell), study.before.flood.depth(cell)))
+  deepest = depths.max() else never
+  expect tab.texts(css(".legend li"))[1] == "0 to {deepest} cm deep"
+  for step in 0..=grid.size() {
+    tab.type("Step", "{step}")
+    reached = reached_by(flood, step)
+    expect squared_cells(grid, drawn(tab, ".map .unseen"))
+      == plan.survey.cells().filter(cell => not reached.has(cell))
+    expect squared_cells(grid, drawn(tab, ".map .frontier"))
+      == reached.filter(cell => not flood.order[..step].has(cell))
+    expect drawn(tab, ".frontier-wash") == drawn(tab, ".map .frontier")
+    if 0 < step < grid.size() {
+      expect squared_cells(grid, drawn(tab, ".latest")) == [flood.order[step - 1]]
+    } else {
+      expect tab.count(css(".latest")) == 0
+    }
+
+    // Each blue stands for a fifth of the legend's depth.
+    wet = reached.filter(cell => flood.depth(cell) > 0)
+    expect traced_sides(drawn(tab, ".shore")) == sides_round(grid, wet)
+    for band in 0..5 {
+      expect squared_cells(grid, drawn(tab, ".map .water-{band}"))
+        == wet.filter(cell => band * deepest < flood.depth(cell) * 5 <= (band + 1) * deepest)
+    }
+  }
+}
+
+test "each cell that's been reached has its arrow, in its outlet's color" {
+  plan = rough_plan(each(1, 4, 9))
+  (tab, flood, grid) = (open_plan(plan), studied(plan).after.flood, plan.survey.grid)
+  outlets = plan.survey.cells().filter(cell => plan.survey.is_outlet[cell])
+  for step in 0..=grid.size() {
+    tab.type("Step", "{step}")
+
+    // Arrows are drawn in another place when there are no heights to keep clear of.
+    if step % 10 == 9 { tab.click("Heights") }
+    reached = reached_by(flood, step)
+    for hue in 0..6 {
+      cells =
+        reached.filter(cell => (outlets.find(flood.drains[cell].outlet) else never) % 6 == hue)
+      expect arrows_in(grid, drawn(tab, ".arrows.outlet-{hue}"))
+        == cells.filter_map(cell => some((cell, try flood.drains[cell].next)))
+    }
+
+    expect traced_sides(drawn(tab, ".divides")) == sides_where(grid, (cell, beside) => {
+      other = beside else return false
+      reached.has(cell)
+        and reached.has(other)
+        and flood.drains[cell].outlet != flood.drains[other].outlet
+    })
+  }
+}
+
+test "a pond's number appears on its gap as that's taken" {
+  plan = rough_plan(each(1, 7, 8))
+  (tab, study, grid) = (open_plan(plan), studied(plan), plan.survey.grid)
+  for step in 0..=grid.size() {
+    tab.type("Step", "{step}")
+    taken = study.after.flood.order[..step]
+    found = study.listing.filter(place => taken.has(study.after.ponds[place].gap))
+    names = found.map(place => study.names[place])
+    expect tab.texts(css(".map .gap-pin:not(.is-minor)")).sorted() == names.sorted()
+    expect tab.texts(css(".ponds .gap-pin:not(.unreached)")) == names
+  }
+}
+
+fn words_for(study: Study, cell: Cell) -> Text {
+  terrain = study.after.flood.terrain
+  level = study.after.flood.drains[cell].level
+  var words: Text = if terrain.is_outlet[cell] { "Took outlet " } else { "Took " }
+  words += "{terrain.grid.name_of(cell)}, the lowest on the frontier at {in_meters(level)}."
+  for place, pond in study.after.ponds {
+    name = study.names[place]
+    if pond.gap == cell {
+      words += " Lower ground lies behind it, so this is the gap that sets pond {name}."
+    } else if pond.cells.has(cell) {
+      words += " It was raised {level - terrain.ground[cell]} cm, to the level of pond {name}."
+    }
+  }
+
+  words
+}
+
+test "each step forward is counted, put into words and marked on the timeline" {
+  plan = rough_plan(each(1, 7, 8))
+  (tab, study, size) = (open_plan(plan), studied(plan), plan.ground.size)
+  tab.click("To the start")
+  outlets = plan.survey.is_outlet.count(is_outlet => is_outlet)
+  expect text_of(tab, ".narration").starts_with("The frontier starts with {outlets} outlets.")
+  for turn, cell in study.after.flood.order {
+    tab.click("Step forward")
+    step = turn + 1
+    ending = if step == size { " Every cell now has a way to an outlet." } else { "" }
+    expect text_of(tab, ".step-count") == "Step {step} of {size}" and tab.value("Step") == "{step}"
+    expect text_of(tab, ".narration") == words_for(study, cell) + ending
+  }
+}
