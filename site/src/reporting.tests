@@ -1,0 +1,136 @@
+// These compare the panels and the downloads with the study that's proved, on rough polders.
+import test_tabs { BrowserTab, css, role }
+
+import ./rules/plan { Plan }
+import ./rules/reading
+import ./rules/sketches { rough_plan, strip, studied }
+import ./views/visits { figures, in_cubic_meters, in_meters, in_square_meters, open_plan, text_of }
+
+with test_tabs
+
+test "the table of ponds has each one under its name, and the total is all the water" {
+  plan = rough_plan(each(0..12))
+  (tab, study, grid) = (open_plan(plan), studied(plan), plan.survey.grid)
+  rows = study.listing.map(place => {
+    pond = study.after.ponds[place]
+    sizes = "{in_square_meters(pond.cells.size)} | {in_cubic_meters(pond.volume)}"
+    "{study.names[place]} | {grid.name_of(pond.gap)} | {in_meters(pond.level)} | {sizes}"
+  })
+
+  expect text_of(tab, ".ponds th") == "Pond | Gap | Spills at | Area | Volume"
+  expect figures(tab, ".ponds") == rows.join(" | ")
+  depths = plan.survey.cells().map(cell => study.after.flood.depth(cell))
+  expect text_of(tab, ".ponds header p")
+    == "{in_cubic_meters(depths.sum())} on {in_square_meters(depths.count(depth => depth > 0))}"
+}
+
+test "the table of outlets has each one's height, area and color" {
+  plan = rough_plan(each(0..12))
+  (tab, catchments, grid) = (open_plan(plan), studied(plan).after.catchments, plan.survey.grid)
+  rows = catchments.map(catchment => {
+    height = in_meters(plan.ground[catchment.outlet])
+    "{grid.name_of(catchment.outlet)} | {height} | {in_square_meters(catchment.area)}"
+  })
+
+  expect text_of(tab, ".outlets th") == "Outlet | Height | Drains"
+  expect figures(tab, ".outlets") == rows.join(" | ")
+  whole = in_square_meters(grid.size())
+  expect text_of(tab, ".outlets header p") == "{whole} drained, of {whole}"
+  for place, catchment in catchments {
+    name = grid.name_of(catchment.outlet)
+    expect tab.count(css("[aria-label='Outlet {name}'] .outlet-{place % 6}")) == 1
+  }
+}
+
+fn change_row(name: Str, before: Int, after: Int, write: fn(Int) -> Text) -> Text {
+  sign = if after > before { "+" } else { "" }
+  "{name} | {write(before)} | {write(after)} | {sign}{write(after - before)}"
+}
+
+test "the comparison has every change, the earth that's been moved and the right verdict" {
+  plan = rough_plan(each(0..12))
+  (tab, study, grid) = (open_plan(plan), studied(plan), plan.survey.grid)
+  ponds = study.changes.map(
+    row => change_row("{row.name} {row.fate.name}", row.before, row.after, in_cubic_meters)
+  )
+  outlets = study.area_changes()
+    .map(row => change_row(grid.name_of(row.outlet), row.before, row.after, in_square_meters))
+  expect figures(tab, ".pond-changes") == ponds.join(" | ")
+  expect figures(tab, ".outlet-changes") == outlets.join(" | ")
+  expect text_of(tab, ".pond-changes th") == "Pond | Before | After | Change"
+  expect tab.is_visible("Each outlet drains as much land as before.") == outlets.is_empty()
+
+  rises = plan.survey.cells().map(cell => Int(plan.ground[cell]) - plan.survey.ground[cell])
+  dug = in_cubic_meters(-rises.filter(rise => rise < 0).sum())
+  added = in_cubic_meters(rises.filter(rise => rise > 0).sum())
+  expect text_of(tab, ".comparison header p")
+    == "{rises.count(rise => rise != 0)} cells, {dug} dug, {added} added"
+
+  (before, after) = (study.before.volume(), study.after.volume())
+  (look, word) = if after < before {
+    (".success:not(.danger)", "less")
+  } else {
+    (".danger:not(.success)", "more")
+  }
+
+  expect text_of(tab, ".verdict {look}") == "{in_cubic_meters((after - before).abs())} {word} water"
+  expect text_of(tab, ".verdict span") == "{in_cubic_meters(before)} → {in_cubic_meters(after)}"
+}
+
+test "earthworks that leave as much water are called neither good nor bad" {
+  level = Plan("Strip", strip([0, 30, 10, 50], [0]), 20.0)
+  tab = open_plan(Plan { ..level, ground: [0, 30, 10, 60] })
+  expect text_of(tab, ".comparison header p, .verdict strong")
+    == "1 cell, 40 m³ added | Just as much water"
+  expect tab.count(css(".verdict .success, .verdict .danger, .pond-changes")) == 0
+  sunk = open_plan(Plan { ..level, ground: [0, 20, 0, 50] })
+  expect text_of(sunk, ".comparison header p") == "2 cells, 80 m³ dug"
+  expect figures(sunk, ".pond-changes") == "1 reshaped | 80 m³ | 80 m³ | 0 m³"
+}
+
+test "the bar of shares is divided as the land is" {
+  plan = rough_plan(9)
+  tab = open_plan(plan)
+  whole = tab.bounding_box(css(".shares")).width
+  for place, catchment in studied(plan).after.catchments {
+    share = tab.bounding_box(css(".shares .outlet-{place}")).width / whole
+    expect (share * F64(plan.ground.size)).round() == F64(catchment.area)
+  }
+}
+
+fn download(tab: BrowserTab, label: Str) -> Text {
+  tab.click("CSV")
+  tab.click(role(:menuitem, label))
+  (tab.downloads().last() else panic("nothing was downloaded")).text()
+}
+
+test "each download has every cell or pond, and a grid of heights can be pasted back" {
+  plan = rough_plan(each(7, 8))
+  (tab, study, grid) = (open_plan(plan), studied(plan), plan.survey.grid)
+  (flood, cells) = (study.after.flood, plan.survey.cells())
+  for (label, expected) in [
+    ("Filled levels", cells.map(cell => Int(flood.drains[cell].level))),
+    ("Water depths", cells.map(cell => flood.depth(cell))),
+    ("Ground, with earthworks", cells.map(cell => Int(plan.ground[cell]))),
+  ] {
+    sheet = reading.read(download(tab, label), :meters).terrain
+    expect sheet.grid.columns == grid.columns
+      and sheet.ground.map(height => Int(height)) == expected
+  }
+
+  outlets = flood.drains.map(drain => grid.name_of(drain.outlet))
+  expect download(tab, "Each cell's outlet")
+    == outlets.chunks(grid.columns).map(row => row.join(",") + "\n").join("")
+
+  var lines: List<Text> = ["pond,gap,spill_level_m,area_m2,volume_m3"]
+  for place in study.listing {
+    pond = study.after.ponds[place]
+    level = (F64(pond.level) / 100.0).to_fixed(2)
+    sizes = "{pond.cells.size * 400}.00,{pond.volume * 4}.0000"
+    lines.push("{study.names[place]},{grid.name_of(pond.gap)},{level},{sizes}")
+  }
+
+  expect download(tab, "Ponds") == lines.join("\n") + "\n"
+  expect tab.downloads().map(file => file.name)
+    == ["levels", "depths", "ground", "outlets", "ponds"].map(sheet => "Rough {sheet}.csv")
+}
