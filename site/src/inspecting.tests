@@ -1,6 +1,13 @@
-import test_tabs { css, wait }
+import test_tabs { BrowserTab, css, wait }
 
-import ./views/visits { click_cell, drawn, open_two_hollows, text_of }
+import ./rules/flood { Flood }
+import ./rules/grid { Cell }
+import ./rules/sketches { rough_plan, studied }
+import ./views/paths { middle_of, sides_round, squared_cells, strokes, traced_sides }
+import ./views/visits {
+  click_cell, drawn, in_cubic_meters, in_meters, open_plan, open_two_hollows, select_by_keys,
+  text_of,
+}
 
 with test_tabs
 
@@ -57,4 +64,106 @@ test "a second click on a pond leaves its gap selected, though the water has bee
   wait(1s)
   click_cell(tab, "G4")
   expect tab.is_visible("Pond 2 spills at F2")
+}
+
+test "each wet cell, and each pond's row, rewinds to the step that took its gap" {
+  plan = rough_plan(each(1, 8))
+  (tab, study, grid) = (open_plan(plan), studied(plan), plan.survey.grid)
+  tab.set_frame_rate(4)
+  for place, pond in study.after.ponds {
+    for cell in [none] + pond.cells.map(wet => some(wet)) {
+      if cell is some(wet) {
+        select_by_keys(tab, grid.columns, wet)
+        tab.press("enter")
+      } else {
+        tab.click("Pond {study.names[place]}")
+      }
+
+      wait(1s)
+      expect squared_cells(grid, drawn(tab, ".latest")) == [pond.gap]
+      expect squared_cells(grid, drawn(tab, ".cursor")) == [pond.gap]
+      tab.click("To the end")
+    }
+  }
+}
+
+// The height of each unit of a side view's path, from left to right.
+fn skyline(path: Str) -> List<Int> {
+  points = strokes(path)[0]
+  List.filled_by(points.size / 2 - 1, place => -points[2 * place + 1].1)
+}
+
+fn check_side_view(tab: BrowserTab, part: Str, flood: Flood, cells: [Cell]) {
+  ground = cells.map(cell => Int(flood.terrain.ground[cell]))
+  levels = cells.map(cell => Int(flood.drains[cell].level))
+  expect skyline(drawn(tab, "{part} .land")) == ground
+  expect skyline(drawn(tab, "{part} .water")) == levels
+  (lowest, highest) = (ground.min() else never, levels.max() else never)
+  expect text_of(tab, "{part} .axis span") == "{in_meters(highest)} | {in_meters(lowest)}"
+
+  // All of it is in view, with as much room above as below.
+  box = tab.attribute(css("{part} .plot svg"), "viewBox") else ""
+  [0, top, width, height] = box.words().list().filter_map(word => word.to_int()) else never
+  expect width == cells.size and 0 < -highest - top and -highest - top == top + height + lowest
+}
+
+test "the inspector has each cell's part, its pond's figures and its way out" {
+  plan = rough_plan(each(1, 8))
+  (tab, study, grid) = (open_plan(plan), studied(plan), plan.survey.grid)
+  flood = study.after.flood
+  for cell, height in plan.ground {
+    select_by_keys(tab, grid.columns, cell)
+    name = grid.name_of(cell)
+    var title = "{name} {if plan.survey.is_outlet[cell] { "is an outlet" } else { "stays dry" }}"
+    var facts = "", start = cell
+    for place, pond in study.after.ponds {
+      sizes = "Spill level | {in_meters(pond.level)} | Volume | {in_cubic_meters(pond.volume)}"
+      if pond.gap == cell {
+        start = pond.cells.min_by(wet => plan.ground[wet]) else never
+        title = "Pond {study.names[place]} spills at {name}"
+        facts = "{sizes} | Deepest | {pond.level - plan.ground[start]} cm"
+      } else if pond.cells.has(cell) {
+        title = "{name} lies under pond {study.names[place]}"
+        facts = "{sizes} | Depth here | {pond.level - height} cm"
+      } else {
+        continue
+      }
+
+      expect traced_sides(drawn(tab, ".chosen-shore")) == sides_round(grid, pond.cells)
+    }
+
+    expect text_of(tab, ".inspector h2") == title and text_of(tab, ".facts dt, .facts dd") == facts
+    expect (tab.count(css(".chosen-shore")) == 0) == facts.is_empty()
+    expect "{tab.value("Ground (m)")} m" == in_meters(height)
+    check_way_out(tab, flood, start)
+  }
+}
+
+fn check_way_out(tab: BrowserTab, flood: Flood, start: Cell) {
+  (grid, route) = (flood.terrain.grid, flood.route(start))
+  expect strokes(drawn(tab, ".way-out")) == [route.map(cell => middle_of(grid, cell))]
+  expect tab.is_visible("Water that reaches this cell leaves the polder.") == (route.size == 1)
+  if route.size == 1 {
+    expect tab.count(css(".route")) == 0
+    return
+  }
+
+  expect text_of(tab, ".route figcaption")
+    == "Along the arrows, from {grid.name_of(start)} to outlet {grid.name_of(route[route.size - 1])}."
+  check_side_view(tab, ".route", flood, route)
+}
+
+test "the timeline has every cell, and each pond's number stands on its gap" {
+  plan = rough_plan(each(1, 8))
+  (tab, study) = (open_plan(plan), studied(plan))
+  flood = study.after.flood
+  check_side_view(tab, ".timeline", flood, flood.order)
+  water = tab.bounding_box(css(".timeline .water"))
+  relief = flood.terrain.highest() - flood.terrain.lowest()
+  for place, pond in study.after.ponds {
+    pin = tab.bounding_box(css(".timeline .gap-pin", text: study.names[place]))
+    x = water.x + water.width * (F64(flood.step_of(pond.gap)) - 0.5) / F64(flood.size())
+    y = water.y + water.height * F64(flood.terrain.highest() - pond.level) / F64(relief)
+    expect (pin.x + pin.width / 2.0 - x).abs() < 1.0 and 0.0 < y - (pin.y + pin.height) < 4.0
+  }
 }

@@ -62,3 +62,10 @@ pub fn click_cell(tab: BrowserTab, name: Str) {
   tab.pointer_down()
   tab.pointer_up()
 }
+
+// Unlike a click on the map, this needs no layout, so the test can stay in the simulated browser.
+pub fn select_by_keys(tab: BrowserTab, columns: Int, cell: Int) {
+  tab.press_in("Polder map", "escape")
+  for _ in 0..=cell / columns { tab.press("down") }
+  for _ in 0..cell % columns { tab.press("right") }
+}
