@@ -20,8 +20,10 @@ fn amount(value: F64) -> Text {
   rounded(value, [100.0, 10.0, 1.0, 0.1].count(limit => value.abs() < limit))
 }
 
-pub fn bare_meters(centimeters: Int) -> Text { decimal(centimeters, 2) }
-pub fn meters(centimeters: Int) -> Text { "{bare_meters(centimeters)} m" }
+// This also fills a field, where a comma would be read back as a decimal one.
+pub fn bare_meters(centimeters: Int) -> Text { decimal(centimeters, 2).replace(",", "") }
+
+pub fn meters(centimeters: Int) -> Text { "{decimal(centimeters, 2)} m" }
 
 // Turns counts of cells into real sizes. All of a grid's areas are in the same unit.
 pub data Scale { cell_width: CellWidth, grid_size: Int }
