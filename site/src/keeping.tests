@@ -14,6 +14,15 @@ test "the polder and its earthworks are there after a reload" {
   expect text_of(tab, ".verdict span") == "370 m³ → 245 m³"
 }
 
+test "an edit that can't be saved is still made, and the page says so" {
+  tab = open_two_hollows()
+  tab.set_storage_full(true)
+  tab.click("Pond 1")
+  tab.click("Lower 25 cm")
+  expect text_of(tab, ".verdict span") == "370 m³ → 245 m³"
+  expect tab.screen().contains("Your changes couldn't be saved on this device.")
+}
+
 test "a second tab's work doesn't disturb the first" {
   tab = open_two_hollows()
   other = open_tab("/")

@@ -20,6 +20,9 @@ pub var tool = Tool.inspect
 // How many centimeters one click lowers or raises a cell by.
 pub var spadeful = 10
 
+// The inspector and the map look the selected cell up, whichever polder is open.
+tested claim if @selected is some(cell) { polder.grid.has(cell) }
+
 pub fn pick_up(chosen: Tool) { @tool = chosen }
 pub fn set_spadeful(centimeters: Int) { @spadeful = centimeters }
 

@@ -28,6 +28,9 @@ var motion: Motion? = none
 pub live last_step = if polder.study is none { 0 } else { polder.grid.size() }
 pub live is_playing = @motion is some(:playing(_))
 
+// The views look up the cell that this step took.
+tested claim 0 <= @step <= @last_step
+
 pub fn set_pace(chosen: Pace) { @pace = chosen }
 
 pub fn go_to(target: Int) {

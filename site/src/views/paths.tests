@@ -65,7 +65,12 @@ pub fn squared_cells(grid: Grid, path: Str) -> List<Cell> {
     cell = cell_under(grid, corners[0])
     (x, y) = middle_of(grid, cell)
     half = x - corners[0].0
-    square = [(x - half, y - half), (x + half, y - half), (x + half, y + half), (x - half, y + half)]
+    square = [
+      (x - half, y - half),
+      (x + half, y - half),
+      (x + half, y + half),
+      (x - half, y + half),
+    ]
     if half < side / 4 or corners != square { panic("it isn't a cell's square") }
     cells.push(cell)
   }
@@ -98,7 +103,10 @@ pub fn sides_where(grid: Grid, picks: fn(Cell, Cell?) -> Bool) -> List<Point> {
 }
 
 pub fn sides_round(grid: Grid, cells: [Cell]) -> List<Point> {
-  sides_where(grid, (cell, beside) => cells.has(cell) and not (beside is some(other) and cells.has(other)))
+  sides_where(
+    grid,
+    (cell, beside) => cells.has(cell) and not (beside is some(other) and cells.has(other)),
+  )
 }
 
 // The cell that each arrow starts in, and the one that it points at. Every second stroke is a barb.
@@ -107,7 +115,9 @@ pub fn arrows_in(grid: Grid, path: Str) -> List<(Cell, Cell)> {
   for arrow in strokes(path).chunks(2) {
     (tail, tip) = (arrow[0][0], arrow[0][1])
     (across, down) = ((tip.0 - tail.0).clamp(-1, 1), (tip.1 - tail.1).clamp(-1, 1))
-    arrows.push((cell_under(grid, tail), cell_under(grid, (tail.0 + across * side, tail.1 + down * side))))
+    arrows.push(
+      (cell_under(grid, tail), cell_under(grid, (tail.0 + across * side, tail.1 + down * side)))
+    )
   }
 
   arrows.sorted()

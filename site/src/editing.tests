@@ -1,0 +1,129 @@
+// Edits a polder at random, on the page and in a plain model.
+import json
+import random
+import test_tabs { BrowserTab, css }
+
+import ./rules/grid { Cell }
+import ./rules/plan { Plan }
+import ./rules/sketches { rough_plan, strip }
+import ./views/visits { in_meters, open_plan, select_by_keys, text_of }
+
+with test_tabs
+
+type Move = lower | raise | outlet | diagonals | keep | restore | undo | redo | reload
+
+data Model { plan: Plan, undone: List<Plan> = [], done: List<Plan> = [] }
+
+fn Model.allows(self, move: Move) -> Bool {
+  match move {
+    :keep | :restore => @plan.ground != @plan.survey.ground and @plan.survey.is_outlet.has(true)
+    :undo => not @done.is_empty()
+    :redo => not @undone.is_empty()
+    else => true
+  }
+}
+
+fn Model.make(edit self, move: Move, cell: Cell) {
+  earlier = copy @plan
+  match move {
+    :lower => @plan.ground[cell] -= 10
+    :raise => @plan.ground[cell] += 10
+    :outlet => @plan.survey.is_outlet[cell] = not earlier.survey.is_outlet[cell]
+    :diagonals => @plan.survey.grid.joins_corners = not earlier.survey.grid.joins_corners
+    :keep => @plan.survey.ground = earlier.ground
+    :restore => @plan.ground = earlier.survey.ground
+    :undo => @plan = @done.pop() else never
+    :redo => @plan = @undone.pop() else never
+    :reload => @done.clear()
+  }
+
+  if move is not :undo | :redo { @undone.clear() }
+  if move == :undo { @undone.push(earlier) } else if move != :reload { @done.push(earlier) }
+}
+
+fn make_on_page(tab: BrowserTab, move: Move, columns: Int, cell: Cell) {
+  match move {
+    :lower => tab.click("Lower")
+    :raise => tab.click("Raise")
+    :outlet => tab.click("Outlet")
+    :diagonals => tab.click("Diagonal flow")
+    :keep => tab.click("Keep as the baseline")
+    :restore => tab.click("Restore the ground")
+    :undo => tab.click("Undo")
+    :redo => tab.click("Redo")
+    :reload => tab.reload()
+  }
+
+  if move is :lower | :raise | :outlet {
+    select_by_keys(tab, columns, cell)
+    tab.press("enter")
+  }
+}
+
+fn check_plan(tab: BrowserTab, model: Model) {
+  plan = model.plan
+  expect json.try_decode<Plan>(tab.stored(:local, "plan") else "") == plan
+  expect tab.texts(css(".heights text")).map(text => "{text} m")
+    == plan.ground.map(height => in_meters(height))
+  expect tab.count(css(".map .outlet-pin")) == plan.survey.is_outlet.count(is_outlet => is_outlet)
+  expect tab.is_checked("Diagonal flow") == plan.survey.grid.joins_corners
+  expect tab.is_enabled("Undo") == model.allows(:undo)
+    and tab.is_enabled("Redo") == model.allows(:redo)
+  expect tab.is_visible("What changed") == model.allows(:keep)
+}
+
+test "every edit is shown, saved and undone as in the model, and a new terrain replays" {
+  set_time_limit(120s)
+  seed = each(0..4)
+  var dice = random.new(seed), model = Model { plan: rough_plan(seed) }
+  tab = open_plan(model.plan)
+  for _ in 0..40 {
+    // Undo and Redo come up more often, so that several follow one another.
+    choices = (Move.all[..] + [Move.undo, :undo, :redo]).filter(move => model.allows(move))
+    (move, cell) = (choices[dice.below(choices.size)], dice.below(model.plan.ground.size))
+    earlier = model.plan.terrain()
+    model.make(move, cell)
+    make_on_page(tab, move, earlier.grid.columns, cell)
+    check_plan(tab, model)
+    if not model.plan.survey.is_outlet.has(true) { continue }
+    replays = move == :reload or model.plan.terrain() != earlier
+    expect tab.is_visible("Pause") == replays and (tab.value("Step") == "0") == replays
+    if replays { tab.click("To the end") }
+  }
+}
+
+test "an edit that changes nothing, or goes past the lowest height, leaves nothing to undo" {
+  tab = open_plan(Plan("Pit", strip([0, -49_995], [0]), 20.0))
+  select_by_keys(tab, 2, 1)
+  tab.click("Lower 10 cm")
+  expect tab.is_disabled("Set")
+  tab.type("Ground (m)", "-499,950")
+  tab.click("Set")
+  expect tab.value("Ground (m)") == "−499.95" and tab.is_disabled("Set")
+  expect tab.is_disabled("Undo") and text_of(tab, ".step-count") == "Step 2 of 2"
+}
+
+test "the tool in hand suits a polder that has no outlet, and then one that has" {
+  tab = open_plan(Plan("Slope", strip([0, 10], []), 20.0))
+  tool = ".toolbar [aria-pressed=true]"
+  expect text_of(tab, tool) == "Outlet"
+    and tab.count(css(".is-editing")) == 1
+    and tab.is_disabled("CSV")
+  tab.click("Use the lowest edge cell")
+  expect text_of(tab, tool) == "Inspect" and tab.count(css(".is-editing")) == 0
+  tab.click("Undo")
+  expect text_of(tab, tool) == "Outlet"
+  tab.click("Examples")
+  tab.click("Two hollows")
+  expect text_of(tab, tool) == "Inspect" and text_of(tab, ".step-count") == "Step 0 of 40"
+}
+
+test "the introduction gives way to the inspector and to the comparison" {
+  tab = open_plan(Plan("Slope", strip([0, 10], [0]), 20.0))
+  expect text_of(tab, ".panel h2") == "Which cell holds the water back? | Ponds | Outlets"
+  tab.click("Outlet A1")
+  tab.click("Lower 10 cm")
+  expect text_of(tab, ".panel h2") == "A1 is an outlet | What changed | Ponds | Outlets"
+  tab.click("Deselect")
+  expect text_of(tab, ".panel h2") == "What changed | Ponds | Outlets"
+}
