@@ -28,6 +28,34 @@ test "a replay can be slowed, paused and interrupted by a step" {
   expect tab.is_visible("Step 1 of 540") and tab.is_visible("Play")
 }
 
+test "each pace makes as many steps in a second as the polder's size calls for" {
+  (example, pace, steps) = each(
+    ("Two hollows", "Normal", 5),
+    ("Two hollows", "Fast", 20),
+    ("Reigerpolder", "Normal", 67),
+    ("Reigerpolder", "Fast", 270),
+  )
+
+  tab = open_tab("/")
+  tab.set_frame_rate(4)
+  tab.click(pace)
+  tab.click("Examples")
+  tab.click(example)
+  expect text_of(tab, ".transport [aria-pressed=true]") == pace
+  wait(1s)
+  expect tab.value("Step") == "{steps}"
+}
+
+test "a screen reader hears a step that's made by hand, and no button steps past an end" {
+  tab = open_two_hollows()
+  buttons = ["To the start", "Step back", "Step forward", "To the end"]
+  expect buttons.map(button => tab.is_enabled(button)) == [true, true, false, false]
+  expect tab.attribute(css(".narration"), "aria-live") == "polite"
+  tab.click("Replay")
+  expect buttons.map(button => tab.is_enabled(button)) == [false, false, true, true]
+  expect tab.attribute(css(".narration"), "aria-live") == "off"
+}
+
 test "dragging the timeline stops the replay at that step" {
   tab = open_tab("/")
   tab.type("Step", "300")
@@ -83,6 +111,10 @@ test "nothing plays by itself for someone who has asked for less motion" {
   tab.set_reduced_motion(true)
   tab.visit("/")
   expect tab.is_visible("Step 540 of 540")
+  tab.click("Examples")
+  tab.click("Two hollows")
+  tab.click("Pond 2")
+  expect tab.is_visible("Step 12 of 40")
 }
 
 test "the page survives being used at random" {

@@ -1,6 +1,6 @@
 import test_tabs { css }
 
-import ./views/visits { click_cell, figures, open_two_hollows, text_of }
+import ./views/visits { click_cell, drawn, figures, open_two_hollows, text_of }
 
 with test_tabs
 
@@ -52,6 +52,49 @@ test "a raster file brings its own cell width" {
   tab.click("Use these heights")
   tab.click("Use the lowest edge cell")
   expect text_of(tab, ".ponds header p") == "25 m³ on 25 m²"
+}
+
+test "the dialog draws what it has read, and is empty again once that's been used" {
+  tab = open_two_hollows()
+  tab.paste("Polder map", "0 1 1\n1 1 1")
+  expect tab.attribute(css(".reading svg"), "viewBox") == "0 0 60 40"
+  expect drawn(tab, ".reading .ground-1") == "M0 0h20v20h-20z"
+  tab.type("Name", " Beemster ")
+  tab.click("Use these heights")
+  expect text_of(tab, ".map-title h2, .extent") == "Beemster | 3 × 2 cells of 25 m"
+  tab.click("Paste heights")
+  expect tab.value(field) == "" and tab.value("Name") == ""
+  tab.click("Cancel")
+  expect not tab.is_visible(field)
+}
+
+test "a paste into a field, or of nothing, doesn't open the dialog" {
+  tab = open_two_hollows()
+  tab.click("Outlet A3")
+  tab.paste("Ground (m)", "1")
+  tab.paste("Polder map", " ")
+  expect not tab.is_visible(field)
+  tab.paste("Polder map", "1")
+  expect tab.is_visible(field)
+}
+
+test "the warning about a file goes when there are other heights" {
+  tab = open_two_hollows()
+  tab.add_file("sheet.csv", "text/csv", [0xff, 0xc0])
+  tab.add_file("good.csv", "text/csv", "1,2".bytes)
+  tab.click("Paste heights")
+  tab.type("Or open a file", "sheet.csv")
+  expect tab.count(css(".paste [role=alert]")) == 1
+  match each("typed", "opened", "pasted") {
+    "typed" => tab.type(field, "1,2")
+    "opened" => tab.type("Or open a file", "good.csv")
+    else => {
+      tab.click("Cancel")
+      tab.paste("Polder map", "1,2")
+    }
+  }
+
+  expect tab.value(field) == "1,2" and tab.count(css(".paste [role=alert]")) == 0
 }
 
 test "a single cell is a whole polder" {
