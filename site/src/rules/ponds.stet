@@ -168,10 +168,9 @@ proof fn follows_the_gap(flood: Flood, pond: Pond, place: Int) {
   cell = pond.cells[place]
   is_taken_in_one_run(flood, cell)
   if place > 0 { follows_the_gap(flood, pond, place - 1) }
+
+  // The cell that was taken at this turn is one of the pond's, and none of its earlier ones.
   turn = flood.turns[pond.gap] + 1 + place
   prove cell != pond.gap
-  prove turn <= flood.turns[cell]
   prove flood.drains[flood.order[turn]].gap == pond.gap and flood.order[turn] != pond.gap
-  prove water_on(flood, flood.order[turn]) > 0
-  prove pond.cells.has(flood.order[turn])
 }

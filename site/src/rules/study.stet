@@ -25,7 +25,7 @@ pub type Study {
   pub readonly changes: List<PondChange>,
 }
   claim have_same_outlets(@before.flood, @after.flood)
-  // Every pond has a name, and is listed once.
+  // Every pond has a place among the names, and is listed once.
   claim @names.size == @after.ponds.size
   claim every place in @listing { 0 <= place < @after.ponds.size }
   claim every place in 0..@after.ponds.size { @listing.count_of(place) == 1 }
