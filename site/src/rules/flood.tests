@@ -1,4 +1,4 @@
-import ./sketches { Sketch, flooded, strip }
+import ./sketches { Sketch, flooded, rough_plan, strip }
 
 test "there's no flood without an outlet" { expect Flood.of(strip([0, 10], [])) is none }
 
@@ -26,5 +26,17 @@ test "each step of a replay takes the lowest cell on its frontier" (sketch: Sket
     expect frontier.all(cell => flood.drains[taken].level <= flood.drains[cell].level)
     expect flood.terrain.grid.neighbors(taken)
       .all(cell => flood.stage_at(cell, step + 1) != :unseen)
+  }
+}
+
+test "at equal levels a wet cell goes first, and then the one that has waited longest" (seed: u32) {
+  flood = flooded(rough_plan(seed).survey)
+  joined = flood.terrain.cells()
+    .map(cell => flood.drains[cell].next.map(next => flood.step_of(next)) else 0)
+  ranks = flood.terrain.cells()
+    .map(cell => (flood.drains[cell].level, flood.depth(cell) == 0, joined[cell]))
+  for step, taken in flood.order {
+    frontier = flood.order.filter(cell => flood.stage_at(cell, step) == :frontier)
+    expect frontier.all(cell => ranks[taken] <= ranks[cell])
   }
 }

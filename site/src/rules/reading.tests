@@ -57,3 +57,16 @@ test "a grid that's written out reads back" (sketch: Sketch) {
 test "any text is either read or explained" (text: Text) {
   _ = read(text, :meters) catch problem { expect not problem.message().is_empty() }
 }
+
+fn complaint(text: Str) -> Text {
+  _ = read(text, :meters) catch problem { return problem.message() }
+  ""
+}
+
+test complaint {
+  "ncols 3\n1 2"  => "This grid is 2 × 1 cells, which isn't what its header says."
+  "1 ".repeat(65) => "This grid is 65 × 1 cells. The most is 64 × 64."
+  "1;;2"          => "Cell B1 has no height. Every cell needs one."
+  "1 dijk"        => "Cell B1 has “dijk”, which isn't a number."
+  "1 9000.01"     => "Cell B1 has 9000.01, which isn't between −500 and 9000 m."
+}
