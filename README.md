@@ -27,22 +27,43 @@ These are proved for every grid that has an outlet. The files are in site/src/ru
 | Rule | Where |
 |-|-|
 | The search ends without a panic, and takes every cell once, from the lowest level to the highest. | flood.stet, `Flood` |
+| At each step, the frontier that the map is given is just the outlets and the neighbors of taken cells, less the cells that have been taken. | flood.stet, `stage_at`, and ../drawing/scene.stet |
+| Each step takes a cell on that frontier, and none there has a lower filled level. | flood.stet, `each_step_takes_the_lowest` |
 | Every cell's arrows lead to an outlet, from neighbor to neighbor, without passing a cell twice. | flood.stet, `route` |
 | No filled level is below the ground. | flood.stet, `Flood` |
 | Each filled level is the lowest from which water can reach an outlet. No ground along the arrows is higher, and every other way out has ground that's at least as high. | flood.stet, `route` and `no_way_out_is_lower` |
-| Each outlet's area is the number of cells whose arrows end there, and the areas add up to exactly the whole grid. | catchments.stet |
-| Every wet cell is in just one pond. A pond stands at the height of its gap, which its arrows pass through, and its volume is the sum of its depths. | ponds.stet, and `route` |
-| The two floods that are compared are those of the ground before and after, with the same outlets. Grouping their ponds for the comparison keeps both total volumes. | study.stet, families.stet |
+| Each outlet is listed once, its area is the number of cells whose arrows end there, and the areas add up to exactly the whole grid. | outcome.stet, `Outcome` |
+| Every wet cell is in just one pond, and no dry cell is in any. A pond stands at the height of its gap, which its arrows pass through, and its volume is the sum of its depths. | outcome.stet, `Outcome`, and `route` |
+| The ponds' volumes add up to all the water, and their areas to all the wet cells. Looking a cell up finds the pond that covers it or that it's the gap of. | outcome.stet |
+| A pond's cells are taken in the steps straight after its gap. | ponds.stet, `fills_straight_after_its_gap` |
+| The two floods that are compared are those of the ground before and after, with the same outlets. Each of the later ponds is listed once. | study.stet, `Study` |
+| Lowering cells never raises a level, and lets none fall by more than the deepest cut. | study.stet, `lowering_never_raises_a_level` |
+| Ponds are compared in groups, and each is in just one. A row has one group's volumes, and the rows' changes add up to the change in all the water. "New", "drained", "smaller" and "larger" never contradict a row's figures. | families.stet, and study.stet, `Study` and `pond_changes` |
+| Just the outlets whose areas have changed get a row, each with its own area before and after. Those changes add up to zero. | study.stet, `area_changes` |
+| The cells that are now dry are those that had water and have none. | study.stet, `dried_cells` |
+
+**The proofs stop** at the values that the views are given, in cells and centimeters. None covers a
+view or a handler. Only the search and `route` are proved to end without a panic, and the other
+rules hold of any answer that's given.
 
 The rest is only tested:
 
-- Reading pasted text, saving, and the downloads.
+- Reading pasted text, and the downloads.
 - Turning cells and centimeters into hectares and cubic meters. Those figures are rounded, so a
   column may differ from its total in the last digit.
-- Sorting and naming the ponds, matching earlier ones with later ones, and the comparison's rows.
-- That lowering a cell never raises a level.
-- The frontier that's shown at each step, the rewind, and all that the page draws and says. Page
-  tests compare that with an example worked out by hand.
+- Which earlier ponds are grouped with which later ones, their names, and which word a row gets.
+  A plain model works those out again for generated earthworks.
+- Which of two frontier cells at one level goes first.
+- The tools, Undo and saving, which follow a plain model through random edits.
+- That the step and the selected cell stay within the polder. These two `tested claim`s are checked
+  after each event of a page test, and not in the released page.
+- The replay, the rewind, and all that the page draws and says. Page tests compare that with an
+  example worked out by hand. On some rough polders they also read back the map at every step, the
+  inspector at every cell, and each table, and compare them with the proved results. They see which
+  class a shape has, but not the color that the style sheets give it.
+
+A saved polder's sizes and heights are checked at run time, as it's read, and one that's wrong gives
+way to an example.
 
 As a check on the claims themselves, generated terrains are also flooded by a second, plain method.
 
@@ -60,6 +81,7 @@ As a check on the claims themselves, generated terrains are also flooded by a se
 - A pond is all the water that one gap holds back, even if it lies on two sides of that gap.
 - Ponds are numbered from the largest, and keep their numbers through earthworks. Pieces of pond 2
   are 2a and 2b. A change of outlets or of diagonal flow applies to both sides of the comparison.
+- The comparison leaves a pond out only if it has the same level, volume and cells as before.
 - The browser keeps the polder that was changed last. Tabs that are open don't affect each other.
 
 ## The code
