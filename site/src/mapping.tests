@@ -77,6 +77,18 @@ test "earthworks are marked, and so is the ground that they've dried" {
   expect text_of(tab, ".legend li").ends_with("Divide")
 }
 
+test "level ground is drawn, with no shade" {
+  tab = open_plan(Plan("Level", terrain_of(2, [10, 10, 10, 10], [0]), 20.0))
+  expect drawn(tab, ".shade") == "" and ground_bands(tab, Grid { columns: 2, rows: 2 }).size == 4
+}
+
+test "heights are shown at first unless a grid is over ten cells wide or tall" {
+  (columns, rows) = each((10, 10), (11, 1), (1, 11))
+  ground = List.filled(columns * rows, Height(0))
+  tab = open_plan(Plan("Level", terrain_of(columns, ground, [0]), 20.0))
+  expect tab.is_checked("Heights") == (columns == 10)
+}
+
 test "the legend has no depths when there's no water" {
   tab = open_plan(Plan("Slope", strip([0, 10], [0]), 20.0))
   expect text_of(tab, ".legend li") == "0.00 m to 0.10 m | Frontier | Gap | Outlet | Divide"

@@ -83,6 +83,7 @@ test "the warning about a file goes when there are other heights" {
   tab.add_file("sheet.csv", "text/csv", [0xff, 0xc0])
   tab.add_file("good.csv", "text/csv", "1,2".bytes)
   tab.click("Paste heights")
+  expect tab.count(css(".paste [role=alert]")) == 0
   tab.type("Or open a file", "sheet.csv")
   expect tab.count(css(".paste [role=alert]")) == 1
   match each("typed", "opened", "pasted") {
