@@ -127,3 +127,15 @@ test "the introduction gives way to the inspector and to the comparison" {
   tab.click("Deselect")
   expect text_of(tab, ".panel h2") == "What changed | Ponds | Outlets"
 }
+
+test "the selection is dropped by opening a polder, and by an Undo to another shape" {
+  tab = open_plan(Plan("Slope", strip([0, 10], [0]), 20.0))
+  tab.click("Outlet A1")
+  (heights, is_same_shape) = each(("1 2", true), ("1 2 3", false), ("1 2\n3 4", false))
+  tab.paste("Polder map", heights)
+  tab.click("Use these heights")
+  expect tab.count(css(".cursor")) == 0
+  tab.press_in("Polder map", "down")
+  tab.click("Undo")
+  expect (tab.count(css(".cursor")) == 1) == is_same_shape
+}

@@ -87,6 +87,20 @@ test "each wet cell, and each pond's row, rewinds to the step that took its gap"
   }
 }
 
+test "watching a pond fill plays from its gap to its last cell" {
+  plan = rough_plan(each(1, 8))
+  (tab, study) = (open_plan(plan), studied(plan))
+  flood = study.after.flood
+  tab.set_frame_rate(4)
+  for place, pond in study.after.ponds {
+    tab.click("Pond {study.names[place]}")
+    tab.click("Watch it fill")
+    expect tab.value("Step").to_int() == flood.step_of(pond.gap)
+    wait(5s)
+    expect tab.value("Step").to_int() == pond.cells.map(cell => flood.step_of(cell)).max()
+  }
+}
+
 // The height of each unit of a side view's path, from left to right.
 fn skyline(path: Str) -> List<Int> {
   points = strokes(path)[0]

@@ -4,6 +4,7 @@ import test_tabs { BrowserTab, css, role }
 import ./rules/plan { Plan }
 import ./rules/reading
 import ./rules/sketches { rough_plan, strip, studied }
+import ./rules/terrain { Height }
 import ./views/visits { figures, in_cubic_meters, in_meters, in_square_meters, open_plan, text_of }
 
 with test_tabs
@@ -22,6 +23,17 @@ test "the table of ponds has each one under its name, and the total is all the w
   depths = plan.survey.cells().map(cell => study.after.flood.depth(cell))
   expect text_of(tab, ".ponds header p")
     == "{in_cubic_meters(depths.sum())} on {in_square_meters(depths.count(depth => depth > 0))}"
+}
+
+test "a table has pages only when its rows don't fit on one" {
+  count = each(25, 26)
+  ground = List.filled_by(2 * count + 1, cell => Height(if cell % 2 == 0 { 0 } else { cell }))
+  tab = open_plan(Plan("Furrows", strip(ground, [0]), 20.0))
+  expect tab.count(css(".ponds .gap-pin")) == 25 and tab.is_visible("Next page") == (count == 26)
+  if count == 26 {
+    tab.click("Next page")
+    expect figures(tab, ".ponds") == "26 | B1 | 0.01 m | 400 m² | 4 m³"
+  }
 }
 
 test "the table of outlets has each one's height, area and color" {
