@@ -1,4 +1,4 @@
-import test_tabs { open_tab, role }
+import test_tabs { BrowserTab, css, open_tab, role }
 
 import ./views/visits { open_two_hollows, text_of }
 
@@ -30,6 +30,50 @@ test "a second tab's work doesn't disturb the first" {
   other.click("Lower 10 cm")
   expect text_of(other, ".ponds header p") == "320 m³ on 800 m²"
   expect text_of(tab, ".ponds header p") == "370 m³ on 800 m²"
+}
+
+fn paste_polder(tab: BrowserTab, name: Str) {
+  tab.paste("Polder map", "0 2 1")
+  tab.type("Name", name)
+  tab.click("Use these heights")
+  tab.click("Use the lowest edge cell")
+}
+
+// Opens each polder that the page offers as someone's own, and describes it.
+fn polders_to_be_had(tab: BrowserTab, describe: fn() -> Text) -> List<Text> {
+  var found = Set.of([describe()])
+  if tab.is_visible("Your polders") {
+    tab.click("Your polders")
+    count = tab.count(role(:menuitem))
+    tab.press("escape")
+
+    // Opening the last one moves it to the top.
+    for _ in 0..count {
+      tab.click("Your polders")
+      tab.click(css("[role=menuitem]:last-child"))
+      found.add(describe())
+    }
+  }
+
+  found.keys()
+}
+
+test "a polder outlasts a look at an example, another paste and another tab's edit" {
+  tab = open_two_hollows()
+  other = open_tab("/")
+  paste_polder(tab, "Beemster")
+  match each("example", "paste", "tab") {
+    "example" => {
+      tab.click("Examples")
+      tab.click("Reigerpolder")
+    }
+    "paste" => paste_polder(tab, "Schermer")
+    else => other.click("Diagonal flow")
+  }
+
+  tab.reload()
+  expect polders_to_be_had(tab, () => text_of(tab, ".map-title h2, .ponds header p"))
+    .has("Beemster | 625 m³ on 625 m²")
 }
 
 test "a saved polder whose sizes disagree gives way to the example" {
