@@ -1,3 +1,4 @@
+import random
 import test_tabs { BrowserTab, css, open_tab, role }
 
 import ./views/visits { open_two_hollows, text_of }
@@ -74,6 +75,59 @@ test "a polder outlasts a look at an example, another paste and another tab's ed
   tab.reload()
   expect polders_to_be_had(tab, () => text_of(tab, ".map-title h2, .ponds header p"))
     .has("Beemster | 625 m³ on 625 m²")
+}
+
+type Visit = paste | example | own | dig | undo | redo | reload
+
+// Does that if the page offers it.
+fn Visit.make(self, tab: BrowserTab, turn: Int) {
+  match self {
+    :paste => paste_polder(tab, "Polder {turn}")
+    :example => {
+      tab.click("Examples")
+      tab.click("Two hollows")
+    }
+    :own => if tab.is_visible("Your polders") {
+      tab.click("Your polders")
+      tab.click(css("[role=menuitem]:last-child"))
+    }
+    :dig => if tab.is_visible("Outlets") {
+      tab.press_in("Polder map", "down")
+      tab.type("Ground (m)", "{turn + 10}")
+      tab.click("Set")
+    }
+    :undo => if tab.is_enabled("Undo") { tab.click("Undo") }
+    :redo => if tab.is_enabled("Redo") { tab.click("Redo") }
+    :reload => tab.reload()
+  }
+}
+
+fn work_in(tab: BrowserTab) -> Text {
+  "{text_of(tab, ".map-title h2, .heights text")} | {tab.count(css(".map .outlet-pin"))}"
+}
+
+test "whatever two tabs do, a polder's state only gives way to a change to that polder" {
+  set_time_limit(120s)
+  var dice = random.new(each(0..6)), owed = List<Text>()
+  tabs = [open_two_hollows(), open_tab("/")]
+  for tab in tabs { tab.reload() }
+  example = work_in(tabs[0])
+  for turn in 0..20 {
+    (tab, visit) = (tabs[dice.below(2)], Visit.all[dice.below(Visit.all.size)])
+    (name, earlier) = (text_of(tab, ".map-title h2"), work_in(tab))
+    visit.make(tab, turn)
+    now = work_in(tab)
+    if now == earlier or visit == :reload { continue }
+    if visit is :dig | :undo | :redo and text_of(tab, ".map-title h2") == name {
+      owed.retain(work => work != earlier)
+    }
+
+    if now != example { owed.push(now) }
+  }
+
+  later = open_tab("/")
+  found = polders_to_be_had(later, () => work_in(later))
+  expect not owed.is_empty() and owed.filter(work => not found.has(work)) == []
 }
 
 test "a saved polder whose sizes disagree gives way to the example" {
