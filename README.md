@@ -82,7 +82,9 @@ As a check on the claims themselves, generated terrains are also flooded by a se
 - Ponds are numbered from the largest, and keep their numbers through earthworks. Pieces of pond 2
   are 2a and 2b. A change of outlets or of diagonal flow applies to both sides of the comparison.
 - The comparison leaves a pond out only if it has the same level, volume and cells as before.
-- The browser keeps the polder that was changed last. Tabs that are open don't affect each other.
+- The page opens on the polder that was used last, in any tab. **Your polders** has the last 20 that
+  were pasted or changed, each as it was left. Two tabs that change one polder make two of it.
+- Undo goes back 200 steps, and not past a reload.
 
 ## The code
 

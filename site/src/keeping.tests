@@ -1,7 +1,9 @@
 import random
 import test_tabs { BrowserTab, css, open_tab, role }
 
-import ./views/visits { open_two_hollows, text_of }
+import ./rules/plan { Plan }
+import ./rules/sketches { strip }
+import ./views/visits { open_plan, open_two_hollows, text_of }
 
 with test_tabs
 
@@ -43,7 +45,7 @@ fn paste_polder(tab: BrowserTab, name: Str) {
 // Opens each polder that the page offers as someone's own, and describes it.
 fn polders_to_be_had(tab: BrowserTab, describe: fn() -> Text) -> List<Text> {
   var found = Set.of([describe()])
-  if tab.is_visible("Your polders") {
+  if tab.is_enabled("Your polders") {
     tab.click("Your polders")
     count = tab.count(role(:menuitem))
     tab.press("escape")
@@ -77,6 +79,27 @@ test "a polder outlasts a look at an example, another paste and another tab's ed
     .has("Beemster | 625 m³ on 625 m²")
 }
 
+test "each polder is offered once, as it was left, and an example only once it's been changed" {
+  tab = open_two_hollows()
+  expect tab.is_disabled("Your polders")
+  tab.click("Pond 1")
+  tab.click("Lower 25 cm")
+  paste_polder(tab, "Beemster")
+  tab.click("Outlet A1")
+  for button in ["Lower 25 cm", "Lower 25 cm", "Undo", "Undo"] { tab.click(button) }
+  tab.click("Examples")
+  tab.click("Reigerpolder")
+  tab.click("Your polders")
+  expect text_of(tab, "[role=menuitem]")
+    == "Beemster 3 × 1 cells, 0 changed, 1 outlet | Two hollows 8 × 5 cells, 1 changed, 1 outlet"
+}
+
+test "a polder that was saved with no shelf goes on it when another is opened" {
+  tab = open_plan(Plan("Slope", strip([0, 10], [0]), 20.0))
+  paste_polder(tab, "Beemster")
+  expect polders_to_be_had(tab, () => text_of(tab, ".map-title h2")) == ["Beemster", "Slope"]
+}
+
 type Visit = paste | example | own | dig | undo | redo | reload
 
 // Does that if the page offers it.
@@ -87,7 +110,7 @@ fn Visit.make(self, tab: BrowserTab, turn: Int) {
       tab.click("Examples")
       tab.click("Two hollows")
     }
-    :own => if tab.is_visible("Your polders") {
+    :own => if tab.is_enabled("Your polders") {
       tab.click("Your polders")
       tab.click(css("[role=menuitem]:last-child"))
     }

@@ -21,6 +21,11 @@ pub fn Example.plan(self) -> Plan {
   }
 }
 
+// Whether nobody has changed anything in it.
+pub fn is_example(plan: Plan) -> Bool {
+  Example.all.any(example => example.title == plan.name and example.plan() == plan)
+}
+
 fn Example.build(self, heights: Str, cell_width: CellWidth, outlets: [(Int, Int)]) -> Plan {
   found = reading.read(heights, :meters) catch _ { panic("an example can't be read") }
   var plan = Plan(@title, found.terrain, cell_width)

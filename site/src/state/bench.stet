@@ -55,7 +55,7 @@ pub fn add_outlets(add: fn(edit Plan)) {
 }
 
 pub fn open(chosen: Plan) {
-  polder.change(it => it = copy chosen)
+  polder.open(chosen)
   @selected = none
   @tool = if polder.study is none { :outlet } else { :inspect }
   replay.restart()

@@ -3,15 +3,23 @@ import storage
 import extra/undo { History }
 import ../rules/plan { Plan }
 
-import ../examples/examples { Example }
+import ../examples/examples { Example, is_example }
+import ../rules/shelf { Shelf }
 import ../rules/study { Study }
 import ../words/units { Scale }
 
 // A tab reads this only as it opens, so two tabs can try different earthworks side by side.
 live saved = storage.slot("plan", Example.reigerpolder.plan())
+live shelf = storage.slot("shelf", Shelf {})
 
-pub var plan = @saved.value
-var history = History<Plan>.new(max_steps: 200)
+// States of one polder have the same `opening`, which tells an edit from a move to another polder.
+data Version { plan: Plan, opening: Int = 0 }
+
+var current = Version { plan: @saved.value }
+var history = History<Version>.new(max_steps: 200)
+
+pub live plan = @current.plan
+pub live own_plans = @shelf.value.plans
 
 pub live can_undo = @history.can_undo()
 pub live can_redo = @history.can_redo()
@@ -32,17 +40,43 @@ pub live deepest = if @study is some(study) {
 }
 
 pub fn change(make_change: fn(edit Plan)) {
-  var next = @plan
-  make_change(edit next)
-  if next == @plan { return }
-  @history.record(replace(edit @plan, next))
-  @saved.set(@plan)
+  var next = copy @current
+  make_change(edit next.plan)
+  step_to(next)
+}
+
+pub fn open(chosen: Plan) {
+  step_to(Version { plan: chosen, opening: @current.opening + 1 })
+}
+
+fn step_to(next: Version) {
+  if next.plan == @plan { return }
+  earlier = replace(edit @current, next)
+  @history.record(earlier)
+  save_after(earlier)
 }
 
 pub fn step_back() {
-  if @history.undo(edit @plan) { @saved.set(@plan) }
+  earlier = copy @current
+  if @history.undo(edit @current) { save_after(earlier) }
 }
 
 pub fn step_forward() {
-  if @history.redo(edit @plan) { @saved.set(@plan) }
+  earlier = copy @current
+  if @history.redo(edit @current) { save_after(earlier) }
+}
+
+// A plan leaves the shelf only for a later state of itself, so another tab's work stays there.
+fn save_after(earlier: Version) {
+  now = copy @current
+  @saved.set(now.plan)
+  @shelf.change(it => {
+    if earlier.opening == now.opening {
+      it.remove(earlier.plan)
+    } else if not is_example(earlier.plan) {
+      it.put(earlier.plan)
+    }
+
+    if not is_example(now.plan) { it.put(now.plan) }
+  })
 }

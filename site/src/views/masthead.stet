@@ -3,6 +3,7 @@ import icons { Icon }
 import widgets/menus
 
 import ../examples/examples { Example }
+import ../rules/plan { Plan }
 import ../state/bench
 import ../state/polder
 import ../words/sheets { Sheet }
@@ -18,12 +19,30 @@ pub view Masthead() {
       <p>"Work inward from the outlets to find each hollow, and the gap that it spills through."</p>
     </hgroup>
     <div class="row">
+      <OwnMenu/>
       <ExampleMenu/>
       <button on.click={paste.show()}><Icon name={icons.clipboard_paste}/>"Paste heights"</button>
       <DownloadMenu/>
       <IconButton label="Help" on.click={keys.show_help()}><Icon name={icons.info}/></IconButton>
     </div>
   </header>
+}
+
+view OwnMenu() {
+  <menus.Menu disabled={polder.own_plans.is_empty()}>
+    view label() { "Your polders" <Icon name={icons.chevron_down}/> }
+    for place, plan in polder.own_plans key place {
+      <menus.MenuItem on.click={bench.open(plan)}>
+        <span class="choice">{plan.name}<small class="muted">{summary_of(plan)}</small></span>
+      </menus.MenuItem>
+    }
+  </menus.Menu>
+}
+
+fn summary_of(plan: Plan) -> Text {
+  grid = plan.survey.grid
+  outlets = plan.survey.is_outlet.count(is_outlet => is_outlet).with_noun("outlet", "outlets")
+  "{grid.columns} × {grid.rows} cells, {plan.changed_cells().size} changed, {outlets}"
 }
 
 view ExampleMenu() {
