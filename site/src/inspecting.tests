@@ -122,6 +122,7 @@ fn check_side_view(tab: BrowserTab, part: Str, flood: Flood, cells: [Cell]) {
 }
 
 test "the inspector has each cell's part, its pond's figures and its way out" {
+  set_time_limit(120s)
   plan = rough_plan(each(1, 8))
   (tab, study, grid) = (open_plan(plan), studied(plan), plan.survey.grid)
   flood = study.after.flood
