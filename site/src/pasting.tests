@@ -54,6 +54,14 @@ test "a raster file brings its own cell width" {
   expect text_of(tab, ".ponds header p") == "25 m³ on 25 m²"
 }
 
+test "a raster whose cells are too narrow doesn't get the width that's in the field" {
+  tab = open_two_hollows()
+  tab.paste("Polder map", "ncols 3\nnrows 1\ncellsize 0.05\n0 2 1")
+  expect tab.is_disabled("Use these heights")
+  expect text_of(tab, ".reading")
+    == "The header's cellsize is 0.05, which isn't between 0.1 and 10000 m. Take that line out to give a width yourself."
+}
+
 test "the dialog draws what it has read, and is empty again once that's been used" {
   tab = open_two_hollows()
   tab.paste("Polder map", "0 1 1\n1 1 1")
