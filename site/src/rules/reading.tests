@@ -29,6 +29,16 @@ test "a raster's header gives the cell width, and has to match" {
   expect read("{header}1 2 3\n4 5 -99.0", :meters) fails Problem.missing("C2")
 }
 
+test "a raster is read with the cell width that it gives, or not at all" (digits: u16) {
+  width = F64(digits) * each(-1.0, 0.000_001, 0.001, 1.0, 1000.0)
+  reading = read("cellsize {width}\n1 2", :meters) catch _ {
+    expect not (0.1 <= width <= 10_000.0)
+    return
+  }
+
+  expect reading.cell_width is some(found) and found == width
+}
+
 test "a problem names its place" {
   expect read(" \n", :meters) fails Problem.empty
   expect read("1 2\n3", :meters) fails Problem.ragged(2, 1, 2)
