@@ -17,6 +17,7 @@ pub type Problem =
   | too_large(columns: Int, rows: Int)
   | ragged(row: Int, found: Int, expected: Int)
   | unlike_header(columns: Int, rows: Int)
+  | bad_cell_width(F64)
   | missing(cell: Text)
   | not_a_number(cell: Text, word: Text)
   | out_of_range(cell: Text, word: Text)
@@ -30,6 +31,7 @@ pub fn Problem.message(self) -> Text {
       "Row {row} has {found.with_noun("height", "heights")}, but row 1 has {expected}."
     :unlike_header(columns, rows) =>
       "This grid is {columns} × {rows} cells, which isn't what its header says."
+    :bad_cell_width(width) => "The header's cellsize is {width}, which isn't between 0.1 and 10000 m. Take that line out to give a width yourself."
     :missing(cell) => "Cell {cell} has no height. Every cell needs one."
     :not_a_number(cell, word) => "Cell {cell} has “{word}”, which isn't a number."
     :out_of_range(cell, word) => "Cell {cell} has {word}, which isn't between −500 and 9000 m."
@@ -52,10 +54,9 @@ pub fn read(text: Str, unit: Unit) -> Reading {
     }
   }
 
-  Reading {
-    terrain: Terrain(grid, ground),
-    cell_width: if header.get("cellsize") is some(width) { CellWidth.of(width) } else { none },
-  }
+  cell_width =
+    header.get("cellsize").map(width => CellWidth.of(width) else fail Problem.bad_cell_width(width))
+  Reading { terrain: Terrain(grid, ground), cell_width }
 }
 
 const header_names: List<Text> = [
