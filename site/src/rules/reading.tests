@@ -80,3 +80,14 @@ test complaint {
   "1 dijk"        => "Cell B1 has “dijk”, which isn't a number."
   "1 9000.01"     => "Cell B1 has 9000.01, which isn't between −500 and 9000 m."
 }
+
+test "decimal commas aren't taken for the commas between cells" {
+  expect complaint(each("-1,20, -0,40\n-1,60, -0,30", "-1,2, 0,-0,4,", "1,5 ,2,5"))
+    == "Some of these commas may be decimal. Put semicolons or tabs between the cells."
+}
+
+test "commas between cells may have a space beside only some of them" {
+  expect read("-120, -40,-130", :centimeters).terrain.ground == [-120, -40, -130]
+  expect read("120,130,140, 40", :centimeters).terrain.ground == [120, 130, 140, 40]
+  expect read("1.2,1.3, 0.4", :meters).terrain.ground == [120, 130, 40]
+}
