@@ -64,6 +64,36 @@ test "a grid that's written out reads back" (sketch: Sketch) {
   expect read(lines.join("\n"), :centimeters).terrain.ground == terrain.ground
 }
 
+// A way of writing heights, as a spreadsheet or a person might.
+data Style { unit: Unit, is_dutch: Bool, trims_zeros: Bool }
+
+fn Style.write(self, height: Int) -> Text {
+  english = match @unit {
+    :meters if @trims_zeros => "{F64(height) / 100.0}"
+    :meters => (F64(height) / 100.0).to_fixed(2)
+    :centimeters => "{height}"
+  }
+
+  if @is_dutch { english.replace(".", ",") } else { english }
+}
+
+// README.md says how a lone column is read, so these grids have at least two.
+test "however heights are written, they're read as they were meant or refused" (
+  style: Style,
+  rows: [[i16; 3]; 2],
+) {
+  (separator, columns) = (each(" ", "\t", ";", "; ", ", ", " , "), each(2, 3))
+  heights = rows.map(row => row[..columns].map(height => Int(height)))
+  lines = heights.map(row => row.map(height => style.write(height)).join(separator))
+  terrain = read(lines.join("\n"), style.unit).terrain catch _ {
+    expect style.is_dutch and separator.has(',')
+    return
+  }
+
+  expect terrain.grid.columns == columns
+  expect terrain.ground.map(height => Int(height)) == heights.flat_map(row => row)
+}
+
 test "any text is either read or explained" (text: Text) {
   _ = read(text, :meters) catch problem { expect not problem.message().is_empty() }
 }
