@@ -71,7 +71,8 @@ As a check on the claims themselves, generated terrains are also flooded by a se
 
 - A grid has up to 64 × 64 square cells, and each needs a height. One with "no data" is refused.
 - Heights are rounded to centimeters. In `1,5 2,5` the commas are decimal, and in a lone column of
-  `1,5` they separate cells. The dialog shows what it has read before you accept it.
+  `1,5` they separate cells. `1,5, 2,5` could be either, and is refused. The dialog
+  shows what it has read before you accept it.
 - Water leaves only at outlets, and never over the grid's edge. An outlet takes all that reaches
   its cell, at that cell's height. There's no rainfall, soil, culvert or pump capacity.
 - Water passes diagonally between cells, unless **Diagonal flow** is off.

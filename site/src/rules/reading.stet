@@ -14,6 +14,7 @@ pub data Reading { terrain: Terrain, cell_width: CellWidth? }
 
 pub type Problem =
   | empty
+  | doubtful_commas
   | too_large(columns: Int, rows: Int)
   | ragged(row: Int, found: Int, expected: Int)
   | unlike_header(columns: Int, rows: Int)
@@ -25,6 +26,8 @@ pub type Problem =
 pub fn Problem.message(self) -> Text {
   match self {
     :empty => "There are no heights here yet."
+    :doubtful_commas =>
+      "Some of these commas may be decimal. Put semicolons or tabs between the cells."
     :too_large(columns, rows) =>
       "This grid is {columns} × {rows} cells. The most is {max_side} × {max_side}."
     :ragged(row, found, expected) =>
@@ -87,7 +90,16 @@ fn separator_of(lines: [Text]) -> u8? {
   if lines.any(line => line.has(';')) { return ';' }
   if lines.any(line => line.trim().has('\t')) { return '\t' }
   has_spaced_commas = lines.any(line => line.contains(", ") or line.contains(" ,"))
+  if has_spaced_commas and could_have_decimal_commas(lines) { fail Problem.doubtful_commas }
   if has_spaced_commas or not lines.any(line => line.trim().has(' ')) { ',' } else { none }
+}
+
+// `1,5, 20` may be two heights or three, since a padded CSV file only has a space beside some
+// commas.
+fn could_have_decimal_commas(lines: [Text]) -> Bool {
+  text = "{lines.join(", ")} ".replace(" ,", ";").replace(", ", ";").replace(",-", ";-")
+  text.has(',')
+    and text.split(';').all(word => word.is_blank() or read_number(word.trim()) is not none)
 }
 
 fn split_cells(lines: [Text]) -> List<List<Text>> {
