@@ -121,3 +121,14 @@ test "commas between cells may have a space beside only some of them" {
   expect read("120,130,140, 40", :centimeters).terrain.ground == [120, 130, 140, 40]
   expect read("1.2,1.3, 0.4", :meters).terrain.ground == [120, 130, 40]
 }
+
+test "a mark for thousands isn't taken for a decimal one" {
+  word = each("1.150", "1,150", "−1.150", "32.200")
+  expect read("950\t{word}\n-120\t40", :centimeters) fails _
+}
+
+test "three decimals are read where they can't be thousands" {
+  expect read("1.150 2", :meters).terrain.ground == [115, 200]
+  expect read("1.150 {each("0.150", "12.5", "120.500", "1.5000")}", :centimeters).terrain.ground[0]
+    == 1
+}
