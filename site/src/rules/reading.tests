@@ -65,16 +65,21 @@ test "a grid that's written out reads back" (sketch: Sketch) {
 }
 
 // A way of writing heights, as a spreadsheet or a person might.
-data Style { unit: Unit, is_dutch: Bool, trims_zeros: Bool }
+data Style { unit: Unit, is_dutch: Bool, trims_zeros: Bool, groups_digits: Bool }
 
 fn Style.write(self, height: Int) -> Text {
   english = match @unit {
     :meters if @trims_zeros => "{F64(height) / 100.0}"
     :meters => (F64(height) / 100.0).to_fixed(2)
+    :centimeters if @groups_digits => height.with_commas()
     :centimeters => "{height}"
   }
 
-  if @is_dutch { english.replace(".", ",") } else { english }
+  if @is_dutch {
+    english.replace(",", "_").replace(".", ",").replace("_", ".")
+  } else {
+    english
+  }
 }
 
 // README.md says how a lone column is read, so these grids have at least two.
@@ -86,7 +91,9 @@ test "however heights are written, they're read as they were meant or refused" (
   heights = rows.map(row => row[..columns].map(height => Int(height)))
   lines = heights.map(row => row.map(height => style.write(height)).join(separator))
   terrain = read(lines.join("\n"), style.unit).terrain catch _ {
-    expect style.is_dutch and separator.has(',')
+    expect (style.is_dutch and separator.has(','))
+      or (style.unit == :centimeters
+        and lines.join("").replace(separator, "").bytes.any(c => c is '.' | ','))
     return
   }
 
