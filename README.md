@@ -73,6 +73,8 @@ As a check on the claims themselves, generated terrains are also flooded by a se
 - Heights are rounded to centimeters. In `1,5 2,5` the commas are decimal, and in a lone column of
   `1,5` they separate cells. `1,5, 2,5` could be either, and is refused. The dialog
   shows what it has read before you accept it.
+- A mark for thousands isn't read. In meters `1.150` has three decimals, and in centimeters it's
+  refused, unless other heights show that the point is decimal.
 - Water leaves only at outlets, and never over the grid's edge. An outlet takes all that reaches
   its cell, at that cell's height. There's no rainfall, soil, culvert or pump capacity.
 - Water passes diagonally between cells, unless **Diagonal flow** is off.

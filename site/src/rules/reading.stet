@@ -15,6 +15,7 @@ pub data Reading { terrain: Terrain, cell_width: CellWidth? }
 pub type Problem =
   | empty
   | doubtful_commas
+  | doubtful_thousands(word: Text)
   | too_large(columns: Int, rows: Int)
   | ragged(row: Int, found: Int, expected: Int)
   | unlike_header(columns: Int, rows: Int)
@@ -28,6 +29,8 @@ pub fn Problem.message(self) -> Text {
     :empty => "There are no heights here yet."
     :doubtful_commas =>
       "Some of these commas may be decimal. Put semicolons or tabs between the cells."
+    :doubtful_thousands(word) =>
+      "“{word}” may have a mark for thousands. Give whole centimeters without one, or use meters."
     :too_large(columns, rows) =>
       "This grid is {columns} × {rows} cells. The most is {max_side} × {max_side}."
     :ragged(row, found, expected) =>
@@ -50,6 +53,7 @@ pub fn read(text: Str, unit: Unit) -> Reading {
     fail Problem.unlike_header(grid.columns, grid.rows)
   }
 
+  if unit == :centimeters { refuse_thousands(words.flat_map(row => row)) }
   var ground = List<Height>()
   for row in words {
     for word in row {
@@ -124,6 +128,22 @@ fn shape_of(words: [List<Text>]) -> Grid {
   (some(columns), some(rows)) =
     (Side.of(first.size), Side.of(words.size)) else fail Problem.too_large(first.size, words.size)
   Grid { columns, rows }
+}
+
+// A dike of 1.150 cm isn't about 1 cm high, unless other heights show that the mark is decimal.
+fn refuse_thousands(words: [Text]) {
+  for mark in [".", ","] {
+    marked = words.filter(word => word.contains(mark))
+    if marked.first() is some(word) and marked.all(other => could_be_thousands(other, mark)) {
+      fail Problem.doubtful_thousands(word)
+    }
+  }
+}
+
+// No polder lies at 1000 m, so 120.500 has three decimals.
+fn could_be_thousands(word: Str, mark: Str) -> Bool {
+  (whole, some(rest)) = word.cut_text(mark) else return false
+  rest.size == 3 and 1000.0 <= (read_number("{whole}{rest}") else return false).abs() < 100_000.0
 }
 
 fn read_number(word: Str) -> F64? { word.replace("−", "-").replace(",", ".").to_float() }

@@ -131,7 +131,7 @@ test "commas between cells may have a space beside only some of them" {
 
 test "a mark for thousands isn't taken for a decimal one" {
   word = each("1.150", "1,150", "−1.150", "32.200")
-  expect read("950\t{word}\n-120\t40", :centimeters) fails _
+  expect read("950\t{word}\n-120\t40", :centimeters) fails Problem.doubtful_thousands(word)
 }
 
 test "three decimals are read where they can't be thousands" {
