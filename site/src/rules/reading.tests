@@ -50,6 +50,11 @@ test "a problem names its place" {
   expect read_meters(each("nan", "inf", "", "-500.01")) is none
 }
 
+test "an empty cell in a lone column isn't skipped" {
+  expect read("-1.2\r\n\r\n-0.4\r\n-1.3\r\n", :meters) fails Problem.missing("A2")
+  expect read("\r\n-1.2\r\n-0.4\r\n\r\n", :meters).terrain.ground == [-120, -40]
+}
+
 test "the largest grid is read, and a larger one isn't" {
   row = "1 ".repeat(64) + "\n"
   expect read(row.repeat(64), :meters).terrain.size() == 4096
