@@ -69,6 +69,18 @@ test "a grid that's written out reads back" (sketch: Sketch) {
   expect read(lines.join("\n"), :centimeters).terrain.ground == terrain.ground
 }
 
+// An empty cell at the very start or end can look like a stray line or separator.
+test "an empty cell is named, whatever the grid's shape" {
+  (grid, separator) = (Grid { columns: each(1, 2, 3), rows: each(1, 2, 3) }, each("\t", ";", ","))
+  for hole in 1..grid.size() - 1 {
+    cells = List.filled_by(grid.size(), cell => if cell == hole { "" } else { "{cell}" })
+    lines = cells.chunks(grid.columns).map(row => row.join(separator))
+    for ending in ["\n", "\r\n", "\r"] {
+      expect read(lines.join(ending), :meters) fails Problem.missing(grid.name_of(hole))
+    }
+  }
+}
+
 // A way of writing heights, as a spreadsheet or a person might.
 data Style { unit: Unit, is_dutch: Bool, trims_zeros: Bool, groups_digits: Bool }
 
