@@ -70,16 +70,15 @@ const header_names: List<Text> = [
   "ncols", "nrows", "xllcorner", "yllcorner", "xllcenter", "yllcenter", "cellsize", "nodata_value",
 ]
 
-// Returns a raster's settings, and the lines that have heights. A line that has only tabs is a
-// spreadsheet's row of empty cells, and dropping it would join the rows on either side.
+// Returns a raster's settings, and the lines from its first height to its last.
 fn split_header(text: Str) -> (Map<Text, F64>, List<Text>) {
   var header = Map<Text, F64>(), lines = List<Text>()
-  for line in text.replace("\u{feff}", "").replace("\r", "\n").lines() {
+  for line in text.replace("\u{feff}", "").replace("\r\n", "\n").replace("\r", "\n").lines() {
     if line.lower_ascii().words().list() is [name, word]
         and header_names.has(name)
         and read_number(word) is some(number) {
       header[name] = number
-    } else if not line.is_blank() or (line.has('\t') and not lines.is_empty()) {
+    } else if not line.is_blank() or not lines.is_empty() {
       lines.push(line)
     }
   }
@@ -107,9 +106,13 @@ fn could_have_decimal_commas(lines: [Text]) -> Bool {
 }
 
 fn split_cells(lines: [Text]) -> List<List<Text>> {
-  separator =
-    separator_of(lines) else return lines.map(line => line.words().list().map(word => Text(word)))
-  var rows = lines.map(line => line.split(separator).list().map(word => Text(unicode.trim(word))))
+  separator = separator_of(lines)
+  var rows = lines.map(line => split_line(line, separator))
+
+  // A blank line is only spacing, except in a lone column, where it's an empty cell.
+  if rows.any(row => row.size > 1) {
+    rows.retain(row => row.size > 1 or row.any(word => word != ""))
+  }
 
   // Some programs end every line with a separator.
   if rows.all(row => row.size > 1 and row.last() == "") {
@@ -117,6 +120,11 @@ fn split_cells(lines: [Text]) -> List<List<Text>> {
   }
 
   rows
+}
+
+fn split_line(line: Str, separator: u8?) -> List<Text> {
+  between = separator else return line.words().list().map(word => Text(word))
+  line.split(between).list().map(word => Text(unicode.trim(word)))
 }
 
 fn shape_of(words: [List<Text>]) -> Grid {
