@@ -36,6 +36,16 @@ test "a table has pages only when its rows don't fit on one" {
   }
 }
 
+test "no pond is out of reach once pages of ten have fewer than 26 to show" {
+  ground = List.filled_by(53, cell => Height(if cell % 2 == 0 { 0 } else { cell }))
+  tab = open_plan(Plan("Furrows", strip(ground, [0]), 20.0))
+  tab.type(css(".ponds select"), "10")
+  tab.click("Pond 1")
+  tab.type("Ground (m)", "0")
+  tab.click("Set")
+  expect tab.count(css(".ponds .gap-pin")) == 10 and tab.is_visible("Next page")
+}
+
 test "the table of outlets has each one's height, area and color" {
   plan = rough_plan(each(0..12))
   (tab, catchments, grid) = (open_plan(plan), studied(plan).after.catchments, plan.survey.grid)
