@@ -46,6 +46,23 @@ test "no pond is out of reach once pages of ten have fewer than 26 to show" {
   expect tab.count(css(".ponds .gap-pin")) == 10 and tab.is_visible("Next page")
 }
 
+test "paging reaches every row once, with any size of page and however few rows are left" {
+  set_time_limit(120s)
+  (page_size, left) = (each("10", "25", "50"), each(1, 11, 25, 26))
+  furrows = List.filled_by(61, cell => Height(if cell % 2 == 0 { 0 } else { cell }))
+  survey = List.filled_by(61, cell => Height(if cell <= 2 * left { furrows[cell] } else { 100 }))
+  tab = open_plan(Plan { ..Plan("Furrows", strip(survey, [0]), 20.0), ground: furrows })
+  tab.type(css(".ponds select"), page_size)
+  tab.click("Restore the ground")
+  var names = tab.texts(css(".ponds .gap-pin"))
+  while tab.is_visible("Next page") and tab.is_enabled("Next page") {
+    tab.click("Next page")
+    names.extend(tab.texts(css(".ponds .gap-pin")))
+  }
+
+  expect names == List.filled_by(left, place => "{place + 1}")
+}
+
 test "the table of outlets has each one's height, area and color" {
   plan = rough_plan(each(0..12))
   (tab, catchments, grid) = (open_plan(plan), studied(plan).after.catchments, plan.survey.grid)
