@@ -3,7 +3,8 @@ import extra/data_table { table }
 
 const usual_page_size = 25
 
-// A compact table for a side panel. It has buttons for paging only when it needs them.
+// A compact table for a side panel. It has buttons for paging only when it needs them, or would
+// at the usual size of page.
 pub view Figures<T: fields.Fields + Owned + Copy>(
   rows: table<T>,
   label: Str,
@@ -18,5 +19,5 @@ pub view Figures<T: fields.Fields + Owned + Copy>(
     class="figures"
     cell={cell}
   />
-  if rows.records.size > usual_page_size { <data_table.Footer table={rows} label={label}/> }
+  if rows.page_count > 1 or rows.records.size > usual_page_size { <data_table.Footer table={rows} label={label}/> }
 }
