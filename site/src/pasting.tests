@@ -106,6 +106,16 @@ test "the warning about a file goes when there are other heights" {
   expect tab.value(field) == "1,2" and tab.count(css(".paste [role=alert]")) == 0
 }
 
+const too_much = "That's far more than 64 × 64 heights. Cut out the polder, or use larger cells."
+
+test "a whole survey tile is refused without being put in the field" {
+  tab = open_two_hollows()
+  tab.click("Paste heights")
+  tab.add_file("tile.asc", "text/plain", ("-1.234567 ".repeat(400) + "\n").repeat(400).bytes)
+  tab.type("Or open a file", "tile.asc")
+  expect tab.value(field).size == 0 and tab.is_visible(too_much)
+}
+
 test "a single cell is a whole polder" {
   tab = open_two_hollows()
   tab.paste("Polder map", "0")
