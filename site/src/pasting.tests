@@ -116,6 +116,32 @@ test "a whole survey tile is refused without being put in the field" {
   expect tab.value(field).size == 0 and tab.is_visible(too_much)
 }
 
+test "however text comes in, the longest grid is read and a megabyte leaves the field alone" {
+  set_time_limit(120s)
+  tab = open_two_hollows()
+  tab.paste("Polder map", "1")
+  (way, rows) = (each("file", "page", "field"), each(64, 640))
+  text = ("-1.2345670461654663086e+00 ".repeat(64) + "\n").repeat(rows)
+  match way {
+    "file" => {
+      tab.add_file("tile.asc", "text/plain", text.bytes)
+      tab.type("Or open a file", "tile.asc")
+    }
+    "page" => {
+      tab.click("Cancel")
+      tab.paste("Polder map", text)
+    }
+    else => {
+      if rows == 64 { tab.type(field, "") }
+      tab.paste(field, text)
+    }
+  }
+
+  expect tab.is_visible(too_much) == (rows > 64)
+  expect text_of(tab, ".reading")
+    .starts_with(if rows > 64 { "1 × 1 cells" } else { "64 × 64 cells" })
+}
+
 test "a single cell is a whole polder" {
   tab = open_two_hollows()
   tab.paste("Polder map", "0")
