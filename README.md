@@ -69,7 +69,8 @@ As a check on the claims themselves, generated terrains are also flooded by a se
 
 ## What it decides where the brief is silent
 
-- A grid has up to 64 × 64 square cells, and each needs a height. One with "no data" is refused.
+- A grid has up to 64 × 64 square cells, and each needs a height. One with "no data" is refused,
+  and so is a file or a paste of over 1 MB.
 - Heights are rounded to centimeters. In `1,5 2,5` the commas are decimal, and in a lone column of
   `1,5` they separate cells. `1,5, 2,5` could be either, and is refused. The dialog
   shows what it has read before you accept it.

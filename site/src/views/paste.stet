@@ -4,6 +4,7 @@ import widgets/dialog
 
 import ../drawing/shapes { side }
 import ../drawing/tints
+import ../rules/grid { max_side }
 import ../rules/plan { Plan }
 import ../rules/reading { Problem, Reading, Unit }
 import ../rules/terrain { CellWidth, Terrain }
@@ -11,13 +12,22 @@ import ../state/bench
 import ../words/units { meters }
 import ./layers
 
+// The largest grid has room for 240 bytes a cell. A whole survey tile would freeze the page.
+const most_bytes = 1_000_000
+
+// Why the latest file or paste didn't get as far as the field.
+table Warning | message: Str {
+  not_text    | "That file isn't plain text. Save it as CSV, and try again."
+  too_long    | "That's far more than {max_side} × {max_side} heights. Cut out the polder, or use larger cells."
+}
+
 // These outlast the dialog, so that closing it by accident loses nothing.
 pub var is_open = false
 var heights = ""
 var name = ""
 var unit = Unit.meters
 var typed_width = "25"
-var has_unreadable_file = false
+var warning: Warning? = none
 
 type Attempt = read(Reading) | refused(Problem)
 
@@ -36,18 +46,19 @@ live width = if @header_width is none {
 pub fn show() { @is_open = true }
 
 pub fn show_with(text: Str) {
-  @heights = text
-  @has_unreadable_file = false
+  if text.size > most_bytes { @warning = :too_long } else { (@heights, @warning) = (text, none) }
   show()
 }
 
 action load(file: File) {
   restart if running
 
-  if await Files.read_text(file) is some(text) {
-    (@heights, @has_unreadable_file) = (text, false)
+  if Files.size(file) > most_bytes {
+    @warning = :too_long
+  } else if await Files.read_text(file) is some(text) {
+    (@heights, @warning) = (text, none)
   } else {
-    @has_unreadable_file = true
+    @warning = :not_text
   }
 }
 
@@ -56,7 +67,7 @@ fn submit() {
   bench.open(
     Plan(if @name.is_blank() { "Your polder" } else { @name.trim() }, found.terrain, cell_width)
   )
-  (@is_open, @heights, @name) = (false, "", "")
+  (@is_open, @heights, @name, @warning) = (false, "", "", none)
 }
 
 pub view PasteDialog() {
@@ -71,7 +82,13 @@ pub view PasteDialog() {
           spellcheck="false"
           placeholder="-1,20  -0,40  -1,30\n-1,60  -0,30  -1,50"
           value={edit @heights}
-          on.input={@has_unreadable_file = false}
+          on.input={@warning = none}
+          on.paste={
+            if event.text.size > most_bytes {
+              @warning = :too_long
+              event.prevent_default()
+            }
+          }
         ></textarea>
       </label>
       <Verdict/>
@@ -117,9 +134,7 @@ view FileField() {
       "Or open a file"
     </uploads.FileButton>
   </div>
-  if @has_unreadable_file {
-    <p class="danger" role="alert">"That file isn't plain text. Save it as CSV, and try again."</p>
-  }
+  if @warning is some(warning) { <p class="danger" role="alert">{warning.message}</p> }
 }
 
 view Details() {
