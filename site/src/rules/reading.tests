@@ -7,6 +7,8 @@ test "each usual way of writing a grid gives the same heights" {
     "-1,5\t0,25\n2\t-0,07\n\t\n",
     "\u{feff}-1,5;0,25;\n+2;-0,07;",
     "-1.5,0.25\r2,-0.07",
+    `"-1,5","0,25"` + "\r\n" + `2,"-0,07"`,
+    `"-1.5"; "0.25"` + "\n" + `"2"; "-0.07"`,
     "-1.5, 2.5e-1\n2, -0.0699",
   )
 
