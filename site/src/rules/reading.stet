@@ -1,4 +1,5 @@
 // Reads a grid of heights that was copied from a spreadsheet, a CSV file or an Esri ASCII raster.
+import csv
 import unicode
 
 import ./grid { Grid, Side, column_name, max_side }
@@ -14,6 +15,7 @@ pub data Reading { terrain: Terrain, cell_width: CellWidth? }
 
 pub type Problem =
   | empty
+  | stray_quote
   | doubtful_commas
   | doubtful_thousands(word: Text)
   | too_large(columns: Int, rows: Int)
@@ -27,6 +29,7 @@ pub type Problem =
 pub fn Problem.message(self) -> Text {
   match self {
     :empty => "There are no heights here yet."
+    :stray_quote => "There's a quotation mark here that isn't round a whole cell."
     :doubtful_commas =>
       "Some of these commas may be decimal. Put semicolons or tabs between the cells."
     :doubtful_thousands(word) =>
@@ -89,7 +92,7 @@ fn split_header(text: Str) -> (Map<Text, F64>, List<Text>) {
 
 // A Dutch spreadsheet writes 1,5 for one and a half. So a comma only separates cells when nothing
 // else does, or when it has a space beside it. None stands for any run of spaces.
-fn separator_of(lines: [Text]) -> u8? {
+fn separator_of(lines: [Text]) -> csv.Separator? {
   if lines.any(line => line.has(';')) { return ';' }
   if lines.any(line => line.trim().has('\t')) { return '\t' }
   has_spaced_commas = lines.any(line => line.contains(", ") or line.contains(" ,"))
@@ -122,9 +125,12 @@ fn split_cells(lines: [Text]) -> List<List<Text>> {
   rows
 }
 
-fn split_line(line: Str, separator: u8?) -> List<Text> {
+fn split_line(line: Str, separator: csv.Separator?) -> List<Text> {
   between = separator else return line.words().list().map(word => Text(word))
-  line.split(between).list().map(word => Text(unicode.trim(word)))
+  strict = csv.repair(line, between, csv.Leniency { trim_around_quotes: true })
+  rows = csv.rows(strict, between) catch _ { fail Problem.stray_quote }
+  cells = rows.first() else return [""]
+  cells.map(word => Text(unicode.trim(word)))
 }
 
 fn shape_of(words: [List<Text>]) -> Grid {

@@ -84,7 +84,7 @@ test "an empty cell is named, whatever the grid's shape" {
 }
 
 // A way of writing heights, as a spreadsheet or a person might.
-data Style { unit: Unit, is_dutch: Bool, trims_zeros: Bool, groups_digits: Bool }
+data Style { unit: Unit, is_dutch: Bool, trims_zeros: Bool, groups_digits: Bool, quotes: Bool }
 
 fn Style.write(self, height: Int) -> Text {
   english = match @unit {
@@ -108,9 +108,11 @@ test "however heights are written, they're read as they were meant or refused" (
 ) {
   (separator, columns) = (each(" ", "\t", ";", "; ", ", ", " , "), each(2, 3))
   heights = rows.map(row => row[..columns].map(height => Int(height)))
-  lines = heights.map(row => row.map(height => style.write(height)).join(separator))
+  quote = if style.quotes and separator != " " { `"` } else { "" }
+  lines =
+    heights.map(row => row.map(height => "{quote}{style.write(height)}{quote}").join(separator))
   terrain = read(lines.join("\n"), style.unit).terrain catch _ {
-    expect (style.is_dutch and separator.has(','))
+    expect (style.is_dutch and separator.has(',') and not style.quotes)
       or (style.unit == :centimeters
         and lines.join("").replace(separator, "").bytes.any(c => c is '.' | ','))
     return
@@ -133,6 +135,7 @@ test complaint {
   "ncols 3\n1 2"  => "This grid is 2 × 1 cells, which isn't what its header says."
   "1 ".repeat(65) => "This grid is 65 × 1 cells. The most is 64 × 64."
   "1;;2"          => "Cell B1 has no height. Every cell needs one."
+  `1,"2`          => "There's a quotation mark here that isn't round a whole cell."
   "1 dijk"        => "Cell B1 has “dijk”, which isn't a number."
   "1 9000.01"     => "Cell B1 has 9000.01, which isn't between −500 and 9000 m."
 }
