@@ -31,6 +31,12 @@ test "a raster's header gives the cell width, and has to match" {
   expect read("{header}1 2 3\n4 5 -99.0", :meters) fails Problem.missing("C2")
 }
 
+test "a raster that marks its holes with nan is read, unless it has one" {
+  with_nan = header.replace("-99", "nan")
+  expect read("{with_nan}1 2 3\n4 5 6", :meters).terrain.size() == 6
+  expect read("{with_nan}1 2 3\n4 5 nan", :meters) fails Problem.not_a_number("C2", "nan")
+}
+
 test "a raster is read with the cell width that it gives, or not at all" (digits: u16) {
   width = F64(digits) * each(-1.0, 0.000_001, 0.001, 1.0, 1000.0)
   reading = read("cellsize {width}\n1 2", :meters) catch _ {
