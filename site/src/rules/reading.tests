@@ -37,6 +37,15 @@ test "a raster that marks its holes with nan is read, unless it has one" {
   expect read("{with_nan}1 2 3\n4 5 nan", :meters) fails Problem.not_a_number("C2", "nan")
 }
 
+test "a header's mark for holes changes nothing in a raster that has none" (sketch: Sketch) {
+  terrain = sketch.terrain()
+  lines =
+    terrain.ground.chunks(terrain.grid.columns).map(row => row.map(height => "{height}").join(" "))
+  mark = each("-32768", "3.4028234663852885981e+38", "nan", "-NaN", "-inf", "-1.#INF", "*")
+  expect read("NODATA_value {mark}\n{lines.join("\n")}", :centimeters).terrain.ground
+    == terrain.ground
+}
+
 test "a raster is read with the cell width that it gives, or not at all" (digits: u16) {
   width = F64(digits) * each(-1.0, 0.000_001, 0.001, 1.0, 1000.0)
   reading = read("cellsize {width}\n1 2", :meters) catch _ {
