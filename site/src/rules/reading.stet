@@ -77,10 +77,12 @@ const header_names: List<Text> = [
 fn split_header(text: Str) -> (Map<Text, F64>, List<Text>) {
   var header = Map<Text, F64>(), lines = List<Text>()
   for line in text.replace("\u{feff}", "").replace("\r\n", "\n").replace("\r", "\n").lines() {
-    if line.lower_ascii().words().list() is [name, word]
-        and header_names.has(name)
-        and read_number(word) is some(number) {
+    words = line.lower_ascii().words().list().map(word => Text(word))
+    if words is [name, word] and header_names.has(name) and read_number(word) is some(number) {
       header[name] = number
+    } else if words is ["nodata_value", _] {
+      // A cell that has a mark such as nan is refused anyway, since it isn't a number.
+      continue
     } else if not line.is_blank() or not lines.is_empty() {
       lines.push(line)
     }
