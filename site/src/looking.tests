@@ -101,6 +101,17 @@ test "each pin stands on its own cell" {
   }
 }
 
+test "an outlet on the dike isn't hidden by the number of the pond that it holds back" {
+  tab = open_two_hollows()
+  tab.paste("Polder map", "5 5 5\n2 0 5\n5 5 5")
+  tab.click("Use these heights")
+  tab.click("Use the lowest edge cell")
+  tab.click("To the end")
+  (outlet, gap) =
+    (tab.bounding_box(css(".map .outlet-pin")), tab.bounding_box(css(".map .gap-pin")))
+  expect (gap.x - outlet.x).abs() > 0.9 * outlet.width
+}
+
 test "a second outlet has its own arrows, its share of the bar and its cells in the download" {
   tab = open_two_hollows()
   tab.click("Outlet")
