@@ -94,6 +94,22 @@ test "the legend has no depths when there's no water" {
   expect text_of(tab, ".legend li") == "0.00 m to 0.10 m | Frontier | Gap | Outlet | Divide"
 }
 
+test "no pin hides another where the cells have room" {
+  tab = open_plan(rough_plan(each(0..4)))
+  for _ in ["with heights", "without"] {
+    boxes = tab.bounding_boxes(css(".map .outlet-pin, .map .gap-pin"))
+    for at, one in boxes {
+      for other in boxes[..at] {
+        across = min(one.x + one.width, other.x + other.width) - max(one.x, other.x)
+        down = min(one.y + one.height, other.y + other.height) - max(one.y, other.y)
+        expect min(across, down) < one.height / 4.0
+      }
+    }
+
+    tab.click("Heights")
+  }
+}
+
 // The cells on which the browser has put some pins.
 fn pinned_cells(tab: BrowserTab, grid: Grid, pins: Str) -> List<Cell> {
   sheet = tab.bounding_box("Polder map")
