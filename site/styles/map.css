@@ -115,6 +115,11 @@
 
 .map .gap-pin.is-minor { --size: max(var(--cell) * 0.3, 4px); font-size: 0; box-shadow: none }
 
+/* An outlet can be a gap too. Its two pins move apart, as far as their cell allows. */
+.shares-cell { --shift: min(var(--size) * 0.5, var(--cell) * 0.45) }
+.shares-cell.outlet-pin { margin-left: calc(-1 * var(--shift)) }
+.shares-cell.gap-pin { margin-left: var(--shift) }
+
 .surface { position: absolute; inset: 0; cursor: pointer; touch-action: manipulation; -webkit-tap-highlight-color: transparent }
 .surface.is-editing { cursor: crosshair }
 
