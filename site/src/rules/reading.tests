@@ -126,7 +126,8 @@ test "however heights are written, they're read as they were meant or refused" (
   quote = if style.quotes and separator != " " { `"` } else { "" }
   lines =
     heights.map(row => row.map(height => "{quote}{style.write(height)}{quote}").join(separator))
-  terrain = read(lines.join("\n"), style.unit).terrain catch _ {
+  ending = each("", separator.trim())
+  terrain = read(lines.map(line => "{line}{ending}\n").join(""), style.unit).terrain catch _ {
     expect (style.is_dutch and separator.has(',') and not style.quotes)
       or (style.unit == :centimeters
         and lines.join("").replace(separator, "").bytes.any(c => c is '.' | ','))
@@ -163,6 +164,7 @@ test "decimal commas aren't taken for the commas between cells" {
 test "commas between cells may have a space beside only some of them" {
   expect read("-120, -40,-130", :centimeters).terrain.ground == [-120, -40, -130]
   expect read("120,130,140, 40", :centimeters).terrain.ground == [120, 130, 140, 40]
+  expect read("1, 2,\n4, 5,", :centimeters).terrain.ground == [1, 2, 4, 5]
   expect read("1.2,1.3, 0.4", :meters).terrain.ground == [120, 130, 40]
 }
 
