@@ -105,7 +105,7 @@ fn separator_of(lines: [Text]) -> csv.Separator? {
 // `1,5, 20` may be two heights or three, since a padded CSV file only has a space beside some
 // commas.
 fn could_have_decimal_commas(lines: [Text]) -> Bool {
-  text = "{lines.join(", ")} ".replace(" ,", ";").replace(", ", ";").replace(",-", ";-")
+  text = "{lines.join(" ;")} ".replace(" ,", ";").replace(", ", ";").replace(",-", ";-")
   text.has(',')
     and text.split(';').all(word => word.is_blank() or read_number(word.trim()) is not none)
 }
