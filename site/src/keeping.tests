@@ -94,6 +94,20 @@ test "each polder is offered once, as it was left, and an example only once it's
     == "Beemster 3 × 1 cells, 0 changed, 1 outlet | Two hollows 8 × 5 cells, 1 changed, 1 outlet"
 }
 
+test "two tabs that dig at one gap each keep their polder, whichever digs deeper" {
+  tabs = [open_two_hollows(), open_tab("/")]
+  digs = [each(1, 2, 3), each(1, 2)]
+  for at, tab in tabs {
+    tab.type("Lower or raise by", "by 10 cm")
+    tab.click("Pond 1")
+    for _ in 0..digs[at] { tab.click("Lower 10 cm") }
+  }
+
+  tabs[0].reload()
+  found = polders_to_be_had(tabs[0], () => text_of(tabs[0], ".verdict strong"))
+  expect digs.all(count => found.has("{50 * count} m³ less water"))
+}
+
 test "a polder that was saved with no shelf goes on it when another is opened" {
   tab = open_plan(Plan("Slope", strip([0, 10], [0]), 20.0))
   paste_polder(tab, "Beemster")
