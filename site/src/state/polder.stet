@@ -73,10 +73,11 @@ fn save_after(earlier: Version) {
   @shelf.change(it => {
     if earlier.opening == now.opening {
       it.remove(earlier.plan)
-    } else if not is_example(earlier.plan) {
-      it.put(earlier.plan)
+      if not is_example(now.plan) { it.add(now.plan) }
+    } else {
+      for used in [earlier.plan, now.plan] {
+        if not is_example(used) { it.bring_to_front(used) }
+      }
     }
-
-    if not is_example(now.plan) { it.put(now.plan) }
   })
 }
