@@ -9,6 +9,20 @@ It's written in Stet, whose pages are experimental. It has only been tried in Ch
     stet run --watch    # serves the page, and needs Node 22.15 or later
     stet release        # writes the site to site/dist
 
+## Questions for the owner
+
+1. **Should the page say when a gap is tied?** On a level dike, `0 0.5 0.5 0.1` with the outlet
+   first, it names C1 as the gap. Lowering C1 then gives more water, since B1 holds the same level.
+2. **Should land that could drain two ways be marked?** In `0 0.5 0.1 0.1 0.1 0.5 0` with an outlet
+   at each end, lowering the last outlet by 1 cm moves the whole pond to it, though no level in the
+   pond changes. The comparison shows that like any other change of area.
+3. **Should the dialog ask what a comma means?** A lone column of `-1,20` is read as two columns,
+   of −1 m and 20 m. Only the preview shows it.
+4. **Should the downloads use semicolons and decimal commas,** as a Dutch spreadsheet does? They
+   have commas and points.
+5. **Are 20 kept polders enough, and should there be a way to delete one?** The oldest goes with no
+   warning, and the rest stay until the browser's data for the site is cleared.
+
 ## Using it
 
 1. **Paste heights** from a spreadsheet, a CSV file or an Esri ASCII raster, or choose one of the
@@ -18,7 +32,8 @@ It's written in Stet, whose pages are experimental. It has only been tried in Ch
 4. **Lower** or **raise** a cell. The search replays, and a panel compares pond volumes and drained
    areas with those of the ground as it was pasted, or as it was last kept as the baseline.
 
-Changes to the polder can be undone, and results downloaded as CSV. Press `?` for the keys.
+Changes to the polder can be undone, and results downloaded as CSV. **Your polders** brings back one
+that you worked on earlier. Press `?` for the keys.
 
 ## The rules, and what's proved
 
@@ -44,7 +59,8 @@ These are proved for every grid that has an outlet. The files are in site/src/ru
 
 **The proofs stop** at the values that the views are given, in cells and centimeters. None covers a
 view or a handler. Only the search and `route` are proved to end without a panic, and the other
-rules hold of any answer that's given.
+rules hold of any answer that's given. A gap is proved to be at its pond's level and on its way out,
+but lowering it needn't lower the pond, since another cell on that way may be just as high.
 
 The rest is only tested:
 
@@ -55,6 +71,8 @@ The rest is only tested:
   A plain model works those out again for generated earthworks.
 - Which of two frontier cells at one level goes first.
 - The tools, Undo and saving, which follow a plain model through random edits.
+- That two tabs, used at random, lose none of **Your polders**. All that's proved of that list, in
+  shelf.stet, is that adding a polder drops only the last of 20, and removing one drops no other.
 - That the step and the selected cell stay within the polder. These two `tested claim`s are checked
   after each event of a page test, and not in the released page.
 - The replay, the rewind, and all that the page draws and says. Page tests compare that with an
@@ -71,11 +89,12 @@ As a check on the claims themselves, generated terrains are also flooded by a se
 
 - A grid has up to 64 × 64 square cells, and each needs a height. One with "no data" is refused,
   and so is a file or a paste of over 1 MB.
-- Heights are rounded to centimeters. In `1,5 2,5` the commas are decimal, and in a lone column of
-  `1,5` they separate cells. `1,5, 2,5` could be either, and is refused. The dialog
-  shows what it has read before you accept it.
+- Heights are rounded to centimeters. The dialog shows what it has read before you accept it.
+- In `1,5 2,5` and in `"1,5","2,5"` the commas in the numbers are decimal. With no spaces or quotes,
+  commas separate cells, even in a lone column of `1,5`. `1,5, 2,5` could be either, and is refused.
 - A mark for thousands isn't read. In meters `1.150` has three decimals, and in centimeters it's
   refused, unless other heights show that the point is decimal.
+- A raster needs a line for each row, and any `cellsize` has to be from 0.1 to 10000 m.
 - Water leaves only at outlets, and never over the grid's edge. An outlet takes all that reaches
   its cell, at that cell's height. There's no rainfall, soil, culvert or pump capacity.
 - Water passes diagonally between cells, unless **Diagonal flow** is off.
@@ -83,8 +102,9 @@ As a check on the claims themselves, generated terrains are also flooded by a se
   So a hollow with two equal gaps belongs to the first that's found. Ties can move an area from one
   outlet to another, but never change a level.
 - A pond is all the water that one gap holds back, even if it lies on two sides of that gap.
-- Ponds are numbered from the largest, and keep their numbers through earthworks. Pieces of pond 2
-  are 2a and 2b. A change of outlets or of diagonal flow applies to both sides of the comparison.
+- The baseline's ponds are numbered from the largest, and keep their numbers through earthworks.
+  Pieces of pond 2 are 2a and 2b. Pieces and new ponds go by size, so their names can swap.
+- A change of outlets or of diagonal flow applies to both sides of the comparison.
 - The comparison leaves a pond out only if it has the same level, volume and cells as before.
 - The page opens on the polder that was used last, in any tab. **Your polders** has the last 20 that
   were pasted or changed, each as it was left. Two tabs that change one polder make two of it.
