@@ -19,5 +19,7 @@ pub view Figures<T: fields.Fields + Owned + Copy>(
     class="figures"
     cell={cell}
   />
-  if rows.page_count > 1 or rows.records.size > usual_page_size { <data_table.Footer table={rows} label={label}/> }
+  if rows.page_count > 1 or rows.records.size > usual_page_size {
+    <data_table.Footer table={rows} label={label}/>
+  }
 }
