@@ -9,20 +9,6 @@ It's written in Stet, whose pages are experimental. It has only been tried in Ch
     stet run --watch    # serves the page, and needs Node 22.15 or later
     stet release        # writes the site to site/dist
 
-## Questions for the owner
-
-1. **Should the page say when a gap is tied?** On a level dike, `0 0.5 0.5 0.1` with the outlet
-   first, it names C1 as the gap. Lowering C1 then gives more water, since B1 holds the same level.
-2. **Should land that could drain two ways be marked?** In `0 0.5 0.1 0.1 0.1 0.5 0` with an outlet
-   at each end, lowering the last outlet by 1 cm moves the whole pond to it, though no level in the
-   pond changes. The comparison shows that like any other change of area.
-3. **Should the dialog ask what a comma means?** A lone column of `-1,20` is read as two columns,
-   of −1 m and 20 m. Only the preview shows it.
-4. **Should the downloads use semicolons and decimal commas,** as a Dutch spreadsheet does? They
-   have commas and points.
-5. **Are 20 kept polders enough, and should there be a way to delete one?** The oldest goes with no
-   warning, and the rest stay until the browser's data for the site is cleared.
-
 ## Using it
 
 1. **Paste heights** from a spreadsheet, a CSV file or an Esri ASCII raster, or choose one of the
@@ -85,13 +71,14 @@ way to an example.
 
 As a check on the claims themselves, generated terrains are also flooded by a second, plain method.
 
-## What it decides where the brief is silent
+## Other rules and limits
 
 - A grid has up to 64 × 64 square cells, and each needs a height. One with "no data" is refused,
   and so is a file or a paste of over 1 MB.
 - Heights are rounded to centimeters. The dialog shows what it has read before you accept it.
 - In `1,5 2,5` and in `"1,5","2,5"` the commas in the numbers are decimal. With no spaces or quotes,
-  commas separate cells, even in a lone column of `1,5`. `1,5, 2,5` could be either, and is refused.
+  commas separate cells, even in a lone column of `1,5`. The dialog doesn't ask, so only its preview
+  shows that. `1,5, 2,5` could be either, and is refused.
 - A mark for thousands isn't read. In meters `1.150` has three decimals, and in centimeters it's
   refused, unless other heights show that the point is decimal.
 - A raster needs a line for each row, and any `cellsize` has to be from 0.1 to 10000 m.
@@ -100,14 +87,21 @@ As a check on the claims themselves, generated terrains are also flooded by a se
 - Water passes diagonally between cells, unless **Diagonal flow** is off.
 - Among frontier cells at one level, wet ones go first, and then the one that has waited longest.
   So a hollow with two equal gaps belongs to the first that's found. Ties can move an area from one
-  outlet to another, but never change a level.
+  outlet to another, but never change a level. Land that could drain two ways isn't marked.
 - A pond is all the water that one gap holds back, even if it lies on two sides of that gap.
 - The baseline's ponds are numbered from the largest, and keep their numbers through earthworks.
   Pieces of pond 2 are 2a and 2b. Pieces and new ponds go by size, so their names can swap.
 - A change of outlets or of diagonal flow applies to both sides of the comparison.
-- The comparison leaves a pond out only if it has the same level, volume and cells as before.
+- The comparison leaves a pond out only if it has the same level, volume and cells as before. One
+  with the same volume, at another level or on other cells, is "reshaped".
+- Downloads have commas between cells, and decimal points. With **Dutch separators**, in the CSV
+  menu, they all have semicolons and decimal commas, and the lines of a lone column end in a
+  semicolon. That switch is off at first, and the browser remembers it.
+- "Ground, with earthworks" is in meters, and pastes back as the same grid, with either separators
+  and in any shape.
 - The page opens on the polder that was used last, in any tab. **Your polders** has the last 20 that
   were pasted or changed, each as it was left. Two tabs that change one polder make two of it.
+  There's no way to delete one.
 - Undo goes back 200 steps, and not past a reload.
 
 ## The code
