@@ -1,11 +1,15 @@
 // These compare the panels and the downloads with the study that's proved, on rough polders.
-import test_tabs { BrowserTab, css, role }
+import test_tabs { css }
 
 import ./rules/plan { Plan }
 import ./rules/reading
-import ./rules/sketches { rough_plan, strip, studied }
+import ./rules/sketches { rough_plan, strip, studied, terrain_of }
 import ./rules/terrain { Height }
-import ./views/visits { figures, in_cubic_meters, in_meters, in_square_meters, open_plan, text_of }
+import ./views/visits {
+  download, figures, in_cubic_meters, in_meters, in_square_meters, open_plan, text_of,
+  toggle_dutch_separators,
+}
+import ./words/sheets { Sheet }
 
 with test_tabs
 
@@ -137,12 +141,6 @@ test "the bar of shares is divided as the land is" {
   }
 }
 
-fn download(tab: BrowserTab, label: Str) -> Text {
-  tab.click("CSV")
-  tab.click(role(:menuitem, label))
-  (tab.downloads().last() else panic("nothing was downloaded")).text()
-}
-
 test "each download has every cell or pond, and a grid of heights can be pasted back" {
   plan = rough_plan(each(7, 8))
   (tab, study, grid) = (open_plan(plan), studied(plan), plan.survey.grid)
@@ -172,4 +170,27 @@ test "each download has every cell or pond, and a grid of heights can be pasted 
   expect download(tab, "Ponds") == lines.join("\n") + "\n"
   expect tab.downloads().map(file => file.name)
     == ["levels", "depths", "ground", "outlets", "ponds"].map(sheet => "Rough {sheet}.csv")
+}
+
+test "Dutch separators are off at first, apply to every download, and outlast a reload" {
+  tab = open_plan(rough_plan(7))
+  english = Sheet.all.map(sheet => download(tab, sheet.label))
+  for is_on in [true, false] {
+    toggle_dutch_separators(tab)
+    tab.reload()
+    expect Sheet.all.map(sheet => download(tab, sheet.label))
+      == english.map(text => if is_on { text.replace(",", ";").replace(".", ",") } else { text })
+    tab.click("CSV")
+    expect tab.is_checked("Dutch separators") == is_on
+    tab.press("escape")
+  }
+}
+
+test "a lone column that's downloaded with Dutch separators pastes back as one column" {
+  tab = open_plan(Plan("Ditch", terrain_of(1, [-120, 50, 5], [0]), 20.0))
+  toggle_dutch_separators(tab)
+  text = download(tab, "Ground, with earthworks")
+  expect text == "-1,20;\n0,50;\n0,05;\n"
+  tab.paste("Polder map", text)
+  expect text_of(tab, ".reading") == "1 × 3 cells, from −1.20 m to 0.50 m."
 }

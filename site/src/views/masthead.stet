@@ -1,12 +1,13 @@
 import browser
 import icons { Icon }
+import storage
 import widgets/menus
 
 import ../examples/examples { Example }
 import ../rules/plan { Plan }
 import ../state/bench
 import ../state/polder
-import ../words/sheets { Sheet }
+import ../words/sheets { Separators, Sheet }
 import ./buttons { IconButton }
 import ./keys
 import ./paste
@@ -56,16 +57,23 @@ view ExampleMenu() {
   </menus.Menu>
 }
 
+live is_dutch = storage.slot("dutch_separators", false)
+
 view DownloadMenu() {
   <menus.Menu disabled={polder.study is none}>
     view label() { <Icon name={icons.download}/> "CSV" }
     for sheet in Sheet.all {
       <menus.MenuItem on.click={download(sheet)}>{sheet.label}</menus.MenuItem>
     }
+    <hr/>
+    <menus.CheckboxItem checked={@is_dutch.value} on.click={@is_dutch.set(not @is_dutch.value)}>
+      "Dutch separators"
+    </menus.CheckboxItem>
   </menus.Menu>
 }
 
 fn download(sheet: Sheet) {
   study = polder.study else return
-  Files.download(File([sheet.write(study, polder.scale)], "{polder.plan.name} {sheet.name}.csv"))
+  separators: Separators = if @is_dutch.value { :dutch } else { :english }
+  Files.download(File([sheet.write(study, polder.scale, separators)], "{polder.plan.name} {sheet.name}.csv"))
 }

@@ -9,7 +9,7 @@
 // From the outlet A3, the search takes B3, B4, B2 and the gap C4, which is step 5. Then come pond 1
 // (D4, D3, E3, D2, E2), E4, the gap F2 at step 12, and pond 2 (G2, G3, G4).
 import json
-import test_tabs { BrowserTab, css, open_blank_tab, open_tab }
+import test_tabs { BrowserTab, css, open_blank_tab, open_tab, role }
 
 import ../rules/plan { Plan }
 
@@ -68,4 +68,16 @@ pub fn select_by_keys(tab: BrowserTab, columns: Int, cell: Int) {
   tab.press_in("Polder map", "escape")
   for _ in 0..=cell / columns { tab.press("down") }
   for _ in 0..cell % columns { tab.press("right") }
+}
+
+pub fn download(tab: BrowserTab, label: Str) -> Text {
+  tab.click("CSV")
+  tab.click(role(:menuitem, label))
+  (tab.downloads().last() else panic("nothing was downloaded")).text()
+}
+
+pub fn toggle_dutch_separators(tab: BrowserTab) {
+  tab.click("CSV")
+  tab.click("Dutch separators")
+  tab.press("escape")
 }

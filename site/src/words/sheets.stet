@@ -11,34 +11,57 @@ pub table Sheet | label: Str {
   ground        | "Ground, with earthworks"
 }
 
-pub fn Sheet.write(self, study: Study, scale: Scale) -> Text {
+pub table Separators | between_cells: Str | decimal_mark: Str {
+  english            | ","                | "."
+  dutch              | ";"                | ","
+}
+
+pub fn Sheet.write(self, study: Study, scale: Scale, separators: Separators) -> Text {
   flood = study.after.flood
   shape = flood.terrain.grid
-  match self {
-    :ponds => pond_lines(study, scale)
-    :levels => grid_lines(shape, cell => in_meters(flood.drains[cell].level))
-    :depths => grid_lines(shape, cell => in_meters(flood.depth(cell)))
-    :outlets => grid_lines(shape, cell => shape.name_of(flood.drains[cell].outlet))
-    :ground => grid_lines(shape, cell => in_meters(flood.terrain.ground[cell]))
+  rows = match self {
+    :ponds => pond_rows(study, scale, separators)
+    :levels => grid_rows(shape, cell => separators.meters(flood.drains[cell].level))
+    :depths => grid_rows(shape, cell => separators.meters(flood.depth(cell)))
+    :outlets => grid_rows(shape, cell => shape.name_of(flood.drains[cell].outlet))
+    :ground => grid_rows(shape, cell => separators.meters(flood.terrain.ground[cell]))
   }
+
+  rows.map(row => separators.line(row)).join("")
 }
 
-fn in_meters(centimeters: Int) -> Text { (F64(centimeters) / 100.0).to_fixed(2) }
-
-fn grid_lines(shape: Grid, write_cell: fn(Cell) -> Text) -> Text {
-  cells = List.filled_by(shape.size(), cell => write_cell(cell))
-  cells.chunks(shape.columns).map(row => row.join(",") + "\n").join("")
+fn Separators.number(self, value: F64, places: Int) -> Text {
+  value.to_fixed(places).replace(".", @decimal_mark)
 }
 
-fn pond_lines(study: Study, scale: Scale) -> Text {
-  var text = "pond,gap,spill_level_m,area_m2,volume_m3\n"
+fn Separators.meters(self, centimeters: Int) -> Text { @number(F64(centimeters) / 100.0, 2) }
+
+// With no semicolon on its line, a lone 0,50 would be pasted back as two cells.
+fn Separators.line(self, cells: [Text]) -> Text {
+  ending = if self == :dutch and cells.size == 1 { @between_cells } else { "" }
+  "{cells.join(@between_cells)}{ending}\n"
+}
+
+fn grid_rows(shape: Grid, write_cell: fn(Cell) -> Text) -> List<List<Text>> {
+  List.filled_by(
+    shape.rows,
+    row => List.filled_by(shape.columns, column => write_cell(row * shape.columns + column)),
+  )
+}
+
+fn pond_rows(study: Study, scale: Scale, separators: Separators) -> List<List<Text>> {
+  flood = study.after.flood
+  var rows: List<List<Text>> = [["pond", "gap", "spill_level_m", "area_m2", "volume_m3"]]
   for place in study.listing {
     pond = study.after.ponds[place]
-    gap = study.after.flood.terrain.grid.name_of(pond.gap)
-    area = scale.square_meters(pond.cells.size).to_fixed(2)
-    volume = scale.cubic_meters(pond.volume).to_fixed(4)
-    text.add("{study.names[place]},{gap},{in_meters(pond.level)},{area},{volume}\n")
+    rows.push([
+      study.names[place],
+      flood.terrain.grid.name_of(pond.gap),
+      separators.meters(pond.level),
+      separators.number(scale.square_meters(pond.cells.size), 2),
+      separators.number(scale.cubic_meters(pond.volume), 4),
+    ])
   }
 
-  text
+  rows
 }
