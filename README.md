@@ -15,6 +15,7 @@ It's written in Stet, whose pages are experimental. It has only been tried in Ch
    three invented examples. Click the outlets with the **Outlet** tool.
 2. **Play** the search, step through it, or drag the timeline.
 3. With **Inspect**, click a pond to rewind to its gap, and to see its way out from the side.
+   If the gap is tied, the inspector says so, and one button lowers all the tied cells.
 4. **Lower** or **raise** a cell. The search replays, and a panel compares pond volumes and drained
    areas with those of the ground as it was pasted, or as it was last kept as the baseline.
 
@@ -89,6 +90,9 @@ As a check on the claims themselves, generated terrains are also flooded by a se
   So a hollow with two equal gaps belongs to the first that's found. Ties can move an area from one
   outlet to another, but never change a level. Land that could drain two ways isn't marked.
 - A pond is all the water that one gap holds back, even if it lies on two sides of that gap.
+- A gap is *tied* with every other cell along its arrows, the outlet included, whose ground is
+  exactly as high. Another pond may lie between them. The inspector names the first five, and counts
+  the rest. Lowering them together with the gap is one change, and the **Lower** tool digs one cell.
 - The baseline's ponds are numbered from the largest, and keep their numbers through earthworks.
   Pieces of pond 2 are 2a and 2b. Pieces and new ponds go by size, so their names can swap.
 - A change of outlets or of diagonal flow applies to both sides of the comparison.

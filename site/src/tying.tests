@@ -4,7 +4,7 @@ import test_tabs { BrowserTab, css, open_tab }
 
 import ./rules/plan { Plan }
 import ./rules/sketches { flooded, rough_plan, studied }
-import ./views/visits { open_plan, text_of }
+import ./views/visits { open_plan, select_by_keys, text_of }
 
 with test_tabs
 
@@ -47,4 +47,95 @@ test "digging where the page says lowers each pond, and it warns of just the dig
       expect pond.cells.all(cell => together[cell] == pond.level - 1)
     }
   }
+}
+
+// The cells are 10 m wide, and the outlet is A1.
+fn paste_strip(heights: Str) -> BrowserTab {
+  tab = open_tab("/")
+  tab.paste("Polder map", heights)
+  tab.type("Cell width (m)", "10")
+  tab.click("Use these heights")
+  tab.press_in("Polder map", "down")
+  tab.press("enter")
+  tab.click("Pond 1")
+  tab
+}
+
+// The title of the inspector, and its pond's level and volume.
+fn inspected(tab: BrowserTab) -> Text {
+  tab.texts(css(".inspector h2, .facts dd"))[..3].join(" | ")
+}
+
+const lower_all = "Lower them together by 10 cm"
+
+test "a tied gap lets no water go alone, and does with its tie, in one change" {
+  tab = paste_strip("0 0.5 0.5 0.1")
+  tie = "Lowering C1 alone won't lower this pond. It's tied with B1, which holds the same level."
+  expect inspected(tab) == "Pond 1 spills at C1 | 0.50 m | 40 m³" and tab.is_visible(tie)
+  tab.click("Lower 10 cm")
+  tab.click("Pond 1")
+  expect inspected(tab) == "Pond 1 spills at B1 | 0.50 m | 50 m³" and tab.count(css(".ties")) == 0
+  tab.click("Undo")
+  tab.click("To the end")
+  tab.click("Pond 1")
+  tab.click(lower_all)
+  expect tab.is_visible("Step 0 of 4") and tab.is_visible("Pause")
+  expect inspected(tab) == "Pond 1 spills at C1 | 0.40 m | 30 m³" and tab.is_visible(tie)
+  expect text_of(tab, ".comparison header p, .verdict strong")
+    == "2 cells, 20 m³ dug | 10 m³ less water"
+  tab.click("Undo")
+  expect text_of(tab, ".heights text") == "0.00 | 0.50 | 0.50 | 0.10"
+}
+
+test "a tie reaches past another pond, and is offered from a wet cell too" {
+  tab = paste_strip("0 0.5 0.2 0.5 0.1")
+  said = List.filled_by(5, cell => {
+    select_by_keys(tab, 5, cell)
+    text_of(tab, ".ties p")
+  })
+
+  tie = "Lowering D1 alone won't lower this pond. It's tied with B1, which holds the same level."
+  expect said == ["", "", "", tie, tie] and tab.is_visible("E1 lies under pond 1")
+  tab.click(lower_all)
+  expect text_of(tab, ".heights text") == "0.00 | 0.40 | 0.20 | 0.40 | 0.10"
+  tab.click("Pond 1")
+  expect inspected(tab) == "Pond 1 spills at D1 | 0.40 m | 30 m³"
+  tab.click("Pond 2")
+  expect inspected(tab) == "Pond 2 spills at B1 | 0.40 m | 20 m³"
+}
+
+test "five tied cells are named and the rest counted, and all are lowered" {
+  (count, named) = each(
+    (2, "B1 and A1"),
+    (5, "E1, D1, C1, B1 and A1"),
+    (6, "F1, E1, D1, C1, B1 and 1 more"),
+    (7, "G1, F1, E1, D1, C1 and 2 more"),
+  )
+
+  tab = paste_strip("0.5 ".repeat(count + 1) + "0.1")
+  expect text_of(tab, ".ties p").ends_with("It's tied with {named}, which hold the same level.")
+  tab.click(lower_all)
+  expect text_of(tab, ".comparison header p, .verdict span")
+    == "{count + 1} cells, {count + 1}0 m³ dug | 40 m³ → 30 m³"
+}
+
+test "a gap that's the outlet isn't tied" {
+  tab = paste_strip("0.5 0.1")
+  expect inspected(tab) == "Pond 1 spills at A1 | 0.50 m | 40 m³" and tab.count(css(".ties")) == 0
+}
+
+test "the Lower tool digs a tied gap alone" {
+  tab = paste_strip("0 0.5 0.5 0.1")
+  tab.click("Lower")
+  tab.press_in("Polder map", "enter")
+  expect text_of(tab, ".heights text") == "0.00 | 0.50 | 0.40 | 0.10"
+}
+
+test "lowering Kreekrugpolder's pond 3 goes as far as its next gap" {
+  tab = open_example("Kreekrugpolder")
+  tab.click("Pond 3")
+  tab.click(lower_all)
+  tab.click("Pond 3")
+  expect inspected(tab) == "Pond 3 spills at AG18 | −0.13 m | 13,024 m³"
+  expect text_of(tab, ".verdict span") == "62,640 m³ → 61,968 m³"
 }

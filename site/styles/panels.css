@@ -29,8 +29,11 @@
 
 .ground-editor { display: flex; flex-flow: row wrap; align-items: center; gap: 0.375rem }
 .ground-editor input { width: 5rem }
-.ground-editor .dig { margin-left: auto; background: #c2410c; color: white }
-.ground-editor .dig:hover { background: #9a3412 }
+.ground-editor .dig { margin-left: auto }
+.inspector .dig { background: #c2410c; color: white }
+.inspector .dig:hover { background: #9a3412 }
+
+.ties { display: grid; justify-items: start; gap: 0.5rem; padding-left: 0.75rem; border-left: 3px solid var(--gap) }
 
 .comparison { border-color: #8b5cf6 }
 .comparison > header { margin: 0 }

@@ -4,6 +4,7 @@ import ../rules/grid { Cell }
 import ../rules/plan { Plan }
 import ../rules/ponds { Pond }
 import ../rules/terrain { Height }
+import ../rules/ties { tied_with }
 import ./polder
 import ./replay
 
@@ -48,6 +49,15 @@ pub fn move_earth(cell: Cell, centimeters: Int) {
 }
 
 pub fn set_height(cell: Cell, height: Height) { change(it => it.set_height(cell, height)) }
+
+// Lowers a gap and the cells that it's tied with, as one change.
+pub fn lower_together(gap: Cell) {
+  tied = tied_with((polder.study else return).after.flood, gap)
+  height = Height.of(polder.plan.ground[gap] - @spadeful) else return
+  change(it => {
+    for cell in [gap] + tied { it.set_height(cell, height) }
+  })
+}
 
 pub fn add_outlets(add: fn(edit Plan)) {
   change(add)

@@ -4,9 +4,10 @@ import icons { Icon }
 import ../rules/grid { Cell }
 import ../rules/ponds { Pond }
 import ../rules/study { Study }
+import ../rules/ties { tied_with }
 import ../state/bench
 import ../state/polder
-import ../words/narration { title_of }
+import ../words/narration { describe_ties, title_of }
 import ../words/units { meters }
 import ./buttons { IconButton }
 import ./ground_editor { GroundEditor }
@@ -22,11 +23,24 @@ pub view Inspector(study: Study, cell: Cell) {
     </header>
     <GroundEditor cell={cell}/>
     if @pond is some(pond) {
+      <Ties study={study} gap={pond.gap}/>
       <PondFacts study={study} pond={pond} cell={cell}/>
     } else {
       <Route study={study} start={cell}/>
     }
   </section>
+}
+
+view Ties(study: Study, gap: Cell) {
+  tied = tied_with(study.after.flood, gap)
+  if tied.is_empty() { return }
+
+  <div class="ties">
+    <p>{describe_ties(polder.grid, gap, tied)}</p>
+    <button class="dig" on.click={bench.lower_together(gap)}>
+      <Icon name={icons.shovel}/>"Lower them together by {bench.spadeful} cm"
+    </button>
+  </div>
 }
 
 view PondFacts(study: Study, pond: Pond, cell: Cell) {

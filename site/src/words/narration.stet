@@ -1,7 +1,9 @@
 // Says what the search did at each step.
-import ../rules/grid { Cell }
+import ../rules/grid { Cell, Grid }
 import ../rules/study { Study }
 import ./units { meters }
+
+const most_ties_named = 5
 
 pub fn narrate(study: Study, step: Int) -> Text {
   flood = study.after.flood
@@ -37,4 +39,17 @@ pub fn title_of(study: Study, cell: Cell) -> Text {
     none if drain.next is none => "{name} is an outlet"
     none => "{name} stays dry"
   }
+}
+
+pub fn describe_ties(grid: Grid, gap: Cell, tied: [Cell]) -> Text {
+  var parts = tied[..min(tied.size, most_ties_named)].map(cell => grid.name_of(cell))
+  if tied.size > most_ties_named { parts.push("{tied.size - most_ties_named} more") }
+  last = parts.pop() else panic("the gap isn't tied")
+  others = if parts.is_empty() {
+    "{last}, which holds"
+  } else {
+    "{parts.join(", ")} and {last}, which hold"
+  }
+
+  "Lowering {grid.name_of(gap)} alone won't lower this pond. It's tied with {others} the same level."
 }
