@@ -93,6 +93,7 @@ As a check on the claims themselves, generated terrains are also flooded by a se
 - A gap is *tied* with every other cell along its arrows, the outlet included, whose ground is
   exactly as high. Another pond may lie between them. The inspector names the first five, and counts
   the rest. Lowering them together with the gap is one change, and the **Lower** tool digs one cell.
+  The table of ponds marks a tied gap, and the map and the Ponds download have all of its ties.
 - The baseline's ponds are numbered from the largest, and keep their numbers through earthworks.
   Pieces of pond 2 are 2a and 2b. Pieces and new ponds go by size, so their names can swap.
 - A change of outlets or of diagonal flow applies to both sides of the comparison.

@@ -180,7 +180,7 @@ test "each download has the results with the earthworks" {
   tab.click("Pond 1")
   tab.click("Lower 25 cm")
   for (label, line, expected) in [
-    ("Ponds", 1, "1,C4,-1.05,500.00,95.0000"),
+    ("Ponds", 1, "1,C4,-1.05,500.00,95.0000,"),
     ("Filled levels", 3, "0.50,-1.40,-1.05,-1.05,-0.70,0.20,-0.50,0.50"),
     ("Water depths", 3, "0.00,0.00,0.00,0.05,0.00,0.00,0.10,0.00"),
     ("Each cell's outlet", 3, "A3,A3,A3,A3,A3,A3,A3,A3"),

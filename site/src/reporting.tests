@@ -5,6 +5,7 @@ import ./rules/plan { Plan }
 import ./rules/reading
 import ./rules/sketches { rough_plan, strip, studied, terrain_of }
 import ./rules/terrain { Height }
+import ./rules/ties { tied_with }
 import ./views/visits {
   download, figures, in_cubic_meters, in_meters, in_square_meters, open_plan, text_of,
   toggle_dutch_separators,
@@ -19,7 +20,8 @@ test "the table of ponds has each one under its name, and the total is all the w
   rows = study.listing.map(place => {
     pond = study.after.ponds[place]
     sizes = "{in_square_meters(pond.cells.size)} | {in_cubic_meters(pond.volume)}"
-    "{study.names[place]} | {grid.name_of(pond.gap)} | {in_meters(pond.level)} | {sizes}"
+    mark = if tied_with(study.after.flood, pond.gap).is_empty() { "" } else { " tied" }
+    "{study.names[place]} | {grid.name_of(pond.gap)}{mark} | {in_meters(pond.level)} | {sizes}"
   })
 
   expect text_of(tab, ".ponds th") == "Pond | Gap | Spills at | Area | Volume"
@@ -159,12 +161,13 @@ test "each download has every cell or pond, and a grid of heights can be pasted 
   expect download(tab, "Each cell's outlet")
     == outlets.chunks(grid.columns).map(row => row.join(",") + "\n").join("")
 
-  var lines: List<Text> = ["pond,gap,spill_level_m,area_m2,volume_m3"]
+  var lines: List<Text> = ["pond,gap,spill_level_m,area_m2,volume_m3,tied_with"]
   for place in study.listing {
     pond = study.after.ponds[place]
     level = (F64(pond.level) / 100.0).to_fixed(2)
     sizes = "{pond.cells.size * 400}.00,{pond.volume * 4}.0000"
-    lines.push("{study.names[place]},{grid.name_of(pond.gap)},{level},{sizes}")
+    tied = tied_with(flood, pond.gap).map(cell => grid.name_of(cell)).join(" ")
+    lines.push("{study.names[place]},{grid.name_of(pond.gap)},{level},{sizes},{tied}")
   }
 
   expect download(tab, "Ponds") == lines.join("\n") + "\n"

@@ -3,8 +3,12 @@ import json
 import test_tabs { BrowserTab, css, open_tab }
 
 import ./rules/plan { Plan }
-import ./rules/sketches { flooded, rough_plan, studied }
-import ./views/visits { open_plan, select_by_keys, text_of }
+import ./rules/sketches { flooded, rough_plan, strip, studied }
+import ./rules/ties { tied_with }
+import ./views/paths { squared_cells }
+import ./views/visits {
+  download, drawn, open_plan, select_by_keys, text_of, toggle_dutch_separators,
+}
 
 with test_tabs
 
@@ -138,4 +142,47 @@ test "lowering Kreekrugpolder's pond 3 goes as far as its next gap" {
   tab.click("Pond 3")
   expect inspected(tab) == "Pond 3 spills at AG18 | −0.13 m | 13,024 m³"
   expect text_of(tab, ".verdict span") == "62,640 m³ → 61,968 m³"
+}
+
+fn tied_rows(tab: BrowserTab) -> List<Text> {
+  tab.texts(css(".ponds td")).filter(text => text.contains("tied"))
+}
+
+test "of the examples' gaps, the table and the download mark just two" {
+  for title in ["Two hollows", "Reigerpolder"] { expect tied_rows(open_example(title)) == [] }
+  tab = open_example("Kreekrugpolder")
+  expect tied_rows(tab) == ["AI18 tied", "AA22 tied"]
+  expect download(tab, "Ponds").lines().map(line => Text(line.cut_last(',').1 else "?"))
+    == ["tied_with", "", "", "AH18", "", "", "Z23"]
+}
+
+test "the download has every tied cell, with either separators" {
+  expect download(paste_strip("0.5 ".repeat(8) + "0.1"), "Ponds")
+    .ends_with("\n1,H1,0.50,100.00,40.0000,G1 F1 E1 D1 C1 B1 A1\n")
+  tab = paste_strip("0 0.5 0.2 0.5 0.1")
+  expect download(tab, "Ponds").lines() == [
+    "pond,gap,spill_level_m,area_m2,volume_m3,tied_with",
+    "1,D1,0.50,100.00,40.0000,B1",
+    "2,B1,0.50,100.00,30.0000,",
+  ]
+
+  toggle_dutch_separators(tab)
+  tab.reload()
+  expect download(tab, "Ponds").lines()[1] == "1;D1;0,50;100,00;40,0000;B1"
+  expect download(tab, "Ground, with earthworks") == "0,00;0,50;0,20;0,50;0,10\n"
+}
+
+test "the map marks all the tied cells while their gap or its pond is selected, and only then" {
+  set_time_limit(120s)
+  plan = each(rough_plan(0), Plan("Dike", strip([50, 50, 50, 50, 50, 50, 50, 10], [0]), 20.0))
+  (tab, outcome, grid) = (open_plan(plan), studied(plan).after, plan.survey.grid)
+  expect outcome.ponds.any(pond => not tied_with(outcome.flood, pond.gap).is_empty())
+  for cell in plan.survey.cells() {
+    select_by_keys(tab, grid.columns, cell)
+    expected = outcome.ponds
+      .filter(pond => pond.gap == cell or pond.cells.has(cell))
+      .flat_map(pond => tied_with(outcome.flood, pond.gap))
+    expect tab.is_visible("Tied with it") == not expected.is_empty()
+    expect squared_cells(grid, drawn(tab, ".tied")) == expected.sorted()
+  }
 }

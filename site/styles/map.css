@@ -2,6 +2,7 @@
 :root {
   --ink: #17282f;
   --gap: #d9480f;
+  --tie: #e0007a;
   --shore: #1c6a9e;
 }
 
@@ -83,6 +84,7 @@
   .dried { stroke: var(--shore); opacity: 0.55; vector-effect: non-scaling-stroke }
   .lowered { fill: rgb(124 58 237 / 0.3); stroke: #6d28d9; stroke-width: 2; vector-effect: non-scaling-stroke }
   .raised { fill: rgb(92 51 16 / 0.4); stroke: #5c3310; stroke-width: 2; vector-effect: non-scaling-stroke }
+  .tied { fill: rgb(255 190 225 / 0.75); stroke: var(--tie); stroke-width: 3; vector-effect: non-scaling-stroke }
   .cursor { stroke: var(--ink); stroke-width: 3; vector-effect: non-scaling-stroke }
   .arrows { stroke: var(--hue); stroke-width: 0.9; opacity: 0.75 }
 }
@@ -160,6 +162,7 @@
   height: 0.75rem;
 
   &.frontier { border: 1.5px solid #e08600; background: #f7cd7c }
+  &.tie { border: 2px solid var(--tie); background: #ffbee1 }
   &.divide { height: 2.5px; background: var(--ink); box-shadow: 0 0 0 1px white }
   &.dug { border: 1.5px solid #6d28d9; background: #cdb8f5 }
   &.built { border: 1.5px solid #5c3310; background: #a98a63 }

@@ -33,7 +33,7 @@
 .inspector .dig { background: #c2410c; color: white }
 .inspector .dig:hover { background: #9a3412 }
 
-.ties { display: grid; justify-items: start; gap: 0.5rem; padding-left: 0.75rem; border-left: 3px solid var(--gap) }
+.ties { display: grid; justify-items: start; gap: 0.5rem; padding-left: 0.75rem; border-left: 3px solid var(--tie) }
 
 .comparison { border-color: #8b5cf6 }
 .comparison > header { margin: 0 }

@@ -24,6 +24,15 @@ pub var spadeful = 10
 // The inspector and the map look the selected cell up, whichever polder is open.
 tested claim if @selected is some(cell) { polder.grid.has(cell) }
 
+// The cells that the selected pond's gap is tied with.
+pub live tied_cells: List<Cell> = if polder.study is some(study)
+    and @selected is some(cell)
+    and study.after.pond_of(cell) is some(place) {
+  tied_with(study.after.flood, study.after.ponds[place].gap)
+} else {
+  []
+}
+
 pub fn pick_up(chosen: Tool) { @tool = chosen }
 pub fn set_spadeful(centimeters: Int) { @spadeful = centimeters }
 

@@ -3,6 +3,7 @@ import icons { Icon }
 
 import ../drawing/tints
 import ../rules/grid { Cell }
+import ../state/bench
 import ../state/display
 import ../state/polder
 import ../words/units { meters }
@@ -45,6 +46,7 @@ pub view Legend() {
 
     <li><span class="swatch frontier"></span>"Frontier"</li>
     <li><span class="gap-pin"></span>"Gap"</li>
+    if not bench.tied_cells.is_empty() { <li><span class="swatch tie"></span>"Tied with it"</li> }
     <li><span class="outlet-pin outlet-0"><Icon name={icons.fan}/></span>"Outlet"</li>
     <li><span class="swatch divide"></span>"Divide"</li>
     if polder.has_earthworks {

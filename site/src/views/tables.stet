@@ -6,6 +6,7 @@ import extra/data_table { column }
 import ../drawing/scene { hue_of }
 import ../rules/grid { Cell }
 import ../rules/study { Study }
+import ../rules/ties { tied_with }
 import ../state/bench
 import ../state/polder
 import ../state/replay
@@ -50,7 +51,7 @@ pub view Ponds(study: Study) {
       view cell(row, field) {
         match field {
           "place" => <PondButton study={study} place={row.place}/>
-          "gap" => "{polder.grid.name_of(row.gap)}"
+          "gap" => <GapName study={study} gap={row.gap}/>
           "level" => "{meters(row.level)}"
           "area" => "{polder.scale.area(row.area)}"
           else => "{polder.scale.volume(row.volume)}"
@@ -106,6 +107,15 @@ view PondButton(study: Study, place: Int) {
       {name}
     </span>
   </button>
+}
+
+view GapName(study: Study, gap: Cell) {
+  is_tied = not tied_with(study.after.flood, gap).is_empty()
+
+  <span>
+    "{polder.grid.name_of(gap)}"
+    if is_tied { " " <span class="badge warning">"tied"</span> }
+  </span>
 }
 
 view OutletButton(study: Study, outlet: Cell) {

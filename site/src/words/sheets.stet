@@ -1,6 +1,7 @@
 // The results as CSV files.
 import ../rules/grid { Cell, Grid }
 import ../rules/study { Study }
+import ../rules/ties { tied_with }
 import ./units { Scale }
 
 pub table Sheet | label: Str {
@@ -51,7 +52,7 @@ fn grid_rows(shape: Grid, write_cell: fn(Cell) -> Text) -> List<List<Text>> {
 
 fn pond_rows(study: Study, scale: Scale, separators: Separators) -> List<List<Text>> {
   flood = study.after.flood
-  var rows: List<List<Text>> = [["pond", "gap", "spill_level_m", "area_m2", "volume_m3"]]
+  var rows: List<List<Text>> = [["pond", "gap", "spill_level_m", "area_m2", "volume_m3", "tied_with"]]
   for place in study.listing {
     pond = study.after.ponds[place]
     rows.push([
@@ -60,6 +61,7 @@ fn pond_rows(study: Study, scale: Scale, separators: Separators) -> List<List<Te
       separators.meters(pond.level),
       separators.number(scale.square_meters(pond.cells.size), 2),
       separators.number(scale.cubic_meters(pond.volume), 4),
+      tied_with(flood, pond.gap).map(cell => flood.terrain.grid.name_of(cell)).join(" "),
     ])
   }
 
