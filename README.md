@@ -38,6 +38,9 @@ These are proved for every grid that has an outlet. The files are in site/src/ru
 | Every wet cell is in just one pond, and no dry cell is in any. A pond stands at the height of its gap, which its arrows pass through, and its volume is the sum of its depths. | outcome.stet, `Outcome`, and `route` |
 | The ponds' volumes add up to all the water, and their areas to all the wet cells. Looking a cell up finds the pond that covers it or that it's the gap of. | outcome.stet |
 | A pond's cells are taken in the steps straight after its gap. | ponds.stet, `fills_straight_after_its_gap` |
+| A gap is tied with just the other cells along its arrows whose ground is exactly as high. None of them is under water. | ties.stet, `tied_with` |
+| Lowering a gap by 1 cm, together with any cells that it's tied with, lowers the level on every cell of its pond by exactly 1 cm. | ties.stet, `lowering_together_lowers_the_pond` |
+| Lowering a tied gap alone, by any amount, leaves the level on every cell of its pond as it was. | ties.stet, `lowering_alone_leaves_the_pond` |
 | The two floods that are compared are those of the ground before and after, with the same outlets. Each of the later ponds is listed once. | study.stet, `Study` |
 | Lowering cells never raises a level, and lets none fall by more than the deepest cut. | study.stet, `lowering_never_raises_a_level` |
 | Ponds are compared in groups, and each is in just one. A row has one group's volumes, and the rows' changes add up to the change in all the water. "New", "drained", "smaller" and "larger" never contradict a row's figures. | families.stet, and study.stet, `Study` and `pond_changes` |
@@ -46,8 +49,8 @@ These are proved for every grid that has an outlet. The files are in site/src/ru
 
 **The proofs stop** at the values that the views are given, in cells and centimeters. None covers a
 view or a handler. Only the search and `route` are proved to end without a panic, and the other
-rules hold of any answer that's given. A gap is proved to be at its pond's level and on its way out,
-but lowering it needn't lower the pond, since another cell on that way may be just as high.
+rules hold of any answer that's given. A cut of more than 1 cm may lower a pond by less than was
+dug, since ground further along the arrows can then become the gap.
 
 The rest is only tested:
 
@@ -56,6 +59,7 @@ The rest is only tested:
   column may differ from its total in the last digit.
 - Which earlier ponds are grouped with which later ones, their names, and which word a row gets.
   A plain model works those out again for generated earthworks.
+- The order of a gap's ties, and that the inspector's button digs just those cells and the gap.
 - Which of two frontier cells at one level goes first.
 - The tools, Undo and saving, which follow a plain model through random edits.
 - That two tabs, used at random, lose none of **Your polders**. All that's proved of that list, in

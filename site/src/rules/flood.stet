@@ -133,6 +133,11 @@ pub fn Flood.route(self, start: Cell) -> List<Cell> {
     every i in 0..j { result[i] != result[j] }
   }
 
+  // The level never rises on the way.
+  claim every j in 0..result.size {
+    every i in 0..j { @drains[result[j]].level <= @drains[result[i]].level }
+  }
+
   // Water at the filled level can leave this way, and passes the gap as it does.
   claim every cell in result { @terrain.ground[cell] <= @drains[start].level }
   claim result.has(@drains[start].gap)

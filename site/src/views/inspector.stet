@@ -33,6 +33,7 @@ pub view Inspector(study: Study, cell: Cell) {
 
 view Ties(study: Study, gap: Cell) {
   tied = tied_with(study.after.flood, gap)
+
   if tied.is_empty() { return }
 
   <div class="ties">

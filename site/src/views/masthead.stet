@@ -75,5 +75,7 @@ view DownloadMenu() {
 fn download(sheet: Sheet) {
   study = polder.study else return
   separators: Separators = if @is_dutch.value { :dutch } else { :english }
-  Files.download(File([sheet.write(study, polder.scale, separators)], "{polder.plan.name} {sheet.name}.csv"))
+  Files.download(
+    File([sheet.write(study, polder.scale, separators)], "{polder.plan.name} {sheet.name}.csv")
+  )
 }

@@ -52,7 +52,9 @@ fn grid_rows(shape: Grid, write_cell: fn(Cell) -> Text) -> List<List<Text>> {
 
 fn pond_rows(study: Study, scale: Scale, separators: Separators) -> List<List<Text>> {
   flood = study.after.flood
-  var rows: List<List<Text>> = [["pond", "gap", "spill_level_m", "area_m2", "volume_m3", "tied_with"]]
+  var rows: List<List<Text>> = [
+    ["pond", "gap", "spill_level_m", "area_m2", "volume_m3", "tied_with"],
+  ]
   for place in study.listing {
     pond = study.after.ponds[place]
     rows.push([
