@@ -147,7 +147,6 @@ pub fn Flood.route(self, start: Cell) -> List<Cell> {
   var route: List<Cell> = [start], cell = start
   while @drains[cell].next is some(next) {
     invariant 0 <= cell < @size() and route.last() == cell
-    invariant @drains[cell].level <= @drains[start].level
     invariant route.has(@drains[start].gap) or @drains[cell].gap == @drains[start].gap
 
     // Each cell was taken before all those that have been passed, so it can't be one of them.

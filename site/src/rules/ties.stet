@@ -40,6 +40,7 @@ pub proof fn lowering_together_lowers_the_pond(before: Outcome, after: Flood, pl
     falls_with_its_gap(before.flood, after, cell)
   }
 
+  // No level falls by more than the cut, and the old way out is now all below the old level.
   levels_rise_no_more_than_ground(after, before.flood, 1)
   spec way = before.flood.route(pond.gap)
   prove before.flood.drains[pond.cells[0]].gap == pond.gap
@@ -78,6 +79,7 @@ pub proof fn lowering_alone_leaves_the_pond(before: Outcome, after: Flood, place
     stays_as_high(before.flood, after, pond.gap, cell)
   }
 
+  // No level rises, and the tie keeps the cell that the gap drains to at the pond's level.
   levels_rise_no_more_than_ground(before.flood, after, 0)
   spec way = before.flood.route(pond.gap)
   prove before.flood.drains[pond.cells[0]].gap == pond.gap
@@ -87,7 +89,8 @@ pub proof fn lowering_alone_leaves_the_pond(before: Outcome, after: Flood, place
   prove way.size > 1 and before.flood.drains[way[1]].level >= pond.level
 }
 
-// If no neighbor of a gap has a lower level, digging there opens no lower way out.
+// A gap's arrow points at its lowest neighbor. If that's no lower, digging the gap opens no lower
+// way out.
 proof fn stays_as_high(before: Flood, after: Flood, gap: Cell, cell: Cell) {
   require have_same_outlets(before, after)
     and 0 <= gap < before.size()
