@@ -31,6 +31,21 @@ test "a raster's header gives the cell width, and has to match" {
   expect read("{header}1 2 3\n4 5 -99.0", :meters) fails Problem.missing("C2")
 }
 
+const six_heights = "-1.0 -0.5\n-1.2 -0.9\n-0.8 -0.7"
+
+test "a raster's lines needn't be its rows, and dx and dy can give its cell width" {
+  width = each("cellsize 5", "dx 5\ndy 5")
+  heights =
+    each(Text(six_heights), six_heights.replace("\n", " "), "-1.0 -0.5 -1.2\n-0.9 -0.8 -0.7")
+  reading = read("ncols 3\nnrows 2\n{width}\n{heights}", :meters)
+  expect reading.cell_width == 5.0 and reading.terrain.grid == Grid { columns: 3, rows: 2 }
+  expect reading.terrain.ground == [-100, -50, -120, -90, -80, -70]
+}
+
+test "with no header, each line is a row" {
+  expect read(six_heights, :meters).terrain.grid == Grid { columns: 2, rows: 3 }
+}
+
 test "a raster that marks its holes with nan is read, unless it has one" {
   with_nan = header.replace("-99", "nan")
   expect read("{with_nan}1 2 3\n4 5 6", :meters).terrain.size() == 6
