@@ -46,6 +46,48 @@ test "with no header, each line is a row" {
   expect read(six_heights, :meters).terrain.grid == Grid { columns: 2, rows: 3 }
 }
 
+type Break = none_here | line | ended_line | blank_line
+
+// A way of laying a raster out. `breaks` says what follows each height.
+data Layout { breaks: [Break; 50], is_dutch: Bool, has_dx: Bool, has_cellsize: Bool }
+
+fn Layout.write(self, grid: Grid, heights: [Height], separator: Str) -> Text {
+  var text = "ncols {grid.columns}\nnrows {grid.rows}\n"
+  if @has_dx { text.add("DX 2.5\ndy 2.50\n") }
+  if @has_cellsize { text.add("cellsize 2.5\n") }
+  for at, height in heights {
+    // Decimal commas are only known for that once something else separates two heights.
+    number = (F64(height) / 100.0).to_fixed(2)
+    is_dutch = @is_dutch and not separator.has(',') and heights.size > 1
+    text.add(if is_dutch { number.replace(".", ",") } else { number })
+    text.add(match if is_dutch and at == 0 { Break.none_here } else { @breaks[at] } {
+      :none_here => Text(separator)
+      :line => "\n"
+      :ended_line => "{separator}\r\n"
+      :blank_line => "\n\n"
+    })
+  }
+
+  text
+}
+
+test "however a raster is laid out, its heights fill its header's rows, or both counts are given" (
+  sketch: Sketch,
+  layout: Layout,
+) {
+  (terrain, separator) = (sketch.terrain(), each(" ", "\t", ";", ",", ", "))
+  (grid, ground) = (terrain.grid, terrain.ground)
+  reading = read(layout.write(grid, ground, separator), :meters)
+  expect reading.terrain.grid.columns == grid.columns and reading.terrain.ground == ground
+  expect reading.cell_width == if layout.has_dx or layout.has_cellsize { some(2.5) } else { none }
+
+  for wrong in [ground[1..].map(height => height), ground + [Height(0)]] {
+    message = complaint(layout.write(grid, wrong, separator))
+    expect message.contains("calls for {ground.size} height")
+      and message.ends_with(" {wrong.size}.")
+  }
+}
+
 test "a raster that marks its holes with nan is read, unless it has one" {
   with_nan = header.replace("-99", "nan")
   expect read("{with_nan}1 2 3\n4 5 6", :meters).terrain.size() == 6
