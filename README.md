@@ -86,7 +86,11 @@ As a check on the claims themselves, generated terrains are also flooded by a se
   shows that. `1,5, 2,5` could be either, and is refused.
 - A mark for thousands isn't read. In meters `1.150` has three decimals, and in centimeters it's
   refused, unless other heights show that the point is decimal.
-- A raster needs a line for each row, and any `cellsize` has to be from 0.1 to 10000 m.
+- Where a raster's header has both `ncols` and `nrows`, the heights fill those rows in order,
+  wherever the lines break. Too few or too many are refused. Otherwise each line is a row. Commas
+  are read as above, so a raster with one height on each line needs decimal points.
+- Equal `dx` and `dy` act as `cellsize`, which has to be from 0.1 to 10000 m. If they differ from
+  each other or from a `cellsize`, or one is missing, the raster is refused.
 - Water leaves only at outlets, and never over the grid's edge. An outlet takes all that reaches
   its cell, at that cell's height. There's no rainfall, soil, culvert or pump capacity.
 - Water passes diagonally between cells, unless **Diagonal flow** is off.

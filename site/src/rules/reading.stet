@@ -21,7 +21,10 @@ pub type Problem =
   | too_large(columns: Int, rows: Int)
   | ragged(row: Int, found: Int, expected: Int)
   | unlike_header(columns: Int, rows: Int)
-  | bad_cell_width(F64)
+  | bad_header_size
+  | miscounted(expected: Int, found: Int)
+  | not_square
+  | bad_cell_width(names: List<Text>, width: F64)
   | missing(cell: Text)
   | not_a_number(cell: Text, word: Text)
   | out_of_range(cell: Text, word: Text)
@@ -40,7 +43,15 @@ pub fn Problem.message(self) -> Text {
       "Row {row} has {found.with_noun("height", "heights")}, but row 1 has {expected}."
     :unlike_header(columns, rows) =>
       "This grid is {columns} × {rows} cells, which isn't what its header says."
-    :bad_cell_width(width) => "The header's cellsize is {width}, which isn't between 0.1 and 10000 m. Take that line out to give a width yourself."
+    :bad_header_size =>
+      "The header's ncols and nrows have to be whole numbers from 1 to {max_side}."
+    :miscounted(expected, found) =>
+      "The header calls for {expected.with_noun("height", "heights")}, but this has {found}."
+    :not_square => "Cells must be square. The header needs both dx and dy, equal to each other and to any cellsize."
+    :bad_cell_width(names, width) => {
+      (verb, lines) = if names.size == 1 { ("is", "that line") } else { ("are", "those lines") }
+      "The header's {names.join(" and ")} {verb} {width}, which isn't between 0.1 and 10000 m. Take {lines} out to give a width yourself."
+    }
     :missing(cell) => "Cell {cell} has no height. Every cell needs one."
     :not_a_number(cell, word) => "Cell {cell} has “{word}”, which isn't a number."
     :out_of_range(cell, word) => "Cell {cell} has {word}, which isn't between −500 and 9000 m."
@@ -49,28 +60,25 @@ pub fn Problem.message(self) -> Text {
 
 pub fn read(text: Str, unit: Unit) -> Reading {
   (header, lines) = split_header(text)
-  words = split_cells(lines)
-  grid = shape_of(words)
-  if (header.get("ncols") else F64(grid.columns)) != F64(grid.columns)
-      or (header.get("nrows") else F64(grid.rows)) != F64(grid.rows) {
-    fail Problem.unlike_header(grid.columns, grid.rows)
+  separator = separator_of(lines)
+  cells = lines.map(line => split_line(line, separator))
+  (grid, words) = match (header.get("ncols"), header.get("nrows")) {
+    (some(columns), some(rows)) => fill_rows(cells, columns, rows)
+    else => take_lines_as_rows(cells, header)
   }
 
-  if unit == :centimeters { refuse_thousands(words.flat_map(row => row)) }
+  if unit == :centimeters { refuse_thousands(words) }
   var ground = List<Height>()
-  for row in words {
-    for word in row {
-      ground.push(read_height(word, unit, header.get("nodata_value"), grid.name_of(ground.size)))
-    }
+  for word in words {
+    ground.push(read_height(word, unit, header.get("nodata_value"), grid.name_of(ground.size)))
   }
 
-  cell_width =
-    header.get("cellsize").map(width => CellWidth.of(width) else fail Problem.bad_cell_width(width))
-  Reading { terrain: Terrain(grid, ground), cell_width }
+  Reading { terrain: Terrain(grid, ground), cell_width: cell_width_in(header) }
 }
 
 const header_names: List<Text> = [
-  "ncols", "nrows", "xllcorner", "yllcorner", "xllcenter", "yllcenter", "cellsize", "nodata_value",
+  "ncols", "nrows", "xllcorner", "yllcorner", "xllcenter", "yllcenter", "cellsize", "dx", "dy",
+  "nodata_value",
 ]
 
 // Returns a raster's settings, and the lines from its first height to its last.
@@ -92,6 +100,16 @@ fn split_header(text: Str) -> (Map<Text, F64>, List<Text>) {
   (header, lines)
 }
 
+fn cell_width_in(header: Map<Text, F64>) -> CellWidth? {
+  widths = header.filter((name, _) => name is "cellsize" | "dx" | "dy")
+  width = try widths.values().first()
+  if widths.has("dx") != widths.has("dy") or widths.any((_, other) => other != width) {
+    fail Problem.not_square
+  }
+
+  CellWidth.of(width) else fail Problem.bad_cell_width(widths.keys(), width)
+}
+
 // A Dutch spreadsheet writes 1,5 for one and a half. So a comma only separates cells when nothing
 // else does, or when it has a space beside it. None stands for any run of spaces.
 fn separator_of(lines: [Text]) -> csv.Separator? {
@@ -110,10 +128,21 @@ fn could_have_decimal_commas(lines: [Text]) -> Bool {
     and text.split(';').all(word => word.is_blank() or read_number(word.trim()) is not none)
 }
 
-fn split_cells(lines: [Text]) -> List<List<Text>> {
-  separator = separator_of(lines)
-  var rows = lines.map(line => split_line(line, separator))
+// The heights fill the header's rows in order, so a blank line, or a separator at the end of one,
+// is only spacing.
+fn fill_rows(lines: [List<Text>], columns: F64, rows: F64) -> (Grid, List<Text>) {
+  grid = grid_of(whole_count(columns), whole_count(rows))
+  words = lines.flat_map(line => line[..line.size - if line.last() == "" { 1 } else { 0 }])
+  if words.size != grid.size() { fail Problem.miscounted(grid.size(), words.size) }
+  (grid, words)
+}
 
+fn whole_count(number: F64) -> Int {
+  if number < 1.0 or number != number.round() { fail Problem.bad_header_size }
+  number.to_int() else fail Problem.bad_header_size
+}
+
+fn take_lines_as_rows(take rows: List<List<Text>>, header: Map<Text, F64>) -> (Grid, List<Text>) {
   // A blank line is only spacing, except in a lone column, where it's an empty cell.
   if rows.any(row => row.size > 1) {
     rows.retain(row => row.size > 1 or row.any(word => word != ""))
@@ -124,7 +153,13 @@ fn split_cells(lines: [Text]) -> List<List<Text>> {
     for edit row in rows { _ = row.pop() }
   }
 
-  rows
+  grid = shape_of(rows)
+  if (header.get("ncols") else F64(grid.columns)) != F64(grid.columns)
+      or (header.get("nrows") else F64(grid.rows)) != F64(grid.rows) {
+    fail Problem.unlike_header(grid.columns, grid.rows)
+  }
+
+  (grid, rows.flat_map(row => row))
 }
 
 fn split_line(line: Str, separator: csv.Separator?) -> List<Text> {
@@ -141,8 +176,12 @@ fn shape_of(words: [List<Text>]) -> Grid {
     if row.size != first.size { fail Problem.ragged(index + 1, row.size, first.size) }
   }
 
+  grid_of(first.size, words.size)
+}
+
+fn grid_of(across: Int, down: Int) -> Grid {
   (some(columns), some(rows)) =
-    (Side.of(first.size), Side.of(words.size)) else fail Problem.too_large(first.size, words.size)
+    (Side.of(across), Side.of(down)) else fail Problem.too_large(across, down)
   Grid { columns, rows }
 }
 

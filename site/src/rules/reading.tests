@@ -27,7 +27,7 @@ const header =
 test "a raster's header gives the cell width, and has to match" {
   reading = read("{header}1 2 3\n4 5 6", :meters)
   expect reading.cell_width == 0.5 and reading.terrain.grid == Grid { columns: 3, rows: 2 }
-  expect read("{header}1 2 3", :meters) fails Problem.unlike_header(3, 1)
+  expect read("{header}1 2 3", :meters) fails Problem.miscounted(6, 3)
   expect read("{header}1 2 3\n4 5 -99.0", :meters) fails Problem.missing("C2")
 }
 
@@ -40,6 +40,29 @@ test "a raster's lines needn't be its rows, and dx and dy can give its cell widt
   reading = read("ncols 3\nnrows 2\n{width}\n{heights}", :meters)
   expect reading.cell_width == 5.0 and reading.terrain.grid == Grid { columns: 3, rows: 2 }
   expect reading.terrain.ground == [-100, -50, -120, -90, -80, -70]
+}
+
+test "a raster's cells must be square" {
+  widths = each("dx 5\ndy 4", "dx 5", "dy 5", "cellsize 5\ndx 5", "dx 5\ndy 5\ncellsize 4")
+  expect complaint("ncols 3\nnrows 2\n{widths}\n{six_heights}").starts_with("Cells must be square.")
+}
+
+test "a raster's problems are told in its header's terms, wherever its lines break" {
+  expect complaint("{header}-1.0 -0.5\n-1.2 -0.9\n-0.8")
+    == "The header calls for 6 heights, but this has 5."
+  expect complaint("ncols 3\nnrows 2\ndx 0.05\ndy 0.05\n{six_heights}")
+    == "The header's dx and dy are 0.05, which isn't between 0.1 and 10000 m. Take those lines out to give a width yourself."
+  expect read("{header}1 2\n3 -99\n5 6", :meters) fails Problem.missing("A2")
+  expect read("{header}1;2\n3;4;;6", :meters) fails Problem.missing("B2")
+  expect read("ncols 65\nnrows 2\n{"1 ".repeat(130)}", :meters) fails Problem.too_large(65, 2)
+  expect complaint("ncols {each("0", "-3", "2.5", "1e300")}\nnrows 2\n{six_heights}")
+    == "The header's ncols and nrows have to be whole numbers from 1 to 64."
+}
+
+test "the largest raster is read from one line, or from a line for each height" {
+  heights = "1{each(" ", "\n")}".repeat(4096)
+  expect read("ncols 64\nnrows 64\n{heights}", :meters).terrain.grid
+    == Grid { columns: 64, rows: 64 }
 }
 
 test "with no header, each line is a row" {
@@ -105,7 +128,8 @@ test "a header's mark for holes changes nothing in a raster that has none" (sket
 
 test "a raster is read with the cell width that it gives, or not at all" (digits: u16) {
   width = F64(digits) * each(-1.0, 0.000_001, 0.001, 1.0, 1000.0)
-  reading = read("cellsize {width}\n1 2", :meters) catch _ {
+  lines = each("cellsize {width}", "dx {width}\ndy {width}")
+  reading = read("{lines}\n1 2", :meters) catch _ {
     expect not (0.1 <= width <= 10_000.0)
     return
   }
