@@ -114,10 +114,10 @@ test "a polder that was saved with no shelf goes on it when another is opened" {
   expect polders_to_be_had(tab, () => text_of(tab, ".map-title h2")) == ["Beemster", "Slope"]
 }
 
-type Visit = paste | example | own | dig | undo | redo | reload
+pub type Visit = paste | example | own | dig | undo | redo | reload
 
 // Does that if the page offers it.
-fn Visit.make(self, tab: BrowserTab, turn: Int) {
+pub fn Visit.make(self, tab: BrowserTab, turn: Int) {
   match self {
     :paste => paste_polder(tab, "Polder {turn}")
     :example => {

@@ -1,6 +1,12 @@
 // No polder goes without a word.
-import test_tabs { BrowserTab, css, open_tab }
+import json
+import random
+import test_tabs { BrowserTab, css, open_blank_tab, open_tab }
 
+import ./keeping { Visit }
+import ./rules/plan { Plan }
+import ./rules/shelf { Shelf }
+import ./rules/sketches { strip }
 import ./views/visits { open_two_hollows, text_of }
 
 with test_tabs
@@ -24,7 +30,7 @@ fn warning_in(tab: BrowserTab) -> Text {
 
 fn open_own(tab: BrowserTab, name: Str) {
   tab.click("Your polders")
-  tab.click(css("[role=menuitem]", text: "{name} 3 × 1"))
+  tab.click(css("[role=menuitem]", showing: "{name} "))
 }
 
 test "a full list names the polder that goes next, and opening that keeps it" {
@@ -42,6 +48,42 @@ test "a full list names the polder that goes next, and opening that keeps it" {
   expect names.size == 20 and names.has("P1") and not names.has("P2")
 }
 
+fn numbered(number: Int) -> Plan { Plan("P{number}", strip([0, 20, 10], [0]), 10.0) }
+
+// The list runs from the highest number down to P1, and needn't have the polder that's open.
+fn open_with_list(count: Int, open_number: Int) -> BrowserTab {
+  tab = open_blank_tab()
+  tab.store(:local, "shelf", json.encode(Shelf {
+    plans: List.filled_by(count, at => numbered(count - at)),
+  }))
+
+  tab.store(:local, "plan", json.encode(numbered(open_number)))
+  tab.visit("/")
+  tab
+}
+
+fn listed(tab: BrowserTab) -> List<Plan> {
+  (json.try_decode<Shelf>(tab.stored(:local, "shelf") else "") else panic("there's no list")).plans
+}
+
+test "whatever two tabs do, no polder goes unnamed, and a paste takes all that are named" {
+  set_time_limit(120s)
+  (count, open_number) = each((19, 19), (20, 20), (20, 1), (19, 99), (20, 99))
+  tabs = [open_with_list(count, open_number), open_tab("/")]
+  var dice = random.new(count + open_number)
+  for turn in 0..12 {
+    tab = tabs[dice.below(2)]
+    visit = if turn % 4 == 0 { Visit.paste } else { Visit.all[dice.below(Visit.all.size)] }
+    (warning, earlier, title) = (warning_in(tab), listed(tab), text_of(tab, ".map-title h2"))
+    visit.make(tab, turn)
+    (now, is_same_polder) = (listed(tab), text_of(tab, ".map-title h2") == title)
+    gone = earlier.filter(plan => not now.has(plan) and not (is_same_polder and plan.name == title))
+    expect gone.map(plan => plan.name).filter(name => not warning.contains("“{name}”")) == []
+    if visit == :paste { expect warning.split_text("“").list().size - 1 == gone.size }
+  }
+}
+
+const unread_list = "Your polders couldn't be read, so that list starts empty."
 const unread_polder = "The saved polder couldn't be read, so this is an example."
 
 test "the page says that a saved polder is cut off, and says nothing on a first visit" {
@@ -53,4 +95,23 @@ test "the page says that a saved polder is cut off, and says nothing on a first 
   expect not tab.is_visible(unread_polder)
   tab.reload()
   expect text_of(tab, ".map-title h2") == "Reigerpolder" and tab.is_visible(unread_polder)
+}
+
+test "the page says which save it can't read, whatever is wrong with it" {
+  (tab, key) = (open_with_list(2, 2), each("plan", "shelf"))
+  saved = tab.stored(:local, key) else panic("nothing was saved")
+  damaged = each(
+    Text(saved),
+    "",
+    "null",
+    Text(saved[..saved.size - 1]),
+    saved.replace(`"rows":1`, `"rows":2`),
+    saved.replace("20", "2000000"),
+  )
+
+  tab.store(:local, key, damaged)
+  tab.reload()
+  expect tab.is_visible(unread_polder) == (text_of(tab, ".map-title h2") != "P2")
+  expect tab.is_visible(unread_list) == tab.is_disabled("Your polders")
+  expect (tab.is_visible(unread_polder) or tab.is_visible(unread_list)) == (damaged != saved)
 }
