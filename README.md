@@ -62,8 +62,9 @@ The rest is only tested:
 - The order of a gap's ties, and that the inspector's button digs just those cells and the gap.
 - Which of two frontier cells at one level goes first.
 - The tools, Undo and saving, which follow a plain model through random edits.
-- That two tabs, used at random, lose none of **Your polders**. All that's proved of that list, in
-  shelf.stet, is that adding a polder drops only the last of 20, and removing one drops no other.
+- That two tabs, used at random, lose none of **Your polders** without naming it first. All that's
+  proved of that list, in shelf.stet, is that adding a polder drops only the last of 20, removing
+  one drops no other, and opening one keeps it and drops only those that are next to go.
 - That the step and the selected cell stay within the polder. These two `tested claim`s are checked
   after each event of a page test, and not in the released page.
 - The replay, the rewind, and all that the page draws and says. Page tests compare that with an
@@ -115,6 +116,9 @@ As a check on the claims themselves, generated terrains are also flooded by a se
 - The page opens on the polder that was used last, in any tab. **Your polders** has the last 20 that
   were pasted or changed, each as it was left. Two tabs that change one polder make two of it.
   There's no way to delete one.
+- While that list is full, its menu and the paste dialog name the polder that goes next, and opening
+  that one keeps it. The polder that's open in a tab always gets a place. So if another tab has
+  changed it or pushed it out, it counts as one more, and two may be named.
 - Undo goes back 200 steps, and not past a reload.
 
 ## The code

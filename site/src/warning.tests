@@ -28,11 +28,6 @@ fn warning_in(tab: BrowserTab) -> Text {
   said
 }
 
-fn open_own(tab: BrowserTab, name: Str) {
-  tab.click("Your polders")
-  tab.click(css("[role=menuitem]", showing: "{name} "))
-}
-
 test "a full list names the polder that goes next, and opening that keeps it" {
   set_time_limit(120s)
   tab = open_two_hollows()
@@ -40,7 +35,9 @@ test "a full list names the polder that goes next, and opening that keeps it" {
   expect warning_in(tab) == ""
   paste_named(tab, "P20")
   expect warning_in(tab) == "Your polders is full, and “P1” goes next. Opening it keeps it."
-  open_own(tab, "P1")
+  tab.click("Your polders")
+  tab.click(css("[role=menuitem]:last-child"))
+  expect text_of(tab, ".map-title h2") == "P1"
   expect warning_in(tab) == "Your polders is full, and “P2” goes next. Opening it keeps it."
   paste_named(tab, "P21")
   tab.click("Your polders")
@@ -64,6 +61,14 @@ fn open_with_list(count: Int, open_number: Int) -> BrowserTab {
 
 fn listed(tab: BrowserTab) -> List<Plan> {
   (json.try_decode<Shelf>(tab.stored(:local, "shelf") else "") else panic("there's no list")).plans
+}
+
+test "the menu marks which polder goes next, since several may have one name" {
+  tab = open_with_list(20, each(20, 1))
+  marked = if text_of(tab, ".map-title h2") == "P1" { "P2" } else { "P1" }
+  tab.click("Your polders")
+  expect tab.texts(css("[role=menuitem]", showing: "goes next"))
+    == ["{marked} 3 × 1 cells, 0 changed, 1 outlet goes next"]
 }
 
 test "whatever two tabs do, no polder goes unnamed, and a paste takes all that are named" {

@@ -6,6 +6,7 @@
 .masthead p { margin: 0; color: var(--muted-foreground) }
 
 .choice { display: grid; padding-block: 0.25rem; text-align: start }
+[role=menu] .next-to-go { max-width: 18rem; margin: 0; padding: 0.375rem 0.5rem; white-space: normal }
 
 main { display: grid; grid-template-columns: minmax(0, 1fr) clamp(26rem, 30vw, 30rem); gap: 1.25rem; align-items: start }
 

@@ -30,7 +30,31 @@ pub fn Shelf.remove(edit self, plan: Plan) {
   if @plans.find(plan) is some(place) { _ = @plans.remove(place) }
 }
 
-pub fn Shelf.bring_to_front(edit self, plan: Plan) {
+fn Shelf.bring_to_front(edit self, plan: Plan) {
   @remove(plan)
   @add(plan)
+}
+
+// Goes from one polder to another. Either is none if it's an example, which needs no place.
+pub fn Shelf.move_on(edit self, left: Plan?, opened: Plan?) {
+  claim if opened is some(plan) { @plans.first() == plan }
+
+  // No plan goes unless it could be named beforehand.
+  spec named = (old self).next_to_go(left)
+  claim every earlier in old @plans { @plans.has(earlier) or named.has(earlier) }
+
+  if left is some(plan) { @bring_to_front(plan) }
+  if opened is some(plan) { @bring_to_front(plan) }
+}
+
+// The plans that a new polder would push off. The open one keeps a place, even if another tab has
+// made it the last or taken it off, so there can be two.
+pub fn Shelf.next_to_go(self, open: Plan?) -> List<Plan> {
+  var others = copy self, room = capacity - 1
+  if open is some(plan) {
+    others.remove(plan)
+    room -= 1
+  }
+
+  others.plans[min(room, others.plans.size)..]
 }

@@ -10,3 +10,13 @@ test "the plan that was used longest ago makes room" {
   expect shelf.plans.map(plan => plan.name).join(" ")
     == "21 1 20 18 17 16 15 14 13 12 11 10 9 8 7 6 5 4 3"
 }
+
+test "the open plan is never the next to go, and makes room for itself if it isn't there" {
+  var shelf = Shelf {}
+  for number in 1..=20 { shelf.add(numbered(number)) }
+  expect shelf.next_to_go(none) == [numbered(1)] and shelf.next_to_go(numbered(20)) == [numbered(1)]
+  expect shelf.next_to_go(numbered(1)) == [numbered(2)]
+  expect shelf.next_to_go(numbered(21)) == [numbered(2), numbered(1)]
+  shelf.remove(numbered(7))
+  expect shelf.next_to_go(none) == [] and shelf.next_to_go(numbered(20)) == []
+}

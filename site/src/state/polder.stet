@@ -20,6 +20,7 @@ var history = History<Version>.new(max_steps: 200)
 
 pub live plan = @current.plan
 pub live own_plans = @shelf.value.plans
+pub live next_to_go = @shelf.value.next_to_go(if_own(@plan))
 
 pub live can_undo = @history.can_undo()
 pub live can_redo = @history.can_redo()
@@ -75,9 +76,9 @@ fn save_after(earlier: Version) {
       it.remove(earlier.plan)
       if not is_example(now.plan) { it.add(now.plan) }
     } else {
-      for used in [earlier.plan, now.plan] {
-        if not is_example(used) { it.bring_to_front(used) }
-      }
+      it.move_on(if_own(earlier.plan), if_own(now.plan))
     }
   })
 }
+
+fn if_own(plan: Plan) -> Plan? { if is_example(plan) { none } else { plan } }

@@ -11,6 +11,7 @@ import ../words/sheets { Separators, Sheet }
 import ./buttons { IconButton }
 import ./keys
 import ./paste
+import ./prompts { NextToGo }
 
 pub view Masthead() {
   <header class="masthead">
@@ -32,9 +33,11 @@ pub view Masthead() {
 view OwnMenu() {
   <menus.Menu disabled={polder.own_plans.is_empty()}>
     view label() { "Your polders" <Icon name={icons.chevron_down}/> }
+    <NextToGo/>
     for place, plan in polder.own_plans key place {
       <menus.MenuItem on.click={bench.open(plan)}>
         <span class="choice">{plan.name}<small class="muted">{summary_of(plan)}</small></span>
+        if polder.next_to_go.has(plan) { <span class="badge warning end">"goes next"</span> }
       </menus.MenuItem>
     }
   </menus.Menu>

@@ -11,6 +11,7 @@ import ../rules/terrain { CellWidth, Terrain }
 import ../state/bench
 import ../words/units { meters }
 import ./layers
+import ./prompts { NextToGo }
 
 // The largest grid has room for 240 bytes a cell. A whole survey tile would freeze the page.
 const most_bytes = 1_000_000
@@ -94,6 +95,7 @@ pub view PasteDialog() {
       <Verdict/>
       <FileField/>
       <Details/>
+      <NextToGo/>
       <footer>
         <button type="button" on.click={@is_open = false}>"Cancel"</button>
         <button class="primary" disabled={@attempt is :refused(_) or @width is none}>

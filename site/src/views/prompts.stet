@@ -1,5 +1,6 @@
-// The panels that say what to do next.
+// The panels and warnings that say what to do next.
 import ../state/bench
+import ../state/polder
 
 pub view Introduction() {
   <section class="panel introduction">
@@ -29,4 +30,14 @@ pub view OutletPrompt() {
       <button on.click={bench.add_outlets(it => it.open_whole_edge())}>"Use the whole edge"</button>
     </div>
   </section>
+}
+
+pub view NextToGo() {
+  names = polder.next_to_go.map(plan => "“{plan.name}”")
+  if names.is_empty() { return }
+
+  <p class="next-to-go warning">
+    "Your polders is full, and {names.join(" and ")} "
+    if names.size == 1 { "goes next. Opening it keeps it." } else { "go next. Opening one keeps it." }
+  </p>
 }
