@@ -73,7 +73,7 @@ The rest is only tested:
   class a shape has, but not the color that the style sheets give it.
 
 A saved polder's sizes and heights are checked at run time, as it's read, and one that's wrong gives
-way to an example.
+way to an example. The page then says so, as it does if **Your polders** can't be read.
 
 As a check on the claims themselves, generated terrains are also flooded by a second, plain method.
 
@@ -126,7 +126,7 @@ As a check on the claims themselves, generated terrains are also flooded by a se
 In site/src, rules/ has the method and its claims, drawing/ and words/ turn results into paths and
 text, state/ has the polder and the replay, and views/ has the markup.
 
-The page uses Stet's look, data tables, dialogs, menus, tooltips, shortcuts, icons, file button and
+The page uses Stet's look, data tables, dialogs, menus, toasts, tooltips, shortcuts, icons, file button and
 undo history. It leaves out two parts that might fit. extra/zoomable takes double clicks and the
 arrow keys, which the map needs for digging and for its cursor, so **Heights** enlarges a big map
 instead. extra/panes would add little, since the map sizes itself to the window.

@@ -1,3 +1,4 @@
+import widgets/toasts
 import widgets/tooltips
 
 import ./state/bench
@@ -38,6 +39,7 @@ view Page() {
     </main>
     if paste.is_open { <PasteDialog/> }
     if keys.is_help_open { <Help/> }
+    <toasts.ToastList/>
     <tooltips.Tooltips/>
   </div>
 }

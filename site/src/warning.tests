@@ -1,7 +1,7 @@
 // No polder goes without a word.
 import json
 import random
-import test_tabs { BrowserTab, css, open_blank_tab, open_tab }
+import test_tabs { BrowserTab, css, open_blank_tab, open_tab, wait }
 
 import ./keeping { Visit }
 import ./rules/plan { Plan }
@@ -89,7 +89,7 @@ test "whatever two tabs do, no polder goes unnamed, and a paste takes all that a
 }
 
 const unread_list = "Your polders couldn't be read, so that list starts empty."
-const unread_polder = "The saved polder couldn't be read, so this is an example."
+const unread_polder = "The saved polder couldn't be read, so the page opened an example."
 
 test "the page says that a saved polder is cut off, and says nothing on a first visit" {
   tab = open_tab("/")
@@ -99,6 +99,8 @@ test "the page says that a saved polder is cut off, and says nothing on a first 
   tab.store(:local, "plan", saved[..saved.size / 2])
   expect not tab.is_visible(unread_polder)
   tab.reload()
+  tab.click("To the end")
+  wait(1m)
   expect text_of(tab, ".map-title h2") == "Reigerpolder" and tab.is_visible(unread_polder)
 }
 

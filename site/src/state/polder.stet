@@ -1,5 +1,6 @@
 // The plan that's open, and all that follows from it.
 import storage
+import widgets/toasts
 import extra/undo { History }
 import ../rules/plan { Plan }
 
@@ -38,6 +39,17 @@ pub live deepest = if @study is some(study) {
   max(study.before.deepest(), study.after.deepest())
 } else {
   0
+}
+
+// These stay until they're dismissed, since someone's work is missing.
+task report_unread_saves {
+  if @saved.is_unreadable {
+    toasts.show("The saved polder couldn't be read, so the page opened an example.", kind: :warning, duration: 0s)
+  }
+
+  if @shelf.is_unreadable {
+    toasts.show("Your polders couldn't be read, so that list starts empty.", kind: :warning, duration: 0s)
+  }
 }
 
 pub fn change(make_change: fn(edit Plan)) {
