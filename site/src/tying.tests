@@ -3,7 +3,8 @@ import json
 import test_tabs { BrowserTab, css, open_tab }
 
 import ./rules/plan { Plan }
-import ./rules/sketches { flooded, rough_plan, strip, studied }
+import ./rules/sketches { flooded, rough_plan, strip, studied, terrain_of }
+import ./rules/terrain { Height }
 import ./rules/ties { tied_with }
 import ./views/paths { squared_cells }
 import ./views/visits {
@@ -185,4 +186,27 @@ test "the map marks all the tied cells while their gap or its pond is selected, 
     expect tab.is_visible("Tied with it") == not expected.is_empty()
     expect squared_cells(grid, drawn(tab, ".tied")) == expected.sorted()
   }
+}
+
+// One ditch winds over the whole grid, between walls. Every second cell of it is a sill.
+fn winding_ditch() -> Plan {
+  ground = List.filled_by(4096, cell => {
+    (column, row) = (cell % 64, cell / 64)
+    is_wall = row % 2 == 1 and column != if row % 4 == 1 { 63 } else { 0 }
+    Height(if is_wall { 200 } else if (column + row) % 2 == 0 { 50 } else { 10 })
+  })
+
+  Plan("Ditch", terrain_of(64, ground, [0], joins_corners: false), 10.0)
+}
+
+test "a thousand tied cells on the largest grid are all listed and lowered" {
+  set_time_limit(120s)
+  tab = open_plan(winding_ditch())
+  rows = download(tab, "Ponds").lines()
+  expect rows.size == 1041 and rows[1040].words().list().size == 1039
+  select_by_keys(tab, 64, 63 * 64)
+  expect text_of(tab, ".ties p").contains("It's tied with C63, E63, G63, I63, K63 and 1,034 more")
+  tab.click(lower_all)
+  expect text_of(tab, ".comparison header p, .verdict span")
+    == "1,040 cells, 10,400 m³ dug | 41,600 m³ → 31,200 m³"
 }
