@@ -54,7 +54,7 @@ dug, since ground further along the arrows can then become the gap.
 
 The rest is only tested:
 
-- Reading pasted text, and the downloads.
+- Reading pasted text, and the downloads, including that the ground pastes back as the same grid.
 - Turning cells and centimeters into hectares and cubic meters. Those figures are rounded, so a
   column may differ from its total in the last digit.
 - Which earlier ponds are grouped with which later ones, their names, and which word a row gets.
@@ -126,7 +126,7 @@ As a check on the claims themselves, generated terrains are also flooded by a se
 In site/src, rules/ has the method and its claims, drawing/ and words/ turn results into paths and
 text, state/ has the polder and the replay, and views/ has the markup.
 
-The page uses Stet's look, data tables, dialogs, menus, toasts, tooltips, shortcuts, icons, file button and
-undo history. It leaves out two parts that might fit. extra/zoomable takes double clicks and the
-arrow keys, which the map needs for digging and for its cursor, so **Heights** enlarges a big map
-instead. extra/panes would add little, since the map sizes itself to the window.
+The page uses Stet's look, data tables, dialogs, menus, toasts, tooltips, shortcuts, icons, file
+button and undo history. It leaves out two parts that might fit. extra/zoomable takes double clicks
+and the arrow keys, which the map needs for digging and for its cursor, so **Heights** enlarges a
+big map instead. extra/panes would add little, since the map sizes itself to the window.
