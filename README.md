@@ -107,7 +107,7 @@ As a check on the claims themselves, generated terrains are also flooded by a se
   Pieces of pond 2 are 2a and 2b. Pieces and new ponds go by size, so their names can swap.
 - A change of outlets or of diagonal flow applies to both sides of the comparison.
 - The comparison leaves a pond out only if it has the same level, volume and cells as before. One
-  with the same volume, at another level or on other cells, is "reshaped".
+  that stays a single pond of the same volume is "reshaped", as are ponds that both split and merge.
 - Downloads have commas between cells, and decimal points. With **Dutch separators**, in the CSV
   menu, they all have semicolons and decimal commas, and the lines of a lone column end in a
   semicolon. That switch is off at first, and the browser remembers it.

@@ -1,7 +1,7 @@
 // The plan that's open, and all that follows from it.
 import storage
-import widgets/toasts
 import extra/undo { History }
+import widgets/toasts
 import ../rules/plan { Plan }
 
 import ../examples/examples { Example, is_example }
@@ -44,11 +44,19 @@ pub live deepest = if @study is some(study) {
 // These stay until they're dismissed, since someone's work is missing.
 task report_unread_saves {
   if @saved.is_unreadable {
-    toasts.show("The saved polder couldn't be read, so the page opened an example.", kind: :warning, duration: 0s)
+    toasts.show(
+      "The saved polder couldn't be read, so the page opened an example.",
+      kind: :warning,
+      duration: 0s,
+    )
   }
 
   if @shelf.is_unreadable {
-    toasts.show("Your polders couldn't be read, so that list starts empty.", kind: :warning, duration: 0s)
+    toasts.show(
+      "Your polders couldn't be read, so that list starts empty.",
+      kind: :warning,
+      duration: 0s,
+    )
   }
 }
 
@@ -93,4 +101,6 @@ fn save_after(earlier: Version) {
   })
 }
 
-fn if_own(plan: Plan) -> Plan? { if is_example(plan) { none } else { plan } }
+fn if_own(plan: Plan) -> Plan? {
+  if is_example(plan) { none } else { plan }
+}

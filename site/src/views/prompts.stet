@@ -34,10 +34,15 @@ pub view OutletPrompt() {
 
 pub view NextToGo() {
   names = polder.next_to_go.map(plan => "“{plan.name}”")
+
   if names.is_empty() { return }
 
   <p class="next-to-go warning">
     "Your polders is full, and {names.join(" and ")} "
-    if names.size == 1 { "goes next. Opening it keeps it." } else { "go next. Opening one keeps it." }
+    if names.size == 1 {
+      "goes next. Opening it keeps it."
+    } else {
+      "go next. Opening one keeps it."
+    }
   </p>
 }

@@ -43,7 +43,10 @@ pub fn title_of(study: Study, cell: Cell) -> Text {
 
 pub fn describe_ties(grid: Grid, gap: Cell, tied: [Cell]) -> Text {
   var parts = tied[..min(tied.size, most_ties_named)].map(cell => grid.name_of(cell))
-  if tied.size > most_ties_named { parts.push("{(tied.size - most_ties_named).with_commas()} more") }
+  if tied.size > most_ties_named {
+    parts.push("{(tied.size - most_ties_named).with_commas()} more")
+  }
+
   last = parts.pop() else panic("the gap isn't tied")
   others = if parts.is_empty() {
     "{last}, which holds"
