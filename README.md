@@ -18,6 +18,8 @@ It's written in Stet, whose pages are experimental. It has only been tried in Ch
    If the gap is tied, the inspector says so, and one button lowers all the tied cells.
 4. **Lower** or **raise** a cell. The search replays, and a panel compares pond volumes and drained
    areas with those of the ground as it was pasted, or as it was last kept as the baseline.
+5. Add the pipes that a survey can't see with the **Culvert** tool, or with **Paste culverts**.
+   Remove one in the table of culverts, to see what it would flood if it were blocked.
 
 Changes to the polder can be undone, and results downloaded as CSV. **Your polders** brings back one
 that you worked on earlier. Press `?` for the keys.
@@ -93,12 +95,13 @@ As a check on the claims themselves, generated terrains are also flooded by a se
 - Equal `dx` and `dy` act as `cellsize`, which has to be from 0.1 to 10000 m. If they differ from
   each other or from a `cellsize`, or one is missing, the raster is refused.
 - Water leaves only at outlets, and never over the grid's edge. An outlet takes all that reaches
-  its cell, at that cell's height. There's no rainfall, soil, culvert or pump capacity.
+  its cell, at that cell's height. There's no rainfall or soil, and no pump has a capacity.
 - Water passes diagonally between cells, unless **Diagonal flow** is off.
 - Among frontier cells at one level, wet ones go first, and then the one that has waited longest.
   So a hollow with two equal gaps belongs to the first that's found. Ties can move an area from one
   outlet to another, but never change a level. Land that could drain two ways isn't marked.
-- A pond is all the water that one gap holds back, even if it lies on two sides of that gap.
+- A pond is all the water that one gap holds back, even if it lies on two sides of that gap, or at
+  both ends of a culvert.
 - A gap is *tied* with every other cell along its arrows, the outlet included, whose ground is
   exactly as high. Another pond may lie between them. The inspector names the first five, and counts
   the rest. Lowering them together with the gap is one change, and the **Lower** tool digs one cell.
@@ -120,6 +123,33 @@ As a check on the claims themselves, generated terrains are also flooded by a se
   that one keeps it. The polder that's open in a tab always gets a place. So if another tab has
   changed it or pushed it out, it counts as one more, and two may be named.
 - Undo goes back 200 steps, and not past a reload.
+- The areas in one table all have as many decimals as any of them needs.
+
+## Culverts
+
+- A culvert joins two cells, its ends, at any distance. Water passes between them either way, as
+  between neighbors, whether or not **Diagonal flow** is on. It has no height or capacity, and does
+  nothing to the cells that it passes under. An end may be an outlet, or the end of other culverts.
+- The search reaches a cell's ordinary neighbors first, and then the far ends of its culverts, in
+  reading order. So the order in which culverts were added changes no answer.
+- An end outside the grid is refused, as are ends that are one cell or that touch, even at a corner,
+  and a 201st culvert. A pair that's already there is skipped, even when there are 200.
+- With the tool, Escape, another tool or another polder drops the first end, even if Undo brought
+  that polder. It stays after a second end is refused, so that another can be chosen.
+- A pasted list has two cell names on each line, in either case, with spaces, a tab, a comma or a
+  semicolon between them. It's one change, and one bad line refuses it all. Further columns are
+  ignored, and so are blank lines and any that begin with `from` and `to`, though they count in a
+  line's number. An empty column isn't passed over, so `E6,,E8` is refused.
+- Culverts are earthworks. The baseline has its own, which "Restore the ground" brings back and
+  "Keep as the baseline" replaces. Both sets are saved. Newly pasted heights, the examples and
+  polders that were saved earlier have none.
+- The map shows a culvert's direction from the step at which its From end gets its arrow.
+- The table of culverts is there while the polder has any. From is the end whose arrow goes through
+  the culvert, and Drains is the area of all cells whose arrows do, From included. One that no arrow
+  uses is "unused", and has its ends in reading order. With no outlet, they all are. The largest
+  area comes first, and equal ones go in reading order of From, then To.
+- The Culverts download has the same rows, with an area of 0 for one that's unused. It pastes back
+  as the same culverts, with either separators.
 
 ## The code
 
