@@ -22,7 +22,7 @@ pub spec fn follows_its_arrow(terrain: Terrain, drains: [Drain], cell: Cell) -> 
       and drain.gap == cell
     some(next) => not terrain.is_outlet[cell]
       and 0 <= next < drains.size
-      and terrain.grid.touches(cell, next)
+      and terrain.joins(cell, next)
       and drain.level == max(ground, drains[next].level)
       and drain.outlet == drains[next].outlet
       and drain.gap == if drain.level > ground { drains[next].gap } else { cell }

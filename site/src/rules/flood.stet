@@ -38,12 +38,12 @@ pub type Flood {
   // No other neighbor was taken before that one, so the arrow tells when a cell was reached.
   claim every a in 0..@drains.size {
     every b in 0..@drains.size {
-      if @terrain.grid.touches(a, b) and @drains[a].next is some(next) { @turns[next] <= @turns[b] }
+      if @terrain.joins(a, b) and @drains[a].next is some(next) { @turns[next] <= @turns[b] }
     }
   }
   claim every a in 0..@drains.size {
     every b in 0..@drains.size {
-      if @terrain.grid.touches(a, b) { is_at_rest(@terrain, @drains, a, b) }
+      if @terrain.joins(a, b) { is_at_rest(@terrain, @drains, a, b) }
     }
   }
 
@@ -98,7 +98,7 @@ pub spec fn Flood.is_on_frontier(self, cell: Cell, step: Int) -> Bool {
 
   not @is_taken_by(cell, step)
     and (@terrain.is_outlet[cell]
-      or (any turn, taken in @order { turn < step and @terrain.grid.touches(cell, taken) }))
+      or (any turn, taken in @order { turn < step and @terrain.joins(cell, taken) }))
 }
 
 // The cell that's taken next is on the frontier, and none there has a lower level.
@@ -112,11 +112,11 @@ pub proof fn each_step_takes_the_lowest(flood: Flood, step: Int) {
   }
 }
 
-// A chain of touching cells that ends at an outlet, whether or not it follows the arrows.
+// A chain of neighbors that ends at an outlet, whether or not it follows the arrows.
 pub spec fn is_way_out(terrain: Terrain, way: [Cell]) -> Bool {
   way.size > 0
     and (every cell in way { 0 <= cell < terrain.size() })
-    and (every i in 1..way.size { terrain.grid.touches(way[i - 1], way[i]) })
+    and (every i in 1..way.size { terrain.joins(way[i - 1], way[i]) })
     and terrain.is_outlet[way[way.size - 1]]
 }
 

@@ -24,8 +24,7 @@ test "each step of a replay takes the lowest cell on its frontier" (sketch: Sket
     frontier = flood.order.filter(cell => flood.stage_at(cell, step) == :frontier)
     expect frontier.has(taken)
     expect frontier.all(cell => flood.drains[taken].level <= flood.drains[cell].level)
-    expect flood.terrain.grid.neighbors(taken)
-      .all(cell => flood.stage_at(cell, step + 1) != :unseen)
+    expect flood.terrain.neighbors(taken).all(cell => flood.stage_at(cell, step + 1) != :unseen)
   }
 }
 

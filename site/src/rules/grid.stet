@@ -35,7 +35,7 @@ pub fn Grid.is_on_edge(self, cell: Cell) -> Bool {
   not (0 < @column_of(cell) < @columns - 1 and 0 < @row_of(cell) < @rows - 1)
 }
 
-// Whether water can pass straight from one cell to the other.
+// Whether water can pass straight from one cell to the other, over the ground.
 pub spec fn Grid.touches(self, a: Cell, b: Cell) -> Bool {
   opaque
 

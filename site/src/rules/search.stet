@@ -41,7 +41,7 @@ pub type Search {
   }
   claim every a in 0..@stages.size {
     every b in 0..@stages.size {
-      if @terrain.grid.touches(a, b) and @stages[a] != :unseen and @stages[b] != :unseen {
+      if @terrain.joins(a, b) and @stages[a] != :unseen and @stages[b] != :unseen {
         is_at_rest(@terrain, @drains, a, b)
       }
     }
@@ -60,7 +60,7 @@ pub type Search {
   // No other neighbor was taken before that one.
   claim every a in 0..@stages.size {
     every b in 0..@stages.size {
-      if @terrain.grid.touches(a, b) and @stages[a] != :unseen and @stages[b] == :taken {
+      if @terrain.joins(a, b) and @stages[a] != :unseen and @stages[b] == :taken {
         if @drains[a].next is some(next) { @turns[next] <= @turns[b] }
       }
     }
@@ -78,7 +78,7 @@ pub type Search {
   // Only the latest cell to be taken can have neighbors that are still unseen.
   claim every a in 0..@stages.size {
     every b in 0..@stages.size {
-      if @terrain.grid.touches(a, b) and @stages[a] == :taken and @stages[b] == :unseen {
+      if @terrain.joins(a, b) and @stages[a] == :taken and @stages[b] == :unseen {
         @order.last() == a
       }
     }
@@ -99,7 +99,7 @@ spec fn waits_behind(terrain: Terrain, drains: [Drain], cell: Cell, latest: Cell
 spec fn Search.is_between_steps(self) -> Bool {
   every a in 0..@stages.size {
     every b in 0..@stages.size {
-      if @terrain.grid.touches(a, b) and @stages[a] == :taken { @stages[b] != :unseen }
+      if @terrain.joins(a, b) and @stages[a] == :taken { @stages[b] != :unseen }
     }
   }
 }
@@ -159,7 +159,7 @@ fn Search.step(edit self) {
   claim identical(@terrain, old @terrain)
 
   cell = @take_lowest()
-  neighbors = @terrain.grid.neighbors(cell)
+  neighbors = @terrain.neighbors(cell)
   for at, neighbor in neighbors {
     invariant @order.last() == cell
       and @order.size == old @order.size + 1
@@ -208,9 +208,7 @@ fn Search.take_lowest(edit self) -> Cell {
 
 // Gives a cell its arrow, and raises it to the level of the cell that it drains to if it's lower.
 fn Search.reach(edit self, cell: Cell, from: Cell) {
-  proved require @order.last() == from
-    and @terrain.grid.touches(from, cell)
-    and @stages[cell] == :unseen
+  proved require @order.last() == from and @terrain.joins(from, cell) and @stages[cell] == :unseen
   claim @stages == (old @stages).with_item_at(cell, :frontier)
   claim identical(@order, old @order) and identical(@terrain, old @terrain)
 

@@ -1,4 +1,4 @@
-import ./sketches { Sketch, strip, terrain_of }
+import ./sketches { Sketch, is_piped, strip, terrain_of, with_culverts }
 
 fn levels(terrain: Terrain) -> List<Int> { run(terrain).drains.map(drain => Int(drain.level)) }
 
@@ -27,6 +27,20 @@ test "a hollow with two equal gaps is filled from the first" {
   expect run(strip([0, 30, 10, 10, 30, 0], [0, 5])).order == [0, 5, 1, 2, 3, 4]
 }
 
+test "a culvert lets water under a dam, whichever end is nearer the outlet" {
+  search = run(with_culverts(strip([0, 10, 100, 20, 30], [0]), [(1, 3)]))
+  expect search.order == [0, 1, 3, 4, 2]
+  expect search.drains.map(drain => drain.level) == [0, 10, 100, 20, 30]
+  expect levels(with_culverts(strip([30, 20, 100, 10, 0], [4]), [(1, 3)])) == [30, 20, 100, 10, 0]
+}
+
+test "ordinary neighbors are reached first, and then far ends in reading order" {
+  pairs = [(0, 5), (3, 5), (0, 3)]
+  turns = each([0, 1, 2], [0, 2, 1], [1, 0, 2], [1, 2, 0], [2, 0, 1], [2, 1, 0])
+  terrain = with_culverts(strip([0, 20, 90, 20, 90, 20], [0]), turns.map(turn => pairs[turn]))
+  expect run(terrain).order == [0, 1, 3, 5, 2, 4]
+}
+
 // Drowns the whole terrain, and lets the water run off until nothing changes. It has no frontier,
 // and works out for itself which cells touch.
 fn levels_by_draining(terrain: Terrain) -> List<Int> {
@@ -38,7 +52,9 @@ fn levels_by_draining(terrain: Terrain) -> List<Int> {
     for a in 0..water.size {
       for b in 0..water.size {
         distance = (a % columns - b % columns).pow(2) + (a / columns - b / columns).pow(2)
-        if distance == 1 or (distance == 2 and terrain.grid.joins_corners) {
+        if distance == 1
+            or (distance == 2 and terrain.grid.joins_corners)
+            or is_piped(terrain, a, b) {
           water[a] = min(water[a], max(terrain.ground[a], water[b]))
         }
       }
@@ -50,4 +66,31 @@ fn levels_by_draining(terrain: Terrain) -> List<Int> {
 
 test "the levels are those that are left when a drowned terrain drains" (sketch: Sketch) {
   expect levels(sketch.terrain()) == levels_by_draining(sketch.terrain())
+}
+
+// Searches as README.md says, and returns each cell as it's taken, with the one that it drains to.
+fn plain_search(terrain: Terrain) -> List<(Cell, Cell?)> {
+  cells = terrain.cells()
+  var waiting = cells.filter(cell => terrain.is_outlet[cell])
+  var level = copy terrain.ground, next: List<Cell?> = List.filled(cells.size, none)
+  var taken = List<Cell>()
+  while waiting.min_by(cell => (level[cell], level[cell] == terrain.ground[cell])) is some(lowest) {
+    waiting.retain(cell => cell != lowest)
+    taken.push(lowest)
+    far_ends = cells.filter(cell => is_piped(terrain, lowest, cell))
+    for cell in terrain.grid.neighbors(lowest) + far_ends {
+      if taken.has(cell) or waiting.has(cell) { continue }
+      level[cell] = max(level[cell], level[lowest])
+      next[cell] = lowest
+      waiting.push(cell)
+    }
+  }
+
+  taken.map(cell => (cell, next[cell]))
+}
+
+test "the order and the arrows are those of a plain search" (sketch: Sketch) {
+  search = run(sketch.terrain())
+  expect search.order.map(cell => (cell, search.drains[cell].next))
+    == plain_search(sketch.terrain())
 }

@@ -1,6 +1,7 @@
 // Ways for tests to make terrains.
 import random
 
+import ./culverts { Culverts }
 import ./flood { Flood }
 import ./grid { Cell, Grid }
 import ./plan { Plan }
@@ -22,6 +23,20 @@ pub fn strip(ground: [Height], outlets: [Cell]) -> Terrain {
   terrain_of(ground.size, ground, outlets)
 }
 
+// Pairs that would be refused are left out.
+pub fn culverts_of(grid: Grid, pairs: [(Cell, Cell)]) -> Culverts {
+  var made = Culverts()
+  for (a, b) in pairs {
+    made.add(grid, a, b) catch _ { continue }
+  }
+
+  made
+}
+
+pub fn with_culverts(terrain: Terrain, pairs: [(Cell, Cell)]) -> Terrain {
+  Terrain { ..terrain, culverts: culverts_of(terrain.grid, pairs) }
+}
+
 pub type Few = Int where 1 <= it <= 7
 pub type Rise = Int where -2 <= it <= 3
 
@@ -31,18 +46,26 @@ pub data Sketch {
   rows: Few,
   rises: [Rise; 49],
   outlets: [u8; 3],
+  culverts: List<(u8, u8)>,
   joins_corners: Bool,
 }
 
 pub fn Sketch.terrain(self) -> Terrain {
   size = @columns * @rows
   ground: List<Height> = List.filled_by(size, cell => Height(@rises[cell] * 10))
-  terrain_of(
+  bare = terrain_of(
     @columns,
     ground,
     @outlets.map(outlet => Int(outlet) % size),
     joins_corners: @joins_corners,
   )
+
+  with_culverts(bare, @culverts.map(((a, b)) => (Int(a) % size, Int(b) % size)))
+}
+
+// Whether a terrain has a culvert between two cells, worked out without its own methods.
+pub fn is_piped(terrain: Terrain, a: Cell, b: Cell) -> Bool {
+  terrain.culverts.list.any(pipe => [(a, b), (b, a)].has((pipe.first, pipe.second)))
 }
 
 pub fn flooded(terrain: Terrain) -> Flood { Flood.of(terrain) else panic("it has no outlet") }

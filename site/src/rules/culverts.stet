@@ -1,0 +1,70 @@
+// The pipes that let water pass under a road or a dam.
+import json { Json }
+
+import ./grid { Cell, Grid }
+
+pub const max_culverts = 200
+
+// The ends are in reading order, so a culvert can only be written in one way.
+pub data Culvert { first: Cell, second: Cell }
+pub Culvert is Json
+
+pub fn Culvert.between(a: Cell, b: Cell) -> Culvert {
+  Culvert { first: min(a, b), second: max(a, b) }
+}
+
+fn Culvert.is_before(self, other: Culvert) -> Bool {
+  @first < other.first or (@first == other.first and @second < other.second)
+}
+
+// Cells that only share a corner are too close too, so Diagonal flow never makes a culvert unfit.
+pub fn Culvert.fits(self, grid: Grid) -> Bool {
+  0 <= @first < @second < grid.size()
+    and ((grid.column_of(@first) - grid.column_of(@second)).abs() > 1
+      or (grid.row_of(@first) - grid.row_of(@second)).abs() > 1)
+}
+
+// They're kept in reading order, so nothing can depend on the order in which they were added.
+pub type Culverts { pub readonly list: List<Culvert> = [] }
+  claim @list.size <= max_culverts
+  claim every i in 1..@list.size { @list[i - 1].is_before(@list[i]) }
+
+pub Culverts is Json
+
+pub fn Culverts.new() -> Culverts { Culverts {} }
+
+pub fn Culverts.fit(self, grid: Grid) -> Bool { @list.all(culvert => culvert.fits(grid)) }
+
+pub fn Culverts.join(self, a: Cell, b: Cell) -> Bool { @list.has(Culvert.between(a, b)) }
+
+// The other ends of a cell's culverts, in reading order.
+pub fn Culverts.far_ends(self, cell: Cell) -> List<Cell> {
+  var ends = List<Cell>()
+  for culvert in @list {
+    if culvert.second == cell {
+      ends.push(culvert.first)
+    } else if culvert.first == cell {
+      ends.push(culvert.second)
+    }
+  }
+
+  ends
+}
+
+pub type Refusal = same_cell | touching | too_many
+
+// A pair that's already there is skipped.
+pub fn Culverts.add(edit self, grid: Grid, a: Cell, b: Cell) {
+  require grid.has(a) and grid.has(b)
+
+  culvert = Culvert.between(a, b)
+  if a == b { fail Refusal.same_cell }
+  if not culvert.fits(grid) { fail Refusal.touching }
+  if @list.has(culvert) { return }
+  if @list.size == max_culverts { fail Refusal.too_many }
+  @list.insert(@list.find_where(other => culvert.is_before(other)) else @list.size, culvert)
+}
+
+pub fn Culverts.remove(edit self, a: Cell, b: Cell) {
+  @list.retain(culvert => culvert != Culvert.between(a, b))
+}
