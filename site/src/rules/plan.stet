@@ -1,21 +1,31 @@
 // The document that someone works on: a surveyed polder, and the earthworks that they're trying.
 import json { Json }
 
+import ./culverts { Culverts }
 import ./grid { Cell }
 import ./terrain { CellWidth, Height, Terrain }
 
-// `ground` has the heights after the earthworks. Both sets of heights share the survey's outlets,
-// so any difference between their floods is due to the earthworks.
-pub data Plan { name: Text, cell_width: CellWidth, survey: Terrain, ground: List<Height> }
-  where ground.size == survey.ground.size
+// `ground` and `culverts` are as the earthworks leave them. They share the survey's outlets, so any
+// difference between the two floods is due to the earthworks.
+pub data Plan {
+  name: Text,
+  cell_width: CellWidth,
+  survey: Terrain,
+  ground: List<Height>,
+  culverts: Culverts = Culverts(),
+} where ground.size == survey.ground.size and culverts.fit(survey.grid)
 
 pub Plan is Json
 
 pub fn Plan.new(name: Str, survey: Terrain, cell_width: CellWidth) -> Plan {
-  Plan { name, cell_width, survey, ground: survey.ground }
+  Plan { name, cell_width, survey, ground: survey.ground, culverts: survey.culverts }
 }
 
-pub fn Plan.terrain(self) -> Terrain { Terrain { ..@survey, ground: @ground } }
+pub fn Plan.terrain(self) -> Terrain { Terrain { ..@survey, ground: @ground, culverts: @culverts } }
+
+pub fn Plan.has_earthworks(self) -> Bool {
+  @ground != @survey.ground or @culverts != @survey.culverts
+}
 
 pub fn Plan.changed_cells(self) -> List<Cell> {
   @survey.cells().filter(cell => @ground[cell] != @survey.ground[cell])
@@ -25,6 +35,12 @@ pub fn Plan.changed_cells(self) -> List<Cell> {
 pub fn Plan.earth_moved(self) -> (Int, Int) {
   rises = @changed_cells().map(cell => Int(@ground[cell]) - @survey.ground[cell])
   (rises.sum(rise => max(-rise, 0)), rises.sum(rise => max(rise, 0)))
+}
+
+// How many culverts have been added to the survey's, and how many of those have been removed.
+pub fn Plan.culverts_changed(self) -> (Int, Int) {
+  (before, after) = (@survey.culverts.list, @culverts.list)
+  (after.count(culvert => not before.has(culvert)), before.count(culvert => not after.has(culvert)))
 }
 
 pub fn Plan.set_height(edit self, cell: Cell, height: Height) {
@@ -37,10 +53,13 @@ pub fn Plan.set_height(edit self, cell: Cell, height: Height) {
   @ground[cell] = height
 }
 
-pub fn Plan.restore_ground(edit self) { @ground = @survey.ground }
+pub fn Plan.restore_ground(edit self) {
+  @ground = @survey.ground
+  @culverts = @survey.culverts
+}
 
-// Later earthworks are then compared with the ground as it is now.
-pub fn Plan.keep_ground(edit self) { @survey.ground = @ground }
+// Later earthworks are then compared with the ground and the culverts as they are now.
+pub fn Plan.keep_ground(edit self) { @survey = @terrain() }
 
 pub fn Plan.toggle_outlet(edit self, cell: Cell) {
   @survey.is_outlet[cell] = not @survey.is_outlet[cell]

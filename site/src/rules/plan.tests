@@ -1,4 +1,4 @@
-import ./sketches { terrain_of }
+import ./sketches { culverts_of, terrain_of }
 
 fn basin() -> Plan {
   Plan("Basin", terrain_of(3, [9, 9, 9, 9, 0, 5, 9, 9, 9], []), 10.0)
@@ -17,6 +17,20 @@ test "earthworks can be taken back or kept" {
   plan.set_height(1, 2)
   plan.keep_ground()
   expect plan.changed_cells().is_empty() and plan.survey.ground[1] == 2
+}
+
+test "culverts are earthworks, and can be taken back or kept" {
+  var plan = basin()
+  grid = copy plan.survey.grid
+  plan.culverts = culverts_of(grid, [(0, 2), (0, 8)])
+  expect plan.has_earthworks() and plan.culverts_changed() == (2, 0)
+  plan.keep_ground()
+  kept = copy plan
+  expect not plan.has_earthworks() and plan.survey.culverts.far_ends(0) == [2, 8]
+  plan.culverts = culverts_of(grid, [(0, 2), (1, 7), (3, 5)])
+  expect plan.culverts_changed() == (2, 1) and plan.terrain().culverts.far_ends(0) == [2]
+  plan.restore_ground()
+  expect plan == kept
 }
 
 test "outlets can be put on the edge" {

@@ -3,7 +3,7 @@ import json { Json }
 
 import ./plan { Plan }
 
-// A browser has about 5 MB for a site, and the largest plan takes some 80 KB.
+// A browser has about 5 MB for a site, and the largest plan takes some 90 KB.
 pub const capacity = 20
 
 // The plan that was used last comes first. Two polders that are alike for now each have a place, so

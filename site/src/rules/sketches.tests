@@ -88,4 +88,14 @@ pub fn rough_plan(seed: Int) -> Plan {
   plan
 }
 
+// The same polder with a few culverts, some of which are among its earthworks.
+pub fn piped_plan(seed: Int) -> Plan {
+  var dice = random.new(seed + 1), plan = rough_plan(seed)
+  (grid, size) = (plan.survey.grid, plan.ground.size)
+  pairs = List.filled_by(9, _ => (Int(dice.below(size)), Int(dice.below(size))))
+  plan.survey.culverts = culverts_of(grid, pairs[..5])
+  plan.culverts = culverts_of(grid, pairs[2..])
+  plan
+}
+
 pub fn studied(plan: Plan) -> Study { Study.of(plan) else panic("it has no outlet") }

@@ -1,5 +1,5 @@
 import ./ponds { Pond }
-import ./sketches { Sketch, rough_plan, strip, studied }
+import ./sketches { Sketch, piped_plan, rough_plan, strip, studied }
 import ./terrain { Height }
 
 // Compares two strips that have their outlet in the first cell.
@@ -54,6 +54,16 @@ test "lowering a cell never raises a level, and the changes add up" (
   expect study.changes.sum(change => change.after - change.before)
     == study.after.volume() - study.before.volume()
   expect Set.of(study.names).size == study.after.ponds.size and not study.names.has("")
+}
+
+test "adding a culvert never raises a level" (sketch: Sketch, a: u8, b: u8) {
+  var plan = Plan("Sketch", sketch.terrain(), 10.0)
+  size = plan.ground.size
+  plan.culverts.add(plan.survey.grid, Int(a) % size, Int(b) % size) catch _ { return }
+  study = studied(plan)
+  for cell, drain in study.after.flood.drains {
+    expect drain.level <= study.before.flood.drains[cell].level
+  }
 }
 
 // The places of all the earlier and later ponds that shared cells link to an earlier one.
@@ -118,7 +128,7 @@ fn plain_comparison(study: Study) -> (List<(Int, Text)>, List<Text>) {
 }
 
 test "ponds are matched and named as a plain search for shared cells has them" (seed: u32) {
-  study = studied(rough_plan(seed))
+  study = studied(each(rough_plan(seed), piped_plan(seed)))
   (named, rows) = plain_comparison(study)
   expect study.listing.map(place => (place, study.names[place])) == named
   expect changes(study) == rows

@@ -52,9 +52,14 @@ pub view Comparison(study: Study) {
 
 fn describe_earthworks() -> Text {
   (dug, added) = polder.plan.earth_moved()
-  var parts: List<Text> = [polder.plan.changed_cells().size.with_noun("cell", "cells")]
+  (laid, removed) = polder.plan.culverts_changed()
+  cells = polder.plan.changed_cells().size
+  var parts = List<Text>()
+  if cells > 0 { parts.push(cells.with_noun("cell", "cells")) }
   if dug > 0 { parts.push("{polder.scale.volume(dug)} dug") }
   if added > 0 { parts.push("{polder.scale.volume(added)} added") }
+  if laid > 0 { parts.push("{laid.with_noun("culvert", "culverts")} added") }
+  if removed > 0 { parts.push("{removed.with_noun("culvert", "culverts")} removed") }
   parts.join(", ")
 }
 
