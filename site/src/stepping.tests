@@ -3,9 +3,11 @@ import test_tabs { css }
 
 import ./rules/flood { Flood }
 import ./rules/grid { Cell }
-import ./rules/sketches { rough_plan, studied }
+import ./rules/sketches { is_piped, piped_plan, rough_plan, studied }
 import ./rules/study { Study }
-import ./views/paths { arrows_in, sides_round, sides_where, squared_cells, traced_sides }
+import ./views/paths {
+  arrows_in, cell_under, pointing, sides_round, sides_where, squared_cells, strokes, traced_sides,
+}
 import ./views/visits { drawn, in_meters, open_plan, text_of }
 
 with test_tabs
@@ -15,11 +17,12 @@ fn reached_by(flood: Flood, step: Int) -> List<Cell> {
   flood.terrain.cells().filter(cell => {
     flood.terrain.is_outlet[cell]
       or flood.terrain.grid.neighbors(cell).any(other => taken.has(other))
+      or taken.any(other => is_piped(flood.terrain, cell, other))
   })
 }
 
 test "the map has each step's frontier and water" {
-  plan = rough_plan(each(1, 4, 9))
+  plan = each(rough_plan(1), rough_plan(4), rough_plan(9), piped_plan(1))
   (tab, study, grid) = (open_plan(plan), studied(plan), plan.survey.grid)
   flood = study.after.flood
   depths = flood.order.map(cell => max(flood.depth(cell), study.before.flood.depth(cell)))
@@ -50,7 +53,7 @@ test "the map has each step's frontier and water" {
 }
 
 test "each cell that's been reached has its arrow, in its outlet's color" {
-  plan = rough_plan(each(1, 4, 9))
+  plan = each(rough_plan(1), rough_plan(4), rough_plan(9), piped_plan(1))
   (tab, flood, grid) = (open_plan(plan), studied(plan).after.flood, plan.survey.grid)
   outlets = plan.survey.cells().filter(cell => plan.survey.is_outlet[cell])
   for step in 0..=grid.size() {
@@ -63,7 +66,9 @@ test "each cell that's been reached has its arrow, in its outlet's color" {
       cells =
         reached.filter(cell => (outlets.find(flood.drains[cell].outlet) else never) % 6 == hue)
       expect arrows_in(grid, drawn(tab, ".arrows.outlet-{hue}"))
-        == cells.filter_map(cell => some((cell, try flood.drains[cell].next)))
+        == cells
+          .filter_map(cell => some((cell, try flood.drains[cell].next)))
+          .filter(((cell, next)) => not is_piped(flood.terrain, cell, next))
     }
 
     expect traced_sides(drawn(tab, ".divides")) == sides_where(grid, (cell, beside) => {
@@ -72,6 +77,25 @@ test "each cell that's been reached has its arrow, in its outlet's color" {
         and reached.has(other)
         and flood.drains[cell].outlet != flood.drains[other].outlet
     })
+  }
+}
+
+test "each culvert is drawn, with its direction once the search has used it" {
+  plan = piped_plan(each(1, 4, 9))
+  (tab, flood, grid) = (open_plan(plan), studied(plan).after.flood, plan.survey.grid)
+  ends = plan.culverts.list.map(culvert => (culvert.first, culvert.second))
+  expect strokes(drawn(tab, ".pipes"))
+      .map(line => (cell_under(grid, line[0]), cell_under(grid, line[1])))
+    == ends
+  expect tab.texts(css(".legend li")).has("Culvert") and drawn(tab, ".directions") != ""
+  for step in 0..=grid.size() {
+    tab.type("Step", "{step}")
+    used = reached_by(flood, step)
+      .filter_map(cell => some((cell, try flood.drains[cell].next)))
+      .filter(((cell, next)) => is_piped(flood.terrain, cell, next))
+    heads = strokes(drawn(tab, ".directions"))
+    expect heads.size == used.size
+    expect used.all(((from, to)) => heads.any(head => pointing(grid, head, from, to)))
   }
 }
 

@@ -4,6 +4,7 @@
   --gap: #d9480f;
   --tie: #e0007a;
   --shore: #1c6a9e;
+  --pipe: #fff3bf;
 }
 
 .ground-0 { --tint: #76a57a }
@@ -89,6 +90,15 @@
   .arrows { stroke: var(--hue); stroke-width: 0.9; opacity: 0.75 }
 }
 
+.culvert-layer {
+  path { vector-effect: non-scaling-stroke }
+  .pipe-edges { stroke: var(--ink); stroke-width: 5 }
+  .pipes { stroke: var(--pipe); stroke-width: 2.5 }
+  .mouth-edges { stroke: var(--ink); stroke-width: clamp(7px, var(--cell) * 0.5, 14px) }
+  .mouths { stroke: var(--pipe); stroke-width: clamp(4px, var(--cell) * 0.5 - 3px, 11px) }
+  .directions { fill: var(--ink); stroke: var(--pipe) }
+}
+
 .pin {
   position: absolute;
   left: calc((var(--column) + 0.5) * var(--cell));
@@ -128,9 +138,10 @@
 .hovered, #cursor { width: var(--cell); height: var(--cell) }
 .hovered { box-shadow: inset 0 0 0 2px white, 0 0 0 1px var(--ink) }
 
-/* The numbers need room, so a large map scrolls. The pins move up, out of their way. */
+/* The numbers need room, so a large map scrolls. The pins move up and the culverts down, out of their way. */
 .with-heights { --smallest-cell: 40px; max-height: calc(var(--map-height) + 2rem); margin-bottom: 0.25rem }
 .with-heights :is(.gap-pin, .outlet-pin) { margin-top: calc(var(--cell) * -0.42); --size: min(var(--cell) * 0.45, 1.5rem) }
+.with-heights .culvert-layer { translate: 0 6px }
 .heights { fill: var(--ink); font-size: 5px; text-anchor: middle }
 .with-heights .map-sheet .arrows { stroke-width: 0.6 }
 .with-heights :is(.way-out, .way-out-edge) { opacity: 0.3 }
@@ -164,6 +175,7 @@
   &.frontier { border: 1.5px solid #e08600; background: #f7cd7c }
   &.tie { border: 2px solid var(--tie); background: #ffbee1 }
   &.divide { height: 2.5px; background: var(--ink); box-shadow: 0 0 0 1px white }
+  &.pipe { width: 1rem; height: 6px; border: 1.5px solid var(--ink); border-radius: 3px; background: var(--pipe) }
   &.dug { border: 1.5px solid #6d28d9; background: #cdb8f5 }
   &.built { border: 1.5px solid #5c3310; background: #a98a63 }
   &.now-dry { background: repeating-linear-gradient(-45deg, var(--shore) 0 1px, #d9deae 1px 4px) }

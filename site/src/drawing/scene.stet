@@ -52,13 +52,30 @@ pub fn ground_layers(terrain: Terrain, limits: [Height]) -> List<List<Cell>> {
   layers
 }
 
-// Short arrows sit on the line between two cells, which leaves their middles free for numbers.
+// Short arrows sit on the line between two cells, which leaves their middles free for numbers. One
+// that goes through a culvert is drawn with that.
 pub fn arrows(outcome: Outcome, cells: [Cell], are_short: Bool) -> Text {
   (tail, tip) = if are_short { (8, 12) } else { (-4, 6) }
   var path = ""
   for cell in cells {
     next = outcome.flood.drains[cell].next else continue
+    if outcome.flood.through_culvert(cell) is not none { continue }
     path.add(shapes.arrow(outcome.flood.terrain.grid, cell, next, tail, tip))
+  }
+
+  path
+}
+
+// An arrowhead on each culvert that the search has used by that step.
+pub fn culvert_directions(outcome: Outcome, step: Int) -> Text {
+  flood = outcome.flood
+  var path = ""
+  for culvert in flood.terrain.culverts.list {
+    for (from, to) in [(culvert.first, culvert.second), (culvert.second, culvert.first)] {
+      if flood.drains[from].next == to and flood.stage_at(from, step) != :unseen {
+        path.add(shapes.arrowhead(flood.terrain.grid, from, to))
+      }
+    }
   }
 
   path

@@ -1,4 +1,5 @@
 // A finished search, and the rules that it keeps.
+import ./culverts { Culvert }
 import ./drain { Drain, follows_its_arrow, is_at_rest, names_real_cells }
 import ./grid { Cell }
 import ./search { Stage }
@@ -67,6 +68,15 @@ pub fn Flood.depth(self, cell: Cell) -> Int {
   claim result >= 0
 
   @drains[cell].level - @terrain.ground[cell]
+}
+
+// The far end that a cell's arrow points at, if it goes through a culvert. Any other arrow is too
+// short to be one, which is quicker to see than that it's not in the list.
+pub fn Flood.through_culvert(self, cell: Cell) -> Cell? {
+  require 0 <= cell < @size()
+
+  next = try @drains[cell].next
+  if Culvert.between(cell, next).fits(@terrain.grid) { next } else { none }
 }
 
 // Steps count from 1, so that step 0 is the moment before any cell is taken.

@@ -29,6 +29,7 @@ pub live can_redo = @history.can_redo()
 pub live terrain = @plan.terrain()
 pub live grid = @plan.survey.grid
 pub live has_earthworks = @plan.has_earthworks()
+pub live has_culverts = not @plan.culverts.list.is_empty()
 pub live scale = Scale { cell_width: @plan.cell_width, grid_size: @grid.size() }
 
 // This is none until there's an outlet.

@@ -49,6 +49,7 @@ pub view Legend() {
     if not bench.tied_cells.is_empty() { <li><span class="swatch tie"></span>"Tied with it"</li> }
     <li><span class="outlet-pin outlet-0"><Icon name={icons.fan}/></span>"Outlet"</li>
     <li><span class="swatch divide"></span>"Divide"</li>
+    if polder.has_culverts { <li><span class="swatch pipe"></span>"Culvert"</li> }
     if polder.has_earthworks {
       <li><span class="swatch dug"></span>"Lowered"</li>
       <li><span class="swatch built"></span>"Raised"</li>

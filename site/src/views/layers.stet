@@ -7,6 +7,7 @@ import ../rules/outcome { Outcome }
 import ../rules/terrain { Height, Terrain }
 import ../state/display
 import ../state/polder
+import ../state/replay
 import ../words/units { bare_meters }
 
 pub view Tiles(land: Terrain, limits: List<Height>) {
@@ -75,6 +76,22 @@ pub view Earthworks() {
   }
   <path class="lowered" d={squares(polder.grid, lowered, inset: 1)}/>
   <path class="raised" d={squares(polder.grid, raised, inset: 1)}/>
+}
+
+pub view Culverts() {
+  live ends = polder.plan.culverts.list.map(culvert => [culvert.first, culvert.second])
+  live pipes = @ends.map(pair => shapes.line_through(polder.grid, pair)).join("")
+  live mouths = shapes.dots(polder.grid, @ends.flat_map(pair => pair))
+
+  <g class="culvert-layer">
+    <path class="pipe-edges" d={@pipes}/>
+    <path class="mouth-edges" d={@mouths}/>
+    <path class="pipes" d={@pipes}/>
+    <path class="mouths" d={@mouths}/>
+    if polder.study is some(study) {
+      <path class="directions" d={scene.culvert_directions(study.after, replay.step)}/>
+    }
+  </g>
 }
 
 pub view Heights() {

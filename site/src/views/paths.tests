@@ -122,3 +122,15 @@ pub fn arrows_in(grid: Grid, path: Str) -> List<(Cell, Cell)> {
 
   arrows.sorted()
 }
+
+// Whether a triangle, whose tip comes first, is just outside one cell and on its way to another.
+pub fn pointing(grid: Grid, triangle: [Point], from: Cell, to: Cell) -> Bool {
+  (start, end) = (middle_of(grid, from), middle_of(grid, to))
+  (tip, base) = (triangle[0], halfway(triangle[1], triangle[2]))
+  detour = distance(start, base) + distance(base, tip) + distance(tip, end) - distance(start, end)
+  distance(start, base) < 12.0 and distance(base, tip) > 3.0 and detour < 1.0
+}
+
+fn distance(one: Point, other: Point) -> F64 {
+  F64((one.0 - other.0).pow(2) + (one.1 - other.1).pow(2)).sqrt()
+}
