@@ -59,7 +59,9 @@ test "the replay's keys stay within the search" {
 
 test "there's a key for each tool, for the heights and for Redo" {
   tab = open_two_hollows()
-  for (key, tool) in [("l", "Lower"), ("r", "Raise"), ("o", "Outlet"), ("i", "Inspect")] {
+  for (key, tool) in [
+    ("l", "Lower"), ("r", "Raise"), ("o", "Outlet"), ("c", "Culvert"), ("i", "Inspect"),
+  ] {
     tab.press_in("Polder map", key)
     expect text_of(tab, ".toolbar [aria-pressed=true]") == tool
   }

@@ -36,4 +36,5 @@ button.ghost:disabled { background: none }
 @media (width < 40rem) {
   .page { padding: 0.75rem 0.5rem }
   .board, .panel { padding: 0.625rem }
+  .toolbar .segmented svg { display: none }
 }

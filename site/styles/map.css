@@ -97,6 +97,8 @@
   .mouth-edges { stroke: var(--ink); stroke-width: clamp(7px, var(--cell) * 0.5, 14px) }
   .mouths { stroke: var(--pipe); stroke-width: clamp(4px, var(--cell) * 0.5 - 3px, 11px) }
   .directions { fill: var(--ink); stroke: var(--pipe) }
+  .first-end-edge { stroke: var(--ink); stroke-width: 18 }
+  .first-end { stroke: #ffd43b; stroke-width: 13 }
 }
 
 .pin {
@@ -150,6 +152,7 @@
 .map-title h2 { margin: 0; font-family: var(--font-heading); font-size: 1.125rem }
 .map-title > * { overflow: hidden; text-overflow: ellipsis }
 .extent { color: var(--muted-foreground) }
+.next-end { font-weight: 600 }
 .readout { flex: 1; text-align: right; font-variant-numeric: tabular-nums }
 
 .legend {

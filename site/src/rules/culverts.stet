@@ -53,6 +53,15 @@ pub fn Culverts.far_ends(self, cell: Cell) -> List<Cell> {
 
 pub type Refusal = same_cell | touching | too_many
 
+// `one` and `other` are the names of the ends.
+pub fn Refusal.message(self, one: Str, other: Str) -> Text {
+  match self {
+    :same_cell => "Both ends are the same cell, {one}."
+    :touching => "{one} and {other} touch. A culvert's ends need a cell between them."
+    :too_many => "A polder can have up to {max_culverts} culverts, and {one} to {other} would be one more."
+  }
+}
+
 // A pair that's already there is skipped.
 pub fn Culverts.add(edit self, grid: Grid, a: Cell, b: Cell) {
   require grid.has(a) and grid.has(b)

@@ -1,5 +1,8 @@
 // What a person can do with the polder. Each function keeps the plan, the replay and the selection
 // in step.
+import widgets/toasts
+
+import ../rules/culverts { Culverts }
 import ../rules/grid { Cell }
 import ../rules/plan { Plan }
 import ../rules/ponds { Pond }
@@ -13,16 +16,21 @@ pub table Tool | label: Str | hint: Literal {
   lower        | "Lower"    | "Click a cell to dig it out"
   raise        | "Raise"    | "Click a cell to build it up"
   outlet       | "Outlet"   | "Click a cell to add or remove an outlet"
+  culvert      | "Culvert"  | "Click one end of a culvert, and then the other"
 }
 
 pub var selected: Cell? = none
 pub var tool = Tool.inspect
+
+// The end that's been chosen for a new culvert, until the other one is.
+pub var first_end: Cell? = none
 
 // How many centimeters one click lowers or raises a cell by.
 pub var spadeful = 10
 
 // The inspector and the map look the selected cell up, whichever polder is open.
 tested claim if @selected is some(cell) { polder.grid.has(cell) }
+tested claim if @first_end is some(cell) { polder.grid.has(cell) and @tool == :culvert }
 
 // The cells that the selected pond's gap is tied with.
 pub live tied_cells: List<Cell> = if polder.study is some(study)
@@ -33,14 +41,19 @@ pub live tied_cells: List<Cell> = if polder.study is some(study)
   []
 }
 
-pub fn pick_up(chosen: Tool) { @tool = chosen }
+pub fn pick_up(chosen: Tool) {
+  if chosen != @tool { drop_first_end() }
+  @tool = chosen
+}
+
+pub fn drop_first_end() { @first_end = none }
 pub fn set_spadeful(centimeters: Int) { @spadeful = centimeters }
 
 // A polder that has no outlet needs one before anything else.
 task offer_outlet_tool {
   run while polder.study is none
 
-  @tool = :outlet
+  pick_up(:outlet)
 }
 
 pub fn use_tool(cell: Cell) {
@@ -50,8 +63,32 @@ pub fn use_tool(cell: Cell) {
     :lower => move_earth(cell, -@spadeful)
     :raise => move_earth(cell, @spadeful)
     :outlet => change(it => it.toggle_outlet(cell))
+    :culvert => choose_end(cell)
   }
 }
+
+// After a refusal the first end stays, so that another second one can be chosen.
+fn choose_end(cell: Cell) {
+  first = @first_end else {
+    @first_end = cell
+    return
+  }
+
+  (one, other) = (polder.grid.name_of(first), polder.grid.name_of(cell))
+  var culverts = copy polder.plan.culverts
+  if culverts.join(first, cell) {
+    toasts.show("There's already a culvert between {one} and {other}.")
+  }
+
+  culverts.add(polder.grid, first, cell) catch refusal {
+    return toasts.show(refusal.message(one, other), kind: :warning)
+  }
+
+  drop_first_end()
+  set_culverts(culverts)
+}
+
+pub fn set_culverts(culverts: Culverts) { change(it => it.culverts = culverts) }
 
 pub fn move_earth(cell: Cell, centimeters: Int) {
   set_height(cell, Height.of(polder.plan.ground[cell] + centimeters) else return)
@@ -70,13 +107,13 @@ pub fn lower_together(gap: Cell) {
 
 pub fn add_outlets(add: fn(edit Plan)) {
   change(add)
-  @tool = :inspect
+  pick_up(:inspect)
 }
 
 pub fn open(chosen: Plan) {
   polder.open(chosen)
   @selected = none
-  @tool = if polder.study is none { :outlet } else { :inspect }
+  pick_up(if polder.study is none { :outlet } else { :inspect })
   replay.restart()
 }
 
@@ -88,7 +125,9 @@ pub fn redo() { replay_after(() => polder.step_forward()) }
 // would mean another cell or none at all.
 fn replay_after(update: fn()) {
   before = copy polder.terrain
+  opening = copy polder.opening
   update()
+  if polder.opening != opening { drop_first_end() }
   if (polder.grid.columns, polder.grid.rows) != (before.grid.columns, before.grid.rows) {
     @selected = none
   }

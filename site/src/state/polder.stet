@@ -20,6 +20,7 @@ var current = Version { plan: @saved.value }
 var history = History<Version>.new(max_steps: 200)
 
 pub live plan = @current.plan
+pub live opening = @current.opening
 pub live own_plans = @shelf.value.plans
 pub live next_to_go = @shelf.value.next_to_go(if_own(@plan))
 

@@ -19,6 +19,7 @@ const commands: List<Command<Shortcut>> = [
   Command { id: :pick_up(:lower), label: "Lower", keys: "l" },
   Command { id: :pick_up(:raise), label: "Raise", keys: "r" },
   Command { id: :pick_up(:outlet), label: "Outlet", keys: "o" },
+  Command { id: :pick_up(:culvert), label: "Culvert", keys: "c" },
   Command { id: :undo, label: "Undo", keys: "mod+z" },
   Command { id: :redo, label: "Redo", keys: "mod+shift+z" },
   Command { id: :help, label: "Help", keys: "?" },
@@ -30,6 +31,7 @@ pub var is_help_open = false
 pub fn show_help() { @is_help_open = true }
 
 pub fn press(event: KeyEvent) {
+  if event.key == "Escape" { bench.drop_first_end() }
   match @listener.press(event, commands) else return {
     :play => replay.toggle()
     :back => replay.go_to(replay.step - 1)
@@ -58,7 +60,10 @@ pub view Help() {
       </li>
     </ol>
     <p>
-      "This shows the most water that the ground can hold, with outlets that take all that reaches them. It knows nothing of rainfall, soil, culverts or a pump's capacity."
+      "This shows the most water that the ground can hold, with outlets that take all that reaches them. It knows nothing of rainfall, soil or a pump's capacity."
+    </p>
+    <p>
+      "A survey doesn't show culverts, so add them yourself. A culvert's two ends are neighbors, however far apart they are. Escape drops a first end that you've chosen."
     </p>
     <h3>"Keys"</h3>
     <p>"On the map, the arrow keys choose a cell, and Enter clicks it."</p>

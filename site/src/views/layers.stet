@@ -5,6 +5,7 @@ import ../drawing/tints
 import ../rules/grid { Cell }
 import ../rules/outcome { Outcome }
 import ../rules/terrain { Height, Terrain }
+import ../state/bench
 import ../state/display
 import ../state/polder
 import ../state/replay
@@ -90,6 +91,10 @@ pub view Culverts() {
     <path class="mouths" d={@mouths}/>
     if polder.study is some(study) {
       <path class="directions" d={scene.culvert_directions(study.after, replay.step)}/>
+    }
+    if bench.first_end is some(cell) {
+      <path class="first-end-edge" d={shapes.dots(polder.grid, [cell])}/>
+      <path class="first-end" d={shapes.dots(polder.grid, [cell])}/>
     }
   </g>
 }

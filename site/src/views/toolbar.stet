@@ -44,6 +44,7 @@ view ToolIcon(tool: Tool) {
     :lower => <Icon name={icons.shovel}/>
     :raise => <Icon name={icons.mountain}/>
     :outlet => <Icon name={icons.fan}/>
+    :culvert => <Icon name={icons.cylinder}/>
   }
 }
 

@@ -12,6 +12,7 @@ import json
 import test_tabs { BrowserTab, css, open_blank_tab, open_tab, role }
 
 import ../rules/plan { Plan }
+import ./paths { strokes }
 
 pub fn open_two_hollows() -> BrowserTab {
   tab = open_tab("/")
@@ -68,6 +69,36 @@ pub fn select_by_keys(tab: BrowserTab, columns: Int, cell: Int) {
   tab.press_in("Polder map", "escape")
   for _ in 0..=cell / columns { tab.press("down") }
   for _ in 0..cell % columns { tab.press("right") }
+}
+
+// Moves the map's cursor to a cell such as "AA5", with no Escape, and presses Enter there.
+pub fn choose_by_keys(tab: BrowserTab, name: Str) {
+  if tab.count(css(".cursor")) == 0 { tab.press_in("Polder map", "down") }
+  (x, y) = strokes(drawn(tab, ".cursor"))[0][0]
+  letters = name.bytes.filter(byte => not byte.is_digit())
+  column = letters.sum(letter => Int(letter - 'A')) + 26 * (letters.size - 1)
+  row = (name[letters.size..].to_int() else panic("it has no row")) - 1
+  (across, down) = (column - x / 20, row - y / 20)
+  tab.focus("Polder map")
+  for _ in 0..across.abs() { tab.press(if across > 0 { "right" } else { "left" }) }
+  for _ in 0..down.abs() { tab.press(if down > 0 { "down" } else { "up" }) }
+  tab.press("enter")
+}
+
+pub fn add_culvert(tab: BrowserTab, one: Str, other: Str) {
+  tab.click(role(:button, "Culvert"))
+  choose_by_keys(tab, one)
+  choose_by_keys(tab, other)
+}
+
+// Pastes heights for cells that are 10 m wide, and marks the outlets.
+pub fn paste_heights(heights: Str, outlets: [Str]) -> BrowserTab {
+  tab = open_tab("/")
+  tab.paste("Polder map", heights)
+  tab.type("Cell width (m)", "10")
+  tab.click("Use these heights")
+  for outlet in outlets { choose_by_keys(tab, outlet) }
+  tab
 }
 
 pub fn download(tab: BrowserTab, label: Str) -> Text {

@@ -1,0 +1,118 @@
+// The Culvert tool.
+import test_tabs { BrowserTab, css, open_tab, wait }
+
+import ./rules/plan { Plan }
+import ./rules/sketches { strip, terrain_of, with_culverts }
+import ./rules/terrain { Height }
+import ./views/visits {
+  add_culvert, choose_by_keys, click_cell, download, drawn, figures, open_plan, paste_heights,
+  text_of,
+}
+
+with test_tabs
+
+fn open_dam() -> BrowserTab {
+  open_plan(Plan("Dam", strip([0, 10, 100, 20, 30], [0]), 10.0))
+}
+
+test "two clicks add a culvert, as one change that replays the search" {
+  tab = open_dam()
+  tab.click("Culvert")
+  click_cell(tab, "D1")
+  expect drawn(tab, ".first-end") == "M70 10h0" and tab.is_disabled("Undo")
+  expect text_of(tab, ".next-end") == "Culvert from D1: choose its other end"
+  click_cell(tab, "B1")
+  expect drawn(tab, ".pipes") == "M30 10L70 10" and drawn(tab, ".mouths") == "M30 10h0M70 10h0"
+  expect tab.count(css(".first-end")) == 0 and text_of(tab, ".next-end") == ""
+  expect tab.is_visible("Pause")
+  tab.click("Undo")
+  expect drawn(tab, ".pipes") == "" and tab.is_disabled("Undo")
+}
+
+test "Escape, another tool or another polder drops the first end, and nothing else does" {
+  tab = open_dam()
+
+  // This has the dam's shape, so only its being another polder can drop the end.
+  tab.paste("Polder map", "0 1 2 3 4")
+  tab.click("Use these heights")
+  tab.click("Use the lowest edge cell")
+  tab.click("Culvert")
+  choose_by_keys(tab, "B1")
+  tab.click("Culvert")
+  tab.click("Diagonal flow")
+  tab.click("Undo")
+  expect tab.count(css(".first-end")) == 1
+  match each("escape", "escape elsewhere", "tool", "example", "no outlet", "redo") {
+    "escape" => tab.press_in("Polder map", "escape")
+    "escape elsewhere" => tab.press_in("Heights", "escape")
+    "tool" => tab.click("Lower")
+    "example" => {
+      tab.click("Examples")
+      tab.click("Two hollows")
+    }
+    "no outlet" => tab.click("Undo")
+    else => {
+      for button in ["Undo", "Undo", "Culvert"] { tab.click(button) }
+      choose_by_keys(tab, "B1")
+      expect tab.count(css(".first-end")) == 1
+      tab.click("Redo")
+    }
+  }
+
+  expect tab.count(css(".first-end")) == 0
+  tab.click("Culvert")
+  choose_by_keys(tab, "D1")
+  expect drawn(tab, ".pipes") == ""
+}
+
+test "in Reigerpolder, ends that touch are refused, and Escape adds nothing" {
+  tab = open_tab("/")
+  add_culvert(tab, "E6", "F7")
+  expect tab.is_visible("E6 and F7 touch. A culvert's ends need a cell between them.")
+  choose_by_keys(tab, "E6")
+  expect tab.is_visible("Both ends are the same cell, E6.")
+  expect drawn(tab, ".first-end") == "M90 110h0"
+  tab.press("escape")
+  expect tab.count(css(".first-end")) == 0 and drawn(tab, ".pipes") == ""
+  expect tab.is_disabled("Undo")
+}
+
+test "the tool skips a pair that's there, and refuses a 201st" {
+  level = terrain_of(16, List.filled(256, Height(0)), [0])
+  pairs = [(0, 2)] + List.filled_by(199, place => (255, place))
+  tab = open_plan(Plan("Full", with_culverts(level, pairs), 10.0))
+  add_culvert(tab, "C1", "A1")
+  expect tab.is_visible("There's already a culvert between C1 and A1.")
+  add_culvert(tab, "A1", "D1")
+  expect tab.is_visible("A polder can have up to 200 culverts, and A1 to D1 would be one more.")
+  expect tab.is_disabled("Undo")
+}
+
+test "a gap can be tied through a culvert, and the dam isn't dug with it" {
+  tab = paste_heights("0 0.4 1.0 0.4 0.1", ["A1"])
+  add_culvert(tab, "B1", "D1")
+  expect figures(tab, ".pond-changes") == "1 smaller | 150 m³ | 30 m³ | −120 m³"
+  tab.click("To the end")
+  tab.click("Inspect")
+  choose_by_keys(tab, "E1")
+  wait(1s)
+  expect tab.is_visible("Step 3 of 5")
+    and figures(tab, ".ponds") == "1 | D1 tied | 0.40 m | 100 m² | 30 m³"
+  expect text_of(tab, ".ties p").ends_with("It's tied with B1, which holds the same level.")
+  tab.click("Lower them together by 10 cm")
+  expect figures(tab, ".ponds") == "1 | D1 tied | 0.30 m | 100 m² | 20 m³"
+  expect text_of(tab, ".heights text") == "0.00 | 0.30 | 1.00 | 0.30 | 0.10"
+  tab.click("Restore the ground")
+  add_culvert(tab, "B1", "E1")
+  expect figures(tab, ".ponds") == "1 | B1 | 0.40 m | 100 m² | 30 m³"
+}
+
+test "a culvert can make one pond of two" {
+  tab = paste_heights("0 0.5 0.2 1.0 0.1", ["A1"])
+  expect figures(tab, ".ponds")
+    == "1 | D1 | 1.00 m | 100 m² | 90 m³ | 2 | B1 | 0.50 m | 100 m² | 30 m³"
+  add_culvert(tab, "C1", "E1")
+  expect figures(tab, ".ponds") == "1 | B1 | 0.50 m | 200 m² | 70 m³"
+  expect figures(tab, ".pond-changes") == "1 + 2 merged | 120 m³ | 70 m³ | −50 m³"
+  expect download(tab, "Water depths") == "0.00,0.00,0.30,0.00,0.40\n"
+}
