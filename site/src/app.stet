@@ -12,7 +12,7 @@ import ./views/masthead { Masthead }
 import ./views/paste { PasteDialog }
 import ./views/player { Player }
 import ./views/prompts { Introduction, OutletPrompt }
-import ./views/tables { Outlets, Ponds }
+import ./views/tables { Culverts, Outlets, Ponds }
 import ./views/toolbar { Toolbar }
 
 view Page() {
@@ -59,5 +59,7 @@ view Panels() {
     } else {
       <OutletPrompt/>
     }
+
+    if polder.has_culverts { <Culverts/> }
   </div>
 }

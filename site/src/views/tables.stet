@@ -1,9 +1,10 @@
-// The ponds and the outlets, as the finished search has them.
+// The ponds, the outlets and the culverts, as the finished search has them.
 import fields
 import icons { Icon }
-import extra/data_table { column }
+import extra/data_table { actions_column, column }
 
 import ../drawing/scene { hue_of }
+import ../rules/flows { Flow }
 import ../rules/grid { Cell }
 import ../rules/study { Study }
 import ../rules/ties { tied_with }
@@ -97,6 +98,52 @@ pub view Outlets(study: Study) {
       }
     </Figures>
   </section>
+}
+
+// With no outlet there are no arrows, so every culvert is unused.
+pub view Culverts() {
+  live rows = if polder.study is some(study) {
+    flows.find(study.after.flood)
+  } else {
+    polder.plan.culverts.list.map(Flow.unused)
+  }
+
+  live columns = [
+    column("from", "From", sortable: false),
+    column("to", "To", sortable: false),
+    column("area", "Drains"),
+    actions_column("Remove"),
+  ]
+  live table = data_table.table(@rows, row => "{min(row.from, row.to)} {max(row.from, row.to)}", @columns)
+
+  <section class="panel culverts" tabindex="-1">
+    <header>
+      <h2>"Culverts"</h2>
+      <p>"{@rows.count(row => row.area > 0)} of {@rows.size} in use"</p>
+    </header>
+    <Figures rows={@table} label="Culverts">
+      view cell(row, field) {
+        match field {
+          "from" => "{polder.grid.name_of(row.from)}"
+          "to" => "{polder.grid.name_of(row.to)}"
+          "area" if row.area == 0 => <span class="badge">"unused"</span>
+          "area" => "{polder.scale.area(row.area)}"
+          else => <RemoveButton flow={row}/>
+        }
+      }
+    </Figures>
+  </section>
+}
+
+view RemoveButton(flow: Flow) {
+  <button
+    class="ghost icon small"
+    aria-label="Remove {polder.grid.name_of(flow.from)} to {polder.grid.name_of(flow.to)}"
+    data-tip="Remove this culvert"
+    on.click={bench.change(it => it.culverts.remove(flow.from, flow.to))}
+  >
+    <Icon name={icons.trash_2}/>
+  </button>
 }
 
 view PondButton(study: Study, place: Int) {

@@ -1,4 +1,6 @@
 // The results as CSV files.
+import ../rules/flood { Flood }
+import ../rules/flows
 import ../rules/grid { Cell, Grid }
 import ../rules/study { Study }
 import ../rules/ties { tied_with }
@@ -6,6 +8,7 @@ import ./units { Scale }
 
 pub table Sheet | label: Str {
   ponds         | "Ponds"
+  culverts      | "Culverts"
   levels        | "Filled levels"
   depths        | "Water depths"
   outlets       | "Each cell's outlet"
@@ -22,6 +25,7 @@ pub fn Sheet.write(self, study: Study, scale: Scale, separators: Separators) -> 
   shape = flood.terrain.grid
   rows = match self {
     :ponds => pond_rows(study, scale, separators)
+    :culverts => culvert_rows(flood, scale, separators)
     :levels => grid_rows(shape, cell => separators.meters(flood.drains[cell].level))
     :depths => grid_rows(shape, cell => separators.meters(flood.depth(cell)))
     :outlets => grid_rows(shape, cell => shape.name_of(flood.drains[cell].outlet))
@@ -64,6 +68,19 @@ fn pond_rows(study: Study, scale: Scale, separators: Separators) -> List<List<Te
       separators.number(scale.square_meters(pond.cells.size), 2),
       separators.number(scale.cubic_meters(pond.volume), 4),
       tied_with(flood, pond.gap).map(cell => flood.terrain.grid.name_of(cell)).join(" "),
+    ])
+  }
+
+  rows
+}
+
+fn culvert_rows(flood: Flood, scale: Scale, separators: Separators) -> List<List<Text>> {
+  var rows: List<List<Text>> = [["from", "to", "drains_m2"]]
+  for flow in flows.find(flood) {
+    rows.push([
+      flood.terrain.grid.name_of(flow.from),
+      flood.terrain.grid.name_of(flow.to),
+      separators.number(scale.square_meters(flow.area), 2),
     ])
   }
 
