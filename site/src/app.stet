@@ -5,6 +5,7 @@ import ./state/bench
 import ./state/polder
 import ./views/captions { Legend, MapTitle }
 import ./views/comparison { Comparison }
+import ./views/culvert_paste { CulvertDialog }
 import ./views/inspector { Inspector }
 import ./views/keys { Help }
 import ./views/map { PolderMap }
@@ -38,6 +39,7 @@ view Page() {
       <Panels/>
     </main>
     if paste.is_open { <PasteDialog/> }
+    if culvert_paste.is_open { <CulvertDialog/> }
     if keys.is_help_open { <Help/> }
     <toasts.ToastList/>
     <tooltips.Tooltips/>

@@ -9,6 +9,7 @@ import ../state/bench
 import ../state/polder
 import ../words/sheets { Separators, Sheet }
 import ./buttons { IconButton }
+import ./culvert_paste
 import ./keys
 import ./paste
 import ./prompts { NextToGo }
@@ -24,6 +25,7 @@ pub view Masthead() {
       <OwnMenu/>
       <ExampleMenu/>
       <button on.click={paste.show()}><Icon name={icons.clipboard_paste}/>"Paste heights"</button>
+      <button on.click={culvert_paste.show()}><Icon name={icons.cylinder}/>"Paste culverts"</button>
       <DownloadMenu/>
       <IconButton label="Help" on.click={keys.show_help()}><Icon name={icons.info}/></IconButton>
     </div>

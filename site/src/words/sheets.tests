@@ -1,7 +1,9 @@
+import ../rules/culverts { Culverts }
+import ../rules/pairs
 import ../rules/plan { Plan }
 import ../rules/reading
-import ../rules/sketches { studied, terrain_of }
-import ../rules/terrain { Height }
+import ../rules/sketches { Sketch, studied, terrain_of, with_culverts }
+import ../rules/terrain { Height, Terrain }
 
 // The survey is level, so all of `ground` is earthworks.
 fn check_pasting_back(columns: Int, ground: [Height], separators: Separators) {
@@ -22,4 +24,21 @@ test "the longest and the largest grids paste back, with heights that look like 
   odd: [Height; 7] = [-9999, -999, 0, -1, 115_000, -50_000, 900_000]
   ground = List.filled_by(columns * rows, cell => odd[cell % odd.size])
   check_pasting_back(columns, ground, each(Separators.english, Separators.dutch))
+}
+
+fn check_culverts_paste_back(terrain: Terrain, separators: Separators) {
+  scale = Scale { cell_width: 12.5, grid_size: terrain.size() }
+  text = Sheet.culverts.write(studied(Plan("Piped", terrain, 12.5)), scale, separators)
+  expect pairs.read(text, terrain.grid, Culverts()).culverts == terrain.culverts
+}
+
+test "any culverts paste back as the same culverts" (sketch: Sketch, separators: Separators) {
+  check_culverts_paste_back(sketch.terrain(), separators)
+}
+
+test "200 culverts paste back, from every column and row of the largest grid" {
+  slope = terrain_of(64, List.filled_by(4096, cell => Height(cell)), [0])
+  terrain = with_culverts(slope, List.filled_by(200, place => (place, 4095 - place * 19)))
+  expect terrain.culverts.list.size == 200
+  check_culverts_paste_back(terrain, each(Separators.english, Separators.dutch))
 }
