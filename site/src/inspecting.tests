@@ -2,7 +2,8 @@ import test_tabs { BrowserTab, css, wait }
 
 import ./rules/flood { Flood }
 import ./rules/grid { Cell }
-import ./rules/sketches { rough_plan, studied }
+import ./rules/plan { Plan }
+import ./rules/sketches { is_piped, piped_plan, rough_plan, strip, studied, with_culverts }
 import ./views/paths { middle_of, sides_round, squared_cells, strokes, traced_sides }
 import ./views/visits {
   click_cell, drawn, in_cubic_meters, in_meters, open_plan, open_two_hollows, select_by_keys,
@@ -123,7 +124,7 @@ fn check_side_view(tab: BrowserTab, part: Str, flood: Flood, cells: [Cell]) {
 
 test "the inspector has each cell's part, its pond's figures and its way out" {
   set_time_limit(120s)
-  plan = rough_plan(each(1, 8))
+  plan = each(rough_plan(1), rough_plan(8), piped_plan(1))
   (tab, study, grid) = (open_plan(plan), studied(plan), plan.survey.grid)
   flood = study.after.flood
   for cell, height in plan.ground {
@@ -163,8 +164,13 @@ fn check_way_out(tab: BrowserTab, flood: Flood, start: Cell) {
     return
   }
 
+  crossings = List
+    .filled_by(route.size - 1, place => (route[place], route[place + 1]))
+    .count(((from, to)) => is_piped(flood.terrain, from, to))
+  expect tab.count(css(".crossing")) == crossings
   expect text_of(tab, ".route figcaption")
     == "Along the arrows, from {grid.name_of(start)} to outlet {grid.name_of(route[route.size - 1])}."
+      + if crossings == 0 { "" } else { " Each upright bar is a culvert." }
   check_side_view(tab, ".route", flood, route)
 }
 
@@ -180,5 +186,37 @@ test "the timeline has every cell, and each pond's number stands on its gap" {
     x = water.x + water.width * (F64(flood.step_of(pond.gap)) - 0.5) / F64(flood.size())
     y = water.y + water.height * F64(flood.terrain.highest() - pond.level) / F64(relief)
     expect (pin.x + pin.width / 2.0 - x).abs() < 1.0 and 0.0 < y - (pin.y + pin.height) < 4.0
+  }
+}
+
+// The route from G1 is G1, F1, D1, A1, and takes two of the four culverts.
+fn open_dams() -> BrowserTab {
+  pairs = [(3, 5), (0, 3), (1, 4), (3, 7)]
+  open_plan(Plan("Dams", with_culverts(strip([0, 90, 90, 20, 90, 30, 40, 95], [0]), pairs), 20.0))
+}
+
+test "the inspector names an end's far ends, whether or not their culverts are used" {
+  tab = open_dams()
+  said = List.filled_by(4, cell => {
+    select_by_keys(tab, 8, cell)
+    text_of(tab, ".far-ends")
+  })
+
+  expect said == [
+    "A culvert joins A1 to D1.",
+    "A culvert joins B1 to E1.",
+    "",
+    "Culverts join D1 to A1, F1 and H1.",
+  ]
+}
+
+test "the side view marks a route's culverts between their ends, and the timeline has no marks" {
+  tab = open_dams()
+  select_by_keys(tab, 8, 6)
+  expect tab.count(css(".crossing")) == 2
+  plot = tab.bounding_box(css(".route .plot"))
+  for (label, share) in [("Culvert from F1 to D1", 0.5), ("Culvert from D1 to A1", 0.75)] {
+    mark = tab.bounding_box(css(".route [aria-label='{label}']"))
+    expect (mark.x + mark.width / 2.0 - plot.x - share * plot.width).abs() < 1.0
   }
 }

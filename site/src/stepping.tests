@@ -117,6 +117,10 @@ fn words_for(study: Study, cell: Cell) -> Text {
   level = study.after.flood.drains[cell].level
   var words: Text = if terrain.is_outlet[cell] { "Took outlet " } else { "Took " }
   words += "{terrain.grid.name_of(cell)}, the lowest on the frontier at {in_meters(level)}."
+  if study.after.flood.drains[cell].next is some(next) and is_piped(terrain, cell, next) {
+    words += " It drains through a culvert to {terrain.grid.name_of(next)}."
+  }
+
   for place, pond in study.after.ponds {
     name = study.names[place]
     if pond.gap == cell {
@@ -130,7 +134,7 @@ fn words_for(study: Study, cell: Cell) -> Text {
 }
 
 test "each step forward is counted, put into words and marked on the timeline" {
-  plan = rough_plan(each(1, 7, 8))
+  plan = each(rough_plan(1), rough_plan(7), rough_plan(8), piped_plan(1))
   (tab, study, size) = (open_plan(plan), studied(plan), plan.ground.size)
   tab.click("To the start")
   outlets = plan.survey.is_outlet.count(is_outlet => is_outlet)

@@ -3,7 +3,7 @@ import json
 import test_tabs { BrowserTab, css, open_tab }
 
 import ./rules/plan { Plan }
-import ./rules/sketches { flooded, rough_plan, strip, studied, terrain_of }
+import ./rules/sketches { flooded, piped_plan, rough_plan, strip, studied, terrain_of }
 import ./rules/terrain { Height }
 import ./rules/ties { tied_with }
 import ./views/paths { squared_cells }
@@ -39,7 +39,8 @@ fn levels_after(tab: BrowserTab, button: Str) -> List<Int> {
 
 test "digging where the page says lowers each pond, and it warns of just the digs that wouldn't" {
   set_time_limit(120s)
-  plan = rough_plan(each(0..8))
+  seed = each(0..11)
+  plan = if seed < 8 { rough_plan(seed) } else { piped_plan(seed) }
   (tab, study) = (open_plan(plan), studied(plan))
   tab.type("Lower or raise by", "by 1 cm")
   for place, pond in study.after.ponds {

@@ -5,14 +5,15 @@
 .step-count { flex: 1 0 8.5rem; color: var(--muted-foreground); font-variant-numeric: tabular-nums }
 
 /* It keeps its height as the sentences change, so that nothing below it jumps. */
-.narration { min-height: 2lh; margin: 0; font-variant-numeric: tabular-nums }
+.narration { --lines: 2; min-height: calc(var(--lines) * 1lh); margin: 0; font-variant-numeric: tabular-nums }
+.narration.with-culverts { min-height: calc((var(--lines) + 1) * 1lh) }
 
 @media (width >= 86rem) {
-  .narration { min-height: 1lh }
+  .narration { --lines: 1 }
 }
 
 @media (width < 40rem) {
-  .narration { min-height: 3lh }
+  .narration { --lines: 3 }
 }
 
 figure { margin: 0 }
@@ -36,6 +37,8 @@ figcaption { margin-top: 0.25rem; color: var(--muted-foreground); font-size: 0.7
 .plot .land { fill: #bdb485 }
 .plot .gap-pin { --size: 1rem; position: absolute; z-index: 1; translate: -50% -115%; pointer-events: none }
 .plot:has(:focus-visible) { outline: 2px solid var(--ring); outline-offset: 2px }
+
+.crossing { position: absolute; inset-block: 0; width: 6px; translate: -50%; border: 1.5px solid var(--ink); border-radius: 3px; background: var(--pipe) }
 
 .still-to-come {
   position: absolute;

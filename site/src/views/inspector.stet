@@ -1,13 +1,14 @@
 // The panel about the selected cell, and about its pond if it has one.
 import icons { Icon }
 
+import ../rules/flood { Flood }
 import ../rules/grid { Cell }
 import ../rules/ponds { Pond }
 import ../rules/study { Study }
 import ../rules/ties { tied_with }
 import ../state/bench
 import ../state/polder
-import ../words/narration { describe_ties, title_of }
+import ../words/narration { describe_far_ends, describe_ties, title_of }
 import ../words/units { meters }
 import ./buttons { IconButton }
 import ./ground_editor { GroundEditor }
@@ -22,6 +23,7 @@ pub view Inspector(study: Study, cell: Cell) {
       <IconButton label="Deselect" on.click={bench.select(none)}><Icon name={icons.x}/></IconButton>
     </header>
     <GroundEditor cell={cell}/>
+    <FarEnds cell={cell}/>
     if @pond is some(pond) {
       <Ties study={study} gap={pond.gap}/>
       <PondFacts study={study} pond={pond} cell={cell}/>
@@ -29,6 +31,14 @@ pub view Inspector(study: Study, cell: Cell) {
       <Route study={study} start={cell}/>
     }
   </section>
+}
+
+view FarEnds(cell: Cell) {
+  far_ends = polder.plan.culverts.far_ends(cell)
+
+  if far_ends.is_empty() { return }
+
+  <p class="far-ends">{describe_far_ends(polder.grid, cell, far_ends)}</p>
 }
 
 view Ties(study: Study, gap: Cell) {
@@ -78,10 +88,26 @@ view Route(study: Study, start: Cell) {
     return
   }
 
+  route = study.after.flood.route(start)
+
   <figure class="route">
-    <SideView study={study} cells={study.after.flood.route(start)}/>
+    <SideView study={study} cells={route}><Crossings flood={study.after.flood} route={route}/></SideView>
     <figcaption>
       "Along the arrows, from {polder.grid.name_of(start)} to outlet {polder.grid.name_of(outlet)}."
+      if route.any(cell => study.after.flood.through_culvert(cell) is not none) { " Each upright bar is a culvert." }
     </figcaption>
   </figure>
+}
+
+// A culvert's ends are side by side in the drawing, so its mark goes on the line between them.
+view Crossings(flood: Flood, route: List<Cell>) {
+  for place, cell in route key cell {
+    far_end = flood.through_culvert(cell) else continue
+    <span
+      class="crossing"
+      role="img"
+      aria-label="Culvert from {polder.grid.name_of(cell)} to {polder.grid.name_of(far_end)}"
+      style.left="{F64(place + 1) * 100.0 / F64(route.size)}%"
+    ></span>
+  }
 }

@@ -20,7 +20,11 @@ fn describe_taking(study: Study, cell: Cell) -> Text {
   flood = study.after.flood
   drain = flood.drains[cell]
   name = "{if drain.next is none { "outlet " } else { "" }}{flood.terrain.grid.name_of(cell)}"
-  taking = "Took {name}, the lowest on the frontier at {meters(drain.level)}."
+  var taking = "Took {name}, the lowest on the frontier at {meters(drain.level)}."
+  if flood.through_culvert(cell) is some(far_end) {
+    taking += " It drains through a culvert to {flood.terrain.grid.name_of(far_end)}."
+  }
+
   pond = study.names[study.after.pond_of(cell) else return taking]
   if drain.gap == cell {
     return "{taking} Lower ground lies behind it, so this is the gap that sets pond {pond}."
@@ -47,12 +51,16 @@ pub fn describe_ties(grid: Grid, gap: Cell, tied: [Cell]) -> Text {
     parts.push("{(tied.size - most_ties_named).with_commas()} more")
   }
 
-  last = parts.pop() else panic("the gap isn't tied")
-  others = if parts.is_empty() {
-    "{last}, which holds"
-  } else {
-    "{parts.join(", ")} and {last}, which hold"
-  }
-
+  others = "{in_a_row(parts)}, which {if parts.size == 1 { "holds" } else { "hold" }}"
   "Lowering {grid.name_of(gap)} alone won't lower this pond. It's tied with {others} the same level."
+}
+
+pub fn describe_far_ends(grid: Grid, cell: Cell, far_ends: [Cell]) -> Text {
+  subject = if far_ends.size == 1 { "A culvert joins" } else { "Culverts join" }
+  "{subject} {grid.name_of(cell)} to {in_a_row(far_ends.map(end => grid.name_of(end)))}."
+}
+
+fn in_a_row(parts: [Text]) -> Text {
+  last = parts.last() else panic("there's nothing to name")
+  if parts.size == 1 { last } else { "{parts[..parts.size - 1].join(", ")} and {last}" }
 }
