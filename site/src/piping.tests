@@ -120,7 +120,7 @@ test "a culvert in Reigerpolder moves land from one pumping station to the other
   expect text_of(tab, ".verdict span") == "91,525 m³ → 57,950 m³"
   expect figures(tab, ".pond-changes") == "1 drained | 33,575 m³ | 0 m³ | −33,575 m³"
   expect figures(tab, ".outlet-changes")
-    == "AD5 | 45.25 ha | 67.25 ha | +22 ha | A12 | 89.75 ha | 67.75 ha | −22 ha"
+    == "AD5 | 45.25 ha | 67.25 ha | +22.00 ha | A12 | 89.75 ha | 67.75 ha | −22.00 ha"
   expect figures(tab, ".culverts") == "O5 | AA5 | 22 ha"
 }
 

@@ -1,5 +1,5 @@
 // These compare the panels and the downloads with the study that's proved, on rough polders.
-import test_tabs { css }
+import test_tabs { BrowserTab, css }
 
 import ./rules/plan { Plan }
 import ./rules/reading
@@ -7,7 +7,7 @@ import ./rules/sketches { rough_plan, strip, studied, terrain_of }
 import ./rules/terrain { Height }
 import ./rules/ties { tied_with }
 import ./views/visits {
-  download, figures, in_cubic_meters, in_meters, in_square_meters, open_plan, text_of,
+  add_culvert, download, figures, in_cubic_meters, in_meters, in_square_meters, open_plan, text_of,
   toggle_dutch_separators,
 }
 import ./words/sheets { Sheet }
@@ -29,6 +29,27 @@ test "the table of ponds has each one under its name, and the total is all the w
   depths = plan.survey.cells().map(cell => study.after.flood.depth(cell))
   expect text_of(tab, ".ponds header p")
     == "{in_cubic_meters(depths.sum())} on {in_square_meters(depths.count(depth => depth > 0))}"
+}
+
+fn hectares_in(tab: BrowserTab, part: Str) -> Text {
+  tab.texts(css("{part} td")).filter(text => text.ends_with(" ha")).join(" | ")
+}
+
+// A cell is 1.5625 ha.
+test "the areas in a table all have the decimals that any of them needs" {
+  survey = strip([0, 50, 10, 10, 10, 10, 60, 20, 70, 30, 30, 80, 40, 30, 20, 10, 90, 0], [0, 17])
+  tab = open_plan(Plan("Ditch", survey, 125.0))
+  expect hectares_in(tab, ".ponds") == "6.2500 ha | 6.2500 ha | 3.1250 ha | 1.5625 ha"
+  expect hectares_in(tab, ".outlets") == "25.000 ha | 3.125 ha"
+  expect text_of(tab, ".outlets header p") == "28.125 ha drained, of 28.125 ha"
+  add_culvert(tab, "P1", "R1")
+  add_culvert(tab, "A1", "H1")
+  add_culvert(tab, "A1", "J1")
+
+  // These drain M1 to P1, G1 to I1, and J1 to L1.
+  expect hectares_in(tab, ".culverts") == "6.2500 ha | 4.6875 ha | 4.6875 ha"
+  expect hectares_in(tab, ".outlet-changes")
+    == "25.000 ha | 18.750 ha | −6.250 ha | 3.125 ha | 9.375 ha | +6.250 ha"
 }
 
 test "a table has pages only when its rows don't fit on one" {

@@ -73,13 +73,6 @@ table Subject | heading: Str | label: Str {
   outlet      | "Outlet"     | "Drained areas"
 }
 
-fn Subject.write(self, amount: Int) -> Text {
-  match self {
-    :pond => polder.scale.volume(amount)
-    :outlet => polder.scale.area(amount)
-  }
-}
-
 pub data Row { name: Text, note: Text = "", before: Int, after: Int }
 pub Row is fields.Fields
 
@@ -91,16 +84,24 @@ view Changes(subject: Subject, rows: List<Row>) {
     column("change", "Change", numeric: true, has_data: false),
   ]
   live table = data_table.table(rows, row => row.name, @columns)
+  live area_places = polder.scale.places_for(rows.flat_map(row => [row.before, row.after, row.after - row.before]))
+
+  fn write(amount: Int) -> Text {
+    match subject {
+      :pond => polder.scale.volume(amount)
+      :outlet => polder.scale.area_to_places(amount, @area_places)
+    }
+  }
 
   <div class="{subject.name}-changes">
     <Figures rows={@table} label={subject.label}>
       view cell(row, field) {
         match field {
           "name" => <span>"{row.name} "<span class="muted">{row.note}</span></span>
-          "before" => "{subject.write(row.before)}"
-          "after" => "{subject.write(row.after)}"
+          "before" => "{write(row.before)}"
+          "after" => "{write(row.after)}"
           else => <strong>
-            "{if row.after > row.before { "+" } else { "" }}{subject.write(row.after - row.before)}"
+            "{if row.after > row.before { "+" } else { "" }}{write(row.after - row.before)}"
           </strong>
         }
       }

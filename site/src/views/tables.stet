@@ -35,6 +35,7 @@ pub view Ponds(study: Study) {
     column("area", "Area"),
     column("volume", "Volume"),
   ]
+  live places = polder.scale.places_for(@rows.map(row => row.area))
   live table = data_table.table(@rows, row => "{row.gap}", @columns)
 
   <section class="panel ponds">
@@ -54,7 +55,7 @@ pub view Ponds(study: Study) {
           "place" => <PondButton study={study} place={row.place}/>
           "gap" => <GapName study={study} gap={row.gap}/>
           "level" => "{meters(row.level)}"
-          "area" => "{polder.scale.area(row.area)}"
+          "area" => "{polder.scale.area_to_places(row.area, @places)}"
           else => "{polder.scale.volume(row.volume)}"
         }
       }
@@ -74,6 +75,7 @@ pub view Outlets(study: Study) {
     column("height", "Height"),
     column("area", "Drains"),
   ]
+  live places = polder.scale.places_for(@rows.map(row => row.area))
   live table = data_table.table(@rows, row => "{row.outlet}", @columns)
 
   <section class="panel outlets">
@@ -93,7 +95,7 @@ pub view Outlets(study: Study) {
         match field {
           "outlet" => <OutletButton study={study} outlet={row.outlet}/>
           "height" => "{meters(row.height)}"
-          else => "{polder.scale.area(row.area)}"
+          else => "{polder.scale.area_to_places(row.area, @places)}"
         }
       }
     </Figures>
@@ -114,6 +116,7 @@ pub view Culverts() {
     column("area", "Drains"),
     actions_column("Remove"),
   ]
+  live places = polder.scale.places_for(@rows.map(row => row.area))
   live table = data_table.table(@rows, row => "{min(row.from, row.to)} {max(row.from, row.to)}", @columns)
 
   <section class="panel culverts" tabindex="-1">
@@ -127,7 +130,7 @@ pub view Culverts() {
           "from" => "{polder.grid.name_of(row.from)}"
           "to" => "{polder.grid.name_of(row.to)}"
           "area" if row.area == 0 => <span class="badge">"unused"</span>
-          "area" => "{polder.scale.area(row.area)}"
+          "area" => "{polder.scale.area_to_places(row.area, @places)}"
           else => <RemoveButton flow={row}/>
         }
       }

@@ -9,11 +9,22 @@ fn decimal(units: Int, places: Int) -> Text {
   if places == 0 { whole } else { "{whole}.{(units.abs() % scale).zero_pad(places)}" }
 }
 
-// Rounds to at most `places`, and leaves off any zeros at the end.
-fn rounded(value: F64, places: Int) -> Text {
-  units = (value * F64(10.pow(places))).round().to_int() else panic("the figure is too large")
-  if places > 0 and units % 10 == 0 { rounded(value, places - 1) } else { decimal(units, places) }
+fn small_units(value: F64, places: Int) -> Int {
+  (value * F64(10.pow(places))).round().to_int() else panic("the figure is too large")
 }
+
+// How many of the first `most` decimals are left without the zeros at their end.
+fn places_needed(value: F64, most: Int) -> Int {
+  if most > 0 and small_units(value, most) % 10 == 0 {
+    places_needed(value, most - 1)
+  } else {
+    most
+  }
+}
+
+fn fixed(value: F64, places: Int) -> Text { decimal(small_units(value, places), places) }
+
+fn rounded(value: F64, most_places: Int) -> Text { fixed(value, places_needed(value, most_places)) }
 
 // Keeps three digits of a small amount, so that a puddle is never written as 0.
 fn amount(value: F64) -> Text {
@@ -35,10 +46,30 @@ pub fn Scale.cubic_meters(self, depths: Int) -> F64 { @square_meters(depths) / 1
 
 pub fn Scale.width(self) -> Text { "{rounded(@cell_width, 3)} m" }
 
-pub fn Scale.area(self, cells: Int) -> Text {
-  if @square_meters(@grid_size) < 100_000.0 { return "{rounded(@square_meters(cells), 2)} m²" }
-  "{rounded(@square_meters(cells) / 10_000.0, 4)} ha"
+table AreaUnit | symbol: Str | square_meters: F64 | most_places: Int {
+  square_meter | "m²"        | 1.0                | 2
+  hectare      | "ha"        | 10_000.0           | 4
 }
+
+fn Scale.area_unit(self) -> AreaUnit {
+  if @square_meters(@grid_size) < 100_000.0 { :square_meter } else { :hectare }
+}
+
+// The decimals that a table gives each of these areas, so that their points line up.
+pub fn Scale.places_for(self, areas: [Int]) -> Int {
+  unit = @area_unit()
+  areas
+      .map(cells => places_needed(@square_meters(cells) / unit.square_meters, unit.most_places))
+      .max()
+    else 0
+}
+
+pub fn Scale.area_to_places(self, cells: Int, places: Int) -> Text {
+  unit = @area_unit()
+  "{fixed(@square_meters(cells) / unit.square_meters, places)} {unit.symbol}"
+}
+
+pub fn Scale.area(self, cells: Int) -> Text { @area_to_places(cells, @places_for([cells])) }
 
 pub fn Scale.volume(self, depths: Int) -> Text { "{amount(@cubic_meters(depths))} m³" }
 
