@@ -29,6 +29,11 @@ button.ghost:disabled { background: none }
   .board { position: sticky; top: 0.75rem }
 }
 
+/* Where the board is narrow, five tools only fit their line without their icons. */
+@media (width < 40rem), (68rem <= width < 84rem) {
+  .toolbar .segmented svg { display: none }
+}
+
 @media (width < 68rem) {
   main { grid-template-columns: minmax(0, 1fr); gap: 0.75rem }
 }
@@ -36,5 +41,4 @@ button.ghost:disabled { background: none }
 @media (width < 40rem) {
   .page { padding: 0.75rem 0.5rem }
   .board, .panel { padding: 0.625rem }
-  .toolbar .segmented svg { display: none }
 }

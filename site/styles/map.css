@@ -33,14 +33,15 @@
 .outlet-4 { --hue: #5b2ca0 }
 .outlet-5 { --hue: #37474f }
 
-.map-frame { --map-height: max(100dvh - 26.5rem, 21rem); container-type: inline-size; overflow: auto }
+/* The rest of the window's height is for the timeline, even with a second line of legend or words. */
+.map-frame { --map-height: max(100dvh - 28rem, 21rem); container-type: inline-size; overflow: auto }
 
 /* A cell is as large as it can be with the whole grid in view, unless that's too small to click. */
 .map {
   --ruler: 1.25rem;
   --cell: clamp(
     var(--smallest-cell, 4px),
-    min((100cqw - 2 * var(--ruler)) / var(--columns), max(var(--map-height) / var(--rows), 9px)),
+    min((100cqw - 2 * var(--ruler)) / var(--columns), max(var(--map-height) / var(--rows), 7px)),
     6rem
   );
   display: grid;
