@@ -205,7 +205,7 @@ test "Dutch separators are off at first, apply to every download, and outlast a 
     expect Sheet.all.map(sheet => download(tab, sheet.label))
       == english.map(text => if is_on { text.replace(",", ";").replace(".", ",") } else { text })
     tab.click("CSV")
-    expect tab.is_checked("Dutch separators") == is_on
+    expect tab.is_checked("Dutch separators") == is_on and tab.is_visible(css(".menu-switch"))
     tab.press("escape")
   }
 }

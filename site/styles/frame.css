@@ -8,6 +8,12 @@
 .choice { display: grid; padding-block: 0.25rem; text-align: start }
 [role=menu] .next-to-go { max-width: 18rem; margin: 0; padding: 0.375rem 0.5rem; white-space: normal }
 
+/* The menu's own check mark shows nothing while it's off, so this item has a switch instead. */
+[role=menuitemcheckbox]::after { content: none }
+.menu-switch { display: flex; width: 1.75rem; padding: 2px; border-radius: 1rem; background: var(--muted-foreground) }
+.menu-switch::before { content: ""; width: 0.75rem; height: 0.75rem; border-radius: 50%; background: var(--card) }
+[aria-checked=true] .menu-switch { justify-content: end; background: var(--primary) }
+
 main { display: grid; grid-template-columns: minmax(0, 1fr) clamp(26rem, 30vw, 30rem); gap: 1.25rem; align-items: start }
 
 .board, .panel {

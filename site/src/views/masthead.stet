@@ -75,6 +75,7 @@ view DownloadMenu() {
     <hr/>
     <menus.CheckboxItem checked={@is_dutch.value} on.click={@is_dutch.set(not @is_dutch.value)}>
       "Dutch separators"
+      <span class="menu-switch end" aria-hidden="true"></span>
     </menus.CheckboxItem>
   </menus.Menu>
 }
