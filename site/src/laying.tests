@@ -20,7 +20,7 @@ test "two clicks add a culvert, as one change that replays the search" {
   tab.click("Culvert")
   click_cell(tab, "D1")
   expect drawn(tab, ".first-end") == "M70 10h0" and tab.is_disabled("Undo")
-  expect text_of(tab, ".next-end") == "Culvert from D1: choose its other end"
+  expect text_of(tab, ".next-end") == "From D1: choose the other end"
   click_cell(tab, "B1")
   expect drawn(tab, ".pipes") == "M30 10L70 10" and drawn(tab, ".mouths") == "M30 10h0M70 10h0"
   expect tab.count(css(".first-end")) == 0 and text_of(tab, ".next-end") == ""

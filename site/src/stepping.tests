@@ -90,6 +90,7 @@ test "each culvert is drawn, with its direction once the search has used it" {
   expect tab.texts(css(".legend li")).has("Culvert") and drawn(tab, ".directions") != ""
   for step in 0..=grid.size() {
     tab.type("Step", "{step}")
+    if step % 10 == 9 { tab.click("Heights") }
     used = reached_by(flood, step)
       .filter_map(cell => some((cell, try flood.drains[cell].next)))
       .filter(((cell, next)) => is_piped(flood.terrain, cell, next))

@@ -98,8 +98,10 @@
   .mouth-edges { stroke: var(--ink); stroke-width: clamp(7px, var(--cell) * 0.5, 14px) }
   .mouths { stroke: var(--pipe); stroke-width: clamp(4px, var(--cell) * 0.5 - 3px, 11px) }
   .directions { fill: var(--ink); stroke: var(--pipe) }
-  .first-end-edge { stroke: var(--ink); stroke-width: 18 }
-  .first-end { stroke: #ffd43b; stroke-width: 13 }
+
+  /* These show round a pin on the same cell. */
+  .first-end-edge { stroke: var(--ink); stroke-width: calc(clamp(0.85rem, var(--cell) * 0.85, 1.5rem) + 16px) }
+  .first-end { stroke: #ffd43b; stroke-width: calc(clamp(0.85rem, var(--cell) * 0.85, 1.5rem) + 12px) }
 }
 
 .pin {
@@ -153,7 +155,7 @@
 .map-title h2 { margin: 0; font-family: var(--font-heading); font-size: 1.125rem }
 .map-title > * { overflow: hidden; text-overflow: ellipsis }
 .extent { color: var(--muted-foreground) }
-.next-end { font-weight: 600 }
+.next-end { flex: none; font-weight: 600 }
 .readout { flex: 1; text-align: right; font-variant-numeric: tabular-nums }
 
 .legend {

@@ -66,14 +66,16 @@ pub fn arrows(outcome: Outcome, cells: [Cell], are_short: Bool) -> Text {
   path
 }
 
-// An arrowhead on each culvert that the search has used by that step.
-pub fn culvert_directions(outcome: Outcome, step: Int) -> Text {
-  flood = outcome.flood
+// An arrowhead on each culvert that the search has used by that step. A large grid's cells are
+// drawn smaller, unless they show their heights, so its arrowheads cover more of them.
+pub fn culvert_directions(outcome: Outcome, step: Int, shows_heights: Bool) -> Text {
+  (flood, grid) = (outcome.flood, outcome.flood.terrain.grid)
+  size = 5 + if shows_heights { 0 } else { max(grid.columns / 4, grid.rows / 2) }
   var path = ""
   for culvert in flood.terrain.culverts.list {
     for (from, to) in [(culvert.first, culvert.second), (culvert.second, culvert.first)] {
       if flood.drains[from].next == to and flood.stage_at(from, step) != :unseen {
-        path.add(shapes.arrowhead(flood.terrain.grid, from, to))
+        path.add(shapes.arrowhead(grid, from, to, size))
       }
     }
   }

@@ -73,14 +73,14 @@ pub fn dots(grid: Grid, cells: [Cell]) -> Text {
   cells.map(cell => center(grid, cell)).map(((x, y)) => "M{x} {y}h0").join("")
 }
 
-// A triangle that starts at the edge of one cell, and points at a distant one. It's larger on a
-// larger grid, whose cells are drawn smaller.
-pub fn arrowhead(grid: Grid, from: Cell, to: Cell) -> Text {
+// A triangle that starts at the edge of one cell, and points at a distant one. It's `size` units
+// long, if there's room.
+pub fn arrowhead(grid: Grid, from: Cell, to: Cell, size: Int) -> Text {
   ((x, y), (to_x, to_y)) = (center(grid, from), center(grid, to))
   (across, down) = (F64(to_x - x), F64(to_y - y))
   distance = (across * across + down * down).sqrt()
-  length = 4.0 + F64(max(grid.columns, grid.rows)) / 3.0
   base = F64(side / 2)
+  length = min(F64(size), distance - base)
   corners = [(base + length, 0.0), (base, length / 2.0), (base, -length / 2.0)].map(((along, aside)) => {
     corner_x = F64(x) + (across * along - down * aside) / distance
     corner_y = F64(y) + (down * along + across * aside) / distance

@@ -15,7 +15,7 @@ pub view MapTitle() {
     <h2>{polder.plan.name}</h2>
     <span class="extent">"{grid.columns} × {grid.rows} cells of {polder.scale.width()}"</span>
     <span class="next-end" role="status">
-      if bench.first_end is some(cell) { "Culvert from {grid.name_of(cell)}: choose its other end" }
+      if bench.first_end is some(cell) { "From {grid.name_of(cell)}: choose the other end" }
     </span>
     <span class="readout">
       if display.hovered is some(cell) { {read_out(cell)} }
