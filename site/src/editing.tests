@@ -5,22 +5,41 @@ import test_tabs { BrowserTab, css }
 
 import ./rules/grid { Cell }
 import ./rules/plan { Plan }
-import ./rules/sketches { rough_plan, strip }
-import ./views/visits { in_meters, open_plan, select_by_keys, text_of }
+import ./rules/sketches { culverts_of, rough_plan, strip }
+import ./views/paths { strokes }
+import ./views/visits { add_culvert, drawn, in_meters, open_plan, select_by_keys, text_of }
 
 with test_tabs
 
-type Move = lower | raise | outlet | diagonals | keep | restore | undo | redo | reload
+type Move = lower | raise | outlet | lay | unlay | diagonals | keep | restore | undo | redo | reload
 
 data Model { plan: Plan, undone: List<Plan> = [], done: List<Plan> = [] }
 
 fn Model.allows(self, move: Move) -> Bool {
   match move {
-    :keep | :restore => @plan.ground != @plan.survey.ground and @plan.survey.is_outlet.has(true)
+    :keep | :restore => (@plan.ground != @plan.survey.ground
+        or @plan.culverts != @plan.survey.culverts)
+      and @plan.survey.is_outlet.has(true)
+    :unlay => not @plan.culverts.list.is_empty()
     :undo => not @done.is_empty()
     :redo => not @undone.is_empty()
     else => true
   }
+}
+
+fn Model.pairs(self) -> List<(Cell, Cell)> {
+  @plan.culverts.list.map(culvert => (culvert.first, culvert.second))
+}
+
+// A cell that a new culvert could join this one to.
+fn Model.far_from(self, cell: Cell) -> Cell {
+  grid = @plan.survey.grid
+  far = @plan.survey.cells().first_where(other => {
+    (grid.column_of(other) - grid.column_of(cell)).abs() > 1
+      and not @pairs().has((min(cell, other), max(cell, other)))
+  })
+
+  far else never
 }
 
 fn Model.make(edit self, move: Move, cell: Cell) {
@@ -30,8 +49,10 @@ fn Model.make(edit self, move: Move, cell: Cell) {
     :raise => @plan.ground[cell] += 10
     :outlet => @plan.survey.is_outlet[cell] = not earlier.survey.is_outlet[cell]
     :diagonals => @plan.survey.grid.joins_corners = not earlier.survey.grid.joins_corners
-    :keep => @plan.survey.ground = earlier.ground
-    :restore => @plan.ground = earlier.survey.ground
+    :lay => @plan.culverts = culverts_of(earlier.survey.grid, @pairs() + [(cell, @far_from(cell))])
+    :unlay => @plan.culverts = culverts_of(earlier.survey.grid, @pairs()[1..])
+    :keep => (@plan.survey.ground, @plan.survey.culverts) = (earlier.ground, earlier.culverts)
+    :restore => (@plan.ground, @plan.culverts) = (earlier.survey.ground, earlier.survey.culverts)
     :undo => @plan = @done.pop() else never
     :redo => @plan = @undone.pop() else never
     :reload => @done.clear()
@@ -41,11 +62,19 @@ fn Model.make(edit self, move: Move, cell: Cell) {
   if move == :undo { @undone.push(earlier) } else if move != :reload { @done.push(earlier) }
 }
 
-fn make_on_page(tab: BrowserTab, move: Move, columns: Int, cell: Cell) {
+fn make_on_page(tab: BrowserTab, move: Move, earlier: Model, cell: Cell) {
+  grid = earlier.plan.survey.grid
   match move {
     :lower => tab.click("Lower")
     :raise => tab.click("Raise")
     :outlet => tab.click("Outlet")
+    :lay => add_culvert(tab, grid.name_of(cell), grid.name_of(earlier.far_from(cell)))
+    :unlay => {
+      (one, other) = (grid.name_of(earlier.pairs()[0].0), grid.name_of(earlier.pairs()[0].1))
+      tab.click(
+        css("[aria-label='Remove {one} to {other}'], [aria-label='Remove {other} to {one}']")
+      )
+    }
     :diagonals => tab.click("Diagonal flow")
     :keep => tab.click("Keep as the baseline")
     :restore => tab.click("Restore the ground")
@@ -55,7 +84,7 @@ fn make_on_page(tab: BrowserTab, move: Move, columns: Int, cell: Cell) {
   }
 
   if move is :lower | :raise | :outlet {
-    select_by_keys(tab, columns, cell)
+    select_by_keys(tab, grid.columns, cell)
     tab.press("enter")
   }
 }
@@ -66,6 +95,7 @@ fn check_plan(tab: BrowserTab, model: Model) {
   expect tab.texts(css(".heights text")).map(text => "{text} m")
     == plan.ground.map(height => in_meters(height))
   expect tab.count(css(".map .outlet-pin")) == plan.survey.is_outlet.count(is_outlet => is_outlet)
+  expect strokes(drawn(tab, ".pipes")).size == model.pairs().size
   expect tab.is_checked("Diagonal flow") == plan.survey.grid.joins_corners
   expect tab.is_enabled("Undo") == model.allows(:undo)
     and tab.is_enabled("Redo") == model.allows(:redo)
@@ -82,8 +112,8 @@ test "every edit is shown, saved and undone as in the model, and a new terrain r
     choices = (Move.all[..] + [Move.undo, :undo, :redo]).filter(move => model.allows(move))
     (move, cell) = (choices[dice.below(choices.size)], dice.below(model.plan.ground.size))
     earlier = model.plan.terrain()
+    make_on_page(tab, move, model, cell)
     model.make(move, cell)
-    make_on_page(tab, move, earlier.grid.columns, cell)
     check_plan(tab, model)
     if not model.plan.survey.is_outlet.has(true) { continue }
     replays = move == :reload or model.plan.terrain() != earlier

@@ -2,7 +2,10 @@
 import test_tabs { BrowserTab, css, open_tab }
 
 import ./rules/grid { Grid }
-import ./views/visits { download, figures, text_of, toggle_dutch_separators }
+import ./rules/plan { Plan }
+import ./rules/sketches { terrain_of }
+import ./rules/terrain { Height }
+import ./views/visits { download, drawn, figures, open_plan, text_of, toggle_dutch_separators }
 
 with test_tabs
 
@@ -84,4 +87,25 @@ test "a paste beside the dialog's field isn't taken for heights" {
   expect tab.is_disabled("Add these culverts")
   tab.paste("Cancel", "E6 E8")
   expect text_of(tab, "dialog h2") == "Paste culverts"
+}
+
+// A road crosses the whole polder. The culvert from the outlet drains all the land behind it.
+test "200 culverts on the largest grid are all drawn and listed, and fit a phone" {
+  set_time_limit(120s)
+  ground = List.filled_by(
+    4096,
+    cell => Height(if cell / 64 == 31 { 200 } else if cell < 2048 { 0 } else { 10 }),
+  )
+  plan = Plan("Road", terrain_of(64, ground, [0]), 10.0)
+  (tab, grid) = (open_plan(plan), plan.survey.grid)
+  tab.resize(360, 760)
+  expect not tab.overflows_horizontally(css("html"))
+  type_list(tab, List.filled_by(200, place => "{grid.name_of(place)} BL64").join("\n"))
+  tab.click("Add these culverts")
+  expect text_of(tab, ".comparison header p, .verdict span")
+    == "200 culverts added | 389,120 m³ → 0 m³"
+  rows = download(tab, "Culverts").lines()
+  expect rows.size == 201 and rows[1..3] == ["BL64,A1,204800.00", "B1,BL64,0.00"]
+  expect drawn(tab, ".pipes").split('M').list().size == 201
+  expect not tab.overflows_horizontally(css("html"))
 }
