@@ -81,11 +81,13 @@ pub fn arrowhead(grid: Grid, from: Cell, to: Cell, size: Int) -> Text {
   distance = (across * across + down * down).sqrt()
   base = F64(side / 2)
   length = min(F64(size), distance - base)
-  corners = [(base + length, 0.0), (base, length / 2.0), (base, -length / 2.0)].map(((along, aside)) => {
-    corner_x = F64(x) + (across * along - down * aside) / distance
-    corner_y = F64(y) + (down * along + across * aside) / distance
-    "{corner_x.to_fixed(1)} {corner_y.to_fixed(1)}"
-  })
+  corners = [(base + length, 0.0), (base, length / 2.0), (base, -length / 2.0)].map(
+    ((along, aside)) => {
+      corner_x = F64(x) + (across * along - down * aside) / distance
+      corner_y = F64(y) + (down * along + across * aside) / distance
+      "{corner_x.to_fixed(1)} {corner_y.to_fixed(1)}"
+    }
+  )
 
   "M{corners.join("L")}z"
 }

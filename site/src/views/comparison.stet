@@ -59,7 +59,10 @@ fn describe_earthworks() -> Text {
   if dug > 0 { parts.push("{polder.scale.volume(dug)} dug") }
   if added > 0 { parts.push("{polder.scale.volume(added)} added") }
   if laid > 0 { parts.push("{laid.with_noun("culvert", "culverts")} added") }
-  if removed > 0 { parts.push("{removed.with_noun("culvert", "culverts")} removed") }
+  if removed > 0 {
+    parts.push("{removed.with_noun("culvert", "culverts")} removed")
+  }
+
   parts.join(", ")
 }
 
@@ -84,7 +87,8 @@ view Changes(subject: Subject, rows: List<Row>) {
     column("change", "Change", numeric: true, has_data: false),
   ]
   live table = data_table.table(rows, row => row.name, @columns)
-  live area_places = polder.scale.places_for(rows.flat_map(row => [row.before, row.after, row.after - row.before]))
+  live area_places =
+    polder.scale.places_for(rows.flat_map(row => [row.before, row.after, row.after - row.before]))
 
   fn write(amount: Int) -> Text {
     match subject {

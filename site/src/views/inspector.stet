@@ -91,10 +91,14 @@ view Route(study: Study, start: Cell) {
   route = study.after.flood.route(start)
 
   <figure class="route">
-    <SideView study={study} cells={route}><Crossings flood={study.after.flood} route={route}/></SideView>
+    <SideView study={study} cells={route}>
+      <Crossings flood={study.after.flood} route={route}/>
+    </SideView>
     <figcaption>
       "Along the arrows, from {polder.grid.name_of(start)} to outlet {polder.grid.name_of(outlet)}."
-      if route.any(cell => study.after.flood.through_culvert(cell) is not none) { " Each upright bar is a culvert." }
+      if route.any(cell => study.after.flood.through_culvert(cell) is not none) {
+        " Each upright bar is a culvert."
+      }
     </figcaption>
   </figure>
 }

@@ -90,7 +90,10 @@ pub view Culverts() {
     <path class="pipes" d={@pipes}/>
     <path class="mouths" d={@mouths}/>
     if polder.study is some(study) {
-      <path class="directions" d={scene.culvert_directions(study.after, replay.step, display.shows_heights)}/>
+      <path
+        class="directions"
+        d={scene.culvert_directions(study.after, replay.step, display.shows_heights)}
+      />
     }
     if bench.first_end is some(cell) {
       <path class="first-end-edge" d={shapes.dots(polder.grid, [cell])}/>

@@ -12,7 +12,11 @@ pub view Player(study: Study) {
   <div class="player">
     <Transport/>
     // A screen reader hears a step that's made by hand, but not the many that fly by in a replay.
-    <p class="narration" class.with-culverts={polder.has_culverts} aria-live={if replay.is_playing { "off" } else { "polite" }}>
+    <p
+      class="narration"
+      class.with-culverts={polder.has_culverts}
+      aria-live={if replay.is_playing { "off" } else { "polite" }}
+    >
       {narrate(study, replay.step)}
     </p>
     <Timeline study={study}/>

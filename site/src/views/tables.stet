@@ -117,7 +117,8 @@ pub view Culverts() {
     actions_column("Remove"),
   ]
   live places = polder.scale.places_for(@rows.map(row => row.area))
-  live table = data_table.table(@rows, row => "{min(row.from, row.to)} {max(row.from, row.to)}", @columns)
+  live table =
+    data_table.table(@rows, row => "{min(row.from, row.to)} {max(row.from, row.to)}", @columns)
 
   <section class="panel culverts" tabindex="-1">
     <header>

@@ -80,8 +80,14 @@ pub fn choose_by_keys(tab: BrowserTab, name: Str) {
   row = (name[letters.size..].to_int() else panic("it has no row")) - 1
   (across, down) = (column - x / 20, row - y / 20)
   tab.focus("Polder map")
-  for _ in 0..across.abs() { tab.press(if across > 0 { "right" } else { "left" }) }
-  for _ in 0..down.abs() { tab.press(if down > 0 { "down" } else { "up" }) }
+  for _ in 0..across.abs() {
+    tab.press(if across > 0 { "right" } else { "left" })
+  }
+
+  for _ in 0..down.abs() {
+    tab.press(if down > 0 { "down" } else { "up" })
+  }
+
   tab.press("enter")
 }
 
