@@ -39,6 +39,12 @@ pub fn Culverts.join(self, a: Cell, b: Cell) -> Bool { @list.has(Culvert.between
 
 // The other ends of a cell's culverts, in reading order.
 pub fn Culverts.far_ends(self, cell: Cell) -> List<Cell> {
+  claim every other: Cell {
+    result.has(other)
+      == (@list.has(Culvert { first: cell, second: other })
+        or @list.has(Culvert { first: other, second: cell }))
+  }
+
   var ends = List<Cell>()
   for culvert in @list {
     if culvert.second == cell {
@@ -58,13 +64,23 @@ pub fn Refusal.message(self, one: Str, other: Str) -> Text {
   match self {
     :same_cell => "Both ends are the same cell, {one}."
     :touching => "{one} and {other} touch. A culvert's ends need a cell between them."
-    :too_many => "A polder can have up to {max_culverts} culverts, and {one} to {other} would be one more."
+    :too_many =>
+      "A polder can have up to {max_culverts} culverts, and {one} to {other} would be one more."
   }
 }
 
 // A pair that's already there is skipped.
 pub fn Culverts.add(edit self, grid: Grid, a: Cell, b: Cell) {
   require grid.has(a) and grid.has(b)
+
+  spec is_apart = a != b and not Grid { ..grid, joins_corners: true }.touches(a, b)
+  claim succeeds == (is_apart and (old @join(a, b) or old @list.size < 200))
+  claim if fails { identical(self, old self) }
+  claim if succeeds {
+    every other: Culvert {
+      @list.has(other) == (old @list.has(other) or other == Culvert.between(a, b))
+    }
+  }
 
   culvert = Culvert.between(a, b)
   if a == b { fail Refusal.same_cell }
@@ -75,5 +91,21 @@ pub fn Culverts.add(edit self, grid: Grid, a: Cell, b: Cell) {
 }
 
 pub fn Culverts.remove(edit self, a: Cell, b: Cell) {
+  claim every other: Culvert {
+    @list.has(other) == (old @list.has(other) and other != Culvert.between(a, b))
+  }
+
   @list.retain(culvert => culvert != Culvert.between(a, b))
+}
+
+pub spec fn Culverts.include(self, others: Culverts) -> Bool {
+  every culvert in others.list { @list.has(culvert) }
+}
+
+// However they were added, the same culverts make the same value, and so give the same answers.
+pub proof fn order_of_adding_is_forgotten(one: Culverts, other: Culverts) {
+  require one.include(other) and other.include(one)
+  claim identical(one, other)
+
+  same_members_sorted(one.list, other.list, (a, b) => a.is_before(b))
 }

@@ -74,6 +74,9 @@ pub fn Flood.depth(self, cell: Cell) -> Int {
 // short to be one, which is quicker to see than that it's not in the list.
 pub fn Flood.through_culvert(self, cell: Cell) -> Cell? {
   require 0 <= cell < @size()
+  claim every other in 0..@size() {
+    (result == other) == (@drains[cell].next == other and @terrain.culverts.join(cell, other))
+  }
 
   next = try @drains[cell].next
   if Culvert.between(cell, next).fits(@terrain.grid) { next } else { none }
@@ -179,14 +182,19 @@ pub proof fn no_way_out_is_lower(flood: Flood, way: [Cell]) {
   if way.size > 1 { no_way_out_is_lower(flood, way[1..]) }
 }
 
-// The floods are of one polder, and differ only in their ground.
+// The floods are of one polder, and differ only in their ground and their culverts.
 pub spec fn have_same_outlets(one: Flood, other: Flood) -> Bool {
   one.terrain.grid == other.terrain.grid and one.terrain.is_outlet == other.terrain.is_outlet
 }
 
-// If no ground has risen by more than `rise`, no level has either.
+pub spec fn differ_only_in_ground(one: Flood, other: Flood) -> Bool {
+  have_same_outlets(one, other) and one.terrain.culverts == other.terrain.culverts
+}
+
+// If no culvert has gone, and no ground has risen by more than `rise`, no level has either.
 pub proof fn levels_rise_no_more_than_ground(before: Flood, after: Flood, rise: Int) {
   require have_same_outlets(before, after)
+    and after.terrain.culverts.include(before.terrain.culverts)
   require every cell, height in after.terrain.ground {
     height <= before.terrain.ground[cell] + rise
   }
@@ -199,6 +207,7 @@ pub proof fn levels_rise_no_more_than_ground(before: Flood, after: Flood, rise: 
 // Water can still leave along the earlier flood's arrows.
 proof fn old_way_out_bounds_level(before: Flood, after: Flood, rise: Int, start: Cell) {
   require have_same_outlets(before, after) and 0 <= start < before.size()
+  require after.terrain.culverts.include(before.terrain.culverts)
   require every cell, height in after.terrain.ground {
     height <= before.terrain.ground[cell] + rise
   }

@@ -1,7 +1,7 @@
 // A plan's two floods, side by side.
 import ./catchments { area_of }
 import ./families { Family }
-import ./flood { have_same_outlets, levels_rise_no_more_than_ground }
+import ./flood { differ_only_in_ground, have_same_outlets, levels_rise_no_more_than_ground }
 import ./grid { Cell, column_name }
 import ./outcome { Outcome }
 import ./plan { Plan }
@@ -54,6 +54,7 @@ pub fn Study.of(plan: Plan) -> Study? {
   claim if result is some(made) {
     made.before.flood.terrain == plan.survey
       and made.after.flood.terrain.ground == plan.ground
+      and made.after.flood.terrain.culverts == plan.culverts
       and made.after.flood.terrain.grid == plan.survey.grid
       and made.after.flood.terrain.is_outlet == plan.survey.is_outlet
   }
@@ -158,6 +159,7 @@ spec fn PondChange.has_volumes_of(self, family: Family) -> Bool {
 
 // Lowering cells never raises a level, and lets none fall by more than the deepest cut.
 pub proof fn lowering_never_raises_a_level(study: Study, deepest_cut: Int) {
+  require differ_only_in_ground(study.before.flood, study.after.flood)
   require every cell, height in study.after.flood.terrain.ground {
     0 <= study.before.flood.terrain.ground[cell] - height <= deepest_cut
   }
@@ -168,6 +170,19 @@ pub proof fn lowering_never_raises_a_level(study: Study, deepest_cut: Int) {
 
   levels_rise_no_more_than_ground(study.before.flood, study.after.flood, 0)
   levels_rise_no_more_than_ground(study.after.flood, study.before.flood, deepest_cut)
+}
+
+// Adding culverts never raises a level, even if cells are lowered too.
+pub proof fn adding_culverts_never_raises_a_level(study: Study) {
+  spec before = study.before.flood
+  spec after = study.after.flood
+
+  require after.terrain.culverts.include(before.terrain.culverts)
+  require every cell, height in after.terrain.ground { height <= before.terrain.ground[cell] }
+
+  claim every cell, drain in after.drains { drain.level <= before.drains[cell].level }
+
+  levels_rise_no_more_than_ground(before, after, 0)
 }
 
 pub fn Study.area_changes(self) -> List<AreaChange> {

@@ -1,5 +1,7 @@
 // The cells that hold a pond's level along with its gap.
-import ./flood { Flood, have_same_outlets, levels_rise_no_more_than_ground, no_way_out_is_lower }
+import ./flood {
+  Flood, differ_only_in_ground, levels_rise_no_more_than_ground, no_way_out_is_lower,
+}
 import ./grid { Cell }
 import ./outcome { Outcome }
 
@@ -23,7 +25,7 @@ pub fn tied_with(flood: Flood, gap: Cell) -> List<Cell> {
 
 // Lowering a gap by 1 cm, with any cells that it's tied with, lowers its pond by exactly 1 cm.
 pub proof fn lowering_together_lowers_the_pond(before: Outcome, after: Flood, place: Int) {
-  require have_same_outlets(before.flood, after) and 0 <= place < before.ponds.size
+  require differ_only_in_ground(before.flood, after) and 0 <= place < before.ponds.size
 
   spec pond = before.ponds[place]
 
@@ -52,7 +54,7 @@ pub proof fn lowering_together_lowers_the_pond(before: Outcome, after: Flood, pl
 
 // Once water can leave a gap from below its old level, it can from all of the pond too.
 proof fn falls_with_its_gap(before: Flood, after: Flood, cell: Cell) {
-  require have_same_outlets(before, after) and 0 <= cell < before.size()
+  require differ_only_in_ground(before, after) and 0 <= cell < before.size()
   require every other, height in after.terrain.ground { height <= before.terrain.ground[other] }
   require after.drains[before.drains[cell].gap].level < before.drains[cell].level
   decreases before.turns[cell]
@@ -65,7 +67,7 @@ proof fn falls_with_its_gap(before: Flood, after: Flood, cell: Cell) {
 
 // Lowering a tied gap alone, by any amount, leaves its pond at the same level.
 pub proof fn lowering_alone_leaves_the_pond(before: Outcome, after: Flood, place: Int) {
-  require have_same_outlets(before.flood, after) and 0 <= place < before.ponds.size
+  require differ_only_in_ground(before.flood, after) and 0 <= place < before.ponds.size
 
   spec pond = before.ponds[place]
 
@@ -92,7 +94,7 @@ pub proof fn lowering_alone_leaves_the_pond(before: Outcome, after: Flood, place
 // A gap's arrow points at its lowest neighbor. If that's no lower, digging the gap opens no lower
 // way out.
 proof fn stays_as_high(before: Flood, after: Flood, gap: Cell, cell: Cell) {
-  require have_same_outlets(before, after)
+  require differ_only_in_ground(before, after)
     and 0 <= gap < before.size()
     and 0 <= cell < before.size()
   require every other, height in after.terrain.ground {
