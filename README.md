@@ -26,7 +26,8 @@ that you worked on earlier. Press `?` for the keys.
 
 ## The rules, and what's proved
 
-These are proved for every grid that has an outlet. The files are in site/src/rules.
+These are proved for every grid that has an outlet, with any culverts. The two ends of a culvert
+count as neighbors in all of them. The files are in site/src/rules.
 
 | Rule | Where |
 |-|-|
@@ -43,8 +44,12 @@ These are proved for every grid that has an outlet. The files are in site/src/ru
 | A gap is tied with just the other cells along its arrows whose ground is exactly as high. None of them is under water. | ties.stet, `tied_with` |
 | Lowering a gap by 1 cm, together with any cells that it's tied with, lowers the level on every cell of its pond by exactly 1 cm. | ties.stet, `lowering_together_lowers_the_pond` |
 | Lowering a tied gap alone, by any amount, leaves the level on every cell of its pond as it was. | ties.stet, `lowering_alone_leaves_the_pond` |
-| The two floods that are compared are those of the ground before and after, with the same outlets. Each of the later ponds is listed once. | study.stet, `Study` |
-| Lowering cells never raises a level, and lets none fall by more than the deepest cut. | study.stet, `lowering_never_raises_a_level` |
+| The two floods that are compared are those of the ground and the culverts before and after, with the same outlets. Each of the later ponds is listed once. | study.stet, `Study` |
+| With the same culverts, lowering cells never raises a level, and lets none fall by more than the deepest cut. | study.stet, `lowering_never_raises_a_level` |
+| Adding culverts never raises a level, even if cells are lowered too. | study.stet, `adding_culverts_never_raises_a_level` |
+| A culvert between two of the grid's cells is refused just if they're one cell or touch, or if it would be the 201st. Adding or removing one leaves the others. | culverts.stet, `add` and `remove` |
+| The same culverts are kept as the same value, in whichever order they were added, so that order changes no answer. | culverts.stet, `order_of_adding_is_forgotten` |
+| Each culvert has one row, with the number of cells whose arrows go through it from From to To. None go the other way. An unused one has its ends in reading order, and the rows go by area, From and To. | flows.stet, `find` |
 | Ponds are compared in groups, and each is in just one. A row has one group's volumes, and the rows' changes add up to the change in all the water. "New", "drained", "smaller" and "larger" never contradict a row's figures. | families.stet, and study.stet, `Study` and `pond_changes` |
 | Just the outlets whose areas have changed get a row, each with its own area before and after. Those changes add up to zero. | study.stet, `area_changes` |
 | The cells that are now dry are those that had water and have none. | study.stet, `dried_cells` |
@@ -56,28 +61,31 @@ dug, since ground further along the arrows can then become the gap.
 
 The rest is only tested:
 
-- Reading pasted text, and the downloads, including that the ground pastes back as the same grid.
+- Reading pasted text, and the downloads, including that the ground pastes back as the same grid,
+  and the culverts as the same culverts. So is refusing a name that's outside the grid.
 - Turning cells and centimeters into hectares and cubic meters. Those figures are rounded, so a
   column may differ from its total in the last digit.
 - Which earlier ponds are grouped with which later ones, their names, and which word a row gets.
   A plain model works those out again for generated earthworks.
 - The order of a gap's ties, and that the inspector's button digs just those cells and the gap.
-- Which of two frontier cells at one level goes first.
+- Which of two frontier cells at one level goes first, and the order in which far ends are reached.
+- The counts of culverts added and removed, and that a polder with no culverts gets the answers
+  that it did before there were any.
 - The tools, Undo and saving, which follow a plain model through random edits.
 - That two tabs, used at random, lose none of **Your polders** without naming it first. All that's
   proved of that list, in shelf.stet, is that adding a polder drops only the last of 20, removing
   one drops no other, and opening one keeps it and drops only those that are next to go.
-- That the step and the selected cell stay within the polder. These two `tested claim`s are checked
-  after each event of a page test, and not in the released page.
+- That the step, the selected cell and a culvert's first end stay within the polder. These three
+  `tested claim`s are checked after each event of a page test, and not in the released page.
 - The replay, the rewind, and all that the page draws and says. Page tests compare that with an
   example worked out by hand. On some rough polders they also read back the map at every step, the
   inspector at every cell, and each table, and compare them with the proved results. They see which
   class a shape has, but not the color that the style sheets give it.
 
-A saved polder's sizes and heights are checked at run time, as it's read, and one that's wrong gives
-way to an example. The page then says so, as it does if **Your polders** can't be read.
+A saved polder's sizes, heights and culverts are checked at run time, as it's read, and one that's
+wrong gives way to an example. The page then says so, as it does if **Your polders** can't be read.
 
-As a check on the claims themselves, generated terrains are also flooded by a second, plain method.
+As a check on the claims themselves, generated terrains are also flooded by two plain methods.
 
 ## Other rules and limits
 
@@ -143,7 +151,8 @@ As a check on the claims themselves, generated terrains are also flooded by a se
 - Culverts are earthworks. The baseline has its own, which "Restore the ground" brings back and
   "Keep as the baseline" replaces. Both sets are saved. Newly pasted heights, the examples and
   polders that were saved earlier have none.
-- The map shows a culvert's direction from the step at which its From end gets its arrow.
+- The map shows a culvert's direction from the step at which its From end gets its arrow. The side
+  view of a route has an upright bar between a culvert's ends, and the timeline has none.
 - The table of culverts is there while the polder has any. From is the end whose arrow goes through
   the culvert, and Drains is the area of all cells whose arrows do, From included. One that no arrow
   uses is "unused", and has its ends in reading order. With no outlet, they all are. The largest
