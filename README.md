@@ -20,6 +20,7 @@ It's written in Stet, whose pages are experimental. It has only been tried in Ch
    areas with those of the ground as it was pasted, or as it was last kept as the baseline.
 5. Add the pipes that a survey can't see with the **Culvert** tool, or with **Paste culverts**.
    Remove one in the table of culverts, to see what it would flood if it were blocked.
+6. If a survey's noise buries the ponds that matter, use **Hide puddles**, above the table of ponds.
 
 Changes to the polder can be undone, and results downloaded as CSV. **Your polders** brings back one
 that you worked on earlier. Press `?` for the keys.
@@ -132,6 +133,9 @@ As a check on the claims themselves, generated terrains are also flooded by two 
   changed it or pushed it out, it counts as one more, and two may be named.
 - Undo goes back 200 steps, and not past a reload.
 - The areas in one table all have as many decimals as any of them needs.
+- The ten largest ponds that are shown can have a pin on the timeline. One is left out if it would
+  overlap the pin of a pond with more water, so a wider window may show more. A pin that's left out
+  hides no other. The side view of a route keeps all of its pins.
 
 ## Culverts
 
@@ -159,6 +163,23 @@ As a check on the claims themselves, generated terrains are also flooded by two 
   area comes first, and equal ones go in reading order of From, then To.
 - The Culverts download has the same rows, with an area of 0 for one that's unused. It pastes back
   as the same culverts, with either separators.
+
+## Puddles
+
+- **Hide puddles** is Off, 2, 5, 10 or 20 cm. A puddle is a pond whose deepest cell is no deeper than
+  that, whatever its area or volume. With Off there are none. Any other pond is shown whole, with
+  the name and the figures that it has with Off, so the numbers may skip.
+- The choice is Off at first. The browser remembers it, for every polder and every tab. Changing it
+  keeps the step that's shown, and leaves nothing to undo.
+- The map has no water, outline, gap or ties for a puddle, even while one of its cells is selected.
+  The timeline and the side view still draw its water, but give it no pin. Puddles don't count
+  among the largest ponds, whose pins get numbers.
+- A puddle has no row in the table of ponds, which says how many are hidden, or in the Ponds download.
+- "What changed" leaves a row out only if all of its ponds, before and after, are puddles. So a pond
+  that's dug down to a puddle keeps its row, as does a puddle that deepens or merges into a pond.
+- With **Inspect**, choosing one of a puddle's cells selects it, and doesn't rewind.
+- Hiding changes no result. The totals, the legend, "Now dry", the other downloads, the readout and
+  the line for each step still include puddles. So does the inspector, which says that one is hidden.
 
 ## The code
 
