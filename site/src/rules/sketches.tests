@@ -98,4 +98,16 @@ pub fn piped_plan(seed: Int) -> Plan {
   plan
 }
 
+// The same polder with an eighth of the relief, so that it has ponds on both sides of any choice of
+// puddles.
+pub fn noisy_plan(seed: Int) -> Plan {
+  var plan = if seed % 2 == 0 { rough_plan(seed) } else { piped_plan(seed) }
+  for cell in plan.survey.cells() {
+    plan.survey.ground[cell] /= 8
+    plan.ground[cell] /= 8
+  }
+
+  plan
+}
+
 pub fn studied(plan: Plan) -> Study { Study.of(plan) else panic("it has no outlet") }
