@@ -14,6 +14,8 @@ import ./words/sheets { Sheet }
 
 with test_tabs
 
+const page_size_choice = ".ponds select:not(#puddle-depth)"
+
 test "the table of ponds has each one under its name, and the total is all the water" {
   plan = rough_plan(each(0..12))
   (tab, study, grid) = (open_plan(plan), studied(plan), plan.survey.grid)
@@ -66,7 +68,7 @@ test "a table has pages only when its rows don't fit on one" {
 test "no pond is out of reach once pages of ten have fewer than 26 to show" {
   ground = List.filled_by(53, cell => Height(if cell % 2 == 0 { 0 } else { cell }))
   tab = open_plan(Plan("Furrows", strip(ground, [0]), 20.0))
-  tab.type(css(".ponds select"), "10")
+  tab.type(css(page_size_choice), "10")
   tab.click("Pond 1")
   tab.type("Ground (m)", "0")
   tab.click("Set")
@@ -79,7 +81,7 @@ test "paging reaches every row once, with any size of page and however few rows 
   furrows = List.filled_by(61, cell => Height(if cell % 2 == 0 { 0 } else { cell }))
   survey = List.filled_by(61, cell => Height(if cell <= 2 * left { furrows[cell] } else { 100 }))
   tab = open_plan(Plan { ..Plan("Furrows", strip(survey, [0]), 20.0), ground: furrows })
-  tab.type(css(".ponds select"), page_size)
+  tab.type(css(page_size_choice), page_size)
   tab.click("Restore the ground")
   var names = tab.texts(css(".ponds .gap-pin"))
   while tab.is_visible("Next page") and tab.is_enabled("Next page") {

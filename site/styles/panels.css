@@ -11,6 +11,10 @@
 .figures tr:not(:hover) { --row-background: var(--card) }
 .figures :is(th, td):first-child { text-align: start }
 
+.puddles { display: flex; flex-wrap: wrap; align-items: center; gap: 0.25rem 0.5rem; margin-bottom: 0.25rem }
+.puddles select { width: auto }
+.panel .puddles p { margin-left: auto }
+
 .named { display: inline-flex; align-items: center; gap: 0.5rem; vertical-align: middle }
 .unreached { opacity: 0.4 }
 

@@ -1,5 +1,8 @@
 // How the map is being looked at. None of this changes a result.
+import storage
+
 import ../rules/grid { Cell }
+import ../rules/puddles { PuddleDepth }
 import ./polder
 
 // A grid this small has room for its numbers without scrolling.
@@ -7,6 +10,9 @@ const roomy_side = 10
 
 var wants_heights: Bool? = none
 var pointed_at: Cell? = none
+
+live saved_puddle_depth = storage.slot("puddle_depth", PuddleDepth.off)
+pub live puddle_depth = @saved_puddle_depth.value
 
 pub live shows_heights =
   @wants_heights else (max(polder.grid.columns, polder.grid.rows) <= roomy_side)
@@ -19,4 +25,5 @@ pub live hovered: Cell? = if @pointed_at is some(cell) and polder.grid.has(cell)
 }
 
 pub fn toggle_heights() { @wants_heights = not @shows_heights }
+pub fn hide_puddles(depth: PuddleDepth) { @saved_puddle_depth.set(depth) }
 pub fn point_at(cell: Cell?) { @pointed_at = cell }

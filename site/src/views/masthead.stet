@@ -6,6 +6,7 @@ import widgets/menus
 import ../examples/examples { Example }
 import ../rules/plan { Plan }
 import ../state/bench
+import ../state/display
 import ../state/polder
 import ../words/sheets { Separators, Sheet }
 import ./buttons { IconButton }
@@ -83,7 +84,6 @@ view DownloadMenu() {
 fn download(sheet: Sheet) {
   study = polder.study else return
   separators: Separators = if @is_dutch.value { :dutch } else { :english }
-  Files.download(
-    File([sheet.write(study, polder.scale, separators)], "{polder.plan.name} {sheet.name}.csv")
-  )
+  text = sheet.write(study, polder.scale, separators, display.puddle_depth)
+  Files.download(File([text], "{polder.plan.name} {sheet.name}.csv"))
 }

@@ -6,9 +6,11 @@ import extra/data_table { actions_column, column }
 import ../drawing/scene { hue_of }
 import ../rules/flows { Flow }
 import ../rules/grid { Cell }
+import ../rules/puddles { PuddleDepth, shown_listing }
 import ../rules/study { Study }
 import ../rules/ties { tied_with }
 import ../state/bench
+import ../state/display
 import ../state/polder
 import ../state/replay
 import ../words/units { meters }
@@ -27,7 +29,8 @@ fn pond_row(study: Study, place: Int) -> PondRow {
 }
 
 pub view Ponds(study: Study) {
-  live rows = study.listing.map(place => pond_row(study, place))
+  live rows = shown_listing(study, display.puddle_depth).map(place => pond_row(study, place))
+  live hidden_count = study.after.ponds.size - @rows.size
   live columns = [
     column("place", "Pond", sortable: false),
     column("gap", "Gap", sortable: false),
@@ -45,10 +48,17 @@ pub view Ponds(study: Study) {
         "{polder.scale.volume(study.after.volume())} on {polder.scale.area(study.after.wet_area())}"
       </p>
     </header>
+    <PuddleChoice hidden_count={@hidden_count}/>
     <Figures
       rows={@table}
       label="Ponds"
-      empty="No water stands anywhere. Every cell drains freely."
+      empty={
+        if @hidden_count == 0 {
+          "No water stands anywhere. Every cell drains freely."
+        } else {
+          "No pond is deeper than {display.puddle_depth.label}."
+        }
+      }
     >
       view cell(row, field) {
         match field {
@@ -61,6 +71,20 @@ pub view Ponds(study: Study) {
       }
     </Figures>
   </section>
+}
+
+view PuddleChoice(hidden_count: Int) {
+  <div class="puddles">
+    <label for="puddle-depth">"Hide puddles"</label>
+    <select id="puddle-depth" value={display.puddle_depth} on.change={display.hide_puddles(value)}>
+      for depth in PuddleDepth.all { <option value={depth.name}>{depth.label}</option> }
+    </select>
+    <p class="muted" role="status">
+      if hidden_count > 0 {
+        "{hidden_count.with_noun("puddle", "puddles")} hidden, but in the total"
+      }
+    </p>
+  </div>
 }
 
 pub view Outlets(study: Study) {

@@ -107,10 +107,12 @@ pub fn paste_heights(heights: Str, outlets: [Str]) -> BrowserTab {
   tab
 }
 
+// Chromium drops a page's downloads after ten in quick succession, until it's reloaded.
 pub fn download(tab: BrowserTab, label: Str) -> Text {
+  earlier = tab.downloads().size
   tab.click("CSV")
   tab.click(role(:menuitem, label))
-  (tab.downloads().last() else panic("nothing was downloaded")).text()
+  (tab.downloads().get(earlier) else panic("nothing was downloaded")).text()
 }
 
 pub fn toggle_dutch_separators(tab: BrowserTab) {

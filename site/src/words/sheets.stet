@@ -2,6 +2,7 @@
 import ../rules/flood { Flood }
 import ../rules/flows
 import ../rules/grid { Cell, Grid }
+import ../rules/puddles { PuddleDepth, shown_listing }
 import ../rules/study { Study }
 import ../rules/ties { tied_with }
 import ./units { Scale }
@@ -20,11 +21,17 @@ pub table Separators | between_cells: Str | decimal_mark: Str {
   dutch              | ";"                | ","
 }
 
-pub fn Sheet.write(self, study: Study, scale: Scale, separators: Separators) -> Text {
+pub fn Sheet.write(
+  self,
+  study: Study,
+  scale: Scale,
+  separators: Separators,
+  puddle_depth: PuddleDepth,
+) -> Text {
   flood = study.after.flood
   shape = flood.terrain.grid
   rows = match self {
-    :ponds => pond_rows(study, scale, separators)
+    :ponds => pond_rows(study, scale, separators, puddle_depth)
     :culverts => culvert_rows(flood, scale, separators)
     :levels => grid_rows(shape, cell => separators.meters(flood.drains[cell].level))
     :depths => grid_rows(shape, cell => separators.meters(flood.depth(cell)))
@@ -54,12 +61,17 @@ fn grid_rows(shape: Grid, write_cell: fn(Cell) -> Text) -> List<List<Text>> {
   )
 }
 
-fn pond_rows(study: Study, scale: Scale, separators: Separators) -> List<List<Text>> {
+fn pond_rows(
+  study: Study,
+  scale: Scale,
+  separators: Separators,
+  puddle_depth: PuddleDepth,
+) -> List<List<Text>> {
   flood = study.after.flood
   var rows: List<List<Text>> = [
     ["pond", "gap", "spill_level_m", "area_m2", "volume_m3", "tied_with"],
   ]
-  for place in study.listing {
+  for place in shown_listing(study, puddle_depth) {
     pond = study.after.ponds[place]
     rows.push([
       study.names[place],

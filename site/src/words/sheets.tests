@@ -9,7 +9,8 @@ import ../rules/terrain { Height, Terrain }
 fn check_pasting_back(columns: Int, ground: [Height], separators: Separators) {
   survey = terrain_of(columns, List.filled(ground.size, Height(0)), [0])
   study = studied(Plan { ..Plan("Dug", survey, 10.0), ground })
-  text = Sheet.ground.write(study, Scale { cell_width: 10.0, grid_size: ground.size }, separators)
+  text =
+    Sheet.ground.write(study, Scale { cell_width: 10.0, grid_size: ground.size }, separators, :off)
   found = reading.read(text, :meters).terrain
   expect found.grid == survey.grid and found.ground == ground
 }
@@ -28,7 +29,7 @@ test "the longest and the largest grids paste back, with heights that look like 
 
 fn check_culverts_paste_back(terrain: Terrain, separators: Separators) {
   scale = Scale { cell_width: 12.5, grid_size: terrain.size() }
-  text = Sheet.culverts.write(studied(Plan("Piped", terrain, 12.5)), scale, separators)
+  text = Sheet.culverts.write(studied(Plan("Piped", terrain, 12.5)), scale, separators, :off)
   expect pairs.read(text, terrain.grid, Culverts()).culverts == terrain.culverts
 }
 
