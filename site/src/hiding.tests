@@ -1,10 +1,16 @@
 // Hiding puddles. The pasted cells are 10 m wide, so a centimeter of water on one of them is 1 m³.
-import test_tabs { BrowserTab, css, open_blank_tab, open_tab }
+import test_tabs { BrowserTab, css, open_blank_tab, open_tab, wait }
 
+import ./rules/grid { Cell, Grid }
 import ./rules/plan { Plan }
-import ./rules/sketches { noisy_plan, strip }
+import ./rules/puddles { PuddleDepth }
+import ./rules/sketches { noisy_plan, strip, studied, terrain_of }
 import ./rules/terrain { Height }
-import ./views/visits { download, figures, open_plan, paste_heights, text_of }
+import ./views/paths { sides_round, squared_cells, traced_sides }
+import ./views/visits {
+  add_culvert, choose_by_keys, click_cell, download, drawn, figures, open_plan, paste_heights,
+  text_of,
+}
 import ./words/sheets { Sheet }
 
 with test_tabs
@@ -16,22 +22,37 @@ fn paste_strip(heights: Str) -> BrowserTab {
   tab
 }
 
-fn listed(tab: BrowserTab) -> Text { tab.texts(css(".ponds .gap-pin")).join(" ") }
+fn listed(tab: BrowserTab) -> Text { pins(tab, ".ponds") }
 
 fn hidden_note(tab: BrowserTab) -> Text { text_of(tab, ".puddles p") }
+
+fn wet_cells(tab: BrowserTab, grid: Grid) -> List<Cell> {
+  [0, 1, 2, 3, 4].flat_map(band => squared_cells(grid, drawn(tab, ".map .water-{band}"))).sorted()
+}
+
+// Names the cells of a strip that the map has water on, and checks that its shore goes round them.
+fn water(tab: BrowserTab) -> Text {
+  grid = Grid { columns: tab.count(css(".ruler.across span")), rows: 1 }
+  cells = wet_cells(tab, grid)
+  expect traced_sides(drawn(tab, ".shore")) == sides_round(grid, cells)
+  cells.map(cell => grid.name_of(cell)).join(" ")
+}
+
+fn pins(tab: BrowserTab, part: Str) -> Text { tab.texts(css("{part} .gap-pin")).join(" ") }
 
 test "each choice hides the ponds that are no deeper, and Off brings them all back" {
   tab = paste_strip("0 0.30 0.28 0.50 0.45 0.70 0.64")
   expect text_of(tab, ".puddles option") == "Off | 2 cm | 5 cm | 10 cm | 20 cm"
   expect tab.value("Hide puddles") == "off" and listed(tab) == "1 2 3"
-  for (choice, names, note) in [
-    ("2 cm", "1 2", "1 puddle hidden, but in the total"),
-    ("5 cm", "1", "2 puddles hidden, but in the total"),
-    ("10 cm", "", "3 puddles hidden, but in the total"),
-    ("Off", "1 2 3", ""),
+  for (choice, names, cells, note) in [
+    ("2 cm", "1 2", "E1 G1", "1 puddle hidden, but in the total"),
+    ("5 cm", "1", "G1", "2 puddles hidden, but in the total"),
+    ("10 cm", "", "", "3 puddles hidden, but in the total"),
+    ("Off", "1 2 3", "C1 E1 G1", ""),
   ] {
     tab.type("Hide puddles", choice)
     expect listed(tab) == names and hidden_note(tab) == note
+    expect water(tab) == cells and pins(tab, ".map") == names and pins(tab, ".timeline") == names
     expect text_of(tab, ".ponds header p") == "13 m³ on 300 m²"
     expect tab.is_visible("No pond is deeper than 10 cm.") == names.is_empty()
   }
@@ -100,4 +121,103 @@ test "hiding all the ponds on a table's last page shows those that are left" {
   expect listed(tab) == "26"
   tab.type("Hide puddles", "20 cm")
   expect listed(tab) == List.filled_by(16, place => "{place + 1}").join(" ")
+}
+
+test "a click on a puddle only selects, and changing the choice keeps the step" {
+  tab = paste_strip("0 0.20 0.16 0.16 0.16 0.16 0.50 0.38")
+  note = "This pond is hidden, as a puddle no deeper than 5 cm."
+  tab.type("Hide puddles", "5 cm")
+  for _ in ["once", "again"] {
+    click_cell(tab, "D1")
+    wait(1s)
+    expect tab.is_visible("D1 lies under pond 1") and tab.is_visible("Step 8 of 8")
+  }
+
+  expect tab.is_visible(note)
+  click_cell(tab, "H1")
+  wait(1s)
+  expect tab.is_visible("Step 7 of 8") and water(tab) == "H1" and not tab.is_visible(note)
+  expect pins(tab, ".route") == "2"
+  tab.type("Hide puddles", "Off")
+  wait(1s)
+  expect tab.is_visible("Step 7 of 8") and water(tab) == "C1 D1 E1 F1 H1"
+  expect pins(tab, ".route") == "1 2" and listed(tab) == "1 2"
+}
+
+test "a pond is drawn whole, even where it's shallow" {
+  tab = paste_strip("0 0.50 0.49 0.20 0.48")
+  tab.type("Hide puddles", "20 cm")
+  expect figures(tab, ".ponds") == "1 | B1 | 0.50 m | 300 m² | 33 m³"
+  expect water(tab) == "C1 D1 E1" and hidden_note(tab) == ""
+  choose_by_keys(tab, "C1")
+  wait(1s)
+  expect tab.is_visible("Step 2 of 5")
+}
+
+test "a pond is drawn whole, even at the shallow end of a culvert" {
+  tab = paste_strip("0 0.50 0.47 1.00 0.10")
+  tab.type("Hide puddles", "20 cm")
+  add_culvert(tab, "C1", "E1")
+  tab.click("Keep as the baseline")
+  tab.click("To the end")
+  expect figures(tab, ".ponds") == "1 | B1 | 0.50 m | 200 m² | 43 m³"
+  expect water(tab) == "C1 E1" and hidden_note(tab) == ""
+}
+
+test "a selected puddle has no outline or ties, and nor does its gap lead a click back to it" {
+  tab = paste_strip("0 0.20 0.20 0.17 0.50")
+  choose_by_keys(tab, "C1")
+  expect tab.count(css(".chosen-shore")) == 1 and drawn(tab, ".tied") != ""
+  tab.type("Hide puddles", "5 cm")
+  for name in ["C1", "D1"] {
+    choose_by_keys(tab, name)
+    wait(1s)
+    expect tab.count(css(".chosen-shore")) == 0 and drawn(tab, ".tied") == ""
+    expect tab.is_visible("Step 5 of 5")
+  }
+}
+
+test "an outlet's pin doesn't make way for the gap of a puddle" {
+  tab = paste_strip("0.20 0.17")
+  expect tab.count(css(".shares-cell")) == 2
+  tab.type("Hide puddles", "5 cm")
+  expect tab.count(css(".shares-cell")) == 0
+}
+
+// Two rows of terraces have 24 puddles of 4 m³, and then a pond of 3 m³ on one cell.
+test "puddles don't use up the pins that have numbers" {
+  var row: List<Height> = [0]
+  for terrace in 1..=24 { row.extend([Height(terrace * 10), Height(terrace * 10 - 2)]) }
+  ground = row + [300, 297] + row + [300, 300]
+  tab = open_plan(Plan("Terraces", terrain_of(51, ground, [0]), 10.0))
+  expect text_of(tab, ".map .is-minor") == "25" and not pins(tab, ".timeline").contains("25")
+  tab.type("Hide puddles", "2 cm")
+  expect text_of(tab, ".map .gap-pin:not(.is-minor)") == "25" and pins(tab, ".timeline") == "25"
+}
+
+test "at every step, the map has the water and the gaps of just the ponds that are deep enough" {
+  set_time_limit(120s)
+  (seed, depth) = each((13, PuddleDepth.two), (6, PuddleDepth.five), (8, PuddleDepth.ten))
+  plan = noisy_plan(seed)
+  (tab, study, grid) = (open_plan(plan), studied(plan), plan.survey.grid)
+  (flood, ponds) = (study.after.flood, study.after.ponds)
+  deep = study.listing.filter(
+    place => ponds[place].cells.any(
+      cell => ponds[place].level - plan.ground[cell] > depth.centimeters
+    )
+  )
+
+  expect 0 < deep.size < ponds.size
+  tab.type("Hide puddles", depth.label)
+  for step in 0..=grid.size() {
+    tab.type("Step", "{step}")
+    wet = deep
+      .flat_map(place => ponds[place].cells)
+      .filter(cell => flood.stage_at(cell, step) != :unseen)
+    found = deep.filter(place => flood.step_of(ponds[place].gap) <= step)
+    expect wet_cells(tab, grid) == wet.sorted()
+    expect traced_sides(drawn(tab, ".shore")) == sides_round(grid, wet)
+    expect tab.texts(css(".map .gap-pin")).sorted()
+      == found.map(place => study.names[place]).sorted()
+  }
 }

@@ -1,6 +1,7 @@
 // What the map shows at one step of the search.
 import ../rules/grid { Cell }
 import ../rules/outcome { Outcome }
+import ../rules/puddles { PuddleDepth, is_puddle }
 import ../rules/terrain { Height, Terrain }
 import ./shapes
 import ./tints
@@ -13,8 +14,8 @@ pub data Scene {
   reached: List<List<Cell>> = List.filled(tints.outlet_hues, []),
 }
 
-// A cell gets its water and its arrow as it joins the frontier.
-pub fn Scene.at(outcome: Outcome, step: Int, deepest: Int) -> Scene {
+// A cell gets its water and its arrow as it joins the frontier. A puddle gets only its arrows.
+pub fn Scene.at(outcome: Outcome, step: Int, deepest: Int, puddle_depth: PuddleDepth) -> Scene {
   // The map is given just the cells that are on the search's frontier.
   claim every cell in result.frontier { 0 <= cell < outcome.flood.size() }
   claim every cell in 0..outcome.flood.size() {
@@ -22,6 +23,7 @@ pub fn Scene.at(outcome: Outcome, step: Int, deepest: Int) -> Scene {
   }
 
   flood = outcome.flood
+  is_hidden = List.filled_by(outcome.ponds.size, place => is_puddle(outcome, place, puddle_depth))
   var scene = Scene {}
   for cell, drain in flood.drains {
     stage = flood.stage_at(cell, step)
@@ -31,7 +33,7 @@ pub fn Scene.at(outcome: Outcome, step: Int, deepest: Int) -> Scene {
     }
 
     if stage == :frontier { scene.frontier.push(cell) }
-    if flood.depth(cell) > 0 {
+    if outcome.pond_at[cell] is some(place) and not is_hidden[place] {
       scene.water[tints.water_band(flood.depth(cell), deepest)].push(cell)
     }
 

@@ -1,6 +1,7 @@
 // Which ponds are too shallow to show. Hiding them changes nothing in a study.
 import json { Json }
 
+import ./grid { Cell }
 import ./outcome { Outcome }
 import ./study { Study }
 
@@ -35,4 +36,12 @@ pub fn shown_ponds(outcome: Outcome, limit: PuddleDepth) -> List<Int> {
 // The same ponds in the order of their names, for the table and the download.
 pub fn shown_listing(study: Study, limit: PuddleDepth) -> List<Int> {
   study.listing.filter(place => not is_puddle(study.after, place, limit))
+}
+
+// The place of the pond that covers this cell or whose gap it is, unless that's a puddle.
+pub fn shown_pond_of(outcome: Outcome, cell: Cell, limit: PuddleDepth) -> Int? {
+  require 0 <= cell < outcome.flood.size()
+
+  place = try outcome.pond_of(cell)
+  if is_puddle(outcome, place, limit) { none } else { place }
 }

@@ -6,8 +6,10 @@ import ../rules/culverts { Culverts }
 import ../rules/grid { Cell }
 import ../rules/plan { Plan }
 import ../rules/ponds { Pond }
+import ../rules/puddles { shown_pond_of }
 import ../rules/terrain { Height }
 import ../rules/ties { tied_with }
+import ./display
 import ./polder
 import ./replay
 
@@ -32,10 +34,10 @@ pub var spadeful = 10
 tested claim if @selected is some(cell) { polder.grid.has(cell) }
 tested claim if @first_end is some(cell) { polder.grid.has(cell) and @tool == :culvert }
 
-// The cells that the selected pond's gap is tied with.
+// The cells that the selected pond's gap is tied with, unless it's a puddle.
 pub live tied_cells: List<Cell> = if polder.study is some(study)
     and @selected is some(cell)
-    and study.after.pond_of(cell) is some(place) {
+    and shown_pond_of(study.after, cell, display.puddle_depth) is some(place) {
   tied_with(study.after.flood, study.after.ponds[place].gap)
 } else {
   []
@@ -138,9 +140,11 @@ fn replay_after(update: fn()) {
 pub fn select(cell: Cell?) { @selected = cell }
 
 // A pond leads back to its gap if it's on the map, as water or as the selected gap's outline. Any
-// other hollow is still just ground, so a click there doesn't skip ahead.
+// other hollow is still just ground, so a click there doesn't skip ahead. A puddle is never on it.
 fn inspect(cell: Cell, was_selected: Cell?) {
-  flood = (polder.study else return).after.flood
+  outcome = (polder.study else return).after
+  if shown_pond_of(outcome, cell, display.puddle_depth) is none { return }
+  flood = outcome.flood
   gap = flood.drains[cell].gap
   is_shown = flood.stage_at(cell, replay.step) != :unseen or was_selected == gap
   if flood.depth(cell) > 0 and is_shown { rewind_to_gap(gap) }

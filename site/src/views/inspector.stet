@@ -4,9 +4,11 @@ import icons { Icon }
 import ../rules/flood { Flood }
 import ../rules/grid { Cell }
 import ../rules/ponds { Pond }
+import ../rules/puddles { shown_pond_of }
 import ../rules/study { Study }
 import ../rules/ties { tied_with }
 import ../state/bench
+import ../state/display
 import ../state/polder
 import ../words/narration { describe_far_ends, describe_ties, title_of }
 import ../words/units { meters }
@@ -25,6 +27,11 @@ pub view Inspector(study: Study, cell: Cell) {
     <GroundEditor cell={cell}/>
     <FarEnds cell={cell}/>
     if @pond is some(pond) {
+      if shown_pond_of(study.after, cell, display.puddle_depth) is none {
+        <p class="muted">
+          "This pond is hidden, as a puddle no deeper than {display.puddle_depth.label}."
+        </p>
+      }
       <Ties study={study} gap={pond.gap}/>
       <PondFacts study={study} pond={pond} cell={cell}/>
     } else {

@@ -4,6 +4,7 @@ import ../drawing/shapes { outline, squares }
 import ../drawing/tints
 import ../rules/grid { Cell }
 import ../rules/outcome { Outcome }
+import ../rules/puddles { shown_pond_of }
 import ../rules/terrain { Height, Terrain }
 import ../state/bench
 import ../state/display
@@ -30,7 +31,7 @@ pub view Ground() {
 }
 
 pub view Search(outcome: Outcome, step: Int) {
-  live now = Scene.at(outcome, step, polder.deepest)
+  live now = Scene.at(outcome, step, polder.deepest, display.puddle_depth)
 
   grid = polder.grid
   frontier = squares(grid, @now.frontier, inset: 2)
@@ -56,7 +57,7 @@ pub view Search(outcome: Outcome, step: Int) {
 
 // The selected cell's way out, and the shore of its pond, even if that has yet to fill.
 pub view Selection(outcome: Outcome, cell: Cell) {
-  if outcome.pond_of(cell) is some(place) {
+  if shown_pond_of(outcome, cell, display.puddle_depth) is some(place) {
     <path class="chosen-shore" d={outline(polder.grid, outcome.ponds[place].cells)}/>
   }
 

@@ -2,34 +2,41 @@ import icons { Icon }
 
 import ../drawing/scene { hue_of }
 import ../rules/grid { Cell }
+import ../rules/puddles { shown_pond_of, shown_ponds }
 import ../rules/study { Study }
+import ../state/display
 import ../state/polder
 import ../state/replay
 
-// Rough ground has hundreds of puddles, whose numbers would hide the map. Their gaps get dots.
+// Rough ground has hundreds of ponds, whose numbers would hide the map. Their gaps get dots.
 const most_numbered = 24
 
 // These are HTML, so that they stay the same size at any size of grid.
 pub view Pins(study: Study) {
+  live shown = shown_ponds(study.after, display.puddle_depth)
+
   for catchment in study.after.catchments {
     <Pin
       cell={catchment.outlet}
       class="outlet-pin outlet-{hue_of(study.after, catchment.outlet)}"
-      class.shares-cell={study.after.pond_of(catchment.outlet) is not none}
+      class.shares-cell={
+        shown_pond_of(study.after, catchment.outlet, display.puddle_depth) is not none
+      }
     >
       <Icon name={icons.fan}/>
     </Pin>
   }
 
-  for index, pond in study.after.ponds key pond.gap {
+  for rank, place in @shown key study.after.ponds[place].gap {
+    pond = study.after.ponds[place]
     if study.after.flood.step_of(pond.gap) > replay.step { continue }
     <Pin
       cell={pond.gap}
       class="gap-pin"
-      class.is-minor={index >= most_numbered}
+      class.is-minor={rank >= most_numbered}
       class.shares-cell={study.after.flood.terrain.is_outlet[pond.gap]}
     >
-      {study.names[index]}
+      {study.names[place]}
     </Pin>
   }
 }

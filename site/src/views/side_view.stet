@@ -1,6 +1,8 @@
 import ../drawing/section { Section }
 import ../rules/grid { Cell }
+import ../rules/puddles { shown_ponds }
 import ../rules/study { Study }
+import ../state/display
 import ../words/units { meters }
 
 // Beyond this many, the smaller ponds' numbers would only hide the drawing.
@@ -9,7 +11,7 @@ const most_pins = 10
 // Draws the ground and the water along some cells. Its children lie over the drawing.
 pub view SideView(study: Study, cells: List<Cell>, children: view()) {
   live drawing = Section.through(study.after.flood, cells)
-  live gaps = gaps_among(study, cells)
+  live gaps = gaps_among(study, shown_ponds(study.after, display.puddle_depth), cells)
 
   <div class="side-view">
     <div class="axis">
@@ -39,11 +41,11 @@ pub view SideView(study: Study, cells: List<Cell>, children: view()) {
   </div>
 }
 
-// The ponds whose gaps are among the cells, each with its gap's place there.
-fn gaps_among(study: Study, cells: [Cell]) -> List<(Int, Int)> {
+// Those of the ponds whose gaps are among the cells, each with its gap's place there.
+fn gaps_among(study: Study, ponds: [Int], cells: [Cell]) -> List<(Int, Int)> {
   var found = List<(Int, Int)>()
-  for index, pond in study.after.ponds {
-    if cells.find(pond.gap) is some(place) { found.push((index, place)) }
+  for pond in ponds {
+    if cells.find(study.after.ponds[pond].gap) is some(place) { found.push((pond, place)) }
     if found.size == most_pins { break }
   }
 
