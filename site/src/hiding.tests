@@ -221,3 +221,29 @@ test "at every step, the map has the water and the gaps of just the ponds that a
       == found.map(place => study.names[place]).sorted()
   }
 }
+
+test "Undo passes over a change of the choice" {
+  tab = paste_strip("0 0.20 0.17 0.90 0.40")
+  tab.type("Hide puddles", "5 cm")
+  expect listed(tab) == "1" and water(tab) == "E1"
+  choose_by_keys(tab, "D1")
+  tab.click("Lower 10 cm")
+  expect figures(tab, ".pond-changes") == "1 smaller | 50 m³ | 40 m³ | −10 m³"
+  tab.click("To the end")
+  tab.type("Hide puddles", "2 cm")
+  expect listed(tab) == "1 2" and water(tab) == "C1 E1"
+  tab.click("Undo")
+  expect tab.value("Ground (m)") == "0.90" and tab.value("Hide puddles") == "two"
+}
+
+test "a puddle's change has no row, and the verdict still has all the water" {
+  plan = Plan("Strip", strip([0, 20, 17, 90, 40], [0]), 10.0)
+  tab = open_plan(Plan { ..plan, ground: [0, 20, 16, 80, 40] })
+  (pond, puddle) = ("1 smaller | 50 m³ | 40 m³ | −10 m³", "2 larger | 3 m³ | 4 m³ | +1 m³")
+  for (choice, rows) in [("5 cm", pond), ("2 cm", "{pond} | {puddle}")] {
+    tab.type("Hide puddles", choice)
+    expect figures(tab, ".pond-changes") == rows
+    expect text_of(tab, ".verdict > *") == "9 m³ less water | 53 m³ → 44 m³"
+    expect tab.is_visible("Changes to puddles are hidden, but in the total.") == (choice == "5 cm")
+  }
+}

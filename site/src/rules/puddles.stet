@@ -3,7 +3,7 @@ import json { Json }
 
 import ./grid { Cell }
 import ./outcome { Outcome }
-import ./study { Study }
+import ./study { PondChange, Study }
 
 // How deep a puddle can be. Every pond is at least 1 cm deep, so with `off` there are none.
 pub table PuddleDepth | label: Str | centimeters: Int {
@@ -44,4 +44,12 @@ pub fn shown_pond_of(outcome: Outcome, cell: Cell, limit: PuddleDepth) -> Int? {
 
   place = try outcome.pond_of(cell)
   if is_puddle(outcome, place, limit) { none } else { place }
+}
+
+// A row stays if any of its ponds is more than a puddle, before the earthworks or after them.
+pub fn shown_changes(study: Study, limit: PuddleDepth) -> List<PondChange> {
+  study.changes.filter(change => {
+    change.family.before.any(place => not is_puddle(study.before, place, limit))
+      or change.family.after.any(place => not is_puddle(study.after, place, limit))
+  })
 }

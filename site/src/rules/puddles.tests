@@ -1,6 +1,6 @@
 import ./plan { Plan }
 import ./sketches { noisy_plan, strip, studied, with_culverts }
-import ./terrain { Terrain }
+import ./terrain { Height, Terrain }
 
 fn shown_names(terrain: Terrain, limit: PuddleDepth) -> Text {
   study = studied(Plan("Strip", terrain, 10.0))
@@ -35,4 +35,32 @@ test "the ponds that are shown are those whose lowest ground is further down tha
 
   expect shown_listing(study, limit) == deep and shown_ponds(study.after, limit) == deep.sorted()
   expect shown_listing(study, :off) == study.listing
+}
+
+fn rows_at_five(before: [Height], after: [Height]) -> List<Text> {
+  study = studied(Plan { ..Plan("Strip", strip(before, [0]), 10.0), ground: after })
+  expect study.changes.size == 1
+  shown_changes(study, :five).map(row => "{row.name} {row.fate.name}: {row.before} to {row.after}")
+}
+
+test "a change among puddles alone has no row" {
+  expect rows_at_five([0, 30, 25], [0, 30, 28]) == []
+  expect rows_at_five([0, 30, 25], [0, 30, 30]) == []
+  expect rows_at_five([0, 30, 30], [0, 30, 25]) == []
+  expect rows_at_five([0, 30, 28, 32, 30], [0, 33, 28, 32, 30]) == []
+  expect rows_at_five([0, 33, 28, 32, 30], [0, 30, 28, 32, 30]) == []
+}
+
+test "a row stays whole if it has a deeper pond, before or after" {
+  expect rows_at_five([0, 30, 24], [0, 30, 25]) == ["1 smaller: 6 to 5"]
+  expect rows_at_five([0, 30, 25], [0, 30, 24]) == ["1 larger: 5 to 6"]
+  expect rows_at_five([0, 30, 24], [0, 30, 30]) == ["1 drained: 6 to 0"]
+  expect rows_at_five([0, 30, 30], [0, 30, 24]) == ["1 new: 0 to 6"]
+  expect rows_at_five([0, 30, 28, 32, 10], [0, 33, 28, 32, 10]) == ["1 + 2 merged: 24 to 29"]
+  expect rows_at_five([0, 40, 28, 32, 30], [0, 30, 28, 32, 30]) == ["1 split: 30 to 4"]
+}
+
+test "with Off every change has its row" (seed: u32) {
+  study = studied(noisy_plan(seed))
+  expect shown_changes(study, :off) == study.changes
 }

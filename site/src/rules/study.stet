@@ -10,7 +10,7 @@ import ./ponds { all_water, water_on }
 pub type Fate = new | drained | split | merged | reshaped | smaller | larger
 
 // What became of a family of ponds. `before` and `after` are volumes.
-pub data PondChange { name: Text, fate: Fate, before: Int, after: Int }
+pub data PondChange { name: Text, fate: Fate, before: Int, after: Int, family: Family }
 
 // How many cells an outlet drained, and how many it drains now.
 pub data AreaChange { outlet: Cell, before: Int, after: Int }
@@ -147,6 +147,7 @@ fn pond_changes(
       fate: fate_of(family),
       before: family.volume_before,
       after: family.volume_after,
+      family,
     })
   }
 

@@ -2,14 +2,16 @@
 import fields
 import extra/data_table { column }
 
+import ../rules/puddles { shown_changes }
 import ../rules/study { Study }
 import ../state/bench
+import ../state/display
 import ../state/polder
 import ./figures { Figures }
 
 pub view Comparison(study: Study) {
   (before, after) = (study.before.volume(), study.after.volume())
-  ponds = study.changes.map(change => Row {
+  ponds = shown_changes(study, display.puddle_depth).map(change => Row {
     name: change.name,
     note: change.fate.name,
     before: change.before,
@@ -34,6 +36,9 @@ pub view Comparison(study: Study) {
       <span>"{polder.scale.volume(before)} → {polder.scale.volume(after)}"</span>
     </p>
     if not ponds.is_empty() { <Changes subject={:pond} rows={ponds}/> }
+    if ponds.size < study.changes.size {
+      <p class="muted">"Changes to puddles are hidden, but in the total."</p>
+    }
     if outlets.is_empty() {
       <p class="muted">"Each outlet drains as much land as before."</p>
     } else {
