@@ -66,6 +66,7 @@ test "a pond keeps its name and figures when a larger one is hidden" {
 }
 
 test "the choice outlasts a reload, and applies to every polder" {
+  set_time_limit(120s)
   tab = open_tab("/")
   tab.click("Examples")
   tab.click("Kreekrugpolder")

@@ -38,6 +38,22 @@ figcaption { margin-top: 0.25rem; color: var(--muted-foreground); font-size: 0.7
 .plot .gap-pin { --size: 1rem; position: absolute; z-index: 1; translate: -50% -115%; pointer-events: none }
 .plot:has(:focus-visible) { outline: 2px solid var(--ring); outline-offset: 2px }
 
+/* Each pin lists the widths at which a larger pond's is in its way. They come from spacing.stet. */
+.timeline .plot { container: timeline / inline-size }
+@container timeline (width < 14rem) { .plot [data-crowded-at~="12"] { display: none } }
+@container timeline (14rem <= width < 16rem) { .plot [data-crowded-at~="14"] { display: none } }
+@container timeline (16rem <= width < 18rem) { .plot [data-crowded-at~="16"] { display: none } }
+@container timeline (18rem <= width < 21rem) { .plot [data-crowded-at~="18"] { display: none } }
+@container timeline (21rem <= width < 24rem) { .plot [data-crowded-at~="21"] { display: none } }
+@container timeline (24rem <= width < 28rem) { .plot [data-crowded-at~="24"] { display: none } }
+@container timeline (28rem <= width < 32rem) { .plot [data-crowded-at~="28"] { display: none } }
+@container timeline (32rem <= width < 37rem) { .plot [data-crowded-at~="32"] { display: none } }
+@container timeline (37rem <= width < 42rem) { .plot [data-crowded-at~="37"] { display: none } }
+@container timeline (42rem <= width < 48rem) { .plot [data-crowded-at~="42"] { display: none } }
+@container timeline (48rem <= width < 55rem) { .plot [data-crowded-at~="48"] { display: none } }
+@container timeline (55rem <= width < 63rem) { .plot [data-crowded-at~="55"] { display: none } }
+@container timeline (63rem <= width) { .plot [data-crowded-at~="63"] { display: none } }
+
 .crossing { position: absolute; inset-block: 0; width: 6px; translate: -50%; border: 1.5px solid var(--ink); border-radius: 3px; background: var(--pipe) }
 
 .still-to-come {

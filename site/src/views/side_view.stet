@@ -1,4 +1,5 @@
 import ../drawing/section { Section }
+import ../drawing/spacing { GapPin, crowded_widths }
 import ../rules/grid { Cell }
 import ../rules/puddles { shown_ponds }
 import ../rules/study { Study }
@@ -11,7 +12,8 @@ const most_pins = 10
 // Draws the ground and the water along some cells. Its children lie over the drawing.
 pub view SideView(study: Study, cells: List<Cell>, children: view()) {
   live drawing = Section.through(study.after.flood, cells)
-  live gaps = gaps_among(study, shown_ponds(study.after, display.puddle_depth), cells)
+  live gaps = gaps_among(study, shown_ponds(study.after, display.puddle_depth), cells, @drawing)
+  live crowded = crowded_widths(@gaps)
 
   <div class="side-view">
     <div class="axis">
@@ -26,14 +28,15 @@ pub view SideView(study: Study, cells: List<Cell>, children: view()) {
         <path class="water" d={@drawing.water}/>
         <path class="land" d={@drawing.ground}/>
       </svg>
-      for (pond, place) in @gaps key pond {
+      for rank, pin in @gaps key pin.name {
         <span
           class="gap-pin"
           aria-hidden="true"
-          style.left="{(F64(place) + 0.5) * 100.0 / F64(cells.size)}%"
-          style.top="{@drawing.percent_down(study.after.ponds[pond].level)}%"
+          data-crowded-at={@crowded[rank].map(width => "{width}").join(" ")}
+          style.left="{pin.left}%"
+          style.top="{pin.top}%"
         >
-          {study.names[pond]}
+          {pin.name}
         </span>
       }
       children()
@@ -41,11 +44,18 @@ pub view SideView(study: Study, cells: List<Cell>, children: view()) {
   </div>
 }
 
-// Those of the ponds whose gaps are among the cells, each with its gap's place there.
-fn gaps_among(study: Study, ponds: [Int], cells: [Cell]) -> List<(Int, Int)> {
-  var found = List<(Int, Int)>()
-  for pond in ponds {
-    if cells.find(study.after.ponds[pond].gap) is some(place) { found.push((pond, place)) }
+// Pins for those of the ponds whose gaps are among the cells.
+fn gaps_among(study: Study, ponds: [Int], cells: [Cell], drawing: Section) -> List<GapPin> {
+  var found = List<GapPin>()
+  for index in ponds {
+    pond = study.after.ponds[index]
+    place = cells.find(pond.gap) else continue
+    found.push(GapPin {
+      name: study.names[index],
+      left: (F64(place) + 0.5) * 100.0 / F64(cells.size),
+      top: drawing.percent_down(pond.level),
+    })
+
     if found.size == most_pins { break }
   }
 
