@@ -45,15 +45,16 @@ test "each choice hides the ponds that are no deeper, and Off brings them all ba
   expect text_of(tab, ".puddles option") == "Off | 2 cm | 5 cm | 10 cm | 20 cm"
   expect tab.value("Hide puddles") == "off" and listed(tab) == "1 2 3"
   for (choice, names, cells, note) in [
-    ("2 cm", "1 2", "E1 G1", "1 puddle hidden, but in the total"),
-    ("5 cm", "1", "G1", "2 puddles hidden, but in the total"),
-    ("10 cm", "", "", "3 puddles hidden, but in the total"),
+    ("2 cm", "1 2", "E1 G1", "1 puddle hidden"),
+    ("5 cm", "1", "G1", "2 puddles hidden"),
+    ("10 cm", "", "", "3 puddles hidden"),
     ("Off", "1 2 3", "C1 E1 G1", ""),
   ] {
     tab.type("Hide puddles", choice)
     expect listed(tab) == names and hidden_note(tab) == note
     expect water(tab) == cells and pins(tab, ".map") == names and pins(tab, ".timeline") == names
-    expect text_of(tab, ".ponds header p") == "13 m³ on 300 m²"
+    expect text_of(tab, ".ponds header p")
+      == "13 m³ on 300 m²{if note.is_empty() { "" } else { ", puddles included" }}"
     expect tab.is_visible("No pond is deeper than 10 cm.") == names.is_empty()
   }
 }
@@ -76,7 +77,7 @@ test "the choice outlasts a reload, and applies to every polder" {
   tab.type("Hide puddles", "20 cm")
   expect listed(tab) == "1 2 3 4"
   tab.reload()
-  expect listed(tab) == "1 2 3 4" and hidden_note(tab).starts_with("2 puddles hidden")
+  expect listed(tab) == "1 2 3 4" and hidden_note(tab) == "2 puddles hidden"
   expect tab.value("Hide puddles") == "twenty"
   tab.click("Examples")
   tab.click("Reigerpolder")
@@ -245,6 +246,7 @@ test "a puddle's change has no row, and the verdict still has all the water" {
     tab.type("Hide puddles", choice)
     expect figures(tab, ".pond-changes") == rows
     expect text_of(tab, ".verdict > *") == "9 m³ less water | 53 m³ → 44 m³"
-    expect tab.is_visible("Changes to puddles are hidden, but in the total.") == (choice == "5 cm")
+    expect tab.is_visible("Changes to puddles are hidden. The total includes them.")
+      == (choice == "5 cm")
   }
 }

@@ -37,7 +37,7 @@ pub view Comparison(study: Study) {
     </p>
     if not ponds.is_empty() { <Changes subject={:pond} rows={ponds}/> }
     if ponds.size < study.changes.size {
-      <p class="muted">"Changes to puddles are hidden, but in the total."</p>
+      <p class="muted">"Changes to puddles are hidden. The total includes them."</p>
     }
     if outlets.is_empty() {
       <p class="muted">"Each outlet drains as much land as before."</p>

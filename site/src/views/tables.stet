@@ -46,6 +46,7 @@ pub view Ponds(study: Study) {
       <h2>"Ponds"</h2>
       <p>
         "{polder.scale.volume(study.after.volume())} on {polder.scale.area(study.after.wet_area())}"
+        if @hidden_count > 0 { ", puddles included" }
       </p>
     </header>
     <PuddleChoice hidden_count={@hidden_count}/>
@@ -80,9 +81,7 @@ view PuddleChoice(hidden_count: Int) {
       for depth in PuddleDepth.all { <option value={depth.name}>{depth.label}</option> }
     </select>
     <p class="muted" role="status">
-      if hidden_count > 0 {
-        "{hidden_count.with_noun("puddle", "puddles")} hidden, but in the total"
-      }
+      if hidden_count > 0 { "{hidden_count.with_noun("puddle", "puddles")} hidden" }
     </p>
   </div>
 }
