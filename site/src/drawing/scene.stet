@@ -1,7 +1,7 @@
 // What the map shows at one step of the search.
 import ../rules/grid { Cell }
 import ../rules/outcome { Outcome }
-import ../rules/puddles { PuddleDepth, is_puddle }
+import ../rules/puddles { PuddleDepth, is_deeper, is_puddle }
 import ../rules/terrain { Height, Terrain }
 import ./shapes
 import ./tints
@@ -22,10 +22,33 @@ pub fn Scene.at(outcome: Outcome, step: Int, deepest: Int, puddle_depth: PuddleD
     result.frontier.has(cell) == outcome.flood.is_on_frontier(cell, step)
   }
 
+  // It's given water on all that's been reached of each pond that's deep enough, and on no puddle.
+  claim every cell, found in outcome.pond_at {
+    result.has_water_on(cell)
+      == (found is some(place)
+        and is_deeper(outcome, place, puddle_depth)
+        and outcome.flood.stage_at(cell, step) != :unseen)
+  }
+
+  // Water that's deeper than the choice is never missing from the finished map.
+  claim every cell in 0..outcome.flood.size() {
+    if step >= outcome.flood.size() and outcome.flood.depth(cell) > puddle_depth.centimeters {
+      result.has_water_on(cell)
+    }
+  }
+
   flood = outcome.flood
   is_hidden = List.filled_by(outcome.ponds.size, place => is_puddle(outcome, place, puddle_depth))
   var scene = Scene {}
   for cell, drain in flood.drains {
+    invariant every other, found in outcome.pond_at {
+      scene.has_water_on(other)
+        == (other < cell
+          and found is some(place)
+          and not is_hidden[place]
+          and flood.stage_at(other, step) != :unseen)
+    }
+
     stage = flood.stage_at(cell, step)
     if stage == :unseen {
       scene.unseen.push(cell)
@@ -41,6 +64,10 @@ pub fn Scene.at(outcome: Outcome, step: Int, deepest: Int, puddle_depth: PuddleD
   }
 
   scene
+}
+
+spec fn Scene.has_water_on(self, cell: Cell) -> Bool {
+  any band in @water { band.has(cell) }
 }
 
 pub fn hue_of(outcome: Outcome, outlet: Cell) -> Int {

@@ -37,6 +37,12 @@ fn GapPin.box_in(self, plot_width: F64) -> Rect {
 
 // The places of the boxes to draw. A box gives way to an earlier one that's drawn, and to no other.
 fn clear_places(boxes: [Rect]) -> List<Int> {
+  claim every place in result { 0 <= place < boxes.size }
+  claim every place, box in boxes {
+    result.has(place)
+      == not (any earlier in result { earlier < place and boxes[earlier].overlaps(box) })
+  }
+
   var kept = List<Int>()
   for place, box in boxes {
     if not kept.any(earlier => boxes[earlier].overlaps(box)) { kept.push(place) }

@@ -15,9 +15,10 @@ pub spec fn volume_at(ponds: [Pond], places: [Int]) -> Int {
   places.sum(place => if 0 <= place < ponds.size { ponds[place].volume } else { 0 })
 }
 
-// A family's members are real ponds, and its volumes are theirs.
+// A family has members, which are real ponds, and its volumes are theirs.
 pub spec fn Family.is_drawn_from(self, before: [Pond], after: [Pond]) -> Bool {
-  (every place in @before { 0 <= place < before.size })
+  @before.size + @after.size > 0
+    and (every place in @before { 0 <= place < before.size })
     and (every place in @after { 0 <= place < after.size })
     and @volume_before == volume_at(before, @before)
     and @volume_after == volume_at(after, @after)

@@ -33,6 +33,12 @@ pub type Study {
   claim @changes.sum(change => change.after - change.before)
     == all_water(@after.flood) - all_water(@before.flood)
   claim every change in @changes { change.has_fitting_fate() }
+  // A row's figures are those of the ponds that decide whether it's hidden.
+  claim every change in @changes { change.has_own_volumes(@before, @after) }
+
+spec fn PondChange.has_own_volumes(self, before: Outcome, after: Outcome) -> Bool {
+  @has_volumes_of(@family) and @family.is_drawn_from(before.ponds, after.ponds)
+}
 
 // The word beside a row never contradicts its figures.
 spec fn PondChange.has_fitting_fate(self) -> Bool {
@@ -134,6 +140,7 @@ fn pond_changes(
   claim result.sum(change => change.after - change.before)
     == related.sum(family => family.volume_after) - related.sum(family => family.volume_before)
   claim every change in result { change.has_fitting_fate() }
+  claim every change in result { change.has_own_volumes(before, after) }
 
   var changes = List<PondChange>()
   for at, family in related {
