@@ -54,6 +54,9 @@ count as neighbors in all of them. The files are in site/src/rules.
 | Ponds are compared in groups, and each is in just one. A row has one group's volumes, and the rows' changes add up to the change in all the water. "New", "drained", "smaller" and "larger" never contradict a row's figures. | families.stet, and study.stet, `Study` and `pond_changes` |
 | Just the outlets whose areas have changed get a row, each with its own area before and after. Those changes add up to zero. | study.stet, `area_changes` |
 | The cells that are now dry are those that had water and have none. | study.stet, `dried_cells` |
+| The table of ponds, its download and the pins are given just the ponds that are deeper than **Hide puddles**, and with Off all of them. | puddles.stet, `shown_listing` and `shown_ponds` |
+| At each step, the map is given water on every cell of those ponds that's been reached, and on no other. At the end, no water that's deeper than the choice is missing. | ../drawing/scene.stet |
+| A row of the comparison is hidden just if all of its ponds, before and after, are puddles. With Off none is. | puddles.stet, `shown_changes` |
 
 **The proofs stop** at the values that the views are given, in cells and centimeters. None covers a
 view or a handler. Only the search and `route` are proved to end without a panic, and the other
@@ -72,6 +75,11 @@ The rest is only tested:
 - Which of two frontier cells at one level goes first, and the order in which far ends are reached.
 - The counts of culverts added and removed, and that a polder with no culverts gets the answers
   that it did before there were any.
+- That the timeline's pins don't overlap, which is read back at 14 widths of window. All that's
+  proved, in ../drawing/spacing.stet, is that a box is dropped just if it overlaps an earlier one
+  that's kept. The boxes' sizes, and the style sheet that acts on that, are only tested.
+- That the choice of puddles is remembered, keeps the step and leaves nothing to undo, and that a
+  click on a puddle doesn't rewind.
 - The tools, Undo and saving, which follow a plain model through random edits.
 - That two tabs, used at random, lose none of **Your polders** without naming it first. All that's
   proved of that list, in shelf.stet, is that adding a polder drops only the last of 20, removing
@@ -134,8 +142,8 @@ As a check on the claims themselves, generated terrains are also flooded by two 
 - Undo goes back 200 steps, and not past a reload.
 - The areas in one table all have as many decimals as any of them needs.
 - The ten largest ponds that are shown can have a pin on the timeline. One is left out if it would
-  overlap the pin of a pond with more water, so a wider window may show more. A pin that's left out
-  hides no other. The side view of a route keeps all of its pins.
+  overlap the pin of a pond with more water, or come within a few pixels of it, so a wider window
+  may show more. A pin that's left out hides no other. The side view of a route keeps all of its pins.
 
 ## Culverts
 
