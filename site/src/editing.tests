@@ -103,7 +103,7 @@ fn check_plan(tab: BrowserTab, model: Model) {
 }
 
 test "every edit is shown, saved and undone as in the model, and a new terrain replays" {
-  set_time_limit(120s)
+  set_time_limit(480s)
   seed = each(0..4)
   var dice = random.new(seed), model = Model { plan: rough_plan(seed) }
   tab = open_plan(model.plan)

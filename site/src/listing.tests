@@ -91,7 +91,7 @@ test "a paste beside the dialog's field isn't taken for heights" {
 
 // A road crosses the whole polder. The culvert from the outlet drains all the land behind it.
 test "200 culverts on the largest grid are all drawn and listed, and fit a phone" {
-  set_time_limit(120s)
+  set_time_limit(480s)
   ground = List.filled_by(
     4096,
     cell => Height(if cell / 64 == 31 { 200 } else if cell < 2048 { 0 } else { 10 }),

@@ -199,6 +199,7 @@ test "each download has every cell or pond, and a grid of heights can be pasted 
 }
 
 test "Dutch separators are off at first, apply to every download, and outlast a reload" {
+  set_time_limit(120s)
   tab = open_plan(rough_plan(7))
   english = Sheet.all.map(sheet => download(tab, sheet.label))
   for is_on in [true, false] {

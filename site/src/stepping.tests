@@ -22,6 +22,7 @@ fn reached_by(flood: Flood, step: Int) -> List<Cell> {
 }
 
 test "the map has each step's frontier and water" {
+  set_time_limit(120s)
   plan = each(rough_plan(1), rough_plan(4), rough_plan(9), piped_plan(1))
   (tab, study, grid) = (open_plan(plan), studied(plan), plan.survey.grid)
   flood = study.after.flood
@@ -53,6 +54,7 @@ test "the map has each step's frontier and water" {
 }
 
 test "each cell that's been reached has its arrow, in its outlet's color" {
+  set_time_limit(120s)
   plan = each(rough_plan(1), rough_plan(4), rough_plan(9), piped_plan(1))
   (tab, flood, grid) = (open_plan(plan), studied(plan).after.flood, plan.survey.grid)
   outlets = plan.survey.cells().filter(cell => plan.survey.is_outlet[cell])
@@ -135,6 +137,7 @@ fn words_for(study: Study, cell: Cell) -> Text {
 }
 
 test "each step forward is counted, put into words and marked on the timeline" {
+  set_time_limit(120s)
   plan = each(rough_plan(1), rough_plan(7), rough_plan(8), piped_plan(1))
   (tab, study, size) = (open_plan(plan), studied(plan), plan.ground.size)
   tab.click("To the start")
