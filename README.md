@@ -28,40 +28,42 @@ that you worked on earlier. Press `?` for the keys.
 ## The rules, and what's proved
 
 These are proved for every grid that has an outlet, with any culverts. The two ends of a culvert
-count as neighbors in all of them. The files are in site/src/rules.
+count as neighbors in all of them. A cell's *level* is the height of the water on it once every
+hollow is full, or of its ground if it's dry. The files are in site/src/rules.
 
 | Rule | Where |
 |-|-|
 | The search ends without a panic, and takes every cell once, from the lowest level to the highest. | flood.stet, `Flood` |
-| At each step, the frontier that the map is given is just the outlets and the neighbors of taken cells, less the cells that have been taken. | flood.stet, `stage_at`, and ../drawing/scene.stet |
-| Each step takes a cell on that frontier, and none there has a lower filled level. | flood.stet, `each_step_takes_the_lowest` |
+| At each step, the frontier is the outlets and the neighbors of taken cells, less the cells that have been taken. | flood.stet, `stage_at`, and ../drawing/scene.stet |
+| Each step takes a cell on that frontier, and none there has a lower level. | flood.stet, `each_step_takes_the_lowest` |
 | Every cell's arrows lead to an outlet, from neighbor to neighbor, without passing a cell twice. | flood.stet, `route` |
-| No filled level is below the ground. | flood.stet, `Flood` |
-| Each filled level is the lowest from which water can reach an outlet. No ground along the arrows is higher, and every other way out has ground that's at least as high. | flood.stet, `route` and `no_way_out_is_lower` |
+| No level is below the ground. | flood.stet, `Flood` |
+| Each level is the lowest from which water can reach an outlet. No ground along the arrows is higher, and every other way out has ground that's at least as high. | flood.stet, `route` and `no_way_out_is_lower` |
 | Each outlet is listed once, its area is the number of cells whose arrows end there, and the areas add up to exactly the whole grid. | outcome.stet, `Outcome` |
 | Every wet cell is in just one pond, and no dry cell is in any. A pond stands at the height of its gap, which its arrows pass through, and its volume is the sum of its depths. | outcome.stet, `Outcome`, and `route` |
-| The ponds' volumes add up to all the water, and their areas to all the wet cells. Looking a cell up finds the pond that covers it or that it's the gap of. | outcome.stet |
+| The ponds' volumes add up to all the water, and their areas to all the wet cells, counting any hidden puddles. | outcome.stet, `Outcome` |
+| The pond that's found for a cell is the one that covers it, or whose gap it is. | outcome.stet, `pond_of` |
 | A pond's cells are taken in the steps straight after its gap. | ponds.stet, `fills_straight_after_its_gap` |
-| A gap is tied with just the other cells along its arrows whose ground is exactly as high. None of them is under water. | ties.stet, `tied_with` |
-| Lowering a gap by 1 cm, together with any cells that it's tied with, lowers the level on every cell of its pond by exactly 1 cm. | ties.stet, `lowering_together_lowers_the_pond` |
-| Lowering a tied gap alone, by any amount, leaves the level on every cell of its pond as it was. | ties.stet, `lowering_alone_leaves_the_pond` |
-| The two floods that are compared are those of the ground and the culverts before and after, with the same outlets. Each of the later ponds is listed once. | study.stet, `Study` |
-| With the same culverts, lowering cells never raises a level, and lets none fall by more than the deepest cut. | study.stet, `lowering_never_raises_a_level` |
+| A gap's ties are exactly the other cells along its arrows whose ground is at the same height. None of them is under water. | ties.stet, `tied_with` |
+| Lowering a gap and its ties by 1 cm lowers its whole pond by exactly 1 cm. A deeper cut may gain less than was dug, since other ground can become the gap. | ties.stet, `lowering_together_lowers_the_pond` |
+| Lowering a tied gap alone, by any amount, leaves its pond's level as it was. | ties.stet, `lowering_alone_leaves_the_pond` |
+| "What changed" compares the baseline's ground and culverts with the present ones, using the same outlets. | study.stet, `Study.of` |
+| With the same culverts, lowering cells never raises a level, and lets none fall by more than the deepest cut. A pond's volume can still grow, since a dug cell can hold water. | study.stet, `lowering_never_raises_a_level` |
 | Adding culverts never raises a level, even if cells are lowered too. | study.stet, `adding_culverts_never_raises_a_level` |
-| A culvert between two of the grid's cells is refused just if they're one cell or touch, or if it would be the 201st. Adding or removing one leaves the others. | culverts.stet, `add` and `remove` |
-| The same culverts are kept as the same value, in whichever order they were added, so that order changes no answer. | culverts.stet, `order_of_adding_is_forgotten` |
+| A culvert between two of the grid's cells is refused exactly when its ends are one cell or touch, or it would be the 201st. Adding or removing one leaves the others. | culverts.stet, `add` and `remove` |
+| The order in which culverts were added changes no answer. | culverts.stet, `order_of_adding_is_forgotten` |
 | Each culvert has one row, with the number of cells whose arrows go through it from From to To. None go the other way. An unused one has its ends in reading order, and the rows go by area, From and To. | flows.stet, `find` |
-| Ponds are compared in groups, and each is in just one. A row has one group's volumes, and the rows' changes add up to the change in all the water. "New", "drained", "smaller" and "larger" never contradict a row's figures. | families.stet, and study.stet, `Study` and `pond_changes` |
-| Just the outlets whose areas have changed get a row, each with its own area before and after. Those changes add up to zero. | study.stet, `area_changes` |
+| Ponds are compared in groups, and each is in just one. A row of "What changed" has one group's volumes. "New", "drained", "smaller" and "larger" never contradict them. | families.stet, and study.stet, `Study` and `pond_changes` |
+| With **Hide puddles** off, those rows add up to the change in all the water. With it on, the rows that are shown may not. | study.stet, `Study`, and puddles.stet, `shown_changes` |
+| A row is hidden exactly when all of its ponds, before and after, are puddles. | puddles.stet, `shown_changes` |
+| An outlet gets a row exactly when its area has changed, with its own area before and after. Those changes add up to zero. | study.stet, `area_changes` |
 | The cells that are now dry are those that had water and have none. | study.stet, `dried_cells` |
-| The table of ponds, its download and the pins are given just the ponds that are deeper than **Hide puddles**, and with Off all of them. | puddles.stet, `shown_listing` and `shown_ponds` |
-| At each step, the map is given water on every cell of those ponds that's been reached, and on no other. At the end, no water that's deeper than the choice is missing. | ../drawing/scene.stet |
-| A row of the comparison is hidden just if all of its ponds, before and after, are puddles. With Off none is. | puddles.stet, `shown_changes` |
+| The list behind the table of ponds and its download has every pond that's deeper than **Hide puddles**, once, and no other. With Off it has them all. Pins are chosen from the same ponds. | puddles.stet, `shown_listing` and `shown_ponds`, and study.stet, `Study` |
+| At each step, the map's water is on the cells of those ponds that the search has reached, and on no other. At the end, no water that's deeper than the choice is missing. | ../drawing/scene.stet |
 
-**The proofs stop** at the values that the views are given, in cells and centimeters. None covers a
-view or a handler. Only the search and `route` are proved to end without a panic, and the other
-rules hold of any answer that's given. A cut of more than 1 cm may lower a pond by less than was
-dug, since ground further along the arrows can then become the gap.
+**The proofs stop** at the results, in cells and centimeters. None covers what the page draws or
+writes from them, or what a click or a key does. Only the search and following the arrows are proved
+to finish without a panic. The other rules say that an answer is right if there is one.
 
 The rest is only tested:
 
@@ -75,17 +77,19 @@ The rest is only tested:
 - Which of two frontier cells at one level goes first, and the order in which far ends are reached.
 - The counts of culverts added and removed, and that a polder with no culverts gets the answers
   that it did before there were any.
-- That the timeline's pins don't overlap, which is read back at 14 widths of window. All that's
-  proved, in ../drawing/spacing.stet, is that a box is dropped just if it overlaps an earlier one
-  that's kept. The boxes' sizes, and the style sheet that acts on that, are only tested.
-- That the choice of puddles is remembered, keeps the step and leaves nothing to undo, and that a
-  click on a puddle doesn't rewind.
+- Which ponds get a pin, and that the timeline's pins don't overlap, at 14 widths of window. One
+  part is proved, in ../drawing/spacing.stet: given the pins' sizes, places and order, a pin is
+  left out exactly when it would overlap an earlier one that's kept.
+- That each choice of **Hide puddles** means the depth on its label, is remembered, keeps the step
+  and leaves nothing to undo, and that a click on a puddle doesn't rewind.
 - The tools, Undo and saving, which follow a plain model through random edits.
-- That two tabs, used at random, lose none of **Your polders** without naming it first. All that's
-  proved of that list, in shelf.stet, is that adding a polder drops only the last of 20, removing
-  one drops no other, and opening one keeps it and drops only those that are next to go.
-- That the step, the selected cell and a culvert's first end stay within the polder. These three
-  `tested claim`s are checked after each event of a page test, and not in the released page.
+- That two tabs, used at random, push no polder off **Your polders** without naming it first.
+  Nothing checks that a polder that's open in one tab stays listed when another tab changes it, and
+  it can then be lost (bug 1 in REVIEWS.md). Three parts are proved, in shelf.stet: adding a polder
+  drops only the last of 20, removing one drops no other, and opening one keeps it and drops only
+  those marked as next to go. Which ones get that mark is only tested.
+- That the step, the selected cell and a culvert's first end stay within the polder. That's checked
+  after each event of a page test, and not in the released page.
 - The replay, the rewind, and all that the page draws and says. Page tests compare that with an
   example worked out by hand. On some rough polders they also read back the map at every step, the
   inspector at every cell, and each table, and compare them with the proved results. They see which
