@@ -63,3 +63,53 @@ README.md names or allows most of these. I tried each, and each could hurt someo
   end, is symmetric. Yet A1 drains 500 m² and G1 200 m², and nothing says that it's a toss-up.
 - **Pins on a route's side view still overlap.** On a noisy 64 × 64 polder, pond 15's lay over pond
   2's. Should they give way as the timeline's do?
+
+## 2027-01-08, at bdd7a33
+
+A second review, of what the first left out. I drove the released page in Chromium with the
+pointer, and changed no code. Again no level, volume or area came out wrong. The first review's
+three bugs have had no fix.
+
+- **The pointer:** some 3,000 clicks on the map, compared with the readout, on screens scaled to
+  100, 125, 150 and 200%. Also repeated clicks on one spot, in five sizes of window.
+- **Against a separate model:** the four grid downloads of 24 random polders, with either
+  separators, and lowering each of their 57 gaps, alone and with any ties. All agreed.
+- **Also:** 3,000 random clicks and keys during replays, without a panic. Sorting, and paging as a
+  table shrinks. Keys after the focus is lost, a save from before culverts, full storage, and Back
+  to a tab after another has saved. A phone's width, dark mode, odd names, and 40 more pastes and files.
+
+### Bugs, worst first
+
+1. **The first click moves the map, so the next one on that spot digs another cell.**
+   - Input: use a 1440 × 900 window whose scroll bars take up room, as is usual on Windows. Open
+     Kreekrugpolder, and choose Lower. With nothing selected, point at the middle of AI18, pond 3's
+     gap, and click three times without moving.
+   - Right: AI18 is 30 cm lower, and no other cell has changed. Clicking again is how the tool digs
+     deeper.
+   - Seen: AI18 is 10 cm lower, and AJ18 is 20 cm lower. After the first click the page has a
+     scroll bar, and the map is 7.5 px further left, while the readout still says AI18. At 64 × 64
+     that's about a whole cell, and the same happened there at 1920 × 993. It didn't in a window
+     that already scrolled.
+
+2. **On a scaled screen, a click can change the cell beside the one that's highlighted.**
+   - Input: start Chromium with `--force-device-scale-factor=2`, with a page of 1440 × 900. In
+     Reigerpolder, choose Lower, and point just inside the top of P9, at (507, 386.5). The
+     highlight is on P9, pond 1's gap, and the readout says "P9: ground −1.55 m". Click.
+   - Right: P9 is lowered, since that's the cell that the page says is under the pointer.
+   - Seen: P8 is lowered. On a 64 × 64 polder, about one click in ten at random places went to the
+     cell above the highlighted one, or to its left: 31 of 250 at 125%, 28 at 150% and 21 at 200%.
+     On Kreekrugpolder it was one in twenty, and at 100% none. I saw it with Inspect and Raise too.
+
+### For the owner to decide
+
+- **"Keep as the baseline" can lose the survey for good.** Paste `0 0.5 0.2`, mark A1, lower B1,
+  press that button, and reload. The pasted 0.50 m is then nowhere, and the dug ground passes for
+  the survey. The button is beside "Restore the ground", and doesn't ask. Should the survey be kept?
+- **With Heights on, a rewind can end on a gap that's out of sight.** In Kreekrugpolder, turn Heights
+  on, and click pond 3 in the table. The map stays at its top left corner, far from AI18. Its rulers
+  also scroll away with it. Should it follow the selection, as it does for the arrow keys?
+- **A refused file leaves the one before it ready to use.** Open a good file, and then one of over
+  1 MB or in UTF-16. There's a warning, but the preview and "Use these heights" still offer the
+  first file, and nothing says whose heights they are. Should the field be emptied?
+- **A spreadsheet's empty last row is dropped too,** as the first review found of its first row.
+  With semicolons or commas in place of tabs, the same row is refused.
