@@ -1,5 +1,7 @@
 #!/usr/bin/env -S python3 -B
 """The map keeps its place and size, in windows whose scroll bars take up room."""
+import random
+
 from support.chromium import Browser, Tab
 
 MAP = ".map-sheet"
@@ -30,6 +32,45 @@ def three_clicks_dig_one_cell(browser, width, height):
     tab.close()
 
 
+TOOLS = ["Inspect", "Lower", "Raise", "Outlet", "Culvert"]
+BUTTONS = ["Undo", "Undo", "Redo", "Deselect", "Pond 1", "Restore the ground",
+           "Keep as the baseline", "Remove", "Use the whole edge", "Help"]
+
+
+def nothing_moves_the_map(browser, width, height, example):
+    """Works at random, with the page scrolled to anywhere that has some of the map in sight."""
+    dice = random.Random(f"{width} {example}")
+    tab = Tab(browser, width, height)
+    tab.open_example(example)
+    tab.visit()  # So that Undo stays with this polder.
+    for turn in range(20):
+        tab.evaluate("scrollTo(0, 0)")
+        _, top, _, map_height = tab.box(MAP)
+        tab.evaluate(f"scrollTo(0, {dice.choice([0, 0.5, 1]) * (top + map_height - 40)})")
+        tab.settle()
+        left, top, map_width, map_height = start = tab.box(MAP)
+
+        def check(deed):
+            assert tab.box(MAP) == start, (width, height, example, turn, deed, start, tab.box(MAP))
+
+        tool, button = dice.choice(TOOLS), dice.choice(BUTTONS)
+        tab.press(tool)
+        for _ in range(2):
+            tab.point_at(left + dice.uniform(0.1, 0.8) * map_width,
+                         dice.uniform(max(top, 0), min(top + map_height, height)))
+            tab.click()
+            check(tool)
+
+        for label in [button, "Close", "Undo", "Deselect"][:dice.randint(2, 4)]:
+            tab.press(label)
+            check(label)
+
+    tab.close()
+
+
 with Browser() as browser:
     three_clicks_dig_one_cell(browser, 1440, 900)
     three_clicks_dig_one_cell(browser, 1920, 993)
+    for window in [(1440, 900), (1920, 993), (1100, 770), (1366, 650), (390, 760)]:
+        for example in ["Two hollows", "Reigerpolder"]:
+            nothing_moves_the_map(browser, *window, example)
