@@ -90,6 +90,8 @@ The rest is only tested:
   those marked as next to go. Which ones get that mark is only tested.
 - That the step, the selected cell and a culvert's first end stay within the polder. That's checked
   after each event of a page test, and not in the released page.
+- That the map stays put, in five sizes of window, scrolled or not. Page tests have no scroll bars,
+  so test/steady_map.py drives Chromium itself, which takes Python 3.
 - The replay, the rewind, and all that the page draws and says. Page tests compare that with an
   example worked out by hand. On some rough polders they also read back the map at every step, the
   inspector at every cell, and each table, and compare them with the proved results. They see which
@@ -143,6 +145,9 @@ As a check on the claims themselves, generated terrains are also flooded by two 
 - While that list is full, its menu and the paste dialog name the polder that goes next, and opening
   that one keeps it. The polder that's open in a tab always gets a place. So if another tab has
   changed it or pushed it out, it counts as one more, and two may be named.
+- The map keeps its place and size when a cell is selected or changed, and when panels or warnings
+  come and go. So there's always room for a scroll bar, a long name above the map is cut short, and
+  a page that's scrolled down doesn't get shorter until it's back at the top.
 - Undo goes back 200 steps, and not past a reload.
 - The areas in one table all have as many decimals as any of them needs.
 - The ten largest ponds that are shown can have a pin on the timeline. One is left out if it would

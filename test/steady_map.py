@@ -1,6 +1,7 @@
 #!/usr/bin/env -S python3 -B
 """The map keeps its place and size, in windows whose scroll bars take up room."""
 import random
+from concurrent.futures import ThreadPoolExecutor
 
 from support.chromium import Browser, Tab
 
@@ -41,7 +42,10 @@ def nothing_moves_the_map(browser, width, height, example):
     """Works at random, with the page scrolled to anywhere that has some of the map in sight."""
     dice = random.Random(f"{width} {example}")
     tab = Tab(browser, width, height)
-    tab.open_example(example)
+    if example == "too tall for the window":
+        tab.paste_heights("\n".join(f"{row} 70 {dice.randrange(70)} 70" for row in range(64)))
+    else:
+        tab.open_example(example)
     tab.visit()  # So that Undo stays with this polder.
     for turn in range(20):
         tab.evaluate("scrollTo(0, 0)")
@@ -68,9 +72,15 @@ def nothing_moves_the_map(browser, width, height, example):
     tab.close()
 
 
+def try_window(window):
+    with Browser() as browser:
+        for example in ["Two hollows", "Reigerpolder", "too tall for the window"]:
+            nothing_moves_the_map(browser, *window, example)
+
+
 with Browser() as browser:
     three_clicks_dig_one_cell(browser, 1440, 900)
     three_clicks_dig_one_cell(browser, 1920, 993)
-    for window in [(1440, 900), (1920, 993), (1100, 770), (1366, 650), (390, 760)]:
-        for example in ["Two hollows", "Reigerpolder"]:
-            nothing_moves_the_map(browser, *window, example)
+
+with ThreadPoolExecutor() as pool:
+    list(pool.map(try_window, [(1440, 900), (1920, 993), (1100, 770), (1366, 650), (390, 760)]))

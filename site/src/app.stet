@@ -4,6 +4,7 @@ import widgets/tooltips
 import ./state/bench
 import ./state/polder
 import ./views/captions { Legend, MapTitle }
+import ./views/columns { Columns }
 import ./views/comparison { Comparison }
 import ./views/culvert_paste { CulvertDialog }
 import ./views/inspector { Inspector }
@@ -28,16 +29,18 @@ view Page() {
     }
   >
     <Masthead/>
-    <main>
-      <section class="board" aria-label="Map">
-        <Toolbar/>
-        <MapTitle/>
-        <PolderMap/>
-        <Legend/>
-        if polder.study is some(study) { <Player study={study}/> }
-      </section>
+    <Columns>
+      view board() {
+        <section class="board" aria-label="Map">
+          <Toolbar/>
+          <MapTitle/>
+          <PolderMap/>
+          <Legend/>
+          if polder.study is some(study) { <Player study={study}/> }
+        </section>
+      }
       <Panels/>
-    </main>
+    </Columns>
     if paste.is_open { <PasteDialog/> }
     if culvert_paste.is_open { <CulvertDialog/> }
     if keys.is_help_open { <Help/> }

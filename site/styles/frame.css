@@ -1,3 +1,6 @@
+/* A scroll bar that came and went with the panels would move the map. */
+html { scrollbar-gutter: stable }
+
 .page { max-width: 110rem; margin-inline: auto; padding: 1rem 1.5rem 2rem }
 
 .masthead { display: flex; flex-wrap: wrap; align-items: center; gap: 0.75rem; margin-bottom: 1rem }
@@ -15,6 +18,7 @@
 [aria-checked=true] .menu-switch { justify-content: end; background: var(--primary) }
 
 main { display: grid; grid-template-columns: minmax(0, 1fr) clamp(26rem, 30vw, 30rem); gap: 1.25rem; align-items: start }
+.dock { display: contents }
 
 .board, .panel {
   min-width: 0;
@@ -32,7 +36,10 @@ button.ghost:disabled { background: none }
 
 /* The map stays in view beside a long column of panels, if the window is tall enough for it. */
 @media (width >= 68rem) and (height >= 48rem) {
-  .board { position: sticky; top: 0.75rem }
+  .dock { display: block; position: sticky; top: 0.75rem }
+
+  /* Scrolling to keep a panel still would move the map. */
+  .panels { overflow-anchor: none }
 }
 
 /* Where the board is narrow, five tools only fit their line without their icons. */
@@ -41,7 +48,7 @@ button.ghost:disabled { background: none }
 }
 
 @media (width < 68rem) {
-  main { grid-template-columns: minmax(0, 1fr); gap: 0.75rem }
+  main { grid-template-columns: minmax(0, 1fr); gap: 0.75rem; align-content: start }
 }
 
 @media (width < 40rem) {

@@ -151,9 +151,12 @@
 .with-heights .map-sheet .arrows { stroke-width: 0.6 }
 .with-heights :is(.way-out, .way-out-edge) { opacity: 0.3 }
 
-.map-title { display: flex; align-items: baseline; gap: 0.5rem; padding-top: 0.375rem; border-top: 1px solid var(--border); white-space: nowrap }
+.map-title { display: flex; align-items: baseline; gap: 0.5rem; padding-top: 0.375rem; border-top: 1px solid var(--border) }
 .map-title h2 { margin: 0; font-family: var(--font-heading); font-size: 1.125rem }
-.map-title > * { overflow: hidden; text-overflow: ellipsis }
+
+/* A second line would move the map. */
+.map-title > * { overflow: hidden; text-overflow: ellipsis; white-space: nowrap }
+
 .extent { color: var(--muted-foreground) }
 .next-end { flex: none; font-weight: 600 }
 .readout { flex: 1; text-align: right; font-variant-numeric: tabular-nums }

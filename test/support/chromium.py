@@ -112,6 +112,14 @@ class Tab:
         self.press(title)
         assert self.texts(".map-title h2") == [title]
 
+    def paste_heights(self, heights):
+        """Opens a new polder, whose outlet is its lowest edge cell."""
+        self.press("Paste heights")
+        self.call("Input.insertText", text=heights)
+        self.settle()
+        self.press("Use these heights")
+        self.press("Use the lowest edge cell")
+
     def point_at(self, x, y):
         self.pointer = {"x": x, "y": y}
         self.call("Input.dispatchMouseEvent", type="mouseMoved", **self.pointer)
