@@ -1,5 +1,6 @@
 // A click acts on the cell that's highlighted.
-import test_tabs { BrowserTab, open_tab }
+import random
+import test_tabs { BrowserTab, css, open_tab, wait }
 
 import ./views/visits { text_of }
 
@@ -37,4 +38,66 @@ test "on a scaled screen, a click just inside a cell's top or left edge lowers t
   click_here(tab)
   expect text_of(tab, ".readout").starts_with("P9: ground −1.65 m")
   expect text_of(tab, ".comparison header p") == "1 cell, 250 m³ dug"
+}
+
+fn open_fine_grid(ratio: F64) -> BrowserTab {
+  tab = open_tab("/")
+  tab.resize(1280, 700, pixel_ratio: ratio)
+  tab.click("Examples")
+  tab.click("Kreekrugpolder")
+  tab.click("To the end")
+
+  // This tool selects the very cell that it's used on, and Escape then leaves no trace of it.
+  tab.click("Culvert")
+  tab
+}
+
+fn place_of(tab: BrowserTab, pin: Str) -> Text {
+  tab.attribute(css(pin), "style") else panic("it has no place")
+}
+
+type Upset = nothing | wheel | heights
+
+test "the highlight is under the pointer and takes each click, even if the map has moved under it" {
+  set_time_limit(240s)
+  (ratio, upset) =
+    each((1.25, Upset.nothing), (2.0, Upset.nothing), (1.5, Upset.wheel), (1.0, Upset.heights))
+  (tab, surface) = (open_fine_grid(ratio), "Polder map")
+  var dice = random.new(1)
+  for turn in 0..8 {
+    // Each point is within a pixel of a corner, where it's easiest to mistake the cell.
+    sheet = tab.bounding_box(surface)
+    near_line = F64(4 + dice.below(3)) * sheet.width / 50.0
+    (across, down) = (near_line + dice.float() * 2.0 - 1.0, near_line + dice.float() * 2.0 - 1.0)
+    tab.point_at(surface, across, down)
+    match upset {
+      :nothing => {}
+      :wheel => tab.scroll_by(surface, 0.0, if turn % 2 == 0 { 30.0 } else { -30.0 })
+      :heights => tab.press("h")
+    }
+
+    wait(200ms)
+    (box, highlighted) = (tab.bounding_box(css(".hovered")), place_of(tab, ".hovered"))
+    expect box.x - 1.0 <= sheet.x + across <= box.x + box.width + 1.0
+    expect box.y - 1.0 <= sheet.y + down <= box.y + box.height + 1.0
+    for _ in 0..2 {
+      click_here(tab)
+      expect place_of(tab, "#cursor") == highlighted
+      tab.press("escape")
+    }
+
+    if upset == :heights { tab.press("h") }
+  }
+}
+
+test "a finger acts on the cell that it touches" {
+  set_time_limit(120s)
+  tab = open_fine_grid(3.0)
+  side = tab.bounding_box("Polder map").width / 50.0
+  for (column, row, name) in [(2.1, 3.1, "C4"), (10.9, 7.9, "K8"), (10.5, 7.5, "K8")] {
+    tab.finger_down("Polder map", column * side, row * side)
+    tab.finger_up()
+    expect text_of(tab, ".next-end") == "From {name}: choose the other end"
+    tab.press("escape")
+  }
 }
