@@ -90,6 +90,7 @@ The rest is only tested:
   those marked as next to go. Which ones get that mark is only tested.
 - That the step, the selected cell and a culvert's first end stay within the polder. That's checked
   after each event of a page test, and not in the released page.
+- That a click acts on the highlighted cell, on screens scaled from 100 to 200%.
 - That the map stays put, in five sizes of window, scrolled or not. Page tests have no scroll bars,
   so test/steady_map.py drives Chromium itself, which takes Python 3.
 - The replay, the rewind, and all that the page draws and says. Page tests compare that with an
@@ -148,6 +149,8 @@ As a check on the claims themselves, generated terrains are also flooded by two 
 - The map keeps its place and size when a cell is selected or changed, and when panels or warnings
   come and go. So there's always room for a scroll bar, a long name above the map is cut short, and
   a page that's scrolled down doesn't get shorter until it's back at the top.
+- A click acts on the cell that's highlighted. If the map scrolls under a resting pointer, or
+  **Heights** enlarges it, the highlight goes to the cell that's now there.
 - Undo goes back 200 steps, and not past a reload.
 - The areas in one table all have as many decimals as any of them needs.
 - The ten largest ponds that are shown can have a pin on the timeline. One is left out if it would

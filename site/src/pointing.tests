@@ -1,6 +1,6 @@
 // A click acts on the cell that's highlighted.
 import random
-import test_tabs { BrowserTab, css, open_tab, wait }
+import test_tabs { BoundingBox, BrowserTab, becomes_true, css, open_tab }
 
 import ./views/visits { text_of }
 
@@ -52,10 +52,6 @@ fn open_fine_grid(ratio: F64) -> BrowserTab {
   tab
 }
 
-fn place_of(tab: BrowserTab, pin: Str) -> Text {
-  tab.attribute(css(pin), "style") else panic("it has no place")
-}
-
 type Upset = nothing | wheel | heights
 
 test "the highlight is under the pointer and takes each click, even if the map has moved under it" {
@@ -76,13 +72,19 @@ test "the highlight is under the pointer and takes each click, even if the map h
       :heights => tab.press("h")
     }
 
-    wait(200ms)
-    (box, highlighted) = (tab.bounding_box(css(".hovered")), place_of(tab, ".hovered"))
-    expect box.x - 1.0 <= sheet.x + across <= box.x + box.width + 1.0
-    expect box.y - 1.0 <= sheet.y + down <= box.y + box.height + 1.0
+    // The browser looks under a resting pointer a frame or two later.
+    pointer = BoundingBox {
+      x: sheet.x + across - 1.0,
+      y: sheet.y + down - 1.0,
+      width: 2.0,
+      height: 2.0,
+    }
+
+    expect becomes_true(1s, () => tab.bounding_box(css(".hovered")).overlaps(pointer))
+    box = tab.bounding_box(css(".hovered"))
     for _ in 0..2 {
       click_here(tab)
-      expect place_of(tab, "#cursor") == highlighted
+      expect tab.bounding_box(css("#cursor")) == box
       tab.press("escape")
     }
 

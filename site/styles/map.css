@@ -143,6 +143,10 @@
 .hovered, #cursor { width: var(--cell); height: var(--cell) }
 .hovered { box-shadow: inset 0 0 0 2px white, 0 0 0 1px var(--ink) }
 
+/* If this slides from under a resting pointer, the surface hears pointerover, and moves the highlight back.
+   It's wider than the cell, since the browser rounds when it looks for what's under the pointer. */
+.hovered::before { content: ""; position: absolute; inset: -1px; pointer-events: auto }
+
 /* The numbers need room, so a large map scrolls. The pins move up and the culverts down, out of their way. */
 .with-heights { --smallest-cell: 40px; max-height: calc(var(--map-height) + 2rem); margin-bottom: 0.25rem }
 .with-heights :is(.gap-pin, .outlet-pin) { margin-top: calc(var(--cell) * -0.42); --size: min(var(--cell) * 0.45, 1.5rem) }

@@ -5,7 +5,11 @@ import ../state/display
 import ../state/polder
 import ./pins { Pin }
 
+// A click's own position is cut to whole pixels, so the highlight says which cell it's for.
 pub view Surface() {
+  // A finger has left the map by the time of its click, and taken the highlight with it.
+  var released_on: Cell? = none
+
   <div
     class="surface"
     role="application"
@@ -17,11 +21,14 @@ pub view Surface() {
       class="surface"
       class.is-editing={bench.tool != :inspect}
       role="presentation"
-      on.click={if cell_under(event) is some(cell) { bench.use_tool(cell) }}
+      on.pointerover={display.point_at(cell_under(event))}
       on.pointermove={display.point_at(cell_under(event))}
       on.pointerleave={display.point_at(none)}
-    ></div>
-    if display.hovered is some(cell) { <Pin cell={cell} class="hovered"/> }
+      on.pointerup={@released_on = display.hovered}
+      on.click={if @released_on.take() is some(cell) { bench.use_tool(cell) }}
+    >
+      if display.hovered is some(cell) { <Pin cell={cell} class="hovered"/> }
+    </div>
     if bench.selected is some(cell) { <Pin cell={cell} id="cursor"/> }
   </div>
 }
