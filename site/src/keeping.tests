@@ -139,7 +139,7 @@ pub fn Visit.make(self, tab: BrowserTab, turn: Int) {
   }
 }
 
-fn work_in(tab: BrowserTab) -> Text {
+pub fn work_in(tab: BrowserTab) -> Text {
   "{text_of(tab, ".map-title h2, .heights text")} | {tab.count(css(".map .outlet-pin"))}"
 }
 

@@ -59,7 +59,7 @@ fn open_with_list(count: Int, open_number: Int) -> BrowserTab {
   tab
 }
 
-fn listed(tab: BrowserTab) -> List<Plan> {
+pub fn listed(tab: BrowserTab) -> List<Plan> {
   (json.try_decode<Shelf>(tab.stored(:local, "shelf") else "") else panic("there's no list")).plans
 }
 
