@@ -84,10 +84,12 @@ The rest is only tested:
   and leaves nothing to undo, and that a click on a puddle doesn't rewind.
 - The tools, Undo and saving, which follow a plain model through random edits.
 - That two tabs, used at random, push no polder off **Your polders** without naming it first.
-  Nothing checks that a polder that's open in one tab stays listed when another tab changes it, and
-  it can then be lost (bug 1 in REVIEWS.md). Three parts are proved, in shelf.stet: adding a polder
-  drops only the last of 20, removing one drops no other, and opening one keeps it and drops only
-  those marked as next to go. Which ones get that mark is only tested.
+  Some parts are proved, in shelf.stet: adding a polder drops only the last of 20, removing one drops
+  no other, and opening or changing one drops only those marked as next to go. A change replaces the
+  polder's earlier state, or keeps it if it's told that another tab has that open. Which polders get
+  the mark is only tested.
+- Finding out what other tabs have open. Three tabs are used at random, and test/open_tabs.py closes,
+  freezes and leaves real ones.
 - That the step, the selected cell and a culvert's first end stay within the polder. That's checked
   after each event of a page test, and not in the released page.
 - That a click acts on the highlighted cell, on screens scaled from 100 to 200%.
@@ -141,11 +143,15 @@ As a check on the claims themselves, generated terrains are also flooded by two 
 - "Ground, with earthworks" is in meters, and pastes back as the same grid, with either separators
   and in any shape.
 - The page opens on the polder that was used last, in any tab. **Your polders** has the last 20 that
-  were pasted or changed, each as it was left. Two tabs that change one polder make two of it.
-  There's no way to delete one.
+  were pasted or changed, each as it was left. There's no way to delete one.
+- A polder that one tab has open takes one place, however often it's changed. If another tab has it
+  open too, a change makes two of it, and both stay even if Undo makes them alike. A tab that's
+  asleep counts. So does one that was killed, until it's reloaded, which can leave a spare copy.
+- If Back returns to a page whose polder has left the list, it's listed again. If the list is full,
+  the page says so instead, and a change puts it back.
 - While that list is full, its menu and the paste dialog name the polder that goes next, and opening
   that one keeps it. The polder that's open in a tab always gets a place. So if another tab has
-  changed it or pushed it out, it counts as one more, and two may be named.
+  pushed it out, it counts as one more, and two may be named.
 - The map keeps its place and size when a cell is selected or changed, and when panels or warnings
   come and go. So there's always room for a scroll bar, a long name above the map is cut short, and
   a page that's scrolled down doesn't get shorter until it's back at the top.

@@ -63,6 +63,16 @@ test "a polder that only one tab has open takes one place, through a reload or a
   expect offered(tab) == [dug]
 }
 
+test "a tab that slept while another opened still leaves that one its polder" {
+  tab = dig_strip(["B1", "D1"])
+  key = tab.stored_keys(:local).first_where(key => key.starts_with("open/")) else panic("no mark")
+  tab.hide()
+  tab.store(:local, "open/other", tab.stored(:local, key), is_heard: false)
+  tab.show()
+  tab.click("Restore the ground")
+  expect offered(tab) == [restored, dug]
+}
+
 fn used_last(tab: BrowserTab) -> Plan {
   json.try_decode<Plan>(tab.stored(:local, "plan") else "") else panic("nothing was saved")
 }

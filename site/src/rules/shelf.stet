@@ -35,6 +35,39 @@ fn Shelf.bring_to_front(edit self, plan: Plan) {
   @add(plan)
 }
 
+// Goes from one state of a polder to the next. Either is none if it's an example, which needs no
+// place. `is_shared` says that another tab has the earlier one open too.
+pub fn Shelf.revise(edit self, earlier: Plan?, later: Plan?, is_shared: Bool) {
+  claim if later is some(plan) { @plans.first() == plan }
+
+  // What another tab shows stays, and a polder that's in one tab takes no second place.
+  claim if is_shared and earlier is some(plan) { @plans.has(plan) }
+  claim if not is_shared and earlier is some(plan) and old @plans.has(plan) {
+    @plans.size <= old @plans.size
+  }
+
+  // No other plan goes unless it could be named beforehand.
+  spec named = (old self).next_to_go(earlier)
+  claim every plan in old @plans { @plans.has(plan) or earlier == plan or named.has(plan) }
+
+  if earlier is some(plan) {
+    @remove(plan)
+    if is_shared { @bring_to_front(plan) }
+  }
+
+  if later is some(plan) { @add(plan) }
+}
+
+// Returns false if the plan is missing, and there's no room for it.
+pub fn Shelf.put_back(edit self, plan: Plan) -> Bool {
+  claim result == @plans.has(plan)
+  claim result or old @plans.size >= capacity
+  claim every earlier in old @plans { @plans.has(earlier) }
+
+  if not @plans.has(plan) and @plans.size < capacity { @add(plan) }
+  @plans.has(plan)
+}
+
 // Goes from one polder to another. Either is none if it's an example, which needs no place.
 pub fn Shelf.move_on(edit self, left: Plan?, opened: Plan?) {
   claim if opened is some(plan) { @plans.first() == plan }

@@ -20,3 +20,12 @@ test "the open plan is never the next to go, and makes room for itself if it isn
   shelf.remove(numbered(7))
   expect shelf.next_to_go(none) == [] and shelf.next_to_go(numbered(20)) == []
 }
+
+test "a shared plan keeps just one place, however often the other tab goes back and forth" {
+  var shelf = Shelf { plans: [numbered(1)] }
+  for _ in 0..3 {
+    shelf.revise(numbered(1), numbered(2), true)
+    expect shelf.plans == [numbered(2), numbered(1)]
+    shelf.revise(numbered(2), numbered(1), false)
+  }
+}

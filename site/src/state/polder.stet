@@ -8,6 +8,7 @@ import ../examples/examples { Example, is_example }
 import ../rules/shelf { Shelf }
 import ../rules/study { Study }
 import ../words/units { Scale }
+import ./tabs
 
 // A tab reads this only as it opens, so two tabs can try different earthworks side by side.
 live saved = storage.slot("plan", Example.reigerpolder.plan())
@@ -62,6 +63,28 @@ task report_unread_saves {
   }
 }
 
+// Back can return to a page that was left, during which other tabs were free to replace its polder.
+task come_and_go {
+  loop {
+    tabs.arrive(@plan)
+    await Window.wait_for(["pagehide"])
+    tabs.leave()
+    await Window.wait_for(["pageshow"])
+    put_back()
+  }
+}
+
+fn put_back() {
+  open_plan = if_own(@plan) else return
+  if not @shelf.change(it => it.put_back(open_plan)) {
+    toasts.show(
+      "“{open_plan.name}” is no longer in Your polders, which is full. Changing it puts it back.",
+      kind: :warning,
+      duration: 0s,
+    )
+  }
+}
+
 pub fn change(make_change: fn(edit Plan)) {
   var next = copy @current
   make_change(edit next.plan)
@@ -89,18 +112,18 @@ pub fn step_forward() {
   if @history.redo(edit @current) { save_after(earlier) }
 }
 
-// A plan leaves the shelf only for a later state of itself, so another tab's work stays there.
 fn save_after(earlier: Version) {
-  now = copy @current
+  (now, was_shared) = (copy @current, tabs.shares_polder)
   @saved.set(now.plan)
   @shelf.change(it => {
     if earlier.opening == now.opening {
-      it.remove(earlier.plan)
-      if not is_example(now.plan) { it.add(now.plan) }
+      it.revise(if_own(earlier.plan), if_own(now.plan), was_shared)
     } else {
       it.move_on(if_own(earlier.plan), if_own(now.plan))
     }
   })
+
+  tabs.mark_as_open(now.plan)
 }
 
 fn if_own(plan: Plan) -> Plan? {
