@@ -1,8 +1,9 @@
 // The rows of "What changed", when many ponds merge.
+import random
 import test_tabs { BrowserTab, css }
 
 import ./rules/plan { Plan }
-import ./rules/sketches { strip }
+import ./rules/sketches { strip, terrain_of }
 import ./rules/terrain { CellWidth, Height }
 import ./views/visits { figures, open_plan, select_by_keys }
 
@@ -45,5 +46,24 @@ test "a row gives its three lowest numbers and counts the rest, with its figures
     tab.resize(width, 900)
     expect is_all_in_sight(tab)
     expect figures(tab, ".pond-changes") == row
+  }
+}
+
+test "whichever ponds merge on noisy ground, the whole table is in sight from 390 px up" {
+  set_time_limit(240s)
+  (side, rise, cell_width) = each((12, 25, 0.5), (30, 3, 25.0), (64, 3, 5.0), (64, 25, 100.0))
+  var dice = random.new(side + rise)
+  ground = List.filled_by(side * side, cell => Height(cell / side + dice.below(12)))
+  var plan =
+    Plan("Noisy", terrain_of(side, ground, [0], joins_corners: false), CellWidth(cell_width))
+  for cell in 0..side * side {
+    if cell == 0 or dice.below(4) == 0 { plan.ground[cell] += rise }
+  }
+
+  tab = open_plan(plan)
+  expect figures(tab, ".pond-changes").contains("merged")
+  for width in [390, 700, 1100, 1440] {
+    tab.resize(width, 900)
+    expect is_all_in_sight(tab)
   }
 }

@@ -112,7 +112,11 @@ fn plain_comparison(study: Study) -> (List<(Int, Text)>, List<Text>) {
 
     (was, now) = (earlier.map(i => study.before.ponds[i]), later.map(j => study.after.ponds[j]))
     fate = plain_fate(was, now) else continue
-    name = earlier.map(i => "{i + 1}").join(" + ")
+    name = match earlier.map(i => "{i + 1}") {
+      [a, b, c, _, ..] => "{a} + {b} + {c} + {earlier.size - 3} more"
+      few => few.join(" + ")
+    }
+
     rows.push("{name} {fate}: {was.sum(pond => pond.volume)} to {now.sum(pond => pond.volume)}")
   }
 
