@@ -72,7 +72,8 @@ The rest is only tested:
 - Turning cells and centimeters into hectares and cubic meters. Those figures are rounded, so a
   column may differ from its total in the last digit.
 - Which earlier ponds are grouped with which later ones, their names, and which word a row gets.
-  A plain model works those out again for generated earthworks.
+  A plain model works those out again for generated earthworks. That the rows fit their panel is
+  tested at four widths of window.
 - The order of a gap's ties, and that the inspector's button digs just those cells and the gap.
 - Which of two frontier cells at one level goes first, and the order in which far ends are reached.
 - The counts of culverts added and removed, and that a polder with no culverts gets the answers
@@ -134,6 +135,9 @@ As a check on the claims themselves, generated terrains are also flooded by two 
   The table of ponds marks a tied gap, and the map and the Ponds download have all of its ties.
 - The baseline's ponds are numbered from the largest, and keep their numbers through earthworks.
   Pieces of pond 2 are 2a and 2b. Pieces and new ponds go by size, so their names can swap.
+- A row of "What changed" with more than three numbers gives the three lowest, and counts the rest,
+  as in "1 + 2 + 3 + 12 more". Puddles count, hidden or not. A name wraps to leave the figures in
+  sight, in a window from 390 px wide.
 - A change of outlets or of diagonal flow applies to both sides of the comparison.
 - The comparison leaves a pond out only if it has the same level, volume and cells as before. One
   that stays a single pond of the same volume is "reshaped", as are ponds that both split and merge.

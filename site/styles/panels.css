@@ -41,5 +41,14 @@
 
 .comparison { border-color: #8b5cf6 }
 .comparison > header { margin: 0 }
+
+/* A name wraps, and never widens its column. The figures wrap too, before their unit, if they must. */
+.pond-changes .figures td { padding-block: 0.25rem; white-space: normal }
+.pond-changes td:first-child > span { display: block; min-width: 4.25rem; contain: inline-size }
+
+@media (width >= 40rem) {
+  .pond-changes td:first-child { width: 36% }
+}
+
 .verdict { display: flex; flex-wrap: wrap; align-items: baseline; justify-content: space-between; column-gap: 0.75rem }
 .verdict strong { font-size: 1.25rem }

@@ -150,7 +150,7 @@ fn pond_changes(
 
     if not has_changed(family, before, after) { continue }
     changes.push(PondChange {
-      name: numbers[at].map(number => "{number}").join(" + "),
+      name: name_row(numbers[at]),
       fate: fate_of(family),
       before: family.volume_before,
       after: family.volume_after,
@@ -159,6 +159,14 @@ fn pond_changes(
   }
 
   changes
+}
+
+const most_named = 3
+
+// A family's numbers come lowest first.
+fn name_row(numbers: [Int]) -> Text {
+  named = numbers[..min(numbers.size, most_named)].map(number => "{number}").join(" + ")
+  if numbers.size > most_named { "{named} + {numbers.size - most_named} more" } else { named }
 }
 
 spec fn PondChange.has_volumes_of(self, family: Family) -> Bool {
