@@ -1,5 +1,5 @@
 /* A scroll bar that came and went with the panels would move the map. */
-html { scrollbar-gutter: stable }
+html { overflow-y: scroll }
 
 .page { max-width: 110rem; margin-inline: auto; padding: 1rem 1.5rem 2rem }
 
