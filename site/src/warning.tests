@@ -7,7 +7,7 @@ import ./keeping { Visit }
 import ./rules/plan { Plan }
 import ./rules/shelf { Shelf }
 import ./rules/sketches { strip }
-import ./views/visits { open_two_hollows, text_of }
+import ./views/visits { open_two_hollows, point_at_cell, text_of }
 
 with test_tabs
 
@@ -86,6 +86,37 @@ test "whatever two tabs do, no polder goes unnamed, and a paste takes all that a
     expect gone.map(plan => plan.name).filter(name => not warning.contains("“{name}”")) == []
     if visit == :paste { expect warning.split_text("“").list().size - 1 == gone.size }
   }
+}
+
+fn warning_on_page(tab: BrowserTab) -> Text { text_of(tab, ".next-to-go") }
+
+test "the page names the polder that a click on an example would push off, and the map stays put" {
+  set_time_limit(240s)
+  (tab, count) = (open_two_hollows(), each(20, 19))
+  for number in 1..=count { paste_named(tab, "P{number}") }
+  tab.click("Examples")
+  tab.click("Two hollows")
+  tab.type("Lower or raise by", "by 10 cm")
+  tab.click("Lower")
+  expect warning_on_page(tab)
+    == if count == 20 {
+      "Your polders is full, and “P1” goes next. Opening it keeps it."
+    } else {
+      ""
+    }
+
+  point_at_cell(tab, "C4")
+  sheet = tab.bounding_box("Polder map")
+  expect text_of(tab, ".readout").starts_with("C4: ground −0.80 m")
+  for _ in 0..2 {
+    tab.pointer_down()
+    tab.pointer_up()
+    expect tab.bounding_box("Polder map") == sheet and warning_on_page(tab) == ""
+  }
+
+  expect text_of(tab, ".readout").starts_with("C4: ground −1.00 m")
+  expect listed(tab).map(plan => plan.name)
+    == ["Two hollows"] + List.filled_by(19, at => "P{count - at}")
 }
 
 const unread_list = "Your polders couldn't be read, so that list starts empty."
