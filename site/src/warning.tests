@@ -119,6 +119,80 @@ test "the page names the polder that a click on an example would push off, and t
     == ["Two hollows"] + List.filled_by(19, at => "P{count - at}")
 }
 
+test "whatever two tabs do with no menu or dialog that warns, the page names each polder that goes" {
+  set_time_limit(240s)
+  tabs = [open_with_list(20, 20), open_tab("/")]
+  var dice = random.new(each(0..3)), gone_count = 0
+  for turn in 0..20 {
+    tab = tabs[dice.below(2)]
+    visit = [Visit.example, :dig, :dig, :undo, :undo, :redo][dice.below(6)]
+    (said, earlier, title) = (warning_on_page(tab), listed(tab), text_of(tab, ".map-title h2"))
+    visit.make(tab, turn)
+    now = listed(tab)
+    gone = earlier.filter(plan => not now.has(plan) and plan.name != title).map(plan => plan.name)
+    expect gone.filter(name => not said.contains("“{name}”")) == []
+    gone_count += gone.size
+  }
+
+  expect gone_count > 0
+}
+
+// Each leaves a tab in which the step that's returned would push a polder off.
+fn crowd(way: Str) -> (BrowserTab, Visit) {
+  tab = open_with_list(20, if way.starts_with("unlisted") { 99 } else { 20 })
+  match way {
+    "unlisted" => (tab, :dig)
+    "unlisted, for an example" => (tab, :example)
+    "shared" => {
+      _ = open_tab("/")
+      (tab, :dig)
+    }
+    else => {
+      // Another tab pushes off the polder that Undo or Redo would bring back.
+      Visit.own.make(tab, 0)
+      if way == "redo" { tab.click("Undo") }
+      behind = numbered(if way == "redo" { 1 } else { 20 })
+      plans = listed(tab).map(plan => if plan == behind { numbered(21) } else { copy plan })
+      tab.store(:local, "shelf", json.encode(Shelf { plans }))
+      (tab, if way == "redo" { :redo } else { :undo })
+    }
+  }
+}
+
+test "each way to push a polder off has it named beforehand, with no menu or dialog open" {
+  set_time_limit(120s)
+  (tab, visit) = crowd(each("unlisted", "unlisted, for an example", "shared", "undo", "redo"))
+  (said, earlier, title) = (warning_on_page(tab), listed(tab), text_of(tab, ".map-title h2"))
+  visit.make(tab, 0)
+  now = listed(tab)
+  gone = earlier.filter(plan => not now.has(plan))
+  expect gone.size == 1 and gone[0].name != title and said.contains("“{gone[0].name}”")
+}
+
+test "a full list gets no warning on the page while nothing there would push a polder off" {
+  tab = open_with_list(20, each(20, 1))
+  for visit in [Visit.dig, :undo, :redo, :own, :undo] {
+    visit.make(tab, 0)
+    expect warning_on_page(tab) == "" and listed(tab).size == 20
+  }
+}
+
+test "the warning is in sight in any window, however far it's scrolled, and when culverts are pasted" {
+  set_time_limit(120s)
+  (tab, _) = crowd("unlisted")
+  (width, height) = each((1440, 900), (1100, 500), (390, 700))
+  tab.resize(width, height)
+  for distance in [0.0, 5000.0] {
+    tab.scroll_by(css(".masthead"), 0.0, distance)
+    box = tab.bounding_box(css(".next-to-go"))
+    expect box.y >= 0.0 and box.y + box.height <= F64(height) and box.x + box.width <= F64(width)
+  }
+
+  said = warning_on_page(tab)
+  tab.click("Paste culverts")
+  expect text_of(tab, "dialog .next-to-go") == said
+}
+
 const unread_list = "Your polders couldn't be read, so that list starts empty."
 const unread_polder = "The saved polder couldn't be read, so the page opened an example."
 
