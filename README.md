@@ -84,11 +84,13 @@ The rest is only tested:
 - That each choice of **Hide puddles** means the depth on its label, is remembered, keeps the step
   and leaves nothing to undo, and that a click on a puddle doesn't rewind.
 - The tools, Undo and saving, which follow a plain model through random edits.
-- That two tabs, used at random, push no polder off **Your polders** without naming it first.
+- That two tabs, used at random, push no polder off **Your polders** without naming it first, on the
+  page itself unless the step is in the list's menu or the paste dialog.
   Some parts are proved, in shelf.stet: adding a polder drops only the last of 20, removing one drops
   no other, and opening or changing one drops only those marked as next to go. A change replaces the
-  polder's earlier state, or keeps it if it's told that another tab has that open. Which polders get
-  the mark is only tested.
+  polder's earlier state, or keeps it if it's told that another tab has that open. Neither drops
+  another polder if the check behind the page's warning finds room. Which polders get the mark, what
+  the page passes to that check, and that it doesn't warn needlessly, are only tested.
 - Finding out what other tabs have open. Three tabs are used at random, and test/open_tabs.py closes,
   freezes and leaves real ones.
 - That the step, the selected cell and a culvert's first end stay within the polder. That's checked
@@ -156,6 +158,10 @@ As a check on the claims themselves, generated terrains are also flooded by two 
 - While that list is full, its menu and the paste dialog name the polder that goes next, and opening
   that one keeps it. The polder that's open in a tab always gets a place. So if another tab has
   pushed it out, it counts as one more, and two may be named.
+- The same warning is along the window's bottom while a change, Undo or Redo would push a polder off.
+  A change does that to a full list if the open polder is an example, is open in another tab too, or
+  isn't listed. Undo or Redo does if it goes to a polder that's no longer listed. The dialog for
+  culverts then has the warning too.
 - The map keeps its place and size when a cell is selected or changed, and when panels or warnings
   come and go. So there's always room for a scroll bar, a long name above the map is cut short, and
   a page that's scrolled down doesn't get shorter until it's back at the top.

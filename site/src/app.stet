@@ -13,7 +13,7 @@ import ./views/map { PolderMap }
 import ./views/masthead { Masthead }
 import ./views/paste { PasteDialog }
 import ./views/player { Player }
-import ./views/prompts { Introduction, OutletPrompt }
+import ./views/prompts { Introduction, NextToGo, OutletPrompt }
 import ./views/tables { Culverts, Outlets, Ponds }
 import ./views/toolbar { Toolbar }
 
@@ -41,6 +41,9 @@ view Page() {
       }
       <Panels/>
     </Columns>
+    <div class="notice" role="status">
+      if polder.is_shelf_crowded { <NextToGo/> }
+    </div>
     if paste.is_open { <PasteDialog/> }
     if culvert_paste.is_open { <CulvertDialog/> }
     if keys.is_help_open { <Help/> }

@@ -169,6 +169,16 @@ test "each way to push a polder off has it named beforehand, with no menu or dia
   expect gone.size == 1 and gone[0].name != title and said.contains("“{gone[0].name}”")
 }
 
+test "a tab that slept while the list filled up has the warning when it wakes" {
+  tab = open_with_list(19, 99)
+  expect warning_on_page(tab) == ""
+  tab.hide()
+  full = Shelf { plans: [numbered(20)] + listed(tab) }
+  tab.store(:local, "shelf", json.encode(full), is_heard: false)
+  tab.show()
+  expect warning_on_page(tab).contains("“P1”")
+}
+
 test "a full list gets no warning on the page while nothing there would push a polder off" {
   tab = open_with_list(20, each(20, 1))
   for visit in [Visit.dig, :undo, :redo, :own, :undo] {

@@ -11,6 +11,22 @@ html { overflow-y: scroll }
 .choice { display: grid; padding-block: 0.25rem; text-align: start }
 [role=menu] .next-to-go { max-width: 18rem; margin: 0; padding: 0.375rem 0.5rem; white-space: normal }
 
+/* This lies over the page's bottom margin, so that it's always in sight and moves nothing. */
+.notice .next-to-go {
+  position: fixed;
+  inset: auto 0 0;
+  z-index: 5;
+  margin: 0;
+  padding: 0.3rem 1rem;
+  border-top: 1px solid var(--warning-mark);
+  background: var(--warning-soft);
+  font-weight: 600;
+  text-align: center;
+  overflow-wrap: anywhere;
+}
+
+.page:has(.notice .next-to-go) .toasts { --toasts-inset: auto 1rem 4.5rem auto }
+
 /* The menu's own check mark shows nothing while it's off, so this item has a switch instead. */
 [role=menuitemcheckbox]::after { content: none }
 .menu-switch { display: flex; width: 1.75rem; padding: 2px; border-radius: 1rem; background: var(--muted-foreground) }
@@ -52,6 +68,6 @@ button.ghost:disabled { background: none }
 }
 
 @media (width < 40rem) {
-  .page { padding: 0.75rem 0.5rem }
+  .page { padding: 0.75rem 0.5rem 3.5rem }
   .board, .panel { padding: 0.625rem }
 }

@@ -49,9 +49,14 @@ pub fn Shelf.revise(edit self, earlier: Plan?, later: Plan?, is_shared: Bool) {
   // No other plan goes unless it could be named beforehand.
   spec named = (old self).next_to_go(earlier)
   claim every plan in old @plans { @plans.has(plan) or earlier == plan or named.has(plan) }
+  claim if (old self).has_room_to_revise(earlier, is_shared) {
+    every plan in old @plans { @plans.has(plan) or earlier == plan }
+  }
 
   if earlier is some(plan) {
+    spec copies = @plans.count(other => other == plan)
     @remove(plan)
+    prove @plans.count(other => other == plan) == max(copies - 1, 0)
     if is_shared { @bring_to_front(plan) }
   }
 
@@ -75,9 +80,27 @@ pub fn Shelf.move_on(edit self, left: Plan?, opened: Plan?) {
   // No plan goes unless it could be named beforehand.
   spec named = (old self).next_to_go(left)
   claim every earlier in old @plans { @plans.has(earlier) or named.has(earlier) }
+  claim if (old self).has_room_to_move_on(left, opened) {
+    every earlier in old @plans { @plans.has(earlier) }
+  }
 
   if left is some(plan) { @bring_to_front(plan) }
   if opened is some(plan) { @bring_to_front(plan) }
+}
+
+// Whether the open polder can be changed, whatever to, without pushing another off.
+pub fn Shelf.has_room_to_revise(self, open: Plan?, is_shared: Bool) -> Bool {
+  plan = open else return @plans.size < capacity
+  needed = if is_shared { 2 } else { 1 }
+  @plans.size + needed - min(needed, @plans.count(other => other == plan)) <= capacity
+}
+
+pub fn Shelf.has_room_to_move_on(self, left: Plan?, opened: Plan?) -> Bool {
+  @plans.size + @places_needed_by(left) + @places_needed_by(opened) <= capacity
+}
+
+fn Shelf.places_needed_by(self, polder: Plan?) -> Int {
+  if polder is some(plan) and not @plans.has(plan) { 1 } else { 0 }
 }
 
 // The plans that a new polder would push off. The open one keeps a place, even if another tab has

@@ -20,10 +20,18 @@ data Version { plan: Plan, opening: Int = 0 }
 var current = Version { plan: @saved.value }
 var history = History<Version>.new(max_steps: 200)
 
+// The other polders that one Undo or Redo would open.
+var within_reach = List<Plan>()
+
 pub live plan = @current.plan
 pub live opening = @current.opening
 pub live own_plans = @shelf.value.plans
 pub live next_to_go = @shelf.value.next_to_go(if_own(@plan))
+
+// Whether a change, Undo or Redo would push a polder off. If opening an example would, so would a
+// change.
+pub live is_shelf_crowded = not @shelf.value.has_room_to_revise(if_own(@plan), tabs.shares_polder)
+  or @within_reach.any(other => not @shelf.value.has_room_to_move_on(if_own(@plan), if_own(other)))
 
 pub live can_undo = @history.can_undo()
 pub live can_redo = @history.can_redo()
@@ -60,6 +68,15 @@ task report_unread_saves {
       kind: :warning,
       duration: 0s,
     )
+  }
+}
+
+// A tab that's asleep may hear nothing of what the others do.
+task catch_up {
+  loop {
+    await Window.wait_for(["visibilitychange"])
+    tabs.exchange_marks()
+    @shelf.read_again()
   }
 }
 
@@ -124,6 +141,23 @@ fn save_after(earlier: Version) {
   })
 
   tabs.mark_as_open(now.plan)
+  @within_reach = neighbors().filter(other => other.opening != now.opening).map(other => other.plan)
+}
+
+// A history shows a step only by taking it, so each is taken and then taken back.
+fn neighbors() -> List<Version> {
+  var found = List<Version>(), version = copy @current
+  if @history.undo(edit version) {
+    found.push(version)
+    @history.redo(edit version)
+  }
+
+  if @history.redo(edit version) {
+    found.push(version)
+    @history.undo(edit version)
+  }
+
+  found
 }
 
 fn if_own(plan: Plan) -> Plan? {

@@ -4,6 +4,7 @@ import widgets/dialog
 import ../rules/pairs { BadLine, Listed }
 import ../state/bench
 import ../state/polder
+import ./prompts { NextToGo }
 
 // The text outlasts the dialog, so that closing it by accident loses nothing.
 pub var is_open = false
@@ -48,6 +49,7 @@ pub view CulvertDialog() {
           </p>
         }
       </div>
+      if polder.is_shelf_crowded { <NextToGo/> }
       <footer>
         <button type="button" on.click={@is_open = false}>"Cancel"</button>
         <button class="primary" disabled={not @is_ready}>"Add these culverts"</button>
