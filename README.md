@@ -85,12 +85,16 @@ The rest is only tested:
   and leaves nothing to undo, and that a click on a puddle doesn't rewind.
 - The tools, Undo and saving, which follow a plain model through random edits.
 - That two tabs, used at random, push no polder off **Your polders** without naming it first, on the
-  page itself unless the step is in the list's menu or the paste dialog.
-  Some parts are proved, in shelf.stet: adding a polder drops only the last of 20, removing one drops
-  no other, and opening or changing one drops only those marked as next to go. A change replaces the
-  polder's earlier state, or keeps it if it's told that another tab has that open. Neither drops
-  another polder if the check behind the page's warning finds room. Which polders get the mark, what
-  the page passes to that check, and that it doesn't warn needlessly, are only tested.
+  page itself unless the step is in the list's menu or the paste dialog. These parts are proved, in
+  shelf.stet:
+  - Adding a polder drops only the last of 20, and removing one drops no other.
+  - Opening or changing a polder lists it, and drops no other but those marked as next to go. It
+    drops none if the check behind the page's warning finds room.
+  - A change keeps the earlier state if it's told that another tab has that open. Otherwise a change
+    to a listed polder doesn't make the list longer.
+
+  Which polders get that mark, what the page passes to the check, and that it doesn't warn
+  needlessly, are only tested.
 - Finding out what other tabs have open. Three tabs are used at random, and test/open_tabs.py closes,
   freezes and leaves real ones.
 - That the step, the selected cell and a culvert's first end stay within the polder. That's checked
@@ -111,7 +115,12 @@ As a check on the claims themselves, generated terrains are also flooded by two 
 ## Other rules and limits
 
 - A grid has up to 64 × 64 square cells, and each needs a height. One with "no data" is refused,
-  and so is a file or a paste of over 1 MB.
+  and so is a file or a paste of over 1 MB. A hole has to equal the raster's "no data" value, so with
+  `-99.9` there, `-99.900001525878906` is read as a deep pit.
+- A spreadsheet's empty first and last rows, and its empty last column, are dropped. The cells' names
+  may then differ from the sheet's.
+- The paste dialog keeps its unit from one paste to the next. After a file is refused, it keeps the
+  heights that it had, and still offers them.
 - Heights are rounded to centimeters. The dialog shows what it has read before you accept it.
 - In `1,5 2,5` and in `"1,5","2,5"` the commas in the numbers are decimal. With no spaces or quotes,
   commas separate cells, even in a lone column of `1,5`. The dialog doesn't ask, so only its preview
@@ -140,6 +149,8 @@ As a check on the claims themselves, generated terrains are also flooded by two 
 - A row of "What changed" with more than three numbers gives the three lowest, and counts the rest,
   as in "1 + 2 + 3 + 12 more". Puddles count, hidden or not. A name wraps to leave the figures in
   sight, in a window from 390 px wide.
+- "Keep as the baseline" replaces the survey, and only Undo brings it back. To keep it, download
+  the ground first, while it has no earthworks.
 - A change of outlets or of diagonal flow applies to both sides of the comparison.
 - The comparison leaves a pond out only if it has the same level, volume and cells as before. One
   that stays a single pond of the same volume is "reshaped", as are ponds that both split and merge.
@@ -149,10 +160,12 @@ As a check on the claims themselves, generated terrains are also flooded by two 
 - "Ground, with earthworks" is in meters, and pastes back as the same grid, with either separators
   and in any shape.
 - The page opens on the polder that was used last, in any tab. **Your polders** has the last 20 that
-  were pasted or changed, each as it was left. There's no way to delete one.
+  were pasted or changed, each as it was left. There's no way to delete one. One damaged polder
+  empties the list.
 - A polder that one tab has open takes one place, however often it's changed. If another tab has it
   open too, a change makes two of it, and both stay even if Undo makes them alike. A tab that's
-  asleep counts. So does one that was killed, until it's reloaded, which can leave a spare copy.
+  asleep counts. So does one that was killed, until it's reloaded, which can leave a spare copy. One
+  that opened while the browser's storage was full may not.
 - If Back returns to a page whose polder has left the list, it's listed again. If the list is full,
   the page says so instead, and a change puts it back.
 - While that list is full, its menu and the paste dialog name the polder that goes next, and opening
@@ -167,11 +180,14 @@ As a check on the claims themselves, generated terrains are also flooded by two 
   a page that's scrolled down doesn't get shorter until it's back at the top.
 - A click acts on the cell that's highlighted. If the map scrolls under a resting pointer, or
   **Heights** enlarges it, the highlight goes to the cell that's now there.
+- With **Heights** on, a large map scrolls. It follows only the arrow keys, so a rewind can end on a
+  gap that's out of sight.
 - Undo goes back 200 steps, and not past a reload.
 - The areas in one table all have as many decimals as any of them needs.
 - The ten largest ponds that are shown can have a pin on the timeline. One is left out if it would
   overlap the pin of a pond with more water, or come within a few pixels of it, so a wider window
-  may show more. A pin that's left out hides no other. The side view of a route keeps all of its pins.
+  may show more. A pin that's left out hides no other. A route's side view has ten pins at most,
+  for its largest ponds, and they may overlap.
 
 ## Culverts
 
@@ -220,7 +236,8 @@ As a check on the claims themselves, generated terrains are also flooded by two 
 ## The code
 
 In site/src, rules/ has the method and its claims, drawing/ and words/ turn results into paths and
-text, state/ has the polder and the replay, and views/ has the markup.
+text, state/ has the polder and the replay, and views/ has the markup. The scripts in test/ try the
+built page in Chromium.
 
 The page uses Stet's look, data tables, dialogs, menus, toasts, tooltips, shortcuts, icons, file
 button and undo history. It leaves out two parts that might fit. extra/zoomable takes double clicks
