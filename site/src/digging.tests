@@ -1,6 +1,6 @@
 import test_tabs { css }
 
-import ./views/visits { click_cell, drawn, figures, open_two_hollows, text_of }
+import ./views/visits { click_cell, drawn, figures, open_two_hollows, paste_heights, text_of }
 
 with test_tabs
 
@@ -116,4 +116,18 @@ test "digging a pond's bed only makes room for more water" {
   tab.click("Lower")
   click_cell(tab, "D3")
   expect text_of(tab, ".verdict > *") == "25 m³ more water | 370 m³ → 395 m³"
+}
+
+test "Undo goes back 200 steps, and no further" {
+  set_time_limit(480s)
+  tab = paste_heights("0 3.00 0.50", ["A1"])
+  tab.type("Lower or raise by", "by 1 cm")
+  tab.click("Lower")
+  tab.press_in("Polder map", "right")
+  for _ in 0..201 { tab.press("enter") }
+  expect text_of(tab, ".verdict span") == "250 m³ → 49 m³"
+  for _ in 0..199 { tab.click("Undo") }
+  expect tab.is_enabled("Undo")
+  tab.click("Undo")
+  expect tab.is_disabled("Undo") and text_of(tab, ".verdict span") == "250 m³ → 249 m³"
 }

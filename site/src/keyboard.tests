@@ -1,4 +1,4 @@
-import test_tabs { wait }
+import test_tabs { BoundingBox, css, open_tab, wait }
 
 import ./views/visits { open_two_hollows, text_of }
 
@@ -80,4 +80,32 @@ test "the help opens and closes" {
   expect tab.is_visible("The frontier starts as the outlets.")
   if each(true, false) { tab.click("Close") } else { tab.press("escape") }
   expect not tab.is_visible("The frontier starts as the outlets.")
+}
+
+// Whether all of one box is inside another, to within a pixel.
+fn is_within(inner: BoundingBox, outer: BoundingBox) -> Bool {
+  outer.x - 1.0 <= inner.x
+    and outer.y - 1.0 <= inner.y
+    and inner.x + inner.width <= outer.x + outer.width + 1.0
+    and inner.y + inner.height <= outer.y + outer.height + 1.0
+}
+
+test "a map that scrolls follows the cursor both ways" {
+  set_time_limit(240s)
+  tab = open_tab("/")
+  tab.resize(1440, 900)
+  tab.click("Examples")
+  tab.click("Kreekrugpolder")
+  tab.click("To the end")
+  tab.click("Heights")
+  tab.press_in("Polder map", "down")
+  expect text_of(tab, ".inspector h2").starts_with("A1 ")
+  start = tab.bounding_box("Polder map")
+  for _ in 0..49 { tab.press("right") }
+  for _ in 0..29 { tab.press("down") }
+  expect text_of(tab, ".inspector h2").starts_with("AX30 ")
+  (end, cursor) = (tab.bounding_box("Polder map"), tab.bounding_box(css("#cursor")))
+  expect end.x < start.x and end.y < start.y
+  expect is_within(cursor, tab.bounding_box(css(".map-frame")))
+  expect is_within(cursor, BoundingBox { x: 0.0, y: 0.0, width: 1440.0, height: 900.0 })
 }

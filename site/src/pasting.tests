@@ -162,3 +162,13 @@ test "the largest grid works with as many ponds as it can hold" {
   expect text_of(tab, ".ponds header p") == "1,023 m³ on 1,023 m²"
   expect text_of(tab, ".outlets header p") == "4,096 m² drained, of 4,096 m²"
 }
+
+test "the dialog keeps its unit from one paste to the next" {
+  tab = open_two_hollows()
+  tab.paste("Polder map", "0 50 20")
+  tab.type("Heights are in", "Centimeters")
+  tab.click("Use these heights")
+  tab.click("Paste heights")
+  tab.type(field, "1,5\n2,5")
+  expect text_of(tab, ".reading") == "2 × 2 cells, from 0.01 m to 0.05 m."
+}

@@ -1,5 +1,5 @@
 // These compare the panels and the downloads with the study that's proved, on rough polders.
-import test_tabs { BrowserTab, css }
+import test_tabs { BrowserTab, css, wait }
 
 import ./rules/plan { Plan }
 import ./rules/reading
@@ -7,8 +7,8 @@ import ./rules/sketches { rough_plan, strip, studied, terrain_of }
 import ./rules/terrain { Height }
 import ./rules/ties { tied_with }
 import ./views/visits {
-  add_culvert, download, figures, in_cubic_meters, in_meters, in_square_meters, open_plan, text_of,
-  toggle_dutch_separators,
+  add_culvert, download, figures, in_cubic_meters, in_meters, in_square_meters, open_plan,
+  paste_heights, text_of, choose_by_keys, toggle_dutch_separators,
 }
 import ./words/sheets { Sheet }
 
@@ -220,4 +220,49 @@ test "a lone column that's downloaded with Dutch separators pastes back as one c
   expect text == "-1,20;\n0,50;\n0,05;\n"
   tab.paste("Polder map", text)
   expect text_of(tab, ".reading") == "1 × 3 cells, from −1.20 m to 0.50 m."
+}
+
+test "the ponds can be sorted either way, and a row still leads to its own gap" {
+  tab = paste_heights("0 0.30 0.10 0.50 0.45 0.45 0.45 0.90 0.20", ["A1"])
+  tab.click("To the end")
+  names_and_gaps = ".ponds td:nth-child(-n + 2)"
+  expect text_of(tab, names_and_gaps) == "1 | H1 | 2 | B1 | 3 | D1"
+  tab.click("Spills at")
+  expect text_of(tab, names_and_gaps) == "2 | B1 | 3 | D1 | 1 | H1"
+  tab.click("Spills at")
+  expect text_of(tab, names_and_gaps) == "1 | H1 | 3 | D1 | 2 | B1"
+  tab.click("Pond 3")
+  wait(1s)
+  expect tab.is_visible("Step 4 of 9") and text_of(tab, ".inspector h2") == "Pond 3 spills at D1"
+}
+
+test "a new baseline numbers the ponds afresh, and Undo brings back the earlier numbers" {
+  tab = paste_heights("0 0.30 0.10 0.90 0.40", ["A1"])
+  tab.click("Inspect")
+  choose_by_keys(tab, "D1")
+  tab.type("Ground (m)", "0.50")
+  tab.click("Set")
+  (at_b1, at_d1) = ("B1 | 0.30 m | 100 m² | 20 m³", "D1 | 0.50 m | 100 m² | 10 m³")
+  expect figures(tab, ".ponds") == "1 | {at_d1} | 2 | {at_b1}"
+  tab.click("Keep as the baseline")
+  expect figures(tab, ".ponds") == "1 | {at_b1} | 2 | {at_d1}"
+  tab.click("Undo")
+  expect figures(tab, ".ponds") == "1 | {at_d1} | 2 | {at_b1}"
+  expect text_of(tab, ".verdict strong") == "40 m³ less water"
+}
+
+test "the pieces of a pond are lettered past z, and a route has pins for the first ten" {
+  stairs = List
+    .filled_by(27, at => F64(at + 1) / 10.0)
+    .map(sill => "{sill.to_fixed(2)} {(sill - 0.01).to_fixed(2)}")
+  tab = paste_heights("3.00 {stairs.join(" ")}", ["A1"])
+  tab.type("Ground (m)", "0")
+  tab.click("Set")
+  expect figures(tab, ".pond-changes") == "1 split | 8,667 m³ | 27 m³ | −8,640 m³"
+  names_and_gaps = ".ponds td:nth-child(-n + 2)"
+  expect text_of(tab, names_and_gaps).starts_with("1a | B1 | ")
+  tab.click("Next page")
+  expect text_of(tab, names_and_gaps) == "1z | AZ1 | 1aa | BB1"
+  tab.click("Pond 1aa")
+  expect tab.texts(css(".route .gap-pin")).join(" ") == "1a 1b 1c 1d 1e 1f 1g 1h 1i 1j"
 }

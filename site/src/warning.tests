@@ -7,7 +7,7 @@ import ./keeping { Visit }
 import ./rules/plan { Plan }
 import ./rules/shelf { Shelf }
 import ./rules/sketches { strip }
-import ./views/visits { open_two_hollows, point_at_cell, text_of }
+import ./views/visits { choose_by_keys, open_two_hollows, point_at_cell, text_of }
 
 with test_tabs
 
@@ -236,4 +236,22 @@ test "the page says which save it can't read, whatever is wrong with it" {
   expect tab.is_visible(unread_polder) == (text_of(tab, ".map-title h2") != "P2")
   expect tab.is_visible(unread_list) == tab.is_disabled("Your polders")
   expect (tab.is_visible(unread_polder) or tab.is_visible(unread_list)) == (damaged != saved)
+}
+
+test "a polder that another tab has pushed off has two named, and a change puts it back" {
+  set_time_limit(120s)
+  first = open_tab("/")
+  first.paste("Polder map", "0 0.50 0.20")
+  first.type("Name", "Q")
+  first.type("Cell width (m)", "10")
+  first.click("Use these heights")
+  first.click("Use the lowest edge cell")
+  second = open_tab("/")
+  for number in 1..=20 { paste_named(second, "P{number}") }
+  expect warning_on_page(first)
+    == "Your polders is full, and “P2” and “P1” go next. Opening one keeps it."
+  first.click("Lower")
+  choose_by_keys(first, "B1")
+  expect listed(first).map(plan => plan.name) == ["Q"] + List.filled_by(19, at => "P{20 - at}")
+  expect warning_on_page(first) == ""
 }
