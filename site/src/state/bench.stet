@@ -120,8 +120,8 @@ pub fn open(chosen: Plan) {
 }
 
 pub fn change(make_change: fn(edit Plan)) { replay_after(() => polder.change(make_change)) }
-pub fn undo() { replay_after(() => polder.step_back()) }
-pub fn redo() { replay_after(() => polder.step_forward()) }
+pub fn undo() { replay_after(() => polder.undo()) }
+pub fn redo() { replay_after(() => polder.redo()) }
 
 // Replays the search if the terrain has changed. In a grid of another shape, the selected number
 // would mean another cell or none at all.

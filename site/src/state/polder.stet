@@ -1,12 +1,12 @@
 // The plan that's open, and all that follows from it.
 import storage
-import extra/undo { History }
 import widgets/toasts
 import ../rules/plan { Plan }
 
 import ../examples/examples { Example, is_example }
 import ../rules/shelf { Shelf }
 import ../rules/study { Study }
+import ../rules/versions { Version, Versions }
 import ../words/units { Scale }
 import ./tabs
 
@@ -14,27 +14,21 @@ import ./tabs
 live saved = storage.slot("plan", Example.reigerpolder.plan())
 live shelf = storage.slot("shelf", Shelf {})
 
-// States of one polder have the same `opening`, which tells an edit from a move to another polder.
-data Version { plan: Plan, opening: Int = 0 }
+var versions = Versions(@saved.value)
 
-var current = Version { plan: @saved.value }
-var history = History<Version>.new(max_steps: 200)
-
-// The other polders that one Undo or Redo would open.
-var within_reach = List<Plan>()
-
-pub live plan = @current.plan
-pub live opening = @current.opening
+pub live plan = @versions.current.plan.value
+pub live opening = @versions.current.opening
+live one_step_away = @versions.polders_one_step_away()
 pub live own_plans = @shelf.value.plans
 pub live next_to_go = @shelf.value.next_to_go(if_own(@plan))
 
 // Whether a change, Undo or Redo would push a polder off. If opening an example would, so would a
 // change.
 pub live is_shelf_crowded = not @shelf.value.has_room_to_revise(if_own(@plan), tabs.shares_polder)
-  or @within_reach.any(other => not @shelf.value.has_room_to_move_on(if_own(@plan), if_own(other)))
+  or @one_step_away.any(other => not @shelf.value.has_room_to_move_on(if_own(@plan), if_own(other)))
 
-pub live can_undo = @history.can_undo()
-pub live can_redo = @history.can_redo()
+pub live can_undo = @versions.can_undo()
+pub live can_redo = @versions.can_redo()
 
 pub live terrain = @plan.terrain()
 pub live grid = @plan.survey.grid
@@ -103,61 +97,32 @@ fn put_back() {
 }
 
 pub fn change(make_change: fn(edit Plan)) {
-  var next = copy @current
-  make_change(edit next.plan)
-  step_to(next)
+  var changed = copy @plan
+  make_change(edit changed)
+  take_step(it => it.revise(changed))
 }
 
-pub fn open(chosen: Plan) {
-  step_to(Version { plan: chosen, opening: @current.opening + 1 })
-}
+pub fn open(chosen: Plan) { take_step(it => it.open(chosen)) }
+pub fn undo() { take_step(it => it.undo()) }
+pub fn redo() { take_step(it => it.redo()) }
 
-fn step_to(next: Version) {
-  if next.plan == @plan { return }
-  earlier = replace(edit @current, next)
-  @history.record(earlier)
-  save_after(earlier)
-}
-
-pub fn step_back() {
-  earlier = copy @current
-  if @history.undo(edit @current) { save_after(earlier) }
-}
-
-pub fn step_forward() {
-  earlier = copy @current
-  if @history.redo(edit @current) { save_after(earlier) }
+fn take_step(step: fn(edit Versions) -> Bool) {
+  earlier = copy @versions.current
+  if step(edit @versions) { save_after(earlier) }
 }
 
 fn save_after(earlier: Version) {
-  (now, was_shared) = (copy @current, tabs.shares_polder)
-  @saved.set(now.plan)
+  (now, was_shared) = (copy @versions.current, tabs.shares_polder)
+  @saved.set(now.plan.value)
   @shelf.change(it => {
     if earlier.opening == now.opening {
-      it.revise(if_own(earlier.plan), if_own(now.plan), was_shared)
+      it.revise(if_own(earlier.plan.value), if_own(now.plan.value), was_shared)
     } else {
-      it.move_on(if_own(earlier.plan), if_own(now.plan))
+      it.move_on(if_own(earlier.plan.value), if_own(now.plan.value))
     }
   })
 
-  tabs.mark_as_open(now.plan)
-  @within_reach = neighbors().filter(other => other.opening != now.opening).map(other => other.plan)
-}
-
-// A history shows a step only by taking it, so each is taken and then taken back.
-fn neighbors() -> List<Version> {
-  var found = List<Version>(), version = copy @current
-  if @history.undo(edit version) {
-    found.push(version)
-    @history.redo(edit version)
-  }
-
-  if @history.redo(edit version) {
-    found.push(version)
-    @history.undo(edit version)
-  }
-
-  found
+  tabs.mark_as_open(now.plan.value)
 }
 
 fn if_own(plan: Plan) -> Plan? {
