@@ -2,6 +2,8 @@ import widgets/toasts
 import widgets/tooltips
 
 import ./state/bench
+import ./state/coming_and_going  // It has only tasks, which start with the page.
+import ./state/next_to_go
 import ./state/polder
 import ./views/captions { Legend, MapTitle }
 import ./views/columns { Columns }
@@ -16,6 +18,7 @@ import ./views/player { Player }
 import ./views/prompts { Introduction, NextToGo, OutletPrompt }
 import ./views/tables { Culverts, Outlets, Ponds }
 import ./views/toolbar { Toolbar }
+import ./state/results
 
 view Page() {
   <div
@@ -36,13 +39,13 @@ view Page() {
           <MapTitle/>
           <PolderMap/>
           <Legend/>
-          if polder.study is some(study) { <Player study={study}/> }
+          if results.study is some(study) { <Player study={study}/> }
         </section>
       }
       <Panels/>
     </Columns>
     <div class="notice" role="status">
-      if polder.is_shelf_crowded { <NextToGo/> }
+      <NextToGo plans={next_to_go.for_edit}/>
     </div>
     if paste.is_open { <PasteDialog/> }
     if culvert_paste.is_open { <CulvertDialog/> }
@@ -54,7 +57,7 @@ view Page() {
 
 view Panels() {
   <div class="panels">
-    if polder.study is some(study) {
+    if results.study is some(study) {
       if bench.selected is some(cell) {
         <Inspector study={study} cell={cell}/>
       } else if not polder.has_earthworks {

@@ -12,6 +12,7 @@ import ../rules/ties { tied_with }
 import ./display
 import ./polder
 import ./replay
+import ./results
 
 pub table Tool | label: Str | hint: Literal {
   inspect      | "Inspect"  | "Click a pond to rewind to its gap"
@@ -35,7 +36,7 @@ tested claim if @selected is some(cell) { polder.grid.has(cell) }
 tested claim if @first_end is some(cell) { polder.grid.has(cell) and @tool == :culvert }
 
 // The cells that the selected pond's gap is tied with, unless it's a puddle.
-pub live tied_cells: List<Cell> = if polder.study is some(study)
+pub live tied_cells: List<Cell> = if results.study is some(study)
     and @selected is some(cell)
     and shown_pond_of(study.after, cell, display.puddle_depth) is some(place) {
   tied_with(study.after.flood, study.after.ponds[place].gap)
@@ -53,7 +54,7 @@ pub fn set_spadeful(centimeters: Int) { @spadeful = centimeters }
 
 // A polder that has no outlet needs one before anything else.
 task offer_outlet_tool {
-  run while polder.study is none
+  run while results.study is none
 
   pick_up(:outlet)
 }
@@ -100,7 +101,7 @@ pub fn set_height(cell: Cell, height: Height) { change(it => it.set_height(cell,
 
 // Lowers a gap and the cells that it's tied with, as one change.
 pub fn lower_together(gap: Cell) {
-  tied = tied_with((polder.study else return).after.flood, gap)
+  tied = tied_with((results.study else return).after.flood, gap)
   height = Height.of(polder.plan.ground[gap] - @spadeful) else return
   change(it => {
     for cell in [gap] + tied { it.set_height(cell, height) }
@@ -115,7 +116,7 @@ pub fn add_outlets(add: fn(edit Plan)) {
 pub fn open(chosen: Plan) {
   polder.open(chosen)
   @selected = none
-  pick_up(if polder.study is none { :outlet } else { :inspect })
+  pick_up(if results.study is none { :outlet } else { :inspect })
   replay.restart()
 }
 
@@ -142,7 +143,7 @@ pub fn select(cell: Cell?) { @selected = cell }
 // A pond leads back to its gap if it's on the map, as water or as the selected gap's outline. Any
 // other hollow is still just ground, so a click there doesn't skip ahead. A puddle is never on it.
 fn inspect(cell: Cell, was_selected: Cell?) {
-  outcome = (polder.study else return).after
+  outcome = (results.study else return).after
   if shown_pond_of(outcome, cell, display.puddle_depth) is none { return }
   flood = outcome.flood
   gap = flood.drains[cell].gap
@@ -151,13 +152,13 @@ fn inspect(cell: Cell, was_selected: Cell?) {
 }
 
 pub fn rewind_to_gap(gap: Cell) {
-  study = polder.study else return
+  study = results.study else return
   @selected = gap
   replay.wind_to(study.after.flood.step_of(gap))
 }
 
 pub fn watch_fill(pond: Pond) {
-  study = polder.study else return
+  study = results.study else return
   first = study.after.flood.step_of(pond.gap)
   replay.play_between(first, first + pond.cells.size)
 }

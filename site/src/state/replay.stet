@@ -1,5 +1,6 @@
 // Where the page is in the search. The whole search is worked out at once, and this plays it back.
 import ./polder
+import ./results
 
 pub table Pace | label: Str {
   slow         | "Slow"
@@ -25,7 +26,7 @@ pub var step = 0
 pub var pace = Pace.normal
 var motion: Motion? = none
 
-pub live last_step = if polder.study is none { 0 } else { polder.grid.size() }
+pub live last_step = if results.study is none { 0 } else { polder.grid.size() }
 pub live is_playing = @motion is some(:playing(_))
 
 // The views look up the cell that this step took.

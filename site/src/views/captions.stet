@@ -7,6 +7,7 @@ import ../state/bench
 import ../state/display
 import ../state/polder
 import ../words/units { meters }
+import ../state/results
 
 pub view MapTitle() {
   grid = polder.grid
@@ -25,7 +26,7 @@ pub view MapTitle() {
 
 fn read_out(cell: Cell) -> Text {
   ground = "{polder.grid.name_of(cell)}: ground {meters(polder.plan.ground[cell])}"
-  flood = (polder.study else return ground).after.flood
+  flood = (results.study else return ground).after.flood
   water = if flood.depth(cell) > 0 { ", fills {flood.depth(cell)} cm deep" } else { "" }
   "{ground}{water}, drains to {polder.grid.name_of(flood.drains[cell].outlet)}"
 }
@@ -38,12 +39,12 @@ pub view Legend() {
       </span>
       "{meters(polder.terrain.lowest())} to {meters(polder.terrain.highest())}"
     </li>
-    if polder.deepest > 0 {
+    if results.deepest > 0 {
       <li>
         <span class="ramp">
           for band in 0..tints.water_bands { <i class="water-{band}"></i> }
         </span>
-        "0 to {polder.deepest} cm deep"
+        "0 to {results.deepest} cm deep"
       </li>
     }
 

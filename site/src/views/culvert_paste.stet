@@ -3,6 +3,7 @@ import widgets/dialog
 
 import ../rules/pairs { BadLine, Listed }
 import ../state/bench
+import ../state/next_to_go
 import ../state/polder
 import ./prompts { NextToGo }
 
@@ -49,7 +50,7 @@ pub view CulvertDialog() {
           </p>
         }
       </div>
-      if polder.is_shelf_crowded { <NextToGo/> }
+      <NextToGo plans={next_to_go.for_edit}/>
       <footer>
         <button type="button" on.click={@is_open = false}>"Cancel"</button>
         <button class="primary" disabled={not @is_ready}>"Add these culverts"</button>

@@ -11,6 +11,7 @@ import ../state/display
 import ../state/polder
 import ../state/replay
 import ../words/units { bare_meters }
+import ../state/results
 
 pub view Tiles(land: Terrain, limits: List<Height>) {
   <g class="tiles">
@@ -31,7 +32,7 @@ pub view Ground() {
 }
 
 pub view Search(outcome: Outcome, step: Int) {
-  live now = Scene.at(outcome, step, polder.deepest, display.puddle_depth)
+  live now = Scene.at(outcome, step, results.deepest, display.puddle_depth)
 
   grid = polder.grid
   frontier = squares(grid, @now.frontier, inset: 2)
@@ -73,7 +74,7 @@ pub view Earthworks() {
   lowered = changed.filter(cell => plan.ground[cell] < plan.survey.ground[cell])
   raised = changed.filter(cell => plan.ground[cell] > plan.survey.ground[cell])
 
-  if polder.study is some(study) {
+  if results.study is some(study) {
     <path class="dried" d={shapes.hatching(polder.grid, study.dried_cells())}/>
   }
   <path class="lowered" d={squares(polder.grid, lowered, inset: 1)}/>
@@ -90,7 +91,7 @@ pub view Culverts() {
     <path class="mouth-edges" d={@mouths}/>
     <path class="pipes" d={@pipes}/>
     <path class="mouths" d={@mouths}/>
-    if polder.study is some(study) {
+    if results.study is some(study) {
       <path
         class="directions"
         d={scene.culvert_directions(study.after, replay.step, display.shows_heights)}

@@ -7,6 +7,7 @@ import ../state/replay
 import ./layers
 import ./pins { Pins }
 import ./surface { Surface }
+import ../state/results
 
 pub view PolderMap() {
   grid = polder.grid
@@ -17,7 +18,7 @@ pub view PolderMap() {
       <div class="map-sheet">
         <svg viewBox="0 0 {grid.columns * side} {grid.rows * side}" aria-hidden="true">
           <layers.Ground/>
-          if polder.study is some(study) {
+          if results.study is some(study) {
             <layers.Search outcome={study.after} step={replay.step}/>
             if bench.selected is some(cell) {
               <layers.Selection outcome={study.after} cell={cell}/>
@@ -31,7 +32,7 @@ pub view PolderMap() {
           }
           if display.shows_heights { <layers.Heights/> }
         </svg>
-        if polder.study is some(study) { <Pins study={study}/> }
+        if results.study is some(study) { <Pins study={study}/> }
         <Surface/>
       </div>
     </div>

@@ -7,13 +7,16 @@ import ../examples/examples { Example }
 import ../rules/plan { Plan }
 import ../state/bench
 import ../state/display
+import ../state/next_to_go
 import ../state/polder
+import ../state/your_polders
 import ../words/sheets { Separators, Sheet }
 import ./buttons { IconButton }
 import ./culvert_paste
 import ./keys
 import ./paste
 import ./prompts { NextToGo }
+import ../state/results
 
 pub view Masthead() {
   <header class="masthead">
@@ -34,13 +37,15 @@ pub view Masthead() {
 }
 
 view OwnMenu() {
-  <menus.Menu disabled={polder.own_plans.is_empty()}>
+  <menus.Menu disabled={your_polders.shelf.plans.is_empty()}>
     view label() { "Your polders" <Icon name={icons.chevron_down}/> }
-    <NextToGo/>
-    for place, plan in polder.own_plans key place {
+    <NextToGo plans={next_to_go.for_new_polder}/>
+    for place, plan in your_polders.shelf.plans key place {
       <menus.MenuItem on.click={bench.open(plan)}>
         <span class="choice">{plan.name}<small class="muted">{summary_of(plan)}</small></span>
-        if polder.next_to_go.has(plan) { <span class="badge warning end">"goes next"</span> }
+        if next_to_go.for_new_polder.has(plan) {
+          <span class="badge warning end">"goes next"</span>
+        }
       </menus.MenuItem>
     }
   </menus.Menu>
@@ -68,7 +73,7 @@ view ExampleMenu() {
 live is_dutch = storage.slot("dutch_separators", false)
 
 view DownloadMenu() {
-  <menus.Menu disabled={polder.study is none}>
+  <menus.Menu disabled={results.study is none}>
     view label() { <Icon name={icons.download}/> "CSV" }
     for sheet in Sheet.all {
       <menus.MenuItem on.click={download(sheet)}>{sheet.label}</menus.MenuItem>
@@ -82,7 +87,7 @@ view DownloadMenu() {
 }
 
 fn download(sheet: Sheet) {
-  study = polder.study else return
+  study = results.study else return
   separators: Separators = if @is_dutch.value { :dutch } else { :english }
   text = sheet.write(study, polder.scale, separators, display.puddle_depth)
   Files.download(File([text], "{polder.plan.name} {sheet.name}.csv"))

@@ -9,6 +9,7 @@ import ../rules/plan { Plan }
 import ../rules/reading { Problem, Reading, Unit }
 import ../rules/terrain { CellWidth, Terrain }
 import ../state/bench
+import ../state/next_to_go
 import ../words/units { meters }
 import ./layers
 import ./prompts { NextToGo }
@@ -95,7 +96,7 @@ pub view PasteDialog() {
       <Verdict/>
       <FileField/>
       <Details/>
-      <NextToGo/>
+      <NextToGo plans={next_to_go.for_new_polder}/>
       <footer>
         <button type="button" on.click={@is_open = false}>"Cancel"</button>
         <button class="primary" disabled={@attempt is :refused(_) or @width is none}>

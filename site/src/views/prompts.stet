@@ -1,6 +1,6 @@
 // The panels and warnings that say what to do next.
+import ../rules/plan { Plan }
 import ../state/bench
-import ../state/polder
 
 pub view Introduction() {
   <section class="panel introduction">
@@ -32,8 +32,8 @@ pub view OutletPrompt() {
   </section>
 }
 
-pub view NextToGo() {
-  names = polder.next_to_go.map(plan => "“{plan.name}”")
+pub view NextToGo(plans: List<Plan>) {
+  names = plans.map(plan => "“{plan.name}”")
 
   if names.is_empty() { return }
 

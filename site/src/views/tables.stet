@@ -15,6 +15,7 @@ import ../state/polder
 import ../state/replay
 import ../words/units { meters }
 import ./figures { Figures }
+import ../state/results
 
 // `place` is the pond's place in the study, which has its name.
 pub data PondRow { place: Int, gap: Cell, level: Int, area: Int, volume: Int }
@@ -127,7 +128,7 @@ pub view Outlets(study: Study) {
 
 // With no outlet there are no arrows, so every culvert is unused.
 pub view Culverts() {
-  live rows = if polder.study is some(study) {
+  live rows = if results.study is some(study) {
     flows.find(study.after.flood)
   } else {
     polder.plan.culverts.list.map(Flow.unused)
