@@ -9,7 +9,7 @@ import ./your_polders
 task catch_up {
   loop {
     await Window.wait_for(["visibilitychange"])
-    tabs.exchange_marks()
+    tabs.sync_marks()
     your_polders.read_again()
   }
 }

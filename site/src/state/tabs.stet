@@ -12,39 +12,44 @@ import ../rules/plan { Plan }
 const prefix = "open/"
 
 var own_key = "{prefix}{page.uuid()}"
-var own_mark = ""
 var other_marks = List<Text>()
-var is_here = false
 
-pub live shares_polder = @other_marks.has(@own_mark)
+// This stands for the open plan. It's none while the page has been left, when it has nothing open.
+var own_mark: Text? = none
 
-live watcher = storage.watch(prefix, on.outside_change: exchange_marks())
+pub live shares_polder = @own_mark is some(mark) and @other_marks.has(mark)
+
+// Nothing reads this. Declaring it starts the watch, which lasts as long as the page.
+live watcher = storage.watch(prefix, on.outside_change: sync_marks())
 
 pub fn mark_as_open(plan: Plan) {
   @own_mark = codec.hex(sha256.sha256(json.encode(plan)))
-  exchange_marks()
+  sync_marks()
 }
 
-pub fn exchange_marks() {
-  _ = Storage.set(:local, @own_key, if @is_here { some(@own_mark[..]) } else { none })
-  @other_marks = Storage.keys(:local)
-    .filter(key => key.starts_with(prefix) and key != @own_key)
-    .filter_map(key => Storage.get(:local, key))
+// This tab's mark is written even if it hasn't changed, since a duplicated tab may have erased it.
+pub fn sync_marks() {
+  if @own_mark is some(mark) { _ = Storage.set(:local, @own_key, mark) }
+  @other_marks = read_other_marks()
 }
 
-// A page that crashed, or was put away to save memory, couldn't remove its mark, so the tab's next
-// page does. A duplicated tab removes the original's, which then writes it again.
+// A page that crashed, or was put away to save memory, couldn't erase its mark, so the tab's next
+// page does. A duplicated tab can't tell that the original is still there, and erases its mark too.
 pub fn arrive(plan: Plan) {
-  if Storage.get(:session, "mark") is some(earlier_key) {
-    _ = Storage.set(:local, earlier_key, none)
-  }
-
+  if Storage.get(:session, "mark") is some(earlier_key) { erase_mark(earlier_key) }
   _ = Storage.set(:session, "mark", @own_key)
-  @is_here = true
   mark_as_open(plan)
 }
 
 pub fn leave() {
-  @is_here = false
-  exchange_marks()
+  @own_mark = none
+  erase_mark(@own_key)
+}
+
+fn erase_mark(key: Str) { _ = Storage.set(:local, key, none) }
+
+fn read_other_marks() -> List<Text> {
+  Storage.keys(:local)
+    .filter(key => key.starts_with(prefix) and key != @own_key)
+    .filter_map(key => Storage.get(:local, key))
 }
