@@ -1,6 +1,7 @@
 import test_tabs { css, open_blank_tab, open_tab, wait }
 
-import ./views/visits { figures, open_two_hollows, text_of }
+import ./page_tests/helpers/opening { open_two_hollows }
+import ./page_tests/helpers/shown { figures, text_of }
 
 with test_tabs
 

@@ -2,10 +2,11 @@
 import random
 import test_tabs { BrowserTab, css, wait }
 
+import ./page_tests/helpers/opening { open_plan }
+import ./page_tests/helpers/shown { text_of }
 import ./rules/plan { Plan }
 import ./rules/sketches { studied, terrain_of }
 import ./rules/terrain { Height }
-import ./views/visits { open_plan, text_of }
 
 with test_tabs
 

@@ -1,6 +1,8 @@
 import test_tabs { css }
 
-import ./views/visits { click_cell, drawn, figures, open_two_hollows, paste_heights, text_of }
+import ./page_tests/helpers/controls { click_cell }
+import ./page_tests/helpers/opening { open_pasted, open_two_hollows }
+import ./page_tests/helpers/shown { drawn, figures, text_of }
 
 with test_tabs
 
@@ -120,7 +122,7 @@ test "digging a pond's bed only makes room for more water" {
 
 test "Undo goes back 200 steps, and no further" {
   set_time_limit(480s)
-  tab = paste_heights("0 3.00 0.50", ["A1"])
+  tab = open_pasted("0 3.00 0.50")
   tab.type("Lower or raise by", "by 1 cm")
   tab.click("Lower")
   tab.press_in("Polder map", "right")

@@ -1,13 +1,16 @@
 // Edits a polder at random, on the page and in a plain model.
-import json
 import random
 import test_tabs { BrowserTab, css }
 
+import ./page_tests/helpers/controls { add_culvert, select_by_keys }
+import ./page_tests/helpers/opening { open_plan, paste_polder }
+import ./page_tests/helpers/saves { saved_plan }
+import ./page_tests/helpers/shown { drawn, text_of }
+import ./page_tests/helpers/wording { in_meters }
 import ./rules/grid { Cell }
 import ./rules/plan { Plan }
 import ./rules/sketches { culverts_of, rough_plan, strip }
 import ./views/paths { strokes }
-import ./views/visits { add_culvert, drawn, in_meters, open_plan, select_by_keys, text_of }
 
 with test_tabs
 
@@ -91,7 +94,7 @@ fn make_on_page(tab: BrowserTab, move: Move, earlier: Model, cell: Cell) {
 
 fn check_plan(tab: BrowserTab, model: Model) {
   plan = model.plan
-  expect json.try_decode<Plan>(tab.stored(:local, "plan") else "") == plan
+  expect saved_plan(tab) == plan
   expect tab.texts(css(".heights text")).map(text => "{text} m")
     == plan.ground.map(height => in_meters(height))
   expect tab.count(css(".map .outlet-pin")) == plan.survey.is_outlet.count(is_outlet => is_outlet)
@@ -162,8 +165,7 @@ test "the selection is dropped by opening a polder, and by an Undo to another sh
   tab = open_plan(Plan("Slope", strip([0, 10], [0]), 20.0))
   tab.click("Outlet A1")
   (heights, is_same_shape) = each(("1 2", true), ("1 2 3", false), ("1 2\n3 4", false))
-  tab.paste("Polder map", heights)
-  tab.click("Use these heights")
+  paste_polder(tab, heights)
   expect tab.count(css(".cursor")) == 0
   tab.press_in("Polder map", "down")
   tab.click("Undo")

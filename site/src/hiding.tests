@@ -1,28 +1,20 @@
 // Hiding puddles. The pasted cells are 10 m wide, so a centimeter of water on one of them is 1 m³.
 import test_tabs { BrowserTab, css, open_blank_tab, open_tab, wait }
 
+import ./page_tests/helpers/controls { add_culvert, choose_by_keys, click_cell, download }
+import ./page_tests/helpers/opening { open_pasted, open_plan }
+import ./page_tests/helpers/shown { drawn, figures, text_of }
 import ./rules/grid { Cell, Grid }
 import ./rules/plan { Plan }
 import ./rules/puddles { PuddleDepth }
 import ./rules/sketches { noisy_plan, strip, studied, terrain_of }
 import ./rules/terrain { Height }
 import ./views/paths { sides_round, squared_cells, traced_sides }
-import ./views/visits {
-  add_culvert, choose_by_keys, click_cell, download, drawn, figures, open_plan, paste_heights,
-  text_of,
-}
 import ./words/sheets { Sheet }
 
 with test_tabs
 
-fn paste_strip(heights: Str) -> BrowserTab {
-  tab = paste_heights(heights, ["A1"])
-  tab.click("Inspect")
-  tab.click("To the end")
-  tab
-}
-
-fn listed(tab: BrowserTab) -> Text { pins(tab, ".ponds") }
+fn ponds_in_table(tab: BrowserTab) -> Text { pins(tab, ".ponds") }
 
 fn hidden_note(tab: BrowserTab) -> Text { text_of(tab, ".puddles p") }
 
@@ -41,9 +33,9 @@ fn water(tab: BrowserTab) -> Text {
 fn pins(tab: BrowserTab, part: Str) -> Text { tab.texts(css("{part} .gap-pin")).join(" ") }
 
 test "each choice hides the ponds that are no deeper, and Off brings them all back" {
-  tab = paste_strip("0 0.30 0.28 0.50 0.45 0.70 0.64")
+  tab = open_pasted("0 0.30 0.28 0.50 0.45 0.70 0.64")
   expect text_of(tab, ".puddles option") == "Off | 2 cm | 5 cm | 10 cm | 20 cm"
-  expect tab.value("Hide puddles") == "off" and listed(tab) == "1 2 3"
+  expect tab.value("Hide puddles") == "off" and ponds_in_table(tab) == "1 2 3"
   for (choice, names, cells, note) in [
     ("2 cm", "1 2", "E1 G1", "1 puddle hidden"),
     ("5 cm", "1", "G1", "2 puddles hidden"),
@@ -51,7 +43,7 @@ test "each choice hides the ponds that are no deeper, and Off brings them all ba
     ("Off", "1 2 3", "C1 E1 G1", ""),
   ] {
     tab.type("Hide puddles", choice)
-    expect listed(tab) == names and hidden_note(tab) == note
+    expect ponds_in_table(tab) == names and hidden_note(tab) == note
     expect water(tab) == cells and pins(tab, ".map") == names and pins(tab, ".timeline") == names
     expect text_of(tab, ".ponds header p")
       == "13 m³ on 300 m²{if note.is_empty() { "" } else { ", puddles included" }}"
@@ -60,7 +52,7 @@ test "each choice hides the ponds that are no deeper, and Off brings them all ba
 }
 
 test "a pond keeps its name and figures when a larger one is hidden" {
-  tab = paste_strip("0 0.20 0.16 0.16 0.16 0.16 0.50 0.38")
+  tab = open_pasted("0 0.20 0.16 0.16 0.16 0.16 0.50 0.38")
   tab.type("Hide puddles", "5 cm")
   expect figures(tab, ".ponds") == "2 | G1 | 0.50 m | 100 m² | 12 m³"
   expect download(tab, "Ponds").lines()[1..] == ["2,G1,0.50,100.00,12.0000,"]
@@ -71,19 +63,19 @@ test "the choice outlasts a reload, and applies to every polder" {
   tab = open_tab("/")
   tab.click("Examples")
   tab.click("Kreekrugpolder")
-  expect listed(tab) == "1 2 3 4 5 6" and tab.is_visible("AA22")
+  expect ponds_in_table(tab) == "1 2 3 4 5 6" and tab.is_visible("AA22")
   tab.type("Hide puddles", "2 cm")
-  expect listed(tab) == "1 2 3 4 5" and not tab.is_visible("AA22")
+  expect ponds_in_table(tab) == "1 2 3 4 5" and not tab.is_visible("AA22")
   tab.type("Hide puddles", "20 cm")
-  expect listed(tab) == "1 2 3 4"
+  expect ponds_in_table(tab) == "1 2 3 4"
   tab.reload()
-  expect listed(tab) == "1 2 3 4" and hidden_note(tab) == "2 puddles hidden"
+  expect ponds_in_table(tab) == "1 2 3 4" and hidden_note(tab) == "2 puddles hidden"
   expect tab.value("Hide puddles") == "twenty"
   tab.click("Examples")
   tab.click("Reigerpolder")
-  expect listed(tab) == "1 2 3 4" and not tab.is_visible("Y4")
+  expect ponds_in_table(tab) == "1 2 3 4" and not tab.is_visible("Y4")
   tab.type("Hide puddles", "Off")
-  expect listed(tab) == "1 2 3 4 5" and tab.is_visible("Y4")
+  expect ponds_in_table(tab) == "1 2 3 4 5" and tab.is_visible("Y4")
 }
 
 test "two tabs share the choice, and each keeps its step with nothing to undo" {
@@ -91,9 +83,9 @@ test "two tabs share the choice, and each keeps its step with nothing to undo" {
   one.type("Step", "100")
   other.type("Step", "200")
   one.type("Hide puddles", "20 cm")
-  expect listed(other) == "1 2 3 4"
+  expect ponds_in_table(other) == "1 2 3 4"
   other.type("Hide puddles", "2 cm")
-  expect listed(one) == "1 2 3 4 5" and one.value("Hide puddles") == "two"
+  expect ponds_in_table(one) == "1 2 3 4 5" and one.value("Hide puddles") == "two"
   expect one.value("Step") == "100" and other.value("Step") == "200"
   expect [one, other].all(tab => tab.is_visible("Play") and tab.is_disabled("Undo"))
 }
@@ -102,7 +94,7 @@ test "a saved choice that can't be read is Off" {
   tab = open_blank_tab()
   tab.store(:local, "puddle_depth", "7")
   tab.visit("/")
-  expect tab.value("Hide puddles") == "off" and listed(tab) == "1 2 3 4 5"
+  expect tab.value("Hide puddles") == "off" and ponds_in_table(tab) == "1 2 3 4 5"
 }
 
 test "no download but Ponds changes" {
@@ -120,13 +112,13 @@ test "hiding all the ponds on a table's last page shows those that are left" {
   ground = List.filled_by(53, cell => Height(if cell % 2 == 0 { 0 } else { cell }))
   tab = open_plan(Plan("Furrows", strip(ground, [0]), 20.0))
   tab.click("Next page")
-  expect listed(tab) == "26"
+  expect ponds_in_table(tab) == "26"
   tab.type("Hide puddles", "20 cm")
-  expect listed(tab) == List.filled_by(16, place => "{place + 1}").join(" ")
+  expect ponds_in_table(tab) == List.filled_by(16, place => "{place + 1}").join(" ")
 }
 
 test "a click on a puddle only selects, and changing the choice keeps the step" {
-  tab = paste_strip("0 0.20 0.16 0.16 0.16 0.16 0.50 0.38")
+  tab = open_pasted("0 0.20 0.16 0.16 0.16 0.16 0.50 0.38")
   note = "This pond is hidden, as a puddle no deeper than 5 cm."
   tab.type("Hide puddles", "5 cm")
   for _ in ["once", "again"] {
@@ -143,11 +135,11 @@ test "a click on a puddle only selects, and changing the choice keeps the step" 
   tab.type("Hide puddles", "Off")
   wait(1s)
   expect tab.is_visible("Step 7 of 8") and water(tab) == "C1 D1 E1 F1 H1"
-  expect pins(tab, ".route") == "1 2" and listed(tab) == "1 2"
+  expect pins(tab, ".route") == "1 2" and ponds_in_table(tab) == "1 2"
 }
 
 test "a pond is drawn whole, even where it's shallow" {
-  tab = paste_strip("0 0.50 0.49 0.20 0.48")
+  tab = open_pasted("0 0.50 0.49 0.20 0.48")
   tab.type("Hide puddles", "20 cm")
   expect figures(tab, ".ponds") == "1 | B1 | 0.50 m | 300 m² | 33 m³"
   expect water(tab) == "C1 D1 E1" and hidden_note(tab) == ""
@@ -157,7 +149,7 @@ test "a pond is drawn whole, even where it's shallow" {
 }
 
 test "a pond is drawn whole, even at the shallow end of a culvert" {
-  tab = paste_strip("0 0.50 0.47 1.00 0.10")
+  tab = open_pasted("0 0.50 0.47 1.00 0.10")
   tab.type("Hide puddles", "20 cm")
   add_culvert(tab, "C1", "E1")
   tab.click("Keep as the baseline")
@@ -167,7 +159,7 @@ test "a pond is drawn whole, even at the shallow end of a culvert" {
 }
 
 test "a selected puddle has no outline or ties, and nor does its gap lead a click back to it" {
-  tab = paste_strip("0 0.20 0.20 0.17 0.50")
+  tab = open_pasted("0 0.20 0.20 0.17 0.50")
   choose_by_keys(tab, "C1")
   expect tab.count(css(".chosen-shore")) == 1 and drawn(tab, ".tied") != ""
   tab.type("Hide puddles", "5 cm")
@@ -180,7 +172,7 @@ test "a selected puddle has no outline or ties, and nor does its gap lead a clic
 }
 
 test "an outlet's pin doesn't make way for the gap of a puddle" {
-  tab = paste_strip("0.20 0.17")
+  tab = open_pasted("0.20 0.17")
   expect tab.count(css(".shares-cell")) == 2
   tab.type("Hide puddles", "5 cm")
   expect tab.count(css(".shares-cell")) == 0
@@ -225,15 +217,15 @@ test "at every step, the map has the water and the gaps of just the ponds that a
 }
 
 test "Undo passes over a change of the choice" {
-  tab = paste_strip("0 0.20 0.17 0.90 0.40")
+  tab = open_pasted("0 0.20 0.17 0.90 0.40")
   tab.type("Hide puddles", "5 cm")
-  expect listed(tab) == "1" and water(tab) == "E1"
+  expect ponds_in_table(tab) == "1" and water(tab) == "E1"
   choose_by_keys(tab, "D1")
   tab.click("Lower 10 cm")
   expect figures(tab, ".pond-changes") == "1 smaller | 50 m³ | 40 m³ | −10 m³"
   tab.click("To the end")
   tab.type("Hide puddles", "2 cm")
-  expect listed(tab) == "1 2" and water(tab) == "C1 E1"
+  expect ponds_in_table(tab) == "1 2" and water(tab) == "C1 E1"
   tab.click("Undo")
   expect tab.value("Ground (m)") == "0.90" and tab.value("Hide puddles") == "two"
 }

@@ -1,14 +1,14 @@
 import test_tabs { BrowserTab, css, wait }
 
+import ./page_tests/helpers/controls { click_cell, select_by_keys }
+import ./page_tests/helpers/opening { open_plan, open_two_hollows }
+import ./page_tests/helpers/shown { drawn, text_of }
+import ./page_tests/helpers/wording { in_cubic_meters, in_meters }
 import ./rules/flood { Flood }
 import ./rules/grid { Cell }
 import ./rules/plan { Plan }
 import ./rules/sketches { is_piped, piped_plan, rough_plan, strip, studied, with_culverts }
 import ./views/paths { middle_of, sides_round, squared_cells, strokes, traced_sides }
-import ./views/visits {
-  click_cell, drawn, in_cubic_meters, in_meters, open_plan, open_two_hollows, select_by_keys,
-  text_of,
-}
 
 with test_tabs
 

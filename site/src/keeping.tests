@@ -1,9 +1,12 @@
 import random
 import test_tabs { BrowserTab, css, open_tab, role }
 
+import ./page_tests/helpers/opening { open_plan, open_two_hollows, paste_polder }
+import ./page_tests/helpers/saves { saved_text }
+import ./page_tests/helpers/shown { text_of }
+import ./page_tests/helpers/visits { Visit, work_in }
 import ./rules/plan { Plan }
 import ./rules/sketches { strip }
-import ./views/visits { open_plan, open_two_hollows, text_of }
 
 with test_tabs
 
@@ -35,13 +38,6 @@ test "a second tab's work doesn't disturb the first" {
   expect text_of(tab, ".ponds header p") == "370 m³ on 800 m²"
 }
 
-fn paste_polder(tab: BrowserTab, name: Str) {
-  tab.paste("Polder map", "0 2 1")
-  tab.type("Name", name)
-  tab.click("Use these heights")
-  tab.click("Use the lowest edge cell")
-}
-
 // Opens each polder that the page offers as someone's own, and describes it.
 fn polders_to_be_had(tab: BrowserTab, describe: fn() -> Text) -> List<Text> {
   var found = Set.of([describe()])
@@ -64,13 +60,17 @@ fn polders_to_be_had(tab: BrowserTab, describe: fn() -> Text) -> List<Text> {
 test "a polder outlasts a look at an example, another paste and another tab's edit" {
   tab = open_two_hollows()
   other = open_tab("/")
-  paste_polder(tab, "Beemster")
+  paste_polder(tab, "0 2 1", name: "Beemster")
+  tab.click("Use the lowest edge cell")
   match each("example", "paste", "tab") {
     "example" => {
       tab.click("Examples")
       tab.click("Reigerpolder")
     }
-    "paste" => paste_polder(tab, "Schermer")
+    "paste" => {
+      paste_polder(tab, "0 2 1", name: "Schermer")
+      tab.click("Use the lowest edge cell")
+    }
     else => other.click("Diagonal flow")
   }
 
@@ -84,7 +84,8 @@ test "each polder is offered once, as it was left, and an example only once it's
   expect tab.is_disabled("Your polders")
   tab.click("Pond 1")
   tab.click("Lower 25 cm")
-  paste_polder(tab, "Beemster")
+  paste_polder(tab, "0 2 1", name: "Beemster")
+  tab.click("Use the lowest edge cell")
   tab.click("Outlet A1")
   for button in ["Lower 25 cm", "Lower 25 cm", "Undo", "Undo"] { tab.click(button) }
   tab.click("Examples")
@@ -110,37 +111,9 @@ test "two tabs that dig at one gap each keep their polder, whichever digs deeper
 
 test "a polder that was saved with no shelf goes on it when another is opened" {
   tab = open_plan(Plan("Slope", strip([0, 10], [0]), 20.0))
-  paste_polder(tab, "Beemster")
+  paste_polder(tab, "0 2 1", name: "Beemster")
+  tab.click("Use the lowest edge cell")
   expect polders_to_be_had(tab, () => text_of(tab, ".map-title h2")) == ["Beemster", "Slope"]
-}
-
-pub type Visit = paste | example | own | dig | undo | redo | reload
-
-// Does that if the page offers it.
-pub fn Visit.make(self, tab: BrowserTab, turn: Int) {
-  match self {
-    :paste => paste_polder(tab, "Polder {turn}")
-    :example => {
-      tab.click("Examples")
-      tab.click("Two hollows")
-    }
-    :own => if tab.is_enabled("Your polders") {
-      tab.click("Your polders")
-      tab.click(css("[role=menuitem]:last-child"))
-    }
-    :dig => if tab.is_visible("Outlets") {
-      tab.press_in("Polder map", "down")
-      tab.type("Ground (m)", "{turn + 10}")
-      tab.click("Set")
-    }
-    :undo => if tab.is_enabled("Undo") { tab.click("Undo") }
-    :redo => if tab.is_enabled("Redo") { tab.click("Redo") }
-    :reload => tab.reload()
-  }
-}
-
-pub fn work_in(tab: BrowserTab) -> Text {
-  "{text_of(tab, ".map-title h2, .heights text")} | {tab.count(css(".map .outlet-pin"))}"
 }
 
 test "whatever two tabs do, a polder's state only gives way to a change to that polder" {
@@ -169,7 +142,7 @@ test "whatever two tabs do, a polder's state only gives way to a change to that 
 
 test "a saved polder whose sizes disagree gives way to the example" {
   tab = open_two_hollows()
-  saved = tab.stored(:local, "plan") else panic("nothing was saved")
+  saved = saved_text(tab, "plan")
   tab.store(:local, "plan", saved.replace(`"rows":5`, `"rows":6`))
   tab.reload()
   expect text_of(tab, ".map-title h2") == "Reigerpolder"

@@ -1,6 +1,7 @@
 import test_tabs { BoundingBox, css, open_tab, wait }
 
-import ./views/visits { open_two_hollows, text_of }
+import ./page_tests/helpers/opening { open_two_hollows }
+import ./page_tests/helpers/shown { text_of }
 
 with test_tabs
 

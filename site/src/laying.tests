@@ -1,13 +1,12 @@
 // The Culvert tool.
 import test_tabs { BrowserTab, css, open_tab, wait }
 
+import ./page_tests/helpers/controls { add_culvert, choose_by_keys, click_cell, download }
+import ./page_tests/helpers/opening { open_pasted, open_plan, paste_polder }
+import ./page_tests/helpers/shown { drawn, figures, text_of }
 import ./rules/plan { Plan }
 import ./rules/sketches { strip, terrain_of, with_culverts }
 import ./rules/terrain { Height }
-import ./views/visits {
-  add_culvert, choose_by_keys, click_cell, download, drawn, figures, open_plan, paste_heights,
-  text_of,
-}
 
 with test_tabs
 
@@ -33,8 +32,7 @@ test "Escape, another tool or another polder drops the first end, and nothing el
   tab = open_dam()
 
   // This has the dam's shape, so only its being another polder can drop the end.
-  tab.paste("Polder map", "0 1 2 3 4")
-  tab.click("Use these heights")
+  paste_polder(tab, "0 1 2 3 4")
   tab.click("Use the lowest edge cell")
   tab.click("Culvert")
   choose_by_keys(tab, "B1")
@@ -89,7 +87,7 @@ test "the tool skips a pair that's there, and refuses a 201st" {
 }
 
 test "a gap can be tied through a culvert, and the dam isn't dug with it" {
-  tab = paste_heights("0 0.4 1.0 0.4 0.1", ["A1"])
+  tab = open_pasted("0 0.4 1.0 0.4 0.1")
   add_culvert(tab, "B1", "D1")
   expect figures(tab, ".pond-changes") == "1 smaller | 150 m³ | 30 m³ | −120 m³"
   tab.click("To the end")
@@ -108,7 +106,7 @@ test "a gap can be tied through a culvert, and the dam isn't dug with it" {
 }
 
 test "a culvert can make one pond of two" {
-  tab = paste_heights("0 0.5 0.2 1.0 0.1", ["A1"])
+  tab = open_pasted("0 0.5 0.2 1.0 0.1")
   expect figures(tab, ".ponds")
     == "1 | D1 | 1.00 m | 100 m² | 90 m³ | 2 | B1 | 0.50 m | 100 m² | 30 m³"
   add_culvert(tab, "C1", "E1")

@@ -1,12 +1,12 @@
 // These read the map's drawing back.
 import test_tabs { BrowserTab, css }
 
+import ./page_tests/helpers/controls { click_cell, point_at_cell }
+import ./page_tests/helpers/opening { open_plan, open_two_hollows, paste_polder }
+import ./page_tests/helpers/shown { drawn, figures, text_of }
 import ./rules/plan { Plan }
 import ./rules/sketches { culverts_of, terrain_of }
 import ./rules/terrain { Height }
-import ./views/visits {
-  click_cell, drawn, figures, open_plan, open_two_hollows, point_at_cell, text_of,
-}
 
 with test_tabs
 
@@ -77,8 +77,7 @@ test "heights can be read off the map, and under the pointer" {
 
 test "with corners closed, water can't slip between two diagonal cells" {
   tab = open_two_hollows()
-  tab.paste("Polder map", "0 5\n5 1")
-  tab.click("Use these heights")
+  paste_polder(tab, "0 5\n5 1")
   tab.click("Use the lowest edge cell")
   expect text_of(tab, ".ponds header p") == "0 m³ on 0 m²"
   tab.click("Diagonal flow")
@@ -125,8 +124,7 @@ test "each pin stands on its own cell" {
 
 test "an outlet on the dike isn't hidden by the number of the pond that it holds back" {
   tab = open_two_hollows()
-  tab.paste("Polder map", "5 5 5\n2 0 5\n5 5 5")
-  tab.click("Use these heights")
+  paste_polder(tab, "5 5 5\n2 0 5\n5 5 5")
   tab.click("Use the lowest edge cell")
   tab.click("To the end")
   (outlet, gap) =

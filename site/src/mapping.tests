@@ -1,12 +1,15 @@
 // These read back the parts of the map that stay the same through a search.
 import test_tabs { BrowserTab, css }
 
+import ./page_tests/helpers/controls { point_at_cell }
+import ./page_tests/helpers/opening { open_plan }
+import ./page_tests/helpers/shown { drawn, text_of }
+import ./page_tests/helpers/wording { in_meters }
 import ./rules/grid { Cell, Grid }
 import ./rules/plan { Plan }
 import ./rules/sketches { rough_plan, strip, studied, terrain_of }
 import ./rules/terrain { Height }
 import ./views/paths { cell_under, hatched_cells, sides_where, squared_cells, traced_sides }
-import ./views/visits { drawn, in_meters, open_plan, point_at_cell, text_of }
 
 with test_tabs
 

@@ -2,10 +2,12 @@
 import random
 import test_tabs { BrowserTab, css }
 
+import ./page_tests/helpers/controls { select_by_keys }
+import ./page_tests/helpers/opening { open_plan }
+import ./page_tests/helpers/shown { figures }
 import ./rules/plan { Plan }
 import ./rules/sketches { strip, terrain_of }
 import ./rules/terrain { CellWidth, Height }
-import ./views/visits { figures, open_plan, select_by_keys }
 
 with test_tabs
 

@@ -1,6 +1,8 @@
 import test_tabs { css }
 
-import ./views/visits { click_cell, drawn, figures, open_two_hollows, text_of }
+import ./page_tests/helpers/controls { click_cell }
+import ./page_tests/helpers/opening { open_two_hollows }
+import ./page_tests/helpers/shown { drawn, figures, text_of }
 
 with test_tabs
 

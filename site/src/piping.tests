@@ -2,9 +2,12 @@
 import json
 import test_tabs { css, open_blank_tab, open_tab }
 
+import ./page_tests/helpers/controls { add_culvert, download }
+import ./page_tests/helpers/opening { open_pasted, open_plan }
+import ./page_tests/helpers/saves { saved_plan }
+import ./page_tests/helpers/shown { figures, text_of }
 import ./rules/plan { Plan }
 import ./rules/sketches { culverts_of, strip, with_culverts }
-import ./views/visits { add_culvert, download, figures, open_plan, paste_heights, text_of }
 
 with test_tabs
 
@@ -34,7 +37,7 @@ test "a polder keeps both sets of culverts among Your polders, and an example ha
   tab.reload()
   tab.click("Your polders")
   tab.click("Dam 6 × 1 cells, 0 changed, 1 outlet, 4 culverts")
-  expect json.try_decode<Plan>(tab.stored(:local, "plan") else "") == dammed()
+  expect saved_plan(tab) == dammed()
 }
 
 test "polders that were saved before there were culverts open with none" {
@@ -64,7 +67,7 @@ test "a saved polder with a culvert that can't be there gives way to the example
 }
 
 test "a culvert drains a pond, and can be kept, removed, restored and undone" {
-  tab = paste_heights("0 0.1 1.0 0.2 0.3", ["A1"])
+  tab = open_pasted("0 0.1 1.0 0.2 0.3")
   expect figures(tab, ".ponds") == "1 | C1 | 1.00 m | 200 m² | 150 m³"
   expect tab.count(css(".culverts")) == 0 and download(tab, "Culverts") == "from,to,drains_m2\n"
   add_culvert(tab, "B1", "D1")
@@ -95,7 +98,9 @@ test "a culvert drains a pond, and can be kept, removed, restored and undone" {
 }
 
 test "a culvert does nothing to the cells that it passes under, and may join two outlets" {
-  tab = paste_heights("0.9 0.9 0.1 0.9 0.9\n0.0 0.9 0.2 0.9 0.3\n0.9 0.9 0.4 0.9 0.9", ["C1", "A2"])
+  tab = open_pasted("0.9 0.9 0.1 0.9 0.9\n0.0 0.9 0.2 0.9 0.3\n0.9 0.9 0.4 0.9 0.9", outlets: [
+    "C1", "A2",
+  ])
   expect figures(tab, ".outlets") == "C1 | 0.10 m | 900 m² | A2 | 0.00 m | 600 m²"
   expect download(tab, "Water depths").lines()[1] == "0.00,0.00,0.00,0.00,0.60"
   expect text_of(tab, ".ponds header p") == "60 m³ on 100 m²"
@@ -125,7 +130,7 @@ test "a culvert in Reigerpolder moves land from one pumping station to the other
 }
 
 test "the table is the same in whichever order the culverts are added" {
-  tab = paste_heights("0 0.2 0.9 0.2 0.9 0.2", ["A1"])
+  tab = open_pasted("0 0.2 0.9 0.2 0.9 0.2")
   pairs = [("A1", "F1"), ("D1", "F1"), ("A1", "D1")]
   for turn in each([0, 1, 2], [0, 2, 1], [1, 0, 2], [1, 2, 0], [2, 0, 1], [2, 1, 0]) {
     add_culvert(tab, pairs[turn].0, pairs[turn].1)
@@ -135,7 +140,7 @@ test "the table is the same in whichever order the culverts are added" {
 }
 
 test "with no outlet every culvert is unused, and can still be removed" {
-  tab = paste_heights("0 0.2 0.9 0.2", [])
+  tab = open_pasted("0 0.2 0.9 0.2", outlets: [])
   add_culvert(tab, "D1", "B1")
   add_culvert(tab, "C1", "A1")
   expect figures(tab, ".culverts") == "A1 | C1 | unused | B1 | D1 | unused"

@@ -2,7 +2,7 @@
 import random
 import test_tabs { BoundingBox, BrowserTab, becomes_true, css, open_tab }
 
-import ./views/visits { text_of }
+import ./page_tests/helpers/shown { text_of }
 
 with test_tabs
 

@@ -1,15 +1,17 @@
 // These compare the panels and the downloads with the study that's proved, on rough polders.
 import test_tabs { BrowserTab, css, wait }
 
+import ./page_tests/helpers/controls {
+  add_culvert, choose_by_keys, download, toggle_dutch_separators,
+}
+import ./page_tests/helpers/opening { open_pasted, open_plan }
+import ./page_tests/helpers/shown { figures, text_of }
+import ./page_tests/helpers/wording { in_cubic_meters, in_meters, in_square_meters }
 import ./rules/plan { Plan }
 import ./rules/reading
 import ./rules/sketches { rough_plan, strip, studied, terrain_of }
 import ./rules/terrain { Height }
 import ./rules/ties { tied_with }
-import ./views/visits {
-  add_culvert, download, figures, in_cubic_meters, in_meters, in_square_meters, open_plan,
-  paste_heights, text_of, choose_by_keys, toggle_dutch_separators,
-}
 import ./words/sheets { Sheet }
 
 with test_tabs
@@ -223,8 +225,7 @@ test "a lone column that's downloaded with Dutch separators pastes back as one c
 }
 
 test "the ponds can be sorted either way, and a row still leads to its own gap" {
-  tab = paste_heights("0 0.30 0.10 0.50 0.45 0.45 0.45 0.90 0.20", ["A1"])
-  tab.click("To the end")
+  tab = open_pasted("0 0.30 0.10 0.50 0.45 0.45 0.45 0.90 0.20")
   names_and_gaps = ".ponds td:nth-child(-n + 2)"
   expect text_of(tab, names_and_gaps) == "1 | H1 | 2 | B1 | 3 | D1"
   tab.click("Spills at")
@@ -237,8 +238,7 @@ test "the ponds can be sorted either way, and a row still leads to its own gap" 
 }
 
 test "a new baseline numbers the ponds afresh, and Undo brings back the earlier numbers" {
-  tab = paste_heights("0 0.30 0.10 0.90 0.40", ["A1"])
-  tab.click("Inspect")
+  tab = open_pasted("0 0.30 0.10 0.90 0.40")
   choose_by_keys(tab, "D1")
   tab.type("Ground (m)", "0.50")
   tab.click("Set")
@@ -255,7 +255,7 @@ test "the pieces of a pond are lettered past z, and a route has pins for the fir
   stairs = List
     .filled_by(27, at => F64(at + 1) / 10.0)
     .map(sill => "{sill.to_fixed(2)} {(sill - 0.01).to_fixed(2)}")
-  tab = paste_heights("3.00 {stairs.join(" ")}", ["A1"])
+  tab = open_pasted("3.00 {stairs.join(" ")}")
   tab.type("Ground (m)", "0")
   tab.click("Set")
   expect figures(tab, ".pond-changes") == "1 split | 8,667 m³ | 27 m³ | −8,640 m³"

@@ -1,13 +1,13 @@
 // A polder that's open in several tabs.
-import json
 import random
 import test_tabs { BrowserTab, css, open_tab, role }
 
 import ./examples/examples { is_example }
-import ./keeping { Visit, work_in }
-import ./rules/plan { Plan }
-import ./views/visits { choose_by_keys, paste_heights, text_of }
-import ./warning { listed }
+import ./page_tests/helpers/controls { choose_by_keys }
+import ./page_tests/helpers/opening { open_pasted }
+import ./page_tests/helpers/saves { saved_plan, saved_polders }
+import ./page_tests/helpers/shown { text_of }
+import ./page_tests/helpers/visits { Visit, work_in }
 
 with test_tabs
 
@@ -20,7 +20,7 @@ fn lower(tab: BrowserTab, cells: [Str]) {
 }
 
 fn dig_strip(cells: [Str]) -> BrowserTab {
-  tab = paste_heights("0 0.50 0.20 0.90 0.40", ["A1"])
+  tab = open_pasted("0 0.50 0.20 0.90 0.40")
   lower(tab, cells)
   tab
 }
@@ -73,29 +73,25 @@ test "a tab that slept while another opened still leaves that one its polder" {
   expect offered(tab) == [restored, dug]
 }
 
-fn used_last(tab: BrowserTab) -> Plan {
-  json.try_decode<Plan>(tab.stored(:local, "plan") else "") else panic("nothing was saved")
-}
-
 test "whatever three tabs do, what each shows is listed, and only sharing takes a second place" {
   set_time_limit(240s)
   var dice = random.new(each(0..4))
   var tabs: List<BrowserTab> = [dig_strip(["B1"]), open_tab("/"), open_tab("/")]
-  var shown = List.filled(3, used_last(tabs[0]))
+  var shown = List.filled(3, saved_plan(tabs[0]))
   for turn in 0..20 {
     at = dice.below(3)
     if dice.below(5) == 0 {
       tabs[at].close()
       tabs[at] = open_tab("/")
-      shown[at] = used_last(tabs[at])
+      shown[at] = saved_plan(tabs[at])
     }
 
     visit = if dice.below(3) == 0 { Visit.dig } else { Visit.all[dice.below(Visit.all.size)] }
-    (work, earlier) = (work_in(tabs[at]), listed(tabs[at]))
+    (work, earlier) = (work_in(tabs[at]), saved_polders(tabs[at]))
     is_alone = shown.count(plan => plan == shown[at]) == 1 and not is_example(shown[at])
     visit.make(tabs[at], turn)
-    if work_in(tabs[at]) != work { shown[at] = used_last(tabs[at]) }
-    now = listed(tabs[at])
+    if work_in(tabs[at]) != work { shown[at] = saved_plan(tabs[at]) }
+    now = saved_polders(tabs[at])
     expect shown.filter(plan => not is_example(plan) and not now.has(plan)).map(plan => plan.name)
       == []
     if visit == :dig and is_alone { expect now.size == earlier.size }

@@ -1,6 +1,9 @@
 // At every step through some rough polders, these compare the page with the flood that's proved.
 import test_tabs { css }
 
+import ./page_tests/helpers/opening { open_plan }
+import ./page_tests/helpers/shown { drawn, text_of }
+import ./page_tests/helpers/wording { in_meters }
 import ./rules/flood { Flood }
 import ./rules/grid { Cell }
 import ./rules/sketches { is_piped, piped_plan, rough_plan, studied }
@@ -8,7 +11,6 @@ import ./rules/study { Study }
 import ./views/paths {
   arrows_in, cell_under, pointing, sides_round, sides_where, squared_cells, strokes, traced_sides,
 }
-import ./views/visits { drawn, in_meters, open_plan, text_of }
 
 with test_tabs
 

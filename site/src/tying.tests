@@ -1,15 +1,15 @@
 // Gaps that don't hold their pond's level alone.
-import json
 import test_tabs { BrowserTab, css, open_tab }
 
+import ./page_tests/helpers/controls { download, select_by_keys, toggle_dutch_separators }
+import ./page_tests/helpers/opening { open_pasted, open_plan }
+import ./page_tests/helpers/saves { saved_plan }
+import ./page_tests/helpers/shown { drawn, text_of }
 import ./rules/plan { Plan }
 import ./rules/sketches { flooded, piped_plan, rough_plan, strip, studied, terrain_of }
 import ./rules/terrain { Height }
 import ./rules/ties { tied_with }
 import ./views/paths { squared_cells }
-import ./views/visits {
-  download, drawn, open_plan, select_by_keys, text_of, toggle_dutch_separators,
-}
 
 with test_tabs
 
@@ -32,7 +32,7 @@ test "Kreekrugpolder's pond 3 isn't said to hang on AI18 alone" {
 // Presses a button that digs, takes that back, and returns the levels that it gave.
 fn levels_after(tab: BrowserTab, button: Str) -> List<Int> {
   tab.click(button)
-  dug = json.try_decode<Plan>(tab.stored(:local, "plan") else "") else panic("nothing was saved")
+  dug = saved_plan(tab)
   tab.click("Undo")
   flooded(dug.terrain()).drains.map(drain => Int(drain.level))
 }
@@ -55,18 +55,6 @@ test "digging where the page says lowers each pond, and it warns of just the dig
   }
 }
 
-// The cells are 10 m wide, and the outlet is A1.
-fn paste_strip(heights: Str) -> BrowserTab {
-  tab = open_tab("/")
-  tab.paste("Polder map", heights)
-  tab.type("Cell width (m)", "10")
-  tab.click("Use these heights")
-  tab.press_in("Polder map", "down")
-  tab.press("enter")
-  tab.click("Pond 1")
-  tab
-}
-
 // The title of the inspector, and its pond's level and volume.
 fn inspected(tab: BrowserTab) -> Text {
   tab.texts(css(".inspector h2, .facts dd"))[..3].join(" | ")
@@ -75,7 +63,8 @@ fn inspected(tab: BrowserTab) -> Text {
 const lower_all = "Lower them together by 10 cm"
 
 test "a tied gap lets no water go alone, and does with its tie, in one change" {
-  tab = paste_strip("0 0.5 0.5 0.1")
+  tab = open_pasted("0 0.5 0.5 0.1")
+  tab.click("Pond 1")
   tie = "Lowering C1 alone won't lower this pond. It's tied with B1, which holds the same level."
   expect inspected(tab) == "Pond 1 spills at C1 | 0.50 m | 40 m³" and tab.is_visible(tie)
   tab.click("Lower 10 cm")
@@ -94,7 +83,8 @@ test "a tied gap lets no water go alone, and does with its tie, in one change" {
 }
 
 test "a tie reaches past another pond, and is offered from a wet cell too" {
-  tab = paste_strip("0 0.5 0.2 0.5 0.1")
+  tab = open_pasted("0 0.5 0.2 0.5 0.1")
+  tab.click("Pond 1")
   said = List.filled_by(5, cell => {
     select_by_keys(tab, 5, cell)
     text_of(tab, ".ties p")
@@ -118,7 +108,8 @@ test "five tied cells are named and the rest counted, and all are lowered" {
     (7, "G1, F1, E1, D1, C1 and 2 more"),
   )
 
-  tab = paste_strip("0.5 ".repeat(count + 1) + "0.1")
+  tab = open_pasted("0.5 ".repeat(count + 1) + "0.1")
+  tab.click("Pond 1")
   expect text_of(tab, ".ties p").ends_with("It's tied with {named}, which hold the same level.")
   tab.click(lower_all)
   expect text_of(tab, ".comparison header p, .verdict span")
@@ -126,12 +117,14 @@ test "five tied cells are named and the rest counted, and all are lowered" {
 }
 
 test "a gap that's the outlet isn't tied" {
-  tab = paste_strip("0.5 0.1")
+  tab = open_pasted("0.5 0.1")
+  tab.click("Pond 1")
   expect inspected(tab) == "Pond 1 spills at A1 | 0.50 m | 40 m³" and tab.count(css(".ties")) == 0
 }
 
 test "the Lower tool digs a tied gap alone" {
-  tab = paste_strip("0 0.5 0.5 0.1")
+  tab = open_pasted("0 0.5 0.5 0.1")
+  tab.click("Pond 1")
   tab.click("Lower")
   tab.press_in("Polder map", "enter")
   expect text_of(tab, ".heights text") == "0.00 | 0.50 | 0.40 | 0.10"
@@ -159,9 +152,9 @@ test "of the examples' gaps, the table and the download mark just two" {
 }
 
 test "the download has every tied cell, with either separators" {
-  expect download(paste_strip("0.5 ".repeat(8) + "0.1"), "Ponds")
+  expect download(open_pasted("0.5 ".repeat(8) + "0.1"), "Ponds")
     .ends_with("\n1,H1,0.50,100.00,40.0000,G1 F1 E1 D1 C1 B1 A1\n")
-  tab = paste_strip("0 0.5 0.2 0.5 0.1")
+  tab = open_pasted("0 0.5 0.2 0.5 0.1")
   expect download(tab, "Ponds").lines() == [
     "pond,gap,spill_level_m,area_m2,volume_m3,tied_with",
     "1,D1,0.50,100.00,40.0000,B1",

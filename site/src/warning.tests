@@ -3,19 +3,16 @@ import json
 import random
 import test_tabs { BrowserTab, css, open_blank_tab, open_tab, wait }
 
-import ./keeping { Visit }
+import ./page_tests/helpers/controls { choose_by_keys, point_at_cell }
+import ./page_tests/helpers/opening { open_two_hollows, paste_polder }
+import ./page_tests/helpers/saves { saved_polders, saved_text }
+import ./page_tests/helpers/shown { text_of }
+import ./page_tests/helpers/visits { Visit }
 import ./rules/plan { Plan }
 import ./rules/shelf { Shelf }
 import ./rules/sketches { strip }
-import ./views/visits { choose_by_keys, open_two_hollows, point_at_cell, text_of }
 
 with test_tabs
-
-fn paste_named(tab: BrowserTab, name: Str) {
-  tab.paste("Polder map", "0 2 1")
-  tab.type("Name", name)
-  tab.click("Use these heights")
-}
 
 // What the menu says of the polder that goes next, which the paste dialog has to say too.
 fn warning_in(tab: BrowserTab) -> Text {
@@ -31,15 +28,15 @@ fn warning_in(tab: BrowserTab) -> Text {
 test "a full list names the polder that goes next, and opening that keeps it" {
   set_time_limit(120s)
   tab = open_two_hollows()
-  for number in 1..=19 { paste_named(tab, "P{number}") }
+  for number in 1..=19 { paste_polder(tab, "0 2 1", name: "P{number}") }
   expect warning_in(tab) == ""
-  paste_named(tab, "P20")
+  paste_polder(tab, "0 2 1", name: "P20")
   expect warning_in(tab) == "Your polders is full, and “P1” goes next. Opening it keeps it."
   tab.click("Your polders")
   tab.click(css("[role=menuitem]:last-child"))
   expect text_of(tab, ".map-title h2") == "P1"
   expect warning_in(tab) == "Your polders is full, and “P2” goes next. Opening it keeps it."
-  paste_named(tab, "P21")
+  paste_polder(tab, "0 2 1", name: "P21")
   tab.click("Your polders")
   names = tab.texts(css("[role=menuitem]")).map(text => Text(text.cut(' ').0))
   expect names.size == 20 and names.has("P1") and not names.has("P2")
@@ -59,10 +56,6 @@ fn open_with_list(count: Int, open_number: Int) -> BrowserTab {
   tab
 }
 
-pub fn listed(tab: BrowserTab) -> List<Plan> {
-  (json.try_decode<Shelf>(tab.stored(:local, "shelf") else "") else panic("there's no list")).plans
-}
-
 test "the menu marks which polder goes next, since several may have one name" {
   tab = open_with_list(20, each(20, 1))
   marked = if text_of(tab, ".map-title h2") == "P1" { "P2" } else { "P1" }
@@ -79,9 +72,9 @@ test "whatever two tabs do, no polder goes unnamed, and a paste takes all that a
   for turn in 0..12 {
     tab = tabs[dice.below(2)]
     visit = if turn % 4 == 0 { Visit.paste } else { Visit.all[dice.below(Visit.all.size)] }
-    (warning, earlier, title) = (warning_in(tab), listed(tab), text_of(tab, ".map-title h2"))
+    (warning, earlier, title) = (warning_in(tab), saved_polders(tab), text_of(tab, ".map-title h2"))
     visit.make(tab, turn)
-    (now, is_same_polder) = (listed(tab), text_of(tab, ".map-title h2") == title)
+    (now, is_same_polder) = (saved_polders(tab), text_of(tab, ".map-title h2") == title)
     gone = earlier.filter(plan => not now.has(plan) and not (is_same_polder and plan.name == title))
     expect gone.map(plan => plan.name).filter(name => not warning.contains("“{name}”")) == []
     if visit == :paste { expect warning.split_text("“").list().size - 1 == gone.size }
@@ -93,7 +86,7 @@ fn warning_on_page(tab: BrowserTab) -> Text { text_of(tab, ".next-to-go") }
 test "the page names the polder that a click on an example would push off, and the map stays put" {
   set_time_limit(240s)
   (tab, count) = (open_two_hollows(), each(20, 19))
-  for number in 1..=count { paste_named(tab, "P{number}") }
+  for number in 1..=count { paste_polder(tab, "0 2 1", name: "P{number}") }
   tab.click("Examples")
   tab.click("Two hollows")
   tab.type("Lower or raise by", "by 10 cm")
@@ -115,7 +108,7 @@ test "the page names the polder that a click on an example would push off, and t
   }
 
   expect text_of(tab, ".readout").starts_with("C4: ground −1.00 m")
-  expect listed(tab).map(plan => plan.name)
+  expect saved_polders(tab).map(plan => plan.name)
     == ["Two hollows"] + List.filled_by(19, at => "P{count - at}")
 }
 
@@ -126,9 +119,10 @@ test "whatever two tabs do with no menu or dialog that warns, the page names eac
   for turn in 0..20 {
     tab = tabs[dice.below(2)]
     visit = [Visit.example, :dig, :dig, :undo, :undo, :redo][dice.below(6)]
-    (said, earlier, title) = (warning_on_page(tab), listed(tab), text_of(tab, ".map-title h2"))
+    (said, earlier, title) =
+      (warning_on_page(tab), saved_polders(tab), text_of(tab, ".map-title h2"))
     visit.make(tab, turn)
-    now = listed(tab)
+    now = saved_polders(tab)
     gone = earlier.filter(plan => not now.has(plan) and plan.name != title).map(plan => plan.name)
     expect gone.filter(name => not said.contains("“{name}”")) == []
     gone_count += gone.size
@@ -152,7 +146,7 @@ fn crowd(way: Str) -> (BrowserTab, Visit) {
       Visit.own.make(tab, 0)
       if way == "redo" { tab.click("Undo") }
       behind = numbered(if way == "redo" { 1 } else { 20 })
-      plans = listed(tab).map(plan => if plan == behind { numbered(21) } else { copy plan })
+      plans = saved_polders(tab).map(plan => if plan == behind { numbered(21) } else { copy plan })
       tab.store(:local, "shelf", json.encode(Shelf { plans }))
       (tab, if way == "redo" { :redo } else { :undo })
     }
@@ -162,9 +156,9 @@ fn crowd(way: Str) -> (BrowserTab, Visit) {
 test "each way to push a polder off has it named beforehand, with no menu or dialog open" {
   set_time_limit(120s)
   (tab, visit) = crowd(each("unlisted", "unlisted, for an example", "shared", "undo", "redo"))
-  (said, earlier, title) = (warning_on_page(tab), listed(tab), text_of(tab, ".map-title h2"))
+  (said, earlier, title) = (warning_on_page(tab), saved_polders(tab), text_of(tab, ".map-title h2"))
   visit.make(tab, 0)
-  now = listed(tab)
+  now = saved_polders(tab)
   gone = earlier.filter(plan => not now.has(plan))
   expect gone.size == 1 and gone[0].name != title and said.contains("“{gone[0].name}”")
 }
@@ -173,7 +167,7 @@ test "a tab that slept while the list filled up has the warning when it wakes" {
   tab = open_with_list(19, 99)
   expect warning_on_page(tab) == ""
   tab.hide()
-  full = Shelf { plans: [numbered(20)] + listed(tab) }
+  full = Shelf { plans: [numbered(20)] + saved_polders(tab) }
   tab.store(:local, "shelf", json.encode(full), is_heard: false)
   tab.show()
   expect warning_on_page(tab).contains("“P1”")
@@ -183,7 +177,7 @@ test "a full list gets no warning on the page while nothing there would push a p
   tab = open_with_list(20, each(20, 1))
   for visit in [Visit.dig, :undo, :redo, :own, :undo] {
     visit.make(tab, 0)
-    expect warning_on_page(tab) == "" and listed(tab).size == 20
+    expect warning_on_page(tab) == "" and saved_polders(tab).size == 20
   }
 }
 
@@ -209,8 +203,8 @@ const unread_polder = "The saved polder couldn't be read, so the page opened an 
 test "the page says that a saved polder is cut off, and says nothing on a first visit" {
   tab = open_tab("/")
   expect not tab.is_visible(unread_polder)
-  paste_named(tab, "Beemster")
-  saved = tab.stored(:local, "plan") else panic("nothing was saved")
+  paste_polder(tab, "0 2 1", name: "Beemster")
+  saved = saved_text(tab, "plan")
   tab.store(:local, "plan", saved[..saved.size / 2])
   expect not tab.is_visible(unread_polder)
   tab.reload()
@@ -221,7 +215,7 @@ test "the page says that a saved polder is cut off, and says nothing on a first 
 
 test "the page says which save it can't read, whatever is wrong with it" {
   (tab, key) = (open_with_list(2, 2), each("plan", "shelf"))
-  saved = tab.stored(:local, key) else panic("nothing was saved")
+  saved = saved_text(tab, key)
   damaged = each(
     Text(saved),
     "",
@@ -241,17 +235,15 @@ test "the page says which save it can't read, whatever is wrong with it" {
 test "a polder that another tab has pushed off has two named, and a change puts it back" {
   set_time_limit(120s)
   first = open_tab("/")
-  first.paste("Polder map", "0 0.50 0.20")
-  first.type("Name", "Q")
-  first.type("Cell width (m)", "10")
-  first.click("Use these heights")
+  paste_polder(first, "0 0.50 0.20", name: "Q", cell_width: "10")
   first.click("Use the lowest edge cell")
   second = open_tab("/")
-  for number in 1..=20 { paste_named(second, "P{number}") }
+  for number in 1..=20 { paste_polder(second, "0 2 1", name: "P{number}") }
   expect warning_on_page(first)
     == "Your polders is full, and “P2” and “P1” go next. Opening one keeps it."
   first.click("Lower")
   choose_by_keys(first, "B1")
-  expect listed(first).map(plan => plan.name) == ["Q"] + List.filled_by(19, at => "P{20 - at}")
+  expect saved_polders(first).map(plan => plan.name)
+    == ["Q"] + List.filled_by(19, at => "P{20 - at}")
   expect warning_on_page(first) == ""
 }
