@@ -1,6 +1,6 @@
 import test_tabs { css, open_blank_tab, open_tab, wait }
 
-import ./page_tests/helpers/opening { open_two_hollows }
+import ./page_tests/helpers/opening { choose_example, open_two_hollows }
 import ./page_tests/helpers/shown { figures, text_of }
 
 with test_tabs
@@ -40,8 +40,7 @@ test "each pace makes as many steps in a second as the polder's size calls for" 
   tab = open_tab("/")
   tab.set_frame_rate(4)
   tab.click(pace)
-  tab.click("Examples")
-  tab.click(example)
+  choose_example(tab, example)
   expect text_of(tab, ".transport [aria-pressed=true]") == pace
   wait(1s)
   expect tab.value("Step") == "{steps}"
@@ -100,8 +99,7 @@ test "opening a smaller polder ends the replay of the larger one" {
   tab = open_tab("/")
   tab.type("Step", "500")
   tab.click("Play")
-  tab.click("Examples")
-  tab.click("Two hollows")
+  choose_example(tab, "Two hollows")
   tab.click("Fast")
   wait(3s)
   expect tab.is_visible("Step 40 of 40") and tab.is_visible("Replay")
@@ -112,8 +110,7 @@ test "nothing plays by itself for someone who has asked for less motion" {
   tab.set_reduced_motion(true)
   tab.visit("/")
   expect tab.is_visible("Step 540 of 540")
-  tab.click("Examples")
-  tab.click("Two hollows")
+  choose_example(tab, "Two hollows")
   tab.click("Pond 2")
   expect tab.is_visible("Step 12 of 40")
 }

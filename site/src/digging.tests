@@ -1,7 +1,7 @@
 import test_tabs { css }
 
 import ./page_tests/helpers/controls { click_cell }
-import ./page_tests/helpers/opening { open_pasted, open_two_hollows }
+import ./page_tests/helpers/opening { choose_example, open_pasted, open_two_hollows }
 import ./page_tests/helpers/shown { drawn, figures, text_of }
 
 with test_tabs
@@ -47,8 +47,7 @@ test "a height can be typed, and a bad or unfinished one changes nothing" {
 
 test "Undo brings back a polder that was replaced, whatever is selected" {
   tab = open_two_hollows()
-  tab.click("Examples")
-  tab.click("Reigerpolder")
+  choose_example(tab, "Reigerpolder")
   tab.click("Outlet A12")
   tab.click("Undo")
   expect text_of(tab, ".ponds header p") == "370 m³ on 800 m²"

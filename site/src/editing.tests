@@ -2,8 +2,8 @@
 import random
 import test_tabs { BrowserTab, css }
 
-import ./page_tests/helpers/controls { add_culvert, select_by_keys }
-import ./page_tests/helpers/opening { open_plan, paste_polder }
+import ./page_tests/helpers/controls { add_culvert, move_cursor_to, press_enter_on }
+import ./page_tests/helpers/opening { choose_example, open_plan, paste_polder }
 import ./page_tests/helpers/saves { saved_plan }
 import ./page_tests/helpers/shown { drawn, text_of }
 import ./page_tests/helpers/wording { in_meters }
@@ -86,10 +86,7 @@ fn make_on_page(tab: BrowserTab, move: Move, earlier: Model, cell: Cell) {
     :reload => tab.reload()
   }
 
-  if move is :lower | :raise | :outlet {
-    select_by_keys(tab, grid.columns, cell)
-    tab.press("enter")
-  }
+  if move is :lower | :raise | :outlet { press_enter_on(tab, grid.name_of(cell)) }
 }
 
 fn check_plan(tab: BrowserTab, model: Model) {
@@ -127,7 +124,7 @@ test "every edit is shown, saved and undone as in the model, and a new terrain r
 
 test "an edit that changes nothing, or goes past the lowest height, leaves nothing to undo" {
   tab = open_plan(Plan("Pit", strip([0, -49_995], [0]), 20.0))
-  select_by_keys(tab, 2, 1)
+  move_cursor_to(tab, "B1")
   tab.click("Lower 10 cm")
   expect tab.is_disabled("Set")
   tab.type("Ground (m)", "-499,950")
@@ -146,8 +143,7 @@ test "the tool in hand suits a polder that has no outlet, and then one that has"
   expect text_of(tab, tool) == "Inspect" and tab.count(css(".is-editing")) == 0
   tab.click("Undo")
   expect text_of(tab, tool) == "Outlet"
-  tab.click("Examples")
-  tab.click("Two hollows")
+  choose_example(tab, "Two hollows")
   expect text_of(tab, tool) == "Inspect" and text_of(tab, ".step-count") == "Step 0 of 40"
 }
 

@@ -1,13 +1,13 @@
 // Hiding puddles. The pasted cells are 10 m wide, so a centimeter of water on one of them is 1 m³.
 import test_tabs { BrowserTab, css, open_blank_tab, open_tab, wait }
 
-import ./page_tests/helpers/controls { add_culvert, choose_by_keys, click_cell, download }
-import ./page_tests/helpers/opening { open_pasted, open_plan }
+import ./page_tests/helpers/controls { add_culvert, click_cell, download, press_enter_on }
+import ./page_tests/helpers/opening { choose_example, open_pasted, open_plan }
 import ./page_tests/helpers/shown { drawn, figures, text_of }
 import ./rules/grid { Cell, Grid }
 import ./rules/plan { Plan }
 import ./rules/puddles { PuddleDepth }
-import ./rules/sketches { noisy_plan, strip, studied, terrain_of }
+import ./rules/sketches { furrows, noisy_plan, strip, studied, terrain_of }
 import ./rules/terrain { Height }
 import ./views/paths { sides_round, squared_cells, traced_sides }
 import ./words/sheets { Sheet }
@@ -61,8 +61,7 @@ test "a pond keeps its name and figures when a larger one is hidden" {
 test "the choice outlasts a reload, and applies to every polder" {
   set_time_limit(120s)
   tab = open_tab("/")
-  tab.click("Examples")
-  tab.click("Kreekrugpolder")
+  choose_example(tab, "Kreekrugpolder")
   expect ponds_in_table(tab) == "1 2 3 4 5 6" and tab.is_visible("AA22")
   tab.type("Hide puddles", "2 cm")
   expect ponds_in_table(tab) == "1 2 3 4 5" and not tab.is_visible("AA22")
@@ -71,8 +70,7 @@ test "the choice outlasts a reload, and applies to every polder" {
   tab.reload()
   expect ponds_in_table(tab) == "1 2 3 4" and hidden_note(tab) == "2 puddles hidden"
   expect tab.value("Hide puddles") == "twenty"
-  tab.click("Examples")
-  tab.click("Reigerpolder")
+  choose_example(tab, "Reigerpolder")
   expect ponds_in_table(tab) == "1 2 3 4" and not tab.is_visible("Y4")
   tab.type("Hide puddles", "Off")
   expect ponds_in_table(tab) == "1 2 3 4 5" and tab.is_visible("Y4")
@@ -109,8 +107,7 @@ test "no download but Ponds changes" {
 }
 
 test "hiding all the ponds on a table's last page shows those that are left" {
-  ground = List.filled_by(53, cell => Height(if cell % 2 == 0 { 0 } else { cell }))
-  tab = open_plan(Plan("Furrows", strip(ground, [0]), 20.0))
+  tab = open_plan(furrows(26))
   tab.click("Next page")
   expect ponds_in_table(tab) == "26"
   tab.type("Hide puddles", "20 cm")
@@ -143,7 +140,7 @@ test "a pond is drawn whole, even where it's shallow" {
   tab.type("Hide puddles", "20 cm")
   expect figures(tab, ".ponds") == "1 | B1 | 0.50 m | 300 m² | 33 m³"
   expect water(tab) == "C1 D1 E1" and hidden_note(tab) == ""
-  choose_by_keys(tab, "C1")
+  press_enter_on(tab, "C1")
   wait(1s)
   expect tab.is_visible("Step 2 of 5")
 }
@@ -160,11 +157,11 @@ test "a pond is drawn whole, even at the shallow end of a culvert" {
 
 test "a selected puddle has no outline or ties, and nor does its gap lead a click back to it" {
   tab = open_pasted("0 0.20 0.20 0.17 0.50")
-  choose_by_keys(tab, "C1")
+  press_enter_on(tab, "C1")
   expect tab.count(css(".chosen-shore")) == 1 and drawn(tab, ".tied") != ""
   tab.type("Hide puddles", "5 cm")
   for name in ["C1", "D1"] {
-    choose_by_keys(tab, name)
+    press_enter_on(tab, name)
     wait(1s)
     expect tab.count(css(".chosen-shore")) == 0 and drawn(tab, ".tied") == ""
     expect tab.is_visible("Step 5 of 5")
@@ -220,7 +217,7 @@ test "Undo passes over a change of the choice" {
   tab = open_pasted("0 0.20 0.17 0.90 0.40")
   tab.type("Hide puddles", "5 cm")
   expect ponds_in_table(tab) == "1" and water(tab) == "E1"
-  choose_by_keys(tab, "D1")
+  press_enter_on(tab, "D1")
   tab.click("Lower 10 cm")
   expect figures(tab, ".pond-changes") == "1 smaller | 50 m³ | 40 m³ | −10 m³"
   tab.click("To the end")

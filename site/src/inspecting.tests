@@ -1,6 +1,6 @@
 import test_tabs { BrowserTab, css, wait }
 
-import ./page_tests/helpers/controls { click_cell, select_by_keys }
+import ./page_tests/helpers/controls { click_cell, move_cursor_to, press_enter_on }
 import ./page_tests/helpers/opening { open_plan, open_two_hollows }
 import ./page_tests/helpers/shown { drawn, text_of }
 import ./page_tests/helpers/wording { in_cubic_meters, in_meters }
@@ -75,8 +75,7 @@ test "each wet cell, and each pond's row, rewinds to the step that took its gap"
   for place, pond in study.after.ponds {
     for cell in [none] + pond.cells.map(wet => some(wet)) {
       if cell is some(wet) {
-        select_by_keys(tab, grid.columns, wet)
-        tab.press("enter")
+        press_enter_on(tab, grid.name_of(wet))
       } else {
         tab.click("Pond {study.names[place]}")
       }
@@ -129,8 +128,8 @@ test "the inspector has each cell's part, its pond's figures and its way out" {
   (tab, study, grid) = (open_plan(plan), studied(plan), plan.survey.grid)
   flood = study.after.flood
   for cell, height in plan.ground {
-    select_by_keys(tab, grid.columns, cell)
     name = grid.name_of(cell)
+    move_cursor_to(tab, name)
     var title = "{name} {if plan.survey.is_outlet[cell] { "is an outlet" } else { "stays dry" }}"
     var facts = "", start = cell
     for place, pond in study.after.ponds {
@@ -198,8 +197,8 @@ fn open_dams() -> BrowserTab {
 
 test "the inspector names an end's far ends, whether or not their culverts are used" {
   tab = open_dams()
-  said = List.filled_by(4, cell => {
-    select_by_keys(tab, 8, cell)
+  said = ["A1", "B1", "C1", "D1"].map(name => {
+    move_cursor_to(tab, name)
     text_of(tab, ".far-ends")
   })
 
@@ -213,7 +212,7 @@ test "the inspector names an end's far ends, whether or not their culverts are u
 
 test "the side view marks a route's culverts between their ends, and the timeline has no marks" {
   tab = open_dams()
-  select_by_keys(tab, 8, 6)
+  move_cursor_to(tab, "G1")
   expect tab.count(css(".crossing")) == 2
   plot = tab.bounding_box(css(".route .plot"))
   for (label, share) in [("Culvert from F1 to D1", 0.5), ("Culvert from D1 to A1", 0.75)] {

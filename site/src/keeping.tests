@@ -1,7 +1,8 @@
 import random
 import test_tabs { BrowserTab, css, open_tab, role }
 
-import ./page_tests/helpers/opening { open_plan, open_two_hollows, paste_polder }
+import ./page_tests/helpers/controls { download }
+import ./page_tests/helpers/opening { choose_example, open_plan, open_two_hollows, paste_polder }
 import ./page_tests/helpers/saves { saved_text }
 import ./page_tests/helpers/shown { text_of }
 import ./page_tests/helpers/visits { Visit, work_in }
@@ -63,10 +64,7 @@ test "a polder outlasts a look at an example, another paste and another tab's ed
   paste_polder(tab, "0 2 1", name: "Beemster")
   tab.click("Use the lowest edge cell")
   match each("example", "paste", "tab") {
-    "example" => {
-      tab.click("Examples")
-      tab.click("Reigerpolder")
-    }
+    "example" => { choose_example(tab, "Reigerpolder") }
     "paste" => {
       paste_polder(tab, "0 2 1", name: "Schermer")
       tab.click("Use the lowest edge cell")
@@ -88,8 +86,7 @@ test "each polder is offered once, as it was left, and an example only once it's
   tab.click("Use the lowest edge cell")
   tab.click("Outlet A1")
   for button in ["Lower 25 cm", "Lower 25 cm", "Undo", "Undo"] { tab.click(button) }
-  tab.click("Examples")
-  tab.click("Reigerpolder")
+  choose_example(tab, "Reigerpolder")
   tab.click("Your polders")
   expect text_of(tab, "[role=menuitem]")
     == "Beemster 3 × 1 cells, 0 changed, 1 outlet | Two hollows 8 × 5 cells, 1 changed, 1 outlet"
@@ -159,9 +156,6 @@ test "each download has the results with the earthworks" {
     ("Each cell's outlet", 3, "A3,A3,A3,A3,A3,A3,A3,A3"),
     ("Ground, with earthworks", 3, "0.50,-1.40,-1.05,-1.10,-0.70,0.20,-0.60,0.50"),
   ] {
-    tab.click("CSV")
-    tab.click(role(:menuitem, label))
-    file = tab.downloads().last() else panic("nothing was downloaded")
-    expect file.text().lines()[line] == expected
+    expect download(tab, label).lines()[line] == expected
   }
 }

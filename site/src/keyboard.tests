@@ -1,6 +1,6 @@
 import test_tabs { BoundingBox, css, open_tab, wait }
 
-import ./page_tests/helpers/opening { open_two_hollows }
+import ./page_tests/helpers/opening { choose_example, open_two_hollows }
 import ./page_tests/helpers/shown { text_of }
 
 with test_tabs
@@ -95,8 +95,7 @@ test "a map that scrolls follows the cursor both ways" {
   set_time_limit(240s)
   tab = open_tab("/")
   tab.resize(1440, 900)
-  tab.click("Examples")
-  tab.click("Kreekrugpolder")
+  choose_example(tab, "Kreekrugpolder")
   tab.click("To the end")
   tab.click("Heights")
   tab.press_in("Polder map", "down")

@@ -1,8 +1,8 @@
 // The Culvert tool.
 import test_tabs { BrowserTab, css, open_tab, wait }
 
-import ./page_tests/helpers/controls { add_culvert, choose_by_keys, click_cell, download }
-import ./page_tests/helpers/opening { open_pasted, open_plan, paste_polder }
+import ./page_tests/helpers/controls { add_culvert, click_cell, download, press_enter_on }
+import ./page_tests/helpers/opening { choose_example, open_pasted, open_plan, paste_polder }
 import ./page_tests/helpers/shown { drawn, figures, text_of }
 import ./rules/plan { Plan }
 import ./rules/sketches { strip, terrain_of, with_culverts }
@@ -35,7 +35,7 @@ test "Escape, another tool or another polder drops the first end, and nothing el
   paste_polder(tab, "0 1 2 3 4")
   tab.click("Use the lowest edge cell")
   tab.click("Culvert")
-  choose_by_keys(tab, "B1")
+  press_enter_on(tab, "B1")
   tab.click("Culvert")
   tab.click("Diagonal flow")
   tab.click("Undo")
@@ -44,14 +44,11 @@ test "Escape, another tool or another polder drops the first end, and nothing el
     "escape" => tab.press_in("Polder map", "escape")
     "escape elsewhere" => tab.press_in("Heights", "escape")
     "tool" => tab.click("Lower")
-    "example" => {
-      tab.click("Examples")
-      tab.click("Two hollows")
-    }
+    "example" => { choose_example(tab, "Two hollows") }
     "no outlet" => tab.click("Undo")
     else => {
       for button in ["Undo", "Undo", "Culvert"] { tab.click(button) }
-      choose_by_keys(tab, "B1")
+      press_enter_on(tab, "B1")
       expect tab.count(css(".first-end")) == 1
       tab.click("Redo")
     }
@@ -59,7 +56,7 @@ test "Escape, another tool or another polder drops the first end, and nothing el
 
   expect tab.count(css(".first-end")) == 0
   tab.click("Culvert")
-  choose_by_keys(tab, "D1")
+  press_enter_on(tab, "D1")
   expect drawn(tab, ".pipes") == ""
 }
 
@@ -67,7 +64,7 @@ test "in Reigerpolder, ends that touch are refused, and Escape adds nothing" {
   tab = open_tab("/")
   add_culvert(tab, "E6", "F7")
   expect tab.is_visible("E6 and F7 touch. A culvert's ends need a cell between them.")
-  choose_by_keys(tab, "E6")
+  press_enter_on(tab, "E6")
   expect tab.is_visible("Both ends are the same cell, E6.")
   expect drawn(tab, ".first-end") == "M90 110h0"
   tab.press("escape")
@@ -92,7 +89,7 @@ test "a gap can be tied through a culvert, and the dam isn't dug with it" {
   expect figures(tab, ".pond-changes") == "1 smaller | 150 m³ | 30 m³ | −120 m³"
   tab.click("To the end")
   tab.click("Inspect")
-  choose_by_keys(tab, "E1")
+  press_enter_on(tab, "E1")
   wait(1s)
   expect tab.is_visible("Step 3 of 5")
     and figures(tab, ".ponds") == "1 | D1 tied | 0.40 m | 100 m² | 30 m³"

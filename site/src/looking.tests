@@ -1,39 +1,31 @@
 // These read the map's drawing back.
 import test_tabs { BrowserTab, css }
 
-import ./page_tests/helpers/controls { click_cell, point_at_cell }
+import ./page_tests/helpers/controls { click_cell, download, point_at_cell }
 import ./page_tests/helpers/opening { open_plan, open_two_hollows, paste_polder }
 import ./page_tests/helpers/shown { drawn, figures, text_of }
+import ./rules/grid { Grid }
 import ./rules/plan { Plan }
 import ./rules/sketches { culverts_of, terrain_of }
 import ./rules/terrain { Height }
+import ./views/paths { arrows_in, squared_cells }
 
 with test_tabs
 
-fn number(text: Str?) -> Int { (text else "").to_int() else panic("it isn't a number") }
+const two_hollows = Grid { columns: 8, rows: 5 }
 
-// Names the cells in which a path's shapes begin.
-fn cells_of(tab: BrowserTab, selector: Str) -> Text {
-  drawn(tab, selector)
-    .split('M')
-    .list()[1..]
-    .map(shape => {
-      (x, y) = shape.cut('h').0.cut(' ')
-      "{Char(u8(65 + number(x) / 20))}{number(y) / 20 + 1}"
-    })
-    .join(" ")
+// Names the cells that a layer of the map covers, in reading order.
+fn cells_of(tab: BrowserTab, layer: Str) -> Text {
+  squared_cells(two_hollows, drawn(tab, layer)).map(cell => two_hollows.name_of(cell)).join(" ")
 }
 
-// Draws the arrows again as text, with a line for each row.
+// Draws the first outlet's arrows again as text, with a line for each row.
 fn arrows(tab: BrowserTab) -> List<Text> {
   glyphs = ["↖", "↑", "↗", "←", "·", "→", "↙", "↓", "↘"]
   var cells = List.filled(40, Text("·"))
-  for shape in drawn(tab, ".arrows.outlet-0").split('M') {
-    (tail, some(tip)) = shape.cut('l').0.cut('L') else continue
-    (x, y) = (number(tail.cut(' ').0), number(tail.cut(' ').1))
-    across = (number(tip.cut(' ').0) - x).clamp(-1, 1)
-    down = (number(tip.cut(' ').1) - y).clamp(-1, 1)
-    cells[y / 20 * 8 + x / 20] = glyphs[down * 3 + across + 4]
+  for (from, to) in arrows_in(two_hollows, drawn(tab, ".arrows.outlet-0")) {
+    (across, down) = (to % 8 - from % 8, to / 8 - from / 8)
+    cells[from] = glyphs[down * 3 + across + 4]
   }
 
   cells.chunks(8).map(row => row.join(""))
@@ -142,9 +134,7 @@ test "a second outlet has its own arrows, its share of the bar and its cells in 
   expect arrows(tab) == ["↘↓↙↓↙···", "↓↙↙↓↙···", "·←←↙↙···", "↑↖↖←←···", "↗↑↖↖↖↖··"]
   share = tab.bounding_box(css(".shares .outlet-1")).width / tab.bounding_box(css(".shares")).width
   expect (share * 40.0).round() == 14.0
-  tab.click("CSV")
-  tab.click("Each cell's outlet")
-  expect tab.downloads()[0].text().lines()[4] == "A3,A3,A3,A3,A3,A3,H3,H3"
+  expect download(tab, "Each cell's outlet").lines()[4] == "A3,A3,A3,A3,A3,A3,H3,H3"
 }
 
 test "the chosen pond is outlined, and marked at its step on the timeline" {

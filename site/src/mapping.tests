@@ -7,7 +7,7 @@ import ./page_tests/helpers/shown { drawn, text_of }
 import ./page_tests/helpers/wording { in_meters }
 import ./rules/grid { Cell, Grid }
 import ./rules/plan { Plan }
-import ./rules/sketches { rough_plan, strip, studied, terrain_of }
+import ./rules/sketches { furrows, rough_plan, strip, studied, terrain_of }
 import ./rules/terrain { Height }
 import ./views/paths { cell_under, hatched_cells, sides_where, squared_cells, traced_sides }
 
@@ -138,8 +138,7 @@ test "each gap has its pond's number, and each outlet has its color" {
 }
 
 test "only the largest ponds' numbers are drawn" {
-  ground = List.filled_by(53, cell => Height(if cell % 2 == 0 { 0 } else { cell }))
-  tab = open_plan(Plan("Furrows", strip(ground, [0]), 20.0))
+  tab = open_plan(furrows(26))
   expect text_of(tab, ".map .gap-pin.is-minor") == "25 | 26"
   expect tab.texts(css(".timeline .gap-pin")) == List.filled_by(10, place => "{place + 1}")
 }

@@ -2,7 +2,7 @@
 import random
 import test_tabs { BrowserTab, css }
 
-import ./page_tests/helpers/controls { select_by_keys }
+import ./page_tests/helpers/controls { move_cursor_to }
 import ./page_tests/helpers/opening { open_plan }
 import ./page_tests/helpers/shown { figures }
 import ./rules/plan { Plan }
@@ -18,7 +18,7 @@ fn flood_stairs(pond_count: Int, cell_width: CellWidth) -> BrowserTab {
     at => Height((at + 1) / 2 * 10 - (if at > 0 { 1 - at % 2 } else { 0 })),
   )
   tab = open_plan(Plan("Stairs", strip(ground, [0]), cell_width))
-  select_by_keys(tab, ground.size, 0)
+  move_cursor_to(tab, "A1")
   tab.type("Ground (m)", "2")
   tab.click("Set")
   tab.click("To the end")

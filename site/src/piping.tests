@@ -3,7 +3,7 @@ import json
 import test_tabs { css, open_blank_tab, open_tab }
 
 import ./page_tests/helpers/controls { add_culvert, download }
-import ./page_tests/helpers/opening { open_pasted, open_plan }
+import ./page_tests/helpers/opening { choose_example, open_pasted, open_plan }
 import ./page_tests/helpers/saves { saved_plan }
 import ./page_tests/helpers/shown { figures, text_of }
 import ./rules/plan { Plan }
@@ -31,8 +31,7 @@ test "the comparison counts the culverts that were added and removed, beside any
 
 test "a polder keeps both sets of culverts among Your polders, and an example has none" {
   tab = open_plan(dammed())
-  tab.click("Examples")
-  tab.click("Two hollows")
+  choose_example(tab, "Two hollows")
   expect text_of(tab, ".ponds header p") == "370 m³ on 800 m²"
   tab.reload()
   tab.click("Your polders")

@@ -2,14 +2,11 @@
 import random
 import test_tabs { BoundingBox, BrowserTab, becomes_true, css, open_tab }
 
+import ./page_tests/helpers/controls { click_here }
+import ./page_tests/helpers/opening { choose_example }
 import ./page_tests/helpers/shown { text_of }
 
 with test_tabs
-
-fn click_here(tab: BrowserTab) {
-  tab.pointer_down()
-  tab.pointer_up()
-}
 
 test "on a scaled screen, a click just inside a cell's top or left edge lowers that cell" {
   set_time_limit(120s)
@@ -43,8 +40,7 @@ test "on a scaled screen, a click just inside a cell's top or left edge lowers t
 fn open_fine_grid(ratio: F64) -> BrowserTab {
   tab = open_tab("/")
   tab.resize(1280, 700, pixel_ratio: ratio)
-  tab.click("Examples")
-  tab.click("Kreekrugpolder")
+  choose_example(tab, "Kreekrugpolder")
   tab.click("To the end")
 
   // This tool selects the very cell that it's used on, and Escape then leaves no trace of it.

@@ -2,15 +2,14 @@
 import test_tabs { BrowserTab, css, wait }
 
 import ./page_tests/helpers/controls {
-  add_culvert, choose_by_keys, download, toggle_dutch_separators,
+  add_culvert, download, press_enter_on, toggle_dutch_separators,
 }
 import ./page_tests/helpers/opening { open_pasted, open_plan }
 import ./page_tests/helpers/shown { figures, text_of }
 import ./page_tests/helpers/wording { in_cubic_meters, in_meters, in_square_meters }
 import ./rules/plan { Plan }
 import ./rules/reading
-import ./rules/sketches { rough_plan, strip, studied, terrain_of }
-import ./rules/terrain { Height }
+import ./rules/sketches { furrows, rough_plan, strip, studied, terrain_of }
 import ./rules/ties { tied_with }
 import ./words/sheets { Sheet }
 
@@ -58,8 +57,7 @@ test "the areas in a table all have the decimals that any of them needs" {
 
 test "a table has pages only when its rows don't fit on one" {
   count = each(25, 26)
-  ground = List.filled_by(2 * count + 1, cell => Height(if cell % 2 == 0 { 0 } else { cell }))
-  tab = open_plan(Plan("Furrows", strip(ground, [0]), 20.0))
+  tab = open_plan(furrows(count))
   expect tab.count(css(".ponds .gap-pin")) == 25 and tab.is_visible("Next page") == (count == 26)
   if count == 26 {
     tab.click("Next page")
@@ -68,8 +66,7 @@ test "a table has pages only when its rows don't fit on one" {
 }
 
 test "no pond is out of reach once pages of ten have fewer than 26 to show" {
-  ground = List.filled_by(53, cell => Height(if cell % 2 == 0 { 0 } else { cell }))
-  tab = open_plan(Plan("Furrows", strip(ground, [0]), 20.0))
+  tab = open_plan(furrows(26))
   tab.type(css(page_size_choice), "10")
   tab.click("Pond 1")
   tab.type("Ground (m)", "0")
@@ -80,9 +77,11 @@ test "no pond is out of reach once pages of ten have fewer than 26 to show" {
 test "paging reaches every row once, with any size of page and however few rows are left" {
   set_time_limit(120s)
   (page_size, left) = (each("10", "25", "50"), each(1, 11, 25, 26))
-  furrows = List.filled_by(61, cell => Height(if cell % 2 == 0 { 0 } else { cell }))
-  survey = List.filled_by(61, cell => Height(if cell <= 2 * left { furrows[cell] } else { 100 }))
-  tab = open_plan(Plan { ..Plan("Furrows", strip(survey, [0]), 20.0), ground: furrows })
+
+  // The baseline has only the first few of the 30 ponds.
+  var plan = furrows(30)
+  for cell in 2 * left + 1..plan.ground.size { plan.survey.ground[cell] = 100 }
+  tab = open_plan(plan)
   tab.type(css(page_size_choice), page_size)
   tab.click("Restore the ground")
   var names = tab.texts(css(".ponds .gap-pin"))
@@ -239,7 +238,7 @@ test "the ponds can be sorted either way, and a row still leads to its own gap" 
 
 test "a new baseline numbers the ponds afresh, and Undo brings back the earlier numbers" {
   tab = open_pasted("0 0.30 0.10 0.90 0.40")
-  choose_by_keys(tab, "D1")
+  press_enter_on(tab, "D1")
   tab.type("Ground (m)", "0.50")
   tab.click("Set")
   (at_b1, at_d1) = ("B1 | 0.30 m | 100 m² | 20 m³", "D1 | 0.50 m | 100 m² | 10 m³")

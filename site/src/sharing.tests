@@ -3,7 +3,7 @@ import random
 import test_tabs { BrowserTab, css, open_tab, role }
 
 import ./examples/examples { is_example }
-import ./page_tests/helpers/controls { choose_by_keys }
+import ./page_tests/helpers/controls { press_enter_on }
 import ./page_tests/helpers/opening { open_pasted }
 import ./page_tests/helpers/saves { saved_plan, saved_polders }
 import ./page_tests/helpers/shown { text_of }
@@ -16,7 +16,7 @@ const restored = "Your polder 5 × 1 cells, 0 changed, 1 outlet"
 
 fn lower(tab: BrowserTab, cells: [Str]) {
   tab.click("Lower")
-  for cell in cells { choose_by_keys(tab, cell) }
+  for cell in cells { press_enter_on(tab, cell) }
 }
 
 fn dig_strip(cells: [Str]) -> BrowserTab {

@@ -1,8 +1,8 @@
 // Gaps that don't hold their pond's level alone.
-import test_tabs { BrowserTab, css, open_tab }
+import test_tabs { BrowserTab, css }
 
-import ./page_tests/helpers/controls { download, select_by_keys, toggle_dutch_separators }
-import ./page_tests/helpers/opening { open_pasted, open_plan }
+import ./page_tests/helpers/controls { download, move_cursor_to, toggle_dutch_separators }
+import ./page_tests/helpers/opening { open_example, open_pasted, open_plan }
 import ./page_tests/helpers/saves { saved_plan }
 import ./page_tests/helpers/shown { drawn, text_of }
 import ./rules/plan { Plan }
@@ -12,14 +12,6 @@ import ./rules/ties { tied_with }
 import ./views/paths { squared_cells }
 
 with test_tabs
-
-fn open_example(title: Str) -> BrowserTab {
-  tab = open_tab("/")
-  tab.click("Examples")
-  tab.click(title)
-  tab.click("To the end")
-  tab
-}
 
 test "Kreekrugpolder's pond 3 isn't said to hang on AI18 alone" {
   tab = open_example("Kreekrugpolder")
@@ -85,8 +77,8 @@ test "a tied gap lets no water go alone, and does with its tie, in one change" {
 test "a tie reaches past another pond, and is offered from a wet cell too" {
   tab = open_pasted("0 0.5 0.2 0.5 0.1")
   tab.click("Pond 1")
-  said = List.filled_by(5, cell => {
-    select_by_keys(tab, 5, cell)
+  said = ["A1", "B1", "C1", "D1", "E1"].map(name => {
+    move_cursor_to(tab, name)
     text_of(tab, ".ties p")
   })
 
@@ -173,7 +165,7 @@ test "the map marks all the tied cells while their gap or its pond is selected, 
   (tab, outcome, grid) = (open_plan(plan), studied(plan).after, plan.survey.grid)
   expect outcome.ponds.any(pond => not tied_with(outcome.flood, pond.gap).is_empty())
   for cell in plan.survey.cells() {
-    select_by_keys(tab, grid.columns, cell)
+    move_cursor_to(tab, grid.name_of(cell))
     expected = outcome.ponds
       .filter(pond => pond.gap == cell or pond.cells.has(cell))
       .flat_map(pond => tied_with(outcome.flood, pond.gap))
@@ -198,7 +190,7 @@ test "a thousand tied cells on the largest grid are all listed and lowered" {
   tab = open_plan(winding_ditch())
   rows = download(tab, "Ponds").lines()
   expect rows.size == 1041 and rows[1040].words().list().size == 1039
-  select_by_keys(tab, 64, 63 * 64)
+  move_cursor_to(tab, "A64")
   expect text_of(tab, ".ties p").contains("It's tied with C63, E63, G63, I63, K63 and 1,034 more")
   tab.click(lower_all)
   expect text_of(tab, ".comparison header p, .verdict span")

@@ -3,8 +3,8 @@ import json
 import random
 import test_tabs { BrowserTab, css, open_blank_tab, open_tab, wait }
 
-import ./page_tests/helpers/controls { choose_by_keys, point_at_cell }
-import ./page_tests/helpers/opening { open_two_hollows, paste_polder }
+import ./page_tests/helpers/controls { click_here, point_at_cell, press_enter_on }
+import ./page_tests/helpers/opening { choose_example, open_two_hollows, paste_polder }
 import ./page_tests/helpers/saves { saved_polders, saved_text }
 import ./page_tests/helpers/shown { text_of }
 import ./page_tests/helpers/visits { Visit }
@@ -87,8 +87,7 @@ test "the page names the polder that a click on an example would push off, and t
   set_time_limit(240s)
   (tab, count) = (open_two_hollows(), each(20, 19))
   for number in 1..=count { paste_polder(tab, "0 2 1", name: "P{number}") }
-  tab.click("Examples")
-  tab.click("Two hollows")
+  choose_example(tab, "Two hollows")
   tab.type("Lower or raise by", "by 10 cm")
   tab.click("Lower")
   expect warning_on_page(tab)
@@ -102,8 +101,7 @@ test "the page names the polder that a click on an example would push off, and t
   sheet = tab.bounding_box("Polder map")
   expect text_of(tab, ".readout").starts_with("C4: ground −0.80 m")
   for _ in 0..2 {
-    tab.pointer_down()
-    tab.pointer_up()
+    click_here(tab)
     expect tab.bounding_box("Polder map") == sheet and warning_on_page(tab) == ""
   }
 
@@ -242,7 +240,7 @@ test "a polder that another tab has pushed off has two named, and a change puts 
   expect warning_on_page(first)
     == "Your polders is full, and “P2” and “P1” go next. Opening one keeps it."
   first.click("Lower")
-  choose_by_keys(first, "B1")
+  press_enter_on(first, "B1")
   expect saved_polders(first).map(plan => plan.name)
     == ["Q"] + List.filled_by(19, at => "P{20 - at}")
   expect warning_on_page(first) == ""

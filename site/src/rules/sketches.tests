@@ -111,3 +111,9 @@ pub fn noisy_plan(seed: Int) -> Plan {
 }
 
 pub fn studied(plan: Plan) -> Study { Study.of(plan) else panic("it has no outlet") }
+
+// A strip with that many ponds, each on one cell and 2 cm deeper than the one before.
+pub fn furrows(pond_count: Int) -> Plan {
+  ground = List.filled_by(2 * pond_count + 1, cell => Height(if cell % 2 == 0 { 0 } else { cell }))
+  Plan("Furrows", strip(ground, [0]), 20.0)
+}

@@ -3,7 +3,20 @@ import json
 import test_tabs { BrowserTab, open_blank_tab, open_tab }
 
 import ../../rules/plan { Plan }
-import ./controls { choose_by_keys }
+import ./controls { press_enter_on }
+
+pub fn choose_example(tab: BrowserTab, title: Str) {
+  tab.click("Examples")
+  tab.click(title)
+}
+
+// Opens the page on an example, at the end of its search.
+pub fn open_example(title: Str) -> BrowserTab {
+  tab = open_tab("/")
+  choose_example(tab, title)
+  tab.click("To the end")
+  tab
+}
 
 // Many tests use the example "Two hollows", whose cells are 10 m wide, so that a centimeter of
 // water on one cell is 1 m³. Inside its dike of 0.50 m it has:
@@ -16,11 +29,8 @@ import ./controls { choose_by_keys }
 // From the outlet A3, the search takes B3, B4, B2 and the gap C4, which is step 5. Then come pond 1
 // (D4, D3, E3, D2, E2), E4, the gap F2 at step 12, and pond 2 (G2, G3, G4).
 pub fn open_two_hollows() -> BrowserTab {
-  tab = open_tab("/")
-  tab.click("Examples")
-  tab.click("Two hollows")
+  tab = open_example("Two hollows")
   tab.type("Lower or raise by", "by 25 cm")
-  tab.click("To the end")
   tab
 }
 
@@ -46,7 +56,7 @@ pub fn paste_polder(tab: BrowserTab, heights: Str, name: Str? = none, cell_width
 pub fn open_pasted(heights: Str, outlets: [Str] = ["A1"]) -> BrowserTab {
   tab = open_tab("/")
   paste_polder(tab, heights, cell_width: "10")
-  for outlet in outlets { choose_by_keys(tab, outlet) }
+  for outlet in outlets { press_enter_on(tab, outlet) }
   if not outlets.is_empty() {
     tab.click("Inspect")
     tab.click("To the end")

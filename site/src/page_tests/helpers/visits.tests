@@ -1,7 +1,7 @@
 // The steps from which the tests of Your polders choose at random.
 import test_tabs { BrowserTab, css }
 
-import ./opening { paste_polder }
+import ./opening { choose_example, paste_polder }
 import ./shown { text_of }
 
 pub type Visit = paste | example | own | dig | undo | redo | reload
@@ -13,10 +13,7 @@ pub fn Visit.make(self, tab: BrowserTab, turn: Int) {
       paste_polder(tab, "0 2 1", name: "Polder {turn}")
       tab.click("Use the lowest edge cell")
     }
-    :example => {
-      tab.click("Examples")
-      tab.click("Two hollows")
-    }
+    :example => { choose_example(tab, "Two hollows") }
     :own => if tab.is_enabled("Your polders") {
       tab.click("Your polders")
       tab.click(css("[role=menuitem]:last-child"))
