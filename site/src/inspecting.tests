@@ -3,6 +3,7 @@ import test_tabs { BrowserTab, css, wait }
 import ./page_tests/helpers/controls { click_cell, move_cursor_to, press_enter_on }
 import ./page_tests/helpers/opening { open_plan, open_two_hollows }
 import ./page_tests/helpers/shown { drawn, text_of }
+import ./page_tests/helpers/side_views { check_side_view }
 import ./page_tests/helpers/wording { in_cubic_meters, in_meters }
 import ./rules/flood { Flood }
 import ./rules/grid { Cell }
@@ -102,26 +103,6 @@ test "watching a pond fill plays from its gap to its last cell" {
   }
 }
 
-// The height of each unit of a side view's path, from left to right.
-fn skyline(path: Str) -> List<Int> {
-  points = strokes(path)[0]
-  List.filled_by(points.size / 2 - 1, place => -points[2 * place + 1].1)
-}
-
-fn check_side_view(tab: BrowserTab, part: Str, flood: Flood, cells: [Cell]) {
-  ground = cells.map(cell => Int(flood.terrain.ground[cell]))
-  levels = cells.map(cell => Int(flood.drains[cell].level))
-  expect skyline(drawn(tab, "{part} .land")) == ground
-  expect skyline(drawn(tab, "{part} .water")) == levels
-  (lowest, highest) = (ground.min() else never, levels.max() else never)
-  expect text_of(tab, "{part} .axis span") == "{in_meters(highest)} | {in_meters(lowest)}"
-
-  // All of it is in view, with as much room above as below.
-  box = tab.attribute(css("{part} .plot svg"), "viewBox") else ""
-  [0, top, width, height] = box.words().list().filter_map(word => word.to_int()) else never
-  expect width == cells.size and 0 < -highest - top and -highest - top == top + height + lowest
-}
-
 test "the inspector has each cell's part, its pond's figures and its way out" {
   set_time_limit(120s)
   plan = each(rough_plan(1), rough_plan(8), piped_plan(1))
@@ -172,21 +153,6 @@ fn check_way_out(tab: BrowserTab, flood: Flood, start: Cell) {
     == "Along the arrows, from {grid.name_of(start)} to outlet {grid.name_of(route[route.size - 1])}."
       + if crossings == 0 { "" } else { " Each upright bar is a culvert." }
   check_side_view(tab, ".route", flood, route)
-}
-
-test "the timeline has every cell, and each pond's number stands on its gap" {
-  plan = rough_plan(each(1, 8))
-  (tab, study) = (open_plan(plan), studied(plan))
-  flood = study.after.flood
-  check_side_view(tab, ".timeline", flood, flood.order)
-  water = tab.bounding_box(css(".timeline .water"))
-  relief = flood.terrain.highest() - flood.terrain.lowest()
-  for place, pond in study.after.ponds {
-    pin = tab.bounding_box(css(".timeline .gap-pin", text: study.names[place]))
-    x = water.x + water.width * (F64(flood.step_of(pond.gap)) - 0.5) / F64(flood.size())
-    y = water.y + water.height * F64(flood.terrain.highest() - pond.level) / F64(relief)
-    expect (pin.x + pin.width / 2.0 - x).abs() < 1.0 and 0.0 < y - (pin.y + pin.height) < 4.0
-  }
 }
 
 // The route from G1 is G1, F1, D1, A1, and takes two of the four culverts.

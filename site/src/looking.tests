@@ -50,12 +50,6 @@ test "the finished map has every arrow, and deeper water is darker" {
     == ["G4", "E2 D4", "D2 G2 E3", "D3", "G3"]
 }
 
-test "the timeline has the ground and the level in the order of the search" {
-  tab = open_two_hollows()
-  expect drawn(tab, ".timeline .land").contains("V200h1V160h1V140h1V120h1V80h1V110h1V150h1")
-  expect drawn(tab, ".timeline .water").contains("V200h1V160h1V140h1V120h1V80h1V80h1V80h1")
-}
-
 test "heights can be read off the map, and under the pointer" {
   tab = open_two_hollows()
   expect text_of(tab, ".extent") == "8 × 5 cells of 10 m"

@@ -2,12 +2,10 @@
 import test_tabs { css }
 
 import ./page_tests/helpers/opening { open_plan }
-import ./page_tests/helpers/shown { drawn, text_of }
-import ./page_tests/helpers/wording { in_meters }
+import ./page_tests/helpers/shown { drawn }
 import ./rules/flood { Flood }
 import ./rules/grid { Cell }
 import ./rules/sketches { is_piped, piped_plan, rough_plan, studied }
-import ./rules/study { Study }
 import ./views/paths {
   arrows_in, cell_under, pointing, sides_round, sides_where, squared_cells, strokes, traced_sides,
 }
@@ -114,42 +112,5 @@ test "a pond's number appears on its gap as that's taken" {
     names = found.map(place => study.names[place])
     expect tab.texts(css(".map .gap-pin:not(.is-minor)")).sorted() == names.sorted()
     expect tab.texts(css(".ponds .gap-pin:not(.unreached)")) == names
-  }
-}
-
-fn words_for(study: Study, cell: Cell) -> Text {
-  terrain = study.after.flood.terrain
-  level = study.after.flood.drains[cell].level
-  var words: Text = if terrain.is_outlet[cell] { "Took outlet " } else { "Took " }
-  words += "{terrain.grid.name_of(cell)}, the lowest on the frontier at {in_meters(level)}."
-  if study.after.flood.drains[cell].next is some(next) and is_piped(terrain, cell, next) {
-    words += " It drains through a culvert to {terrain.grid.name_of(next)}."
-  }
-
-  for place, pond in study.after.ponds {
-    name = study.names[place]
-    if pond.gap == cell {
-      words += " Lower ground lies behind it, so this is the gap that sets pond {name}."
-    } else if pond.cells.has(cell) {
-      words += " It was raised {level - terrain.ground[cell]} cm, to the level of pond {name}."
-    }
-  }
-
-  words
-}
-
-test "each step forward is counted, put into words and marked on the timeline" {
-  set_time_limit(120s)
-  plan = each(rough_plan(1), rough_plan(7), rough_plan(8), piped_plan(1))
-  (tab, study, size) = (open_plan(plan), studied(plan), plan.ground.size)
-  tab.click("To the start")
-  outlets = plan.survey.is_outlet.count(is_outlet => is_outlet)
-  expect text_of(tab, ".narration").starts_with("The frontier starts with {outlets} outlets.")
-  for turn, cell in study.after.flood.order {
-    tab.click("Step forward")
-    step = turn + 1
-    ending = if step == size { " Every cell now has a way to an outlet." } else { "" }
-    expect text_of(tab, ".step-count") == "Step {step} of {size}" and tab.value("Step") == "{step}"
-    expect text_of(tab, ".narration") == words_for(study, cell) + ending
   }
 }

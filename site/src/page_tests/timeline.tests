@@ -1,14 +1,43 @@
-// The timeline's pins, where there's no room for them all.
+// The timeline, and its pins where there's no room for them all.
 import random
-import test_tabs { BrowserTab, css, wait }
+import test_tabs { BrowserTab, css, open_tab, wait }
 
-import ./page_tests/helpers/opening { open_plan }
-import ./page_tests/helpers/shown { text_of }
-import ./rules/plan { Plan }
-import ./rules/sketches { studied, terrain_of }
-import ./rules/terrain { Height }
+import ../rules/plan { Plan }
+import ../rules/sketches { rough_plan, studied, terrain_of }
+import ../rules/terrain { Height }
+import ./helpers/opening { open_plan, open_two_hollows }
+import ./helpers/shown { drawn, text_of }
+import ./helpers/side_views { check_side_view }
 
 with test_tabs
+
+test "dragging the timeline stops the replay at that step" {
+  tab = open_tab("/")
+  tab.type("Step", "300")
+  wait(1s)
+  expect tab.is_visible("Step 300 of 540") and tab.is_visible("Play")
+}
+
+test "the timeline has the ground and the level in the order of the search" {
+  tab = open_two_hollows()
+  expect drawn(tab, ".timeline .land").contains("V200h1V160h1V140h1V120h1V80h1V110h1V150h1")
+  expect drawn(tab, ".timeline .water").contains("V200h1V160h1V140h1V120h1V80h1V80h1V80h1")
+}
+
+test "the timeline has every cell, and each pond's number stands on its gap" {
+  plan = rough_plan(each(1, 8))
+  (tab, study) = (open_plan(plan), studied(plan))
+  flood = study.after.flood
+  check_side_view(tab, ".timeline", flood, flood.order)
+  water = tab.bounding_box(css(".timeline .water"))
+  relief = flood.terrain.highest() - flood.terrain.lowest()
+  for place, pond in study.after.ponds {
+    pin = tab.bounding_box(css(".timeline .gap-pin", text: study.names[place]))
+    x = water.x + water.width * (F64(flood.step_of(pond.gap)) - 0.5) / F64(flood.size())
+    y = water.y + water.height * F64(flood.terrain.highest() - pond.level) / F64(relief)
+    expect (pin.x + pin.width / 2.0 - x).abs() < 1.0 and 0.0 < y - (pin.y + pin.height) < 4.0
+  }
+}
 
 // The largest grid, which is 1.00 m high after the start of its first row.
 fn open_plain(start: [Height]) -> BrowserTab {
