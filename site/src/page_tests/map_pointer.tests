@@ -1,12 +1,38 @@
-// A click acts on the cell that's highlighted.
+// The readout and the highlight follow the pointer, and a click acts on the cell that's
+// highlighted.
 import random
 import test_tabs { BoundingBox, BrowserTab, becomes_true, css, open_tab }
 
-import ./page_tests/helpers/controls { click_here }
-import ./page_tests/helpers/opening { choose_example }
-import ./page_tests/helpers/shown { text_of }
+import ../rules/plan { Plan }
+import ../rules/sketches { rough_plan, strip, studied }
+import ./helpers/controls { click_here, point_at_cell }
+import ./helpers/opening { choose_example, open_plan }
+import ./helpers/shown { pinned_cells, text_of }
+import ./helpers/wording { in_meters }
 
 with test_tabs
+
+test "the readout follows the pointer, and goes when that leaves" {
+  plan = rough_plan(9)
+  (tab, flood, grid) = (open_plan(plan), studied(plan).after.flood, plan.survey.grid)
+  for cell in plan.changed_cells() {
+    point_at_cell(tab, grid.name_of(cell))
+    ground = "{grid.name_of(cell)}: ground {in_meters(plan.ground[cell])}"
+    water = if flood.depth(cell) == 0 { "" } else { ", fills {flood.depth(cell)} cm deep" }
+    outlet = grid.name_of(flood.drains[cell].outlet)
+    expect text_of(tab, ".readout") == "{ground}{water}, drains to {outlet}"
+    expect pinned_cells(tab, grid, css(".hovered")) == [cell]
+  }
+
+  tab.hover("Help")
+  expect text_of(tab, ".readout") == "" and tab.count(css(".hovered")) == 0
+}
+
+test "with no outlet the readout has only the ground" {
+  tab = open_plan(Plan("Slope", strip([0, 10], []), 20.0))
+  point_at_cell(tab, "B1")
+  expect text_of(tab, ".readout") == "B1: ground 0.10 m"
+}
 
 test "on a scaled screen, a click just inside a cell's top or left edge lowers that cell" {
   set_time_limit(120s)

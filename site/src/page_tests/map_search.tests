@@ -1,16 +1,69 @@
-// At every step through some rough polders, these compare the page with the flood that's proved.
-import test_tabs { css }
+// The frontier, the water, the arrows and the culverts' directions on the map. They're compared
+// with an example that's worked out by hand, and then with the flood that's proved, at every step.
+import test_tabs { BrowserTab, css }
 
-import ./page_tests/helpers/opening { open_plan }
-import ./page_tests/helpers/shown { drawn }
-import ./rules/flood { Flood }
-import ./rules/grid { Cell }
-import ./rules/sketches { is_piped, piped_plan, rough_plan, studied }
-import ./views/paths {
+import ../rules/flood { Flood }
+import ../rules/grid { Cell, Grid }
+import ../rules/sketches { is_piped, piped_plan, rough_plan, studied }
+import ../views/paths {
   arrows_in, cell_under, pointing, sides_round, sides_where, squared_cells, strokes, traced_sides,
 }
+import ./helpers/controls { click_cell, download }
+import ./helpers/opening { open_plan, open_two_hollows }
+import ./helpers/shown { drawn, text_of }
 
 with test_tabs
+
+const two_hollows = Grid { columns: 8, rows: 5 }
+
+// Names the cells that a layer of the map covers, in reading order.
+fn cells_of(tab: BrowserTab, layer: Str) -> Text {
+  squared_cells(two_hollows, drawn(tab, layer)).map(cell => two_hollows.name_of(cell)).join(" ")
+}
+
+// Draws the first outlet's arrows again as text, with a line for each row.
+fn arrows(tab: BrowserTab) -> List<Text> {
+  glyphs = ["↖", "↑", "↗", "←", "·", "→", "↙", "↓", "↘"]
+  var cells = List.filled(40, Text("·"))
+  for (from, to) in arrows_in(two_hollows, drawn(tab, ".arrows.outlet-0")) {
+    (across, down) = (to % 8 - from % 8, to / 8 - from / 8)
+    cells[from] = glyphs[down * 3 + across + 4]
+  }
+
+  cells.chunks(8).map(row => row.join(""))
+}
+
+test "the map shows the search as far as it has got" {
+  tab = open_two_hollows()
+  tab.type("Step", "2")
+  expect cells_of(tab, ".map .latest") == "B3"
+  expect cells_of(tab, ".map .frontier") == "A2 B2 C2 C3 A4 B4 C4"
+  expect cells_of(tab, ".map .unseen").words().list().size == 31
+  expect arrows(tab) == ["········", "↓↙↙·····", "·←←·····", "↑↖↖·····", "········"]
+  expect drawn(tab, ".shore") == "" and text_of(tab, ".map .gap-pin") == ""
+  tab.type("Step", "5")
+  expect text_of(tab, ".map .gap-pin") == "1"
+}
+
+test "the finished map has every arrow, and deeper water is darker" {
+  tab = open_two_hollows()
+  expect arrows(tab) == ["↘↓↙↓↙↙↙↙", "↓↙↙↓↙↙←←", "·←←↙↙←↖↖", "↑↖↖←←↖↑↖", "↗↑↖↖↖↖↑↖"]
+  expect [0, 1, 2, 3, 4].map(band => cells_of(tab, ".map .water-{band}"))
+    == ["G4", "E2 D4", "D2 G2 E3", "D3", "G3"]
+}
+
+test "a second outlet has its own arrows, its share of the bar and its cells in the download" {
+  tab = open_two_hollows()
+  tab.click("Outlet")
+  click_cell(tab, "H3")
+  tab.type("Ground (m)", "-1.5")
+  tab.press("enter")
+  tab.click("To the end")
+  expect arrows(tab) == ["↘↓↙↓↙···", "↓↙↙↓↙···", "·←←↙↙···", "↑↖↖←←···", "↗↑↖↖↖↖··"]
+  share = tab.bounding_box(css(".shares .outlet-1")).width / tab.bounding_box(css(".shares")).width
+  expect (share * 40.0).round() == 14.0
+  expect download(tab, "Each cell's outlet").lines()[4] == "A3,A3,A3,A3,A3,A3,H3,H3"
+}
 
 fn reached_by(flood: Flood, step: Int) -> List<Cell> {
   taken = flood.order[..step]
@@ -99,18 +152,5 @@ test "each culvert is drawn, with its direction once the search has used it" {
     heads = strokes(drawn(tab, ".directions"))
     expect heads.size == used.size
     expect used.all(((from, to)) => heads.any(head => pointing(grid, head, from, to)))
-  }
-}
-
-test "a pond's number appears on its gap as that's taken" {
-  plan = rough_plan(each(1, 7, 8))
-  (tab, study, grid) = (open_plan(plan), studied(plan), plan.survey.grid)
-  for step in 0..=grid.size() {
-    tab.type("Step", "{step}")
-    taken = study.after.flood.order[..step]
-    found = study.listing.filter(place => taken.has(study.after.ponds[place].gap))
-    names = found.map(place => study.names[place])
-    expect tab.texts(css(".map .gap-pin:not(.is-minor)")).sorted() == names.sorted()
-    expect tab.texts(css(".ponds .gap-pin:not(.unreached)")) == names
   }
 }
