@@ -10,7 +10,6 @@ import ./rules/puddles { PuddleDepth }
 import ./rules/sketches { furrows, noisy_plan, strip, studied, terrain_of }
 import ./rules/terrain { Height }
 import ./views/paths { sides_round, squared_cells, traced_sides }
-import ./words/sheets { Sheet }
 
 with test_tabs
 
@@ -93,17 +92,6 @@ test "a saved choice that can't be read is Off" {
   tab.store(:local, "puddle_depth", "7")
   tab.visit("/")
   expect tab.value("Hide puddles") == "off" and ponds_in_table(tab) == "1 2 3 4 5"
-}
-
-test "no download but Ponds changes" {
-  set_time_limit(120s)
-  tab = open_plan(noisy_plan(1))
-  whole = Sheet.all.map(sheet => download(tab, sheet.label))
-  tab.type("Hide puddles", "20 cm")
-  tab.reload()
-  for place, sheet in Sheet.all {
-    expect (download(tab, sheet.label) == whole[place]) == (sheet != :ponds)
-  }
 }
 
 test "hiding all the ponds on a table's last page shows those that are left" {

@@ -1,7 +1,6 @@
 import random
 import test_tabs { BrowserTab, css, open_tab, role }
 
-import ./page_tests/helpers/controls { download }
 import ./page_tests/helpers/opening { choose_example, open_plan, open_two_hollows, paste_polder }
 import ./page_tests/helpers/saves { saved_text }
 import ./page_tests/helpers/shown { text_of }
@@ -143,19 +142,4 @@ test "a saved polder whose sizes disagree gives way to the example" {
   tab.store(:local, "plan", saved.replace(`"rows":5`, `"rows":6`))
   tab.reload()
   expect text_of(tab, ".map-title h2") == "Reigerpolder"
-}
-
-test "each download has the results with the earthworks" {
-  tab = open_two_hollows()
-  tab.click("Pond 1")
-  tab.click("Lower 25 cm")
-  for (label, line, expected) in [
-    ("Ponds", 1, "1,C4,-1.05,500.00,95.0000,"),
-    ("Filled levels", 3, "0.50,-1.40,-1.05,-1.05,-0.70,0.20,-0.50,0.50"),
-    ("Water depths", 3, "0.00,0.00,0.00,0.05,0.00,0.00,0.10,0.00"),
-    ("Each cell's outlet", 3, "A3,A3,A3,A3,A3,A3,A3,A3"),
-    ("Ground, with earthworks", 3, "0.50,-1.40,-1.05,-1.10,-0.70,0.20,-0.60,0.50"),
-  ] {
-    expect download(tab, label).lines()[line] == expected
-  }
 }

@@ -2,7 +2,7 @@
 import test_tabs { css }
 
 import ./page_tests/helpers/opening { open_plan, open_two_hollows, paste_polder }
-import ./page_tests/helpers/shown { drawn, figures, text_of }
+import ./page_tests/helpers/shown { figures, text_of }
 import ./rules/plan { Plan }
 import ./rules/sketches { culverts_of, terrain_of }
 import ./rules/terrain { Height }
@@ -41,14 +41,4 @@ test "at 1440 × 900 a square grid leaves the timeline in sight, with or without
     expect tab.bounding_box(css(".masthead")).y > 0.0 and timeline.y + timeline.height <= 900.0
     tab.click("Heights")
   }
-}
-
-test "the chosen pond is outlined, and marked at its step on the timeline" {
-  tab = open_two_hollows()
-  tab.click("Pond 2")
-  expect drawn(tab, ".chosen-shore")
-    == "M120 20h20M120 20v20M140 20v20M120 40v20M140 40v20M120 60v20M140 60v20M120 80h20"
-  plot = tab.bounding_box(css(".timeline .plot"))
-  pin = tab.bounding_box(css(".timeline .gap-pin", text: "2"))
-  expect ((pin.x + pin.width / 2.0 - plot.x) * 40.0 / plot.width).ceil() == 12.0
 }

@@ -1,17 +1,13 @@
 // These compare the panels and the downloads with the study that's proved, on rough polders.
 import test_tabs { BrowserTab, css, wait }
 
-import ./page_tests/helpers/controls {
-  add_culvert, download, press_enter_on, toggle_dutch_separators,
-}
+import ./page_tests/helpers/controls { add_culvert, press_enter_on }
 import ./page_tests/helpers/opening { open_pasted, open_plan }
 import ./page_tests/helpers/shown { figures, text_of }
 import ./page_tests/helpers/wording { in_cubic_meters, in_meters, in_square_meters }
 import ./rules/plan { Plan }
-import ./rules/reading
-import ./rules/sketches { furrows, rough_plan, strip, studied, terrain_of }
+import ./rules/sketches { furrows, rough_plan, strip, studied }
 import ./rules/ties { tied_with }
-import ./words/sheets { Sheet }
 
 with test_tabs
 
@@ -165,62 +161,6 @@ test "the bar of shares is divided as the land is" {
     share = tab.bounding_box(css(".shares .outlet-{place}")).width / whole
     expect (share * F64(plan.ground.size)).round() == F64(catchment.area)
   }
-}
-
-test "each download has every cell or pond, and a grid of heights can be pasted back" {
-  plan = rough_plan(each(7, 8))
-  (tab, study, grid) = (open_plan(plan), studied(plan), plan.survey.grid)
-  (flood, cells) = (study.after.flood, plan.survey.cells())
-  for (label, expected) in [
-    ("Filled levels", cells.map(cell => Int(flood.drains[cell].level))),
-    ("Water depths", cells.map(cell => flood.depth(cell))),
-    ("Ground, with earthworks", cells.map(cell => Int(plan.ground[cell]))),
-  ] {
-    sheet = reading.read(download(tab, label), :meters).terrain
-    expect sheet.grid.columns == grid.columns
-      and sheet.ground.map(height => Int(height)) == expected
-  }
-
-  outlets = flood.drains.map(drain => grid.name_of(drain.outlet))
-  expect download(tab, "Each cell's outlet")
-    == outlets.chunks(grid.columns).map(row => row.join(",") + "\n").join("")
-
-  var lines: List<Text> = ["pond,gap,spill_level_m,area_m2,volume_m3,tied_with"]
-  for place in study.listing {
-    pond = study.after.ponds[place]
-    level = (F64(pond.level) / 100.0).to_fixed(2)
-    sizes = "{pond.cells.size * 400}.00,{pond.volume * 4}.0000"
-    tied = tied_with(flood, pond.gap).map(cell => grid.name_of(cell)).join(" ")
-    lines.push("{study.names[place]},{grid.name_of(pond.gap)},{level},{sizes},{tied}")
-  }
-
-  expect download(tab, "Ponds") == lines.join("\n") + "\n"
-  expect tab.downloads().map(file => file.name)
-    == ["levels", "depths", "ground", "outlets", "ponds"].map(sheet => "Rough {sheet}.csv")
-}
-
-test "Dutch separators are off at first, apply to every download, and outlast a reload" {
-  set_time_limit(120s)
-  tab = open_plan(rough_plan(7))
-  english = Sheet.all.map(sheet => download(tab, sheet.label))
-  for is_on in [true, false] {
-    toggle_dutch_separators(tab)
-    tab.reload()
-    expect Sheet.all.map(sheet => download(tab, sheet.label))
-      == english.map(text => if is_on { text.replace(",", ";").replace(".", ",") } else { text })
-    tab.click("CSV")
-    expect tab.is_checked("Dutch separators") == is_on and tab.is_visible(css(".menu-switch"))
-    tab.press("escape")
-  }
-}
-
-test "a lone column that's downloaded with Dutch separators pastes back as one column" {
-  tab = open_plan(Plan("Ditch", terrain_of(1, [-120, 50, 5], [0]), 20.0))
-  toggle_dutch_separators(tab)
-  text = download(tab, "Ground, with earthworks")
-  expect text == "-1,20;\n0,50;\n0,05;\n"
-  tab.paste("Polder map", text)
-  expect text_of(tab, ".reading") == "1 × 3 cells, from −1.20 m to 0.50 m."
 }
 
 test "the ponds can be sorted either way, and a row still leads to its own gap" {

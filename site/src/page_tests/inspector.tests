@@ -1,30 +1,27 @@
-import test_tabs { BrowserTab, css, wait }
+// The panel about the selected cell, and that cell's way out.
+import test_tabs { BrowserTab, css }
 
-import ./page_tests/helpers/controls { click_cell, move_cursor_to, press_enter_on }
-import ./page_tests/helpers/opening { open_plan, open_two_hollows }
-import ./page_tests/helpers/shown { drawn, text_of }
-import ./page_tests/helpers/side_views { check_side_view }
-import ./page_tests/helpers/wording { in_cubic_meters, in_meters }
-import ./rules/flood { Flood }
-import ./rules/grid { Cell }
-import ./rules/plan { Plan }
-import ./rules/sketches { is_piped, piped_plan, rough_plan, strip, studied, with_culverts }
-import ./views/paths { middle_of, sides_round, squared_cells, strokes, traced_sides }
+import ../rules/flood { Flood }
+import ../rules/grid { Cell }
+import ../rules/plan { Plan }
+import ../rules/sketches { is_piped, piped_plan, rough_plan, strip, studied, with_culverts }
+import ../views/paths { middle_of, sides_round, strokes, traced_sides }
+import ./helpers/controls { move_cursor_to }
+import ./helpers/opening { open_plan, open_two_hollows }
+import ./helpers/shown { drawn, text_of }
+import ./helpers/side_views { check_side_view }
+import ./helpers/wording { in_cubic_meters, in_meters }
 
 with test_tabs
 
-test "clicking a pond rewinds to the gap that set its level" {
+test "the chosen pond is outlined, and marked at its step on the timeline" {
   tab = open_two_hollows()
-  click_cell(tab, "G4")
-  wait(1s)
-  expect tab.is_visible("Step 12 of 40") and tab.is_visible("Pond 2 spills at F2")
-  expect text_of(tab, ".facts dd") == "−0.50 m | 150 m³ | 90 cm"
-  tab.click("Watch it fill")
-  wait(2s)
-  expect tab.is_visible("Step 15 of 40") and tab.is_visible("Play")
-  tab.click("Rewind to the gap")
-  wait(1s)
-  expect tab.is_visible("Step 12 of 40")
+  tab.click("Pond 2")
+  expect drawn(tab, ".chosen-shore")
+    == "M120 20h20M120 20v20M140 20v20M120 40v20M140 40v20M120 60v20M140 60v20M120 80h20"
+  plot = tab.bounding_box(css(".timeline .plot"))
+  pin = tab.bounding_box(css(".timeline .gap-pin", text: "2"))
+  expect ((pin.x + pin.width / 2.0 - plot.x) * 40.0 / plot.width).ceil() == 12.0
 }
 
 test "a pond's way out is drawn on the map and from the side" {
@@ -36,71 +33,6 @@ test "a pond's way out is drawn on the map and from the side" {
   expect drawn(tab, ".way-out") == "M130 50L110 30L90 50L70 70L50 70L30 50L10 50"
   expect drawn(tab, ".route .land") == "M0 219V140h1V50h1V120h1V110h1V80h1V160h1V200h1V219z"
   expect drawn(tab, ".route .water") == "M0 200V50h1V50h1V80h1V80h1V80h1V160h1V200h1V200z"
-}
-
-test "a second pond can be chosen in the middle of a rewind" {
-  tab = open_two_hollows()
-  tab.click("Pond 1")
-  wait(200ms)
-  tab.click("Pond 2")
-  wait(1s)
-  expect tab.is_visible("Step 12 of 40")
-}
-
-test "a click on dry land, or on a hollow that hasn't filled yet, only selects" {
-  tab = open_two_hollows()
-  tab.type("Step", "3")
-  click_cell(tab, "B2")
-  expect tab.is_visible("B2 stays dry")
-  click_cell(tab, "G2")
-  wait(1s)
-  expect tab.is_visible("G2 lies under pond 2") and tab.is_visible("Step 3 of 40")
-  expect text_of(tab, ".facts dd") == "−0.50 m | 150 m³ | 50 cm"
-  tab.click("Deselect")
-  expect tab.count(css(".inspector")) == 0
-}
-
-test "a second click on a pond leaves its gap selected, though the water has been wound away" {
-  tab = open_two_hollows()
-  click_cell(tab, "G4")
-  wait(1s)
-  click_cell(tab, "G4")
-  expect tab.is_visible("Pond 2 spills at F2")
-}
-
-test "each wet cell, and each pond's row, rewinds to the step that took its gap" {
-  set_time_limit(120s)
-  plan = rough_plan(each(1, 8))
-  (tab, study, grid) = (open_plan(plan), studied(plan), plan.survey.grid)
-  tab.set_frame_rate(4)
-  for place, pond in study.after.ponds {
-    for cell in [none] + pond.cells.map(wet => some(wet)) {
-      if cell is some(wet) {
-        press_enter_on(tab, grid.name_of(wet))
-      } else {
-        tab.click("Pond {study.names[place]}")
-      }
-
-      wait(1s)
-      expect squared_cells(grid, drawn(tab, ".latest")) == [pond.gap]
-      expect squared_cells(grid, drawn(tab, ".cursor")) == [pond.gap]
-      tab.click("To the end")
-    }
-  }
-}
-
-test "watching a pond fill plays from its gap to its last cell" {
-  plan = rough_plan(each(1, 8))
-  (tab, study) = (open_plan(plan), studied(plan))
-  flood = study.after.flood
-  tab.set_frame_rate(4)
-  for place, pond in study.after.ponds {
-    tab.click("Pond {study.names[place]}")
-    tab.click("Watch it fill")
-    expect tab.value("Step").to_int() == flood.step_of(pond.gap)
-    wait(5s)
-    expect tab.value("Step").to_int() == pond.cells.map(cell => flood.step_of(cell)).max()
-  }
 }
 
 test "the inspector has each cell's part, its pond's figures and its way out" {

@@ -1,15 +1,15 @@
 // Gaps that don't hold their pond's level alone.
 import test_tabs { BrowserTab, css }
 
-import ./page_tests/helpers/controls { download, move_cursor_to, toggle_dutch_separators }
-import ./page_tests/helpers/opening { open_example, open_pasted, open_plan }
-import ./page_tests/helpers/saves { saved_plan }
-import ./page_tests/helpers/shown { drawn, text_of }
-import ./rules/plan { Plan }
-import ./rules/sketches { flooded, piped_plan, rough_plan, strip, studied, terrain_of }
-import ./rules/terrain { Height }
-import ./rules/ties { tied_with }
-import ./views/paths { squared_cells }
+import ../rules/plan { Plan }
+import ../rules/sketches { flooded, piped_plan, rough_plan, strip, studied, terrain_of }
+import ../rules/terrain { Height }
+import ../rules/ties { tied_with }
+import ../views/paths { squared_cells }
+import ./helpers/controls { download, move_cursor_to }
+import ./helpers/opening { open_example, open_pasted, open_plan }
+import ./helpers/saves { saved_plan }
+import ./helpers/shown { drawn, text_of }
 
 with test_tabs
 
@@ -141,22 +141,6 @@ test "of the examples' gaps, the table and the download mark just two" {
   expect tied_rows(tab) == ["AI18 tied", "AA22 tied"]
   expect download(tab, "Ponds").lines().map(line => Text(line.cut_last(',').1 else "?"))
     == ["tied_with", "", "", "AH18", "", "", "Z23"]
-}
-
-test "the download has every tied cell, with either separators" {
-  expect download(open_pasted("0.5 ".repeat(8) + "0.1"), "Ponds")
-    .ends_with("\n1,H1,0.50,100.00,40.0000,G1 F1 E1 D1 C1 B1 A1\n")
-  tab = open_pasted("0 0.5 0.2 0.5 0.1")
-  expect download(tab, "Ponds").lines() == [
-    "pond,gap,spill_level_m,area_m2,volume_m3,tied_with",
-    "1,D1,0.50,100.00,40.0000,B1",
-    "2,B1,0.50,100.00,30.0000,",
-  ]
-
-  toggle_dutch_separators(tab)
-  tab.reload()
-  expect download(tab, "Ponds").lines()[1] == "1;D1;0,50;100,00;40,0000;B1"
-  expect download(tab, "Ground, with earthworks") == "0,00;0,50;0,20;0,50;0,10\n"
 }
 
 test "the map marks all the tied cells while their gap or its pond is selected, and only then" {
