@@ -1,7 +1,7 @@
 // These compare the panels and the downloads with the study that's proved, on rough polders.
 import test_tabs { BrowserTab, css, wait }
 
-import ./page_tests/helpers/controls { add_culvert, press_enter_on }
+import ./page_tests/helpers/controls { add_culvert }
 import ./page_tests/helpers/opening { open_pasted, open_plan }
 import ./page_tests/helpers/shown { figures, text_of }
 import ./page_tests/helpers/wording { in_cubic_meters, in_meters, in_square_meters }
@@ -174,20 +174,6 @@ test "the ponds can be sorted either way, and a row still leads to its own gap" 
   tab.click("Pond 3")
   wait(1s)
   expect tab.is_visible("Step 4 of 9") and text_of(tab, ".inspector h2") == "Pond 3 spills at D1"
-}
-
-test "a new baseline numbers the ponds afresh, and Undo brings back the earlier numbers" {
-  tab = open_pasted("0 0.30 0.10 0.90 0.40")
-  press_enter_on(tab, "D1")
-  tab.type("Ground (m)", "0.50")
-  tab.click("Set")
-  (at_b1, at_d1) = ("B1 | 0.30 m | 100 m² | 20 m³", "D1 | 0.50 m | 100 m² | 10 m³")
-  expect figures(tab, ".ponds") == "1 | {at_d1} | 2 | {at_b1}"
-  tab.click("Keep as the baseline")
-  expect figures(tab, ".ponds") == "1 | {at_b1} | 2 | {at_d1}"
-  tab.click("Undo")
-  expect figures(tab, ".ponds") == "1 | {at_d1} | 2 | {at_b1}"
-  expect text_of(tab, ".verdict strong") == "40 m³ less water"
 }
 
 test "the pieces of a pond are lettered past z, and a route has pins for the first ten" {

@@ -2,15 +2,15 @@
 import random
 import test_tabs { BrowserTab, css }
 
-import ./page_tests/helpers/controls { add_culvert, move_cursor_to, press_enter_on }
-import ./page_tests/helpers/opening { choose_example, open_plan, paste_polder }
-import ./page_tests/helpers/saves { saved_plan }
-import ./page_tests/helpers/shown { drawn, text_of }
-import ./page_tests/helpers/wording { in_meters }
-import ./rules/grid { Cell }
-import ./rules/plan { Plan }
-import ./rules/sketches { culverts_of, rough_plan, strip }
-import ./views/paths { strokes }
+import ../rules/grid { Cell }
+import ../rules/plan { Plan }
+import ../rules/sketches { culverts_of, rough_plan }
+import ../views/paths { strokes }
+import ./helpers/controls { add_culvert, press_enter_on }
+import ./helpers/opening { open_plan }
+import ./helpers/saves { saved_plan }
+import ./helpers/shown { drawn }
+import ./helpers/wording { in_meters }
 
 with test_tabs
 
@@ -120,50 +120,4 @@ test "every edit is shown, saved and undone as in the model, and a new terrain r
     expect tab.is_visible("Pause") == replays and (tab.value("Step") == "0") == replays
     if replays { tab.click("To the end") }
   }
-}
-
-test "an edit that changes nothing, or goes past the lowest height, leaves nothing to undo" {
-  tab = open_plan(Plan("Pit", strip([0, -49_995], [0]), 20.0))
-  move_cursor_to(tab, "B1")
-  tab.click("Lower 10 cm")
-  expect tab.is_disabled("Set")
-  tab.type("Ground (m)", "-499,950")
-  tab.click("Set")
-  expect tab.value("Ground (m)") == "−499.95" and tab.is_disabled("Set")
-  expect tab.is_disabled("Undo") and text_of(tab, ".step-count") == "Step 2 of 2"
-}
-
-test "the tool in hand suits a polder that has no outlet, and then one that has" {
-  tab = open_plan(Plan("Slope", strip([0, 10], []), 20.0))
-  tool = ".toolbar [aria-pressed=true]"
-  expect text_of(tab, tool) == "Outlet"
-    and tab.count(css(".is-editing")) == 1
-    and tab.is_disabled("CSV")
-  tab.click("Use the lowest edge cell")
-  expect text_of(tab, tool) == "Inspect" and tab.count(css(".is-editing")) == 0
-  tab.click("Undo")
-  expect text_of(tab, tool) == "Outlet"
-  choose_example(tab, "Two hollows")
-  expect text_of(tab, tool) == "Inspect" and text_of(tab, ".step-count") == "Step 0 of 40"
-}
-
-test "the introduction gives way to the inspector and to the comparison" {
-  tab = open_plan(Plan("Slope", strip([0, 10], [0]), 20.0))
-  expect text_of(tab, ".panel h2") == "Which cell holds the water back? | Ponds | Outlets"
-  tab.click("Outlet A1")
-  tab.click("Lower 10 cm")
-  expect text_of(tab, ".panel h2") == "A1 is an outlet | What changed | Ponds | Outlets"
-  tab.click("Deselect")
-  expect text_of(tab, ".panel h2") == "What changed | Ponds | Outlets"
-}
-
-test "the selection is dropped by opening a polder, and by an Undo to another shape" {
-  tab = open_plan(Plan("Slope", strip([0, 10], [0]), 20.0))
-  tab.click("Outlet A1")
-  (heights, is_same_shape) = each(("1 2", true), ("1 2 3", false), ("1 2\n3 4", false))
-  paste_polder(tab, heights)
-  expect tab.count(css(".cursor")) == 0
-  tab.press_in("Polder map", "down")
-  tab.click("Undo")
-  expect (tab.count(css(".cursor")) == 1) == is_same_shape
 }

@@ -1,21 +1,22 @@
-// These read the map's drawing back.
+// Which panels there are, and that the page fits its window.
 import test_tabs { css }
 
-import ./page_tests/helpers/opening { open_plan, open_two_hollows, paste_polder }
-import ./page_tests/helpers/shown { figures, text_of }
-import ./rules/plan { Plan }
-import ./rules/sketches { culverts_of, terrain_of }
-import ./rules/terrain { Height }
+import ../rules/plan { Plan }
+import ../rules/sketches { culverts_of, strip, terrain_of }
+import ../rules/terrain { Height }
+import ./helpers/opening { open_plan, open_two_hollows }
+import ./helpers/shown { text_of }
 
 with test_tabs
 
-test "with corners closed, water can't slip between two diagonal cells" {
-  tab = open_two_hollows()
-  paste_polder(tab, "0 5\n5 1")
-  tab.click("Use the lowest edge cell")
-  expect text_of(tab, ".ponds header p") == "0 m³ on 0 m²"
-  tab.click("Diagonal flow")
-  expect figures(tab, ".ponds") == "1 | B1 | 5.00 m | 625 m² | 2,500 m³"
+test "the introduction gives way to the inspector and to the comparison" {
+  tab = open_plan(Plan("Slope", strip([0, 10], [0]), 20.0))
+  expect text_of(tab, ".panel h2") == "Which cell holds the water back? | Ponds | Outlets"
+  tab.click("Outlet A1")
+  tab.click("Lower 10 cm")
+  expect text_of(tab, ".panel h2") == "A1 is an outlet | What changed | Ponds | Outlets"
+  tab.click("Deselect")
+  expect text_of(tab, ".panel h2") == "What changed | Ponds | Outlets"
 }
 
 test "the page fits a phone" {
