@@ -1,15 +1,25 @@
-// These compare the panels and the downloads with the study that's proved, on rough polders.
+// The tables of ponds and of outlets. On rough polders, they're compared with the study that's
+// proved.
 import test_tabs { BrowserTab, css, wait }
 
-import ./page_tests/helpers/controls { add_culvert }
-import ./page_tests/helpers/opening { open_pasted, open_plan }
-import ./page_tests/helpers/shown { figures, text_of }
-import ./page_tests/helpers/wording { in_cubic_meters, in_meters, in_square_meters }
-import ./rules/plan { Plan }
-import ./rules/sketches { furrows, rough_plan, strip, studied }
-import ./rules/ties { tied_with }
+import ../rules/plan { Plan }
+import ../rules/sketches { furrows, rough_plan, strip, studied }
+import ../rules/ties { tied_with }
+import ./helpers/controls { add_culvert }
+import ./helpers/opening { open_pasted, open_plan, open_two_hollows }
+import ./helpers/shown { figures, text_of }
+import ./helpers/wording { in_cubic_meters, in_meters, in_square_meters }
 
 with test_tabs
+
+test "the tables have each pond and outlet" {
+  tab = open_two_hollows()
+  expect figures(tab, ".ponds")
+    == "1 | C4 | −0.80 m | 500 m² | 220 m³ | 2 | F2 | −0.50 m | 300 m² | 150 m³"
+  expect text_of(tab, ".ponds header p") == "370 m³ on 800 m²"
+  expect figures(tab, ".outlets") == "A3 | −2.00 m | 4,000 m²"
+  expect text_of(tab, ".outlets header p") == "4,000 m² drained, of 4,000 m²"
+}
 
 const page_size_choice = ".ponds select:not(#puddle-depth)"
 
@@ -107,52 +117,6 @@ test "the table of outlets has each one's height, area and color" {
   }
 }
 
-fn change_row(name: Str, before: Int, after: Int, write: fn(Int) -> Text) -> Text {
-  sign = if after > before { "+" } else { "" }
-  "{name} | {write(before)} | {write(after)} | {sign}{write(after - before)}"
-}
-
-test "the comparison has every change, the earth that's been moved and the right verdict" {
-  plan = rough_plan(each(0..12))
-  (tab, study, grid) = (open_plan(plan), studied(plan), plan.survey.grid)
-  ponds = study.changes.map(
-    row => change_row("{row.name} {row.fate.name}", row.before, row.after, in_cubic_meters)
-  )
-  outlets = study.area_changes()
-    .map(row => change_row(grid.name_of(row.outlet), row.before, row.after, in_square_meters))
-  expect figures(tab, ".pond-changes") == ponds.join(" | ")
-  expect figures(tab, ".outlet-changes") == outlets.join(" | ")
-  expect text_of(tab, ".pond-changes th") == "Pond | Before | After | Change"
-  expect tab.is_visible("Each outlet drains as much land as before.") == outlets.is_empty()
-
-  rises = plan.survey.cells().map(cell => Int(plan.ground[cell]) - plan.survey.ground[cell])
-  dug = in_cubic_meters(-rises.filter(rise => rise < 0).sum())
-  added = in_cubic_meters(rises.filter(rise => rise > 0).sum())
-  expect text_of(tab, ".comparison header p")
-    == "{rises.count(rise => rise != 0)} cells, {dug} dug, {added} added"
-
-  (before, after) = (study.before.volume(), study.after.volume())
-  (look, word) = if after < before {
-    (".success:not(.danger)", "less")
-  } else {
-    (".danger:not(.success)", "more")
-  }
-
-  expect text_of(tab, ".verdict {look}") == "{in_cubic_meters((after - before).abs())} {word} water"
-  expect text_of(tab, ".verdict span") == "{in_cubic_meters(before)} → {in_cubic_meters(after)}"
-}
-
-test "earthworks that leave as much water are called neither good nor bad" {
-  level = Plan("Strip", strip([0, 30, 10, 50], [0]), 20.0)
-  tab = open_plan(Plan { ..level, ground: [0, 30, 10, 60] })
-  expect text_of(tab, ".comparison header p, .verdict strong")
-    == "1 cell, 40 m³ added | Just as much water"
-  expect tab.count(css(".verdict .success, .verdict .danger, .pond-changes")) == 0
-  sunk = open_plan(Plan { ..level, ground: [0, 20, 0, 50] })
-  expect text_of(sunk, ".comparison header p") == "2 cells, 80 m³ dug"
-  expect figures(sunk, ".pond-changes") == "1 reshaped | 80 m³ | 80 m³ | 0 m³"
-}
-
 test "the bar of shares is divided as the land is" {
   plan = rough_plan(9)
   tab = open_plan(plan)
@@ -174,20 +138,4 @@ test "the ponds can be sorted either way, and a row still leads to its own gap" 
   tab.click("Pond 3")
   wait(1s)
   expect tab.is_visible("Step 4 of 9") and text_of(tab, ".inspector h2") == "Pond 3 spills at D1"
-}
-
-test "the pieces of a pond are lettered past z, and a route has pins for the first ten" {
-  stairs = List
-    .filled_by(27, at => F64(at + 1) / 10.0)
-    .map(sill => "{sill.to_fixed(2)} {(sill - 0.01).to_fixed(2)}")
-  tab = open_pasted("3.00 {stairs.join(" ")}")
-  tab.type("Ground (m)", "0")
-  tab.click("Set")
-  expect figures(tab, ".pond-changes") == "1 split | 8,667 m³ | 27 m³ | −8,640 m³"
-  names_and_gaps = ".ponds td:nth-child(-n + 2)"
-  expect text_of(tab, names_and_gaps).starts_with("1a | B1 | ")
-  tab.click("Next page")
-  expect text_of(tab, names_and_gaps) == "1z | AZ1 | 1aa | BB1"
-  tab.click("Pond 1aa")
-  expect tab.texts(css(".route .gap-pin")).join(" ") == "1a 1b 1c 1d 1e 1f 1g 1h 1i 1j"
 }
