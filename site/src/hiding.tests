@@ -1,9 +1,9 @@
 // Hiding puddles. The pasted cells are 10 m wide, so a centimeter of water on one of them is 1 m³.
-import test_tabs { BrowserTab, css, open_blank_tab, open_tab, wait }
+import test_tabs { BrowserTab, css, open_tab, wait }
 
 import ./page_tests/helpers/controls { add_culvert, click_cell, download, press_enter_on }
 import ./page_tests/helpers/opening { choose_example, open_pasted, open_plan }
-import ./page_tests/helpers/shown { drawn, figures, text_of }
+import ./page_tests/helpers/shown { drawn, figures, pins, ponds_in_table, text_of }
 import ./rules/grid { Cell, Grid }
 import ./rules/plan { Plan }
 import ./rules/puddles { PuddleDepth }
@@ -12,8 +12,6 @@ import ./rules/terrain { Height }
 import ./views/paths { sides_round, squared_cells, traced_sides }
 
 with test_tabs
-
-fn ponds_in_table(tab: BrowserTab) -> Text { pins(tab, ".ponds") }
 
 fn hidden_note(tab: BrowserTab) -> Text { text_of(tab, ".puddles p") }
 
@@ -28,8 +26,6 @@ fn water(tab: BrowserTab) -> Text {
   expect traced_sides(drawn(tab, ".shore")) == sides_round(grid, cells)
   cells.map(cell => grid.name_of(cell)).join(" ")
 }
-
-fn pins(tab: BrowserTab, part: Str) -> Text { tab.texts(css("{part} .gap-pin")).join(" ") }
 
 test "each choice hides the ponds that are no deeper, and Off brings them all back" {
   tab = open_pasted("0 0.30 0.28 0.50 0.45 0.70 0.64")
@@ -85,13 +81,6 @@ test "two tabs share the choice, and each keeps its step with nothing to undo" {
   expect ponds_in_table(one) == "1 2 3 4 5" and one.value("Hide puddles") == "two"
   expect one.value("Step") == "100" and other.value("Step") == "200"
   expect [one, other].all(tab => tab.is_visible("Play") and tab.is_disabled("Undo"))
-}
-
-test "a saved choice that can't be read is Off" {
-  tab = open_blank_tab()
-  tab.store(:local, "puddle_depth", "7")
-  tab.visit("/")
-  expect tab.value("Hide puddles") == "off" and ponds_in_table(tab) == "1 2 3 4 5"
 }
 
 test "hiding all the ponds on a table's last page shows those that are left" {

@@ -3,7 +3,9 @@ import json
 import test_tabs { BrowserTab, open_blank_tab, open_tab }
 
 import ../../rules/plan { Plan }
+import ../../rules/shelf { Shelf }
 import ./controls { press_enter_on }
+import ./polders { numbered }
 
 pub fn choose_example(tab: BrowserTab, title: Str) {
   tab.click("Examples")
@@ -62,5 +64,17 @@ pub fn open_pasted(heights: Str, outlets: [Str] = ["A1"]) -> BrowserTab {
     tab.click("To the end")
   }
 
+  tab
+}
+
+// The list runs from the highest number down to P1, and needn't have the polder that's open.
+pub fn open_with_list(count: Int, open_number: Int) -> BrowserTab {
+  tab = open_blank_tab()
+  tab.store(:local, "shelf", json.encode(Shelf {
+    plans: List.filled_by(count, at => numbered(count - at)),
+  }))
+
+  tab.store(:local, "plan", json.encode(numbered(open_number)))
+  tab.visit("/")
   tab
 }

@@ -23,3 +23,8 @@ pub fn pinned_cells(tab: BrowserTab, grid: Grid, pins: Str) -> List<Cell> {
     grid.cell_at(try column.floor().to_int(), try row.floor().to_int())
   })
 }
+
+// The ponds' names that a part of the page has pins for.
+pub fn pins(tab: BrowserTab, part: Str) -> Text { tab.texts(css("{part} .gap-pin")).join(" ") }
+
+pub fn ponds_in_table(tab: BrowserTab) -> Text { pins(tab, ".ponds") }

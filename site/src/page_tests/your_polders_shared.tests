@@ -2,12 +2,12 @@
 import random
 import test_tabs { BrowserTab, css, open_tab, role }
 
-import ./examples/examples { is_example }
-import ./page_tests/helpers/controls { press_enter_on }
-import ./page_tests/helpers/opening { open_pasted }
-import ./page_tests/helpers/saves { saved_plan, saved_polders }
-import ./page_tests/helpers/shown { text_of }
-import ./page_tests/helpers/visits { Visit, work_in }
+import ../examples/examples { is_example }
+import ./helpers/controls { press_enter_on }
+import ./helpers/opening { open_pasted }
+import ./helpers/saves { saved_plan, saved_polders }
+import ./helpers/shown { text_of }
+import ./helpers/visits { Visit, work_in }
 
 with test_tabs
 

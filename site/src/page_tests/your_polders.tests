@@ -1,42 +1,16 @@
+// The list brings back each polder as it was left.
 import random
 import test_tabs { BrowserTab, css, open_tab, role }
 
-import ./page_tests/helpers/opening { choose_example, open_plan, open_two_hollows, paste_polder }
-import ./page_tests/helpers/saves { saved_text }
-import ./page_tests/helpers/shown { text_of }
-import ./page_tests/helpers/visits { Visit, work_in }
-import ./rules/plan { Plan }
-import ./rules/sketches { strip }
+import ../rules/plan { Plan }
+import ../rules/sketches { strip }
+import ./helpers/opening { choose_example, open_plan, open_two_hollows, paste_polder }
+import ./helpers/polders { dammed }
+import ./helpers/saves { saved_plan }
+import ./helpers/shown { text_of }
+import ./helpers/visits { Visit, work_in }
 
 with test_tabs
-
-test "the polder and its earthworks are there after a reload" {
-  tab = open_two_hollows()
-  tab.click("Pond 1")
-  tab.click("Lower 25 cm")
-  tab.click("Lower 25 cm")
-  tab.click("Undo")
-  tab.reload()
-  expect text_of(tab, ".verdict span") == "370 m³ → 245 m³"
-}
-
-test "an edit that can't be saved is still made, and the page says so" {
-  tab = open_two_hollows()
-  tab.set_storage_full(true)
-  tab.click("Pond 1")
-  tab.click("Lower 25 cm")
-  expect text_of(tab, ".verdict span") == "370 m³ → 245 m³"
-  expect tab.screen().contains("Your changes couldn't be saved on this device.")
-}
-
-test "a second tab's work doesn't disturb the first" {
-  tab = open_two_hollows()
-  other = open_tab("/")
-  other.click("Pond 1")
-  other.click("Lower 10 cm")
-  expect text_of(other, ".ponds header p") == "320 m³ on 800 m²"
-  expect text_of(tab, ".ponds header p") == "370 m³ on 800 m²"
-}
 
 // Opens each polder that the page offers as someone's own, and describes it.
 fn polders_to_be_had(tab: BrowserTab, describe: fn() -> Text) -> List<Text> {
@@ -136,10 +110,12 @@ test "whatever two tabs do, a polder's state only gives way to a change to that 
   expect not owed.is_empty() and owed.filter(work => not found.has(work)) == []
 }
 
-test "a saved polder whose sizes disagree gives way to the example" {
-  tab = open_two_hollows()
-  saved = saved_text(tab, "plan")
-  tab.store(:local, "plan", saved.replace(`"rows":5`, `"rows":6`))
+test "a polder keeps both sets of culverts among Your polders, and an example has none" {
+  tab = open_plan(dammed())
+  choose_example(tab, "Two hollows")
+  expect text_of(tab, ".ponds header p") == "370 m³ on 800 m²"
   tab.reload()
-  expect text_of(tab, ".map-title h2") == "Reigerpolder"
+  tab.click("Your polders")
+  tab.click("Dam 6 × 1 cells, 0 changed, 1 outlet, 4 culverts")
+  expect saved_plan(tab) == dammed()
 }

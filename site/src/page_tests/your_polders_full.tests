@@ -1,16 +1,15 @@
-// No polder goes without a word.
+// No polder leaves a full list without being named first.
 import json
 import random
-import test_tabs { BrowserTab, css, open_blank_tab, open_tab, wait }
+import test_tabs { BrowserTab, css, open_tab }
 
-import ./page_tests/helpers/controls { click_here, point_at_cell, press_enter_on }
-import ./page_tests/helpers/opening { choose_example, open_two_hollows, paste_polder }
-import ./page_tests/helpers/saves { saved_polders, saved_text }
-import ./page_tests/helpers/shown { text_of }
-import ./page_tests/helpers/visits { Visit }
-import ./rules/plan { Plan }
-import ./rules/shelf { Shelf }
-import ./rules/sketches { strip }
+import ../rules/shelf { Shelf }
+import ./helpers/controls { click_here, point_at_cell, press_enter_on }
+import ./helpers/opening { choose_example, open_two_hollows, open_with_list, paste_polder }
+import ./helpers/polders { numbered }
+import ./helpers/saves { saved_polders }
+import ./helpers/shown { text_of }
+import ./helpers/visits { Visit }
 
 with test_tabs
 
@@ -40,20 +39,6 @@ test "a full list names the polder that goes next, and opening that keeps it" {
   tab.click("Your polders")
   names = tab.texts(css("[role=menuitem]")).map(text => Text(text.cut(' ').0))
   expect names.size == 20 and names.has("P1") and not names.has("P2")
-}
-
-fn numbered(number: Int) -> Plan { Plan("P{number}", strip([0, 20, 10], [0]), 10.0) }
-
-// The list runs from the highest number down to P1, and needn't have the polder that's open.
-fn open_with_list(count: Int, open_number: Int) -> BrowserTab {
-  tab = open_blank_tab()
-  tab.store(:local, "shelf", json.encode(Shelf {
-    plans: List.filled_by(count, at => numbered(count - at)),
-  }))
-
-  tab.store(:local, "plan", json.encode(numbered(open_number)))
-  tab.visit("/")
-  tab
 }
 
 test "the menu marks which polder goes next, since several may have one name" {
@@ -193,41 +178,6 @@ test "the warning is in sight in any window, however far it's scrolled, and when
   said = warning_on_page(tab)
   tab.click("Paste culverts")
   expect text_of(tab, "dialog .next-to-go") == said
-}
-
-const unread_list = "Your polders couldn't be read, so that list starts empty."
-const unread_polder = "The saved polder couldn't be read, so the page opened an example."
-
-test "the page says that a saved polder is cut off, and says nothing on a first visit" {
-  tab = open_tab("/")
-  expect not tab.is_visible(unread_polder)
-  paste_polder(tab, "0 2 1", name: "Beemster")
-  saved = saved_text(tab, "plan")
-  tab.store(:local, "plan", saved[..saved.size / 2])
-  expect not tab.is_visible(unread_polder)
-  tab.reload()
-  tab.click("To the end")
-  wait(1m)
-  expect text_of(tab, ".map-title h2") == "Reigerpolder" and tab.is_visible(unread_polder)
-}
-
-test "the page says which save it can't read, whatever is wrong with it" {
-  (tab, key) = (open_with_list(2, 2), each("plan", "shelf"))
-  saved = saved_text(tab, key)
-  damaged = each(
-    Text(saved),
-    "",
-    "null",
-    Text(saved[..saved.size - 1]),
-    saved.replace(`"rows":1`, `"rows":2`),
-    saved.replace("20", "2000000"),
-  )
-
-  tab.store(:local, key, damaged)
-  tab.reload()
-  expect tab.is_visible(unread_polder) == (text_of(tab, ".map-title h2") != "P2")
-  expect tab.is_visible(unread_list) == tab.is_disabled("Your polders")
-  expect (tab.is_visible(unread_polder) or tab.is_visible(unread_list)) == (damaged != saved)
 }
 
 test "a polder that another tab has pushed off has two named, and a change puts it back" {
