@@ -1,13 +1,13 @@
 // Pasting a list of culverts.
 import test_tabs { BrowserTab, css, open_tab }
 
-import ./page_tests/helpers/controls { download, toggle_dutch_separators }
-import ./page_tests/helpers/opening { open_plan }
-import ./page_tests/helpers/shown { drawn, figures, text_of }
-import ./rules/grid { Grid }
-import ./rules/plan { Plan }
-import ./rules/sketches { terrain_of }
-import ./rules/terrain { Height }
+import ../rules/grid { Grid }
+import ../rules/plan { Plan }
+import ../rules/sketches { terrain_of }
+import ../rules/terrain { Height }
+import ./helpers/controls { download, toggle_dutch_separators }
+import ./helpers/opening { open_plan }
+import ./helpers/shown { drawn, figures, text_of }
 
 with test_tabs
 

@@ -1,10 +1,10 @@
-// Culverts, as earthworks that are listed, compared and saved.
-import test_tabs { css, open_tab }
+// What culverts do to the ponds and the outlets, and the table of culverts.
+import test_tabs { css, open_tab, wait }
 
-import ./page_tests/helpers/controls { add_culvert, download }
-import ./page_tests/helpers/opening { open_pasted, open_plan }
-import ./page_tests/helpers/polders { dammed }
-import ./page_tests/helpers/shown { figures, text_of }
+import ./helpers/controls { add_culvert, download, press_enter_on }
+import ./helpers/opening { open_pasted, open_plan }
+import ./helpers/polders { dammed }
+import ./helpers/shown { figures, text_of }
 
 with test_tabs
 
@@ -99,4 +99,33 @@ test "with no outlet every culvert is unused, and can still be removed" {
   expect figures(tab, ".culverts") == "A1 | C1 | unused | B1 | D1 | unused"
   tab.click("Remove A1 to C1")
   expect figures(tab, ".culverts") == "B1 | D1 | unused"
+}
+
+test "a gap can be tied through a culvert, and the dam isn't dug with it" {
+  tab = open_pasted("0 0.4 1.0 0.4 0.1")
+  add_culvert(tab, "B1", "D1")
+  expect figures(tab, ".pond-changes") == "1 smaller | 150 m³ | 30 m³ | −120 m³"
+  tab.click("To the end")
+  tab.click("Inspect")
+  press_enter_on(tab, "E1")
+  wait(1s)
+  expect tab.is_visible("Step 3 of 5")
+    and figures(tab, ".ponds") == "1 | D1 tied | 0.40 m | 100 m² | 30 m³"
+  expect text_of(tab, ".ties p").ends_with("It's tied with B1, which holds the same level.")
+  tab.click("Lower them together by 10 cm")
+  expect figures(tab, ".ponds") == "1 | D1 tied | 0.30 m | 100 m² | 20 m³"
+  expect text_of(tab, ".heights text") == "0.00 | 0.30 | 1.00 | 0.30 | 0.10"
+  tab.click("Restore the ground")
+  add_culvert(tab, "B1", "E1")
+  expect figures(tab, ".ponds") == "1 | B1 | 0.40 m | 100 m² | 30 m³"
+}
+
+test "a culvert can make one pond of two" {
+  tab = open_pasted("0 0.5 0.2 1.0 0.1")
+  expect figures(tab, ".ponds")
+    == "1 | D1 | 1.00 m | 100 m² | 90 m³ | 2 | B1 | 0.50 m | 100 m² | 30 m³"
+  add_culvert(tab, "C1", "E1")
+  expect figures(tab, ".ponds") == "1 | B1 | 0.50 m | 200 m² | 70 m³"
+  expect figures(tab, ".pond-changes") == "1 + 2 merged | 120 m³ | 70 m³ | −50 m³"
+  expect download(tab, "Water depths") == "0.00,0.00,0.30,0.00,0.40\n"
 }

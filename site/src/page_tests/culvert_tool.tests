@@ -1,12 +1,12 @@
-// The Culvert tool.
-import test_tabs { BrowserTab, css, open_tab, wait }
+// Adding a culvert with two clicks.
+import test_tabs { BrowserTab, css, open_tab }
 
-import ./page_tests/helpers/controls { add_culvert, click_cell, download, press_enter_on }
-import ./page_tests/helpers/opening { choose_example, open_pasted, open_plan, paste_polder }
-import ./page_tests/helpers/shown { drawn, figures, text_of }
-import ./rules/plan { Plan }
-import ./rules/sketches { strip, terrain_of, with_culverts }
-import ./rules/terrain { Height }
+import ../rules/plan { Plan }
+import ../rules/sketches { strip, terrain_of, with_culverts }
+import ../rules/terrain { Height }
+import ./helpers/controls { add_culvert, click_cell, press_enter_on }
+import ./helpers/opening { choose_example, open_plan, paste_polder }
+import ./helpers/shown { drawn, text_of }
 
 with test_tabs
 
@@ -81,33 +81,4 @@ test "the tool skips a pair that's there, and refuses a 201st" {
   add_culvert(tab, "A1", "D1")
   expect tab.is_visible("A polder can have up to 200 culverts, and A1 to D1 would be one more.")
   expect tab.is_disabled("Undo")
-}
-
-test "a gap can be tied through a culvert, and the dam isn't dug with it" {
-  tab = open_pasted("0 0.4 1.0 0.4 0.1")
-  add_culvert(tab, "B1", "D1")
-  expect figures(tab, ".pond-changes") == "1 smaller | 150 m³ | 30 m³ | −120 m³"
-  tab.click("To the end")
-  tab.click("Inspect")
-  press_enter_on(tab, "E1")
-  wait(1s)
-  expect tab.is_visible("Step 3 of 5")
-    and figures(tab, ".ponds") == "1 | D1 tied | 0.40 m | 100 m² | 30 m³"
-  expect text_of(tab, ".ties p").ends_with("It's tied with B1, which holds the same level.")
-  tab.click("Lower them together by 10 cm")
-  expect figures(tab, ".ponds") == "1 | D1 tied | 0.30 m | 100 m² | 20 m³"
-  expect text_of(tab, ".heights text") == "0.00 | 0.30 | 1.00 | 0.30 | 0.10"
-  tab.click("Restore the ground")
-  add_culvert(tab, "B1", "E1")
-  expect figures(tab, ".ponds") == "1 | B1 | 0.40 m | 100 m² | 30 m³"
-}
-
-test "a culvert can make one pond of two" {
-  tab = open_pasted("0 0.5 0.2 1.0 0.1")
-  expect figures(tab, ".ponds")
-    == "1 | D1 | 1.00 m | 100 m² | 90 m³ | 2 | B1 | 0.50 m | 100 m² | 30 m³"
-  add_culvert(tab, "C1", "E1")
-  expect figures(tab, ".ponds") == "1 | B1 | 0.50 m | 200 m² | 70 m³"
-  expect figures(tab, ".pond-changes") == "1 + 2 merged | 120 m³ | 70 m³ | −50 m³"
-  expect download(tab, "Water depths") == "0.00,0.00,0.30,0.00,0.40\n"
 }
