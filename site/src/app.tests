@@ -1,3 +1,4 @@
+// The whole page at once. The tests of each feature are in page_tests/.
 import test_tabs
 
 import ./page_tests/helpers/opening { open_two_hollows }

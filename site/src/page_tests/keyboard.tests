@@ -1,7 +1,8 @@
+// The shortcuts, the map's cursor and the help.
 import test_tabs { BoundingBox, css, open_tab, wait }
 
-import ./page_tests/helpers/opening { choose_example, open_two_hollows }
-import ./page_tests/helpers/shown { text_of }
+import ./helpers/opening { choose_example, open_two_hollows }
+import ./helpers/shown { text_of }
 
 with test_tabs
 

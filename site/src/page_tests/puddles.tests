@@ -1,15 +1,15 @@
-// Hiding puddles. The pasted cells are 10 m wide, so a centimeter of water on one of them is 1 m³.
+// Hiding puddles.
 import test_tabs { BrowserTab, css, open_tab, wait }
 
-import ./page_tests/helpers/controls { add_culvert, click_cell, download, press_enter_on }
-import ./page_tests/helpers/opening { choose_example, open_pasted, open_plan }
-import ./page_tests/helpers/shown { drawn, figures, pins, ponds_in_table, text_of }
-import ./rules/grid { Cell, Grid }
-import ./rules/plan { Plan }
-import ./rules/puddles { PuddleDepth }
-import ./rules/sketches { furrows, noisy_plan, strip, studied, terrain_of }
-import ./rules/terrain { Height }
-import ./views/paths { sides_round, squared_cells, traced_sides }
+import ../rules/grid { Cell, Grid }
+import ../rules/plan { Plan }
+import ../rules/puddles { PuddleDepth }
+import ../rules/sketches { furrows, noisy_plan, strip, studied, terrain_of }
+import ../rules/terrain { Height }
+import ../views/paths { sides_round, squared_cells, traced_sides }
+import ./helpers/controls { add_culvert, click_cell, download, press_enter_on }
+import ./helpers/opening { choose_example, open_pasted, open_plan }
+import ./helpers/shown { drawn, figures, pins, ponds_in_table, text_of }
 
 with test_tabs
 

@@ -1,8 +1,9 @@
+// Pasting a grid of heights, or opening a file of them.
 import test_tabs { css }
 
-import ./page_tests/helpers/controls { click_cell }
-import ./page_tests/helpers/opening { open_two_hollows }
-import ./page_tests/helpers/shown { drawn, figures, text_of }
+import ./helpers/controls { click_cell }
+import ./helpers/opening { open_two_hollows }
+import ./helpers/shown { drawn, figures, text_of }
 
 with test_tabs
 
