@@ -2,6 +2,7 @@
 import random
 import test_tabs { BrowserTab, css }
 
+import ../rules/area_changes
 import ../rules/plan { Plan }
 import ../rules/sketches { rough_plan, strip, studied, terrain_of }
 import ../rules/terrain { CellWidth, Height }
@@ -47,7 +48,7 @@ test "the comparison has every change, the earth that's been moved and the right
   ponds = study.changes.map(
     row => change_row("{row.name} {row.fate.name}", row.before, row.after, in_cubic_meters)
   )
-  outlets = study.area_changes()
+  outlets = area_changes.find(study)
     .map(row => change_row(grid.name_of(row.outlet), row.before, row.after, in_square_meters))
   expect figures(tab, ".pond-changes") == ponds.join(" | ")
   expect figures(tab, ".outlet-changes") == outlets.join(" | ")

@@ -3,8 +3,9 @@ import json { Json }
 
 import ./grid { Cell }
 import ./outcome { Outcome }
+import ./pond_changes { PondChange }
 import ./ponds { water_on }
-import ./study { PondChange, Study }
+import ./study { Study }
 
 // How deep a puddle can be. Every pond is at least 1 cm deep, so with `off` there are none.
 pub table PuddleDepth | label: Str | centimeters: Int {

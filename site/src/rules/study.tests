@@ -1,3 +1,4 @@
+import ./pond_changes { Fate }
 import ./ponds { Pond }
 import ./sketches { Sketch, piped_plan, rough_plan, strip, studied }
 import ./terrain { Height }

@@ -2,6 +2,7 @@
 import fields
 import extra/data_table { column }
 
+import ../rules/area_changes
 import ../rules/puddles { shown_changes }
 import ../rules/study { Study }
 import ../state/bench
@@ -18,7 +19,7 @@ pub view Comparison(study: Study) {
     after: change.after,
   })
 
-  outlets = study.area_changes().map(change => Row {
+  outlets = area_changes.find(study).map(change => Row {
     name: polder.grid.name_of(change.outlet),
     before: change.before,
     after: change.after,
