@@ -45,11 +45,15 @@ fn change_row(name: Str, before: Int, after: Int, write: fn(Int) -> Text) -> Tex
 test "the comparison has every change, the earth that's been moved and the right verdict" {
   plan = rough_plan(each(0..12))
   (tab, study, grid) = (open_plan(plan), studied(plan), plan.survey.grid)
-  ponds = study.changes.map(
-    row => change_row("{row.name} {row.fate.name}", row.before, row.after, in_cubic_meters)
-  )
-  outlets = area_changes.find(study)
-    .map(row => change_row(grid.name_of(row.outlet), row.before, row.after, in_square_meters))
+  ponds = study.changes.map(row => {
+    name = "{row.name} {row.fate.name}"
+    change_row(name, row.family.volume_before, row.family.volume_after, in_cubic_meters)
+  })
+
+  outlets = area_changes.find(study).map(row => {
+    change_row(grid.name_of(row.outlet), row.area_before, row.area_after, in_square_meters)
+  })
+
   expect figures(tab, ".pond-changes") == ponds.join(" | ")
   expect figures(tab, ".outlet-changes") == outlets.join(" | ")
   expect text_of(tab, ".pond-changes th") == "Pond | Before | After | Change"

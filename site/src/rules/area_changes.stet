@@ -4,15 +4,15 @@ import ./grid { Cell }
 import ./study { Study }
 
 // How many cells an outlet drained, and how many it drains now.
-pub data AreaChange { outlet: Cell, before: Int, after: Int }
+pub data AreaChange { outlet: Cell, area_before: Int, area_after: Int }
 
 pub fn find(study: Study) -> List<AreaChange> {
   // A row has one outlet's own area in each flood, and the two differ.
   claim every change in result {
     study.after.flood.terrain.is_outlet.get(change.outlet) == true
-      and change.before == area_of(study.before.flood, change.outlet)
-      and change.after == area_of(study.after.flood, change.outlet)
-      and change.before != change.after
+      and change.area_before == area_of(study.before.flood, change.outlet)
+      and change.area_after == area_of(study.after.flood, change.outlet)
+      and change.area_before != change.area_after
   }
 
   // Each outlet whose area has changed has just one row.
@@ -25,12 +25,12 @@ pub fn find(study: Study) -> List<AreaChange> {
   claim every i in 1..result.size { result[i - 1].outlet < result[i].outlet }
 
   // Whatever land one outlet loses, others gain.
-  claim result.sum(change => change.after - change.before) == 0
+  claim result.sum(change => change.area_after - change.area_before) == 0
 
   proof catchments_line_up(study)
   var changes = List<AreaChange>()
   for index, now in study.after.catchments {
-    invariant changes.sum(change => change.after - change.before)
+    invariant changes.sum(change => change.area_after - change.area_before)
       == study.after.catchments[..index].sum(done => done.area)
         - study.before.catchments[..index].sum(done => done.area)
     invariant every change in changes {
@@ -44,9 +44,9 @@ pub fn find(study: Study) -> List<AreaChange> {
         or (any change in changes { change.outlet == study.after.catchments[done].outlet })
     }
 
-    before = study.before.catchments[index].area
-    if before != now.area {
-      changes.push(AreaChange { outlet: now.outlet, before, after: now.area })
+    area_before = study.before.catchments[index].area
+    if area_before != now.area {
+      changes.push(AreaChange { outlet: now.outlet, area_before, area_after: now.area })
     }
   }
 

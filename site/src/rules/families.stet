@@ -3,10 +3,10 @@
 // covered the same ground.
 import ./ponds { Pond }
 
-// `before` and `after` are places in the two lists of ponds.
+// Its ponds are given by their places in the two lists of ponds.
 pub data Family {
-  before: List<Int> = [],
-  after: List<Int> = [],
+  places_before: List<Int> = [],
+  places_after: List<Int> = [],
   volume_before: Int = 0,
   volume_after: Int = 0,
 }
@@ -17,11 +17,11 @@ pub spec fn volume_at(ponds: [Pond], places: [Int]) -> Int {
 
 // A family has members, which are real ponds, and its volumes are theirs.
 pub spec fn Family.is_drawn_from(self, before: [Pond], after: [Pond]) -> Bool {
-  @before.size + @after.size > 0
-    and (every place in @before { 0 <= place < before.size })
-    and (every place in @after { 0 <= place < after.size })
-    and @volume_before == volume_at(before, @before)
-    and @volume_after == volume_at(after, @after)
+  @places_before.size + @places_after.size > 0
+    and (every place in @places_before { 0 <= place < before.size })
+    and (every place in @places_after { 0 <= place < after.size })
+    and @volume_before == volume_at(before, @places_before)
+    and @volume_after == volume_at(after, @places_after)
 }
 
 // Each of `overlaps` has the places of an earlier and a later pond that share a cell.
@@ -32,8 +32,13 @@ pub fn find(before: [Pond], after: [Pond], overlaps: [(Int, Int)]) -> List<Famil
   claim every family in result { family.is_drawn_from(before, after) }
 
   // Each pond is in just one family.
-  claim every place in 0..before.size { result.sum(family => family.before.count_of(place)) == 1 }
-  claim every place in 0..after.size { result.sum(family => family.after.count_of(place)) == 1 }
+  claim every place in 0..before.size {
+    result.sum(family => family.places_before.count_of(place)) == 1
+  }
+
+  claim every place in 0..after.size {
+    result.sum(family => family.places_after.count_of(place)) == 1
+  }
 
   labels = label_families(before.size, after.size, overlaps)
   var families = Map<Int, Family>()
@@ -42,16 +47,16 @@ pub fn find(before: [Pond], after: [Pond], overlaps: [(Int, Int)]) -> List<Famil
       == before[..index].sum(done => done.volume)
     invariant families.values().sum(family => family.volume_after) == 0
     invariant every _, family in families {
-      family.is_drawn_from(before, after) and family.after.is_empty()
+      family.is_drawn_from(before, after) and family.places_after.is_empty()
     }
 
     invariant every place in 0..before.size {
-      families.values().sum(family => family.before.count_of(place))
+      families.values().sum(family => family.places_before.count_of(place))
         == if place < index { 1 } else { 0 }
     }
 
     edit family = families.get_or_insert(labels[index], Family {})
-    family.before.push(index)
+    family.places_before.push(index)
     family.volume_before += pond.volume
   }
 
@@ -62,16 +67,16 @@ pub fn find(before: [Pond], after: [Pond], overlaps: [(Int, Int)]) -> List<Famil
       == after[..index].sum(done => done.volume)
     invariant every _, family in families { family.is_drawn_from(before, after) }
     invariant every place in 0..before.size {
-      families.values().sum(family => family.before.count_of(place)) == 1
+      families.values().sum(family => family.places_before.count_of(place)) == 1
     }
 
     invariant every place in 0..after.size {
-      families.values().sum(family => family.after.count_of(place))
+      families.values().sum(family => family.places_after.count_of(place))
         == if place < index { 1 } else { 0 }
     }
 
     edit family = families.get_or_insert(labels[before.size + index], Family {})
-    family.after.push(index)
+    family.places_after.push(index)
     family.volume_after += pond.volume
   }
 

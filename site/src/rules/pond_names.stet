@@ -10,11 +10,11 @@ import ./grid { column_name }
 pub fn number_families(related: [Family], earlier_count: Int) -> List<List<Int>> {
   var numbers = List<List<Int>>(), last_number = earlier_count
   for family in related {
-    if family.before.is_empty() {
+    if family.places_before.is_empty() {
       last_number += 1
       numbers.push([last_number])
     } else {
-      numbers.push(family.before.map(index => index + 1))
+      numbers.push(family.places_before.map(index => index + 1))
     }
   }
 
@@ -26,8 +26,8 @@ pub fn name_ponds(related: [Family], numbers: [List<Int>], pond_count: Int) -> L
 
   var names = List.filled(pond_count, Text())
   for at, family in related {
-    for piece, index in family.after {
-      letters = if family.after.size > 1 { piece_letters(piece) } else { "" }
+    for piece, index in family.places_after {
+      letters = if family.places_after.size > 1 { piece_letters(piece) } else { "" }
       names[index] = "{numbers[at][0]}{letters}"
     }
   }
@@ -42,14 +42,14 @@ fn piece_letters(piece: Int) -> Text { column_name(piece).lower_ascii() }
 // The later ponds' places, in the order of their names.
 pub fn list_ponds(related: [Family]) -> List<Int> {
   claim every place in result {
-    any family in related { family.after.has(place) }
+    any family in related { family.places_after.has(place) }
   }
 
   claim every place: Int {
-    result.count_of(place) == related.sum(family => family.after.count_of(place))
+    result.count_of(place) == related.sum(family => family.places_after.count_of(place))
   }
 
-  related.flat_map(family => family.after)
+  related.flat_map(family => family.places_after)
 }
 
 const most_named = 3

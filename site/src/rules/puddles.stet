@@ -81,20 +81,20 @@ pub fn shown_changes(study: Study, limit: PuddleDepth) -> List<PondChange> {
   claim if limit == :off { result == study.changes }
 
   prove every change in study.changes { has_deeper_pond(study, change, :off) } by {
-    if change.family.before.size > 0 {
-      prove not is_puddle(study.before, change.family.before[0], :off)
+    if change.family.places_before.size > 0 {
+      prove not is_puddle(study.before, change.family.places_before[0], :off)
     } else {
-      prove not is_puddle(study.after, change.family.after[0], :off)
+      prove not is_puddle(study.after, change.family.places_after[0], :off)
     }
   }
 
   study.changes.filter(change => {
-    change.family.before.any(place => not is_puddle(study.before, place, limit))
-      or change.family.after.any(place => not is_puddle(study.after, place, limit))
+    change.family.places_before.any(place => not is_puddle(study.before, place, limit))
+      or change.family.places_after.any(place => not is_puddle(study.after, place, limit))
   })
 }
 
 spec fn has_deeper_pond(study: Study, change: PondChange, limit: PuddleDepth) -> Bool {
-  change.family.before.any(place => is_deeper(study.before, place, limit))
-    or change.family.after.any(place => is_deeper(study.after, place, limit))
+  change.family.places_before.any(place => is_deeper(study.before, place, limit))
+    or change.family.places_after.any(place => is_deeper(study.after, place, limit))
 }

@@ -1,5 +1,5 @@
 import ./plan { Plan }
-import ./sketches { noisy_plan, strip, studied, with_culverts }
+import ./sketches { describe_row, noisy_plan, strip, studied, with_culverts }
 import ./terrain { Height, Terrain }
 
 fn shown_names(terrain: Terrain, limit: PuddleDepth) -> Text {
@@ -40,7 +40,7 @@ test "the ponds that are shown are those whose lowest ground is further down tha
 fn rows_at_five(before: [Height], after: [Height]) -> List<Text> {
   study = studied(Plan { ..Plan("Strip", strip(before, [0]), 10.0), ground: after })
   expect study.changes.size == 1
-  shown_changes(study, :five).map(row => "{row.name} {row.fate.name}: {row.before} to {row.after}")
+  shown_changes(study, :five).map(describe_row)
 }
 
 test "a change among puddles alone has no row" {

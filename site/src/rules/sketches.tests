@@ -1,10 +1,11 @@
-// Ways for tests to make terrains.
+// Ways for tests to make terrains, and to get their results.
 import random
 
 import ./culverts { Culverts }
 import ./flood { Flood }
 import ./grid { Cell, Grid }
 import ./plan { Plan }
+import ./pond_changes { PondChange }
 import ./study { Study }
 import ./terrain { Height, Terrain }
 
@@ -110,10 +111,14 @@ pub fn noisy_plan(seed: Int) -> Plan {
   plan
 }
 
-pub fn studied(plan: Plan) -> Study { Study.of(plan) else panic("it has no outlet") }
-
 // A strip with that many ponds, each on one cell and 2 cm deeper than the one before.
 pub fn furrows(pond_count: Int) -> Plan {
   ground = List.filled_by(2 * pond_count + 1, cell => Height(if cell % 2 == 0 { 0 } else { cell }))
   Plan("Furrows", strip(ground, [0]), 20.0)
+}
+
+pub fn studied(plan: Plan) -> Study { Study.of(plan) else panic("it has no outlet") }
+
+pub fn describe_row(row: PondChange) -> Text {
+  "{row.name} {row.fate.name}: {row.family.volume_before} to {row.family.volume_after}"
 }

@@ -4,7 +4,7 @@ import ./flood { have_same_outlets }
 import ./grid { Cell }
 import ./outcome { Outcome }
 import ./plan { Plan }
-import ./pond_changes { PondChange }
+import ./pond_changes { PondChange, net_gain }
 import ./pond_names { list_ponds, name_ponds, number_families }
 import ./ponds { all_water, water_on }
 
@@ -23,11 +23,10 @@ pub type Study {
   claim every place in @listing { 0 <= place < @after.ponds.size }
   claim every place in 0..@after.ponds.size { @listing.count_of(place) == 1 }
   // The changes account for all the water that's come or gone.
-  claim @changes.sum(change => change.after - change.before)
-    == all_water(@after.flood) - all_water(@before.flood)
+  claim net_gain(@changes) == all_water(@after.flood) - all_water(@before.flood)
   claim every change in @changes { change.has_fitting_fate() }
   // A row's figures are those of the ponds that decide whether it's hidden.
-  claim every change in @changes { change.has_own_volumes(@before, @after) }
+  claim every change in @changes { change.family.is_drawn_from(@before.ponds, @after.ponds) }
 
 pub fn Study.of(plan: Plan) -> Study? {
   // The two floods are those of the survey and of the earthworks, with the same outlets.

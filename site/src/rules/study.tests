@@ -1,6 +1,6 @@
 import ./pond_changes { Fate }
 import ./ponds { Pond }
-import ./sketches { Sketch, piped_plan, rough_plan, strip, studied }
+import ./sketches { Sketch, describe_row, piped_plan, rough_plan, strip, studied }
 import ./terrain { Height }
 
 // Compares two strips that have their outlet in the first cell.
@@ -9,9 +9,7 @@ fn compare(before: [Height], after: [Height]) -> Study {
     else panic("it has an outlet")
 }
 
-fn changes(study: Study) -> List<Text> {
-  study.changes.map(change => "{change.name} {change.fate.name}: {change.before} to {change.after}")
-}
+fn changes(study: Study) -> List<Text> { study.changes.map(describe_row) }
 
 test "a pond keeps its number when it's no longer the largest" {
   study = compare([0, 30, 10, 90, 40], [0, 30, 10, 50, 40])
@@ -52,7 +50,7 @@ test "lowering a cell never raises a level, and the changes add up" (
     expect drain.level <= study.before.flood.drains[other].level
   }
 
-  expect study.changes.sum(change => change.after - change.before)
+  expect study.changes.sum(change => change.family.volume_after - change.family.volume_before)
     == study.after.volume() - study.before.volume()
   expect Set.of(study.names).size == study.after.ponds.size and not study.names.has("")
 }

@@ -15,14 +15,14 @@ pub view Comparison(study: Study) {
   ponds = shown_changes(study, display.puddle_depth).map(change => Row {
     name: change.name,
     note: change.fate.name,
-    before: change.before,
-    after: change.after,
+    before: change.family.volume_before,
+    after: change.family.volume_after,
   })
 
   outlets = area_changes.find(study).map(change => Row {
     name: polder.grid.name_of(change.outlet),
-    before: change.before,
-    after: change.after,
+    before: change.area_before,
+    after: change.area_after,
   })
 
   <section class="panel comparison">
