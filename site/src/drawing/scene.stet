@@ -102,11 +102,8 @@ pub fn culvert_directions(outcome: Outcome, step: Int, shows_heights: Bool) -> T
   size = 5 + if shows_heights { 0 } else { max(grid.columns / 4, grid.rows / 2) }
   var path = ""
   for culvert in flood.terrain.culverts.list {
-    for (from, to) in [(culvert.first, culvert.second), (culvert.second, culvert.first)] {
-      if flood.drains[from].next == to and flood.stage_at(from, step) != :unseen {
-        path.add(shapes.arrowhead(grid, from, to, size))
-      }
-    }
+    (from, to) = flood.direction_of(culvert) else continue
+    if flood.stage_at(from, step) != :unseen { path.add(shapes.arrowhead(grid, from, to, size)) }
   }
 
   path

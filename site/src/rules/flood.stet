@@ -82,6 +82,16 @@ pub fn Flood.through_culvert(self, cell: Cell) -> Cell? {
   if Culvert.between(cell, next).fits(@terrain.grid) { next } else { none }
 }
 
+// The end of a culvert whose arrow goes through it, and then the other end. It's none if no arrow
+// uses the culvert.
+pub fn Flood.direction_of(self, culvert: Culvert) -> (Cell, Cell)? {
+  require culvert.fits(@terrain.grid)
+
+  (first, second) = (culvert.first, culvert.second)
+  if @through_culvert(first) == second { return (first, second) }
+  if @through_culvert(second) == first { (second, first) } else { none }
+}
+
 // Steps count from 1, so that step 0 is the moment before any cell is taken.
 pub fn Flood.step_of(self, cell: Cell) -> Int {
   require 0 <= cell < @size()

@@ -61,17 +61,11 @@ pub fn find(flood: Flood) -> List<Flow> {
 }
 
 fn flow_through(flood: Flood, culvert: Culvert) -> Flow {
-  proved require culvert.fits(flood.terrain.grid)
+  proved require flood.terrain.culverts.list.has(culvert)
   claim Culvert.between(result.from, result.to) == culvert and result.is_true_of(flood)
 
-  (first, second) = (culvert.first, culvert.second)
-  if flood.drains[first].next == second {
-    Flow { from: first, to: second, area: area_behind(flood, first, second) }
-  } else if flood.drains[second].next == first {
-    Flow { from: second, to: first, area: area_behind(flood, second, first) }
-  } else {
-    Flow.unused(culvert)
-  }
+  (from, to) = flood.direction_of(culvert) else return Flow.unused(culvert)
+  Flow { from, to, area: area_behind(flood, from, to) }
 }
 
 // Each cell is taken after the one that it drains to, so one pass is enough.
