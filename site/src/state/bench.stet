@@ -6,7 +6,6 @@ import ../rules/culverts { Culverts }
 import ../rules/grid { Cell }
 import ../rules/plan { Plan }
 import ../rules/ponds { Pond }
-import ../rules/puddles { shown_pond_of }
 import ../rules/terrain { Height }
 import ../rules/ties { tied_with }
 import ./display
@@ -38,7 +37,7 @@ tested claim if @first_end is some(cell) { polder.grid.has(cell) and @tool == :c
 // The cells that the selected pond's gap is tied with, unless it's a puddle.
 pub live tied_cells: List<Cell> = if results.study is some(study)
     and @selected is some(cell)
-    and shown_pond_of(study.after, cell, display.puddle_depth) is some(place) {
+    and display.pond_shown_at(study.after, cell) is some(place) {
   tied_with(study.after.flood, study.after.ponds[place].gap)
 } else {
   []
@@ -144,7 +143,7 @@ pub fn select(cell: Cell?) { @selected = cell }
 // other hollow is still just ground, so a click there doesn't skip ahead. A puddle is never on it.
 fn inspect(cell: Cell, was_selected: Cell?) {
   outcome = (results.study else return).after
-  if shown_pond_of(outcome, cell, display.puddle_depth) is none { return }
+  if display.pond_shown_at(outcome, cell) is none { return }
   flood = outcome.flood
   gap = flood.drains[cell].gap
   is_shown = flood.stage_at(cell, replay.step) != :unseen or was_selected == gap

@@ -2,7 +2,8 @@
 import storage
 
 import ../rules/grid { Cell }
-import ../rules/puddles { PuddleDepth }
+import ../rules/outcome { Outcome }
+import ../rules/puddles { PuddleDepth, shown_pond_of }
 import ./polder
 
 // A grid this small has room for its numbers without scrolling.
@@ -22,6 +23,11 @@ pub live hovered: Cell? = if @pointed_at is some(cell) and polder.grid.has(cell)
   cell
 } else {
   none
+}
+
+// The place of the pond that covers this cell or whose gap it is, unless that's hidden as a puddle.
+pub fn pond_shown_at(outcome: Outcome, cell: Cell) -> Int? {
+  shown_pond_of(outcome, cell, @puddle_depth)
 }
 
 pub fn toggle_heights() { @wants_heights = not @shows_heights }

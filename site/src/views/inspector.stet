@@ -4,7 +4,7 @@ import icons { Icon }
 import ../rules/flood { Flood }
 import ../rules/grid { Cell }
 import ../rules/ponds { Pond }
-import ../rules/puddles { shown_pond_of }
+import ../rules/puddles { is_puddle }
 import ../rules/study { Study }
 import ../rules/ties { tied_with }
 import ../state/bench
@@ -14,10 +14,10 @@ import ../words/narration { describe_far_ends, describe_ties, title_of }
 import ../words/units { meters }
 import ./buttons { IconButton }
 import ./ground_editor { GroundEditor }
-import ./side_view { SideView }
+import ./side_view { AllPins, SideView }
 
 pub view Inspector(study: Study, cell: Cell) {
-  live pond = study.after.pond_of(cell).map(place => study.after.ponds[place])
+  live place = study.after.pond_of(cell)
 
   <section class="panel inspector">
     <header>
@@ -26,8 +26,9 @@ pub view Inspector(study: Study, cell: Cell) {
     </header>
     <GroundEditor cell={cell}/>
     <FarEnds cell={cell}/>
-    if @pond is some(pond) {
-      if shown_pond_of(study.after, cell, display.puddle_depth) is none {
+    if @place is some(place) {
+      pond = study.after.ponds[place]
+      if is_puddle(study.after, place, display.puddle_depth) {
         <p class="muted">
           "This pond is hidden, as a puddle no deeper than {display.puddle_depth.label}."
         </p>
@@ -98,7 +99,7 @@ view Route(study: Study, start: Cell) {
   route = study.after.flood.route(start)
 
   <figure class="route">
-    <SideView study={study} cells={route}>
+    <SideView study={study} cells={route} pins={AllPins}>
       <Crossings flood={study.after.flood} route={route}/>
     </SideView>
     <figcaption>

@@ -4,7 +4,6 @@ import ../drawing/shapes { outline, squares }
 import ../drawing/tints
 import ../rules/grid { Cell }
 import ../rules/outcome { Outcome }
-import ../rules/puddles { shown_pond_of }
 import ../rules/terrain { Height, Terrain }
 import ../state/bench
 import ../state/display
@@ -58,7 +57,7 @@ pub view Search(outcome: Outcome, step: Int) {
 
 // The selected cell's way out, and the shore of its pond, even if that has yet to fill.
 pub view Selection(outcome: Outcome, cell: Cell) {
-  if shown_pond_of(outcome, cell, display.puddle_depth) is some(place) {
+  if display.pond_shown_at(outcome, cell) is some(place) {
     <path class="chosen-shore" d={outline(polder.grid, outcome.ponds[place].cells)}/>
   }
 

@@ -2,7 +2,7 @@ import icons { Icon }
 
 import ../drawing/scene { hue_of }
 import ../rules/grid { Cell }
-import ../rules/puddles { shown_pond_of, shown_ponds }
+import ../rules/puddles { shown_ponds }
 import ../rules/study { Study }
 import ../state/display
 import ../state/polder
@@ -19,9 +19,7 @@ pub view Pins(study: Study) {
     <Pin
       cell={catchment.outlet}
       class="outlet-pin outlet-{hue_of(study.after, catchment.outlet)}"
-      class.shares-cell={
-        shown_pond_of(study.after, catchment.outlet, display.puddle_depth) is not none
-      }
+      class.shares-cell={display.pond_shown_at(study.after, catchment.outlet) is not none}
     >
       <Icon name={icons.fan}/>
     </Pin>

@@ -6,7 +6,7 @@ import ../state/polder
 import ../state/replay { Pace }
 import ../words/narration { narrate }
 import ./buttons { IconButton }
-import ./side_view { SideView }
+import ./side_view { SideView, SpacedPins }
 
 pub view Player(study: Study) {
   <div class="player">
@@ -62,7 +62,7 @@ view Transport() {
 // The cells in the order that they're taken. A slider that can't be seen lies over the drawing.
 view Timeline(study: Study) {
   <figure class="timeline">
-    <SideView study={study} cells={study.after.flood.order}>
+    <SideView study={study} cells={study.after.flood.order} pins={SpacedPins}>
       <div
         class="still-to-come"
         style.left="{F64(replay.step) * 100.0 / F64(study.after.flood.size())}%"

@@ -9,11 +9,11 @@ import ../words/units { meters }
 // Beyond this many, the smaller ponds' numbers would only hide the drawing.
 const most_pins = 10
 
-// Draws the ground and the water along some cells. Its children lie over the drawing.
-pub view SideView(study: Study, cells: List<Cell>, children: view()) {
+// Draws the ground and the water along some cells, and `pins` draws the gaps among them. Its
+// children lie over the drawing.
+pub view SideView(study: Study, cells: List<Cell>, pins: view(List<GapPin>), children: view()) {
   live drawing = Section.through(study.after.flood, cells)
   live gaps = gaps_among(study, shown_ponds(study.after, display.puddle_depth), cells, @drawing)
-  live crowded = crowded_widths(@gaps)
 
   <div class="side-view">
     <div class="axis">
@@ -28,20 +28,30 @@ pub view SideView(study: Study, cells: List<Cell>, children: view()) {
         <path class="water" d={@drawing.water}/>
         <path class="land" d={@drawing.ground}/>
       </svg>
-      for rank, pin in @gaps key pin.name {
-        <span
-          class="gap-pin"
-          aria-hidden="true"
-          data-crowded-at={@crowded[rank].map(width => "{width}").join(" ")}
-          style.left="{pin.left}%"
-          style.top="{pin.top}%"
-        >
-          {pin.name}
-        </span>
-      }
+      pins(@gaps)
       children()
     </div>
   </div>
+}
+
+// These are all drawn, even if they overlap.
+pub view AllPins(gaps: List<GapPin>) {
+  for gap in gaps key gap.name { <NumberedGap gap={gap}/> }
+}
+
+// player.css hides each of these at the widths that it lists, but only in the timeline.
+pub view SpacedPins(gaps: List<GapPin>) {
+  live crowded = crowded_widths(gaps)
+
+  for rank, gap in gaps key gap.name {
+    <NumberedGap gap={gap} data-crowded-at={@crowded[rank].map(width => "{width}").join(" ")}/>
+  }
+}
+
+view NumberedGap(gap: GapPin, ...span) {
+  <span class="gap-pin" aria-hidden="true" style.left="{gap.left}%" style.top="{gap.top}%" ...>
+    {gap.name}
+  </span>
 }
 
 // Pins for those of the ponds whose gaps are among the cells.
