@@ -1,6 +1,6 @@
 // Polders to try the page on. All three are invented.
 import ../rules/plan { Plan }
-import ../rules/reading
+import ../rules/pasted_heights
 import ../rules/terrain { CellWidth }
 
 const reigerpolder: Str = embed "reigerpolder.txt"
@@ -27,7 +27,7 @@ pub fn is_example(plan: Plan) -> Bool {
 }
 
 fn Example.build(self, heights: Str, cell_width: CellWidth, outlets: [(Int, Int)]) -> Plan {
-  found = reading.read(heights, :meters) catch _ { panic("an example can't be read") }
+  found = pasted_heights.read(heights, :meters) catch _ { panic("an example can't be read") }
   var plan = Plan(@title, found.terrain, cell_width)
   for (column, row) in outlets {
     plan.toggle_outlet(found.terrain.grid.cell_at(column, row) else panic("no such cell"))

@@ -2,7 +2,7 @@
 import test_tabs { css }
 
 import ../rules/plan { Plan }
-import ../rules/reading
+import ../rules/pasted_heights
 import ../rules/sketches { noisy_plan, rough_plan, studied, terrain_of }
 import ../rules/ties { tied_with }
 import ../words/sheets { Sheet }
@@ -36,7 +36,7 @@ test "each download has every cell or pond, and a grid of heights can be pasted 
     ("Water depths", cells.map(cell => flood.depth(cell))),
     ("Ground, with earthworks", cells.map(cell => Int(plan.ground[cell]))),
   ] {
-    sheet = reading.read(download(tab, label), :meters).terrain
+    sheet = pasted_heights.read(download(tab, label), :meters).terrain
     expect sheet.grid.columns == grid.columns
       and sheet.ground.map(height => Int(height)) == expected
   }

@@ -1,7 +1,7 @@
 // The dialog that takes a list of culverts.
 import widgets/dialog
 
-import ../rules/pairs { BadLine, Listed }
+import ../rules/pasted_culverts { BadLine, Listed }
 import ../state/bench
 import ../state/next_to_go
 import ../state/polder
@@ -16,7 +16,9 @@ pub fn show() { @is_open = true }
 type Attempt = read(Listed) | refused(BadLine)
 
 pub view CulvertDialog() {
-  live attempt = Attempt.read(pairs.read(@text, polder.grid, polder.plan.culverts)) catch line {
+  live attempt = Attempt.read(
+    pasted_culverts.read(@text, polder.grid, polder.plan.culverts)
+  ) catch line {
     Attempt.refused(line)
   }
 

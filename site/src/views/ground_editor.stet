@@ -1,7 +1,7 @@
 import icons { Icon }
 
 import ../rules/grid { Cell }
-import ../rules/reading { read_meters }
+import ../rules/pasted_heights { read_meters }
 import ../state/bench
 import ../state/polder
 import ../words/units { bare_meters }

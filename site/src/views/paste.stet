@@ -6,7 +6,7 @@ import ../drawing/shapes { side }
 import ../drawing/tints
 import ../rules/grid { max_side }
 import ../rules/plan { Plan }
-import ../rules/reading { Problem, Reading, Unit }
+import ../rules/pasted_heights { Problem, Reading, Unit }
 import ../rules/terrain { CellWidth, Terrain }
 import ../state/bench
 import ../state/next_to_go
@@ -33,14 +33,14 @@ var warning: Warning? = none
 
 type Attempt = read(Reading) | refused(Problem)
 
-live attempt = Attempt.read(reading.read(@heights, @unit)) catch problem {
+live attempt = Attempt.read(pasted_heights.read(@heights, @unit)) catch problem {
   Attempt.refused(problem)
 }
 
 live header_width: CellWidth? = if @attempt is :read(found) { found.cell_width } else { none }
 
 live width = if @header_width is none {
-  reading.read_cell_width(@typed_width)
+  pasted_heights.read_cell_width(@typed_width)
 } else {
   @header_width
 }

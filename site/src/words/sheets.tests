@@ -1,7 +1,7 @@
 import ../rules/culverts { Culverts }
-import ../rules/pairs
+import ../rules/pasted_culverts
 import ../rules/plan { Plan }
-import ../rules/reading
+import ../rules/pasted_heights
 import ../rules/sketches { Sketch, studied, terrain_of, with_culverts }
 import ../rules/terrain { Height, Terrain }
 
@@ -11,7 +11,7 @@ fn check_pasting_back(columns: Int, ground: [Height], separators: Separators) {
   study = studied(Plan { ..Plan("Dug", survey, 10.0), ground })
   text =
     Sheet.ground.write(study, Scale { cell_width: 10.0, grid_size: ground.size }, separators, :off)
-  found = reading.read(text, :meters).terrain
+  found = pasted_heights.read(text, :meters).terrain
   expect found.grid == survey.grid and found.ground == ground
 }
 
@@ -30,7 +30,7 @@ test "the longest and the largest grids paste back, with heights that look like 
 fn check_culverts_paste_back(terrain: Terrain, separators: Separators) {
   scale = Scale { cell_width: 12.5, grid_size: terrain.size() }
   text = Sheet.culverts.write(studied(Plan("Piped", terrain, 12.5)), scale, separators, :off)
-  expect pairs.read(text, terrain.grid, Culverts()).culverts == terrain.culverts
+  expect pasted_culverts.read(text, terrain.grid, Culverts()).culverts == terrain.culverts
 }
 
 test "any culverts paste back as the same culverts" (sketch: Sketch, separators: Separators) {

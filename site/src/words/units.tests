@@ -1,4 +1,4 @@
-import ../rules/reading { read_meters }
+import ../rules/pasted_heights { read_meters }
 import ../rules/terrain { Height }
 
 test "a height that the page puts in a field can be read from it" (height: Height) {

@@ -1,6 +1,7 @@
 // Reads a pasted list of culverts, which has a pair of cell names on each line.
 import ./culverts { Culverts }
 import ./grid { Cell, Grid, column_name }
+import ./pasted_text
 
 // `culverts` has those that were there and the list's. `pair_count` includes any that were skipped.
 pub data Listed { culverts: Culverts, pair_count: Int = 0 }
@@ -10,8 +11,7 @@ pub data BadLine { number: Int, reason: Text }
 
 pub fn read(text: Str, grid: Grid, existing: Culverts) -> Listed {
   var listed = Listed { culverts: existing }
-  lines = text.replace("\u{feff}", "").replace("\r\n", "\n").replace("\r", "\n").lines()
-  for index, line in lines {
+  for index, line in pasted_text.clean(text).lines() {
     (number, columns) = (index + 1, columns_of(line))
     if columns.all(word => word.is_empty()) or is_heading(columns) { continue }
     if columns.size < 2 or columns[..2].has("") {

@@ -3,6 +3,7 @@ import csv
 import unicode
 
 import ./grid { Grid, Side, column_name, max_side }
+import ./pasted_text
 import ./terrain { CellWidth, Height, Terrain }
 
 pub table Unit | label: Str    | scale: F64 {
@@ -84,7 +85,7 @@ const header_names: List<Text> = [
 // Returns a raster's settings, and the lines from its first height to its last.
 fn split_header(text: Str) -> (Map<Text, F64>, List<Text>) {
   var header = Map<Text, F64>(), lines = List<Text>()
-  for line in text.replace("\u{feff}", "").replace("\r\n", "\n").replace("\r", "\n").lines() {
+  for line in pasted_text.clean(text).lines() {
     words = line.lower_ascii().words().list().map(word => Text(word))
     if words is [name, word] and header_names.has(name) and read_number(word) is some(number) {
       header[name] = number
