@@ -16,7 +16,7 @@ import ./views/masthead { Masthead }
 import ./views/paste { PasteDialog }
 import ./views/player { Player }
 import ./views/prompts { Introduction, NextToGo, OutletPrompt }
-import ./views/tables { Culverts, Outlets, Ponds }
+import ./views/tables { CulvertTable, OutletTable, PondTable }
 import ./views/toolbar { Toolbar }
 import ./state/results
 
@@ -65,12 +65,12 @@ view Panels() {
       }
 
       if polder.has_earthworks { <Comparison study={study}/> }
-      <Ponds study={study}/>
-      <Outlets study={study}/>
+      <PondTable study={study}/>
+      <OutletTable study={study}/>
     } else {
       <OutletPrompt/>
     }
 
-    if polder.has_culverts { <Culverts/> }
+    if polder.has_culverts { <CulvertTable/> }
   </div>
 }

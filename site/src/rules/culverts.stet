@@ -35,7 +35,7 @@ pub fn Culverts.new() -> Culverts { Culverts {} }
 
 pub fn Culverts.fit(self, grid: Grid) -> Bool { @list.all(culvert => culvert.fits(grid)) }
 
-pub fn Culverts.join(self, a: Cell, b: Cell) -> Bool { @list.has(Culvert.between(a, b)) }
+pub fn Culverts.has_between(self, a: Cell, b: Cell) -> Bool { @list.has(Culvert.between(a, b)) }
 
 // The other ends of a cell's culverts, in reading order.
 pub fn Culverts.far_ends(self, cell: Cell) -> List<Cell> {
@@ -74,7 +74,7 @@ pub fn Culverts.add(edit self, grid: Grid, a: Cell, b: Cell) {
   require grid.has(a) and grid.has(b)
 
   spec is_apart = a != b and not Grid { ..grid, joins_corners: true }.touches(a, b)
-  claim succeeds == (is_apart and (old @join(a, b) or old @list.size < 200))
+  claim succeeds == (is_apart and (old @has_between(a, b) or old @list.size < 200))
   claim if fails { identical(self, old self) }
   claim if succeeds {
     every other: Culvert {

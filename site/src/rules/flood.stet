@@ -75,7 +75,8 @@ pub fn Flood.depth(self, cell: Cell) -> Int {
 pub fn Flood.through_culvert(self, cell: Cell) -> Cell? {
   require 0 <= cell < @size()
   claim every other in 0..@size() {
-    (result == other) == (@drains[cell].next == other and @terrain.culverts.join(cell, other))
+    (result == other)
+      == (@drains[cell].next == other and @terrain.culverts.has_between(cell, other))
   }
 
   next = try @drains[cell].next

@@ -53,13 +53,13 @@ pub fn Plan.set_height(edit self, cell: Cell, height: Height) {
   @ground[cell] = height
 }
 
-pub fn Plan.restore_ground(edit self) {
+pub fn Plan.restore_baseline(edit self) {
   @ground = @survey.ground
   @culverts = @survey.culverts
 }
 
 // Later earthworks are then compared with the ground and the culverts as they are now.
-pub fn Plan.keep_ground(edit self) { @survey = @terrain() }
+pub fn Plan.keep_as_baseline(edit self) { @survey = @terrain() }
 
 pub fn Plan.toggle_outlet(edit self, cell: Cell) {
   @survey.is_outlet[cell] = not @survey.is_outlet[cell]

@@ -12,10 +12,10 @@ test "earthworks can be taken back or kept" {
   var plan = basin()
   plan.set_height(1, 2)
   expect plan.changed_cells() == [1] and plan.terrain().ground[1] == 2
-  plan.restore_ground()
+  plan.restore_baseline()
   expect plan == basin()
   plan.set_height(1, 2)
-  plan.keep_ground()
+  plan.keep_as_baseline()
   expect plan.changed_cells().is_empty() and plan.survey.ground[1] == 2
 }
 
@@ -24,12 +24,12 @@ test "culverts are earthworks, and can be taken back or kept" {
   grid = copy plan.survey.grid
   plan.culverts = culverts_of(grid, [(0, 2), (0, 8)])
   expect plan.has_earthworks() and plan.culverts_changed() == (2, 0)
-  plan.keep_ground()
+  plan.keep_as_baseline()
   kept = copy plan
   expect not plan.has_earthworks() and plan.survey.culverts.far_ends(0) == [2, 8]
   plan.culverts = culverts_of(grid, [(0, 2), (1, 7), (3, 5)])
   expect plan.culverts_changed() == (2, 1) and plan.terrain().culverts.far_ends(0) == [2]
-  plan.restore_ground()
+  plan.restore_baseline()
   expect plan == kept
 }
 

@@ -41,7 +41,7 @@ pub spec fn Terrain.joins(self, a: Cell, b: Cell) -> Bool {
 
   claim if result { @grid.has(a) and @grid.has(b) and a != b }
 
-  @grid.touches(a, b) or @culverts.join(a, b)
+  @grid.touches(a, b) or @culverts.has_between(a, b)
 }
 
 // The cells that touch this one come first, and then the far ends of its culverts.

@@ -78,7 +78,7 @@ fn choose_end(cell: Cell) {
 
   (one, other) = (polder.grid.name_of(first), polder.grid.name_of(cell))
   var culverts = copy polder.plan.culverts
-  if culverts.join(first, cell) {
+  if culverts.has_between(first, cell) {
     toasts.show("There's already a culvert between {one} and {other}.")
   }
 

@@ -46,10 +46,10 @@ pub view Comparison(study: Study) {
       <Changes subject={:outlet} rows={outlets}/>
     }
     <div class="row">
-      <button class="small" on.click={bench.change(it => it.restore_ground())}>
+      <button class="small" on.click={bench.change(it => it.restore_baseline())}>
         "Restore the ground"
       </button>
-      <button class="small" on.click={bench.change(it => it.keep_ground())}>
+      <button class="small" on.click={bench.change(it => it.keep_as_baseline())}>
         "Keep as the baseline"
       </button>
     </div>

@@ -80,7 +80,7 @@ pub view Earthworks() {
   <path class="raised" d={squares(polder.grid, raised, inset: 1)}/>
 }
 
-pub view Culverts() {
+pub view CulvertLayer() {
   live ends = polder.plan.culverts.list.map(culvert => [culvert.first, culvert.second])
   live pipes = @ends.map(pair => shapes.line_through(polder.grid, pair)).join("")
   live mouths = shapes.dots(polder.grid, @ends.flat_map(pair => pair))

@@ -25,7 +25,7 @@ pub view PolderMap() {
             }
           }
           <layers.Earthworks/>
-          <layers.Culverts/>
+          <layers.CulvertLayer/>
           <path class="tied" d={shapes.squares(grid, bench.tied_cells, inset: 3)}/>
           if bench.selected is some(cell) {
             <path class="cursor" d={shapes.squares(grid, [cell])}/>

@@ -29,7 +29,7 @@ fn pond_row(study: Study, place: Int) -> PondRow {
   PondRow { place, gap: pond.gap, level: pond.level, area: pond.cells.size, volume: pond.volume }
 }
 
-pub view Ponds(study: Study) {
+pub view PondTable(study: Study) {
   live rows = shown_listing(study, display.puddle_depth).map(place => pond_row(study, place))
   live hidden_count = study.after.ponds.size - @rows.size
   live columns = [
@@ -87,7 +87,7 @@ view PuddleChoice(hidden_count: Int) {
   </div>
 }
 
-pub view Outlets(study: Study) {
+pub view OutletTable(study: Study) {
   live rows = study.after.catchments.map(catchment => OutletRow {
     outlet: catchment.outlet,
     height: study.after.flood.terrain.ground[catchment.outlet],
@@ -127,7 +127,7 @@ pub view Outlets(study: Study) {
 }
 
 // With no outlet there are no arrows, so every culvert is unused.
-pub view Culverts() {
+pub view CulvertTable() {
   live rows = if results.study is some(study) {
     flows.find(study.after.flood)
   } else {
