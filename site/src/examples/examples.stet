@@ -36,4 +36,4 @@ fn Example.build(self, heights: Str, cell_width: CellWidth, outlets: [(Int, Int)
   plan
 }
 
-expect Example.all.map(example => example.plan().survey.size()) == [40, 540, 1500]
+expect Example.all.map(example => example.plan().baseline.size()) == [40, 540, 1500]

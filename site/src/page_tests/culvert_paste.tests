@@ -99,7 +99,7 @@ test "200 culverts on the largest grid are all drawn and listed, and fit a phone
     cell => Height(if cell / 64 == 31 { 200 } else if cell < 2048 { 0 } else { 10 }),
   )
   plan = Plan("Road", terrain_of(64, ground, [0]), 10.0)
-  (tab, grid) = (open_plan(plan), plan.survey.grid)
+  (tab, grid) = (open_plan(plan), plan.baseline.grid)
   tab.resize(360, 760)
   expect not tab.overflows_horizontally(css("html"))
   type_list(tab, List.filled_by(200, place => "{grid.name_of(place)} BL64").join("\n"))

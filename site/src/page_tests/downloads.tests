@@ -29,8 +29,8 @@ test "each download has the results with the earthworks" {
 
 test "each download has every cell or pond, and a grid of heights can be pasted back" {
   plan = rough_plan(each(7, 8))
-  (tab, study, grid) = (open_plan(plan), studied(plan), plan.survey.grid)
-  (flood, cells) = (study.after.flood, plan.survey.cells())
+  (tab, study, grid) = (open_plan(plan), studied(plan), plan.baseline.grid)
+  (flood, cells) = (study.after.flood, plan.baseline.cells())
   for (label, expected) in [
     ("Filled levels", cells.map(cell => Int(flood.drains[cell].level))),
     ("Water depths", cells.map(cell => flood.depth(cell))),

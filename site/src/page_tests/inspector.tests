@@ -38,12 +38,12 @@ test "a pond's way out is drawn on the map and from the side" {
 test "the inspector has each cell's part, its pond's figures and its way out" {
   set_time_limit(120s)
   plan = each(rough_plan(1), rough_plan(8), piped_plan(1))
-  (tab, study, grid) = (open_plan(plan), studied(plan), plan.survey.grid)
+  (tab, study, grid) = (open_plan(plan), studied(plan), plan.baseline.grid)
   flood = study.after.flood
   for cell, height in plan.ground {
     name = grid.name_of(cell)
     move_cursor_to(tab, name)
-    var title = "{name} {if plan.survey.is_outlet[cell] { "is an outlet" } else { "stays dry" }}"
+    var title = "{name} {if plan.baseline.is_outlet[cell] { "is an outlet" } else { "stays dry" }}"
     var facts = "", start = cell
     for place, pond in study.after.ponds {
       sizes = "Spill level | {in_meters(pond.level)} | Volume | {in_cubic_meters(pond.volume)}"

@@ -33,7 +33,7 @@ test "at 1440 × 900 a square grid leaves the timeline in sight, with or without
   side = each(10, 40, 64)
   ground = List.filled_by(side * side, cell => Height(if cell % side < 4 { -150 } else { -1260 }))
   plan = Plan("Square", terrain_of(side, ground, [0]), 25.0)
-  tab = open_plan(Plan { ..plan, culverts: culverts_of(plan.survey.grid, [(5, 8)]) })
+  tab = open_plan(Plan { ..plan, culverts: culverts_of(plan.baseline.grid, [(5, 8)]) })
   tab.resize(1440, 900)
   tab.click("Pond 1")
   expect tab.is_visible("Tied with it")

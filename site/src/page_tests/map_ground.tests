@@ -17,7 +17,7 @@ test "the map is labeled with the plan's size and its heights after the earthwor
   var plan = rough_plan(9)
   plan.set_height(3, 250)
   plan.set_height(4, -310)
-  (tab, grid) = (open_plan(plan), plan.survey.grid)
+  (tab, grid) = (open_plan(plan), plan.baseline.grid)
   expect text_of(tab, ".map-title h2, .extent") == "Rough | 7 × 5 cells of 20 m"
   expect tab.attribute(css(".map-sheet > svg"), "viewBox") == "0 0 140 100"
   expect tab.texts(css(".ruler.across i")).join("") == "ABCDEFG"
@@ -63,14 +63,14 @@ fn ground_bands(tab: BrowserTab, grid: Grid) -> List<(Cell, Int)> {
 
 test "higher ground has a later tint, and earthworks recolor only their own cells" {
   plan = rough_plan(each(1, 4, 9))
-  (tab, grid) = (open_plan(plan), plan.survey.grid)
+  (tab, grid) = (open_plan(plan), plan.baseline.grid)
   bands = ground_bands(tab, grid)
-  expect bands.map(tinted => tinted.0) == plan.survey.cells()
+  expect bands.map(tinted => tinted.0) == plan.baseline.cells()
   by_height = bands.sorted_by(tinted => plan.ground[tinted.0]).map(tinted => tinted.1)
   expect by_height == by_height.sorted() and Set.of(by_height).size >= 6
   tab.click("Restore the ground")
   for (cell, band) in ground_bands(tab, grid) {
-    if plan.ground[cell] == plan.survey.ground[cell] { expect bands[cell].1 == band }
+    if plan.ground[cell] == plan.baseline.ground[cell] { expect bands[cell].1 == band }
   }
 }
 
@@ -90,12 +90,12 @@ test "level ground is drawn, with no shade" {
 
 test "earthworks are marked, and so is the ground that they've dried" {
   plan = rough_plan(each(1, 4, 6))
-  (tab, study, grid) = (open_plan(plan), studied(plan), plan.survey.grid)
-  cells = plan.survey.cells()
+  (tab, study, grid) = (open_plan(plan), studied(plan), plan.baseline.grid)
+  cells = plan.baseline.cells()
   expect squared_cells(grid, drawn(tab, ".lowered"))
-    == cells.filter(cell => plan.ground[cell] < plan.survey.ground[cell])
+    == cells.filter(cell => plan.ground[cell] < plan.baseline.ground[cell])
   expect squared_cells(grid, drawn(tab, ".raised"))
-    == cells.filter(cell => plan.ground[cell] > plan.survey.ground[cell])
+    == cells.filter(cell => plan.ground[cell] > plan.baseline.ground[cell])
   expect hatched_cells(grid, drawn(tab, ".dried")) == Set.of(study.dried_cells())
   expect text_of(tab, ".legend li").ends_with("Divide | Lowered | Raised | Now dry")
   tab.click("Keep as the baseline")

@@ -48,12 +48,12 @@ test "no pin hides another where the cells have room" {
 
 test "each gap has its pond's number, and each outlet has its color" {
   plan = rough_plan(each(7, 8))
-  (tab, study, grid) = (open_plan(plan), studied(plan), plan.survey.grid)
+  (tab, study, grid) = (open_plan(plan), studied(plan), plan.baseline.grid)
   for place, pond in study.after.ponds {
     expect pinned_cells(tab, grid, css(".map .gap-pin", text: study.names[place])) == [pond.gap]
   }
 
-  outlets = plan.survey.cells().filter(cell => plan.survey.is_outlet[cell])
+  outlets = plan.baseline.cells().filter(cell => plan.baseline.is_outlet[cell])
   expect pinned_cells(tab, grid, css(".map .outlet-pin")) == outlets
   for place, outlet in outlets {
     expect pinned_cells(tab, grid, css(".map .outlet-pin.outlet-{place % 6}")).has(outlet)
@@ -68,7 +68,7 @@ test "only the largest ponds' numbers are drawn" {
 
 test "a pond's number appears on its gap as that's taken" {
   plan = rough_plan(each(1, 7, 8))
-  (tab, study, grid) = (open_plan(plan), studied(plan), plan.survey.grid)
+  (tab, study, grid) = (open_plan(plan), studied(plan), plan.baseline.grid)
   for step in 0..=grid.size() {
     tab.type("Step", "{step}")
     taken = study.after.flood.order[..step]

@@ -14,7 +14,7 @@ with test_tabs
 
 test "the readout follows the pointer, and goes when that leaves" {
   plan = rough_plan(9)
-  (tab, flood, grid) = (open_plan(plan), studied(plan).after.flood, plan.survey.grid)
+  (tab, flood, grid) = (open_plan(plan), studied(plan).after.flood, plan.baseline.grid)
   for cell in plan.changed_cells() {
     point_at_cell(tab, grid.name_of(cell))
     ground = "{grid.name_of(cell)}: ground {in_meters(plan.ground[cell])}"

@@ -77,7 +77,7 @@ fn reached_by(flood: Flood, step: Int) -> List<Cell> {
 test "the map has each step's frontier and water" {
   set_time_limit(120s)
   plan = each(rough_plan(1), rough_plan(4), rough_plan(9), piped_plan(1))
-  (tab, study, grid) = (open_plan(plan), studied(plan), plan.survey.grid)
+  (tab, study, grid) = (open_plan(plan), studied(plan), plan.baseline.grid)
   flood = study.after.flood
   depths = flood.order.map(cell => max(flood.depth(cell), study.before.flood.depth(cell)))
   deepest = depths.max() else never
@@ -86,7 +86,7 @@ test "the map has each step's frontier and water" {
     tab.type("Step", "{step}")
     reached = reached_by(flood, step)
     expect squared_cells(grid, drawn(tab, ".map .unseen"))
-      == plan.survey.cells().filter(cell => not reached.has(cell))
+      == plan.baseline.cells().filter(cell => not reached.has(cell))
     expect squared_cells(grid, drawn(tab, ".map .frontier"))
       == reached.filter(cell => not flood.order[..step].has(cell))
     expect drawn(tab, ".frontier-wash") == drawn(tab, ".map .frontier")
@@ -109,8 +109,8 @@ test "the map has each step's frontier and water" {
 test "each cell that's been reached has its arrow, in its outlet's color" {
   set_time_limit(120s)
   plan = each(rough_plan(1), rough_plan(4), rough_plan(9), piped_plan(1))
-  (tab, flood, grid) = (open_plan(plan), studied(plan).after.flood, plan.survey.grid)
-  outlets = plan.survey.cells().filter(cell => plan.survey.is_outlet[cell])
+  (tab, flood, grid) = (open_plan(plan), studied(plan).after.flood, plan.baseline.grid)
+  outlets = plan.baseline.cells().filter(cell => plan.baseline.is_outlet[cell])
   for step in 0..=grid.size() {
     tab.type("Step", "{step}")
 
@@ -137,7 +137,7 @@ test "each cell that's been reached has its arrow, in its outlet's color" {
 
 test "each culvert is drawn, with its direction once the search has used it" {
   plan = piped_plan(each(1, 4, 9))
-  (tab, flood, grid) = (open_plan(plan), studied(plan).after.flood, plan.survey.grid)
+  (tab, flood, grid) = (open_plan(plan), studied(plan).after.flood, plan.baseline.grid)
   ends = plan.culverts.list.map(culvert => (culvert.first, culvert.second))
   expect strokes(drawn(tab, ".pipes"))
       .map(line => (cell_under(grid, line[0]), cell_under(grid, line[1])))

@@ -59,7 +59,7 @@ test "each step forward is counted, put into words and marked on the timeline" {
   plan = each(rough_plan(1), rough_plan(7), rough_plan(8), piped_plan(1))
   (tab, study, size) = (open_plan(plan), studied(plan), plan.ground.size)
   tab.click("To the start")
-  outlets = plan.survey.is_outlet.count(is_outlet => is_outlet)
+  outlets = plan.baseline.is_outlet.count(is_outlet => is_outlet)
   expect text_of(tab, ".narration").starts_with("The frontier starts with {outlets} outlets.")
   for turn, cell in study.after.flood.order {
     tab.click("Step forward")

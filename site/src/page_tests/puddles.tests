@@ -167,7 +167,7 @@ test "at every step, the map has the water and the gaps of just the ponds that a
   set_time_limit(120s)
   (seed, depth) = each((13, PuddleDepth.two), (6, PuddleDepth.five), (8, PuddleDepth.ten))
   plan = noisy_plan(seed)
-  (tab, study, grid) = (open_plan(plan), studied(plan), plan.survey.grid)
+  (tab, study, grid) = (open_plan(plan), studied(plan), plan.baseline.grid)
   (flood, ponds) = (study.after.flood, study.after.ponds)
   deep = study.listing.filter(
     place => ponds[place].cells.any(

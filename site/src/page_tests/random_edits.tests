@@ -20,9 +20,9 @@ data Model { plan: Plan, undone: List<Plan> = [], done: List<Plan> = [] }
 
 fn Model.allows(self, move: Move) -> Bool {
   match move {
-    :keep | :restore => (@plan.ground != @plan.survey.ground
-        or @plan.culverts != @plan.survey.culverts)
-      and @plan.survey.is_outlet.has(true)
+    :keep | :restore => (@plan.ground != @plan.baseline.ground
+        or @plan.culverts != @plan.baseline.culverts)
+      and @plan.baseline.is_outlet.has(true)
     :unlay => not @plan.culverts.list.is_empty()
     :undo => not @done.is_empty()
     :redo => not @undone.is_empty()
@@ -36,8 +36,8 @@ fn Model.pairs(self) -> List<(Cell, Cell)> {
 
 // A cell that a new culvert could join this one to.
 fn Model.far_from(self, cell: Cell) -> Cell {
-  grid = @plan.survey.grid
-  far = @plan.survey.cells().first_where(other => {
+  grid = @plan.baseline.grid
+  far = @plan.baseline.cells().first_where(other => {
     (grid.column_of(other) - grid.column_of(cell)).abs() > 1
       and not @pairs().has((min(cell, other), max(cell, other)))
   })
@@ -50,12 +50,14 @@ fn Model.make(edit self, move: Move, cell: Cell) {
   match move {
     :lower => @plan.ground[cell] -= 10
     :raise => @plan.ground[cell] += 10
-    :outlet => @plan.survey.is_outlet[cell] = not earlier.survey.is_outlet[cell]
-    :diagonals => @plan.survey.grid.joins_corners = not earlier.survey.grid.joins_corners
-    :lay => @plan.culverts = culverts_of(earlier.survey.grid, @pairs() + [(cell, @far_from(cell))])
-    :unlay => @plan.culverts = culverts_of(earlier.survey.grid, @pairs()[1..])
-    :keep => (@plan.survey.ground, @plan.survey.culverts) = (earlier.ground, earlier.culverts)
-    :restore => (@plan.ground, @plan.culverts) = (earlier.survey.ground, earlier.survey.culverts)
+    :outlet => @plan.baseline.is_outlet[cell] = not earlier.baseline.is_outlet[cell]
+    :diagonals => @plan.baseline.grid.joins_corners = not earlier.baseline.grid.joins_corners
+    :lay =>
+      @plan.culverts = culverts_of(earlier.baseline.grid, @pairs() + [(cell, @far_from(cell))])
+    :unlay => @plan.culverts = culverts_of(earlier.baseline.grid, @pairs()[1..])
+    :keep => (@plan.baseline.ground, @plan.baseline.culverts) = (earlier.ground, earlier.culverts)
+    :restore =>
+      (@plan.ground, @plan.culverts) = (earlier.baseline.ground, earlier.baseline.culverts)
     :undo => @plan = @done.pop() else never
     :redo => @plan = @undone.pop() else never
     :reload => @done.clear()
@@ -66,7 +68,7 @@ fn Model.make(edit self, move: Move, cell: Cell) {
 }
 
 fn make_on_page(tab: BrowserTab, move: Move, earlier: Model, cell: Cell) {
-  grid = earlier.plan.survey.grid
+  grid = earlier.plan.baseline.grid
   match move {
     :lower => tab.click("Lower")
     :raise => tab.click("Raise")
@@ -94,9 +96,9 @@ fn check_plan(tab: BrowserTab, model: Model) {
   expect saved_plan(tab) == plan
   expect tab.texts(css(".heights text")).map(text => "{text} m")
     == plan.ground.map(height => in_meters(height))
-  expect tab.count(css(".map .outlet-pin")) == plan.survey.is_outlet.count(is_outlet => is_outlet)
+  expect tab.count(css(".map .outlet-pin")) == plan.baseline.is_outlet.count(is_outlet => is_outlet)
   expect strokes(drawn(tab, ".pipes")).size == model.pairs().size
-  expect tab.is_checked("Diagonal flow") == plan.survey.grid.joins_corners
+  expect tab.is_checked("Diagonal flow") == plan.baseline.grid.joins_corners
   expect tab.is_enabled("Undo") == model.allows(:undo)
     and tab.is_enabled("Redo") == model.allows(:redo)
   expect tab.is_visible("What changed") == model.allows(:keep)
@@ -115,7 +117,7 @@ test "every edit is shown, saved and undone as in the model, and a new terrain r
     make_on_page(tab, move, model, cell)
     model.make(move, cell)
     check_plan(tab, model)
-    if not model.plan.survey.is_outlet.has(true) { continue }
+    if not model.plan.baseline.is_outlet.has(true) { continue }
     replays = move == :reload or model.plan.terrain() != earlier
     expect tab.is_visible("Pause") == replays and (tab.value("Step") == "0") == replays
     if replays { tab.click("To the end") }

@@ -56,7 +56,7 @@ test "a second click on a pond leaves its gap selected, though the water has bee
 test "each wet cell, and each pond's row, rewinds to the step that took its gap" {
   set_time_limit(120s)
   plan = rough_plan(each(1, 8))
-  (tab, study, grid) = (open_plan(plan), studied(plan), plan.survey.grid)
+  (tab, study, grid) = (open_plan(plan), studied(plan), plan.baseline.grid)
   tab.set_frame_rate(4)
   for place, pond in study.after.ponds {
     for cell in [none] + pond.cells.map(wet => some(wet)) {

@@ -25,7 +25,7 @@ const page_size_choice = ".ponds select:not(#puddle-depth)"
 
 test "the table of ponds has each one under its name, and the total is all the water" {
   plan = rough_plan(each(0..12))
-  (tab, study, grid) = (open_plan(plan), studied(plan), plan.survey.grid)
+  (tab, study, grid) = (open_plan(plan), studied(plan), plan.baseline.grid)
   rows = study.listing.map(place => {
     pond = study.after.ponds[place]
     sizes = "{in_square_meters(pond.cells.size)} | {in_cubic_meters(pond.volume)}"
@@ -35,7 +35,7 @@ test "the table of ponds has each one under its name, and the total is all the w
 
   expect text_of(tab, ".ponds th") == "Pond | Gap | Spills at | Area | Volume"
   expect figures(tab, ".ponds") == rows.join(" | ")
-  depths = plan.survey.cells().map(cell => study.after.flood.depth(cell))
+  depths = plan.baseline.cells().map(cell => study.after.flood.depth(cell))
   expect text_of(tab, ".ponds header p")
     == "{in_cubic_meters(depths.sum())} on {in_square_meters(depths.count(depth => depth > 0))}"
 }
@@ -46,8 +46,8 @@ fn hectares_in(tab: BrowserTab, part: Str) -> Text {
 
 // A cell is 1.5625 ha.
 test "the areas in a table all have the decimals that any of them needs" {
-  survey = strip([0, 50, 10, 10, 10, 10, 60, 20, 70, 30, 30, 80, 40, 30, 20, 10, 90, 0], [0, 17])
-  tab = open_plan(Plan("Ditch", survey, 125.0))
+  baseline = strip([0, 50, 10, 10, 10, 10, 60, 20, 70, 30, 30, 80, 40, 30, 20, 10, 90, 0], [0, 17])
+  tab = open_plan(Plan("Ditch", baseline, 125.0))
   expect hectares_in(tab, ".ponds") == "6.2500 ha | 6.2500 ha | 3.1250 ha | 1.5625 ha"
   expect hectares_in(tab, ".outlets") == "25.000 ha | 3.125 ha"
   expect text_of(tab, ".outlets header p") == "28.125 ha drained, of 28.125 ha"
@@ -86,7 +86,7 @@ test "paging reaches every row once, with any size of page and however few rows 
 
   // The baseline has only the first few of the 30 ponds.
   var plan = furrows(30)
-  for cell in 2 * left + 1..plan.ground.size { plan.survey.ground[cell] = 100 }
+  for cell in 2 * left + 1..plan.ground.size { plan.baseline.ground[cell] = 100 }
   tab = open_plan(plan)
   tab.type(css(page_size_choice), page_size)
   tab.click("Restore the ground")
@@ -101,7 +101,7 @@ test "paging reaches every row once, with any size of page and however few rows 
 
 test "the table of outlets has each one's height, area and color" {
   plan = rough_plan(each(0..12))
-  (tab, catchments, grid) = (open_plan(plan), studied(plan).after.catchments, plan.survey.grid)
+  (tab, catchments, grid) = (open_plan(plan), studied(plan).after.catchments, plan.baseline.grid)
   rows = catchments.map(catchment => {
     height = in_meters(plan.ground[catchment.outlet])
     "{grid.name_of(catchment.outlet)} | {height} | {in_square_meters(catchment.area)}"

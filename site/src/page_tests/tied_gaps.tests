@@ -146,9 +146,9 @@ test "of the examples' gaps, the table and the download mark just two" {
 test "the map marks all the tied cells while their gap or its pond is selected, and only then" {
   set_time_limit(120s)
   plan = each(rough_plan(0), Plan("Dike", strip([50, 50, 50, 50, 50, 50, 50, 10], [0]), 20.0))
-  (tab, outcome, grid) = (open_plan(plan), studied(plan).after, plan.survey.grid)
+  (tab, outcome, grid) = (open_plan(plan), studied(plan).after, plan.baseline.grid)
   expect outcome.ponds.any(pond => not tied_with(outcome.flood, pond.gap).is_empty())
-  for cell in plan.survey.cells() {
+  for cell in plan.baseline.cells() {
     move_cursor_to(tab, grid.name_of(cell))
     expected = outcome.ponds
       .filter(pond => pond.gap == cell or pond.cells.has(cell))

@@ -44,7 +44,7 @@ fn change_row(name: Str, before: Int, after: Int, write: fn(Int) -> Text) -> Tex
 
 test "the comparison has every change, the earth that's been moved and the right verdict" {
   plan = rough_plan(each(0..12))
-  (tab, study, grid) = (open_plan(plan), studied(plan), plan.survey.grid)
+  (tab, study, grid) = (open_plan(plan), studied(plan), plan.baseline.grid)
   ponds = study.changes.map(row => {
     name = "{row.name} {row.fate.name}"
     change_row(name, row.family.volume_before, row.family.volume_after, in_cubic_meters)
@@ -59,7 +59,7 @@ test "the comparison has every change, the earth that's been moved and the right
   expect text_of(tab, ".pond-changes th") == "Pond | Before | After | Change"
   expect tab.is_visible("Each outlet drains as much land as before.") == outlets.is_empty()
 
-  rises = plan.survey.cells().map(cell => Int(plan.ground[cell]) - plan.survey.ground[cell])
+  rises = plan.baseline.cells().map(cell => Int(plan.ground[cell]) - plan.baseline.ground[cell])
   dug = in_cubic_meters(-rises.filter(rise => rise < 0).sum())
   added = in_cubic_meters(rises.filter(rise => rise > 0).sum())
   expect text_of(tab, ".comparison header p")

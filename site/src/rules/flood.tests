@@ -29,7 +29,7 @@ test "each step of a replay takes the lowest cell on its frontier" (sketch: Sket
 }
 
 test "at equal levels a wet cell goes first, and then the one that has waited longest" (seed: u32) {
-  flood = flooded(rough_plan(seed).survey)
+  flood = flooded(rough_plan(seed).baseline)
   joined = flood.terrain.cells()
     .map(cell => flood.drains[cell].next.map(next => flood.step_of(next)) else 0)
   ranks = flood.terrain.cells()

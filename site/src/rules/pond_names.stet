@@ -1,8 +1,8 @@
 // What the ponds and the rows of "What changed" are called.
 //
-// The survey's ponds are numbered from the largest, and keep their numbers through any earthworks.
-// The pieces of pond 2 are 2a and 2b, merged ponds take the lowest number, and new ones go on from
-// the survey's last.
+// The baseline's ponds are numbered from the largest, and keep their numbers through any
+// earthworks. The pieces of pond 2 are 2a and 2b, merged ponds take the lowest number, and new ones
+// go on from the baseline's last.
 import ./families { Family }
 import ./grid { column_name }
 

@@ -92,9 +92,9 @@ pub fn rough_plan(seed: Int) -> Plan {
 // The same polder with a few culverts, some of which are among its earthworks.
 pub fn piped_plan(seed: Int) -> Plan {
   var dice = random.new(seed + 1), plan = rough_plan(seed)
-  (grid, size) = (plan.survey.grid, plan.ground.size)
+  (grid, size) = (plan.baseline.grid, plan.ground.size)
   pairs = List.filled_by(9, _ => (Int(dice.below(size)), Int(dice.below(size))))
-  plan.survey.culverts = culverts_of(grid, pairs[..5])
+  plan.baseline.culverts = culverts_of(grid, pairs[..5])
   plan.culverts = culverts_of(grid, pairs[2..])
   plan
 }
@@ -103,8 +103,8 @@ pub fn piped_plan(seed: Int) -> Plan {
 // puddles.
 pub fn noisy_plan(seed: Int) -> Plan {
   var plan = if seed % 2 == 0 { rough_plan(seed) } else { piped_plan(seed) }
-  for cell in plan.survey.cells() {
-    plan.survey.ground[cell] /= 8
+  for cell in plan.baseline.cells() {
+    plan.baseline.ground[cell] /= 8
     plan.ground[cell] /= 8
   }
 

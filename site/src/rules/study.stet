@@ -29,17 +29,17 @@ pub type Study {
   claim every change in @changes { change.family.is_drawn_from(@before.ponds, @after.ponds) }
 
 pub fn Study.of(plan: Plan) -> Study? {
-  // The two floods are those of the survey and of the earthworks, with the same outlets.
-  claim (result is not none) == plan.survey.is_outlet.has(true)
+  // The two floods are those of the baseline and of the earthworks, with the same outlets.
+  claim (result is not none) == plan.baseline.is_outlet.has(true)
   claim if result is some(made) {
-    made.before.flood.terrain == plan.survey
+    made.before.flood.terrain == plan.baseline
       and made.after.flood.terrain.ground == plan.ground
       and made.after.flood.terrain.culverts == plan.culverts
-      and made.after.flood.terrain.grid == plan.survey.grid
-      and made.after.flood.terrain.is_outlet == plan.survey.is_outlet
+      and made.after.flood.terrain.grid == plan.baseline.grid
+      and made.after.flood.terrain.is_outlet == plan.baseline.is_outlet
   }
 
-  before = try Outcome.of(plan.survey)
+  before = try Outcome.of(plan.baseline)
   after = try Outcome.of(plan.terrain())
   related = families.find(before.ponds, after.ponds, overlaps(before, after))
   numbers = number_families(related, before.ponds.size)

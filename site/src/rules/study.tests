@@ -58,7 +58,7 @@ test "lowering a cell never raises a level, and the changes add up" (
 test "adding a culvert never raises a level" (sketch: Sketch, a: u8, b: u8) {
   var plan = Plan("Sketch", sketch.terrain(), 10.0)
   size = plan.ground.size
-  plan.culverts.add(plan.survey.grid, Int(a) % size, Int(b) % size) catch _ { return }
+  plan.culverts.add(plan.baseline.grid, Int(a) % size, Int(b) % size) catch _ { return }
   study = studied(plan)
   for cell, drain in study.after.flood.drains {
     expect drain.level <= study.before.flood.drains[cell].level

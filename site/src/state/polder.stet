@@ -14,7 +14,7 @@ pub live can_redo = @versions.can_redo()
 pub live one_step_away = @versions.polders_one_step_away()
 
 pub live terrain = @plan.terrain()
-pub live grid = @plan.survey.grid
+pub live grid = @plan.baseline.grid
 pub live has_earthworks = @plan.has_earthworks()
 pub live has_culverts = not @plan.culverts.list.is_empty()
 pub live scale = Scale { cell_width: @plan.cell_width, grid_size: @grid.size() }

@@ -20,9 +20,9 @@ pub view Tiles(land: Terrain, limits: List<Height>) {
   </g>
 }
 
-// The bands come from the survey, so that digging one cell doesn't recolor the others.
+// The bands come from the baseline, so that digging one cell doesn't recolor the others.
 pub view Ground() {
-  <Tiles land={polder.terrain} limits={tints.ground_limits(polder.plan.survey.ground)}/>
+  <Tiles land={polder.terrain} limits={tints.ground_limits(polder.plan.baseline.ground)}/>
   <path class="shade" d={scene.shade(polder.terrain)}/>
   <path
     class="grid-lines"
@@ -70,8 +70,8 @@ pub view Selection(outcome: Outcome, cell: Cell) {
 pub view Earthworks() {
   plan = polder.plan
   changed = plan.changed_cells()
-  lowered = changed.filter(cell => plan.ground[cell] < plan.survey.ground[cell])
-  raised = changed.filter(cell => plan.ground[cell] > plan.survey.ground[cell])
+  lowered = changed.filter(cell => plan.ground[cell] < plan.baseline.ground[cell])
+  raised = changed.filter(cell => plan.ground[cell] > plan.baseline.ground[cell])
 
   if results.study is some(study) {
     <path class="dried" d={shapes.hatching(polder.grid, study.dried_cells())}/>

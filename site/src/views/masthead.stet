@@ -52,8 +52,8 @@ view OwnMenu() {
 }
 
 fn summary_of(plan: Plan) -> Text {
-  grid = plan.survey.grid
-  outlets = plan.survey.is_outlet.count(is_outlet => is_outlet).with_noun("outlet", "outlets")
+  grid = plan.baseline.grid
+  outlets = plan.baseline.is_outlet.count(is_outlet => is_outlet).with_noun("outlet", "outlets")
   count = plan.culverts.list.size
   culverts = if count == 0 { "" } else { ", {count.with_noun("culvert", "culverts")}" }
   "{grid.columns} × {grid.rows} cells, {plan.changed_cells().size} changed, {outlets}{culverts}"

@@ -5,14 +5,14 @@ import ../rules/pasted_heights
 import ../rules/sketches { Sketch, studied, terrain_of, with_culverts }
 import ../rules/terrain { Height, Terrain }
 
-// The survey is level, so all of `ground` is earthworks.
+// The baseline is level, so all of `ground` is earthworks.
 fn check_pasting_back(columns: Int, ground: [Height], separators: Separators) {
-  survey = terrain_of(columns, List.filled(ground.size, Height(0)), [0])
-  study = studied(Plan { ..Plan("Dug", survey, 10.0), ground })
+  baseline = terrain_of(columns, List.filled(ground.size, Height(0)), [0])
+  study = studied(Plan { ..Plan("Dug", baseline, 10.0), ground })
   text =
     Sheet.ground.write(study, Scale { cell_width: 10.0, grid_size: ground.size }, separators, :off)
   found = pasted_heights.read(text, :meters).terrain
-  expect found.grid == survey.grid and found.ground == ground
+  expect found.grid == baseline.grid and found.ground == ground
 }
 
 test "any ground pastes back as the same grid" (heights: [Height; 9], separators: Separators) {

@@ -41,7 +41,7 @@ pub fn open_plan(plan: Plan) -> BrowserTab {
   tab = open_blank_tab()
   tab.store(:local, "plan", json.encode(plan))
   tab.visit("/")
-  if plan.survey.is_outlet.has(true) { tab.click("To the end") }
+  if plan.baseline.is_outlet.has(true) { tab.click("To the end") }
   tab
 }
 
